@@ -1,0 +1,85 @@
+// A history is the run of samples in which a descriptor stays on one file, and only moves forward.
+import ./backlog { Backlog, Bytes }
+import ./sample { Descriptor, Reading }
+
+// What one input did in an interval, which is the time between two samples.
+pub data Activity {
+  descriptor: Descriptor,
+  unread: Bytes,  // at the start of the interval
+  arrived: Bytes,
+  read: Bytes,
+  wait: Duration = 0s,  // at the end of the interval
+  // The time from the start of the last earlier interval with a read, to the end of this one.
+  since_earlier_read: Duration? = none,
+  // At the start of the interval, it had been read, and had certainly not been empty since.
+  was_unfinished: Bool = false,
+}
+
+pub fn Activity.was_read(self) -> Bool { @read > 0 }
+
+// Whether it certainly had unread bytes all through the interval. Bytes that arrived meanwhile
+// don't count, since they may have come at the very end.
+pub fn Activity.was_never_empty(self) -> Bool { @read < @unread }
+
+pub type History {
+  pub readonly descriptor: Descriptor,
+  pub readonly latest: Reading,
+  pub readonly backlog: Backlog,
+  pub readonly first_position: Bytes,
+  last_read_after: Duration? = none,
+  is_unfinished: Bool = false,
+}
+  claim @backlog.position == @latest.position
+    and @backlog.end == max(@latest.position, @latest.size)
+  claim @first_position <= @latest.position
+
+pub fn History.new(descriptor: Descriptor, at: Duration, reading: Reading) -> History {
+  claim result.latest == reading and result.first_position == reading.position
+  claim result.backlog.longest_wait == 0s and result.backlog.longest_lag == 0s
+
+  History {
+    descriptor,
+    latest: reading,
+    backlog: Backlog.new(at, reading.position, reading.end()),
+    first_position: reading.position,
+  }
+}
+
+// Moves on to the next sample, or returns none if the reading belongs to a new history.
+pub fn History.advance(edit self, at: Duration, reading: Reading) -> Activity? {
+  require @backlog.at < at
+
+  // A truncation adds nothing to the history that it ends, and mere growth never ends one.
+  claim if reading.size < old @latest.size { result is none and identical(self, old self) }
+  claim if reading.file == old @latest.file and reading.size >= old @latest.size {
+    (result is none) == (reading.position < old @latest.position)
+  }
+
+  // An input doesn't wait unless both samples show it with unread bytes.
+  claim if result is not none and @backlog.wait != 0s {
+    old @latest.position < old @latest.size and reading.position < reading.size
+  }
+
+  if not reading.continues(@latest) { return none }
+
+  (start, unread) = (@backlog.at, @backlog.unread())
+  (arrived, read) = (reading.end() - @backlog.end, reading.position - @backlog.position)
+  @backlog.advance(at, reading.position, reading.end())
+  (@latest.position, @latest.size) = (reading.position, reading.size)
+
+  activity = Activity {
+    descriptor: @descriptor,
+    unread,
+    arrived,
+    read,
+    wait: @backlog.wait,
+    since_earlier_read: @last_read_after.map(earlier => at - earlier),
+    was_unfinished: @is_unfinished,
+  }
+
+  if activity.was_read() { @last_read_after = start }
+  @is_unfinished = activity.was_never_empty() and (activity.was_read() or @is_unfinished)
+  activity
+}
+
+pub fn History.bytes_read(self) -> Bytes { @latest.position - @first_position }
