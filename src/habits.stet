@@ -55,6 +55,8 @@ pub type Scores {
   counts: [Size; 5] = [0; 5],  // how many of those each habit explains
 }
 
+pub fn Scores.new() -> Scores { Scores {} }
+
 pub fn Scores.explained_by(self, habit: Habit) -> Size { @counts[Int(habit)] }
 
 pub fn Scores.add(edit self, interval: [Activity]) {

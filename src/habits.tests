@@ -34,7 +34,7 @@ test "taking turns rules out a second read within another input's wait" {
 }
 
 test "habits stay tied until an interval tells them apart" {
-  var scores = Scores {}
+  var scores = Scores.new()
   scores.add([input(3, 10, 10), input(4, 10, 10)])
   expect scores.telling == 0 and scores.best() == Habit.all
 

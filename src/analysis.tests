@@ -1,0 +1,85 @@
+import random
+import ./habits { Habit }
+import ./sample { FileId, Reading }
+import ./telescope { Event, Telescope, samples_of }
+
+fn analyzed(samples: [Sample]) -> Analysis {
+  var analysis = Analysis.new()
+  for sample in samples { analysis.add(sample) }
+  analysis
+}
+
+// Six inputs get bursts that add up to about as much as the collector can read.
+fn busy_night(habit: Habit, seed: Int, reads_per_sample: Int) -> Analysis {
+  var telescope = Telescope.new(habit, 6), analysis = Analysis.new(), rng = random.new(seed)
+  for step in 0..1500 {
+    if step % reads_per_sample == 0 { analysis.add(telescope.sample()) }
+    if rng.below(10) == 0 { telescope.write(rng.below(6), 1 + rng.below(200)) }
+    telescope.read()
+  }
+
+  analysis
+}
+
+test "the true habit explains everything, wherever the samples fall" (events: List<Event>) {
+  habit = each(Habit.all)
+  scores = analyzed(samples_of(habit, events)).scores
+  expect scores.explained_by(habit) == scores.telling
+}
+
+test "a busy night singles out the true habit" {
+  habit = each(Habit.all)
+  scores = busy_night(habit, each(1..4), reads_per_sample: each(1, 3, 8)).scores
+  expect scores.best() == [habit] and scores.explained_by(habit) == scores.telling
+}
+
+test "a collector that catches up between samples leaves every habit tied" {
+  burst: List<Event> = [:write(0, 5), :write(2, 15), :sample, :read, :read, :read, :sample]
+  expect analyzed(samples_of(each(Habit.all), burst + burst)).scores.best() == Habit.all
+}
+
+// Samples of one instrument, a second apart, as (inode, position, size).
+fn one_instrument(views: [(Int, Int, Int)]) -> Instrument {
+  var analysis = Analysis.new()
+  for second, (inode, position, size) in views {
+    reading = Reading { name: "a", file: FileId { device: 1, inode }, position, size }
+    analysis.add(Sample { at: second * 1s, readings: Map.of_pairs([(3, reading)]) })
+  }
+
+  [instrument] = analysis.instruments() else panic("there's one name")
+  instrument
+}
+
+test "a wait doesn't reach across a truncation" {
+  cut = one_instrument([(1, 0, 50), (1, 0, 50), (1, 0, 50), (1, 0, 20), (1, 0, 20), (1, 20, 20)])
+  expect cut.longest_wait == 2s and cut.longest_lag == 2s
+  expect cut.histories == 2 and cut.read == 20 and cut.unread == 50
+}
+
+test "a truncation and the rewind that follows it make one new history" {
+  cut = one_instrument([(1, 50, 50), (1, 50, 0), (1, 50, 9), (1, 0, 9), (1, 9, 9)])
+  expect cut.histories == 2 and cut.read == 9 and cut.longest_wait == 0s and not cut.is_past_end
+  expect one_instrument([(1, 50, 50), (1, 50, 0)]).is_past_end
+}
+
+test "the jump to a replacement file isn't a read" {
+  replaced = one_instrument([(1, 0, 10), (1, 10, 10), (2, 70, 80), (2, 75, 80)])
+  expect replaced.histories == 2 and replaced.read == 15
+}
+
+test "an input is no evidence in the interval that truncates it" {
+  samples = samples_of(:last, [:write(0, 40), :write(1, 10), :sample, :read])
+  expect not analyzed(samples).scores.best().has(:first)
+
+  var cut = copy samples
+  edit waiting = cut[2].readings.get(3) else panic("input 0 is open")
+  waiting.size -= 1
+  expect analyzed(cut).scores.telling == 0
+}
+
+test "a closed input keeps its totals, and stops waiting" {
+  var samples = samples_of(:first, [:write(0, 40), :sample, :sample, :sample])
+  for at in 3..samples.size { _ = samples[at].readings.swap_remove(3) }
+  closed = analyzed(samples).instruments()[0]
+  expect closed.name == "/data/0" and closed.longest_wait == 1s and closed.unread == 40
+}
