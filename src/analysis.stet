@@ -1,7 +1,12 @@
 // Takes samples one at a time, and keeps the scores and each instrument's totals.
+import ./backlog { Backlog }
+import ./fair { Queue, Rotation, TurnSize }
 import ./habits { Scores }
 import ./history { Activity, History }
 import ./sample { Descriptor, Sample }
+
+// An open input's real history, beside what the same arrivals would have come to in fair turns.
+data Track { history: History, fair: Backlog }
 
 // All the histories that had the same file name.
 pub data Instrument {
@@ -12,10 +17,13 @@ pub data Instrument {
   unread: i128,  // summed over its histories, when each was last seen
   longest_wait: Duration,
   longest_lag: Duration,
+  longest_fair_wait: Duration,
+  longest_fair_lag: Duration,
   is_past_end: Bool,  // when last seen, the collector's position was beyond the end of the file
 }
 
-fn Instrument.of(history: History) -> Instrument {
+fn Instrument.of(track: Track) -> Instrument {
+  history = track.history
   Instrument {
     name: history.latest.name,
     descriptor: history.descriptor,
@@ -24,6 +32,8 @@ fn Instrument.of(history: History) -> Instrument {
     unread: history.backlog.unread(),
     longest_wait: history.backlog.longest_wait,
     longest_lag: history.backlog.longest_lag,
+    longest_fair_wait: track.fair.longest_wait,
+    longest_fair_lag: track.fair.longest_lag,
     is_past_end: history.latest.position > history.latest.size,
   }
 }
@@ -37,6 +47,8 @@ fn Instrument.followed_by(self, later: Instrument) -> Instrument {
     unread: @unread + later.unread,
     longest_wait: max(@longest_wait, later.longest_wait),
     longest_lag: max(@longest_lag, later.longest_lag),
+    longest_fair_wait: max(@longest_fair_wait, later.longest_fair_wait),
+    longest_fair_lag: max(@longest_fair_lag, later.longest_fair_lag),
   }
 }
 
@@ -50,11 +62,18 @@ pub type Analysis {
   pub readonly elapsed: Duration = 0s,
   pub readonly scores: Scores = Scores.new(),
   latest_at: Duration? = none,
-  open: List<History> = [],  // in order of descriptor
+  open: List<Track> = [],  // in order of descriptor
   ended: Map<Text, Instrument> = Map(),
+  rotation: Rotation = Rotation.new(),
+  chosen_turn: TurnSize?,
+  smallest_full_read: TurnSize? = none,
 }
 
-pub fn Analysis.new() -> Analysis { Analysis {} }
+pub fn Analysis.new(turn: TurnSize? = none) -> Analysis { Analysis { chosen_turn: turn } }
+
+// How much a fair turn reads. Unless the user chose, that's the smallest read that left bytes
+// behind, which is the best guess at the collector's buffer. Without one, a turn has no limit.
+pub fn Analysis.turn(self) -> TurnSize? { @chosen_turn else @smallest_full_read }
 
 // Each sample has to be later than the one before.
 pub fn Analysis.add(edit self, sample: Sample) {
@@ -64,6 +83,8 @@ pub fn Analysis.add(edit self, sample: Sample) {
 
   interval = @continue_histories(sample)
   @scores.add(interval)
+  @learn_turn(interval)
+  @replay_fairly(sample.at, interval)
   @begin_histories(sample)
 }
 
@@ -71,8 +92,8 @@ pub fn Analysis.add(edit self, sample: Sample) {
 fn Analysis.continue_histories(edit self, sample: Sample) -> List<Activity> {
   var interval = List<Activity>(), at = 0
   while at < @open.size {
-    if sample.readings.get(@open[at].descriptor) is some(reading)
-        and @open[at].advance(sample.at, reading) is some(activity) {
+    if sample.readings.get(@open[at].history.descriptor) is some(reading)
+        and @open[at].history.advance(sample.at, reading) is some(activity) {
       interval.push(activity)
       at += 1
     } else {
@@ -83,20 +104,52 @@ fn Analysis.continue_histories(edit self, sample: Sample) -> List<Activity> {
   interval
 }
 
+fn Analysis.learn_turn(edit self, interval: [Activity]) {
+  for input in interval {
+    if input.was_read() and input.was_never_empty() {
+      @smallest_full_read = min(input.read, @smallest_full_read else input.read)
+    }
+  }
+}
+
+// The interval has one activity for each open track, in the same order.
+fn Analysis.replay_fairly(edit self, at: Duration, interval: [Activity]) {
+  var queues = List.filled_by(interval.size, i => {
+    Queue {
+      descriptor: interval[i].descriptor,
+      unread: @open[i].fair.unread() + interval[i].arrived,
+    }
+  })
+
+  // A collector that has caught up has time to spare, which its reads don't show. That only
+  // matters after a history has ended with more unread than it had in the replay. The replay is
+  // then behind on other inputs, and would otherwise never get the budget to finish them.
+  has_caught_up = @open.all(track => track.history.backlog.unread() == 0)
+  budget = if has_caught_up { i128.max_value() } else { interval.sum(input => i128(input.read)) }
+  @rotation.serve(edit queues, budget, @turn() else Int.max_value())
+
+  for i, queue in queues {
+    end = @open[i].history.backlog.end
+    @open[i].fair.advance(at, end - queue.unread, end)
+  }
+}
+
 fn Analysis.begin_histories(edit self, sample: Sample) {
   if @open.size == sample.readings.size { return }
 
-  continued = Set.of(@open.map(history => history.descriptor))
+  continued = Set.of(@open.map(track => track.history.descriptor))
   for descriptor, reading in sample.readings {
-    if not continued.has(descriptor) { @open.push(History.new(descriptor, sample.at, reading)) }
+    if continued.has(descriptor) { continue }
+    history = History.new(descriptor, sample.at, reading)
+    @open.push(Track { fair: history.backlog, history })
   }
 
-  @open.sort_by(history => history.descriptor)
+  @open.sort_by(track => track.history.descriptor)
 }
 
 // Every instrument that was seen, in order of descriptor.
 pub fn Analysis.instruments(self) -> List<Instrument> {
   var totals = copy @ended
-  for history in @open { add_instrument(edit totals, Instrument.of(history)) }
+  for track in @open { add_instrument(edit totals, Instrument.of(track)) }
   totals.values().sorted_by(instrument => (instrument.descriptor, instrument.name[..]))
 }

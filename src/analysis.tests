@@ -1,7 +1,7 @@
 import random
 import ./habits { Habit }
 import ./sample { FileId, Reading }
-import ./telescope { Event, Telescope, samples_of }
+import ./telescope { Chunk, Event, InputNumber, Telescope, samples_of }
 
 fn analyzed(samples: [Sample]) -> Analysis {
   var analysis = Analysis.new()
@@ -82,4 +82,60 @@ test "a closed input keeps its totals, and stops waiting" {
   for at in 3..samples.size { _ = samples[at].readings.swap_remove(3) }
   closed = analyzed(samples).instruments()[0]
   expect closed.name == "/data/0" and closed.longest_wait == 1s and closed.unread == 40
+}
+
+test "fair turns share what a favored input took" {
+  var events: List<Event> = [:write(0, 45), :write(0, 45), :write(1, 20), :sample]
+  events += List.filled(11, Event.read_and_sample)
+  analysis = analyzed(samples_of(:first, events))
+  [favored, late, ..] = analysis.instruments() else panic("there are four inputs")
+
+  expect analysis.turn() == 10
+  expect (late.longest_wait, late.longest_lag) == (9s, 10s)
+  expect (late.longest_fair_wait, late.longest_fair_lag) == (1s, 3s)
+  expect (favored.longest_wait, favored.longest_lag) == (0s, 8s)
+  expect (favored.longest_fair_wait, favored.longest_fair_lag) == (1s, 10s)
+}
+
+type Burst = List<(InputNumber, Chunk)>
+
+test "a collector that takes fair turns is its own replay" (bursts: List<(Burst, Chunk)>) {
+  var telescope = Telescope.new(:turns, 4), analysis = Analysis.new(turn: 10)
+
+  // A read of the last input makes the collector start from the first, as the replay does.
+  telescope.write(3, 1)
+  telescope.read()
+
+  analysis.add(telescope.sample())
+  for (writes, reads) in bursts {
+    for (input, bytes) in writes { telescope.write(input, bytes) }
+    for _ in 0..reads % 4 { telescope.read() }
+    analysis.add(telescope.sample())
+  }
+
+  for instrument in analysis.instruments() {
+    expect instrument.longest_fair_wait == instrument.longest_wait
+    expect instrument.longest_fair_lag == instrument.longest_lag
+  }
+}
+
+test "the replay has as much unread as the collector, at every sample" (events: List<Event>) {
+  var analysis = Analysis.new()
+  for sample in samples_of(each(Habit.all), events) {
+    analysis.add(sample)
+    expect analysis.open.sum(track => track.fair.unread())
+      == sample.readings.values().sum(reading => reading.size - reading.position)
+  }
+}
+
+test "a starved input's truncation doesn't leave the replay waiting beside an idle collector" {
+  var events: List<Event> = [:write(0, 40), :write(1, 40), :sample]
+  events += List.filled(4, Event.read_and_sample) + List.filled(50, Event.sample)
+  var samples = samples_of(:first, events)
+  for at in 6..samples.size {
+    edit starved = samples[at].readings.get(4) else panic("input 1 is open")
+    starved.size = 0
+  }
+
+  expect analyzed(samples).instruments().all(instrument => instrument.longest_fair_wait <= 1s)
 }
