@@ -1,0 +1,116 @@
+// Words an analysis for a person.
+import printf
+import unicode
+import ./analysis { Analysis, Instrument }
+import ./habits { Habit, Scores }
+
+// Below this share of the evidence, even the best habit is called a poor fit.
+const good_fit_percent = 90
+
+pub fn render(analysis: Analysis) -> Text {
+  instruments = analysis.instruments()
+  folder = shared_folder(instruments.map(instrument => copy instrument.name))
+  place = if folder.is_empty() { "" } else { " in {printf.replace_control_chars(folder)}" }
+  heading = "{instruments.size.with_noun("input", "inputs")}{place}, "
+    + "{analysis.samples.with_noun("sample", "samples")} over {seconds(analysis.elapsed)}\n"
+  if instruments.is_empty() { return heading }
+
+  [
+    heading,
+    habit_section(analysis.scores),
+    instrument_table(instruments, folder),
+    fairness_section(analysis, instruments, folder),
+  ].join("\n")
+}
+
+fn habit_section(scores: Scores) -> Text {
+  if scores.telling == 0 {
+    return "Best fit: all habits are tied. No sample shows an input being passed over.\n"
+  }
+
+  best = scores.best()
+  var text = if best is [only] {
+    "Best fit: {only.title} ({only.meaning})\n"
+  } else {
+    "Best fit: a tie between {best.map(habit => habit.title).join(" and ")}\n"
+  }
+
+  if percent(scores, best[0]) < good_fit_percent {
+    text += "That's a poor fit, so the collector may follow none of these habits.\n"
+  }
+
+  var rows: List<List<Text>> = [["habit", "explains", "of", "share"]]
+  for habit in Habit.all.sorted_by(habit => -scores.explained_by(habit)) {
+    explained = scores.explained_by(habit).with_commas()
+    rows.push([habit.title, explained, scores.telling.with_commas(), "{percent(scores, habit)}%"])
+  }
+
+  text + "\n" + unicode.format_table(rows, [:left, :right, :right, :right])
+}
+
+// This rounds down, so that 100% means all.
+fn percent(scores: Scores, habit: Habit) -> Int {
+  100 * scores.explained_by(habit) / scores.telling
+}
+
+fn instrument_table(instruments: [Instrument], folder: Str) -> Text {
+  var rows: List<List<Text>> = [
+    ["input", "fd", "read", "unread", "longest wait", "if fair", "longest lag", "if fair"],
+  ]
+  for instrument in instruments {
+    rows.push([
+      instrument.name.trim_prefix(folder),
+      "{instrument.descriptor}",
+      instrument.read.text().with_commas(),
+      instrument.unread.text().with_commas(),
+      seconds(instrument.longest_wait),
+      seconds(instrument.longest_fair_wait),
+      seconds(instrument.longest_lag),
+      seconds(instrument.longest_fair_lag),
+      remarks(instrument),
+    ])
+  }
+
+  unicode.format_table(rows, [:left, :right, :right, :right, :right, :right, :right, :right])
+}
+
+fn remarks(instrument: Instrument) -> Text {
+  var found = List<Text>()
+  if instrument.read == 0 and instrument.longest_wait > 0s { found.push("never read") }
+  if instrument.histories > 1 { found.push("{instrument.histories} histories") }
+  if instrument.is_past_end { found.push("positioned past its end") }
+  found.join(", ")
+}
+
+fn fairness_section(analysis: Analysis, instruments: [Instrument], folder: Str) -> Text {
+  fair_wait = instruments.map(instrument => instrument.longest_fair_wait).max()
+    else panic("there's an instrument")
+  turns = if analysis.turn() is some(size) {
+    "of {size.with_noun("byte", "bytes")}"
+  } else {
+    "that each empty a file"
+  }
+
+  // A measured wait can be short by two intervals, so the yardstick allows for that.
+  interval = if analysis.samples > 1 { analysis.elapsed / (analysis.samples - 1) } else { 0s }
+  late = instruments.filter(instrument => instrument.longest_wait > (fair_wait + interval * 2) * 2)
+  names = late.sorted_by(instrument => -instrument.longest_wait).map(instrument => {
+    printf.replace_control_chars(instrument.name.trim_prefix(folder))
+  })
+
+  "Under fair turns {turns}, the longest wait would be {seconds(fair_wait)}.\n"
+    + "Left waiting: {if names.is_empty() { "nobody" } else { names.join(", ") }}\n"
+}
+
+// This rounds down, so that no wait is overstated.
+fn seconds(time: Duration) -> Text { "{time.ms() / 1000}.{(time.ms() % 1000).zero_pad(3)}s" }
+
+// The deepest folder that holds all the files, with its final slash, or "" if there's none.
+fn shared_folder(names: [Text]) -> Text {
+  var folder = names.first() else return ""
+  loop {
+    (parent, some(_)) = folder.cut_last('/') else return ""
+    if names.all(name => name.starts_with("{parent}/")) { return "{parent}/" }
+    folder = copy parent
+  }
+}
