@@ -1,0 +1,30 @@
+// Lays out process 42 on a fake disk, as Linux shows it in /proc.
+import file_details
+import io
+import system
+
+pub fn set_status(started: Int = 1000, flags: Int = 0x40_0000) {
+  io.make_folders("/proc/42/fd")
+  io.make_folders("/proc/42/fdinfo")
+  io.make_folders("/data")
+  io.save(
+    "/proc/42/stat",
+    "42 (a) b) S 1 42 42 0 -1 {flags} 181 102 0 0 0 0 0 0 20 0 1 0 {started} 2990080 412\n",
+  )
+}
+
+fn data_file(name: Str) -> Path { system.any_path("/data/{name}") }
+
+// Grows or truncates a file in /data, and keeps its inode.
+pub fn set_size(name: Str, size: Int) { io.open_to_write(data_file(name)).resize(size) }
+
+pub fn set_position(descriptor: Int, position: Int, flags: Str = "0100000") {
+  io.save("/proc/42/fdinfo/{descriptor}", "pos:\t{position}\nflags:\t{flags}\nmnt_id:\t28\n")
+}
+
+pub fn open_as(descriptor: Int, name: Str, position: Int = 0, flags: Str = "0100000") {
+  link = system.any_path("/proc/42/fd/{descriptor}")
+  io.remove(link)
+  file_details.make_symlink(data_file(name), link)
+  set_position(descriptor, position, flags)
+}
