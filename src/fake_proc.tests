@@ -3,10 +3,14 @@ import file_details
 import io
 import system
 
-pub fn set_status(started: Int = 1000, flags: Int = 0x40_0000) {
+pub fn start_process() {
   io.make_folders("/proc/42/fd")
   io.make_folders("/proc/42/fdinfo")
   io.make_folders("/data")
+  set_status()
+}
+
+pub fn set_status(started: Int = 1000, flags: Int = 0x40_0000) {
   io.save(
     "/proc/42/stat",
     "42 (a) b) S 1 42 42 0 -1 {flags} 181 102 0 0 0 0 0 0 20 0 1 0 {started} 2990080 412\n",

@@ -1,5 +1,5 @@
 import system { FakeDisk }
-import ./fake_proc { open_as, set_size, set_status }
+import ./fake_proc { open_as, set_size, set_status, start_process }
 
 with Fs, Disk, FileInfo, FileControl = FakeDisk.new()
 
@@ -12,7 +12,7 @@ test parse_cursor {
 }
 
 test "an open file has a name, a size and a position, and a closed one has none" {
-  set_status()
+  start_process()
   set_size("camera", 30)
   open_as(3, "camera", position: 12)
   process = Process.find(42) else panic("it's running")
@@ -26,7 +26,7 @@ test "an open file has a name, a size and a position, and a closed one has none"
 
 test "a process isn't running once it begins to exit, or its id has gone to another" {
   expect Process.find(42) is none
-  set_status()
+  start_process()
   process = Process.find(42) else panic("it's running")
   expect process.is_running()
 

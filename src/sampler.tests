@@ -1,0 +1,82 @@
+import system { FakeDisk, FakeLog }
+import ./fake_proc { open_as, set_position, set_size, set_status, start_process }
+
+with Fs, Disk, FileInfo, FileControl = FakeDisk.new()
+
+fn start(patterns: List<Text> = []) -> Sampler {
+  start_process()
+  for name in ["camera.dat", "guider.dat", "index.db", "log"] { set_size(name, 50) }
+  open_as(3, "camera.dat", position: 7)
+  open_as(4, "guider.dat")
+  open_as(5, "index.db", flags: "0100002")
+  open_as(6, "log", flags: "0102001")
+  open_as(7, "")  // the folder
+  Sampler.new(Process.find(42) else panic("it's running"), patterns)
+}
+
+fn Sampler.seen(edit self) -> List<Text> {
+  sample = @sample() else panic("it's running")
+  sample.readings.map((fd, input) => "{fd} {input.name} {input.position}/{input.size}")
+}
+
+test "the inputs are the regular files that are only open for reading" {
+  var sampler = start()
+  expect sampler.seen() == ["3 /data/camera.dat 7/50", "4 /data/guider.dat 0/50"]
+}
+
+test "patterns choose among the readable files, by name or by path" {
+  var sampler = start(["g*.dat", "/*/index.*", "log", "data*"])
+  expect sampler.seen() == ["4 /data/guider.dat 0/50", "5 /data/index.db 0/50"]
+}
+
+test "a renamed file keeps its name until its descriptor moves to another" {
+  var sampler = start(["camera.*"])
+  _ = sampler.seen()
+  io.rename("/data/camera.dat", "/data/old")
+  open_as(3, "old", position: 9)
+  expect sampler.seen() == ["3 /data/camera.dat 9/50"]
+
+  set_size("camera.new", 60)
+  open_as(3, "camera.new", position: 9)
+  expect sampler.seen() == ["3 /data/camera.new 9/60"]
+}
+
+test "a file that's open twice is one input" {
+  var sampler = start(["camera.dat"])
+  open_as(10, "camera.dat", position: 7)
+  expect sampler.seen() == ["3 /data/camera.dat 7/50"]
+  set_position(10, 8)
+  expect sampler.seen() == ["10 /data/camera.dat 8/50"]
+}
+
+test "a descriptor that can't be examined is left out, with one warning" with Log = FakeLog.new() {
+  var sampler = start()
+  Fs.denied = ["/proc/42/fdinfo/3"]
+  for _ in 0..2 { expect sampler.seen() == ["4 /data/guider.dat 0/50"] }
+  expect Log.line.calls.size == 1
+}
+
+test "losing access is a failure, unless the process has ended" {
+  var sampler = start()
+  Fs.denied = ["/proc/42/fd"]
+  expect sampler.sample() fails io.Error { reason: :denied, .. }
+  set_status(flags: 4)
+  expect sampler.sample() is none
+}
+
+test "a pass that catches the second of two reads, but not the first, is repeated" {
+  var positions: Positions = Map.of_pairs([(3, 0), (4, 10)])
+  expect settle(edit positions, _ => 10).1
+  expect positions == Map.of_pairs([(3, 10), (4, 10)])
+}
+
+test "a collector that never holds still gives a blurred sample" {
+  var positions: Positions = Map.of_pairs([(3, 0), (4, 0)]), moving = 0
+  (_, has_settled) = settle(edit positions, descriptor => {
+    if descriptor == 4 { return none }
+    moving += 1
+    moving
+  })
+
+  expect not has_settled and positions == Map.of_pairs([(3, 3)])
+}
