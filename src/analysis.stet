@@ -59,6 +59,7 @@ fn add_instrument(edit totals: Map<Text, Instrument>, next: Instrument) {
 
 pub type Analysis {
   pub readonly samples: Size = 0,
+  pub readonly blurred_samples: Size = 0,
   pub readonly elapsed: Duration = 0s,
   pub readonly scores: Scores = Scores.new(),
   latest_at: Duration? = none,
@@ -80,6 +81,7 @@ pub fn Analysis.add(edit self, sample: Sample) {
   if @latest_at is some(previous) { @elapsed += sample.at - previous }
   @latest_at = sample.at
   @samples += 1
+  if sample.is_blurred { @blurred_samples += 1 }
 
   interval = @continue_histories(sample)
   @scores.add(interval)

@@ -16,11 +16,17 @@ pub fn render(analysis: Analysis) -> Text {
   if instruments.is_empty() { return heading }
 
   [
-    heading,
+    heading + blur_warning(analysis.blurred_samples),
     habit_section(analysis.scores),
     instrument_table(instruments, folder),
     fairness_section(analysis, instruments, folder),
   ].join("\n")
+}
+
+fn blur_warning(blurred: Size) -> Text {
+  if blurred == 0 { return "" }
+  "The collector kept reading during {blurred.with_commas()} of them, which can lower a true "
+    + "habit's score.\n"
 }
 
 fn habit_section(scores: Scores) -> Text {

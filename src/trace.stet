@@ -18,6 +18,7 @@ data Opened is Json {
 // Its parts apply in this order.
 data Line is Json {
   at: Microseconds,
+  blurred: Bool? = none,
   closed: List<Descriptor>? = none,
   opened: List<Opened>? = none,                     // each replaces whatever had its descriptor
   moved: List<(Descriptor, Bytes, Bytes)>? = none,  // the new position and size
@@ -59,6 +60,7 @@ pub fn Encoder.encode(edit self, sample: Sample) -> Text {
   @previous = sample.readings
   line = Line {
     at: sample.at.micros(),
+    blurred: if sample.is_blurred { true } else { none },
     closed: unless_empty(closed),
     opened: unless_empty(opened),
     moved: unless_empty(moved),
@@ -77,6 +79,7 @@ pub fn Decoder.decode(edit self, text: [u8]) {
   at = line.at * 1us
   if @has_begun and at <= @sample.at { fail Damage.out_of_order }
   (@sample.at, @has_begun) = (at, true)
+  @sample.is_blurred = line.blurred == true
 
   for fd in line.closed else [] {
     _ = @sample.readings.swap_remove(fd) else fail Damage.not_open(fd)

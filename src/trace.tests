@@ -18,15 +18,15 @@ test "a line only has what changed" {
 type Few = Int where 0 <= it <= 2
 data View { descriptor: Few, has_odd_name: Bool, inode: Few, position: Bytes, size: Bytes }
 
-test "samples read back as they were written" (samples: List<List<View>>) {
+test "samples read back as they were written" (samples: List<(List<View>, Bool)>) {
   var encoder = Encoder.new(), decoder = Decoder.new()
-  for second, views in samples {
+  for second, (views, is_blurred) in samples {
     readings: Map<Descriptor, Reading> = Map.of(views, view => {
       name = if view.has_odd_name { "/é \"\n" } else { "/a" }
       (view.descriptor, reading(name, view.inode, view.position, view.size))
     })
 
-    sample = Sample { at: second * 1s, readings }
+    sample = Sample { at: second * 1s, readings, is_blurred }
     line = encoder.encode(sample)
     expect line.count("\n") == 1
     decoder.decode(line)
