@@ -1,20 +1,77 @@
 import cli
+import error
 import io
+import sockets
 import ./analysis { Analysis }
 import ./fair { TurnSize }
+import ./procfs { Pid, Process }
 import ./report
+import ./sample { Sample }
+import ./sampler { Sampler }
 import ./trace
 
 // Infers how a collector chooses among its open files, and shows which of them it leaves waiting.
 type Command =
+  | watch(pid: Pid, WatchOptions)                 // sample a process, and then report on it
+  | record(pid: Pid, SamplingOptions)             // sample a process, and print a trace
   | report(trace: cli.FileOrDash, ReportOptions)  // report on a trace, or with -, standard input
 
+type PositiveDuration = Duration where it > 0s, "has to be more than 0s"
+
+data SamplingOptions {
+  interval: PositiveDuration = 10ms,  // the pause between samples
+  duration: PositiveDuration?,        // when to stop (default: at Ctrl-C, or when the process ends)
+  only: List<Text>,                   // count just the files that match, such as '*.dat'
+}
+
+data WatchOptions { sampling: SamplingOptions, reporting: ReportOptions }
+
 data ReportOptions {
-  turn: TurnSize?,  // how much a fair turn reads (default: the collector's smallest full read)
+  turn: TurnSize?,  // how much a fair turn reads, if not the size that's inferred
 }
 
 Command is cli.Cli
+
+SamplingOptions is cli.Cli {
+  interval as "--interval TIME", duration as "--for TIME", only as "--only PATTERN"
+}
+
+WatchOptions is cli.Cli
 ReportOptions is cli.Cli { turn as "--turn BYTES" }
+
+// Samples until the time is up, the process ends or a signal says to stop.
+fn each_sample(pid: Pid, options: SamplingOptions, handle: fn(Sample) fails io.Error) {
+  process = Process.find(pid) else fail error.other("no process {pid} is running")
+  var sampler = Sampler.new(process, options.only), has_seen_input = false
+  sockets.receive_signals([:int, :term, :hup], signals => {
+    while sampler.sample() is some(sample) {
+      handle(sample)
+      if not sample.readings.is_empty() { has_seen_input = true }
+
+      left = if options.duration is some(limit) { limit - sample.at } else { forever }
+      if left <= 0s or signals.next(wait: min(options.interval, left)) is not none { break }
+    }
+  })
+
+  if not has_seen_input { fail error.other("process {pid} had no input files open") }
+}
+
+fn record(pid: Pid, options: SamplingOptions) -> u8 {
+  var encoder = trace.Encoder.new()
+  each_sample(pid, options, sample => io.write_stdout(encoder.encode(sample)))
+  0
+}
+
+fn watch(pid: Pid, options: WatchOptions) -> u8 {
+  var analysis = Analysis.new(options.reporting.turn)
+  each_sample(pid, options.sampling, sample => analysis.add(sample)) catch io.Error(e) {
+    print_report(analysis)  // A late failure shouldn't cost the whole night.
+    fail e
+  }
+
+  print_report(analysis)
+  0
+}
 
 fn print_report(analysis: Analysis) {
   if analysis.samples > 0 { io.write_stdout(report.render(analysis)) }
@@ -38,6 +95,8 @@ fn report_trace(path: Path?, options: ReportOptions) -> u8 {
 
 fn run(command: Command) -> u8 {
   match command {
+    :watch(pid, options) => watch(pid, options)
+    :record(pid, options) => record(pid, options)
     :report(file, options) => report_trace(file.path(), options)
   }
 }

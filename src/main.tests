@@ -1,4 +1,6 @@
-import server/scenarios { CommandResult, run_command }
+import sim
+import server/scenarios { CommandResult, main_host, run_command, start_command, wait }
+import ./fake_proc { open_as, set_position, set_size, set_status, start_process }
 
 // The collector reads camera, whose descriptor is lower, while the guider's bytes lie unread.
 const night = """
@@ -48,5 +50,72 @@ test "a missing or empty trace is an error" with scenarios {
       == CommandResult { exit_code: 1, stderr: "unserved: \"day\": no such file or folder\n" }
     expect run_command("report -")
       == CommandResult { exit_code: 1, stderr: "unserved: the trace has no samples\n" }
+  })
+}
+
+fn with_collector(scene: fn()) {
+  sim.set_max_delay(0ms)  // These tests compare exact times.
+  with_tool(() => {
+    start_process()
+    set_size("camera", 100)
+    set_size("guider", 5)
+    open_as(3, "camera")
+    open_as(4, "guider")
+    scene()
+  })
+}
+
+test "a watch and a recording of the same collector give the same report" with scenarios {
+  with_collector(() => {
+    watcher = start_command("watch 42 --interval 1s --for 8s --turn 5")
+    recorder = start_command("record 42 --interval 1s --for 8s")
+    wait(500ms)
+    for reads in 1..=8 {
+      set_position(3, 10 * reads)
+      wait(1s)
+    }
+
+    expect watcher.wait_for_exit(1s) == 0 and recorder.wait_for_exit(1s) == 0
+    expect watcher.stdout().starts_with("2 inputs in /data/, 9 samples over 8.000s\n")
+    expect watcher.stdout().ends_with("Left waiting: guider\n")
+    expect run_command("report - --turn 5", input: recorder.stdout())
+      == CommandResult { stdout: watcher.stdout() }
+  })
+}
+
+test "a signal, or the collector's exit, ends a watch with a report" with scenarios {
+  with_collector(() => {
+    watcher = start_command("watch 42 --interval 1s --only cam*")
+    wait(2500ms)
+    match each(0..4) {
+      0 => watcher.signal(:int)
+      1 => watcher.signal(:term)
+      2 => watcher.signal(:hup)
+      else => set_status(flags: 4)
+    }
+
+    expect watcher.wait_for_exit(1s) == 0
+    expect watcher.stdout().starts_with("1 input in /data/, 3 samples over 2.000s\n")
+  })
+}
+
+test "a watch that loses access still reports what it saw" with scenarios {
+  with_collector(() => {
+    watcher = start_command("watch 42 --interval 1s")
+    wait(2500ms)
+    main_host().edit_disk(disk => { disk.denied = ["/proc/42/fd"] })
+    expect watcher.wait_for_exit(1s) == 1
+    expect watcher.stdout().starts_with("2 inputs in /data/, 3 samples")
+    expect watcher.stderr() == "unserved: \"/proc/42/fd\": access is denied\n"
+  })
+}
+
+test "there has to be something to watch" with scenarios {
+  with_collector(() => {
+    expect run_command("watch 43")
+      == CommandResult { exit_code: 1, stderr: "unserved: no process 43 is running\n" }
+    expect run_command("watch 42 --for 1s --only dome")
+      == CommandResult { exit_code: 1, stderr: "unserved: process 42 had no input files open\n" }
+    expect run_command(each("watch 0", "record 42 --interval 0s", "record")).exit_code == 2
   })
 }
