@@ -25,7 +25,7 @@ pub fn render(analysis: Analysis) -> Text {
 
 fn blur_warning(blurred: Size) -> Text {
   if blurred == 0 { return "" }
-  "The collector kept reading during {blurred.with_commas()} of them, which can lower a true "
+  "The files kept changing during {blurred.with_commas()} of them, which can lower a true "
     + "habit's score.\n"
 }
 

@@ -61,7 +61,7 @@ test "a collector that changes its habit fits none of them well" {
 test "blurred samples are counted" {
   var samples = loaded_night(:first)
   for at in 2..5 { samples[at].is_blurred = true }
-  expect report_of(samples).contains("The collector kept reading during 3 of them")
+  expect report_of(samples).contains("The files kept changing during 3 of them")
 }
 
 test "a file's name can't move the cursor" {

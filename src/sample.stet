@@ -13,7 +13,7 @@ pub data Reading { name: Text, file: FileId, position: Bytes, size: Bytes }
 pub data Sample {
   at: Duration,  // since the watch began
   readings: Map<Descriptor, Reading>,
-  is_blurred: Bool = false,  // the positions kept moving, so they aren't all from one moment
+  is_blurred: Bool = false,  // the files kept changing, so the readings aren't all from one moment
 }
 
 // Where the unread bytes end. A position past the end of the file leaves nothing unread.

@@ -1,27 +1,23 @@
 // Takes samples of a running process. /proc shows one descriptor at a time while the collector
-// carries on, so the order of the questions matters:
-//
-// 1. Sizes come before positions, so that bytes which were never left unread don't seem to be.
-// 2. Positions are read until two passes agree. They then all held at one moment, and a read can't
-//    seem to come before one that it followed.
-// 3. Sizes are read again, to catch a file that was truncated or replaced meanwhile.
+// carries on, so a single pass could show a read without the read or the arrival that came before
+// it. Passes are repeated until two agree, since what they show then all held at one moment.
 import glob
 import io
 import ./backlog { Bytes }
 import ./procfs { Access, Process }
 import ./sample { Descriptor, FileId, Reading, Sample }
 
-// A collector that's always reading never lets two passes agree.
+// Files that are always changing never let two passes agree.
 const max_repeated_passes = 3
 
-type Positions = Map<Descriptor, Bytes>
+type Readings = Map<Descriptor, Reading>
 
 pub type Sampler {
   process: Process,
   patterns: List<Text>,
   began: MonotonicTime,
   // The last look at each readable file. A file keeps its name for as long as its history lasts.
-  known: Map<Descriptor, Reading> = Map(),
+  known: Readings = Map(),
   warned: Set<Descriptor> = Set(),
 }
 
@@ -51,27 +47,21 @@ pub fn Sampler.sample(edit self) -> Sample? {
 
 fn Sampler.look(edit self, edit problems: Map<Descriptor, io.Error>) -> Sample {
   inputs = @find_inputs(edit problems)
-  var positions: Positions = Map.of_pairs(inputs.map((fd, input) => (fd, input.position)))
-  (at, has_settled) = settle(edit positions, descriptor => @process.cursor(descriptor)?.position)
+  (at, readings, is_blurred) = settle(inputs, (fd, earlier) => @look_again(fd, earlier))
+  Sample { at: at - @began, readings: one_per_file(readings), is_blurred }
+}
 
-  var readings = Map<Descriptor, Reading>()
-  for descriptor, input in inputs {
-    position = positions.get(descriptor) else continue
-    after = @process.regular_file(descriptor) else continue
-    if after.id != input.file { continue }
-    size = certain_size(input.size, position, after.size)
-    readings[descriptor] = Reading { ..input, position, size }
-  }
-
-  Sample { at: at - @began, readings: one_per_file(readings), is_blurred: not has_settled }
+// Returns none if the descriptor is no longer on the same file. As in `examine`, the size is read
+// before the position, which `certain_size` relies on.
+fn Sampler.look_again(self, descriptor: Descriptor, earlier: Reading) -> Reading? {
+  file = try @process.regular_file(descriptor)
+  if file.id != earlier.file { return none }
+  Reading { ..earlier, size: file.size, position: (try @process.cursor(descriptor)).position }
 }
 
 // One descriptor that can't be examined, such as a stale one on NFS, doesn't end the whole watch.
-fn Sampler.find_inputs(
-  edit self,
-  edit problems: Map<Descriptor, io.Error>,
-) -> Map<Descriptor, Reading> {
-  var readable = Map<Descriptor, Reading>(), inputs = Map<Descriptor, Reading>()
+fn Sampler.find_inputs(edit self, edit problems: Map<Descriptor, io.Error>) -> Readings {
+  var readable = Readings(), inputs = Readings()
   for descriptor in @process.descriptors() {
     found = @examine(descriptor) catch e {
       problems[descriptor] = e
@@ -113,25 +103,36 @@ fn is_input(name: Str, access: Access, patterns: [Text]) -> Bool {
   })
 }
 
-// Reads the positions again until they stop changing. Returns a time between the last two passes,
-// and whether those agreed.
+// Returns a time between the last two passes, the readings then, and whether the passes differed.
 fn settle<E>(
-  edit positions: Positions,
-  read_position: fn(Descriptor) -> Bytes? fails E,
-) -> (MonotonicTime, Bool) {
-  var passes = 0
+  take first: Readings,
+  look_again: fn(Descriptor, Reading) -> Reading? fails E,
+) -> (MonotonicTime, Readings, Bool) {
+  var earlier = first, passes = 0
   loop {
     at = Clock.monotonic()
-    var again = Positions()
-    for descriptor, _ in positions {
-      if read_position(descriptor) is some(position) { again[descriptor] = position }
+    var later = Readings()
+    for descriptor, reading in earlier {
+      if look_again(descriptor, reading) is some(again) { later[descriptor] = again }
     }
 
-    has_settled = again == positions
-    positions = again
     passes += 1
-    if has_settled or passes == max_repeated_passes { return (at, has_settled) }
+    if later == earlier { return (at, later, false) }
+    if passes == max_repeated_passes { return (at, reconcile(earlier, later), true) }
+    earlier = later
   }
+}
+
+// Takes the positions of the earlier pass, since those have a size on either side.
+fn reconcile(earlier: Readings, later: Readings) -> Readings {
+  var readings = Readings()
+  for descriptor, before in earlier {
+    after = later.get(descriptor) else continue
+    size = certain_size(before.size, before.position, after.size)
+    readings[descriptor] = Reading { ..before, size }
+  }
+
+  readings
 }
 
 // The size to record, from those that were seen before and after the position was read.
@@ -148,7 +149,7 @@ fn certain_size(before: Bytes, position: Bytes, after: Bytes) -> Bytes {
 
 // Duplicated descriptors share a position, and would look like two inputs that are read in step.
 // This keeps the one that's furthest along, and of those the lowest.
-fn one_per_file(take readings: Map<Descriptor, Reading>) -> Map<Descriptor, Reading> {
+fn one_per_file(take readings: Readings) -> Readings {
   var leaders = Map<FileId, (Bytes, Int)>()
   for descriptor, reading in readings {
     rank = (reading.position, -descriptor)

@@ -64,19 +64,23 @@ test "losing access is a failure, unless the process has ended" {
   expect sampler.sample() is none
 }
 
-test "a pass that catches the second of two reads, but not the first, is repeated" {
-  var positions: Positions = Map.of_pairs([(3, 0), (4, 10)])
-  expect settle(edit positions, _ => 10).1
-  expect positions == Map.of_pairs([(3, 10), (4, 10)])
+fn reading(position: Int, size: Int) -> Reading {
+  Reading { name: "a", file: FileId { device: 1, inode: 1 }, position, size }
 }
 
-test "a collector that never holds still gives a blurred sample" {
-  var positions: Positions = Map.of_pairs([(3, 0), (4, 0)]), moving = 0
-  (_, has_settled) = settle(edit positions, descriptor => {
+test "a pass that shows a read, but not what came before it, is repeated" {
+  missed = each(reading(0, 50), reading(10, 20))
+  (_, readings, is_blurred) =
+    settle(Map.of_pairs([(3, missed), (4, reading(10, 50))]), (_, _) => reading(10, 50))
+  expect readings.values() == [reading(10, 50), reading(10, 50)] and not is_blurred
+}
+
+test "a collector that keeps up but never holds still has nothing unread" {
+  first: Readings = Map.of_pairs([(3, reading(0, 0)), (4, reading(0, 0))])
+  (_, readings, is_blurred) = settle(first, (descriptor, earlier) => {
     if descriptor == 4 { return none }
-    moving += 1
-    moving
+    reading(earlier.position + 10, earlier.position + 5)
   })
 
-  expect not has_settled and positions == Map.of_pairs([(3, 3)])
+  expect readings == Map.of_pairs([(3, reading(20, 20))]) and is_blurred
 }
