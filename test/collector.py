@@ -1,0 +1,46 @@
+"""A stand-in for the telescope: instruments that write in bursts, and a collector with a habit.
+
+usage: python3 collector.py turns|drain|first|last|fullest FOLDER [SECONDS]
+"""
+import os
+import random
+import sys
+import time
+
+INSTRUMENTS = ["camera", "spectrograph", "guider", "dome", "seeing", "weather"]
+READ_SIZE = 512
+
+habit, folder = sys.argv[1:3]
+deadline = time.monotonic() + (float(sys.argv[3]) if len(sys.argv) > 3 else 30)
+os.makedirs(folder, exist_ok=True)
+paths = [f"{folder}/{name}.dat" for name in INSTRUMENTS]
+writers = [os.open(path, os.O_WRONLY | os.O_CREAT | os.O_TRUNC) for path in paths]
+readers = [os.open(path, os.O_RDONLY) for path in paths]
+rng = random.Random(1)
+
+
+def unread(reader):
+    return os.fstat(reader).st_size - os.lseek(reader, 0, os.SEEK_CUR)
+
+
+def choose(ready, current):
+    if habit == "turns":
+        return next((reader for reader in ready if reader > current), ready[0])
+    if habit == "drain":
+        return next((reader for reader in ready if reader >= current), ready[0])
+    if habit == "fullest":
+        return max(ready, key=unread)
+    return {"first": ready[0], "last": ready[-1]}[habit]
+
+
+# The bursts add up to a little more than the collector can read.
+for writer in writers:
+    os.write(writer, bytes(8 * READ_SIZE))
+current = -1
+while time.monotonic() < deadline:
+    if rng.random() < 0.1:
+        os.write(rng.choice(writers), bytes(rng.randrange(1, 22 * READ_SIZE)))
+    if ready := [reader for reader in readers if unread(reader) > 0]:
+        current = choose(ready, current)
+        os.read(current, READ_SIZE)
+    time.sleep(0.004)

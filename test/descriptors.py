@@ -1,0 +1,90 @@
+#!/usr/bin/env python3
+"""Has the built program record this process, while it does awkward things to its files."""
+import json
+import os
+import signal
+import subprocess
+import tempfile
+
+PROGRAM = os.environ["PROGRAM"]
+here = os.path.realpath(".")
+
+
+def open_input(name, size):
+    with open(name, "wb") as file:
+        file.write(bytes(size))
+    return os.open(name, os.O_RDONLY)
+
+
+def report(trace):
+    """Returns the report's rows by name, as [fd, read, unread, ..., remarks]."""
+    text = subprocess.run([PROGRAM, "report", "-"], input=trace, capture_output=True, check=True)
+    table = text.stdout.decode().split("\n\n")[-2]
+    return {row.split()[0]: row.split()[1:] for row in table.splitlines()[1:]}
+
+
+def test_files_that_change():
+    names = ["cut.dat", "rotated.dat", "deleted.dat", "twice.dat", b"odd\xff\n.dat"]
+    cut, rotated, deleted, twice, _odd = [open_input(name, 100) for name in names]
+    os.dup(twice)
+    os.open("cut.dat", os.O_PATH)
+    os.mkfifo("pipe.dat")
+    os.open("pipe.dat", os.O_RDWR)
+
+    command = [PROGRAM, "record", str(os.getpid()), "--only", f"{here}/*.dat", "--for", "60s"]
+    recorder = subprocess.Popen(command, stdout=subprocess.PIPE, bufsize=0)
+    pipe = recorder.stdout.fileno()
+    trace = bytearray()
+
+    def wait_for_sample():
+        """Waits for two more lines, since the first may have been under way already."""
+        os.set_blocking(pipe, False)
+        trace.extend(recorder.stdout.readall() or b"")
+        os.set_blocking(pipe, True)
+        for _ in range(2):
+            trace.extend(recorder.stdout.readline())
+
+    for step in [
+        lambda: None,
+        lambda: [os.read(descriptor, 40) for descriptor in [cut, rotated, deleted, twice]],
+        lambda: os.truncate("cut.dat", 10),
+        lambda: os.lseek(cut, 0, os.SEEK_SET),
+        lambda: os.rename("rotated.dat", "rotated.old"),
+        lambda: os.remove("deleted.dat"),
+        lambda: [os.read(descriptor, 7) for descriptor in [cut, rotated, deleted]],
+        lambda: os.close(rotated),
+        lambda: open_input("rotated.dat", 5),
+    ]:
+        step()
+        wait_for_sample()
+
+    recorder.send_signal(signal.SIGINT)
+    trace.extend(recorder.stdout.readall())
+    assert recorder.wait() == 0
+
+    rows = report(trace)
+    assert len(rows) == 5, rows
+    assert rows["cut.dat"][1:3] + rows["cut.dat"][7:] == ["47", "63", "2", "histories"], rows
+    assert rows["rotated.dat"][1:3] + rows["rotated.dat"][7:] == ["47", "58", "2", "histories"], rows
+    assert rows["deleted.dat"][1:3] + rows["deleted.dat"][7:] == ["47", "53"], rows
+    assert rows["twice.dat"][:3] == [str(twice), "40", "60"], rows
+    assert rows["odd\ufffd\ufffd.dat"][7:] == ["never", "read"], rows
+
+
+def test_collector_that_exits():
+    """It's left as a zombie, and its only input was deleted before the recording began."""
+    with tempfile.NamedTemporaryFile(dir=".") as file:
+        collector = subprocess.Popen(["sleep", "60"], stdin=os.open(file.name, os.O_RDONLY))
+
+    command = [PROGRAM, "record", str(collector.pid), "--only", "deleted file*"]
+    recorder = subprocess.Popen(command, stdout=subprocess.PIPE)
+    first = json.loads(recorder.stdout.readline())
+    collector.kill()
+    assert [opened["fd"] for opened in first["opened"]] == [0], first
+    assert b"closed" not in recorder.stdout.read()
+    assert recorder.wait() == 0
+    collector.wait()
+
+
+test_files_that_change()
+test_collector_that_exits()

@@ -1,0 +1,20 @@
+#!/bin/sh
+# Watches a real process that follows each habit, and expects that habit alone to fit best.
+set -eu
+collector="$(dirname "$0")/collector.py"
+
+check() {
+  python3 "$collector" "$1" "$1" 60 &
+  pid=$!
+  trap 'kill $pid' EXIT
+  until [ -s "$1/weather.dat" ]; do sleep 0.05; done
+  "$PROGRAM" watch $pid --for 5s --only '*.dat' > "$1.report"
+  grep -q "^Best fit: $2 (" "$1.report" || { cat "$1.report"; exit 1; }
+  grep -q "^Left waiting.*$3" "$1.report" || { cat "$1.report"; exit 1; }
+}
+
+(check turns 'taking turns' nobody)
+(check drain 'draining one file' dome.dat)
+(check first 'favoring the first' weather.dat)
+(check last 'favoring the last' camera.dat)
+(check fullest 'favoring the fullest' dome.dat)
