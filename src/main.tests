@@ -77,7 +77,7 @@ test "a watch and a recording of the same collector give the same report" with s
 
     expect watcher.wait_for_exit(1s) == 0 and recorder.wait_for_exit(1s) == 0
     expect watcher.stdout().starts_with("2 inputs in /data/, 9 samples over 8.000s\n")
-    expect watcher.stdout().ends_with("Left waiting: guider\n")
+    expect watcher.stdout().ends_with("Left waiting far longer: guider\n")
     expect run_command("report - --turn 5", input: recorder.stdout())
       == CommandResult { stdout: watcher.stdout() }
   })

@@ -38,7 +38,7 @@ fn habit_section(scores: Scores) -> Text {
   var text = if best is [only] {
     "Best fit: {only.title} ({only.meaning})\n"
   } else {
-    "Best fit: a tie between {best.map(habit => habit.title).join(" and ")}\n"
+    "Best fit: a tie between {listed(best)}\n"
   }
 
   if percent(scores, best[0]) < good_fit_percent {
@@ -52,6 +52,12 @@ fn habit_section(scores: Scores) -> Text {
   }
 
   text + "\n" + unicode.format_table(rows, [:left, :right, :right, :right])
+}
+
+// Two or more habits, as in "a, b and c".
+fn listed(habits: [Habit]) -> Text {
+  last = habits.size - 1
+  habits[..last].map(habit => habit.title).join(", ") + " and {habits[last].title}"
 }
 
 // This rounds down, so that 100% means all.
@@ -105,7 +111,7 @@ fn fairness_section(analysis: Analysis, instruments: [Instrument], folder: Str) 
   })
 
   "Under fair turns {turns}, the longest wait would be {seconds(fair_wait)}.\n"
-    + "Left waiting: {if names.is_empty() { "nobody" } else { names.join(", ") }}\n"
+    + "Left waiting far longer: {if names.is_empty() { "nobody" } else { names.join(", ") }}\n"
 }
 
 // This rounds down, so that no wait is overstated.

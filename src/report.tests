@@ -35,14 +35,15 @@ test "a whole report" {
     3       6     0      45       14.000s   2.000s      14.000s  12.000s  never read
 
     Under fair turns of 10 bytes, the longest wait would be 2.000s.
-    Left waiting: 1, 3
+    Left waiting far longer: 1, 3
 
     """
 }
 
 test "fair turns leave nobody waiting" {
   report = report_of(loaded_night(:turns))
-  expect report.contains("Best fit: taking turns (") and report.ends_with("Left waiting: nobody\n")
+  expect report.contains("Best fit: taking turns (")
+    and report.ends_with("Left waiting far longer: nobody\n")
 }
 
 test "without load, every habit is tied" {
@@ -79,3 +80,5 @@ test shared_folder {
   ["/x", "/data/y"]           => "/"
   ["/x", "y"]                 => ""
 }
+
+expect listed([:turns, :first, :last]) == "taking turns, favoring the first and favoring the last"
