@@ -68,13 +68,15 @@ pub type Analysis {
   rotation: Rotation = Rotation.new(),
   chosen_turn: TurnSize?,
   smallest_full_read: TurnSize? = none,
+  largest_read: TurnSize? = none,
 }
 
 pub fn Analysis.new(turn: TurnSize? = none) -> Analysis { Analysis { chosen_turn: turn } }
 
 // How much a fair turn reads. Unless the user chose, that's the smallest read that left bytes
-// behind, which is the best guess at the collector's buffer. Without one, a turn has no limit.
-pub fn Analysis.turn(self) -> TurnSize? { @chosen_turn else @smallest_full_read }
+// behind, which is the best guess at the collector's buffer. Until there is one, it's the largest
+// read. So it's only none while nothing has been read.
+pub fn Analysis.turn(self) -> TurnSize? { @chosen_turn else @smallest_full_read else @largest_read }
 
 // Each sample has to be later than the one before.
 pub fn Analysis.add(edit self, sample: Sample) {
@@ -108,7 +110,9 @@ fn Analysis.continue_histories(edit self, sample: Sample) -> List<Activity> {
 
 fn Analysis.learn_turn(edit self, interval: [Activity]) {
   for input in interval {
-    if input.was_read() and input.was_never_empty() {
+    if not input.was_read() { continue }
+    @largest_read = max(input.read, @largest_read else input.read)
+    if input.was_never_empty() {
       @smallest_full_read = min(input.read, @smallest_full_read else input.read)
     }
   }
@@ -128,7 +132,7 @@ fn Analysis.replay_fairly(edit self, at: Duration, interval: [Activity]) {
   // then behind on other inputs, and would otherwise never get the budget to finish them.
   has_caught_up = @open.all(track => track.history.backlog.unread() == 0)
   budget = if has_caught_up { i128.max_value() } else { interval.sum(input => i128(input.read)) }
-  @rotation.serve(edit queues, budget, @turn() else Int.max_value())
+  if @turn() is some(turn) { @rotation.serve(edit queues, budget, turn) }
 
   for i, queue in queues {
     end = @open[i].history.backlog.end

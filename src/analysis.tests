@@ -139,3 +139,10 @@ test "a starved input's truncation doesn't leave the replay waiting beside an id
 
   expect analyzed(samples).instruments().all(instrument => instrument.longest_fair_wait <= 1s)
 }
+
+test "a fair turn has an end, even if every real read emptied its file" {
+  var events: List<Event> = [:write(1, 45), :write(1, 45), :sample]
+  for _ in 0..20 { events += [:write(0, 10), :read_and_sample] }
+  analysis = analyzed(samples_of(:first, events))
+  expect analysis.turn() == 10 and analysis.instruments()[0].longest_fair_wait <= 1s
+}

@@ -97,11 +97,7 @@ fn remarks(instrument: Instrument) -> Text {
 fn fairness_section(analysis: Analysis, instruments: [Instrument], folder: Str) -> Text {
   fair_wait = instruments.map(instrument => instrument.longest_fair_wait).max()
     else panic("there's an instrument")
-  turns = if analysis.turn() is some(size) {
-    "of {size.with_noun("byte", "bytes")}"
-  } else {
-    "that each empty a file"
-  }
+  size = analysis.turn().map(turn => " of {turn.with_noun("byte", "bytes")}") else ""
 
   // A measured wait can be short by two intervals, so the yardstick allows for that.
   interval = if analysis.samples > 1 { analysis.elapsed / (analysis.samples - 1) } else { 0s }
@@ -110,7 +106,7 @@ fn fairness_section(analysis: Analysis, instruments: [Instrument], folder: Str) 
     printf.replace_control_chars(instrument.name.trim_prefix(folder))
   })
 
-  "Under fair turns {turns}, the longest wait would be {seconds(fair_wait)}.\n"
+  "Under fair turns{size}, the longest wait would be {seconds(fair_wait)}.\n"
     + "Left waiting far longer: {if names.is_empty() { "nobody" } else { names.join(", ") }}\n"
 }
 

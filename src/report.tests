@@ -49,7 +49,7 @@ test "fair turns leave nobody waiting" {
 test "without load, every habit is tied" {
   report = report_of(samples_of(:first, [:write(1, 5), :sample, :read_and_sample]))
   expect report.contains("Best fit: all habits are tied.")
-  expect report.contains("Under fair turns that each empty a file")
+  expect report.contains("Under fair turns of 5 bytes")
 }
 
 test "a collector that changes its habit fits none of them well" {
