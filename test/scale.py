@@ -1,0 +1,58 @@
+#!/usr/bin/env python3
+"""Runs the built program on a long trace of 48 instruments, and on a process with 900 inputs.
+
+An argument sets the trace's length in hours. A whole night is 12.
+"""
+import json
+import os
+import subprocess
+import sys
+
+PROGRAM = os.environ["PROGRAM"]
+
+
+def run(*arguments):
+    return subprocess.run([PROGRAM, *arguments], capture_output=True, text=True, check=True).stdout
+
+
+def test_long_trace(hours):
+    """The collector keeps up with 47 instruments, and never gets to the last, which keeps growing."""
+    samples = round(hours * 360_000)
+    sizes = [0] * 48
+    with open("night.trace", "w") as trace:
+        opened = [
+            {"fd": 3 + n, "name": f"/data/{n}", "device": 1, "inode": n, "position": 0, "size": 0}
+            for n in range(48)
+        ]
+        print(json.dumps({"at": 0, "opened": opened}), file=trace)
+        for step in range(1, samples + 1):
+            served, written = (step - 1) % 47, step % 47
+            sizes[written] += 512
+            position = sizes[served]
+            moved = [
+                [3 + served, position, position],
+                [3 + written, sizes[written] - 512, sizes[written]],
+                [50, 0, step],
+            ]
+            print(f'{{"at":{step * 10_000},"moved":{moved}}}', file=trace)
+
+    report = run("report", "night.trace")
+    [starved] = [line.split() for line in report.splitlines() if line.startswith("47 ")]
+    assert starved[4] == f"{(samples - 1) / 100:.3f}s", report
+    assert float(starved[5].rstrip("s")) < 0.48, report  # one round of turns
+    assert "favoring the first" in report.splitlines()[2], report
+    assert report.endswith("Left waiting far longer: 47\n"), report
+
+
+def test_many_inputs():
+    for n in range(900):
+        with open(f"{n}.dat", "w") as file:
+            file.write("unread")
+        os.open(f"{n}.dat", os.O_RDONLY)
+
+    report = run("watch", str(os.getpid()), "--for", "1s", "--only", "*.dat")
+    assert report.startswith("900 inputs in "), report
+
+
+test_long_trace(float(sys.argv[1]) if len(sys.argv) > 1 else 1)
+test_many_inputs()
