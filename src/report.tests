@@ -82,3 +82,17 @@ test shared_folder {
 }
 
 expect listed([:turns, :first, :last]) == "taking turns, favoring the first and favoring the last"
+
+test "a truncation that the collector hasn't noticed is pointed out" {
+  var samples = samples_of(:first, [:write(0, 10), :read_and_sample])
+  edit cut = samples[2].readings.get(3) else panic("input 0 is open")
+  cut.size = 0
+  expect report_of(samples).contains("2 histories, positioned past its end\n")
+}
+
+test "a single sample, or one with no inputs, has a report" {
+  expect report_of([Sample { at: 0s, readings: Map() }]) == "0 inputs, 1 sample over 0.000s\n"
+  expect report_of(loaded_night(:first)[1..2]).ends_with(
+    "Under fair turns, the longest wait would be 0.000s.\nLeft waiting far longer: nobody\n"
+  )
+}

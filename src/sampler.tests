@@ -84,3 +84,11 @@ test "a collector that keeps up but never holds still has nothing unread" {
 
   expect readings == Map.of_pairs([(3, reading(20, 20))]) and is_blurred
 }
+
+test "a descriptor that moves to another file between passes is left out of that sample" {
+  var sampler = start()
+  inputs = (sampler.sample() else panic("it's running")).readings
+  open_as(3, "log")
+  (_, readings, _) = settle(inputs, (fd, earlier) => sampler.look_again(fd, earlier))
+  expect readings.keys() == [4]
+}
