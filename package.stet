@@ -5,3 +5,4 @@ limits src/main.stet
   // The links in /proc/PID/fd lead to wherever the collector's files are.
   may read anything
   only src/procfs may use Path.any_links
+  nobody may use ProcessControl
