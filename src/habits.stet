@@ -60,6 +60,14 @@ pub fn Scores.new() -> Scores { Scores {} }
 pub fn Scores.explained_by(self, habit: Habit) -> Size { @counts[Int(habit)] }
 
 pub fn Scores.add(edit self, interval: [Activity]) {
+  // An interval counts once against each habit that doesn't explain it, and against no other.
+  claim every habit: Habit {
+    @telling - @explained_by(habit)
+      == old @telling
+        - (old self).explained_by(habit)
+        + if habit.explains(interval) { 0 } else { 1 }
+  }
+
   verdicts = Habit.all.map(habit => habit.explains(interval))
   if not verdicts.has(false) { return }
 
