@@ -8,7 +8,7 @@
 - **When do habits explain the evidence "equally well"?** When exactly as many samples count against
   each. There's no margin, and the scores are printed, so a close second can be seen.
 - **How fast is the collector under fair turns?** It reads as many bytes between two samples as the
-  real one did. A collector whose cost is per read, and not per byte, would do a little worse.
+  real one did. A collector whose cost is per read, and not per byte, could do worse.
 
 ## Rules that must always hold
 1. An input is only said to wait while it has unread bytes.
