@@ -1,7 +1,7 @@
 import random
 import ./habits { Habit }
 import ./sample { FileId, Reading }
-import ./telescope { Chunk, Event, InputNumber, Telescope, samples_of }
+import ./telescope { Chunk, Event, InputNumber, Telescope, random_events, samples_of }
 
 fn analyzed(samples: [Sample]) -> Analysis {
   var analysis = Analysis.new()
@@ -25,6 +25,26 @@ test "the true habit explains everything, wherever the samples fall" (events: Li
   habit = each(Habit.all)
   scores = analyzed(samples_of(habit, events)).scores
   expect scores.explained_by(habit) == scores.telling
+}
+
+test "turns of any length are never blamed, once one has left bytes" (batch: Chunk, seed: Int) {
+  var telescope = Telescope.new(:turns, 4, batch)
+  scores = analyzed(telescope.watch(random_events(seed))).scores
+
+  // The watch began before the first turn, so whatever rules out draining shows a whole one.
+  if scores.explained_by(:drain) < scores.telling {
+    expect scores.explained_by(:turns) == scores.telling
+  }
+}
+
+test "a whole turn at the end clears a watch that began within one" (batch: Chunk, seed: Int) {
+  var telescope = Telescope.new(:turns, 4, batch), events = random_events(seed)
+  _ = telescope.watch(events[..30])
+
+  for input in 0..4 { events += [:write(input, 45), :write(input, 45), :sample] }
+  events += List.filled(11, Event.read_and_sample)
+  scores = analyzed(telescope.watch(events[30..])).scores
+  expect scores.explained_by(:turns) == scores.telling
 }
 
 test "a busy night singles out the true habit" {

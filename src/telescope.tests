@@ -1,4 +1,5 @@
 // A simulated collector that really follows a habit, written without the scoring's rules.
+import random
 import ./habits { Habit }
 import ./sample { FileId, Reading, Sample }
 
@@ -6,10 +7,17 @@ const read_size = 10
 
 data Input { position: Int = 0, size: Int = 0 }
 
-pub type Telescope { habit: Habit, inputs: List<Input>, current: Int = 0, clock: Duration = 0s }
+pub type Telescope {
+  habit: Habit,
+  inputs: List<Input>,
+  batch: Int,  // the most that a turn reads, if it takes turns
+  left_in_turn: Int = 0,
+  current: Int = 0,
+  clock: Duration = 0s,
+}
 
-pub fn Telescope.new(habit: Habit, inputs: Int) -> Telescope {
-  Telescope { habit, inputs: List.filled(inputs, Input {}) }
+pub fn Telescope.new(habit: Habit, inputs: Int, batch: Int = read_size) -> Telescope {
+  Telescope { habit, inputs: List.filled(inputs, Input {}), batch }
 }
 
 pub fn Telescope.write(edit self, input: Int, bytes: Int) { @inputs[input].size += bytes }
@@ -24,6 +32,7 @@ fn Telescope.ready_from(self, start: Int) -> List<Int> {
 
 fn Telescope.choice(self) -> Int? {
   match @habit {
+    :turns if @left_in_turn > 0 => @current
     :turns => @ready_from(@current + 1).first()
     :drain => @ready_from(@current).first()
     :first => @ready_from(0).first()
@@ -35,7 +44,10 @@ fn Telescope.choice(self) -> Int? {
 // The collector makes one read, if there's anything to read.
 pub fn Telescope.read(edit self) {
   @current = @choice() else return
-  @inputs[@current].position += min(read_size, @unread(@current))
+  allowed = if @left_in_turn > 0 { @left_in_turn } else { @batch }
+  bytes = min(read_size, min(allowed, @unread(@current)))
+  @inputs[@current].position += bytes
+  @left_in_turn = if @habit is :turns and @unread(@current) > 0 { allowed - bytes } else { 0 }
 }
 
 // Samples are a second apart.
@@ -59,15 +71,38 @@ pub type InputNumber = Int where 0 <= it < 4
 pub type Chunk = Int where 1 <= it <= 45
 pub type Event = write(InputNumber, Chunk) | read | sample | read_and_sample
 
-// The samples of four inputs, from before the first event to after the last.
-pub fn samples_of(habit: Habit, events: [Event]) -> List<Sample> {
-  var telescope = Telescope.new(habit, 4)
-  var samples: List<Sample> = [telescope.sample()]
+// The samples from before the first event to after the last.
+pub fn Telescope.watch(edit self, events: [Event]) -> List<Sample> {
+  var samples: List<Sample> = [@sample()]
   for event in events {
-    if event is :write(input, bytes) { telescope.write(input, bytes) }
-    if event is :read | :read_and_sample { telescope.read() }
-    if event is :sample | :read_and_sample { samples.push(telescope.sample()) }
+    if event is :write(input, bytes) { @write(input, bytes) }
+    if event is :read | :read_and_sample { @read() }
+    if event is :sample | :read_and_sample { samples.push(@sample()) }
   }
 
-  samples + [telescope.sample()]
+  samples + [@sample()]
+}
+
+pub fn samples_of(habit: Habit, events: [Event]) -> List<Sample> {
+  var telescope = Telescope.new(habit, 4)
+  telescope.watch(events)
+}
+
+// A longer run than a generated list gives. The seed also chooses the load, and how often the
+// samples fall, from several for each read to one in many turns.
+pub fn random_events(seed: Int) -> List<Event> {
+  var rng = random.new(seed), events = List<Event>()
+  (writes, samples) = (1 + rng.below(8), 1 << rng.below(6))
+  for _ in 0..150 {
+    draw = rng.below(writes + samples + 12)
+    events.push(if draw < writes {
+      :write(rng.below(4), 1 + rng.below(45))
+    } else if draw < writes + samples {
+      :sample
+    } else {
+      :read
+    })
+  }
+
+  events
 }
