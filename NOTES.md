@@ -1,25 +1,32 @@
 # Notes
 
 ## Open questions about the spec
-- **What is a wait?** It could be the time without a read, or the age of the oldest unread byte. The
-  report has both, and calls the first a *wait* and the second a *lag*.
-- **Which file is "the first"?** The one with the lowest descriptor, which is usually the one that
-  was opened first.
-- **When do habits explain the evidence "equally well"?** When exactly as many samples count against
-  each. There's no margin, and the scores are printed, so a close second can be seen.
-- **How fast is the collector under fair turns?** It reads as many bytes between two samples as the
-  real one did. A collector whose cost is per read, and not per byte, could do worse.
+- **Is a turn over as soon as its file is empty?** Yes, if a sample shows it empty. So a collector
+  that only finds out at its next read, and stays because the file has refilled by then, has begun a
+  second turn.
+- **Which stay sets the limit, if it's only certain that one of several left bytes?** That happens
+  when two inputs are newly read in one interval, and neither is emptied. It's the longest of them.
+- **Which is "the input that it reads", if an interval reads several?** Any that was already read
+  within the same wait. One interval's read never counts against taking turns alone, however large.
 
 ## Rules that must always hold
 1. An input is only said to wait while it has unread bytes.
 2. No habit is blamed for the order of reads that fell between the same two samples. So the habit
-   that the collector really follows is never beaten, however seldom it's sampled.
+   that the collector really follows is never beaten, however seldom it's sampled. For turns that
+   span several samples, that's as far as rule 7 goes.
 3. Habits that explain the evidence equally well are all named, as tied.
 4. A truncated file starts a new history: no wait, read or evidence reaches across the cut.
 5. Fair turns get the same arrivals and the same reading speed, and pass nobody over.
 6. Watching changes nothing: no file is written, and the collector isn't stopped or signaled.
+7. Once the samples show a whole turn that ends with bytes left, nothing counts against taking turns
+   for a collector that takes them, however often or seldom it's sampled.
+8. Long turns make no difference to the report on a collector that always empties a file before
+   leaving it.
 
 ## Other rules
+- "The first" file is the one with the lowest descriptor.
+- Habits are tied when exactly as many samples count against each. There's no margin.
+- Under fair turns, the collector reads as many bytes between two samples as the real one did.
 - The inputs are the regular files that are open only for reading. With `--only`, they're the
   readable files that match, even if they're open for writing too. A pattern with a slash is matched
   against the whole path, and any other against the file's name.
@@ -29,8 +36,12 @@
   its inode.
 - A position past the end of a truncated file leaves nothing unread. The truncation and the rewind
   that follows it count as one new history.
-- For "taking turns", a turn is whatever one interval shows, and the turns may come in any order. A
-  collector whose turns span several samples fits it only in part.
+- For "taking turns", the turns may come in any order. An interval counts against it if it reads an
+  input that was already read within another's wait, and within that wait the input has certainly
+  begun a second turn, or been read for more than the limit. A second turn is certain if, between two
+  of its reads, a sample shows it empty or another input is read in an interval between theirs.
+- A stay takes in all that its input read in an interval that it shares, but nothing from before the
+  watch or the history began. A limit that has been seen outlasts the history that showed it.
 - A best fit that explains less than 90% is called poor.
 - Without `--turn`, a fair turn is the smallest read so far that left bytes behind, or until there is
   one, the largest read so far.

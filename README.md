@@ -45,12 +45,17 @@ samples, which is 10ms by default. The exit code is 1 for a failure, and 2 for a
 ## Reading the report
 - **A habit's score** is out of the intervals between samples that rule out at least one habit. A tie
   means that the samples can't tell those habits apart. More load or a shorter interval may.
+- **Taking turns** means staying with each input until it's empty or a limit of bytes has been read,
+  however many samples that spans. The limit is the most that can have been read in a stay that
+  certainly ended with bytes left, anywhere in the watch. `--turn` only affects the replay.
 - **A wait** is time with unread bytes and no read. **A lag** is the age of the oldest unread byte.
   Both run from sample to sample, so they may be short by up to two intervals.
 - **If fair** replays the same arrivals, at the collector's own speed, in turns of equal size.
 - **A history** ends when a file is truncated, replaced or closed, or the collector goes back in it.
 
 ## What it can't see
+- Long turns, if no stay certainly ends with bytes left. They can't be told from draining then, and
+  reading an input in two intervals of another's wait counts against taking turns.
 - A collector that uses `pread` or `mmap` doesn't move its position, so its inputs show as "never
   read". So does a file that's open but isn't an input, which `--only` can leave out.
 - A file that's opened and closed again between two samples.

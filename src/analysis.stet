@@ -95,6 +95,7 @@ pub fn Analysis.add(edit self, sample: Sample) {
 // Returns what each history that goes on has done, and ends the others.
 fn Analysis.continue_histories(edit self, sample: Sample) -> List<Activity> {
   var interval = List<Activity>(), at = 0
+  interval.reserve(@open.size)
   while at < @open.size {
     if sample.readings.get(@open[at].history.descriptor) is some(reading)
         and @open[at].history.advance(sample.at, reading) is some(activity) {
@@ -105,6 +106,8 @@ fn Analysis.continue_histories(edit self, sample: Sample) -> List<Activity> {
     }
   }
 
+  read = interval.sum(input => i128(input.read))
+  for i, input in interval { @open[i].history.follow_stay(input, read - input.read) }
   interval
 }
 

@@ -1,6 +1,7 @@
 import random
 import ./habits { Habit }
 import ./sample { FileId, Reading }
+import ./script { scripted }
 import ./telescope { Chunk, Event, InputNumber, Telescope, random_events, samples_of }
 
 fn analyzed(samples: [Sample]) -> Analysis {
@@ -45,6 +46,45 @@ test "a whole turn at the end clears a watch that began within one" (batch: Chun
   events += List.filled(11, Event.read_and_sample)
   scores = analyzed(telescope.watch(events[30..])).scores
   expect scores.explained_by(:turns) == scores.telling
+}
+
+// How many intervals count against taking turns.
+fn against_turns(sizes: [Int], script: Str) -> Int {
+  scores = analyzed(scripted(sizes, script)).scores
+  scores.telling - scores.explained_by(:turns)
+}
+
+test "only what's read within the wait is held against the limit" {
+  expect against_turns([99, 99], "b20 a10 a10 a10") == 1
+  expect against_turns([99, 0, 99], "c20 a10 c79 a10 a10,b+5 a10 a10") == 0
+  expect against_turns([99, 0, 99], "c20 a10 c79 a10 a10,b+5 a10 a10 a1") == 1
+}
+
+test "a file that's seen empty has had its turn, but one that may have been emptied hasn't" {
+  expect against_turns([10, 99], "b50 a10 a+10 a10") == 1
+  expect against_turns([10, 99], "b50 a10,a+10 a10") == 0
+}
+
+test "a second turn is only certain if another read came between" {
+  expect against_turns([99, 99, 99], "c50 a10,b10 a10,b10") == 0
+  expect against_turns([99, 99, 99], "c50 a10 a10,b10 a10") == 1
+  expect against_turns([99, 99, 99], "c50 a10 b10 a10 a10") == 2
+}
+
+test "a stay that may have emptied its file, or hasn't ended, sets no limit" {
+  expect against_turns([20, 99], "a10 a10,a+10 b10 b10") == 2
+  expect against_turns([99, 99, 99], "a10 a10,b50 b40") == 1
+}
+
+test "if one of two stays left bytes, the limit is the longer" {
+  // The limit is 30, which a.dat passes in the second interval, and c.dat in the last.
+  expect against_turns([40, 20, 99, 99], "a30,b10 a10,b10 c10 c10 c10 c10") == 2
+}
+
+test "a stay doesn't reach across a truncation, but the limit does" {
+  expect against_turns([99, 99], "a10 a10 a=50 b10 b10") == 2
+  expect against_turns([99, 99], "a10 a10 b10 a=50 b10 b10 b10") == 1
+  expect against_turns([99, 99], "b20 a10 a10 a=50 a10 a10") == 0
 }
 
 test "a busy night singles out the true habit" {

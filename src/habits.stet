@@ -3,6 +3,10 @@
 // The reads within an interval have no known order, and nor do its arrivals. So a habit is only
 // blamed for what it couldn't have done in any order: reading one input while another, which it
 // would have preferred, had unread bytes from the start of the interval to its end.
+//
+// A turn lasts until its input is empty or a limit of bytes has been read. The limit is inferred
+// from the stays that leave bytes behind. Without one it's 0, so no turn spans two intervals.
+import ./backlog { Bytes }
 import ./history { Activity }
 
 pub table Habit | title: Str             | meaning: Str {
@@ -13,10 +17,20 @@ pub table Habit | title: Str             | meaning: Str {
   fullest       | "favoring the fullest" | "it reads the file with the most unread bytes"
 }
 
+// The smallest limit with which taking turns allows reading `chosen` while `other` waits. There's
+// none if that's certainly a second turn within the wait.
+fn least_limit(chosen: Activity, other: Activity) -> Bytes? {
+  if not (chosen.since_earlier_read is some(span) and other.wait >= span) { return 0 }
+  if chosen.since_earlier_stay is some(span) and other.wait >= span { return none }
+
+  // If the wait began during the stay, whatever was read elsewhere since then was read in it.
+  Int(min(chosen.stay, other.read_elsewhere)) + chosen.read
+}
+
 // Whether the habit rules out reading `chosen`, given that `other` was never empty.
-fn Habit.forbids(self, chosen: Activity, other: Activity) -> Bool {
+fn Habit.forbids(self, chosen: Activity, other: Activity, limit: Bytes) -> Bool {
   match self {
-    :turns => chosen.since_earlier_read is some(span) and other.wait >= span
+    :turns => not (least_limit(chosen, other) is some(least) and least <= limit)
     // If both were read and neither was emptied, one of them was left for the other.
     :drain => other.was_unfinished or (other.was_read() and chosen.was_never_empty())
     :first => other.descriptor < chosen.descriptor
@@ -26,7 +40,11 @@ fn Habit.forbids(self, chosen: Activity, other: Activity) -> Bool {
   }
 }
 
-pub fn Habit.explains(self, interval: [Activity]) -> Bool {
+fn competes(chosen: Activity, other: Activity) -> Bool {
+  other.descriptor != chosen.descriptor and other.was_never_empty()
+}
+
+pub fn Habit.explains(self, interval: [Activity], limit: Bytes = 0) -> Bool {
   // If every input may have been emptied, the reads could have come in any order.
   claim if every input in interval { input.read >= input.unread } { result }
 
@@ -34,47 +52,119 @@ pub fn Habit.explains(self, interval: [Activity]) -> Bool {
   claim if every input in interval { input.read == 0 } { result }
 
   interval.all(chosen => {
-    not chosen.was_read() or interval.all(other => {
-      other.descriptor == chosen.descriptor
-        or not other.was_never_empty()
-        or not @forbids(chosen, other)
-    })
+    not chosen.was_read()
+      or interval.all(other => not competes(chosen, other) or not @forbids(chosen, other, limit))
   })
 }
 
+// The smallest limit with which taking turns explains the interval, if there is one.
+fn limit_needed(interval: [Activity]) -> Bytes? {
+  claim every limit: Bytes {
+    Habit.turns.explains(interval, limit) == (result is some(needed) and needed <= limit)
+  }
+
+  var needed: Bytes = 0
+  for at, chosen in interval {
+    invariant every limit: Bytes {
+      (needed <= limit) == every input in interval[..at], other in interval {
+        not input.was_read()
+          or not competes(input, other)
+          or not Habit.turns.forbids(input, other, limit)
+      }
+    }
+
+    if not chosen.was_read() { continue }
+    spec before = needed
+    for seen, other in interval {
+      invariant every limit: Bytes {
+        (needed <= limit)
+          == (before <= limit and every rival in interval[..seen] {
+            not competes(chosen, rival) or not Habit.turns.forbids(chosen, rival, limit)
+          })
+      }
+
+      if competes(chosen, other) { needed = max(needed, try least_limit(chosen, other)) }
+    }
+  }
+
+  needed
+}
+
+// The most that can have been read in a stay that the interval shows to have ended with bytes left.
+fn limit_shown(interval: [Activity]) -> Bytes {
+  readers = interval.count(input => input.was_read())
+  joiners = interval.count(input => is_joining(input))
+  interval.map(input => stay_cut_short(input, readers, joiners)).max() else 0
+}
+
+// The same for one input, given how many were read and how many joined. It's 0 if there's none.
+fn stay_cut_short(input: Activity, readers: Size, joiners: Size) -> Bytes {
+  was_another_read = readers > (if input.was_read() { 1 } else { 0 })
+  if not (was_another_read and input.was_never_empty()) { return 0 }
+
+  // A lone joiner may have been read last, and not left yet. Of several, any may have been left.
+  was_left_after_reading = input.was_read() and (not is_joining(input) or joiners > 1)
+  max(input.unfinished_stay, if was_left_after_reading { input.stay + input.read } else { 0 })
+}
+
+// A joiner was read and not emptied, and didn't begin the interval in an unfinished stay.
+fn is_joining(input: Activity) -> Bool {
+  input.was_read() and input.was_never_empty() and not (input.was_unfinished and input.stay > 0)
+}
+
 // The order in which an interval lists its inputs has no effect on any habit's score.
-pub proof fn order_is_ignored(habit: Habit, a: [Activity], b: [Activity]) {
+pub proof fn order_is_ignored(habit: Habit, a: [Activity], b: [Activity], limit: Bytes) {
   require is_permutation(a, b)
-  claim habit.explains(a) == habit.explains(b)
+  claim habit.explains(a, limit) == habit.explains(b, limit)
+  claim limit_shown(a) == limit_shown(b)
 }
 
 pub type Scores {
   // The number of intervals that rule out some habit. The others are no evidence, and would only
   // lift every score toward 100%.
   pub readonly telling: Size = 0,
-  counts: [Size; 5] = [0; 5],  // how many of those each habit explains
+  counts: [Size; 5] = [0; 5],  // how many of those each habit explained when they were added
+  limit: Bytes = 0,            // the most that a turn reads, as far as the watch has shown
+  // The limit that each interval needs, if it needed more than had been shown when it was added.
+  limits_needed: List<Bytes> = [],
 }
 
 pub fn Scores.new() -> Scores { Scores {} }
 
-pub fn Scores.explained_by(self, habit: Habit) -> Size { @counts[Int(habit)] }
+pub fn Scores.explained_by(self, habit: Habit) -> Int { @explained_with(habit, @limit) }
+
+fn Scores.explained_with(self, habit: Habit, limit: Bytes) -> Int {
+  late = if habit is :turns { @limits_needed.count(needed => needed <= limit) } else { 0 }
+  @counts[Int(habit)] + late
+}
 
 pub fn Scores.add(edit self, interval: [Activity]) {
   // An interval counts once against each habit that doesn't explain it, and against no other.
-  claim every habit: Habit {
-    @telling - @explained_by(habit)
-      == old @telling
-        - (old self).explained_by(habit)
-        + if habit.explains(interval) { 0 } else { 1 }
+  // That's so with whatever limit the watch ends on, since the limit never falls.
+  claim @limit >= old @limit
+  claim every habit: Habit, limit: Bytes {
+    if limit >= old @limit {
+      @telling - @explained_with(habit, limit)
+        == old @telling
+          - (old self).explained_with(habit, limit)
+          + if habit.explains(interval, limit) { 0 } else { 1 }
+    }
   }
 
-  verdicts = Habit.all.map(habit => habit.explains(interval))
+  verdicts = Habit.all.map(habit => habit.explains(interval, @limit))
   if not verdicts.has(false) { return }
 
   @telling += 1
   for at, is_explained in verdicts {
     if is_explained { @counts[at] += 1 }
   }
+
+  if not verdicts[Int(Habit.turns)] and limit_needed(interval) is some(needed) {
+    @limits_needed.push(needed)
+  }
+
+  // Draining is only ruled out by a stay that ends with bytes left.
+  if not verdicts[Int(Habit.drain)] { @limit = max(@limit, limit_shown(interval)) }
 }
 
 // The habits that explain the most. There are several if they're tied.

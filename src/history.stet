@@ -1,4 +1,6 @@
 // A history is the run of samples in which a descriptor stays on one file, and only moves forward.
+//
+// A stay is a run of reads from one input, which ends when that's empty or another input is read.
 import ./backlog { Backlog, Bytes }
 import ./sample { Descriptor, Reading }
 
@@ -11,9 +13,18 @@ pub data Activity {
   wait: Duration = 0s,  // at the end of the interval
   // The time from the start of the last earlier interval with a read, to the end of this one.
   since_earlier_read: Duration? = none,
+  // The same, for the last read that was certainly in an earlier stay than any in this interval.
+  since_earlier_stay: Duration? = none,
   // At the start of the interval, it had been read, and had certainly not been empty since.
   was_unfinished: Bool = false,
-}
+  // The most that can have been read, before this interval, in a stay that may still be going on.
+  stay: Bytes = 0,
+  // The most that can have been read in any stay that certainly ends with bytes left, if the
+  // collector leaves before this input is next emptied.
+  unfinished_stay: Bytes = 0,
+  // What was read from the other inputs during its wait, before this interval.
+  read_elsewhere: i128 = 0,
+} where 0 <= read_elsewhere and stay <= Int.max_value() - read
 
 pub fn Activity.was_read(self) -> Bool { @read > 0 }
 
@@ -27,7 +38,11 @@ pub type History {
   pub readonly backlog: Backlog,
   pub readonly first_position: Bytes,
   last_read_after: Duration? = none,
+  earlier_stay_after: Duration? = none,
   is_unfinished: Bool = false,
+  stay: Bytes = 0,
+  unfinished_stay: Bytes = 0,
+  read_elsewhere: i128 = 0,
 }
   claim @backlog.position == @latest.position
     and @backlog.end == max(@latest.position, @latest.size)
@@ -74,12 +89,31 @@ pub fn History.advance(edit self, at: Duration, reading: Reading) -> Activity? {
     read,
     wait: @backlog.wait,
     since_earlier_read: @last_read_after.map(earlier => at - earlier),
+    since_earlier_stay: @earlier_stay_after.map(earlier => at - earlier),
     was_unfinished: @is_unfinished,
+    stay: @stay,
+    unfinished_stay: @unfinished_stay,
+    read_elsewhere: @read_elsewhere,
   }
 
   if activity.was_read() { @last_read_after = start }
   @is_unfinished = activity.was_never_empty() and (activity.was_read() or @is_unfinished)
   activity
+}
+
+// Follows each `advance`, once it's known how much was read from the other inputs in that interval.
+pub fn History.follow_stay(edit self, activity: Activity, read_elsewhere: i128) {
+  @read_elsewhere = if activity.wait > 0s { @read_elsewhere + read_elsewhere } else { 0 }
+  @stay += activity.read
+  @unfinished_stay = if @is_unfinished { max(@unfinished_stay, @stay) } else { 0 }
+
+  if @backlog.unread() == 0 {
+    (@stay, @earlier_stay_after) = (0, @last_read_after)
+  } else if read_elsewhere > 0 {
+    // If the stay goes on past a shared interval, it began in it.
+    @stay = activity.read
+    @earlier_stay_after = activity.since_earlier_read.map(span => @backlog.at - span)
+  }
 }
 
 pub fn History.bytes_read(self) -> Bytes { @latest.position - @first_position }

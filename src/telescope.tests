@@ -95,13 +95,15 @@ pub fn random_events(seed: Int) -> List<Event> {
   (writes, samples) = (1 + rng.below(8), 1 << rng.below(6))
   for _ in 0..150 {
     draw = rng.below(writes + samples + 12)
-    events.push(if draw < writes {
-      :write(rng.below(4), 1 + rng.below(45))
-    } else if draw < writes + samples {
-      :sample
-    } else {
-      :read
-    })
+    events.push(
+      if draw < writes {
+        :write(rng.below(4), 1 + rng.below(45))
+      } else if draw < writes + samples {
+        :sample
+      } else {
+        :read
+      }
+    )
   }
 
   events
