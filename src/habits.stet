@@ -119,6 +119,15 @@ pub proof fn order_is_ignored(habit: Habit, a: [Activity], b: [Activity], limit:
   claim limit_shown(a) == limit_shown(b)
 }
 
+// A limit can only excuse taking turns, and a higher one never excuses less.
+pub proof fn limit_only_excuses_turns(habit: Habit, interval: [Activity], low: Bytes, high: Bytes) {
+  require low <= high
+  claim if habit.explains(interval, low) { habit.explains(interval, high) }
+  claim if habit != :turns {
+    habit.explains(interval, low) == habit.explains(interval, high)
+  }
+}
+
 pub type Scores {
   // The number of intervals that rule out some habit. The others are no evidence, and would only
   // lift every score toward 100%.
@@ -150,6 +159,13 @@ pub fn Scores.add(edit self, interval: [Activity]) {
           + if habit.explains(interval, limit) { 0 } else { 1 }
     }
   }
+
+  // The limit has no effect on which intervals are evidence, so none on another habit's share.
+  claim @telling
+    == old @telling + if every habit: Habit { habit.explains(interval) } { 0 } else { 1 }
+
+  // A collector that empties each file before it leaves never gets a limit.
+  claim if Habit.drain.explains(interval) { @limit == old @limit }
 
   verdicts = Habit.all.map(habit => habit.explains(interval, @limit))
   if not verdicts.has(false) { return }
