@@ -76,6 +76,10 @@ test "a stay that may have emptied its file, or hasn't ended, sets no limit" {
   expect against_turns([99, 99, 99], "a10 a10,b50 b40") == 1
 }
 
+test "a stay that ends in a shared interval counts in full, if a later one shows bytes left" {
+  expect against_turns([20, 5, 99], "a20,a+20 a10,b5 c10 c10 c10") == 0
+}
+
 test "if one of two stays left bytes, the limit is the longer" {
   // The limit is 30, which a.dat passes in the second interval, and c.dat in the last.
   expect against_turns([40, 20, 99, 99], "a30,b10 a10,b10 c10 c10 c10 c10") == 2

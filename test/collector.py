@@ -1,6 +1,6 @@
 """A stand-in for the telescope: instruments that write in bursts, and a collector with a habit.
 
-usage: python3 collector.py turns|drain|first|last|fullest FOLDER [SECONDS]
+usage: python3 collector.py turns|batches|drain|first|last|fullest FOLDER [SECONDS]
 """
 import os
 import random
@@ -9,6 +9,7 @@ import time
 
 INSTRUMENTS = ["camera", "spectrograph", "guider", "dome", "seeing", "weather"]
 READ_SIZE = 512
+READS_PER_BATCH = 8
 
 habit, folder = sys.argv[1:3]
 deadline = time.monotonic() + (float(sys.argv[3]) if len(sys.argv) > 3 else 30)
@@ -23,8 +24,10 @@ def unread(reader):
     return os.fstat(reader).st_size - os.lseek(reader, 0, os.SEEK_CUR)
 
 
-def choose(ready, current):
-    if habit == "turns":
+def choose(ready, current, left_in_batch):
+    if habit == "batches" and left_in_batch > 0:
+        return current
+    if habit in ("turns", "batches"):
         return next((reader for reader in ready if reader > current), ready[0])
     if habit == "drain":
         return next((reader for reader in ready if reader >= current), ready[0])
@@ -36,11 +39,12 @@ def choose(ready, current):
 # The bursts add up to a little more than the collector can read.
 for writer in writers:
     os.write(writer, bytes(8 * READ_SIZE))
-current = -1
+current, left_in_batch = -1, 0
 while time.monotonic() < deadline:
     if rng.random() < 0.1:
         os.write(rng.choice(writers), bytes(rng.randrange(1, 22 * READ_SIZE)))
     if ready := [reader for reader in readers if unread(reader) > 0]:
-        current = choose(ready, current)
+        current = choose(ready, current, left_in_batch)
         os.read(current, READ_SIZE)
+        left_in_batch = (left_in_batch or READS_PER_BATCH) - 1 if unread(current) > 0 else 0
     time.sleep(0.004)

@@ -14,6 +14,7 @@ check() {
 }
 
 (check turns 'taking turns' nobody)
+(check batches 'taking turns' '')  # Its waits are too near the line to say who's late.
 (check drain 'draining one file' dome.dat)
 (check first 'favoring the first' weather.dat)
 (check last 'favoring the last' camera.dat)

@@ -1,5 +1,5 @@
 #!/usr/bin/env python3
-"""Runs the built program on a long trace of 48 instruments, and on a process with 900 inputs.
+"""Runs the built program on long traces of 48 instruments, and on a process with 900 inputs.
 
 An argument sets the trace's length in hours. A whole night is 12.
 """
@@ -44,6 +44,27 @@ def test_long_trace(hours):
     assert report.endswith("Left waiting far longer: 47\n"), report
 
 
+def test_long_turns(hours):
+    """The first turn takes half the night, and only its end shows the limit."""
+    samples = round(hours * 360_000)
+    size, positions = 2048 * samples, [0] * 48
+    with open("night.trace", "w") as trace:
+        opened = [
+            {"fd": 3 + n, "name": f"/data/{n}", "device": 1, "inode": n, "position": 0, "size": size}
+            for n in range(48)
+        ]
+        print(json.dumps({"at": 0, "opened": opened}), file=trace)
+        for step in range(samples):
+            served = step // (samples // 2 + 1)
+            positions[served] += 2048
+            moved = [[3 + served, positions[served], size]]
+            print(f'{{"at":{(step + 1) * 10_000},"moved":{moved}}}', file=trace)
+
+    report = run("report", "night.trace")
+    assert report.splitlines()[2].startswith("Best fit: taking turns ("), report
+    assert report.splitlines()[5].split()[2:] == [f"{samples:,}", f"{samples:,}", "100%"], report
+
+
 def test_many_inputs():
     for n in range(900):
         with open(f"{n}.dat", "w") as file:
@@ -54,5 +75,7 @@ def test_many_inputs():
     assert report.startswith("900 inputs in "), report
 
 
-test_long_trace(float(sys.argv[1]) if len(sys.argv) > 1 else 1)
+hours = float(sys.argv[1]) if len(sys.argv) > 1 else 1
+test_long_trace(hours)
+test_long_turns(hours)
 test_many_inputs()
