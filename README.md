@@ -62,7 +62,8 @@ samples, which is 10ms by default. The exit code is 1 for a failure, and 2 for a
 - A truncation, if by the next sample neither the size nor the position is lower than it was.
 
 Watching 48 inputs took a sixth of one core. A 12-hour trace of them took 420 MB, and its report 15
-seconds and 140 MB of memory. Memory grows while an input that keeps growing is left unread.
+seconds and 140 MB of memory. Memory grows while an input that keeps growing is left unread, and by up
+to 8 bytes a sample while a stay is longer than the limit that's been seen so far.
 
 ## What's proved and what's tested
 Proved:
@@ -70,6 +71,9 @@ Proved:
 - A score doesn't depend on the order in which an interval lists its inputs. An interval in which
   every input may have been emptied, or none was read, counts against no habit.
 - The best fit is exactly the habits that fail to explain the fewest intervals, so no tie is hidden.
+- The limit on a turn applies to earlier intervals just as to later ones, and changes no other habit's
+  score. There's no limit unless something counts against draining. Measuring stays, and so finding
+  the limit, is only tested.
 - A file that has shrunk adds nothing to its old history, and a new history begins with no wait.
   Starting that new history is only tested.
 - Fair turns read exactly the bytes that they're allowed, or all that's unread if that's less.
@@ -78,6 +82,8 @@ Checked when it's built: it writes no file, runs no program, signals no process 
 
 Only tested:
 - Each habit's rule. Simulated collectors are never blamed for their own habit, wherever the samples
-  fall, and real processes with each habit are recognized.
-- Lags, the order of fair turns, and what the replay is allowed to read, against plain models.
+  fall, and real processes with each habit are recognized. That includes turns of many lengths, once
+  a whole one has left bytes.
+- The score for taking turns, lags, the order of fair turns, and what the replay is allowed to read,
+  against plain models.
 - Reading /proc, the trace format and the report's text.
