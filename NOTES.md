@@ -38,16 +38,16 @@
   that follows it count as one new history.
 - For "taking turns", the turns may come in any order. An interval counts against it if it reads an
   input that was already read within another's wait, and within that wait the input has certainly
-  begun a second turn, or been read for more than the limit. A second turn is certain if, between two
-  of its reads, a sample shows it empty or another input is read in an interval between theirs.
+  begun a second turn, or been read for more than the limit. A second turn is certain if, between
+  two of its reads, a sample shows it empty or another input is read in an interval between theirs.
 - A stay takes in all that its input read in an interval that it shares, but nothing from before the
   watch or the history began. A limit that has been seen outlasts the history that showed it.
 - A best fit that explains less than 90% is called poor.
-- Without `--turn`, a fair turn is the smallest read so far that left bytes behind, or until there is
-  one, the largest read so far.
+- Without `--turn`, a fair turn is the smallest read so far that left bytes behind, or until there
+  is one, the largest read so far.
 - Whenever the collector has caught up on every input, so has the replay.
-- An input is "left waiting far longer" if its longest wait is more than twice this: the longest wait
-  of any input under fair turns, plus two average intervals.
+- An input is "left waiting far longer" if its longest wait is more than twice this: the longest
+  wait of any input under fair turns, plus two average intervals.
 - If the files change during every pass over /proc, the sample is kept, and the report counts it.
   Such a sample can misplace a read by an interval, so it's the one exception to rule 2.
 - A descriptor that can't be examined is left out, with one warning.

@@ -43,8 +43,8 @@ Sampling ends after `--for`, at Ctrl-C or when the process exits. `--interval` s
 samples, which is 10ms by default. The exit code is 1 for a failure, and 2 for a wrong command line.
 
 ## Reading the report
-- **A habit's score** is out of the intervals between samples that rule out at least one habit. A tie
-  means that the samples can't tell those habits apart. More load or a shorter interval may.
+- **A habit's score** is out of the intervals between samples that rule out at least one habit. A
+  tie means that the samples can't tell those habits apart. More load or a shorter interval may.
 - **Taking turns** means staying with each input until it's empty or a limit of bytes has been read,
   however many samples that spans. The limit is the most that can have been read in a stay that
   certainly ended with bytes left, anywhere in the watch. `--turn` only affects the replay.
@@ -62,8 +62,8 @@ samples, which is 10ms by default. The exit code is 1 for a failure, and 2 for a
 - A truncation, if by the next sample neither the size nor the position is lower than it was.
 
 Watching 48 inputs took a sixth of one core. A 12-hour trace of them took 420 MB, and its report 15
-seconds and 140 MB of memory. Memory grows while an input that keeps growing is left unread, and by up
-to 8 bytes a sample while a stay is longer than the limit that's been seen so far.
+seconds and 140 MB of memory. Memory grows while an input that keeps growing is left unread, and by
+up to 8 bytes a sample while a stay is longer than the limit that's been seen so far.
 
 ## What's proved and what's tested
 Proved:
@@ -71,9 +71,9 @@ Proved:
 - A score doesn't depend on the order in which an interval lists its inputs. An interval in which
   every input may have been emptied, or none was read, counts against no habit.
 - The best fit is exactly the habits that fail to explain the fewest intervals, so no tie is hidden.
-- The limit on a turn applies to earlier intervals just as to later ones, and changes no other habit's
-  score. There's no limit unless something counts against draining. Measuring stays, and so finding
-  the limit, is only tested.
+- The limit on a turn applies to earlier intervals just as to later ones, and changes no other
+  habit's score. There's no limit unless something counts against draining. Measuring stays, and so
+  finding the limit, is only tested.
 - A file that has shrunk adds nothing to its old history, and a new history begins with no wait.
   Starting that new history is only tested.
 - Fair turns read exactly the bytes that they're allowed, or all that's unread if that's less.

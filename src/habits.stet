@@ -138,9 +138,18 @@ pub type Scores {
   limits_needed: List<Bytes> = [],
 }
 
-pub fn Scores.new() -> Scores { Scores {} }
+pub fn Scores.new() -> Scores {
+  claim result.limit == 0
 
-pub fn Scores.explained_by(self, habit: Habit) -> Int { @explained_with(habit, @limit) }
+  Scores {}
+}
+
+pub fn Scores.explained_by(self, habit: Habit) -> Int {
+  // The whole watch is scored with the latest limit.
+  claim result == @explained_with(habit, @limit)
+
+  @explained_with(habit, @limit)
+}
 
 fn Scores.explained_with(self, habit: Habit, limit: Bytes) -> Int {
   late = if habit is :turns { @limits_needed.count(needed => needed <= limit) } else { 0 }

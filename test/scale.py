@@ -50,7 +50,7 @@ def test_long_turns(hours):
     size, positions = 2048 * samples, [0] * 48
     with open("night.trace", "w") as trace:
         opened = [
-            {"fd": 3 + n, "name": f"/data/{n}", "device": 1, "inode": n, "position": 0, "size": size}
+            {"fd": 3 + n, "name": f"/d/{n}", "device": 1, "inode": n, "position": 0, "size": size}
             for n in range(48)
         ]
         print(json.dumps({"at": 0, "opened": opened}), file=trace)
