@@ -249,3 +249,176 @@ test "long stays that all empty their files are draining" {
 
     """
 }
+
+test "a file that refills as fast as it's read has one turn, like the others" {
+  script = "a10 a+10,a10 a+10,a10 b10 b10 a+10,b10 c10 c10 c10 a10 a+10,a10 a+10,a10 b10 b10 b10"
+  expect report_of(scripted([10, 200, 200], script)) == """
+    3 inputs in /n/, 16 samples over 15.000s
+
+    Best fit: taking turns (no input is read twice while another waits)
+
+    habit                 explains  of  share
+    taking turns                15  15   100%
+    favoring the first          12  15    80%
+    draining one file            6  15    40%
+    favoring the fullest         5  15    33%
+    favoring the last            3  15    20%
+
+    input  fd  read  unread  longest wait  if fair  longest lag  if fair
+    a.dat   3    60       0        3.000s   2.000s       3.000s   3.000s
+    b.dat   4    60     140        6.000s   2.000s      15.000s  15.000s
+    c.dat   5    30     170        6.000s   2.000s      15.000s  15.000s
+
+    Under fair turns of 10 bytes, the longest wait would be 2.000s.
+    Left waiting far longer: nobody
+
+    """
+}
+
+test "what a stay read before its file was seen empty counts toward the limit" {
+  script = "a10 a+50,a10 a10 b10 b10 b10 a10"
+  expect report_of(scripted([10, 30], script)) == """
+    2 inputs in /n/, 8 samples over 7.000s
+
+    Best fit: taking turns (no input is read twice while another waits)
+
+    habit                 explains  of  share
+    taking turns                 6   6   100%
+    draining one file            3   6    50%
+    favoring the first           3   6    50%
+    favoring the last            3   6    50%
+    favoring the fullest         3   6    50%
+
+    input  fd  read  unread  longest wait  if fair  longest lag  if fair
+    a.dat   3    40      20        3.000s   1.000s       5.000s   5.000s
+    b.dat   4    30       0        3.000s   1.000s       5.000s   5.000s
+
+    Under fair turns of 10 bytes, the longest wait would be 1.000s.
+    Left waiting far longer: nobody
+
+    """
+}
+
+test "a stay that keeps emptying its file counts against taking turns once it's past the limit" {
+  script = "b10 b10 b10 a10 a+10,a10 a+10,a10 a+10,a10 a+10,a10 b10"
+  expect report_of(scripted([10, 200], script)) == """
+    2 inputs in /n/, 10 samples over 9.000s
+
+    Best fit: taking turns (no input is read twice while another waits)
+    That's a poor fit, so the collector may follow none of these habits.
+
+    habit                 explains  of  share
+    taking turns                 6   8    75%
+    favoring the first           5   8    62%
+    draining one file            3   8    37%
+    favoring the last            3   8    37%
+    favoring the fullest         3   8    37%
+
+    input  fd  read  unread  longest wait  if fair  longest lag  if fair
+    a.dat   3    50       0        3.000s   1.000s       3.000s   1.000s
+    b.dat   4    40     160        5.000s   1.000s       9.000s   9.000s
+
+    Under fair turns of 10 bytes, the longest wait would be 1.000s.
+    Left waiting far longer: nobody
+
+    """
+}
+
+test "a refilled file has a second turn if another was read meanwhile" {
+  script = "a10 a+10,a10 b10 b10 b10 a+10,a10 a+10,a10 c10"
+  expect report_of(scripted([10, 200, 200], script)) == """
+    3 inputs in /n/, 9 samples over 8.000s
+
+    Best fit: favoring the first (it reads the lowest descriptor that has unread bytes)
+    That's a poor fit, so the collector may follow none of these habits.
+
+    habit                 explains  of  share
+    favoring the first           7   8    87%
+    taking turns                 6   8    75%
+    draining one file            5   8    62%
+    favoring the fullest         2   8    25%
+    favoring the last            1   8    12%
+
+    input  fd  read  unread  longest wait  if fair  longest lag  if fair
+    a.dat   3    40       0        0.000s   1.000s       0.000s   1.000s
+    b.dat   4    30     170        3.000s   2.000s       8.000s   8.000s
+    c.dat   5    10     190        7.000s   2.000s       8.000s   8.000s
+
+    Under fair turns of 10 bytes, the longest wait would be 2.000s.
+    Left waiting far longer: nobody
+
+    """
+}
+
+test "stays through refills change no score, if none ends with bytes left" {
+  script = "a10 a+10,a10 a+10,a10 a+10,a10 b10 b10"
+  expect report_of(scripted([10, 20], script)) == """
+    2 inputs in /n/, 7 samples over 6.000s
+
+    Best fit: a tie between draining one file and favoring the first
+
+    habit                 explains  of  share
+    draining one file            4   4   100%
+    favoring the first           4   4   100%
+    taking turns                 1   4    25%
+    favoring the last            0   4     0%
+    favoring the fullest         0   4     0%
+
+    input  fd  read  unread  longest wait  if fair  longest lag  if fair
+    a.dat   3    40       0        0.000s   1.000s       0.000s   1.000s
+    b.dat   4    20       0        4.000s   1.000s       5.000s   3.000s
+
+    Under fair turns of 10 bytes, the longest wait would be 1.000s.
+    Left waiting far longer: nobody
+
+    """
+}
+
+test "a stay goes on while the collector is idle" {
+  script = "a20 . . a+50,b+40 a10 a10 b10 b10 b10 b10 a10"
+  expect report_of(scripted([20, 0], script)) == """
+    2 inputs in /n/, 12 samples over 11.000s
+
+    Best fit: taking turns (no input is read twice while another waits)
+
+    habit                 explains  of  share
+    taking turns                 6   6   100%
+    favoring the last            4   6    66%
+    favoring the fullest         4   6    66%
+    draining one file            2   6    33%
+    favoring the first           2   6    33%
+
+    input  fd  read  unread  longest wait  if fair  longest lag  if fair
+    a.dat   3    50      20        4.000s   1.000s       7.000s   7.000s
+    b.dat   4    40       0        2.000s   1.000s       5.000s   6.000s
+
+    Under fair turns of 10 bytes, the longest wait would be 1.000s.
+    Left waiting far longer: nobody
+
+    """
+}
+
+test "a stay ends with its history" {
+  script = "a20 a=50 a10 a10 b10 b10 b10 a10"
+  expect report_of(scripted([20, 30], script)) == """
+    2 inputs in /n/, 9 samples over 8.000s
+
+    Best fit: taking turns (no input is read twice while another waits)
+    That's a poor fit, so the collector may follow none of these habits.
+
+    habit                 explains  of  share
+    taking turns                 5   6    83%
+    draining one file            3   6    50%
+    favoring the first           3   6    50%
+    favoring the last            3   6    50%
+    favoring the fullest         3   6    50%
+
+    input  fd  read  unread  longest wait  if fair  longest lag  if fair
+    a.dat   3    50      20        3.000s   1.000s       6.000s   6.000s  2 histories
+    b.dat   4    30       0        4.000s   2.000s       6.000s   6.000s
+
+    Under fair turns of 10 bytes, the longest wait would be 2.000s.
+    Left waiting far longer: nobody
+
+    """
+}
