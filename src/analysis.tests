@@ -2,7 +2,7 @@ import random
 import ./habits { Habit }
 import ./sample { FileId, Reading }
 import ./script { scripted }
-import ./telescope { Chunk, Event, InputNumber, Telescope, random_events, samples_of }
+import ./telescope { Chunk, Event, FindsEmpty, InputNumber, Telescope, random_events, samples_of }
 
 fn analyzed(samples: [Sample]) -> Analysis {
   var analysis = Analysis.new()
@@ -29,7 +29,7 @@ test "the true habit explains everything, wherever the samples fall" (events: Li
 }
 
 test "turns of any length are never blamed, once one has left bytes" (batch: Chunk, seed: Int) {
-  var telescope = Telescope.new(:turns, 4, batch)
+  var telescope = Telescope.new(:turns, 4, batch, each(FindsEmpty.all))
   scores = analyzed(telescope.watch(random_events(seed))).scores
 
   // The watch began before the first turn, so whatever rules out draining shows a whole one.
@@ -39,12 +39,29 @@ test "turns of any length are never blamed, once one has left bytes" (batch: Chu
 }
 
 test "a whole turn at the end clears a watch that began within one" (batch: Chunk, seed: Int) {
-  var telescope = Telescope.new(:turns, 4, batch), events = random_events(seed)
+  var telescope = Telescope.new(:turns, 4, batch, each(FindsEmpty.all))
+  var events = random_events(seed)
   _ = telescope.watch(events[..30])
 
   for input in 0..4 { events += [:write(input, 45), :write(input, 45), :sample] }
   events += List.filled(11, Event.read_and_sample)
   scores = analyzed(telescope.watch(events[30..])).scores
+  expect scores.explained_by(:turns) == scores.telling
+}
+
+test "a file that keeps refilling doesn't hide turns" (batch: Chunk, seed: Int) {
+  var telescope = Telescope.new(:turns, 4, batch, each(FindsEmpty.all)), rng = random.new(seed)
+
+  // The last input has enough for a whole turn, and one of the others gets a trickle.
+  var events: List<Event> = [:write(3, 45), :write(3, 45), :write(0, 45), :sample]
+  busy = rng.below(3)
+  for _ in 0..60 {
+    if rng.below(4) > 0 { events.push(:write(busy, 1 + rng.below(10))) }
+    events.push(:read_and_sample)
+  }
+
+  scores = analyzed(telescope.watch(events)).scores
+  expect scores.explained_by(:drain) < scores.telling
   expect scores.explained_by(:turns) == scores.telling
 }
 

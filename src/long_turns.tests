@@ -9,7 +9,10 @@ import ./script { scripted }
 data Step { is_cut: Bool, unread: Int, read: Int, left: Int }
 
 // The steps by interval, and then by input. A range of intervals includes both its ends.
-type Watch { steps: List<List<Step>> }
+type Watch {
+  steps: List<List<Step>>,
+  empty_ends_stay: Bool = false,  // a stricter rule than the program's, to compare it with
+}
 
 fn Watch.of(samples: [Sample]) -> Watch {
   steps = List.filled_by(samples.size - 1, at => {
@@ -52,7 +55,8 @@ fn Watch.is_never_empty(self, input: Int, first: Int, last: Int) -> Bool {
 fn Watch.may_be_one_stay(self, input: Int, first: Int, last: Int) -> Bool {
   @is_read(input, first)
     and @is_read(input, last)
-    and between(first, last - 1).all(at => @steps[at][input].left > 0)
+    and between(first, last).all(at => not @steps[at][input].is_cut)
+    and not (@empty_ends_stay and between(first, last - 1).any(at => @steps[at][input].left == 0))
     and between(first + 1, last - 1).all(at => not @is_another_read(input, at))
 }
 
@@ -113,7 +117,7 @@ fn Watch.counts_against_turns(self, now: Int, limit: Int?) -> Bool {
   false
 }
 
-// A collector with no habit, except that it tends to stay where it is.
+// A collector with no habit, except that it tends to stay where it is, and its file to refill.
 fn random_script(sizes: [Int], edit rng: random.Rng) -> Text {
   var unread = copy sizes, current = 0, words = List<Text>()
   for _ in 0..2 + rng.below(14) {
@@ -127,6 +131,9 @@ fn random_script(sizes: [Int], edit rng: random.Rng) -> Text {
       } else if draw < 5 {
         unread[input] += draw
         changes.push("{name}+{draw}")
+      } else if draw >= 13 and unread[current] == 0 {
+        unread[current] = draw - 12
+        changes.push("{["a", "b", "c", "d"][current]}+{unread[current]}")
       } else {
         if draw < 9 or unread[current] == 0 { current = input }
         bytes = min(1 + rng.below(3), unread[current])
@@ -141,11 +148,15 @@ fn random_script(sizes: [Int], edit rng: random.Rng) -> Text {
   words.join(" ")
 }
 
+fn random_samples(edit rng: random.Rng) -> List<Sample> {
+  sizes = List.filled_by(2 + rng.below(3), _ => rng.below(16))
+  scripted(sizes, random_script(sizes, edit rng))
+}
+
 test "taking turns is scored as in a slow model" (seed: Int) {
   var rng = random.new(seed)
   for _ in 0..20 {
-    sizes = List.filled_by(2 + rng.below(3), _ => rng.below(16))
-    samples = scripted(sizes, random_script(sizes, edit rng))
+    samples = random_samples(edit rng)
     var analysis = Analysis.new()
     for sample in samples { analysis.add(sample) }
 
@@ -154,5 +165,20 @@ test "taking turns is scored as in a slow model" (seed: Int) {
     expect (limit is none) == (scores.explained_by(Habit.drain) == scores.telling)
     expect scores.telling - scores.explained_by(:turns)
       == between(0, watch.steps.size - 1).count(now => watch.counts_against_turns(now, limit))
+  }
+}
+
+test "in the model, going on through an empty sample only ever excuses an interval" (seed: Int) {
+  var rng = random.new(seed)
+  for _ in 0..20 {
+    watch = Watch.of(random_samples(edit rng))
+    strict = Watch { ..watch, empty_ends_stay: true }
+    (limit, strict_limit) = (watch.limit(), strict.limit())
+    expect (limit is none) == (strict_limit is none)
+    for now in 0..watch.steps.size {
+      if watch.counts_against_turns(now, limit) {
+        expect strict.counts_against_turns(now, strict_limit)
+      }
+    }
   }
 }

@@ -7,17 +7,27 @@ const read_size = 10
 
 data Input { position: Int = 0, size: Int = 0 }
 
+// When a collector that takes turns learns that a file is empty. If that's only at its next read,
+// it stays with a file that has refilled by then, and it spends a read on each empty file.
+pub type FindsEmpty = at_once | at_next_read
+
 pub type Telescope {
   habit: Habit,
   inputs: List<Input>,
   batch: Int,  // the most that a turn reads, if it takes turns
+  finds_empty: FindsEmpty,
   left_in_turn: Int = 0,
   current: Int = 0,
   clock: Duration = 0s,
 }
 
-pub fn Telescope.new(habit: Habit, inputs: Int, batch: Int = read_size) -> Telescope {
-  Telescope { habit, inputs: List.filled(inputs, Input {}), batch }
+pub fn Telescope.new(
+  habit: Habit,
+  inputs: Int,
+  batch: Int = read_size,
+  finds_empty: FindsEmpty = :at_once,
+) -> Telescope {
+  Telescope { habit, inputs: List.filled(inputs, Input {}), batch, finds_empty }
 }
 
 pub fn Telescope.write(edit self, input: Int, bytes: Int) { @inputs[input].size += bytes }
@@ -33,6 +43,7 @@ fn Telescope.ready_from(self, start: Int) -> List<Int> {
 fn Telescope.choice(self) -> Int? {
   match @habit {
     :turns if @left_in_turn > 0 => @current
+    :turns if @finds_empty is :at_next_read => (@current + 1) % @inputs.size
     :turns => @ready_from(@current + 1).first()
     :drain => @ready_from(@current).first()
     :first => @ready_from(0).first()
@@ -47,7 +58,12 @@ pub fn Telescope.read(edit self) {
   allowed = if @left_in_turn > 0 { @left_in_turn } else { @batch }
   bytes = min(read_size, min(allowed, @unread(@current)))
   @inputs[@current].position += bytes
-  @left_in_turn = if @habit is :turns and @unread(@current) > 0 { allowed - bytes } else { 0 }
+  has_found_empty = match @finds_empty {
+    :at_once => @unread(@current) == 0
+    :at_next_read => bytes == 0
+  }
+
+  @left_in_turn = if @habit is :turns and not has_found_empty { allowed - bytes } else { 0 }
 }
 
 // Samples are a second apart.
