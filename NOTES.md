@@ -1,13 +1,11 @@
 # Notes
 
 ## Open questions about the spec
-- **Is a turn over as soon as its file is empty?** Yes, if a sample shows it empty. So a collector
-  that only finds out at its next read, and stays because the file has refilled by then, has begun a
-  second turn.
-- **Which stay sets the limit, if it's only certain that one of several left bytes?** That happens
-  when two inputs are newly read in one interval, and neither is emptied. It's the longest of them.
-- **Which is "the input that it reads", if an interval reads several?** Any that was already read
-  within the same wait. One interval's read never counts against taking turns alone, however large.
+- **Does a stay end with bytes left, if its file refills after its last read?** No. The collector
+  may have found the file empty and moved on, so that sets no limit. Otherwise a collector that
+  drains its files would get one, against rule 8.
+- **May a turn's last read take it past the limit?** No. If a collector doesn't shorten that read,
+  its turns vary in length, and one that's longer than any that left bytes counts against it.
 
 ## Rules that must always hold
 1. An input is only said to wait while it has unread bytes.
@@ -19,9 +17,12 @@
 5. Fair turns get the same arrivals and the same reading speed, and pass nobody over.
 6. Watching changes nothing: no file is written, and the collector isn't stopped or signaled.
 7. Once the samples show a whole turn that ends with bytes left, nothing counts against taking turns
-   for a collector that takes them, however often or seldom it's sampled.
+   for a collector that takes them, however often or seldom it's sampled, and whether it finds a
+   file empty at once or only at its next read.
 8. Long turns make no difference to the report on a collector that always empties a file before
    leaving it.
+9. No interval counts against taking turns that wouldn't if a sample that shows a file empty ended
+   its turn.
 
 ## Other rules
 - "The first" file is the one with the lowest descriptor.
@@ -38,10 +39,13 @@
   that follows it count as one new history.
 - For "taking turns", the turns may come in any order. An interval counts against it if it reads an
   input that was already read within another's wait, and within that wait the input has certainly
-  begun a second turn, or been read for more than the limit. A second turn is certain if, between
-  two of its reads, a sample shows it empty or another input is read in an interval between theirs.
+  begun a second turn, or been read for more than the limit. A second turn is only certain if
+  another input is read in an interval between those of two of its reads. One interval's read never
+  counts against taking turns alone, however large.
 - A stay takes in all that its input read in an interval that it shares, but nothing from before the
   watch or the history began. A limit that has been seen outlasts the history that showed it.
+- If it's only certain that one of several stays left bytes, the longest of them sets the limit.
+  That happens when two inputs are newly read in one interval, and neither is emptied.
 - A best fit that explains less than 90% is called poor.
 - Without `--turn`, a fair turn is the smallest read so far that left bytes behind, or until there
   is one, the largest read so far.

@@ -45,9 +45,12 @@ samples, which is 10ms by default. The exit code is 1 for a failure, and 2 for a
 ## Reading the report
 - **A habit's score** is out of the intervals between samples that rule out at least one habit. A
   tie means that the samples can't tell those habits apart. More load or a shorter interval may.
-- **Taking turns** means staying with each input until it's empty or a limit of bytes has been read,
-  however many samples that spans. The limit is the most that can have been read in a stay that
-  certainly ended with bytes left, anywhere in the watch. `--turn` only affects the replay.
+- **Taking turns** means staying with each input until the collector finds it empty or has read a
+  limit of bytes, however many samples that spans. The limit is the most that can have been read in
+  a stay that certainly ended with bytes left, anywhere in the watch. `--turn` only affects the
+  replay.
+- **A stay** goes on until another input is read or the history ends, through idle time and samples
+  that show its input empty. A file can refill before the collector's next read.
 - **A wait** is time with unread bytes and no read. **A lag** is the age of the oldest unread byte.
   Both run from sample to sample, so they may be short by up to two intervals.
 - **If fair** replays the same arrivals, at the collector's own speed, in turns of equal size.
@@ -56,6 +59,8 @@ samples, which is 10ms by default. The exit code is 1 for a failure, and 2 for a
 ## What it can't see
 - Long turns, if no stay certainly ends with bytes left. They can't be told from draining then, and
   reading an input in two intervals of another's wait counts against taking turns.
+- Several turns in a row on one file, with no other input read between them. They look like one
+  stay, and can make the limit too high, so that taking turns explains more than it should.
 - A collector that uses `pread` or `mmap` doesn't move its position, so its inputs show as "never
   read". So does a file that's open but isn't an input, which `--only` can leave out.
 - A file that's opened and closed again between two samples.
@@ -83,7 +88,7 @@ Checked when it's built: it writes no file, runs no program, signals no process 
 Only tested:
 - Each habit's rule. Simulated collectors are never blamed for their own habit, wherever the samples
   fall, and real processes with each habit are recognized. That includes turns of many lengths, once
-  a whole one has left bytes.
+  a whole one has left bytes, whether a file is found empty at once or only at the next read.
 - The score for taking turns, lags, the order of fair turns, and what the replay is allowed to read,
   against plain models.
 - Reading /proc, the trace format and the report's text.

@@ -77,9 +77,22 @@ test "only what's read within the wait is held against the limit" {
   expect against_turns([99, 0, 99], "c20 a10 c79 a10 a10,b+5 a10 a10 a1") == 1
 }
 
-test "a file that's seen empty has had its turn, but one that may have been emptied hasn't" {
-  expect against_turns([10, 99], "b50 a10 a+10 a10") == 1
+test "a turn may go on after its file is emptied, whether or not a sample shows that" {
+  expect against_turns([10, 99], "b50 a10 a+10 a10") == 0
   expect against_turns([10, 99], "b50 a10,a+10 a10") == 0
+}
+
+test "a read elsewhere ends a stay, even while its file is empty" {
+  expect against_turns([10, 99, 99], "c50 a10 b10 a+10 a10") == 1
+  expect against_turns([10, 5, 0], "a10 b5 a+50,c+99 a10 c10 c10") == 1
+}
+
+test "a stay that may have begun in a shared interval goes on, though that emptied its file" {
+  expect against_turns([10, 5, 99], "a10,b5 a+50 a10 c10 c10") == 0
+}
+
+test "bytes that arrive after a stay's last read don't show that it left any" {
+  expect against_turns([20, 99], "a10 a10 a+50 . b10 b10") == 2
 }
 
 test "a second turn is only certain if another read came between" {

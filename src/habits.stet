@@ -4,8 +4,9 @@
 // blamed for what it couldn't have done in any order: reading one input while another, which it
 // would have preferred, had unread bytes from the start of the interval to its end.
 //
-// A turn lasts until its input is empty or a limit of bytes has been read. The limit is inferred
-// from the stays that leave bytes behind. Without one it's 0, so no turn spans two intervals.
+// A turn lasts until the collector finds its input empty or has read a limit of bytes. The limit is
+// inferred from the stays that leave bytes behind. Without one it's 0, so no turn spans two
+// intervals.
 import ./backlog { Bytes }
 import ./history { Activity }
 

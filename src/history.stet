@@ -1,6 +1,7 @@
 // A history is the run of samples in which a descriptor stays on one file, and only moves forward.
 //
-// A stay is a run of reads from one input, which ends when that's empty or another input is read.
+// A stay is a run of reads from one input, which ends when another input is read. A sample that
+// shows the input empty doesn't end it, since it may refill before the collector finds out.
 import ./backlog { Backlog, Bytes }
 import ./sample { Descriptor, Reading }
 
@@ -107,9 +108,7 @@ pub fn History.follow_stay(edit self, activity: Activity, read_elsewhere: i128) 
   @stay += activity.read
   @unfinished_stay = if @is_unfinished { max(@unfinished_stay, @stay) } else { 0 }
 
-  if @backlog.unread() == 0 {
-    (@stay, @earlier_stay_after) = (0, @last_read_after)
-  } else if read_elsewhere > 0 {
+  if read_elsewhere > 0 {
     // If the stay goes on past a shared interval, it began in it.
     @stay = activity.read
     @earlier_stay_after = activity.since_earlier_read.map(span => @backlog.at - span)
