@@ -1,7 +1,8 @@
 """A stand-in for the telescope: instruments that write in bursts, and a collector with a habit.
 
-usage: python3 collector.py turns|batches|drain|first|last|fullest FOLDER [SECONDS]
+usage: python3 collector.py turns|batches|refills|drain|first|last|fullest FOLDER [SECONDS]
 """
+import itertools
 import os
 import random
 import sys
@@ -36,9 +37,27 @@ def choose(ready, current, left_in_batch):
     return {"first": ready[0], "last": ready[-1]}[habit]
 
 
+def go_round_until_reads_find_nothing():
+    """The camera writes a little before every read, so its file refills during its turn."""
+    for reader in itertools.cycle(readers):
+        left_in_batch = READS_PER_BATCH * READ_SIZE
+        while left_in_batch > 0:
+            if time.monotonic() >= deadline:
+                return
+            os.write(writers[0], bytes(READ_SIZE // 4))
+            if rng.random() < 0.05:
+                os.write(rng.choice(writers[1:]), bytes(rng.randrange(1, 12 * READ_SIZE)))
+            found = len(os.read(reader, min(READ_SIZE, left_in_batch)))
+            left_in_batch = left_in_batch - found if found else 0
+            time.sleep(0.004)
+
+
 # The bursts add up to a little more than the collector can read.
 for writer in writers:
     os.write(writer, bytes(8 * READ_SIZE))
+if habit == "refills":
+    go_round_until_reads_find_nothing()
+    sys.exit()
 current, left_in_batch = -1, 0
 while time.monotonic() < deadline:
     if rng.random() < 0.1:

@@ -44,20 +44,27 @@ def test_long_trace(hours):
     assert report.endswith("Left waiting far longer: 47\n"), report
 
 
-def test_long_turns(hours):
-    """The first turn takes half the night, and only its end shows the limit."""
+def test_long_turns(hours, refills):
+    """The first turn takes half the night, and only its end shows the limit.
+
+    If its file refills, every sample shows it empty until the turn has two reads to go.
+    """
     samples = round(hours * 360_000)
+    turn = samples // 2 + 1
     size, positions = 2048 * samples, [0] * 48
     with open("night.trace", "w") as trace:
         opened = [
             {"fd": 3 + n, "name": f"/d/{n}", "device": 1, "inode": n, "position": 0, "size": size}
             for n in range(48)
         ]
+        if refills:
+            opened[0]["size"] = 2048
         print(json.dumps({"at": 0, "opened": opened}), file=trace)
         for step in range(samples):
-            served = step // (samples // 2 + 1)
+            served = step // turn
             positions[served] += 2048
-            moved = [[3 + served, positions[served], size]]
+            is_empty = refills and step < turn - 2
+            moved = [[3 + served, positions[served], positions[served] if is_empty else size]]
             print(f'{{"at":{(step + 1) * 10_000},"moved":{moved}}}', file=trace)
 
     report = run("report", "night.trace")
@@ -77,5 +84,6 @@ def test_many_inputs():
 
 hours = float(sys.argv[1]) if len(sys.argv) > 1 else 1
 test_long_trace(hours)
-test_long_turns(hours)
+test_long_turns(hours, refills=False)
+test_long_turns(hours, refills=True)
 test_many_inputs()
