@@ -129,6 +129,15 @@ pub proof fn limit_only_excuses_turns(habit: Habit, interval: [Activity], low: B
   }
 }
 
+// Without a limit, stays make no difference: what counts is a second read within a wait.
+pub proof fn no_limit_ignores_stays(interval: [Activity]) {
+  claim Habit.turns.explains(interval, 0) == every chosen in interval, other in interval {
+    if chosen.read > 0 and other.descriptor != chosen.descriptor and other.read < other.unread {
+      not (chosen.since_earlier_read is some(span) and other.wait >= span)
+    }
+  }
+}
+
 pub type Scores {
   // The number of intervals that rule out some habit. The others are no evidence, and would only
   // lift every score toward 100%.
