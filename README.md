@@ -78,7 +78,8 @@ Proved:
 - The best fit is exactly the habits that fail to explain the fewest intervals, so no tie is hidden.
 - The limit on a turn applies to earlier intervals just as to later ones, and changes no other
   habit's score. There's no limit unless something counts against draining, and without one, stays
-  make no difference to any score. Measuring stays, and so finding the limit, is only tested.
+  make no difference to the score for taking turns. Measuring stays, and so finding the limit, is
+  only tested.
 - A file that has shrunk adds nothing to its old history, and a new history begins with no wait.
   Starting that new history is only tested.
 - Fair turns read exactly the bytes that they're allowed, or all that's unread if that's less.
@@ -90,6 +91,7 @@ Only tested:
   fall, and real processes with each habit are recognized. That includes turns of many lengths, once
   a whole one has left bytes, whether a file is found empty at once or only at the next read.
 - The score for taking turns, lags, the order of fair turns, and what the replay is allowed to read,
-  against plain models. The first also shows that going on through an empty sample only ever excuses
-  an interval.
+  against plain models.
+- That letting a stay go on through an empty sample only ever excuses an interval, in the model of
+  taking turns.
 - Reading /proc, the trace format and the report's text.
