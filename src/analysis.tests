@@ -2,7 +2,8 @@ import random
 import ./habits { Habit }
 import ./sample { FileId, Reading }
 import ./script { scripted }
-import ./telescope { Chunk, Event, FindsEmpty, InputNumber, Telescope, random_events, samples_of }
+import ./telescope { Chunk, Event, FindsEmpty, InputNumber, Telescope }
+import ./telescope { random_events, random_events_with_cuts, samples_of }
 
 fn analyzed(samples: [Sample]) -> Analysis {
   var analysis = Analysis.new()
@@ -28,6 +29,12 @@ test "the true habit explains everything, wherever the samples fall" (events: Li
   expect scores.explained_by(habit) == scores.telling
 }
 
+test "the true habit explains everything on a long night of cuts" (seed: Int) {
+  habit = each(Habit.all)
+  scores = analyzed(samples_of(habit, random_events_with_cuts(seed))).scores
+  expect scores.explained_by(habit) == scores.telling
+}
+
 test "turns of any length are never blamed, once one has left bytes" (batch: Chunk, seed: Int) {
   var telescope = Telescope.new(:turns, 4, batch, each(FindsEmpty.all))
   scores = analyzed(telescope.watch(random_events(seed))).scores
@@ -46,6 +53,21 @@ test "a whole turn at the end clears a watch that began within one" (batch: Chun
   for input in 0..4 { events += [:write(input, 45), :write(input, 45), :sample] }
   events += List.filled(11, Event.read_and_sample)
   scores = analyzed(telescope.watch(events[30..])).scores
+  expect scores.explained_by(:turns) == scores.telling
+}
+
+test "a whole turn clears a night of cuts, before it or after" (batch: Chunk, seed: Int) {
+  var telescope = Telescope.new(:turns, 4, batch, each(FindsEmpty.all))
+  var whole_turn = List<Event>()
+  for input in 0..4 {
+    whole_turn += [:cut(input, :replace), :write(input, 45), :sample]
+  }
+
+  whole_turn += List.filled(11, Event.read_and_sample)
+
+  cuts = random_events_with_cuts(seed)
+  events = if each(true, false) { whole_turn + cuts } else { cuts + whole_turn }
+  scores = analyzed(telescope.watch(events)).scores
   expect scores.explained_by(:turns) == scores.telling
 }
 
@@ -214,8 +236,9 @@ test "a collector that takes fair turns is its own replay" (bursts: List<(Burst,
 }
 
 test "the replay has as much unread as the collector, at every sample" (events: List<Event>) {
+  // A cut loses different bytes from each, so this only holds on a night that has none.
   var analysis = Analysis.new()
-  for sample in samples_of(each(Habit.all), events) {
+  for sample in samples_of(each(Habit.all), events.filter(event => event is not :cut(_, _))) {
     analysis.add(sample)
     expect analysis.open.sum(track => track.fair.unread())
       == sample.readings.values().sum(reading => reading.size - reading.position)

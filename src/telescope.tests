@@ -5,7 +5,17 @@ import ./sample { FileId, Reading, Sample }
 
 const read_size = 10
 
-data Input { position: Int = 0, size: Int = 0 }
+data Input {
+  position: Int = 0,
+  size: Int = 0,
+  replacements: Int = 0,
+  is_open: Bool = true,
+  sampled: (Int, Int)? = none,  // the position and size in the last sample, if that showed it
+  was_cut: Bool = false,        // since the last sample
+}
+
+// The ways in which a history ends. A closed input stays so until it's replaced or reopened.
+pub type Cut = truncate | rewind | replace | close | reopen
 
 // When a collector that takes turns learns that a file is empty. If that's only at its next read,
 // it stays with a file that has refilled by then, and it spends a read on each empty file.
@@ -32,7 +42,22 @@ pub fn Telescope.new(
 
 pub fn Telescope.write(edit self, input: Int, bytes: Int) { @inputs[input].size += bytes }
 
-fn Telescope.unread(self, input: Int) -> Int { @inputs[input].size - @inputs[input].position }
+pub fn Telescope.cut(edit self, input: Int, how: Cut) {
+  edit file = @inputs[input]
+  file.was_cut = true
+  match how {
+    :truncate => file.size /= 2
+    :rewind => file.position = 0
+    :replace => file = Input { size: 25, replacements: file.replacements + 1 }
+    :close => file.is_open = false
+    :reopen => file.is_open = true
+  }
+}
+
+fn Telescope.unread(self, input: Int) -> Int {
+  file = @inputs[input]
+  if file.is_open { max(file.size - file.position, 0) } else { 0 }
+}
 
 // The inputs that have unread bytes, going around from `start`.
 fn Telescope.ready_from(self, start: Int) -> List<Int> {
@@ -69,8 +94,17 @@ pub fn Telescope.read(edit self) {
 // Samples are a second apart.
 pub fn Telescope.sample(edit self) -> Sample {
   var sample = Sample { at: @clock, readings: Map() }
-  for at, input in @inputs {
-    file = FileId { device: 1, inode: at }
+  for at, edit input in @inputs {
+    // No program could see a cut that leaves neither number lower, so that one is a replacement.
+    if input.was_cut and input.is_open and input.sampled is some((position, size)) {
+      if input.position >= position and input.size >= size { input.replacements += 1 }
+    }
+
+    input.was_cut = false
+    input.sampled = if input.is_open { (input.position, input.size) } else { none }
+    if not input.is_open { continue }
+
+    file = FileId { device: 1, inode: at + 100 * input.replacements }
     sample.readings[3 + at] = Reading {
       name: "/data/{at}",
       file,
@@ -85,13 +119,14 @@ pub fn Telescope.sample(edit self) -> Sample {
 
 pub type InputNumber = Int where 0 <= it < 4
 pub type Chunk = Int where 1 <= it <= 45
-pub type Event = write(InputNumber, Chunk) | read | sample | read_and_sample
+pub type Event = write(InputNumber, Chunk) | read | sample | read_and_sample | cut(InputNumber, Cut)
 
 // The samples from before the first event to after the last.
 pub fn Telescope.watch(edit self, events: [Event]) -> List<Sample> {
   var samples: List<Sample> = [@sample()]
   for event in events {
     if event is :write(input, bytes) { @write(input, bytes) }
+    if event is :cut(input, how) { @cut(input, how) }
     if event is :read | :read_and_sample { @read() }
     if event is :sample | :read_and_sample { samples.push(@sample()) }
   }
@@ -120,6 +155,21 @@ pub fn random_events(seed: Int) -> List<Event> {
         :read
       }
     )
+  }
+
+  events
+}
+
+// The same, with files that are cut now and then.
+pub fn random_events_with_cuts(seed: Int) -> List<Event> {
+  var rng = random.new(~seed), events = List<Event>()
+  rarity = 4 << rng.below(4)
+  for event in random_events(seed) {
+    if rng.below(rarity) == 0 {
+      events.push(:cut(rng.below(4), Cut.all[rng.below(Cut.all.size)]))
+    }
+
+    events.push(event)
   }
 
   events
