@@ -1,6 +1,12 @@
 # Notes
 
 ## Open questions about the spec
+- **Should a read be excused, if it may have been chosen before the last sample?** It isn't, and
+  that breaks rule 2 for favoring the first, the last or the fullest. A collector finds a file
+  empty, the file grows, a sample shows that, and then the collector reads the one that it chose.
+  The samples are just those of a collector that passed the file over. To excuse it, bytes could
+  only count once they'd been there since before the collector's previous read. That would discard
+  real evidence too, and change the scores in two of the 13 agreed cases in examples.jsonl.
 - **Does a stay end with bytes left, if its file refills after its last read?** No. The collector
   may have found the file empty and moved on, so that sets no limit. Otherwise a collector that
   drains its files would get one, against rule 8.
@@ -11,7 +17,8 @@
 1. An input is only said to wait while it has unread bytes.
 2. No habit is blamed for the order of reads that fell between the same two samples. So the habit
    that the collector really follows is never beaten, however seldom it's sampled. For turns that
-   span several samples, that's as far as rule 7 goes.
+   span several samples, that's as far as rule 7 goes. There are two known exceptions: a blurred
+   sample, and a sample between a choice and its read, which is the first open question.
 3. Habits that explain the evidence equally well are all named, as tied.
 4. A truncated file starts a new history: no wait, read or evidence reaches across the cut.
 5. Fair turns get the same arrivals and the same reading speed, and pass nobody over.
@@ -52,8 +59,8 @@
 - Whenever the collector has caught up on every input, so has the replay.
 - An input is "left waiting far longer" if its longest wait is more than twice this: the longest
   wait of any input under fair turns, plus two average intervals.
-- If the files change during every pass over /proc, the sample is kept, and the report counts it.
-  Such a sample can misplace a read by an interval, so it's the one exception to rule 2.
+- If the files change during every pass over /proc, the sample is blurred. It's kept, and the report
+  counts it. Such a sample can misplace a read by an interval, against rule 2.
 - A descriptor that can't be examined is left out, with one warning.
 - After a damaged line in a trace, or a failure during a watch, what came before is still reported,
   and the exit code is 1. It's also 1 if a watch or a recording never saw an input.

@@ -57,6 +57,10 @@ samples, which is 10ms by default. The exit code is 1 for a failure, and 2 for a
 - **A history** ends when a file is truncated, replaced or closed, or the collector goes back in it.
 
 ## What it can't see
+- When a choice was made. If a file grows after the collector has looked at it, and a sample falls
+  before the read that it chose, that interval can count against favoring the first, the last or the
+  fullest, though that's its true habit. With 24 busy files and 3ms between choice and read, it cost
+  2 to 3% of the score. When there's little other evidence, it can change the best fit.
 - Long turns, if no stay certainly ends with bytes left. They can't be told from draining then, and
   reading an input in two intervals of another's wait counts against taking turns.
 - Several turns in a row on one file, with no other input read between them. They look like one

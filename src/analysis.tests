@@ -87,6 +87,39 @@ test "a file that keeps refilling doesn't hide turns" (batch: Chunk, seed: Int) 
   expect scores.explained_by(:turns) == scores.telling
 }
 
+// This is the open question at the top of NOTES.md.
+test "a sample between a choice and its read can count against the true habit" {
+  var telescope = Telescope.new(:first, 2)
+  telescope.write(1, 10)
+  telescope.look(0)
+  samples = telescope.watch([:write(0, 10), :sample, :read])
+  expect not analyzed(samples).scores.best().has(:first)
+
+  // A collector that favors the last, and chooses in an instant, leaves the very same samples.
+  var other = Telescope.new(:last, 2)
+  other.write(1, 10)
+  expect other.watch([:write(0, 10), :sample, :read]) == samples
+}
+
+test "a slow chooser is only blamed for a choice that a sample shows to be out of date" (
+  seed: Int,
+) {
+  habit = each(Habit.all)
+  var telescope = Telescope.new(habit, 4), analysis = Analysis.new(), rng = random.new(seed)
+  var against = 0, may_be_blamed = false
+  for event in each(random_events(seed), random_events_with_cuts(seed)) {
+    for _ in 0..rng.below(3) { telescope.look(rng.below(4)) }
+    analysis.add(telescope.step(event) else continue)
+
+    now_against = analysis.scores.telling - analysis.scores.explained_by(habit)
+    expect now_against == against or may_be_blamed
+    against = now_against
+
+    // The other two habits are judged only by bytes that were there at an earlier read.
+    may_be_blamed = telescope.is_out_of_date() and habit is :first | :last | :fullest
+  }
+}
+
 // How many intervals count against taking turns.
 fn against_turns(sizes: [Int], script: Str) -> Int {
   scores = analyzed(scripted(sizes, script)).scores

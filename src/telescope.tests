@@ -8,6 +8,7 @@ const read_size = 10
 data Input {
   position: Int = 0,
   size: Int = 0,
+  noted: Int? = none,  // what was unread when the collector looked, ahead of its next read
   replacements: Int = 0,
   is_open: Bool = true,
   sampled: (Int, Int)? = none,  // the position and size in the last sample, if that showed it
@@ -48,7 +49,7 @@ pub fn Telescope.cut(edit self, input: Int, how: Cut) {
   match how {
     :truncate => file.size /= 2
     :rewind => file.position = 0
-    :replace => file = Input { size: 25, replacements: file.replacements + 1 }
+    :replace => file = Input { size: 25, noted: file.noted, replacements: file.replacements + 1 }
     :close => file.is_open = false
     :reopen => file.is_open = true
   }
@@ -59,10 +60,25 @@ fn Telescope.unread(self, input: Int) -> Int {
   if file.is_open { max(file.size - file.position, 0) } else { 0 }
 }
 
+// The collector looks at one input now, and will choose by what it saw. It looks at the others in
+// the instant of its next read.
+pub fn Telescope.look(edit self, input: Int) { @inputs[input].noted = @unread(input) }
+
+fn Telescope.seems_unread(self, input: Int) -> Int { @inputs[input].noted else @unread(input) }
+
+// Whether a file has changed since the collector looked at it for its next read.
+pub fn Telescope.is_out_of_date(self) -> Bool {
+  for input in 0..@inputs.size {
+    if @seems_unread(input) != @unread(input) { return true }
+  }
+
+  false
+}
+
 // The inputs that have unread bytes, going around from `start`.
 fn Telescope.ready_from(self, start: Int) -> List<Int> {
   around = List.filled_by(@inputs.size, step => (start + step) % @inputs.size)
-  around.filter(input => @unread(input) > 0)
+  around.filter(input => @seems_unread(input) > 0)
 }
 
 fn Telescope.choice(self) -> Int? {
@@ -73,13 +89,15 @@ fn Telescope.choice(self) -> Int? {
     :drain => @ready_from(@current).first()
     :first => @ready_from(0).first()
     :last => @ready_from(0).last()
-    :fullest => @ready_from(0).max_by(input => @unread(input))
+    :fullest => @ready_from(0).max_by(input => @seems_unread(input))
   }
 }
 
 // The collector makes one read, if there's anything to read.
 pub fn Telescope.read(edit self) {
-  @current = @choice() else return
+  choice = @choice()
+  for edit input in @inputs { input.noted = none }
+  @current = choice else return
   allowed = if @left_in_turn > 0 { @left_in_turn } else { @batch }
   bytes = min(read_size, min(allowed, @unread(@current)))
   @inputs[@current].position += bytes
@@ -121,14 +139,19 @@ pub type InputNumber = Int where 0 <= it < 4
 pub type Chunk = Int where 1 <= it <= 45
 pub type Event = write(InputNumber, Chunk) | read | sample | read_and_sample | cut(InputNumber, Cut)
 
+// Returns the sample, if the event takes one.
+pub fn Telescope.step(edit self, event: Event) -> Sample? {
+  if event is :write(input, bytes) { @write(input, bytes) }
+  if event is :cut(input, how) { @cut(input, how) }
+  if event is :read | :read_and_sample { @read() }
+  if event is :sample | :read_and_sample { @sample() } else { none }
+}
+
 // The samples from before the first event to after the last.
 pub fn Telescope.watch(edit self, events: [Event]) -> List<Sample> {
   var samples: List<Sample> = [@sample()]
   for event in events {
-    if event is :write(input, bytes) { @write(input, bytes) }
-    if event is :cut(input, how) { @cut(input, how) }
-    if event is :read | :read_and_sample { @read() }
-    if event is :sample | :read_and_sample { samples.push(@sample()) }
+    if @step(event) is some(sample) { samples.push(sample) }
   }
 
   samples + [@sample()]
