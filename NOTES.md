@@ -57,6 +57,8 @@
 - Without `--turn`, a fair turn is the smallest read so far that left bytes behind, or until there
   is one, the largest read so far.
 - Whenever the collector has caught up on every input, so has the replay.
+- A fair turn belongs to a descriptor. If nothing is read in the interval that cuts its file, the
+  new history gets what was left of the turn.
 - An input is "left waiting far longer" if its longest wait is more than twice this: the longest
   wait of any input under fair turns, plus two average intervals.
 - If the files change during every pass over /proc, the sample is blurred. It's kept, and the report

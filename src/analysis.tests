@@ -278,6 +278,39 @@ test "the replay has as much unread as the collector, at every sample" (events: 
   }
 }
 
+test "the replay reads as much as the collector, on a night of cuts" (habit: Habit, seed: Int) {
+  var analysis = Analysis.new()
+  for sample in samples_of(habit, random_events_with_cuts(seed)) {
+    before = copy analysis.open
+    analysis.add(sample)
+
+    var read = 0, fairly_read = 0, unread = 0, fairly_unread = 0
+    for track in analysis.open {
+      (real, fair) = (track.history.backlog, track.fair)
+      expect fair.end == real.end
+      if before.first_where(earlier => goes_on_in(earlier.history.latest, track.history.latest))
+          is some(earlier) {
+        read += real.position - earlier.history.backlog.position
+        fairly_read += fair.position - earlier.fair.position
+        (unread, fairly_unread) = (unread + real.unread(), fairly_unread + fair.unread())
+      } else {
+        expect fair.position == real.position and fair.longest_wait == 0s
+      }
+    }
+
+    // After a cut it may run out of bytes early, or be left with some when the collector has none.
+    if unread == 0 {
+      expect fairly_unread == 0
+    } else {
+      expect fairly_read == min(read, fairly_read + fairly_unread)
+    }
+  }
+}
+
+fn goes_on_in(earlier: Reading, later: Reading) -> Bool {
+  earlier.file == later.file and earlier.position <= later.position and earlier.size <= later.size
+}
+
 test "a starved input's truncation doesn't leave the replay waiting beside an idle collector" {
   var events: List<Event> = [:write(0, 40), :write(1, 40), :sample]
   events += List.filled(4, Event.read_and_sample) + List.filled(50, Event.sample)
