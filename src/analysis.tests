@@ -1,5 +1,6 @@
 import random
 import ./habits { Habit }
+import ./long_turns { Watch, random_samples }
 import ./sample { FileId, Reading }
 import ./script { scripted }
 import ./telescope { Chunk, Event, FindsEmpty, InputNumber, Telescope }
@@ -174,6 +175,29 @@ test "a stay doesn't reach across a truncation, but the limit does" {
   expect against_turns([99, 99], "a10 a10 a=50 b10 b10") == 2
   expect against_turns([99, 99], "a10 a10 b10 a=50 b10 b10 b10") == 1
   expect against_turns([99, 99], "b20 a10 a10 a=50 a10 a10") == 0
+}
+
+test "a collector that drains its files never gets a limit, however they're cut" (seed: Int) {
+  events = each(random_events(seed), random_events_with_cuts(seed))
+  expect analyzed(samples_of(:drain, events)).scores.limit == 0
+}
+
+test "an interval only counts against turns if it would when an empty sample ends one" (seed: Int) {
+  var rng = random.new(seed)
+  for _ in 0..20 {
+    samples = random_samples(edit rng)
+    (model, strict) = (Watch.of(samples), Watch.of(samples, empty_ends_stay: true))
+    (limit, strict_limit) = (analyzed(samples).scores.limit, strict.limit())
+    model_limit = model.limit()
+    expect limit == (model_limit else 0)
+
+    for now in 0..samples.size - 1 {
+      var analysis = analyzed(samples[..now + 1])
+      is_against = not Habit.turns.explains(analysis.continue_histories(samples[now + 1]), limit)
+      expect is_against == model.counts_against_turns(now, model_limit)
+      if is_against { expect strict.counts_against_turns(now, strict_limit) }
+    }
+  }
 }
 
 test "a busy night singles out the true habit" {

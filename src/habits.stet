@@ -142,8 +142,8 @@ pub type Scores {
   // The number of intervals that rule out some habit. The others are no evidence, and would only
   // lift every score toward 100%.
   pub readonly telling: Size = 0,
-  counts: [Size; 5] = [0; 5],  // how many of those each habit explained when they were added
-  limit: Bytes = 0,            // the most that a turn reads, as far as the watch has shown
+  counts: [Size; 5] = [0; 5],     // how many of those each habit explained when they were added
+  pub readonly limit: Bytes = 0,  // the most that a turn reads, as far as the watch has shown
   // The limit that each interval needs, if it needed more than had been shown when it was added.
   limits_needed: List<Bytes> = [],
 }

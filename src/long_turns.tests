@@ -9,12 +9,12 @@ import ./script { scripted }
 data Step { is_cut: Bool, unread: Int, read: Int, left: Int }
 
 // The steps by interval, and then by input. A range of intervals includes both its ends.
-type Watch {
+pub type Watch {
   steps: List<List<Step>>,
-  empty_ends_stay: Bool = false,  // a stricter rule than the program's, to compare it with
+  empty_ends_stay: Bool,  // a stricter rule than the program's, to compare it with
 }
 
-fn Watch.of(samples: [Sample]) -> Watch {
+pub fn Watch.of(samples: [Sample], empty_ends_stay: Bool = false) -> Watch {
   steps = List.filled_by(samples.size - 1, at => {
     (starts, ends) = (samples[at].readings.values(), samples[at + 1].readings.values())
     List.filled_by(starts.size, input => {
@@ -29,7 +29,7 @@ fn Watch.of(samples: [Sample]) -> Watch {
     })
   })
 
-  Watch { steps }
+  Watch { steps, empty_ends_stay }
 }
 
 fn Watch.inputs(self) -> List<Int> { between(0, @steps[0].size - 1) }
@@ -82,7 +82,7 @@ fn Watch.ends_with_bytes_left(self, input: Int, first: Int, last: Int) -> Bool {
   })
 }
 
-fn Watch.limit(self) -> Int? {
+pub fn Watch.limit(self) -> Int? {
   var stays = List<Int>()
   for input in @inputs() {
     for last in 0..@steps.size {
@@ -97,7 +97,7 @@ fn Watch.limit(self) -> Int? {
   stays.max()
 }
 
-fn Watch.counts_against_turns(self, now: Int, limit: Int?) -> Bool {
+pub fn Watch.counts_against_turns(self, now: Int, limit: Int?) -> Bool {
   for other in @inputs() {
     var start = now
     while start >= 0 and not @is_read(other, start) and @is_never_empty(other, start, start) {
@@ -148,7 +148,7 @@ fn random_script(sizes: [Int], edit rng: random.Rng) -> Text {
   words.join(" ")
 }
 
-fn random_samples(edit rng: random.Rng) -> List<Sample> {
+pub fn random_samples(edit rng: random.Rng) -> List<Sample> {
   sizes = List.filled_by(2 + rng.below(3), _ => rng.below(16))
   scripted(sizes, random_script(sizes, edit rng))
 }
