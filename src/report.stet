@@ -99,15 +99,23 @@ fn fairness_section(analysis: Analysis, instruments: [Instrument], folder: Str) 
     else panic("there's an instrument")
   size = analysis.turn().map(turn => " of {turn.with_noun("byte", "bytes")}") else ""
 
-  // A measured wait can be short by two intervals, so the yardstick allows for that.
-  interval = if analysis.samples > 1 { analysis.elapsed / (analysis.samples - 1) } else { 0s }
-  late = instruments.filter(instrument => instrument.longest_wait > (fair_wait + interval * 2) * 2)
+  late = instruments.filter(instrument => {
+    is_far_longer(instrument.longest_wait, fair_wait, analysis.elapsed, analysis.samples - 1)
+  })
+
   names = late.sorted_by(instrument => -instrument.longest_wait).map(instrument => {
     printf.replace_control_chars(instrument.name.trim_prefix(folder))
   })
 
   "Under fair turns{size}, the longest wait would be {seconds(fair_wait)}.\n"
     + "Left waiting far longer: {if names.is_empty() { "nobody" } else { names.join(", ") }}\n"
+}
+
+// Whether the wait is more than twice a yardstick: the fair wait, plus the two average intervals by
+// which a measured one can be short. Rounding that average would lower the line, so nothing
+// divides.
+fn is_far_longer(wait: Duration, fair_wait: Duration, elapsed: Duration, intervals: Size) -> Bool {
+  (i128(wait.micros()) - 2 * fair_wait.micros()) * intervals > 4 * elapsed.micros()
 }
 
 // This rounds down, so that no wait is overstated.
