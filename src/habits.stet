@@ -147,6 +147,10 @@ pub type Scores {
   // The limit that each interval needs, if it needed more than had been shown when it was added.
   limits_needed: List<Bytes> = [],
 }
+  // Without evidence, every habit is tied.
+  claim if @telling == 0 {
+    @limits_needed.is_empty() and every count in @counts { count == 0 }
+  }
 
 pub fn Scores.new() -> Scores {
   claim result.limit == 0

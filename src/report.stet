@@ -7,7 +7,11 @@ import ./habits { Habit, Scores }
 // Below this share of the evidence, even the best habit is called a poor fit.
 const good_fit_percent = 90
 
+const all_tied_line = "Best fit: all habits are tied. No sample shows an input being passed over.\n"
+
 pub fn render(analysis: Analysis) -> Text {
+  claim analysis.instruments().is_empty() or result.contains(habit_section(analysis.scores))
+
   instruments = analysis.instruments()
   folder = shared_folder(instruments.map(instrument => copy instrument.name))
   place = if folder.is_empty() { "" } else { " in {printf.replace_control_chars(folder)}" }
@@ -15,12 +19,18 @@ pub fn render(analysis: Analysis) -> Text {
     + "{analysis.samples.with_noun("sample", "samples")} over {seconds(analysis.elapsed)}\n"
   if instruments.is_empty() { return heading }
 
-  [
+  paragraphs([
     heading + blur_warning(analysis.blurred_samples),
     habit_section(analysis.scores),
     instrument_table(instruments, folder),
     fairness_section(analysis, instruments, folder),
-  ].join("\n")
+  ])
+}
+
+fn paragraphs(sections: [Text]) -> Text {
+  claim every section in sections { result.contains(section) }
+
+  sections.join("\n")
 }
 
 fn blur_warning(blurred: Size) -> Text {
@@ -30,17 +40,16 @@ fn blur_warning(blurred: Size) -> Text {
 }
 
 fn habit_section(scores: Scores) -> Text {
-  if scores.telling == 0 {
-    return "Best fit: all habits are tied. No sample shows an input being passed over.\n"
+  claim if scores.telling == 0 {
+    result == all_tied_line and every habit: Habit { scores.best().has(habit) }
+  } else {
+    result.starts_with(best_fit_line(scores.best()))
   }
+
+  if scores.telling == 0 { return all_tied_line }
 
   best = scores.best()
-  var text = if best is [only] {
-    "Best fit: {only.title} ({only.meaning})\n"
-  } else {
-    "Best fit: a tie between {listed(best)}\n"
-  }
-
+  var text = best_fit_line(best)
   if percent(scores, best[0]) < good_fit_percent {
     text += "That's a poor fit, so the collector may follow none of these habits.\n"
   }
@@ -52,6 +61,15 @@ fn habit_section(scores: Scores) -> Text {
   }
 
   text + "\n" + unicode.format_table(rows, [:left, :right, :right, :right])
+}
+
+fn best_fit_line(best: [Habit]) -> Text {
+  require not best.is_empty()
+  claim every habit in best { result.contains(habit.title) }
+  claim if best.size > 1 { result.starts_with("Best fit: a tie between ") }
+
+  if best is [only] { return "Best fit: {only.title} ({only.meaning})\n" }
+  "Best fit: a tie between {listed(best)}\n"
 }
 
 // Two or more habits, as in "a, b and c".

@@ -112,6 +112,17 @@ test shared_folder {
   ["/x", "y"]                 => ""
 }
 
+test "the best fit names the tied habits and no others" {
+  best = Habit.all.filter(_ => each(true, false))
+  if best.is_empty() { return }
+  line = best_fit_line(best)
+  for habit in Habit.all {
+    expect line.count(habit.title) == best.count(tied => tied == habit)
+  }
+
+  expect line.contains("a tie") == (best.size > 1) and line.lines().size == 1
+}
+
 expect listed([:turns, :first, :last]) == "taking turns, favoring the first and favoring the last"
 
 test "a truncation that the collector hasn't noticed is pointed out" {
