@@ -1,4 +1,5 @@
 import random
+import ./collector_model { Collector, Side }
 import ./habits { Habit }
 import ./long_turns { Watch, random_samples }
 import ./sample { FileId, Reading }
@@ -86,6 +87,52 @@ test "a file that keeps refilling doesn't hide turns" (batch: Chunk, seed: Int) 
   scores = analyzed(telescope.watch(events)).scores
   expect scores.explained_by(:drain) < scores.telling
   expect scores.explained_by(:turns) == scores.telling
+}
+
+// The proofs about the model would say little if its habits allowed few reads, or if the analysis
+// made something else of its samples. Its two inputs are the middle ones of four.
+test "the proved model allows each simulated collector, and sees it as the analysis does" (
+  batch: Chunk,
+  seed: Int,
+) {
+  habit = each(Habit.all)
+  var telescope = Telescope.new(habit, 4, batch, each(FindsEmpty.all))
+  var analysis = analyzed([telescope.sample()])
+  var model = Collector.new(habit, batch, (4, telescope.peek(1)), (5, telescope.peek(2)))
+  sides: List<Side?> = [none, :left, :right, none]
+
+  for event in random_events_with_cuts(seed) {
+    if event is :cut(0 | 3, _) { continue }
+    before = List.filled_by(4, input => telescope.peek(input))
+    sample = telescope.step(event)
+    for input, side in sides {
+      now = telescope.peek(input)
+      (read, written) = (now.position - before[input].position, now.size - before[input].size)
+      match (event, side) {
+        (:cut(which, _), some(followed)) if which == input => model.cut(followed, now)
+        (:write(_, _), some(followed)) => model.write(followed, written)
+        (:read, some(followed)) if read > 0 => model.read(followed, read)
+        (:read, none) if read > 0 => model.read_another(read)
+        else => {}
+      }
+    }
+
+    taken = sample else continue
+    var probe = copy analysis
+    interval = probe.continue_histories(taken)
+    analysis.add(taken)
+    expect model.sample(taken.at)
+      == (
+        interval.first_where(input => input.descriptor == 4),
+        interval.first_where(input => input.descriptor == 5),
+      )
+
+    for input, side in sides {
+      if side is some(followed) and not taken.readings.has(3 + input) {
+        model.cut(followed, telescope.peek(input))
+      }
+    }
+  }
 }
 
 // This is the open question at the top of NOTES.md.

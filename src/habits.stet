@@ -120,6 +120,13 @@ pub proof fn order_is_ignored(habit: Habit, a: [Activity], b: [Activity], limit:
   claim limit_shown(a) == limit_shown(b)
 }
 
+// A habit is judged on two inputs at a time, which is all that collector_model.stet follows.
+pub proof fn pairs_decide(habit: Habit, interval: [Activity], limit: Bytes) {
+  claim habit.explains(interval, limit) == every a in interval, b in interval {
+    a.descriptor == b.descriptor or habit.explains([a, b], limit)
+  }
+}
+
 // A limit can only excuse taking turns, and a higher one never excuses less.
 pub proof fn limit_only_excuses_turns(habit: Habit, interval: [Activity], low: Bytes, high: Bytes) {
   require low <= high

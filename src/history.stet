@@ -38,12 +38,12 @@ pub type History {
   pub readonly latest: Reading,
   pub readonly backlog: Backlog,
   pub readonly first_position: Bytes,
-  last_read_after: Duration? = none,
-  earlier_stay_after: Duration? = none,
-  is_unfinished: Bool = false,
-  stay: Bytes = 0,
-  unfinished_stay: Bytes = 0,
-  read_elsewhere: i128 = 0,
+  pub readonly last_read_after: Duration? = none,
+  pub readonly earlier_stay_after: Duration? = none,
+  pub readonly is_unfinished: Bool = false,
+  pub readonly stay: Bytes = 0,
+  pub readonly unfinished_stay: Bytes = 0,
+  pub readonly read_elsewhere: i128 = 0,
 }
   claim @backlog.position == @latest.position
     and @backlog.end == max(@latest.position, @latest.size)

@@ -109,10 +109,23 @@ pub fn Telescope.read(edit self) {
   @left_in_turn = if @habit is :turns and not has_found_empty { allowed - bytes } else { 0 }
 }
 
+// The file as it is at this instant. A closed one has nothing to read.
+pub fn Telescope.peek(self, input: Int) -> Reading {
+  file = @inputs[input]
+  Reading {
+    name: "/data/{input}",
+    file: FileId { device: 1, inode: input + 100 * file.replacements },
+    position: file.position,
+    size: if file.is_open { file.size } else { 0 },
+  }
+}
+
 // Samples are a second apart.
 pub fn Telescope.sample(edit self) -> Sample {
   var sample = Sample { at: @clock, readings: Map() }
-  for at, edit input in @inputs {
+  for at in 0..@inputs.size {
+    edit input = @inputs[at]
+
     // No program could see a cut that leaves neither number lower, so that one is a replacement.
     if input.was_cut and input.is_open and input.sampled is some((position, size)) {
       if input.position >= position and input.size >= size { input.replacements += 1 }
@@ -120,15 +133,7 @@ pub fn Telescope.sample(edit self) -> Sample {
 
     input.was_cut = false
     input.sampled = if input.is_open { (input.position, input.size) } else { none }
-    if not input.is_open { continue }
-
-    file = FileId { device: 1, inode: at + 100 * input.replacements }
-    sample.readings[3 + at] = Reading {
-      name: "/data/{at}",
-      file,
-      position: input.position,
-      size: input.size,
-    }
+    if input.is_open { sample.readings[3 + at] = @peek(at) }
   }
 
   @clock += 1s
