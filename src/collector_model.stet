@@ -20,6 +20,30 @@ data Input {
   // read.
   turn: Bytes = 0,
   is_turn_over: Bool = false,
+  stays: Stays = Stays {},
+}
+
+// How long an input's stays really are, in bytes. A stay is shown once it has had a read in an
+// interval that can't have emptied the input, and until there's an interval that may have.
+data Stays {
+  current: Bytes = 0,  // read since another input was, whether or not this one was empty meanwhile
+  is_shown: Bool = false,  // of the current one
+  longest_shown: Bytes = 0,
+  longest_lately: Bytes = 0,  // of those with a read since the last sample
+}
+
+fn Stays.read(edit self, bytes: Bytes) {
+  @current += bytes
+  @longest_lately = max(@longest_lately, @current)
+  if @is_shown { @longest_shown = max(@longest_shown, @current) }
+}
+
+fn Stays.leave(edit self) { (@current, @is_shown) = (0, false) }
+
+fn Stays.sample(edit self, was_never_empty: Bool) {
+  @is_shown = was_never_empty and (@is_shown or (@longest_lately > 0 and @current > 0))
+  @longest_shown = if was_never_empty { max(@longest_shown, @longest_lately) } else { 0 }
+  @longest_lately = 0
 }
 
 pub type Collector {
@@ -32,6 +56,8 @@ pub type Collector {
   claim @left.history.descriptor != @right.history.descriptor
   claim @left.history.backlog.at == @right.history.backlog.at
   claim is_followed(@left) and is_followed(@right)
+  claim are_stays_measured(@left, @read_elsewhere + @right.newly_read())
+  claim are_stays_measured(@right, @read_elsewhere + @left.newly_read())
   claim is_blameless(@habit, @batch, @left, @right, @read_elsewhere)
   claim is_blameless(@habit, @batch, @right, @left, @read_elsewhere)
 
@@ -81,6 +107,8 @@ pub fn Collector.read(edit self, side: Side, bytes: Bytes) {
 fn Input.read(edit self, edit rival: Input, bytes: Bytes) {
   @now.position += bytes
   @is_begun = @unread() > 0
+  @stays.read(bytes)
+  rival.stays.leave()
   if rival.unread() > 0 { @turn += bytes }
   (rival.turn, rival.is_turn_over) = (0, false)
 }
@@ -89,6 +117,8 @@ pub fn Collector.read_another(edit self, bytes: Bytes) {
   require bytes > 0
 
   @read_elsewhere += bytes
+  @left.stays.leave()
+  @right.stays.leave()
   @left.is_turn_over = @left.turn > 0
   @right.is_turn_over = @right.turn > 0
 }
@@ -122,11 +152,23 @@ pub fn Collector.sample(edit self, at: Duration) -> (Activity?, Activity?) {
     @habit.explains([left, right], if @habit is :turns { @batch } else { 0 })
   }
 
+  // No stay is measured as shorter than it really was.
+  claim if result.0 is some(left) { covers(left, old @left.stays) }
+  claim if result.1 is some(right) { covers(right, old @right.stays) }
+
   (left_read, right_read) = (@left.newly_read(), @right.newly_read())
   left = @left.sample(at, i128(@read_elsewhere) + right_read)
   right = @right.sample(at, i128(@read_elsewhere) + left_read)
   @read_elsewhere = 0
   (left, right)
+}
+
+// These are the two measures that `Scores.add` claims to raise the limit to.
+spec fn covers(activity: Activity, stays: Stays) -> Bool {
+  activity.stay + activity.read >= stays.longest_lately
+    and if stays.longest_shown > 0 {
+      activity.was_unfinished and activity.longest_unfinished_stay() >= stays.longest_shown
+    }
 }
 
 // A cut hides what was read.
@@ -136,12 +178,15 @@ fn Input.newly_read(self) -> Int {
 
 fn Input.sample(edit self, at: Duration, read_elsewhere: i128) -> Activity? {
   if @is_cut {
-    (@history, @is_cut) = (History.new(@history.descriptor, at, @now), false)
+    @history = History.new(@history.descriptor, at, @now)
+    (@is_cut, @stays) = (false, Stays {})
     return none
   }
 
+  ended_at = @history.backlog.end
   activity = @history.advance(at, @now) else panic("it wasn't cut")
   @history.follow_stay(activity, read_elsewhere)
+  @stays.sample(@now.position < ended_at)
   activity
 }
 
@@ -201,4 +246,15 @@ spec fn is_one_turn(batch: Int, chosen: Input, rival: Input, elsewhere: Int) -> 
     and if history.earlier_stay_after is some(start) and start >= began {
       chosen.turn > 0 and chosen.is_turn_over and chosen.newly_read() == 0
     }
+}
+
+spec fn are_stays_measured(input: Input, elsewhere: Int) -> Bool {
+  if input.is_cut { return true }
+  (history, stays, read) = (input.history, input.stays, input.newly_read())
+  going_on = if read > 0 and history.stay > 0 { history.stay + read } else { 0 }
+  stays.current <= (if elsewhere > 0 { read } else { history.stay + read })
+    and stays.longest_lately <= (if read > 0 { history.stay + read } else { 0 })
+    and stays.longest_shown <= max(history.unfinished_stay, going_on)
+    and (stays.longest_shown == 0 or history.is_unfinished)
+    and (not stays.is_shown or (history.is_unfinished and history.stay > 0 and elsewhere == 0))
 }

@@ -197,6 +197,16 @@ pub fn Scores.add(edit self, interval: [Activity]) {
   // A collector that empties each file before it leaves never gets a limit.
   claim if Habit.drain.explains(interval) { @limit == old @limit }
 
+  // If an input is left unfinished for another, the limit covers the stays that it's had meanwhile.
+  claim every input in interval, other in interval {
+    if other.descriptor != input.descriptor and other.was_read() and input.was_never_empty() {
+      (not input.was_unfinished or @limit >= input.longest_unfinished_stay())
+        and if input.is_newly_begun() and other.is_newly_begun() {
+          @limit >= input.stay + input.read
+        }
+    }
+  }
+
   verdicts = Habit.all.map(habit => habit.explains(interval, @limit))
   if not verdicts.has(false) { return }
 

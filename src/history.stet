@@ -33,6 +33,16 @@ pub fn Activity.was_read(self) -> Bool { @read > 0 }
 // don't count, since they may have come at the very end.
 pub fn Activity.was_never_empty(self) -> Bool { @read < @unread }
 
+// The same as `unfinished_stay`, with this interval's read if that may be part of such a stay.
+pub spec fn Activity.longest_unfinished_stay(self) -> Int {
+  max(@unfinished_stay, if @read > 0 and @stay > 0 { @stay + @read } else { 0 })
+}
+
+// It was read and not emptied, in a stay that no earlier sample showed to be unfinished.
+pub spec fn Activity.is_newly_begun(self) -> Bool {
+  0 < @read < @unread and (not @was_unfinished or @stay == 0)
+}
+
 pub type History {
   pub readonly descriptor: Descriptor,
   pub readonly latest: Reading,
