@@ -13,6 +13,43 @@ pub fn Rotation.new() -> Rotation { Rotation {} }
 
 spec fn total(queues: [Queue]) -> Int { queues.sum(queue => queue.unread) }
 
+pub spec fn is_in_order(queues: [Queue]) -> Bool {
+  every i in 0..queues.size, j in 0..queues.size {
+    if i < j { queues[i].descriptor < queues[j].descriptor }
+  }
+}
+
+// Whether the rotation comes to `rival` before it comes to `waiting`.
+spec fn Rotation.is_ahead(self, rival: Descriptor, waiting: Descriptor) -> Bool {
+  (is_rival_due, is_waiting_due) = (not @has_had_turn(rival), not @has_had_turn(waiting))
+  if is_rival_due == is_waiting_due { rival < waiting } else { is_rival_due }
+}
+
+// The most that `rival` may yet be read before `waiting` is, which is never more than a turn.
+pub spec fn Rotation.lead(self, rival: Descriptor, waiting: Descriptor, turn: TurnSize) -> Int {
+  claim 0 <= result <= turn
+
+  if not @is_ahead(rival, waiting) { return 0 }
+  if @current == rival and @left_in_turn > 0 { min(@left_in_turn, turn) } else { turn }
+}
+
+// While an input waits, whatever another gets comes out of that one's lead.
+pub spec fn passes_nobody_over(
+  start: Rotation,
+  before: [Queue],
+  end: Rotation,
+  after: [Queue],
+  turn: TurnSize,
+) -> Bool {
+  before.size == after.size and every waiting in 0..before.size, rival in 0..before.size {
+    if 0 < after[waiting].unread == before[waiting].unread {
+      before[rival].unread - after[rival].unread
+        <= start.lead(before[rival].descriptor, before[waiting].descriptor, turn)
+          - end.lead(before[rival].descriptor, before[waiting].descriptor, turn)
+    }
+  }
+}
+
 // Reads `budget` bytes from the queues, which are in order of descriptor.
 pub fn Rotation.serve(edit self, edit queues: [Queue], budget: i128, turn: TurnSize) {
   require budget >= 0
@@ -20,10 +57,28 @@ pub fn Rotation.serve(edit self, edit queues: [Queue], budget: i128, turn: TurnS
   // It reads no more than the budget, and wastes none of it while there's something to read.
   claim total(queues) == max(total(old queues) - budget, 0)
   claim every i in 0..queues.size { queues[i].unread <= (old queues)[i].unread }
+  claim every i in 0..queues.size { queues[i].descriptor == (old queues)[i].descriptor }
+
+  // No input gets more than one turn within another's wait, however many calls that lasts.
+  claim if is_in_order(old queues) { passes_nobody_over(old self, old queues, self, queues, turn) }
 
   var left = min(budget, queues.sum(queue => i128(queue.unread)))
   var at = queues.count(queue => @has_had_turn(queue.descriptor))
+  proof if is_in_order(queues) { served_come_first(self, queues) }
   while left > 0 {
+    invariant every i in 0..queues.size {
+      queues[i].descriptor == (old queues)[i].descriptor
+        and queues[i].unread <= (old queues)[i].unread
+    }
+
+    invariant if is_in_order(old queues) and left > 0 {
+      every i in 0..queues.size { @has_had_turn((old queues)[i].descriptor) == (i < at) }
+    }
+
+    invariant if is_in_order(old queues) {
+      passes_nobody_over(old self, old queues, self, queues, turn)
+    }
+
     if at == queues.size {
       at = 0
       @left_in_turn = 0
@@ -48,12 +103,28 @@ fn Rotation.has_had_turn(self, descriptor: Descriptor) -> Bool {
   descriptor < current or (descriptor == current and @left_in_turn == 0)
 }
 
+proof fn served_come_first(rotation: Rotation, queues: [Queue]) {
+  require is_in_order(queues)
+  claim every i in 0..queues.size {
+    rotation.has_had_turn(queues[i].descriptor)
+      == (i < queues.count(queue => rotation.has_had_turn(queue.descriptor)))
+  }
+
+  if queues.size > 0 { served_come_first(rotation, queues[..queues.size - 1]) }
+}
+
 // Takes at once all the rounds in which every turn is a full one, so that the work doesn't grow
 // with the number of bytes. Returns what it read, which leaves some budget for an ordinary turn.
 fn serve_whole_rounds(edit queues: [Queue], budget: i128, turn: TurnSize) -> i128 {
   require budget > 0
   claim 0 <= result < budget and total(queues) == total(old queues) - result
   claim every i in 0..queues.size { queues[i].unread <= (old queues)[i].unread }
+  claim every i in 0..queues.size { queues[i].descriptor == (old queues)[i].descriptor }
+
+  // It reads every input that has bytes, or none of them.
+  claim queues == old queues or every i in 0..queues.size {
+    (old queues)[i].unread == 0 or queues[i].unread < (old queues)[i].unread
+  }
 
   waiting = queues.filter(queue => queue.unread > 0)
   shortest = waiting.min_by(queue => queue.unread) else return 0
@@ -61,6 +132,11 @@ fn serve_whole_rounds(edit queues: [Queue], budget: i128, turn: TurnSize) -> i12
   share = limit - limit % turn
   for at in 0..queues.size {
     invariant queues[at..] == (old queues)[at..]
+    invariant every i in 0..at {
+      queues[i].descriptor == (old queues)[i].descriptor
+        and queues[i].unread == max((old queues)[i].unread - share, 0)
+    }
+
     invariant total(queues)
       == total(old queues) - share * (old queues)[..at].count(queue => queue.unread > 0)
 
