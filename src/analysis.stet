@@ -8,6 +8,37 @@ import ./sample { Descriptor, Sample }
 // An open input's real history, beside what the same arrivals would have come to in fair turns.
 data Track { history: History, fair: Backlog }
 
+// Whether it's made from this sample, and from nothing that came before.
+spec fn Track.begins_in(self, sample: Sample) -> Bool {
+  sample.readings.get(@history.descriptor) is some(now)
+    and @history == History.new(@history.descriptor, sample.at, now)
+    and @fair == @history.backlog
+}
+
+// Whether the sample shows the same file, neither truncated nor rewound.
+spec fn Track.goes_on_in(self, sample: Sample) -> Bool {
+  latest = @history.latest
+  sample.readings.get(@history.descriptor) is some(now)
+    and now.file == latest.file
+    and now.size >= latest.size
+    and now.position >= latest.position
+}
+
+// Whether the activity is the change in this track's file, up to the sample.
+spec fn Track.did(self, activity: Activity, sample: Sample) -> Bool {
+  backlog = @history.backlog
+  @goes_on_in(sample)
+    and activity.descriptor == @history.descriptor
+    and sample.readings.get(@history.descriptor) is some(now)
+    and activity.unread == backlog.end - backlog.position
+    and activity.read == now.position - backlog.position
+    and activity.arrived == max(now.position, now.size) - backlog.end
+}
+
+spec fn has_track(tracks: [Track], descriptor: Descriptor) -> Bool {
+  any track in tracks { track.history.descriptor == descriptor }
+}
+
 // All the histories that had the same file name.
 pub data Instrument {
   name: Text,
@@ -52,6 +83,18 @@ fn Instrument.followed_by(self, later: Instrument) -> Instrument {
   }
 }
 
+// Whether a row's longest wait is that of one history: an open one, or the longest that has ended.
+spec fn is_one_wait(
+  name: Text,
+  wait: Duration,
+  ended: Map<Text, Instrument>,
+  open: [Track],
+) -> Bool {
+  (ended.get(name) is some(row) and row.longest_wait == wait) or any track in open {
+    track.history.latest.name == name and track.history.backlog.longest_wait == wait
+  }
+}
+
 fn add_instrument(edit totals: Map<Text, Instrument>, next: Instrument) {
   merged = if totals.get(next.name) is some(earlier) { earlier.followed_by(next) } else { next }
   totals[next.name] = merged
@@ -63,13 +106,17 @@ pub type Analysis {
   pub readonly elapsed: Duration = 0s,
   pub readonly scores: Scores = Scores.new(),
   latest_at: Duration? = none,
-  open: List<Track> = [],  // in order of descriptor
+  open: List<Track> = [],
   ended: Map<Text, Instrument> = Map(),
   rotation: Rotation = Rotation.new(),
   chosen_turn: TurnSize?,
   smallest_full_read: TurnSize? = none,
   largest_read: TurnSize? = none,
 }
+  claim every i in 0..@open.size, j in 0..@open.size {
+    if i < j { @open[i].history.descriptor < @open[j].history.descriptor }
+  }
+  claim every name, row in @ended { row.name == name }
 
 pub fn Analysis.new(turn: TurnSize? = none) -> Analysis { Analysis { chosen_turn: turn } }
 
@@ -80,6 +127,25 @@ pub fn Analysis.turn(self) -> TurnSize? { @chosen_turn else @smallest_full_read 
 
 // Each sample has to be later than the one before.
 pub fn Analysis.add(edit self, sample: Sample) {
+  claim every descriptor, _ in sample.readings { has_track(@open, descriptor) }
+
+  // Unless a history goes on, its descriptor's waits, stays and replay all start afresh.
+  claim every track in @open {
+    track.begins_in(sample) or any earlier in old @open {
+      earlier.history.descriptor == track.history.descriptor and earlier.goes_on_in(sample)
+    }
+  }
+
+  // A history that ends is added to its row as it was before the cut.
+  claim every name, row in @ended { is_one_wait(name, row.longest_wait, old @ended, old @open) }
+
+  // The scores only see histories that go on.
+  claim before Scores.add(_, interval) {
+    every input in interval {
+      any track in old @open { track.did(input, sample) }
+    }
+  }
+
   if @latest_at is some(previous) { @elapsed += sample.at - previous }
   @latest_at = sample.at
   @samples += 1
@@ -94,9 +160,36 @@ pub fn Analysis.add(edit self, sample: Sample) {
 
 // Returns what each history that goes on has done, and ends the others.
 fn Analysis.continue_histories(edit self, sample: Sample) -> List<Activity> {
+  spec kept = (old @open).filter(track => track.goes_on_in(sample))
+  claim every name, row in @ended { is_one_wait(name, row.longest_wait, old @ended, old @open) }
+  claim result.size == @open.size == kept.size
+  claim every i in 0..kept.size {
+    kept[i].did(result[i], sample)
+      and @open[i].history.descriptor == kept[i].history.descriptor
+      and @open[i].history.backlog.end == kept[i].history.backlog.end + result[i].arrived
+      and @open[i].fair == kept[i].fair
+  }
+
   var interval = List<Activity>(), at = 0
   interval.reserve(@open.size)
+  spec var seen = 0
   while at < @open.size {
+    invariant 0 <= at <= seen <= (old @open).size and interval.size == at
+    invariant every name, row in @ended {
+      row.name == name and is_one_wait(name, row.longest_wait, old @ended, old @open)
+    }
+
+    invariant @open[at..] == (old @open)[seen..]
+    invariant kept[..at] == (old @open)[..seen].filter(track => track.goes_on_in(sample))
+      and at <= kept.size
+    invariant every i in 0..at {
+      kept[i].did(interval[i], sample)
+        and @open[i].history.descriptor == kept[i].history.descriptor
+        and @open[i].history.backlog.end == kept[i].history.backlog.end + interval[i].arrived
+        and @open[i].fair == kept[i].fair
+    }
+
+    spec seen += 1
     if sample.readings.get(@open[at].history.descriptor) is some(reading)
         and @open[at].history.advance(sample.at, reading) is some(activity) {
       interval.push(activity)
@@ -123,6 +216,9 @@ fn Analysis.learn_turn(edit self, interval: [Activity]) {
 
 // The interval has one activity for each open track, in the same order.
 fn Analysis.replay_fairly(edit self, at: Duration, interval: [Activity]) {
+  claim @open.size == (old @open).size
+  claim every i in 0..@open.size { @open[i].history == (old @open)[i].history }
+
   var queues = List.filled_by(interval.size, i => {
     Queue {
       descriptor: interval[i].descriptor,
@@ -144,10 +240,25 @@ fn Analysis.replay_fairly(edit self, at: Duration, interval: [Activity]) {
 }
 
 fn Analysis.begin_histories(edit self, sample: Sample) {
+  proved require every track in @open { sample.readings.has(track.history.descriptor) }
+  claim every descriptor, _ in sample.readings { has_track(@open, descriptor) }
+  claim every track in old @open { @open.has(track) }
+  claim every track in @open { (old @open).has(track) or track.begins_in(sample) }
+
+  proof pigeonhole(@open, track => track.history.descriptor, sample.readings.keys())
   if @open.size == sample.readings.size { return }
 
   continued = Set.of(@open.map(track => track.history.descriptor))
   for descriptor, reading in sample.readings {
+    invariant @open.all_distinct(track => track.history.descriptor)
+    invariant every track in old @open { @open.has(track) }
+    invariant every track in @open {
+      (old @open).has(track)
+        or (track.begins_in(sample) and not _rest.has(track.history.descriptor))
+    }
+
+    invariant every done, _ in sample.readings { _rest.has(done) or has_track(@open, done) }
+
     if continued.has(descriptor) { continue }
     history = History.new(descriptor, sample.at, reading)
     @open.push(Track { fair: history.backlog, history })
@@ -158,7 +269,17 @@ fn Analysis.begin_histories(edit self, sample: Sample) {
 
 // Every instrument that was seen, in order of descriptor.
 pub fn Analysis.instruments(self) -> List<Instrument> {
+  // Histories share a row, but their waits are never joined.
+  claim every row in result { is_one_wait(row.name, row.longest_wait, @ended, @open) }
+
   var totals = copy @ended
-  for track in @open { add_instrument(edit totals, Instrument.of(track)) }
+  for track in @open {
+    invariant every name, row in totals {
+      row.name == name and is_one_wait(name, row.longest_wait, @ended, @open)
+    }
+
+    add_instrument(edit totals, Instrument.of(track))
+  }
+
   totals.values().sorted_by(instrument => (instrument.descriptor, instrument.name[..]))
 }
