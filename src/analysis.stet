@@ -129,6 +129,8 @@ pub fn Analysis.turn(self) -> TurnSize? { @chosen_turn else @smallest_full_read 
 pub fn Analysis.add(edit self, sample: Sample) {
   claim every descriptor, _ in sample.readings { has_track(@open, descriptor) }
 
+  claim every track in @open { track.fair.end == track.history.backlog.end }
+
   // Unless a history goes on, its descriptor's waits, stays and replay all start afresh.
   claim every track in @open {
     track.begins_in(sample) or any earlier in old @open {
@@ -205,6 +207,8 @@ fn Analysis.continue_histories(edit self, sample: Sample) -> List<Activity> {
 }
 
 fn Analysis.learn_turn(edit self, interval: [Activity]) {
+  claim @turn() is not none or every input in interval { input.read == 0 }
+
   for input in interval {
     if not input.was_read() { continue }
     @largest_read = max(input.read, @largest_read else input.read)
@@ -214,10 +218,40 @@ fn Analysis.learn_turn(edit self, interval: [Activity]) {
   }
 }
 
-// The interval has one activity for each open track, in the same order.
+spec fn fairly_unread(tracks: [Track]) -> Int {
+  tracks.sum(track => track.fair.end - track.fair.position)
+}
+
 fn Analysis.replay_fairly(edit self, at: Duration, interval: [Activity]) {
+  proved require interval.size == @open.size
+    and every i in 0..interval.size { interval[i].descriptor == @open[i].history.descriptor }
+  proved require @turn() is not none or every input in interval { input.read == 0 }
+
   claim @open.size == (old @open).size
   claim every i in 0..@open.size { @open[i].history == (old @open)[i].history }
+
+  // It gets the same arrivals, and reads as much as the collector did, if it has that much.
+  claim every track in @open { track.fair.end == track.history.backlog.end }
+  claim if @turn() is not none and every track in @open { track.history.backlog.unread() == 0 } {
+    fairly_unread(@open) == 0
+  } else {
+    fairly_unread(@open) == max(
+      fairly_unread(old @open)
+        + interval.sum(input => input.arrived)
+        - interval.sum(input => input.read),
+      0,
+    )
+  }
+
+  // While an input waits in the replay, whatever another gets comes out of a lead of one turn.
+  claim every w in 0..@open.size, r in 0..@open.size {
+    (waiting, rival) = (interval[w].descriptor, interval[r].descriptor)
+    if @turn() is some(turn)
+        and 0 < @open[w].fair.unread() == (old @open)[w].fair.unread() + interval[w].arrived {
+      (old @open)[r].fair.unread() + interval[r].arrived - @open[r].fair.unread()
+        <= (old @rotation).lead(rival, waiting, turn) - @rotation.lead(rival, waiting, turn)
+    }
+  }
 
   var queues = List.filled_by(interval.size, i => {
     Queue {
@@ -225,6 +259,13 @@ fn Analysis.replay_fairly(edit self, at: Duration, interval: [Activity]) {
       unread: @open[i].fair.unread() + interval[i].arrived,
     }
   })
+
+  prove queues.sum(queue => queue.unread)
+      == fairly_unread(@open) + interval.sum(input => input.arrived) by {
+    sums_add_up(queues, @open, interval)
+  }
+
+  prove queues.sum(queue => queue.unread) <= queues.size * Int.max_value()
 
   // A collector that has caught up has time to spare, which its reads don't show. That only
   // matters after a history has ended with more unread than it had in the replay. The replay is
@@ -234,9 +275,46 @@ fn Analysis.replay_fairly(edit self, at: Duration, interval: [Activity]) {
   if @turn() is some(turn) { @rotation.serve(edit queues, budget, turn) }
 
   for i, queue in queues {
+    invariant @open.size == queues.size and @open[i..] == (old @open)[i..]
+    invariant every done in 0..i {
+      track = @open[done]
+      track.history == (old @open)[done].history
+        and track.fair.end == track.history.backlog.end
+        and track.fair.unread() == queues[done].unread
+    }
+
     end = @open[i].history.backlog.end
     @open[i].fair.advance(at, end - queue.unread, end)
   }
+
+  proof sums_agree(queues, @open)
+}
+
+proof fn sums_add_up(queues: [Queue], tracks: [Track], interval: [Activity]) {
+  require queues.size == tracks.size == interval.size
+  require every i in 0..queues.size {
+    queues[i].unread == tracks[i].fair.end - tracks[i].fair.position + interval[i].arrived
+  }
+
+  claim queues.sum(queue => queue.unread)
+    == fairly_unread(tracks) + interval.sum(input => input.arrived)
+
+  last = queues.size - 1
+  if last >= 0 {
+    sums_add_up(queues[..last], tracks[..last], interval[..last])
+  }
+}
+
+proof fn sums_agree(queues: [Queue], tracks: [Track]) {
+  require queues.size == tracks.size
+  require every i in 0..queues.size {
+    queues[i].unread == tracks[i].fair.end - tracks[i].fair.position
+  }
+
+  claim queues.sum(queue => queue.unread) == fairly_unread(tracks)
+
+  last = queues.size - 1
+  if last >= 0 { sums_agree(queues[..last], tracks[..last]) }
 }
 
 fn Analysis.begin_histories(edit self, sample: Sample) {

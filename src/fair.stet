@@ -50,9 +50,10 @@ pub spec fn passes_nobody_over(
   }
 }
 
-// Reads `budget` bytes from the queues, which are in order of descriptor.
+// Reads `budget` bytes from the queues.
 pub fn Rotation.serve(edit self, edit queues: [Queue], budget: i128, turn: TurnSize) {
   require budget >= 0
+  proved require is_in_order(queues)
 
   // It reads no more than the budget, and wastes none of it while there's something to read.
   claim total(queues) == max(total(old queues) - budget, 0)
@@ -60,24 +61,22 @@ pub fn Rotation.serve(edit self, edit queues: [Queue], budget: i128, turn: TurnS
   claim every i in 0..queues.size { queues[i].descriptor == (old queues)[i].descriptor }
 
   // No input gets more than one turn within another's wait, however many calls that lasts.
-  claim if is_in_order(old queues) { passes_nobody_over(old self, old queues, self, queues, turn) }
+  claim passes_nobody_over(old self, old queues, self, queues, turn)
 
   var left = min(budget, queues.sum(queue => i128(queue.unread)))
   var at = queues.count(queue => @has_had_turn(queue.descriptor))
-  proof if is_in_order(queues) { served_come_first(self, queues) }
+  proof served_come_first(self, queues)
   while left > 0 {
     invariant every i in 0..queues.size {
       queues[i].descriptor == (old queues)[i].descriptor
         and queues[i].unread <= (old queues)[i].unread
     }
 
-    invariant if is_in_order(old queues) and left > 0 {
+    invariant if left > 0 {
       every i in 0..queues.size { @has_had_turn((old queues)[i].descriptor) == (i < at) }
     }
 
-    invariant if is_in_order(old queues) {
-      passes_nobody_over(old self, old queues, self, queues, turn)
-    }
+    invariant passes_nobody_over(old self, old queues, self, queues, turn)
 
     if at == queues.size {
       at = 0
