@@ -67,6 +67,8 @@ pub fn Rotation.serve(edit self, edit queues: [Queue], budget: i128, turn: TurnS
   var at = queues.count(queue => @has_had_turn(queue.descriptor))
   proof served_come_first(self, queues)
   while left > 0 {
+    // What's left to read will bring the total down to where it should end.
+    invariant 0 <= left and total(queues) - left == max(total(old queues) - budget, 0)
     invariant every i in 0..queues.size {
       queues[i].descriptor == (old queues)[i].descriptor
         and queues[i].unread <= (old queues)[i].unread
