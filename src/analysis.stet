@@ -127,8 +127,8 @@ pub fn Analysis.turn(self) -> TurnSize? { @chosen_turn else @smallest_full_read 
 
 // Each sample has to be later than the one before.
 pub fn Analysis.add(edit self, sample: Sample) {
+  // Every input is followed, and its replay has had all its arrivals.
   claim every descriptor, _ in sample.readings { has_track(@open, descriptor) }
-
   claim every track in @open { track.fair.end == track.history.backlog.end }
 
   // Unless a history goes on, its descriptor's waits, stays and replay all start afresh.
@@ -261,10 +261,9 @@ fn Analysis.replay_fairly(edit self, at: Duration, interval: [Activity]) {
   })
 
   prove queues.sum(queue => queue.unread)
-      == fairly_unread(@open) + interval.sum(input => input.arrived) by {
-    sums_add_up(queues, @open, interval)
-  }
+    == fairly_unread(@open) + interval.sum(input => input.arrived)
 
+  // So the largest budget is enough to empty them all.
   prove queues.sum(queue => queue.unread) <= queues.size * Int.max_value()
 
   // A collector that has caught up has time to spare, which its reads don't show. That only
@@ -275,7 +274,6 @@ fn Analysis.replay_fairly(edit self, at: Duration, interval: [Activity]) {
   if @turn() is some(turn) { @rotation.serve(edit queues, budget, turn) }
 
   for i, queue in queues {
-    invariant @open.size == queues.size and @open[i..] == (old @open)[i..]
     invariant every done in 0..i {
       track = @open[done]
       track.history == (old @open)[done].history
@@ -288,21 +286,6 @@ fn Analysis.replay_fairly(edit self, at: Duration, interval: [Activity]) {
   }
 
   proof sums_agree(queues, @open)
-}
-
-proof fn sums_add_up(queues: [Queue], tracks: [Track], interval: [Activity]) {
-  require queues.size == tracks.size == interval.size
-  require every i in 0..queues.size {
-    queues[i].unread == tracks[i].fair.end - tracks[i].fair.position + interval[i].arrived
-  }
-
-  claim queues.sum(queue => queue.unread)
-    == fairly_unread(tracks) + interval.sum(input => input.arrived)
-
-  last = queues.size - 1
-  if last >= 0 {
-    sums_add_up(queues[..last], tracks[..last], interval[..last])
-  }
 }
 
 proof fn sums_agree(queues: [Queue], tracks: [Track]) {

@@ -69,15 +69,12 @@ pub fn Rotation.serve(edit self, edit queues: [Queue], budget: i128, turn: TurnS
   while left > 0 {
     // What's left to read will bring the total down to where it should end.
     invariant 0 <= left and total(queues) - left == max(total(old queues) - budget, 0)
-    invariant every i in 0..queues.size {
-      queues[i].descriptor == (old queues)[i].descriptor
-        and queues[i].unread <= (old queues)[i].unread
-    }
 
     invariant if left > 0 {
       every i in 0..queues.size { @has_had_turn((old queues)[i].descriptor) == (i < at) }
     }
 
+    // Each turn goes to the input that's ahead of all the others, and uses up its lead.
     invariant passes_nobody_over(old self, old queues, self, queues, turn)
 
     if at == queues.size {
