@@ -304,6 +304,16 @@ test "a closed input keeps its totals, and stops waiting" {
   expect closed.name == "/data/0" and closed.longest_wait == 1s and closed.unread == 40
 }
 
+test "rows are in order of their latest descriptor, and then of name" {
+  var analysis = Analysis.new()
+  for second, (descriptor, name) in [(9, "c"), (5, "a"), (4, "d"), (4, "b"), (3, "c")] {
+    reading = Reading { name, file: FileId { device: 1, inode: second }, position: 0, size: 0 }
+    analysis.add(Sample { at: second * 1s, readings: Map.of_pairs([(descriptor, reading)]) })
+  }
+
+  expect analysis.instruments().map(row => "{row.descriptor}{row.name}") == ["3c", "4b", "4d", "5a"]
+}
+
 test "fair turns share what a favored input took" {
   var events: List<Event> = [:write(0, 45), :write(0, 45), :write(1, 20), :sample]
   events += List.filled(11, Event.read_and_sample)

@@ -90,6 +90,19 @@ test "a fit is poor below 90%, and not at it" {
   }
 }
 
+test "those left waiting are named from the longest wait down" {
+  script = "a10 ".repeat(10) + "b10 " + "a10 ".repeat(4) + "c10"
+  expect report_of(scripted([200, 10, 10], script)).ends_with("far longer: c.dat, b.dat\n")
+}
+
+test "a time is never rounded up" { expect seconds(1s + 999us) == "1.000s" }
+
+test "the watch is timed from its first sample" {
+  var samples = scripted([20], "a10 a10")
+  for edit sample in samples { sample.at += 1h }
+  expect report_of(samples).starts_with("1 input in /n/, 3 samples over 2.000s\n")
+}
+
 test "blurred samples are counted" {
   var samples = loaded_night(:first)
   for at in 2..5 { samples[at].is_blurred = true }

@@ -1,4 +1,5 @@
 import system { FakeDisk, FakeLog }
+import unix { Metadata }
 import ./fake_proc { open_as, set_position, set_size, set_status, start_process }
 
 with Fs, Disk, FileInfo, FileControl = FakeDisk.new()
@@ -91,4 +92,34 @@ test "a descriptor that moves to another file between passes is left out of that
   open_as(3, "log")
   (_, readings, _) = settle(inputs, (fd, earlier) => sampler.look_again(fd, earlier))
   expect readings.keys() == [4]
+}
+
+// Samples camera.dat, whose next looks show these sizes and devices. Later ones show the fake disk.
+fn sampled_through(looks: [(Int, Int)]) -> Sample {
+  start_process()
+  set_size("camera.dat", 50)
+  open_as(3, "camera.dat", position: 7)
+  var sampler = Sampler.new(Process.find(42) else panic("it's running"), [])
+
+  _ = io.stat("/data/camera.dat")
+  some(:ok(stat)) = FileInfo.stat.calls.last()?.result else panic("it's there")
+  for (size, device) in looks {
+    FileInfo.stat.answer_next(:ok(Metadata { ..stat, size, device }))
+  }
+
+  sampler.sample() else panic("it's running")
+}
+
+test "a sample is marked as blurred if its file grows during every pass" {
+  sample = sampled_through([(10, 1), (20, 1), (30, 1), (40, 1)])
+  expect sample.is_blurred and sample.readings.values().map(input => input.size) == [30]
+}
+
+test "a file that's truncated between passes is sampled at its new size" {
+  sample = sampled_through([(50, 1), (20, 1), (20, 1)])
+  expect not sample.is_blurred and sample.readings.values().map(input => input.size) == [20]
+}
+
+test "a file on another device is another file, though it has the same inode" {
+  expect sampled_through([(50, 1), (50, 2)]).readings.is_empty()
 }
