@@ -75,27 +75,44 @@ seconds and 140 MB of memory. Memory grows while an input that keeps growing is 
 up to 8 bytes a sample while a stay is longer than the limit that's been seen so far.
 
 ## What's proved and what's tested
-Proved:
+Proved of a model collector, in src/collector_model.stet. It runs the program's own histories beside
+the true state of any two inputs, through every order of reads, arrivals, cuts and samples:
+- No interval counts against the collector's own habit. For taking turns, that's once the limit is
+  at least a whole turn.
+- No stay is measured as shorter than it was within its history, even if its file was empty along
+  the way. Once the samples show that a stay ended with bytes left, the limit is at least that long.
+
+The model chooses and reads in one instant, each sample is of one moment, and every cut shows. That
+the analysis feeds its histories as the model does is only tested.
+
+Proved of the program:
 - A wait only grows between two samples that both show unread bytes, with no read between them.
 - A score doesn't depend on the order in which an interval lists its inputs. An interval in which
   every input may have been emptied, or none was read, counts against no habit.
-- The best fit is exactly the habits that fail to explain the fewest intervals, so no tie is hidden.
+- The best fit is exactly the habits that fail to explain the fewest intervals. A report with any
+  input has a line that names each of them, or says that all are tied when there's no evidence.
 - The limit on a turn applies to earlier intervals just as to later ones, and changes no other
   habit's score. There's no limit unless something counts against draining, and without one, stays
-  make no difference to the score for taking turns. Measuring stays, and so finding the limit, is
-  only tested.
-- A file that has shrunk adds nothing to its old history, and a new history begins with no wait.
-  Starting that new history is only tested.
-- Fair turns read exactly the bytes that they're allowed, or all that's unread if that's less.
+  make no difference to the score for taking turns.
+- A file that's truncated, replaced, rewound or closed is no evidence in that interval. If it's
+  still open, its new history and its replayed backlog are made from that sample alone. A row's
+  longest wait is that of a single history.
+- In each interval, with or without cuts, the replay gets the same arrivals and reads as much as the
+  collector did, or all that it has if that's less or the collector has caught up. While an input
+  waits there, no other gets more than one turn, as long as the size of a turn stays the same.
 
 Checked when it's built: it writes no file, runs no program, signals no process and uses no network.
 
 Only tested:
-- Each habit's rule. Simulated collectors are never blamed for their own habit, wherever the samples
-  fall, and real processes with each habit are recognized. That includes turns of many lengths, once
-  a whole one has left bytes, whether a file is found empty at once or only at the next read.
-- The score for taking turns, lags, the order of fair turns, and what the replay is allowed to read,
-  against plain models.
-- That letting a stay go on through an empty sample only ever excuses an interval, in the model of
-  taking turns.
-- Reading /proc, the trace format and the report's text.
+- That the other habits do get blamed, and that the limit is no higher than it should be. All five
+  scores are compared with plain models, on nights with cuts, and real processes with each habit are
+  recognized.
+- That a collector which chooses ahead of its read, simulated or real, is only blamed for a choice
+  that was out of date when a sample fell.
+- That letting a stay go on through an empty sample only ever excuses an interval. The program's
+  verdict on each interval is compared with a model of the stricter rule.
+- Lags, the size of a fair turn, and the rest of each row, including that it takes the longest of
+  its histories' waits, against plain models.
+- That the best fit's line names no other habit, who's left waiting far longer, and the rest of the
+  report's text.
+- Reading /proc and the trace format.

@@ -42,8 +42,9 @@ def samples_in(trace):
     """Yields each sample's positions and sizes by descriptor, and whether it's blurred."""
     files = {}
     for line in map(json.loads, trace):
-        files = files | {new["fd"]: (new["position"], new["size"]) for new in line.get("opened", [])}
-        files |= {fd: (position, size) for fd, position, size in line.get("moved", [])}
+        opened = {new["fd"]: (new["position"], new["size"]) for new in line.get("opened", [])}
+        moved = {fd: (position, size) for fd, position, size in line.get("moved", [])}
+        files = files | opened | moved
         yield files, line.get("blurred", False)
 
 
