@@ -83,6 +83,18 @@ test "a watch and a recording of the same collector give the same report" with s
   })
 }
 
+test "a read through a file's second descriptor is part of its one history" with scenarios {
+  with_collector(() => {
+    open_as(9, "camera")
+    watcher = start_command("watch 42 --interval 1s --for 2s --only camera")
+    wait(1500ms)
+    set_position(9, 100)
+    expect watcher.wait_for_exit(1s) == 0
+    expect watcher.stdout().lines()[5]
+      == "camera   3   100       0        1.000s   1.000s       1.000s   1.000s"
+  })
+}
+
 test "a signal, or the collector's exit, ends a watch with a report" with scenarios {
   with_collector(() => {
     watcher = start_command("watch 42 --interval 1s --only cam*")
