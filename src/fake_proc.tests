@@ -32,3 +32,8 @@ pub fn open_as(descriptor: Int, name: Str, position: Int = 0, flags: Str = "0100
   file_details.make_symlink(data_file(name), link)
   set_position(descriptor, position, flags)
 }
+
+pub fn close(descriptor: Int) {
+  io.remove("/proc/42/fd/{descriptor}")
+  io.remove("/proc/42/fdinfo/{descriptor}")
+}

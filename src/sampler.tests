@@ -1,6 +1,6 @@
 import system { FakeDisk, FakeLog }
 import unix { Metadata }
-import ./fake_proc { open_as, set_position, set_size, set_status, start_process }
+import ./fake_proc { close, open_as, set_position, set_size, set_status, start_process }
 
 with Fs, Disk, FileInfo, FileControl = FakeDisk.new()
 
@@ -48,6 +48,44 @@ test "a file that's open twice is one input" {
   expect sampler.seen() == ["3 /data/camera.dat 7/50"]
   set_position(10, 8)
   expect sampler.seen() == ["10 /data/camera.dat 8/50"]
+}
+
+type SomeDescriptor = Int where 8 <= it <= 11
+type Position = Int where 0 <= it <= 3
+type Instrument = camera | guider
+
+// A descriptor is put at a position in a file, or closed.
+type Change = (SomeDescriptor, (Instrument, Position)?)
+
+// The analysis would take another descriptor for another history.
+test "an input keeps its descriptor for as long as that's open on it" (changes: List<Change>) {
+  start_process()
+  for file in Instrument.all { set_size(file.name, 50) }
+  var sampler = Sampler.new(Process.find(42) else panic("it's running"), [])
+  var open = Map<Int, (Instrument, Int)>(), before = Readings()
+  for (descriptor, place) in changes {
+    if place is some((file, position)) {
+      open_as(descriptor, file.name, position)
+      open[descriptor] = (file, position)
+    } else {
+      close(descriptor)
+      _ = open.swap_remove(descriptor)
+    }
+
+    now = (sampler.sample() else panic("it's running")).readings
+    for file in Instrument.all {
+      name = "/data/{file.name}"
+      furthest = open.values().filter(at => at.0 == file).map(at => at.1).max()
+      listed = now.entry_list().filter(entry => entry.value.name == name)
+      expect listed.size <= 1 and listed.first()?.value.position == furthest
+      for entry in listed { expect open.get(entry.key)?.0 == file }
+      for fd, earlier in before {
+        if earlier.name == name and open.get(fd)?.0 == file { expect listed[0].key == fd }
+      }
+    }
+
+    before = now
+  }
 }
 
 test "a descriptor that can't be examined is left out, with one warning" with Log = FakeLog.new() {
