@@ -38,7 +38,9 @@
 - The inputs are the regular files that are open only for reading. With `--only`, they're the
   readable files that match, even if they're open for writing too. A pattern with a slash is matched
   against the whole path, and any other against the file's name.
-- A file that's open on several descriptors is one input, at the position that's furthest along.
+- A file that's open on several descriptors is one input, at the position that's furthest along. It
+  goes by the descriptor that was furthest along when it was first seen, or the lowest of those,
+  until that one is closed.
 - A file keeps the name that it had when its history began, and histories with the same name share a
   row. Its `unread` adds up what each of them had left. A file that was already deleted is named by
   its inode.

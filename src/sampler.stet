@@ -18,6 +18,7 @@ pub type Sampler {
   began: MonotonicTime,
   // The last look at each readable file. A file keeps its name for as long as its history lasts.
   known: Readings = Map(),
+  listed: Readings = Map(),  // those of the last sample
   warned: Set<Descriptor> = Set(),
 }
 
@@ -48,7 +49,8 @@ pub fn Sampler.sample(edit self) -> Sample? {
 fn Sampler.look(edit self, edit problems: Map<Descriptor, io.Error>) -> Sample {
   inputs = @find_inputs(edit problems)
   (at, readings, is_blurred) = settle(inputs, (fd, earlier) => @look_again(fd, earlier))
-  Sample { at: at - @began, readings: one_per_file(readings), is_blurred }
+  @listed = one_per_file(readings, @listed)
+  Sample { at: at - @began, readings: @listed, is_blurred }
 }
 
 // Returns none if the descriptor is no longer on the same file. As in `examine`, the size is read
@@ -148,15 +150,16 @@ fn certain_size(before: Bytes, position: Bytes, after: Bytes) -> Bytes {
 }
 
 // Duplicated descriptors share a position, and would look like two inputs that are read in step.
-// This keeps the one that's furthest along, and of those the lowest.
-fn one_per_file(take readings: Readings) -> Readings {
-  var leaders = Map<FileId, (Bytes, Int)>()
-  for descriptor, reading in readings {
-    rank = (reading.position, -descriptor)
-    edit leader = leaders.get_or_insert(reading.file, rank)
-    if rank > leader { leader = rank }
+// So a file is listed once, at the position that's furthest along. A change of descriptor would end
+// its history, so it keeps the one in the previous sample while that's open on it. Otherwise it
+// gets the lowest of those that are furthest along.
+fn one_per_file(readings: Readings, previous: Readings) -> Readings {
+  var listed = Readings()
+  for file, views in readings.entry_list().group_by(view => view.value.file) {
+    leader = views.max_by(view => (view.value.position, -view.key)) else panic("it's in a group")
+    kept = views.first_where(view => previous.get(view.key)?.file == file) else leader
+    listed[kept.key] = Reading { ..leader.value, name: kept.value.name }
   }
 
-  readings.retain((fd, reading) => leaders.get(reading.file) == (reading.position, -fd))
-  readings
+  listed
 }

@@ -47,7 +47,7 @@ test "a file that's open twice is one input" {
   open_as(10, "camera.dat", position: 7)
   expect sampler.seen() == ["3 /data/camera.dat 7/50"]
   set_position(10, 8)
-  expect sampler.seen() == ["10 /data/camera.dat 8/50"]
+  expect sampler.seen() == ["3 /data/camera.dat 8/50"]
 }
 
 type SomeDescriptor = Int where 8 <= it <= 11
