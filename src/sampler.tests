@@ -161,3 +161,15 @@ test "a file that's truncated between passes is sampled at its new size" {
 test "a file on another device is another file, though it has the same inode" {
   expect sampled_through([(50, 1), (50, 2)]).readings.is_empty()
 }
+
+test "a descriptor that goes stale between passes doesn't end the watch" with Log = FakeLog.new() {
+  var sampler = start()
+  for descriptor in 4..=7 { close(descriptor) }
+
+  // The first pass finds the file, and the second fails.
+  _ = io.stat("/data/camera.dat")
+  FileInfo.stat.answer_next(FileInfo.stat.calls.last()?.result else panic("it's there"))
+  FileInfo.stat.answer_next(:failed(:denied))
+  expect sampler.seen() == [] and Log.line.calls.size == 1
+  expect sampler.seen() == ["3 /data/camera.dat 7/50"]
+}
