@@ -47,6 +47,9 @@ pub fn Sampler.sample(edit self) -> Sample? {
 }
 
 fn Sampler.look(edit self, edit problems: Map<Descriptor, io.Error>) -> Sample {
+  // No failure on a single descriptor ends the watch.
+  claim if Process.descriptors returned _ { succeeds }
+
   inputs = @find_inputs(edit problems)
   (at, readings, is_blurred) = settle(inputs, (fd, earlier) => @look_again(fd, earlier))
   @listed = one_per_file(readings, @listed)
