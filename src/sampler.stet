@@ -51,7 +51,13 @@ fn Sampler.look(edit self, edit problems: Map<Descriptor, io.Error>) -> Sample {
   claim if Process.descriptors returned _ { succeeds }
 
   inputs = @find_inputs(edit problems)
-  (at, readings, is_blurred) = settle(inputs, (fd, earlier) => @look_again(fd, earlier))
+  (at, readings, is_blurred) = settle(inputs, (fd, earlier) => {
+    @look_again(fd, earlier) catch e {
+      problems[fd] = e
+      none
+    }
+  })
+
   @listed = one_per_file(readings, @listed)
   Sample { at: at - @began, readings: @listed, is_blurred }
 }
