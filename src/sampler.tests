@@ -42,6 +42,21 @@ test "a renamed file keeps its name until its descriptor moves to another" {
   expect sampler.seen() == ["3 /data/camera.new 9/60"]
 }
 
+test "a file that's renamed to match a pattern becomes an input" {
+  var sampler = start(["dome.dat"])
+  expect sampler.seen() == []
+  io.rename("/data/camera.dat", "/data/dome.dat")
+  open_as(3, "dome.dat", position: 7)
+  expect sampler.seen() == ["3 /data/dome.dat 7/50"]
+}
+
+test "a file doesn't get the name of one that had its descriptor for a moment" {
+  var sampler = start()
+  close(4)
+  Disk.real_path.answer_next(:ok("/data/log"))
+  for _ in 0..2 { expect sampler.seen() == ["3 /data/camera.dat 7/50"] }
+}
+
 test "a file that's open twice is one input" {
   var sampler = start(["camera.dat"])
   open_as(10, "camera.dat", position: 7)
