@@ -57,6 +57,39 @@ test "a file doesn't get the name of one that had its descriptor for a moment" {
   for _ in 0..2 { expect sampler.seen() == ["3 /data/camera.dat 7/50"] }
 }
 
+// Descriptor 3 is on this file, by this name. If `is_misnamed`, a first lookup gives its twin's.
+data Naming { file: Instrument, is_part: Bool, is_misnamed: Bool }
+
+fn name_of(file: Instrument, is_part: Bool) -> Text {
+  "{file.name}.{if is_part { "part" } else { "dat" }}"
+}
+
+test "an input has its own name from when its history began" (steps: List<Naming?>) {
+  start_process()
+  for file in Instrument.all { set_size(name_of(file, false), 50) }
+  var sampler = Sampler.new(Process.find(42) else panic("it's running"), ["*.dat"])
+  var input: Instrument? = none
+  for step in steps {
+    close(3)
+    if step is some(Naming { file, is_part, is_misnamed }) {
+      (name, other_name) = (name_of(file, is_part), name_of(file, not is_part))
+      if io.exists("/data/{other_name}") { io.rename("/data/{other_name}", "/data/{name}") }
+      open_as(3, name)
+      if input != file {
+        input = if is_part { none } else { file }
+        twin: Instrument = if file is :camera { :guider } else { :camera }
+        if is_misnamed {
+          Disk.real_path.answer_next(:ok("/data/{name_of(twin, false)}"))
+        }
+      }
+    } else {
+      input = none
+    }
+
+    expect sampler.seen() == if input is some(file) { ["3 /data/{file.name}.dat 0/50"] } else { [] }
+  }
+}
+
 test "a file that's open twice is one input" {
   var sampler = start(["camera.dat"])
   open_as(10, "camera.dat", position: 7)
