@@ -37,7 +37,8 @@
 - Under fair turns, the collector reads as many bytes between two samples as the real one did.
 - The inputs are the regular files that are open only for reading. With `--only`, they're the
   readable files that match, even if they're open for writing too. A pattern with a slash is matched
-  against the whole path, and any other against the file's name.
+  against the whole path, and any other against the file's name. An open file that's renamed to
+  match becomes an input then.
 - A file that's open on several descriptors is one input, at the position that's furthest along. It
   goes by the descriptor that was furthest along when it was first seen, or the lowest of those,
   until that one is closed.

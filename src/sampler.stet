@@ -5,18 +5,20 @@ import glob
 import io
 import ./backlog { Bytes }
 import ./procfs { Access, Process }
-import ./sample { Descriptor, FileId, Reading, Sample }
+import ./sample { Descriptor, Reading, Sample }
 
 // Files that are always changing never let two passes agree.
 const max_repeated_passes = 3
 
 type Readings = Map<Descriptor, Reading>
+type Problems = Map<Descriptor, io.Error>
 
 pub type Sampler {
   process: Process,
   patterns: List<Text>,
   began: MonotonicTime,
-  // The last look at each readable file. A file keeps its name for as long as its history lasts.
+  // The last look at each of the inputs' descriptors. An input keeps its name for as long as its
+  // history lasts. Any other file's is looked up each time, since it may come to match a pattern.
   known: Readings = Map(),
   listed: Readings = Map(),  // those of the last sample
   warned: Set<Descriptor> = Set(),
@@ -29,7 +31,7 @@ pub fn Sampler.new(process: Process, take patterns: List<Text>) -> Sampler {
 // Returns none once the process has ended. A sample that overlaps its exit is dropped, since that
 // would show the files being closed one by one.
 pub fn Sampler.sample(edit self) -> Sample? {
-  var problems = Map<Descriptor, io.Error>()
+  var problems = Problems()
   sample = @look(edit problems) catch e {
     if not @process.is_running() { return none }
     fail e
@@ -46,50 +48,33 @@ pub fn Sampler.sample(edit self) -> Sample? {
   sample
 }
 
-fn Sampler.look(edit self, edit problems: Map<Descriptor, io.Error>) -> Sample {
+fn Sampler.look(edit self, edit problems: Problems) -> Sample {
   // No failure on a single descriptor ends the watch.
   claim if Process.descriptors returned _ { succeeds }
 
-  inputs = @find_inputs(edit problems)
-  (at, readings, is_blurred) = settle(inputs, (fd, earlier) => {
-    @look_again(fd, earlier) catch e {
-      problems[fd] = e
-      none
-    }
-  })
+  var inputs = Readings()
+  for fd in @process.descriptors() {
+    if @try_to_examine(fd, edit problems) is some(reading) { inputs[fd] = reading }
+  }
 
+  (at, readings, is_blurred) = settle(inputs, (fd, _) => @try_to_examine(fd, edit problems))
   @listed = one_per_file(readings, @listed)
+  @known = readings
   Sample { at: at - @began, readings: @listed, is_blurred }
 }
 
-// Returns none if the descriptor is no longer on the same file. As in `examine`, the size is read
-// before the position, which `certain_size` relies on.
-fn Sampler.look_again(self, descriptor: Descriptor, earlier: Reading) -> Reading? {
-  file = try @process.regular_file(descriptor)
-  if file.id != earlier.file { return none }
-  Reading { ..earlier, size: file.size, position: (try @process.cursor(descriptor)).position }
-}
-
-// One descriptor that can't be examined, such as a stale one on NFS, doesn't end the whole watch.
-fn Sampler.find_inputs(edit self, edit problems: Map<Descriptor, io.Error>) -> Readings {
-  var readable = Readings(), inputs = Readings()
-  for descriptor in @process.descriptors() {
-    found = @examine(descriptor) catch e {
-      problems[descriptor] = e
-      continue
-    }
-
-    (reading, access) = found else continue
-    if is_input(reading.name, access, @patterns) { inputs[descriptor] = reading }
-    readable[descriptor] = reading
+// One descriptor that can't be examined, such as a stale one on NFS, is left out.
+fn Sampler.try_to_examine(self, descriptor: Descriptor, edit problems: Problems) -> Reading? {
+  @examine(descriptor) catch e {
+    problems[descriptor] = e
+    none
   }
-
-  @known = readable
-  inputs
 }
 
-// Returns none unless it's a regular file that's open for reading.
-fn Sampler.examine(self, descriptor: Descriptor) -> (Reading, Access)? {
+// Returns none unless it's an input. The size is read before the position, which `certain_size`
+// relies on. A new name is looked up in every pass, since the descriptor may have been on another
+// file at that moment.
+fn Sampler.examine(self, descriptor: Descriptor) -> Reading? {
   file = try @process.regular_file(descriptor)
   cursor = try @process.cursor(descriptor)
   if cursor.access is :unreadable { return none }
@@ -101,7 +86,7 @@ fn Sampler.examine(self, descriptor: Descriptor) -> (Reading, Access)? {
     @process.file_name(descriptor) else "deleted file with inode {file.id.inode}"
   }
 
-  (reading, cursor.access)
+  if is_input(reading.name, cursor.access, @patterns) { reading } else { none }
 }
 
 // A file that's also open for writing is more likely the collector's own database than an input,
@@ -115,16 +100,18 @@ fn is_input(name: Str, access: Access, patterns: [Text]) -> Bool {
 }
 
 // Returns a time between the last two passes, the readings then, and whether the passes differed.
-fn settle<E>(
+// A descriptor that moves to another file meanwhile is left out.
+fn settle(
   take first: Readings,
-  look_again: fn(Descriptor, Reading) -> Reading? fails E,
+  look_again: fn(Descriptor, Reading) -> Reading?,
 ) -> (MonotonicTime, Readings, Bool) {
   var earlier = first, passes = 0
   loop {
     at = Clock.monotonic()
     var later = Readings()
     for descriptor, reading in earlier {
-      if look_again(descriptor, reading) is some(again) { later[descriptor] = again }
+      again = look_again(descriptor, reading) else continue
+      if again.file == reading.file { later[descriptor] = again }
     }
 
     passes += 1
@@ -139,6 +126,7 @@ fn reconcile(earlier: Readings, later: Readings) -> Readings {
   var readings = Readings()
   for descriptor, before in earlier {
     after = later.get(descriptor) else continue
+    if after.name != before.name { continue }  // One of them may be another file's.
     size = certain_size(before.size, before.position, after.size)
     readings[descriptor] = Reading { ..before, size }
   }

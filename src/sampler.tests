@@ -1,6 +1,7 @@
 import system { FakeDisk, FakeLog }
 import unix { Metadata }
 import ./fake_proc { close, open_as, set_position, set_size, set_status, start_process }
+import ./sample { FileId }
 
 with Fs, Disk, FileInfo, FileControl = FakeDisk.new()
 
@@ -172,11 +173,18 @@ test "a collector that keeps up but never holds still has nothing unread" {
   expect readings == Map.of_pairs([(3, reading(20, 20))]) and is_blurred
 }
 
+test "a blurred sample leaves out a name that its last two passes disagree on" {
+  first: Readings = Map.of_pairs([(3, reading(0, 0))])
+  (_, readings, is_blurred) =
+    settle(first, (_, earlier) => Reading { ..earlier, name: earlier.name + "a" })
+  expect readings.is_empty() and is_blurred
+}
+
 test "a descriptor that moves to another file between passes is left out of that sample" {
   var sampler = start()
   inputs = (sampler.sample() else panic("it's running")).readings
   open_as(3, "log")
-  (_, readings, _) = settle(inputs, (fd, earlier) => sampler.look_again(fd, earlier))
+  (_, readings, _) = settle(inputs, (fd, _) => sampler.examine(fd) catch _ { panic("it's there") })
   expect readings.keys() == [4]
 }
 
