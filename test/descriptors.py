@@ -4,7 +4,9 @@ import json
 import os
 import signal
 import subprocess
+import sys
 import tempfile
+import time
 
 PROGRAM = os.environ["PROGRAM"]
 here = os.path.realpath(".")
@@ -86,5 +88,40 @@ def test_collector_that_exits():
     collector.wait()
 
 
+LEAVES_IT_TO_A_THREAD = """
+import ctypes, os, sys, threading
+def collect():
+    sys.stdin.readline()
+    os.read(descriptor, 40)
+    sys.stdin.read()
+    os._exit(0)
+descriptor = os.open("threaded.dat", os.O_RDONLY)
+threading.Thread(target=collect).start()
+ctypes.CDLL(None).pthread_exit(0)
+"""
+
+
+def test_collector_whose_main_thread_has_exited():
+    open_input("threaded.dat", 100)
+    collector = subprocess.Popen(
+        [sys.executable, "-c", LEAVES_IT_TO_A_THREAD], stdin=subprocess.PIPE, bufsize=0
+    )
+    while b") Z " not in open(f"/proc/{collector.pid}/stat", "rb").read():
+        time.sleep(0.01)
+
+    command = [PROGRAM, "record", str(collector.pid), "--only", "threaded.dat", "--for", "60s"]
+    recorder = subprocess.Popen(command, stdout=subprocess.PIPE)
+    first = recorder.stdout.readline()
+    assert first, "it wasn't watched"
+    [opened] = json.loads(first)["opened"]
+    collector.stdin.write(b"\n")
+    moves = (json.loads(line).get("moved") for line in recorder.stdout)
+    assert next(filter(None, moves)) == [[opened["fd"], 40, 100]]
+    collector.stdin.close()
+    assert b"closed" not in recorder.stdout.read()
+    assert recorder.wait() == 0 and collector.wait() == 0
+
+
 test_files_that_change()
 test_collector_that_exits()
+test_collector_whose_main_thread_has_exited()
