@@ -4,17 +4,38 @@ import io
 import system
 
 pub fn start_process() {
+  io.make_folders("/proc/42/task/42")
   io.make_folders("/proc/42/fd")
   io.make_folders("/proc/42/fdinfo")
   io.make_folders("/data")
   set_status()
 }
 
-pub fn set_status(started: Int = 1000, flags: Int = 0x40_0000) {
+pub fn set_status(started: Int = 1000, flags: Int = 0x40_0000, thread: Int = 42) {
   io.save(
-    "/proc/42/stat",
-    "42 (a) b) S 1 42 42 0 -1 {flags} 181 102 0 0 0 0 0 0 20 0 1 0 {started} 2990080 412\n",
+    "/proc/{thread}/stat",
+    "{thread} (a) b) S 1 42 42 0 -1 {flags} 181 102 0 0 0 0 0 0 20 0 1 0 {started} 2990080 412\n",
   )
+}
+
+// Another thread, which has this file as descriptor 3.
+pub fn start_thread(thread: Int, name: Str) {
+  io.make_folders("/proc/42/task/{thread}")
+  io.make_folders("/proc/{thread}/fd")
+  io.make_folders("/proc/{thread}/fdinfo")
+  set_status(started: 1000 + thread, thread: thread)
+  file_details.make_symlink(data_file(name), "/proc/{thread}/fd/3")
+  io.copy_file("/proc/42/fdinfo/3", "/proc/{thread}/fdinfo/3")
+}
+
+// A thread that's exiting shows no files. Then it's gone, unless it's the main one.
+pub fn end_thread(thread: Int, is_gone: Bool) {
+  set_status(flags: 0x40_0004, thread: thread)
+  io.remove("/proc/{thread}/fd/3")
+  if is_gone and thread != 42 {
+    io.remove_tree("/proc/{thread}")
+    io.remove("/proc/42/task/{thread}")
+  }
 }
 
 fn data_file(name: Str) -> Path { system.any_path("/data/{name}") }

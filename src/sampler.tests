@@ -1,6 +1,7 @@
 import system { FakeDisk, FakeLog }
 import unix { Metadata }
-import ./fake_proc { close, open_as, set_position, set_size, set_status, start_process }
+import ./fake_proc { close, end_thread, open_as, set_position, set_size, set_status }
+import ./fake_proc { start_process, start_thread }
 import ./sample { FileId }
 
 with Fs, Disk, FileInfo, FileControl = FakeDisk.new()
@@ -150,6 +151,23 @@ test "losing access is a failure, unless the process has ended" {
   expect sampler.sample() fails io.Error { reason: :denied, .. }
   set_status(flags: 4)
   expect sampler.sample() is none
+}
+
+test "a process is sampled until its last thread ends, whichever that is" {
+  start_process()
+  set_size("camera.dat", 50)
+  open_as(3, "camera.dat", position: 7)
+  var threads: List<Int> = [42, 9, 43, 100]
+  for thread in threads[1..] { start_thread(thread, "camera.dat") }
+
+  var sampler = Sampler.new(Process.find(42) else panic("it's running"), [])
+  is_gone = each(true, false)
+  while not threads.is_empty() {
+    expect sampler.seen() == ["3 /data/camera.dat 7/50"] and Process.find(42) is not none
+    end_thread(threads.remove(each(0..threads.size)), is_gone)
+  }
+
+  expect sampler.sample() is none and Process.find(42) is none
 }
 
 fn reading(position: Int, size: Int) -> Reading {
