@@ -66,6 +66,7 @@
   wait of any input under fair turns, plus two average intervals.
 - If the files change during every pass over /proc, the sample is blurred. It's kept, and the report
   counts it. Such a sample can misplace a read by an interval, against rule 2.
+- A process is running until its last thread exits, even if the main one goes first.
 - A descriptor that can't be examined is left out, with one warning.
 - After a damaged line in a trace, or a failure during a watch, what came before is still reported,
   and the exit code is 1. It's also 1 if a watch or a recording never saw an input.

@@ -10,32 +10,57 @@ pub type Access = read_only | read_write | unreadable
 pub data Cursor { position: Bytes, access: Access }
 pub data FileState { id: FileId, size: Bytes }
 
-// Linux reuses process ids, so it takes the start time too to name a process.
-pub type Process { pid: Pid, started: Int }
+// Linux reuses process ids, so it takes the start time too to name a process. Its files are seen
+// through one of its threads, and the main one shows none once it has exited.
+pub type Process { pid: Pid, started: Int, thread: Pid }
 
 // Returns none if no such process is running.
 pub fn Process.find(pid: Pid) -> Process? {
-  path: Path = "/proc/{pid}/stat"
+  main = try status_of(pid)
+  thread = if main.is_exiting { try running_thread(pid) } else { pid }
+  Process { pid, started: main.started, thread }
+}
+
+// Returns none once it has ended. It's only equal to this one if it's seen through the same thread.
+pub fn Process.find_again(self) -> Process? {
+  now = try Process.find(@pid)
+  if now.started == @started { now } else { none }
+}
+
+fn status_of(thread: Pid) -> Status? {
+  path: Path = "/proc/{thread}/stat"
   contents = io.read(path) catch e {
-    // A process that goes between the open and the read gives another error than :missing.
+    // A thread that goes between the open and the read gives another error than :missing.
     if not io.exists(path) { return none }
     fail e
   }
 
-  status = parse_status(contents) else fail io.error(path, :unsupported)
-  if status.is_exiting { none } else { Process { pid, started: status.started } }
+  parse_status(contents) else fail io.error(path, :unsupported)
 }
 
-pub fn Process.is_running(self) -> Bool { Process.find(@pid) == self }
+fn running_thread(pid: Pid) -> Pid? {
+  folder: Path = "/proc/{pid}/task"
+  names = io.list_names(folder) catch e {
+    if not io.exists(folder) { return none }
+    fail e
+  }
+
+  for name in names {
+    thread = parse_pid(name) else fail io.error(folder, :unsupported)
+    if status_of(thread) is some(status) and not status.is_exiting { return thread }
+  }
+
+  none
+}
 
 pub fn Process.descriptors(self) -> List<Descriptor> {
-  folder: Path = "/proc/{@pid}/fd"
+  folder: Path = "/proc/{@thread}/fd"
   io.list_names(folder).map(name => parse_descriptor(name) else fail io.error(folder, :unsupported))
 }
 
 // This link is the kernel's own, and leads to the open file even once that's renamed or deleted.
 fn Process.link(self, descriptor: Descriptor) -> Path {
-  path: Path = "/proc/{@pid}/fd/{descriptor}"
+  path: Path = "/proc/{@thread}/fd/{descriptor}"
   path.any_links()
 }
 
@@ -52,16 +77,17 @@ pub fn Process.file_name(self, descriptor: Descriptor) -> Text? {
 }
 
 pub fn Process.cursor(self, descriptor: Descriptor) -> Cursor? {
-  path: Path = "/proc/{@pid}/fdinfo/{descriptor}"
+  path: Path = "/proc/{@thread}/fdinfo/{descriptor}"
   contents = io.read(path) catch io.Error { reason: :missing, .. } { return none }
   parse_cursor(contents) else fail io.error(path, :unsupported)
 }
 
+fn parse_pid(name: Str) -> Pid? { Pid.of(try name.to_int()) }
 fn parse_descriptor(name: Str) -> Descriptor? { Descriptor.of(try name.to_int()) }
 
 data Status { started: Int, is_exiting: Bool }
 
-// PF_EXITING is set before a process's files are closed, and stays set while it's a zombie.
+// PF_EXITING is set before a thread's files are closed, and stays set while it's a zombie.
 const exiting_flag = 0x4
 
 // Reads /proc/PID/stat. Its second field is a name in parentheses, which may hold any bytes.

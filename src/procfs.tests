@@ -28,10 +28,10 @@ test "a process isn't running once it begins to exit, or its id has gone to anot
   expect Process.find(42) is none
   start_process()
   process = Process.find(42) else panic("it's running")
-  expect process.is_running()
+  expect process.find_again() == process
 
   set_status(flags: 0x40_0004)
-  expect not process.is_running()
+  expect process.find_again() is none
   set_status(started: 2000)
-  expect not process.is_running()
+  expect process.find_again() is none
 }

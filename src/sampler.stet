@@ -28,27 +28,38 @@ pub fn Sampler.new(process: Process, take patterns: List<Text>) -> Sampler {
   Sampler { process, patterns, began: Clock.monotonic() }
 }
 
-// Returns none once the process has ended. A sample that overlaps its exit is dropped, since that
-// would show the files being closed one by one.
+// Returns none once the process has ended. A look that overlaps the exit of the thread that it goes
+// through is dropped, since that would show the files being closed one by one.
 pub fn Sampler.sample(edit self) -> Sample? {
-  var problems = Problems()
-  sample = @look(edit problems) catch e {
-    if not @process.is_running() { return none }
-    fail e
-  }
+  loop {
+    var problems = Problems()
+    look = @look(edit problems) catch e {
+      if @process.find_again() == @process { fail e }
+      none
+    }
 
-  if not @process.is_running() { return none }
+    process = try @process.find_again()
+    if process == @process and look is some((at, readings, is_blurred)) {
+      @warn(problems)
+      @listed = one_per_file(readings, @listed)
+      @known = readings
+      return Sample { at: at - @began, readings: @listed, is_blurred }
+    }
+
+    @process = process
+  }
+}
+
+fn Sampler.warn(edit self, problems: Problems) {
   for descriptor, problem in problems {
     if not @warned.has(descriptor) {
       Log.line("unserved: leaving out descriptor {descriptor}: {problem}")
       @warned.add(descriptor)
     }
   }
-
-  sample
 }
 
-fn Sampler.look(edit self, edit problems: Problems) -> Sample {
+fn Sampler.look(self, edit problems: Problems) -> (MonotonicTime, Readings, Bool) {
   // No failure on a single descriptor ends the watch.
   claim if Process.descriptors returned _ { succeeds }
 
@@ -57,10 +68,7 @@ fn Sampler.look(edit self, edit problems: Problems) -> Sample {
     if @try_to_examine(fd, edit problems) is some(reading) { inputs[fd] = reading }
   }
 
-  (at, readings, is_blurred) = settle(inputs, (fd, _) => @try_to_examine(fd, edit problems))
-  @listed = one_per_file(readings, @listed)
-  @known = readings
-  Sample { at: at - @began, readings: @listed, is_blurred }
+  settle(inputs, (fd, _) => @try_to_examine(fd, edit problems))
 }
 
 // One descriptor that can't be examined, such as a stale one on NFS, is left out.
