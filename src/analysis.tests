@@ -404,6 +404,17 @@ test "a starved input's truncation doesn't leave the replay waiting beside an id
   expect analyzed(samples).instruments().all(instrument => instrument.longest_fair_wait <= 1s)
 }
 
+test "cutting a starved input gives the replay no extra reads, if it's still left with bytes" {
+  // The collector keeps up with a.dat alone, so in fair turns that falls further and further
+  // behind.
+  busy = "a+10,a10 ".repeat(10)
+  analysis = analyzed(scripted([0, 1000], busy + "b=900 " + busy))
+  expect analysis.open[0].fair.unread() == 100
+
+  // Its oldest unread bytes came at 12s, and the watch ends at 21s.
+  expect analysis.instruments()[0].longest_fair_lag == 9s
+}
+
 test "a fair turn has an end, even if every real read emptied its file" {
   var events: List<Event> = [:write(1, 45), :write(1, 45), :sample]
   for _ in 0..20 { events += [:write(0, 10), :read_and_sample] }
