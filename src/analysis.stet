@@ -156,7 +156,7 @@ pub fn Analysis.add(edit self, sample: Sample) {
   interval = @continue_histories(sample)
   @scores.add(interval)
   @learn_turn(interval)
-  @replay_fairly(sample.at, interval)
+  @replay_fairly(sample, interval)
   @begin_histories(sample)
 }
 
@@ -222,7 +222,7 @@ spec fn fairly_unread(tracks: [Track]) -> Int {
   tracks.sum(track => track.fair.end - track.fair.position)
 }
 
-fn Analysis.replay_fairly(edit self, at: Duration, interval: [Activity]) {
+fn Analysis.replay_fairly(edit self, sample: Sample, interval: [Activity]) {
   proved require interval.size == @open.size
     and every i in 0..interval.size { interval[i].descriptor == @open[i].history.descriptor }
   proved require @turn() is not none or every input in interval { input.read == 0 }
@@ -230,9 +230,10 @@ fn Analysis.replay_fairly(edit self, at: Duration, interval: [Activity]) {
   claim @open.size == (old @open).size
   claim every i in 0..@open.size { @open[i].history == (old @open)[i].history }
 
-  // It gets the same arrivals, and reads as much as the collector did, if it has that much.
+  // It gets the same arrivals, and reads as much as the collector did, if it has that much. It only
+  // reads more if the sample shows no unread bytes anywhere, even in a history that begins there.
   claim every track in @open { track.fair.end == track.history.backlog.end }
-  claim if @turn() is not none and every track in @open { track.history.backlog.unread() == 0 } {
+  claim if @turn() is not none and every _, now in sample.readings { now.size <= now.position } {
     fairly_unread(@open) == 0
   } else {
     fairly_unread(@open) == max(
@@ -282,7 +283,7 @@ fn Analysis.replay_fairly(edit self, at: Duration, interval: [Activity]) {
     }
 
     end = @open[i].history.backlog.end
-    @open[i].fair.advance(at, end - queue.unread, end)
+    @open[i].fair.advance(sample.at, end - queue.unread, end)
   }
 
   proof sums_agree(queues, @open)

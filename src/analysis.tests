@@ -365,7 +365,7 @@ test "the replay reads as much as the collector, on a night of cuts" (habit: Hab
     before = copy analysis.open
     analysis.add(sample)
 
-    var read = 0, fairly_read = 0, unread = 0, fairly_unread = 0
+    var read = 0, fairly_read = 0, fairly_unread = 0
     for track in analysis.open {
       (real, fair) = (track.history.backlog, track.fair)
       expect fair.end == real.end
@@ -373,14 +373,14 @@ test "the replay reads as much as the collector, on a night of cuts" (habit: Hab
           is some(earlier) {
         read += real.position - earlier.history.backlog.position
         fairly_read += fair.position - earlier.fair.position
-        (unread, fairly_unread) = (unread + real.unread(), fairly_unread + fair.unread())
+        fairly_unread += fair.unread()
       } else {
         expect fair.position == real.position and fair.longest_wait == 0s
       }
     }
 
     // After a cut it may run out of bytes early, or be left with some when the collector has none.
-    if unread == 0 {
+    if sample.readings.all((_, now) => now.size <= now.position) {
       expect fairly_unread == 0
     } else {
       expect fairly_read == min(read, fairly_read + fairly_unread)

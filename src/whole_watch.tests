@@ -14,6 +14,7 @@ data Run {
 }
 
 fn Run.last(self) -> Int { @first + @readings.size - 1 }
+fn Run.is_in(self, at: Int) -> Bool { @first <= at <= @last() }
 fn Run.position(self, at: Int) -> Int { @readings[at - @first].position }
 fn Run.end(self, at: Int) -> Int { max(@position(at), @readings[at - @first].size) }
 fn Run.unread(self, at: Int) -> Int { @end(at) - @position(at) }
@@ -92,7 +93,7 @@ fn replay(edit runs: [Run], intervals: Int, chosen_turn: Int?) {
     }
 
     turn = chosen_turn else full_reads.min() else reads.max() else continue
-    has_caught_up = open.all(i => runs[i].unread(at + 1) == 0)
+    has_caught_up = runs.all(run => not run.is_in(at + 1) or run.unread(at + 1) == 0)
     while has_caught_up or budget > 0 {
       ready = open.filter(i => runs[i].fair_position(at + 1) < runs[i].end(at + 1))
       next = ready.first_where(i => runs[i].descriptor == current and left_in_turn > 0)
