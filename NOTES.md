@@ -59,7 +59,8 @@
 - A best fit that explains less than 90% is called poor.
 - Without `--turn`, a fair turn is the smallest read so far that left bytes behind, or until there
   is one, the largest read so far.
-- Whenever the collector has caught up on every input, so has the replay.
+- Whenever a sample shows that the collector has caught up on every input, including those that
+  were just cut or opened, so has the replay.
 - A fair turn belongs to a descriptor. If nothing is read in the interval that cuts its file, the
   new history gets what was left of the turn.
 - An input is "left waiting far longer" if its longest wait is more than twice this: the longest

@@ -270,7 +270,7 @@ fn Analysis.replay_fairly(edit self, sample: Sample, interval: [Activity]) {
   // A collector that has caught up has time to spare, which its reads don't show. That only
   // matters after a history has ended with more unread than it had in the replay. The replay is
   // then behind on other inputs, and would otherwise never get the budget to finish them.
-  has_caught_up = @open.all(track => track.history.backlog.unread() == 0)
+  has_caught_up = sample.readings.all((_, reading) => reading.end() == reading.position)
   budget = if has_caught_up { i128.max_value() } else { interval.sum(input => i128(input.read)) }
   if @turn() is some(turn) { @rotation.serve(edit queues, budget, turn) }
 
