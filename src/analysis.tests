@@ -282,6 +282,11 @@ test "a truncation and the rewind that follows it make one new history" {
   expect one_instrument([(1, 50, 50), (1, 50, 0)]).is_past_end
 }
 
+test "each truncation starts a history, though the collector never goes back" {
+  cut = one_instrument([(1, 50, 50), (1, 50, 0), (1, 50, 30), (1, 50, 0), (1, 50, 30), (1, 50, 0)])
+  expect cut.histories == 4
+}
+
 test "the jump to a replacement file isn't a read" {
   replaced = one_instrument([(1, 0, 10), (1, 10, 10), (2, 70, 80), (2, 75, 80)])
   expect replaced.histories == 2 and replaced.read == 15
