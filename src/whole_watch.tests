@@ -130,6 +130,20 @@ fn Run.delays(self, positions: [Int]) -> (Duration, Duration) {
 
 fn Run.is_past_end(self) -> Bool { @position(@last()) > @readings[@readings.size - 1].size }
 
+// How many began when the collector went back in a truncated file, and nothing else happened to it.
+fn late_rewinds(runs: [Run]) -> Int {
+  var count = 0
+  for i in 1..runs.size {
+    (before, now) = (runs[i - 1].readings[runs[i - 1].readings.size - 1], runs[i].readings[0])
+    is_same_content = now.file == before.file and now.size >= before.size
+    if runs[i - 1].is_past_end() and is_same_content and now.position < before.position {
+      count += 1
+    }
+  }
+
+  count
+}
+
 fn row_of(runs: [Run]) -> Instrument {
   real = runs.map(run => run.delays(run.readings.map(reading => reading.position)))
   fair = runs.map(run => run.delays(run.fair_positions))
@@ -137,7 +151,7 @@ fn row_of(runs: [Run]) -> Instrument {
   Instrument {
     name: latest.readings[0].name,
     descriptor: latest.descriptor,
-    histories: 1 + runs[..runs.size - 1].count(run => not run.is_past_end()),
+    histories: runs.size - late_rewinds(runs),
     read: runs.sum(run => run.position(run.last()) - run.position(run.first)),
     unread: runs.sum(run => run.unread(run.last())),
     longest_wait: real.map(delays => delays.0).max() else 0s,
