@@ -46,7 +46,7 @@
   row. Its `unread` adds up what each of them had left. A file that was already deleted is named by
   its inode.
 - A position past the end of a truncated file leaves nothing unread. The truncation and the rewind
-  that follows it count as one new history.
+  that follows it count as one new history. A second truncation or a replacement is another.
 - For "taking turns", the turns may come in any order. An interval counts against it if it reads an
   input that was already read within another's wait, and within that wait the input has certainly
   begun a second turn, or been read for more than the limit. A second turn is only certain if

@@ -3,7 +3,7 @@ import ./backlog { Backlog }
 import ./fair { Queue, Rotation, TurnSize }
 import ./habits { Scores }
 import ./history { Activity, History }
-import ./sample { Descriptor, Sample }
+import ./sample { Descriptor, Reading, Sample }
 
 // An open input's real history, beside what the same arrivals would have come to in fair turns.
 data Track { history: History, fair: Backlog }
@@ -50,7 +50,8 @@ pub data Instrument {
   longest_lag: Duration,
   longest_fair_wait: Duration,
   longest_fair_lag: Duration,
-  is_past_end: Bool,  // when last seen, the collector's position was beyond the end of the file
+  first: Reading,
+  latest: Reading,
 }
 
 fn Instrument.of(track: Track) -> Instrument {
@@ -65,7 +66,8 @@ fn Instrument.of(track: Track) -> Instrument {
     longest_lag: history.backlog.longest_lag,
     longest_fair_wait: track.fair.longest_wait,
     longest_fair_lag: track.fair.longest_lag,
-    is_past_end: history.latest.position > history.latest.size,
+    first: history.first,
+    latest: history.latest,
   }
 }
 
@@ -73,7 +75,12 @@ fn Instrument.followed_by(self, later: Instrument) -> Instrument {
   Instrument {
     ..later,
     // A collector takes a moment to notice a truncation and go back, and that's all one event.
-    histories: if @is_past_end { @histories } else { @histories + later.histories },
+    histories: if later.first.is_late_rewind(@latest) {
+      @histories
+    } else {
+      @histories + later.histories
+    },
+    first: @first,
     read: @read + later.read,
     unread: @unread + later.unread,
     longest_wait: max(@longest_wait, later.longest_wait),

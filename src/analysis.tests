@@ -278,8 +278,9 @@ test "a wait doesn't reach across a truncation" {
 
 test "a truncation and the rewind that follows it make one new history" {
   cut = one_instrument([(1, 50, 50), (1, 50, 0), (1, 50, 9), (1, 0, 9), (1, 9, 9)])
-  expect cut.histories == 2 and cut.read == 9 and cut.longest_wait == 0s and not cut.is_past_end
-  expect one_instrument([(1, 50, 50), (1, 50, 0)]).is_past_end
+  expect cut.histories == 2 and cut.read == 9 and cut.longest_wait == 0s
+  expect not cut.latest.is_past_end()
+  expect one_instrument([(1, 50, 50), (1, 50, 0)]).latest.is_past_end()
 }
 
 test "each truncation starts a history, though the collector never goes back" {

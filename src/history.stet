@@ -45,9 +45,9 @@ pub spec fn Activity.is_newly_begun(self) -> Bool {
 
 pub type History {
   pub readonly descriptor: Descriptor,
+  pub readonly first: Reading,
   pub readonly latest: Reading,
   pub readonly backlog: Backlog,
-  pub readonly first_position: Bytes,
   pub readonly last_read_after: Duration? = none,
   pub readonly earlier_stay_after: Duration? = none,
   pub readonly is_unfinished: Bool = false,
@@ -57,17 +57,17 @@ pub type History {
 }
   claim @backlog.position == @latest.position
     and @backlog.end == max(@latest.position, @latest.size)
-  claim @first_position <= @latest.position
+  claim @first.position <= @latest.position
 
 pub fn History.new(descriptor: Descriptor, at: Duration, reading: Reading) -> History {
-  claim result.latest == reading and result.first_position == reading.position
+  claim result.latest == reading and result.first == reading
   claim result.backlog.longest_wait == 0s and result.backlog.longest_lag == 0s
 
   History {
     descriptor,
+    first: reading,
     latest: reading,
     backlog: Backlog.new(at, reading.position, reading.end()),
-    first_position: reading.position,
   }
 }
 
@@ -125,4 +125,4 @@ pub fn History.follow_stay(edit self, activity: Activity, read_elsewhere: i128) 
   }
 }
 
-pub fn History.bytes_read(self) -> Bytes { @latest.position - @first_position }
+pub fn History.bytes_read(self) -> Bytes { @latest.position - @first.position }

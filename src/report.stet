@@ -108,7 +108,7 @@ fn remarks(instrument: Instrument) -> Text {
   var found = List<Text>()
   if instrument.read == 0 and instrument.longest_wait > 0s { found.push("never read") }
   if instrument.histories > 1 { found.push("{instrument.histories} histories") }
-  if instrument.is_past_end { found.push("positioned past its end") }
+  if instrument.latest.is_past_end() { found.push("positioned past its end") }
   found.join(", ")
 }
 

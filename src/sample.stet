@@ -24,3 +24,13 @@ pub fn Reading.end(self) -> Bytes { max(@position, @size) }
 pub fn Reading.continues(self, earlier: Reading) -> Bool {
   @file == earlier.file and @size >= earlier.size and @position >= earlier.position
 }
+
+pub fn Reading.is_past_end(self) -> Bool { @position > @size }
+
+// Whether all that has happened is that the collector has gone back in a file that was truncated.
+pub fn Reading.is_late_rewind(self, earlier: Reading) -> Bool {
+  earlier.is_past_end()
+    and @file == earlier.file
+    and @size >= earlier.size
+    and @position < earlier.position
+}

@@ -158,7 +158,8 @@ fn row_of(runs: [Run]) -> Instrument {
     longest_lag: real.map(delays => delays.1).max() else 0s,
     longest_fair_wait: fair.map(delays => delays.0).max() else 0s,
     longest_fair_lag: fair.map(delays => delays.1).max() else 0s,
-    is_past_end: latest.is_past_end(),
+    first: runs[0].readings[0],
+    latest: latest.readings[latest.readings.size - 1],
   }
 }
 
