@@ -1,6 +1,31 @@
 # Notes
 
 ## Open questions about the spec
+- **Should the whole replay use the size of turn that the report names?** It doesn't. Without
+  `--turn`, the size changes as reads are seen, and the report names the last. After one early read
+  of 50,000 bytes, a report said that turns of 500 bytes give a longest wait of 50s, and that nobody
+  was left waiting. With `--turn 500` it was 1s, and the starved file was named. Using one size
+  would mean keeping every sample of a watch, and would change the last of the 13 agreed cases.
+  Naming the range of sizes would change three.
+- **Should a history go on when the same file is reopened on another descriptor?** It ends, and the
+  wait starts again. A file that was reopened every 40ms and never read in 3s had a longest wait of
+  0.041s, and wasn't named as left waiting. Its 100 bytes were also counted in each history, as
+  7,300 unread, and a rewind counts bytes again in the same way. The alternative is to follow files
+  and not descriptors, and only add up the unread bytes that a truncation or a replacement loses.
+- **Should fair turns read while the real collector is idle?** They don't, by rule 5. So a file that
+  an idle collector overlooks for a minute waits a minute under fair turns too, and "nobody" is left
+  waiting far longer. The alternative is to replay at the best speed that the collector has shown.
+- **Is a file that's never read an input?** Yes, since it may be the starved one. But one settings
+  file that was left open took favoring the first from 100% to 0%, and made draining a poor best
+  fit. A file in /sys claims 4,096 bytes, so it seems to wait for ever. Only `--only` avoids these.
+  The alternative is to leave such files out of the scores, and lose a starved file's evidence.
+- **Should a descriptor that writes be ignored, if the file also has one that only reads?** With
+  `--only` it isn't. If the collector appends through a read-write descriptor, that one is furthest
+  along, and the file never seems to wait. But it might be the one that the collector reads from.
+- **May the watcher open an input, to learn when it was created?** It doesn't, for the sake of
+  rule 6. So if a file is closed and deleted, and a new one gets both its inode and its descriptor
+  by the next sample, that's taken for a rename unless its size or position is lower. A new b.dat
+  was reported as a.dat, with their waits joined.
 - **Should a read be excused, if it may have been chosen before the last sample?** It isn't, and
   that breaks rule 2 for favoring the first, the last or the fullest. A collector finds a file
   empty, the file grows, a sample shows that, and then the collector reads the one that it chose.
@@ -18,7 +43,7 @@
 2. No habit is blamed for the order of reads that fell between the same two samples. So the habit
    that the collector really follows is never beaten, however seldom it's sampled. For turns that
    span several samples, that's as far as rule 7 goes. There are two known exceptions: a blurred
-   sample, and a sample between a choice and its read, which is the first open question.
+   sample, and a sample between a choice and its read, which is an open question above.
 3. Habits that explain the evidence equally well are all named, as tied.
 4. A truncated file starts a new history: no wait, read or evidence reaches across the cut.
 5. Fair turns get the same arrivals and the same reading speed, and pass nobody over.

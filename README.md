@@ -53,8 +53,12 @@ samples, which is 10ms by default. The exit code is 1 for a failure, and 2 for a
   that show its input empty. A file can refill before the collector's next read.
 - **A wait** is time with unread bytes and no read. **A lag** is the age of the oldest unread byte.
   Both run from sample to sample, so they may be short by up to two intervals.
-- **If fair** replays the same arrivals, at the collector's own speed, in turns of equal size.
+- **If fair** replays the same arrivals in turns, at the collector's own speed, so it's idle when
+  the collector is. Without `--turn`, the size of a turn changes as reads are seen, and the report
+  names the last. One large early read can then hide who's left waiting, unless you give `--turn`.
 - **A history** ends when a file is truncated, replaced or closed, or the collector goes back in it.
+  Reopening it on another descriptor is a close. Each history has its own waits, and a row's
+  `unread` adds up what each had left, so it can count the same bytes more than once.
 
 ## What it can't see
 - When a choice was made. If a file grows after the collector has looked at it, and a sample falls
@@ -66,9 +70,13 @@ samples, which is 10ms by default. The exit code is 1 for a failure, and 2 for a
 - Several turns in a row on one file, with no other input read between them. They look like one
   stay, and can make the limit too high, so that taking turns explains more than it should.
 - A collector that uses `pread` or `mmap` doesn't move its position, so its inputs show as "never
-  read". So does a file that's open but isn't an input, which `--only` can leave out.
+  read". So does a file that's open but isn't an input. That also counts against the true habit, and
+  can change the best fit, so leave it out with `--only`.
+- A seek forward, which looks like a read.
+- Which descriptor the collector reads a file through, if it has several and none is ahead yet.
 - A file that's opened and closed again between two samples.
-- A truncation, if by the next sample neither the size nor the position is lower than it was.
+- A truncation, if by the next sample neither the size nor the position is lower than it was. The
+  same goes for a new file that gets a deleted one's inode and descriptor between two samples.
 
 Watching 48 inputs took a sixth of one core. A 12-hour trace of them took 420 MB, and its report 15
 seconds and 140 MB of memory. Memory grows while an input that keeps growing is left unread, and by
@@ -98,8 +106,10 @@ Proved of the program:
   still open, its new history and its replayed backlog are made from that sample alone. A row's
   longest wait is that of a single history.
 - In each interval, with or without cuts, the replay gets the same arrivals and reads as much as the
-  collector did, or all that it has if that's less or the collector has caught up. While an input
-  waits there, no other gets more than one turn, as long as the size of a turn stays the same.
+  collector did, or all that it has if that's less or the sample shows nothing unread. That leaves
+  out what was read from a file in the interval that cuts it. While an input waits there, no other
+  gets more than one turn, as long as the size of a turn stays the same, which takes `--turn`.
+- A look at the collector's files never fails because one of them can't be examined.
 
 Checked when it's built: it writes no file, runs no program, signals no process and uses no network.
 
@@ -115,4 +125,5 @@ Only tested:
   its histories' waits, against plain models.
 - That the best fit's line names no other habit, who's left waiting far longer, and the rest of the
   report's text.
-- Reading /proc and the trace format.
+- The rest of reading /proc, including files that are renamed or open twice and threads that exit,
+  and the trace format.

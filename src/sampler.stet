@@ -20,7 +20,7 @@ pub type Sampler {
   // The last look at each of the inputs' descriptors. An input keeps its name for as long as its
   // history lasts. Any other file's is looked up each time, since it may come to match a pattern.
   known: Readings = Map(),
-  listed: Readings = Map(),  // those of the last sample
+  listed: Readings = Map(),  // the last sample's readings, one for each file
   warned: Set<Descriptor> = Set(),
 }
 
