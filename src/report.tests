@@ -475,3 +475,27 @@ test "a stay ends with its history" {
 
     """
 }
+
+test "one large early read doesn't set the size of a turn" {
+  script = "a500 a+10,b+200 " + "a10,a+10 ".repeat(11) + "a10,a+20 a10"
+  expect report_of(scripted([500, 0], script)) == """
+    2 inputs in /n/, 16 samples over 15.000s
+
+    Best fit: a tie between draining one file and favoring the first
+
+    habit                 explains  of  share
+    draining one file           13  13   100%
+    favoring the first          13  13   100%
+    taking turns                 1  13     7%
+    favoring the last            0  13     0%
+    favoring the fullest         0  13     0%
+
+    input  fd  read  unread  longest wait  if fair  longest lag  if fair
+    a.dat   3   630      10        0.000s   1.000s       1.000s   7.000s
+    b.dat   4     0     200       13.000s   1.000s      13.000s  13.000s  never read
+
+    Under fair turns of 10 bytes, the longest wait would be 1.000s.
+    Left waiting far longer: b.dat
+
+    """
+}
