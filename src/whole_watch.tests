@@ -78,9 +78,23 @@ fn counts_against(habit: Habit, runs: [Run], at: Int) -> Bool {
   false
 }
 
+// The smallest read in the whole watch that left bytes behind, or else the largest read.
+fn inferred_turn(runs: [Run]) -> Int? {
+  var reads = List<Int>(), full_reads = List<Int>()
+  for run in runs {
+    for at in run.first..run.last() {
+      if run.read(at) > 0 { reads.push(run.read(at)) }
+      if run.read(at) > 0 and run.is_never_empty(at) { full_reads.push(run.read(at)) }
+    }
+  }
+
+  full_reads.min() else reads.max()
+}
+
 // Deals out the collector's reads a byte at a time, in turns of `chosen_turn` or the inferred size.
 fn replay(edit runs: [Run], intervals: Int, chosen_turn: Int?) {
-  var current = -1, left_in_turn = 0, reads = List<Int>(), full_reads = List<Int>()
+  size = chosen_turn else inferred_turn(runs)
+  var current = -1, left_in_turn = 0
   for at in 0..intervals {
     var open = List<Int>(), budget = 0
     for i, edit run in runs {
@@ -88,11 +102,9 @@ fn replay(edit runs: [Run], intervals: Int, chosen_turn: Int?) {
       open.push(i)
       run.fair_positions.push(run.fair_positions[at - run.first])
       budget += run.read(at)
-      if run.read(at) > 0 { reads.push(run.read(at)) }
-      if run.read(at) > 0 and run.is_never_empty(at) { full_reads.push(run.read(at)) }
     }
 
-    turn = chosen_turn else full_reads.min() else reads.max() else continue
+    turn = size else continue
     has_caught_up = runs.all(run => not run.is_in(at + 1) or run.unread(at + 1) == 0)
     while has_caught_up or budget > 0 {
       ready = open.filter(i => runs[i].fair_position(at + 1) < runs[i].end(at + 1))
@@ -103,7 +115,7 @@ fn replay(edit runs: [Run], intervals: Int, chosen_turn: Int?) {
 
       edit run = runs[next]
       is_resumed = run.descriptor == current and left_in_turn > 0
-      left_in_turn = (if is_resumed { min(left_in_turn, turn) } else { turn }) - 1
+      left_in_turn = (if is_resumed { left_in_turn } else { turn }) - 1
       current = run.descriptor
       run.fair_positions[at + 1 - run.first] += 1
       if run.fair_position(at + 1) == run.end(at + 1) { left_in_turn = 0 }
