@@ -1,12 +1,6 @@
 # Notes
 
 ## Open questions about the spec
-- **Should the whole replay use the size of turn that the report names?** It doesn't. Without
-  `--turn`, the size changes as reads are seen, and the report names the last. After one early read
-  of 50,000 bytes, a report said that turns of 500 bytes give a longest wait of 50s, and that nobody
-  was left waiting. With `--turn 500` it was 1s, and the starved file was named. Using one size
-  would mean keeping every sample of a watch, and would change the last of the 13 agreed cases.
-  Naming the range of sizes would change three.
 - **Should a history go on when the same file is reopened on another descriptor?** It ends, and the
   wait starts again. A file that was reopened every 40ms and never read in 3s had a longest wait of
   0.041s, and wasn't named as left waiting. Its 100 bytes were also counted in each history, as
@@ -22,31 +16,17 @@
 - **Should a descriptor that writes be ignored, if the file also has one that only reads?** With
   `--only` it isn't. If the collector appends through a read-write descriptor, that one is furthest
   along, and the file never seems to wait. But it might be the one that the collector reads from.
-- **May the watcher open an input, to learn when it was created?** It doesn't, for the sake of
-  rule 6. So if a file is closed and deleted, and a new one gets both its inode and its descriptor
-  by the next sample, that's taken for a rename unless its size or position is lower. A new b.dat
-  was reported as a.dat, with their waits joined.
-- **Should a read be excused, if it may have been chosen before the last sample?** It isn't, and
-  that breaks rule 2 for favoring the first, the last or the fullest. A collector finds a file
-  empty, the file grows, a sample shows that, and then the collector reads the one that it chose.
-  The samples are just those of a collector that passed the file over. To excuse it, bytes could
-  only count once they'd been there since before the collector's previous read. That would discard
-  real evidence too, and change the scores in two of the 13 agreed cases in examples.jsonl.
-- **Does a stay end with bytes left, if its file refills after its last read?** No. The collector
-  may have found the file empty and moved on, so that sets no limit. Otherwise a collector that
-  drains its files would get one, against rule 8.
-- **May a turn's last read take it past the limit?** No. If a collector doesn't shorten that read,
-  its turns vary in length, and one that's longer than any that left bytes counts against it.
 
 ## Rules that must always hold
 1. An input is only said to wait while it has unread bytes.
 2. No habit is blamed for the order of reads that fell between the same two samples. So the habit
    that the collector really follows is never beaten, however seldom it's sampled. For turns that
    span several samples, that's as far as rule 7 goes. There are two known exceptions: a blurred
-   sample, and a sample between a choice and its read, which is an open question above.
+   sample, and a sample between a choice and its read.
 3. Habits that explain the evidence equally well are all named, as tied.
 4. A truncated file starts a new history: no wait, read or evidence reaches across the cut.
-5. Fair turns get the same arrivals and the same reading speed, and pass nobody over.
+5. Fair turns get the same arrivals and the same reading speed, and pass nobody over, with or
+   without `--turn`.
 6. Watching changes nothing: no file is written, and the collector isn't stopped or signaled.
 7. Once the samples show a whole turn that ends with bytes left, nothing counts against taking turns
    for a collector that takes them, however often or seldom it's sampled, and whether it finds a
@@ -55,6 +35,7 @@
    leaving it.
 9. No interval counts against taking turns that wouldn't if a sample that shows a file empty ended
    its turn.
+10. A report that names a size of turn is exactly the report that `--turn` with that size gives.
 
 ## Other rules
 - "The first" file is the one with the lowest descriptor.
@@ -70,6 +51,8 @@
 - A file keeps the name that it had when its history began, and histories with the same name share a
   row. Its `unread` adds up what each of them had left. A file that was already deleted is named by
   its inode.
+- The watcher never opens an input, even to learn when it was created. So a new file that gets a
+  deleted one's inode by the next sample is taken for it, unless its size or position is lower.
 - A position past the end of a truncated file leaves nothing unread. The truncation and the rewind
   that follows it count as one new history. A second truncation or a replacement is another.
 - For "taking turns", the turns may come in any order. An interval counts against it if it reads an
@@ -77,13 +60,17 @@
   begun a second turn, or been read for more than the limit. A second turn is only certain if
   another input is read in an interval between those of two of its reads. One interval's read never
   counts against taking turns alone, however large.
+- A read isn't excused because it may have been chosen before the last sample.
+- A stay doesn't end with bytes left if its file only refills after its last read, so that sets no
+  limit.
+- A turn's last read may not take it past the limit. If it does, that counts against taking turns.
 - A stay takes in all that its input read in an interval that it shares, but nothing from before the
   watch or the history began. A limit that has been seen outlasts the history that showed it.
 - If it's only certain that one of several stays left bytes, the longest of them sets the limit.
   That happens when two inputs are newly read in one interval, and neither is emptied.
 - A best fit that explains less than 90% is called poor.
-- Without `--turn`, a fair turn is the smallest read so far that left bytes behind, or until there
-  is one, the largest read so far.
+- A read is all that one history's position moves in one interval. It leaves bytes behind if it's
+  less than what was unread at the interval's start.
 - Whenever a sample shows that the collector has caught up on every input, including those that
   were just cut or opened, so has the replay.
 - A fair turn belongs to a descriptor. If nothing is read in the interval that cuts its file, the

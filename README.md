@@ -54,8 +54,8 @@ samples, which is 10ms by default. The exit code is 1 for a failure, and 2 for a
 - **A wait** is time with unread bytes and no read. **A lag** is the age of the oldest unread byte.
   Both run from sample to sample, so they may be short by up to two intervals.
 - **If fair** replays the same arrivals in turns, at the collector's own speed, so it's idle when
-  the collector is. Without `--turn`, the size of a turn changes as reads are seen, and the report
-  names the last. One large early read can then hide who's left waiting, unless you give `--turn`.
+  the collector is. Without `--turn`, a turn is the smallest read in the whole watch that left bytes
+  behind, or else the largest read.
 - **A history** ends when a file is truncated, replaced or closed, or the collector goes back in it.
   Reopening it on another descriptor is a close. Each history has its own waits, and a row's
   `unread` adds up what each had left, so it can count the same bytes more than once.
@@ -67,6 +67,8 @@ samples, which is 10ms by default. The exit code is 1 for a failure, and 2 for a
   2 to 3% of the score. When there's little other evidence, it can change the best fit.
 - Long turns, if no stay certainly ends with bytes left. They can't be told from draining then, and
   reading an input in two intervals of another's wait counts against taking turns.
+- A turn whose last read runs past the limit. If a collector doesn't shorten that read, its turns
+  vary in length, and one that's longer than any that left bytes counts against taking turns.
 - Several turns in a row on one file, with no other input read between them. They look like one
   stay, and can make the limit too high, so that taking turns explains more than it should.
 - A collector that uses `pread` or `mmap` doesn't move its position, so its inputs show as "never
@@ -108,7 +110,8 @@ Proved of the program:
 - In each interval, with or without cuts, the replay gets the same arrivals and reads as much as the
   collector did, or all that it has if that's less or the sample shows nothing unread. That leaves
   out what was read from a file in the interval that cuts it. While an input waits there, no other
-  gets more than one turn, as long as the size of a turn stays the same, which takes `--turn`.
+  gets more than one turn.
+- The whole replay uses one size of turn, and choosing that size gives the very same analysis.
 - A look at the collector's files never fails because one of them can't be examined.
 
 Checked when it's built: it writes no file, runs no program, signals no process and uses no network.

@@ -108,6 +108,7 @@ fn add_instrument(edit totals: Map<Text, Instrument>, next: Instrument) {
 }
 
 pub type Analysis {
+  pub readonly turn: TurnSize?,  // how much a fair turn reads. It's only none if nothing is read.
   pub readonly samples: Size = 0,
   pub readonly blurred_samples: Size = 0,
   pub readonly elapsed: Duration = 0s,
@@ -116,24 +117,19 @@ pub type Analysis {
   open: List<Track> = [],
   ended: Map<Text, Instrument> = Map(),
   rotation: Rotation = Rotation.new(),
-  chosen_turn: TurnSize?,
-  smallest_full_read: TurnSize? = none,
-  largest_read: TurnSize? = none,
 }
   claim every i in 0..@open.size, j in 0..@open.size {
     if i < j { @open[i].history.descriptor < @open[j].history.descriptor }
   }
   claim every name, row in @ended { row.name == name }
 
-pub fn Analysis.new(turn: TurnSize? = none) -> Analysis { Analysis { chosen_turn: turn } }
-
-// How much a fair turn reads. Unless the user chose, that's the smallest read that left bytes
-// behind, which is the best guess at the collector's buffer. Until there is one, it's the largest
-// read. So it's only none while nothing has been read.
-pub fn Analysis.turn(self) -> TurnSize? { @chosen_turn else @smallest_full_read else @largest_read }
+pub fn Analysis.new(turn: TurnSize?) -> Analysis { Analysis { turn } }
 
 // Each sample has to be later than the one before.
 pub fn Analysis.add(edit self, sample: Sample) {
+  // The whole replay has one size of turn.
+  claim @turn == old @turn
+
   // Every input is followed, and its replay has had all its arrivals.
   claim every descriptor, _ in sample.readings { has_track(@open, descriptor) }
   claim every track in @open { track.fair.end == track.history.backlog.end }
@@ -162,7 +158,6 @@ pub fn Analysis.add(edit self, sample: Sample) {
 
   interval = @continue_histories(sample)
   @scores.add(interval)
-  @learn_turn(interval)
   @replay_fairly(sample, interval)
   @begin_histories(sample)
 }
@@ -213,18 +208,6 @@ fn Analysis.continue_histories(edit self, sample: Sample) -> List<Activity> {
   interval
 }
 
-fn Analysis.learn_turn(edit self, interval: [Activity]) {
-  claim @turn() is not none or every input in interval { input.read == 0 }
-
-  for input in interval {
-    if not input.was_read() { continue }
-    @largest_read = max(input.read, @largest_read else input.read)
-    if input.was_never_empty() {
-      @smallest_full_read = min(input.read, @smallest_full_read else input.read)
-    }
-  }
-}
-
 spec fn fairly_unread(tracks: [Track]) -> Int {
   tracks.sum(track => track.fair.end - track.fair.position)
 }
@@ -232,7 +215,7 @@ spec fn fairly_unread(tracks: [Track]) -> Int {
 fn Analysis.replay_fairly(edit self, sample: Sample, interval: [Activity]) {
   proved require interval.size == @open.size
     and every i in 0..interval.size { interval[i].descriptor == @open[i].history.descriptor }
-  proved require @turn() is not none or every input in interval { input.read == 0 }
+  require @turn is not none or interval.all(input => input.read == 0)
 
   claim @open.size == (old @open).size
   claim every i in 0..@open.size { @open[i].history == (old @open)[i].history }
@@ -240,7 +223,7 @@ fn Analysis.replay_fairly(edit self, sample: Sample, interval: [Activity]) {
   // It gets the same arrivals, and reads as much as the collector did, if it has that much. It only
   // reads more if the sample shows no unread bytes anywhere, even in a history that begins there.
   claim every track in @open { track.fair.end == track.history.backlog.end }
-  claim if @turn() is not none and every _, now in sample.readings { now.size <= now.position } {
+  claim if @turn is not none and every _, now in sample.readings { now.size <= now.position } {
     fairly_unread(@open) == 0
   } else {
     fairly_unread(@open) == max(
@@ -254,7 +237,7 @@ fn Analysis.replay_fairly(edit self, sample: Sample, interval: [Activity]) {
   // While an input waits in the replay, whatever another gets comes out of a lead of one turn.
   claim every w in 0..@open.size, r in 0..@open.size {
     (waiting, rival) = (interval[w].descriptor, interval[r].descriptor)
-    if @turn() is some(turn)
+    if @turn is some(turn)
         and 0 < @open[w].fair.unread() == (old @open)[w].fair.unread() + interval[w].arrived {
       (old @open)[r].fair.unread() + interval[r].arrived - @open[r].fair.unread()
         <= (old @rotation).lead(rival, waiting, turn) - @rotation.lead(rival, waiting, turn)
@@ -279,7 +262,7 @@ fn Analysis.replay_fairly(edit self, sample: Sample, interval: [Activity]) {
   // then behind on other inputs, and would otherwise never get the budget to finish them.
   has_caught_up = sample.readings.all((_, reading) => reading.end() == reading.position)
   budget = if has_caught_up { i128.max_value() } else { interval.sum(input => i128(input.read)) }
-  if @turn() is some(turn) { @rotation.serve(edit queues, budget, turn) }
+  if @turn is some(turn) { @rotation.serve(edit queues, budget, turn) }
 
   for i, queue in queues {
     invariant every done in 0..i {

@@ -3,26 +3,20 @@ import ./collector_model { Collector, Side }
 import ./habits { Habit }
 import ./long_turns { Watch, random_samples }
 import ./sample { FileId, Reading }
-import ./script { scripted }
+import ./script { analyzed, scripted }
 import ./telescope { Chunk, Event, FindsEmpty, InputNumber, Telescope }
 import ./telescope { random_events, random_events_with_cuts, samples_of }
 
-fn analyzed(samples: [Sample]) -> Analysis {
-  var analysis = Analysis.new()
-  for sample in samples { analysis.add(sample) }
-  analysis
-}
-
 // Six inputs get bursts that add up to about as much as the collector can read.
 fn busy_night(habit: Habit, seed: Int, reads_per_sample: Int) -> Analysis {
-  var telescope = Telescope.new(habit, 6), analysis = Analysis.new(), rng = random.new(seed)
+  var telescope = Telescope.new(habit, 6), samples = List<Sample>(), rng = random.new(seed)
   for step in 0..1500 {
-    if step % reads_per_sample == 0 { analysis.add(telescope.sample()) }
+    if step % reads_per_sample == 0 { samples.push(telescope.sample()) }
     if rng.below(10) == 0 { telescope.write(rng.below(6), 1 + rng.below(200)) }
     telescope.read()
   }
 
-  analysis
+  analyzed(samples)
 }
 
 test "the true habit explains everything, wherever the samples fall" (events: List<Event>) {
@@ -97,7 +91,7 @@ test "the proved model allows each simulated collector, and sees it as the analy
 ) {
   habit = each(Habit.all)
   var telescope = Telescope.new(habit, 4, batch, each(FindsEmpty.all))
-  var analysis = analyzed([telescope.sample()])
+  var analysis = analyzed([telescope.sample()], turn: 10)
   var model = Collector.new(habit, batch, (4, telescope.peek(1)), (5, telescope.peek(2)))
   sides: List<Side?> = [none, :left, :right, none]
 
@@ -135,7 +129,7 @@ test "the proved model allows each simulated collector, and sees it as the analy
   }
 }
 
-// This is the open question at the top of NOTES.md.
+// This is an exception to rule 2 in NOTES.md.
 test "a sample between a choice and its read can count against the true habit" {
   var telescope = Telescope.new(:first, 2)
   telescope.write(1, 10)
@@ -153,7 +147,7 @@ test "a slow chooser is only blamed for a choice that a sample shows to be out o
   seed: Int,
 ) {
   habit = each(Habit.all)
-  var telescope = Telescope.new(habit, 4), analysis = Analysis.new(), rng = random.new(seed)
+  var telescope = Telescope.new(habit, 4), analysis = Analysis.new(turn: 10), rng = random.new(seed)
   var against = 0, may_be_blamed = false
   for event in each(random_events(seed), random_events_with_cuts(seed)) {
     for _ in 0..rng.below(3) { telescope.look(rng.below(4)) }
@@ -260,13 +254,13 @@ test "a collector that catches up between samples leaves every habit tied" {
 
 // Samples of one instrument, a second apart, as (inode, position, size).
 fn one_instrument(views: [(Int, Int, Int)]) -> Instrument {
-  var analysis = Analysis.new()
+  var samples = List<Sample>()
   for second, (inode, position, size) in views {
     reading = Reading { name: "a", file: FileId { device: 1, inode }, position, size }
-    analysis.add(Sample { at: second * 1s, readings: Map.of_pairs([(3, reading)]) })
+    samples.push(Sample { at: second * 1s, readings: Map.of_pairs([(3, reading)]) })
   }
 
-  [instrument] = analysis.instruments() else panic("there's one name")
+  [instrument] = analyzed(samples).instruments() else panic("there's one name")
   instrument
 }
 
@@ -311,7 +305,7 @@ test "a closed input keeps its totals, and stops waiting" {
 }
 
 test "rows are in order of their latest descriptor, and then of name" {
-  var analysis = Analysis.new()
+  var analysis = Analysis.new(turn: none)
   for second, (descriptor, name) in [(9, "c"), (5, "a"), (4, "d"), (4, "b"), (3, "c")] {
     reading = Reading { name, file: FileId { device: 1, inode: second }, position: 0, size: 0 }
     analysis.add(Sample { at: second * 1s, readings: Map.of_pairs([(descriptor, reading)]) })
@@ -326,7 +320,7 @@ test "fair turns share what a favored input took" {
   analysis = analyzed(samples_of(:first, events))
   [favored, late, ..] = analysis.instruments() else panic("there are four inputs")
 
-  expect analysis.turn() == 10
+  expect analysis.turn == 10
   expect (late.longest_wait, late.longest_lag) == (9s, 10s)
   expect (late.longest_fair_wait, late.longest_fair_lag) == (1s, 3s)
   expect (favored.longest_wait, favored.longest_lag) == (0s, 8s)
@@ -357,8 +351,9 @@ test "a collector that takes fair turns is its own replay" (bursts: List<(Burst,
 
 test "the replay has as much unread as the collector, at every sample" (events: List<Event>) {
   // A cut loses different bytes from each, so this only holds on a night that has none.
-  var analysis = Analysis.new()
-  for sample in samples_of(each(Habit.all), events.filter(event => event is not :cut(_, _))) {
+  samples = samples_of(each(Habit.all), events.filter(event => event is not :cut(_, _)))
+  var analysis = Analysis.new(analyzed(samples).turn)
+  for sample in samples {
     analysis.add(sample)
     expect analysis.open.sum(track => track.fair.unread())
       == sample.readings.values().sum(reading => reading.size - reading.position)
@@ -366,8 +361,9 @@ test "the replay has as much unread as the collector, at every sample" (events: 
 }
 
 test "the replay reads as much as the collector, on a night of cuts" (habit: Habit, seed: Int) {
-  var analysis = Analysis.new()
-  for sample in samples_of(habit, random_events_with_cuts(seed)) {
+  samples = samples_of(habit, random_events_with_cuts(seed))
+  var analysis = Analysis.new(analyzed(samples).turn)
+  for sample in samples {
     before = copy analysis.open
     analysis.add(sample)
 
@@ -425,5 +421,5 @@ test "a fair turn has an end, even if every real read emptied its file" {
   var events: List<Event> = [:write(1, 45), :write(1, 45), :sample]
   for _ in 0..20 { events += [:write(0, 10), :read_and_sample] }
   analysis = analyzed(samples_of(:first, events))
-  expect analysis.turn() == 10 and analysis.instruments()[0].longest_fair_wait <= 1s
+  expect analysis.turn == 10 and analysis.instruments()[0].longest_fair_wait <= 1s
 }

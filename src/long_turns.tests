@@ -1,9 +1,8 @@
 // Compares the score for taking turns with a slow model, which sees the whole watch at once.
 import random
-import ./analysis { Analysis }
 import ./habits { Habit }
 import ./sample { Sample }
-import ./script { scripted }
+import ./script { analyzed, scripted }
 
 // One input in one interval. A cut ends its history, and hides what was read.
 data Step { is_cut: Bool, unread: Int, read: Int, left: Int }
@@ -157,10 +156,7 @@ test "taking turns is scored as in a slow model" (seed: Int) {
   var rng = random.new(seed)
   for _ in 0..20 {
     samples = random_samples(edit rng)
-    var analysis = Analysis.new()
-    for sample in samples { analysis.add(sample) }
-
-    (scores, watch) = (analysis.scores, Watch.of(samples))
+    (scores, watch) = (analyzed(samples).scores, Watch.of(samples))
     limit = watch.limit()
     expect (limit is none) == (scores.explained_by(Habit.drain) == scores.telling)
     expect scores.telling - scores.explained_by(:turns)

@@ -2,8 +2,8 @@ import cli
 import error
 import io
 import sockets
-import ./analysis { Analysis }
 import ./fair { TurnSize }
+import ./night { Night }
 import ./procfs { Pid, Process }
 import ./report
 import ./sample { Sample }
@@ -63,33 +63,33 @@ fn record(pid: Pid, options: SamplingOptions) -> u8 {
 }
 
 fn watch(pid: Pid, options: WatchOptions) -> u8 {
-  var analysis = Analysis.new(options.reporting.turn)
-  each_sample(pid, options.sampling, sample => analysis.add(sample)) catch io.Error(e) {
-    print_report(analysis)  // A late failure shouldn't cost the whole night.
+  var night = Night.new()
+  each_sample(pid, options.sampling, sample => night.add(sample)) catch io.Error(e) {
+    print_report(night, options.reporting)  // A late failure shouldn't cost the whole night.
     fail e
   }
 
-  print_report(analysis)
+  print_report(night, options.reporting)
   0
 }
 
-fn print_report(analysis: Analysis) {
-  if analysis.samples > 0 { io.write_stdout(report.render(analysis)) }
+fn print_report(night: Night, options: ReportOptions) {
+  if night.samples > 0 { io.write_stdout(report.render(night.analysis(options.turn))) }
 }
 
 // A recorder that was killed may leave half a line, so what comes before damage is still reported.
 fn report_trace(path: Path?, options: ReportOptions) -> u8 {
-  var analysis = Analysis.new(options.turn), decoder = trace.Decoder.new()
+  var night = Night.new(), decoder = trace.Decoder.new()
   io.reader_or_stdin(path).each_line(line => {
     decoder.decode(line)
-    analysis.add(decoder.sample)
+    night.add(decoder.sample)
   }) catch trace.Damage(damage) {
-    print_report(analysis)
-    return io.report(1, "unserved: stopped at line {analysis.samples + 1} of the trace: {damage}")
+    print_report(night, options)
+    return io.report(1, "unserved: stopped at line {night.samples + 1} of the trace: {damage}")
   }
 
-  if analysis.samples == 0 { return io.report(1, "unserved: the trace has no samples") }
-  print_report(analysis)
+  if night.samples == 0 { return io.report(1, "unserved: the trace has no samples") }
+  print_report(night, options)
   0
 }
 

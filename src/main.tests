@@ -3,7 +3,7 @@ import server/scenarios { CommandResult, main_host, run_command, start_command, 
 import ./fake_proc { open_as, set_position, set_size, set_status, start_process }
 
 // The collector reads camera, whose descriptor is lower, while the guider's bytes lie unread.
-const night = """
+const night_trace = """
   \{"at":0,"opened":[\{"fd":3,"name":"/d/camera","device":1,"inode":1,"position":0,"size":20}]}
   \{"at":1000000,"opened":[\{"fd":4,"name":"/d/guider","device":1,"inode":2,"position":0,"size":5}]}
   \{"at":2000000,"moved":[[3,10,30]]}
@@ -13,7 +13,7 @@ const night = """
   """
 
 fn with_tool(scene: fn()) {
-  scenarios.run(main, autostart: false, files: [("night", night)], scene)
+  scenarios.run(main, autostart: false, files: [("night", night_trace)], scene)
 }
 
 test "a trace is read from a file or from standard input" with scenarios {
@@ -22,7 +22,7 @@ test "a trace is read from a file or from standard input" with scenarios {
     expect result.exit_code == 0 and result.stderr == ""
     expect result.stdout.starts_with("2 inputs in /d/, 5 samples over 4.000s\n")
     expect result.stdout.contains("guider   4     0       5        3.000s   1.000s")
-    expect run_command("report -", input: night) == result
+    expect run_command("report -", input: night_trace) == result
   })
 }
 
@@ -36,7 +36,7 @@ test "the size of a fair turn is inferred, or chosen" with scenarios {
 
 test "what comes before a damaged line is still reported" with scenarios {
   with_tool(() => {
-    expect run_command("report -", input: night + `{"at":3}`) == CommandResult {
+    expect run_command("report -", input: night_trace + `{"at":3}`) == CommandResult {
       exit_code: 1,
       stdout: run_command("report night").stdout,
       stderr: "unserved: stopped at line 6 of the trace: it's no later than the sample before it\n",
@@ -66,8 +66,9 @@ fn with_collector(scene: fn()) {
 }
 
 test "a watch and a recording of the same collector give the same report" with scenarios {
+  turn = each(" --turn 5", "")
   with_collector(() => {
-    watcher = start_command("watch 42 --interval 1s --for 8s --turn 5")
+    watcher = start_command("watch 42 --interval 1s --for 8s{turn}")
     recorder = start_command("record 42 --interval 1s --for 8s")
     wait(500ms)
     for reads in 1..=8 {
@@ -78,7 +79,7 @@ test "a watch and a recording of the same collector give the same report" with s
     expect watcher.wait_for_exit(1s) == 0 and recorder.wait_for_exit(1s) == 0
     expect watcher.stdout().starts_with("2 inputs in /data/, 9 samples over 8.000s\n")
     expect watcher.stdout().ends_with("Left waiting far longer: guider\n")
-    expect run_command("report - --turn 5", input: recorder.stdout())
+    expect run_command("report -{turn}", input: recorder.stdout())
       == CommandResult { stdout: watcher.stdout() }
   })
 }

@@ -115,7 +115,7 @@ fn remarks(instrument: Instrument) -> Text {
 fn fairness_section(analysis: Analysis, instruments: [Instrument], folder: Str) -> Text {
   fair_wait = instruments.map(instrument => instrument.longest_fair_wait).max()
     else panic("there's an instrument")
-  size = analysis.turn().map(turn => " of {turn.with_noun("byte", "bytes")}") else ""
+  size = analysis.turn.map(turn => " of {turn.with_noun("byte", "bytes")}") else ""
 
   late = instruments.filter(instrument => {
     is_far_longer(instrument.longest_wait, fair_wait, analysis.elapsed, analysis.samples - 1)

@@ -1,13 +1,9 @@
 import ./fair { TurnSize }
 import ./sample { Sample }
-import ./script { scripted }
+import ./script { analyzed, scripted }
 import ./telescope { Event, random_events_with_cuts, samples_of }
 
-fn report_of(samples: [Sample], turn: TurnSize? = none) -> Text {
-  var analysis = Analysis.new(turn)
-  for sample in samples { analysis.add(sample) }
-  render(analysis)
-}
+fn report_of(samples: [Sample], turn: TurnSize? = none) -> Text { render(analyzed(samples, turn)) }
 
 fn loaded_night(habit: Habit) -> List<Sample> {
   var events: List<Event> = [:write(0, 20), :write(1, 30), :write(3, 45), :sample]
@@ -468,7 +464,7 @@ test "a stay ends with its history" {
 
     input  fd  read  unread  longest wait  if fair  longest lag  if fair
     a.dat   3    50      20        3.000s   1.000s       6.000s   6.000s  2 histories
-    b.dat   4    30       0        4.000s   2.000s       6.000s   6.000s
+    b.dat   4    30       0        4.000s   2.000s       6.000s   5.000s
 
     Under fair turns of 10 bytes, the longest wait would be 2.000s.
     Left waiting far longer: nobody

@@ -1,4 +1,7 @@
-// Samples that are written out by hand.
+// Samples that are written out by hand, and their analysis.
+import ./analysis { Analysis }
+import ./fair { TurnSize }
+import ./night { Night }
 import ./sample { FileId, Reading, Sample }
 
 // The files a.dat, b.dat and so on begin with these sizes, and all their bytes unread. The script
@@ -30,4 +33,10 @@ pub fn scripted(sizes: [Int], script: Str) -> List<Sample> {
   }
 
   samples
+}
+
+pub fn analyzed(samples: [Sample], turn: TurnSize? = none) -> Analysis {
+  var night = Night.new()
+  for sample in samples { night.add(sample) }
+  night.analysis(turn)
 }

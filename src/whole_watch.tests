@@ -1,8 +1,9 @@
 // Compares the analysis with a slow model, on nights when files are cut. The model first splits the
 // whole watch into histories, and then never looks outside one.
-import ./analysis { Analysis, Instrument }
+import ./analysis { Instrument }
 import ./habits { Habit }
 import ./sample { Reading, Sample }
+import ./script { analyzed }
 import ./telescope { random_events_with_cuts, samples_of }
 
 // One history, whose readings begin at the sample `first`. Samples are a second apart.
@@ -175,12 +176,6 @@ fn row_of(runs: [Run]) -> Instrument {
   }
 }
 
-fn analyzed(samples: [Sample], turn: Int? = none) -> Analysis {
-  var analysis = Analysis.new(turn)
-  for sample in samples { analysis.add(sample) }
-  analysis
-}
-
 test "no evidence reaches across a cut" (followed: Habit, seed: Int) {
   samples = samples_of(followed, random_events_with_cuts(seed))
   (scores, runs) = (analyzed(samples).scores, runs_of(samples))
@@ -199,6 +194,7 @@ test "each row adds up its histories, real and replayed" (followed: Habit, seed:
   turn = each(none, some(7), some(30))
   var runs = runs_of(samples)
   replay(edit runs, samples.size - 1, turn)
-  expect analyzed(samples, turn).instruments()
-    == runs.chunks_by(run => run.descriptor).map(group => row_of(group))
+  analysis = analyzed(samples, turn)
+  expect analysis.turn == (turn else inferred_turn(runs))
+  expect analysis.instruments() == runs.chunks_by(run => run.descriptor).map(group => row_of(group))
 }
