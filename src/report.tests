@@ -502,3 +502,77 @@ test "a report that names a size of turn is the report for that size" (habit: Ha
   (_, some(named)) = report.cut_text("Under fair turns of ") else return
   expect report_of(samples, turn: try named.cut(' ').0.to_int()) == report
 }
+
+test "a file that keeps changing descriptors has one wait" {
+  script = "a10,b>5,b+1 a10,b>4,b+1 ".repeat(6)
+  expect report_of(scripted([200, 100], script)) == """
+    2 inputs in /n/, 13 samples over 12.000s
+
+    Best fit: a tie between draining one file and favoring the first
+
+    habit                 explains  of  share
+    draining one file           12  12   100%
+    favoring the first          12  12   100%
+    favoring the fullest        10  12    83%
+    taking turns                 1  12     8%
+    favoring the last            0  12     0%
+
+    input  fd  read  unread  longest wait  if fair  longest lag  if fair
+    a.dat   3   120      80        0.000s   1.000s      12.000s  12.000s
+    b.dat   4     0     112       12.000s   1.000s      12.000s  12.000s  never read
+
+    Under fair turns of 10 bytes, the longest wait would be 1.000s.
+    Left waiting far longer: b.dat
+
+    """
+}
+
+test "a file that moves past another keeps its place in fair turns" {
+  script = "a>4,b>5 a10 a10 a>6,a10 b10 b10"
+  expect report_of(scripted([40, 40], script)[1..]) == """
+    2 inputs in /n/, 6 samples over 5.000s
+
+    Best fit: a tie between taking turns and favoring the first
+
+    habit                 explains  of  share
+    taking turns                 5   5   100%
+    favoring the first           5   5   100%
+    draining one file            3   5    60%
+    favoring the fullest         3   5    60%
+    favoring the last            1   5    20%
+
+    input  fd  read  unread  longest wait  if fair  longest lag  if fair
+    b.dat   5    20      20        3.000s   1.000s       5.000s   5.000s
+    a.dat   6    30      10        2.000s   1.000s       5.000s   5.000s
+
+    Under fair turns of 10 bytes, the longest wait would be 1.000s.
+    Left waiting far longer: nobody
+
+    """
+}
+
+test "bytes that are still there after a rewind or a close are counted once" {
+  script = "a10 a=50,b-,c=5,d*40 a10,b+20,b>7 a10"
+  expect report_of(scripted([50, 100, 70, 30], script)) == """
+    4 inputs in /n/, 5 samples over 4.000s
+
+    Best fit: a tie between draining one file and favoring the first
+
+    habit                 explains  of  share
+    draining one file            3   3   100%
+    favoring the first           3   3   100%
+    taking turns                 2   3    66%
+    favoring the fullest         1   3    33%
+    favoring the last            0   3     0%
+
+    input  fd  read  unread  longest wait  if fair  longest lag  if fair
+    a.dat   3    30      30        0.000s   2.000s       2.000s   2.000s  2 histories
+    c.dat   5     0      75        2.000s   1.000s       2.000s   1.000s  never read, 2 histories
+    d.dat   6     0      70        2.000s   1.000s       2.000s   2.000s  never read, 2 histories
+    b.dat   7     0     120        1.000s   1.000s       1.000s   1.000s  never read, 2 histories
+
+    Under fair turns of 10 bytes, the longest wait would be 2.000s.
+    Left waiting far longer: nobody
+
+    """
+}

@@ -6,33 +6,54 @@ import ./sample { FileId, Reading, Sample }
 
 // The files a.dat, b.dat and so on begin with these sizes, and all their bytes unread. The script
 // has a word for each interval of a second. In it, a10 reads 10 bytes of a.dat, a+10 adds 10, a=0
-// cuts the file to 0 and rewinds it, commas join several of those, and a dot is a pause.
+// cuts the file to 0 and rewinds it, a*5 replaces it with one of 5 bytes, a- closes it, a>7 puts it
+// on descriptor 7, commas join several of those, and a dot is a pause.
 pub fn scripted(sizes: [Int], script: Str) -> List<Sample> {
-  var sample = Sample { at: 0s, readings: Map() }
-  for at, size in sizes {
-    name = "/n/{Char(u8('a' + at))}.dat"
-    file = FileId { device: 1, inode: at }
-    sample.readings[3 + at] = Reading { name, file, position: 0, size }
-  }
+  var files = List.filled_by(sizes.size, at => {
+    (name, file) = ("/n/{Char(u8('a' + at))}.dat", FileId { device: 1, inode: at })
+    File { descriptor: 3 + at, reading: Reading { name, file, position: 0, size: sizes[at] } }
+  })
 
-  var samples: List<Sample> = [sample]
+  var samples: List<Sample> = [sample_of(files, 0s)]
   for word in script.words() {
-    sample.at += 1s
     for change in word.split(',') {
-      if change == "." { continue }
-      edit reading = sample.readings.get(3 + Int(change[0] - 'a')) else panic("no such file")
-      bytes = change[1..].trim_prefix("=").to_int() else panic("no number")
-      match change[1] {
-        '+' => reading.size += bytes
-        '=' => { (reading.position, reading.size) = (0, bytes) }
-        else => reading.position += bytes
-      }
+      if change != "." { files[Int(change[0] - 'a')].apply(change[1..]) }
     }
 
-    samples.push(sample)
+    samples.push(sample_of(files, samples.size * 1s))
   }
 
   samples
+}
+
+data File { descriptor: Int?, reading: Reading }
+
+fn File.apply(edit self, change: Str) {
+  if change == "-" {
+    @descriptor = none
+    return
+  }
+
+  number = change.trim_chars(signs).to_int() else panic("no number")
+  if change[0] is '=' | '*' { (@reading.position, @reading.size) = (0, number) }
+  match change[0] {
+    '+' => @reading.size += number
+    '*' => @reading.file.inode += 100
+    '>' => @descriptor = number
+    '=' => {}
+    else => @reading.position += number
+  }
+}
+
+const signs = ascii_set("+=*>")
+
+fn sample_of(files: [File], at: Duration) -> Sample {
+  var sample = Sample { at, readings: Map() }
+  for file in files {
+    if file.descriptor is some(descriptor) { sample.readings[descriptor] = file.reading }
+  }
+
+  sample
 }
 
 pub fn analyzed(samples: [Sample], turn: TurnSize? = none) -> Analysis {
