@@ -5,7 +5,8 @@ import ./long_turns { Watch, random_samples }
 import ./sample { FileId, Reading }
 import ./script { analyzed, scripted }
 import ./telescope { Chunk, Event, FindsEmpty, InputNumber, Telescope }
-import ./telescope { random_events, random_events_with_cuts, samples_of }
+import ./telescope { each_night_of_cuts, random_events, random_events_with_cuts }
+import ./telescope { random_events_with_moves, samples_of }
 
 // Six inputs get bursts that add up to about as much as the collector can read.
 fn busy_night(habit: Habit, seed: Int, reads_per_sample: Int) -> Analysis {
@@ -27,7 +28,7 @@ test "the true habit explains everything, wherever the samples fall" (events: Li
 
 test "the true habit explains everything on a long night of cuts" (seed: Int) {
   habit = each(Habit.all)
-  scores = analyzed(samples_of(habit, random_events_with_cuts(seed))).scores
+  scores = analyzed(samples_of(habit, each_night_of_cuts(seed))).scores
   expect scores.explained_by(habit) == scores.telling
 }
 
@@ -61,7 +62,7 @@ test "a whole turn clears a night of cuts, before it or after" (batch: Chunk, se
 
   whole_turn += List.filled(11, Event.read_and_sample)
 
-  cuts = random_events_with_cuts(seed)
+  cuts = each_night_of_cuts(seed)
   events = if each(true, false) { whole_turn + cuts } else { cuts + whole_turn }
   scores = analyzed(telescope.watch(events)).scores
   expect scores.explained_by(:turns) == scores.telling
@@ -361,7 +362,7 @@ test "the replay has as much unread as the collector, at every sample" (events: 
 }
 
 test "the replay reads as much as the collector, on a night of cuts" (habit: Habit, seed: Int) {
-  samples = samples_of(habit, random_events_with_cuts(seed))
+  samples = samples_of(habit, each_night_of_cuts(seed))
   var analysis = Analysis.new(analyzed(samples).turn)
   for sample in samples {
     before = copy analysis.open
@@ -422,4 +423,57 @@ test "a fair turn has an end, even if every real read emptied its file" {
   for _ in 0..20 { events += [:write(0, 10), :read_and_sample] }
   analysis = analyzed(samples_of(:first, events))
   expect analysis.turn == 10 and analysis.instruments()[0].longest_fair_wait <= 1s
+}
+
+// The rows by name, without their descriptors and their fair figures.
+fn real_figures(samples: [Sample]) -> List<Instrument> {
+  analyzed(samples).instruments().sorted_by(row => row.name[..]).map(row => {
+    Instrument { ..row, descriptor: 0, longest_fair_wait: 0s, longest_fair_lag: 0s }
+  })
+}
+
+test "no choice of descriptors changes a real wait, lag or byte count" (habit: Habit, seed: Int) {
+  samples = samples_of(habit, random_events_with_cuts(seed))
+  var moved = copy samples, rng = random.new(seed), descriptors: List<Int> = [3, 4, 5, 6, 7, 8]
+  for edit sample in moved {
+    if rng.below(2) == 0 { rng.shuffle(edit descriptors) }
+    sample.readings =
+      Map.of(sample.readings.entry_list(), entry => { (descriptors[entry.key - 3], entry.value) })
+  }
+
+  expect real_figures(moved) == real_figures(samples)
+}
+
+test "fair turns pass nobody over, however files change descriptors" (habit: Habit, seed: Int) {
+  samples = samples_of(habit, random_events_with_moves(seed))
+  turn = analyzed(samples, each(none, some(7))).turn else return
+  var analysis = Analysis.new(turn)
+  var given = Map<(Text, Text), Int>()  // to the second, while the first has waited
+
+  for sample in samples {
+    before = copy analysis.open
+    analysis.add(sample)
+
+    // For each file that wasn't cut, what the replay read, and whether it left bytes.
+    served = analysis.open.filter_map(track => {
+      earlier =
+        try before.first_where(other => goes_on_in(other.history.latest, track.history.latest))
+      (
+        copy track.history.latest.name,
+        track.fair.position - earlier.fair.position,
+        track.fair.unread() > 0,
+      )
+    })
+
+    var now_given = Map<(Text, Text), Int>()
+    for (waiting, read, has_bytes) in served {
+      if read > 0 or not has_bytes { continue }
+      for (rival, rival_read, _) in served {
+        now_given[(waiting, rival)] = (given.get((waiting, rival)) else 0) + rival_read
+      }
+    }
+
+    expect now_given.all((_, bytes) => bytes <= turn)
+    given = now_given
+  }
 }

@@ -1,7 +1,7 @@
 import ./backlog { Bytes }
 import ./habits { Habit }
 import ./script { scripted }
-import ./telescope { random_events_with_cuts, samples_of }
+import ./telescope { each_night_of_cuts, samples_of }
 
 type Few = Int where 0 <= it <= 2
 data View { descriptor: Few, name: Few, inode: Few, position: Bytes, size: Bytes }
@@ -29,7 +29,7 @@ test "samples come back as they were added" (steps: List<(List<View>, u32, Bool)
 }
 
 test "a collector's night comes back, whichever guesses are right" (habit: Habit, seed: Int) {
-  samples = samples_of(habit, random_events_with_cuts(seed))
+  samples = samples_of(habit, each_night_of_cuts(seed))
   expect replayed(samples) == samples
 }
 

@@ -1,7 +1,7 @@
 import ./fair { TurnSize }
 import ./sample { Sample }
 import ./script { analyzed, scripted }
-import ./telescope { Event, random_events_with_cuts, samples_of }
+import ./telescope { Event, each_night_of_cuts, samples_of }
 
 fn report_of(samples: [Sample], turn: TurnSize? = none) -> Text { render(analyzed(samples, turn)) }
 
@@ -497,7 +497,7 @@ test "one large early read doesn't set the size of a turn" {
 }
 
 test "a report that names a size of turn is the report for that size" (habit: Habit, seed: Int) {
-  samples = samples_of(habit, random_events_with_cuts(seed))
+  samples = samples_of(habit, each_night_of_cuts(seed))
   report = report_of(samples)
   (_, some(named)) = report.cut_text("Under fair turns of ") else return
   expect report_of(samples, turn: try named.cut(' ').0.to_int()) == report

@@ -6,6 +6,7 @@ import ./sample { FileId, Reading, Sample }
 const read_size = 10
 
 data Input {
+  descriptor: Int,
   position: Int = 0,
   size: Int = 0,
   noted: Int? = none,  // what was unread when the collector looked, ahead of its next read
@@ -13,6 +14,7 @@ data Input {
   is_open: Bool = true,
   sampled: (Int, Int)? = none,  // the position and size in the last sample, if that showed it
   was_cut: Bool = false,        // since the last sample
+  has_moved: Bool = false,      // the same
 }
 
 // The ways in which a history ends. A closed input stays so until it's replaced or reopened.
@@ -38,7 +40,12 @@ pub fn Telescope.new(
   batch: Int = read_size,
   finds_empty: FindsEmpty = :at_once,
 ) -> Telescope {
-  Telescope { habit, inputs: List.filled(inputs, Input {}), batch, finds_empty }
+  Telescope {
+    habit,
+    inputs: List.filled_by(inputs, at => Input { descriptor: 3 + at }),
+    batch,
+    finds_empty,
+  }
 }
 
 pub fn Telescope.write(edit self, input: Int, bytes: Int) { @inputs[input].size += bytes }
@@ -49,11 +56,26 @@ pub fn Telescope.cut(edit self, input: Int, how: Cut) {
   match how {
     :truncate => file.size /= 2
     :rewind => file.position = 0
-    :replace => file = Input { size: 25, noted: file.noted, replacements: file.replacements + 1 }
+    :replace => {
+      Input { descriptor, has_moved, noted, replacements, .. } = file
+      file = Input { descriptor, has_moved, noted, size: 25, replacements: replacements + 1 }
+    }
     :close => file.is_open = false
     :reopen => file.is_open = true
   }
 }
+
+// Any input that has the descriptor gets this one's. No program could see a descriptor that a file
+// only had between two samples, so each moves at most once in that time.
+pub fn Telescope.move(edit self, input: Int, descriptor: Int) {
+  other = @inputs.find_where(file => file.descriptor == descriptor) else input
+  if @inputs[input].has_moved or @inputs[other].has_moved { return }
+  @inputs[other].descriptor = @inputs[input].descriptor
+  @inputs[input].descriptor = descriptor
+  for at in [input, other] { @inputs[at].has_moved = true }
+}
+
+pub fn Telescope.descriptor(self, input: Int) -> Int { @inputs[input].descriptor }
 
 fn Telescope.unread(self, input: Int) -> Int {
   file = @inputs[input]
@@ -87,8 +109,8 @@ fn Telescope.choice(self) -> Int? {
     :turns if @finds_empty is :at_next_read => (@current + 1) % @inputs.size
     :turns => @ready_from(@current + 1).first()
     :drain => @ready_from(@current).first()
-    :first => @ready_from(0).first()
-    :last => @ready_from(0).last()
+    :first => @ready_from(0).min_by(input => @descriptor(input))
+    :last => @ready_from(0).max_by(input => @descriptor(input))
     :fullest => @ready_from(0).max_by(input => @seems_unread(input))
   }
 }
@@ -131,9 +153,9 @@ pub fn Telescope.sample(edit self) -> Sample {
       if input.position >= position and input.size >= size { input.replacements += 1 }
     }
 
-    input.was_cut = false
+    (input.was_cut, input.has_moved) = (false, false)
     input.sampled = if input.is_open { (input.position, input.size) } else { none }
-    if input.is_open { sample.readings[3 + at] = @peek(at) }
+    if input.is_open { sample.readings[@descriptor(at)] = @peek(at) }
   }
 
   @clock += 1s
@@ -142,12 +164,21 @@ pub fn Telescope.sample(edit self) -> Sample {
 
 pub type InputNumber = Int where 0 <= it < 4
 pub type Chunk = Int where 1 <= it <= 45
-pub type Event = write(InputNumber, Chunk) | read | sample | read_and_sample | cut(InputNumber, Cut)
+pub type SomeDescriptor = Int where 2 <= it <= 8
+
+pub type Event =
+  | write(InputNumber, Chunk)
+  | read
+  | sample
+  | read_and_sample
+  | cut(InputNumber, Cut)
+  | move(InputNumber, SomeDescriptor)
 
 // Returns the sample, if the event takes one.
 pub fn Telescope.step(edit self, event: Event) -> Sample? {
   if event is :write(input, bytes) { @write(input, bytes) }
   if event is :cut(input, how) { @cut(input, how) }
+  if event is :move(input, descriptor) { @move(input, descriptor) }
   if event is :read | :read_and_sample { @read() }
   if event is :sample | :read_and_sample { @sample() } else { none }
 }
@@ -201,4 +232,21 @@ pub fn random_events_with_cuts(seed: Int) -> List<Event> {
   }
 
   events
+}
+
+// The same, with files that change descriptors too.
+pub fn random_events_with_moves(seed: Int) -> List<Event> {
+  var rng = random.new(seed ^ 1), events = List<Event>()
+  rarity = 1 << rng.below(5)
+  for event in random_events_with_cuts(seed) {
+    if rng.below(rarity) == 0 { events.push(:move(rng.below(4), 2 + rng.below(7))) }
+    events.push(event)
+  }
+
+  events
+}
+
+// A test that calls this runs once with moves, and once without.
+pub fn each_night_of_cuts(seed: Int) -> List<Event> {
+  each(random_events_with_cuts(seed), random_events_with_moves(seed))
 }

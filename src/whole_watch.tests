@@ -1,21 +1,24 @@
-// Compares the analysis with a slow model, on nights when files are cut. The model first splits the
-// whole watch into histories, and then never looks outside one.
+// Compares the analysis with a slow model, on nights when files are cut and moved. The model first
+// splits the whole watch into histories, and then never looks outside one.
 import ./analysis { Instrument }
 import ./habits { Habit }
 import ./sample { Reading, Sample }
 import ./script { analyzed }
-import ./telescope { random_events_with_cuts, samples_of }
+import ./telescope { each_night_of_cuts, samples_of }
 
 // One history, whose readings begin at the sample `first`. Samples are a second apart.
 data Run {
-  descriptor: Int,
+  place: (Int, Int),  // in fair turns
   first: Int,
   readings: List<Reading>,
-  fair_positions: List<Int>,  // one for each reading
+  descriptors: List<Int>,     // one for each reading
+  fair_positions: List<Int>,  // the same
 }
 
 fn Run.last(self) -> Int { @first + @readings.size - 1 }
 fn Run.is_in(self, at: Int) -> Bool { @first <= at <= @last() }
+fn Run.latest(self) -> Reading { @readings[@readings.size - 1] }
+fn Run.descriptor(self, at: Int) -> Int { @descriptors[at - @first] }
 fn Run.position(self, at: Int) -> Int { @readings[at - @first].position }
 fn Run.end(self, at: Int) -> Int { max(@position(at), @readings[at - @first].size) }
 fn Run.unread(self, at: Int) -> Int { @end(at) - @position(at) }
@@ -25,25 +28,50 @@ fn Run.spans(self, at: Int) -> Bool { @first <= at < @last() }
 fn Run.read(self, at: Int) -> Int { @position(at + 1) - @position(at) }
 fn Run.is_never_empty(self, at: Int) -> Bool { @position(at + 1) < @end(at) }
 
-// The histories in order of descriptor, and then of time.
+// The histories in order of time.
 fn runs_of(samples: [Sample]) -> List<Run> {
   var runs = List<Run>()
-  for descriptor in 3..7 {
-    for at, sample in samples {
-      now = sample.readings.get(descriptor) else continue
-      if at > 0
-          and samples[at - 1].readings.get(descriptor) is some(before)
-          and before.file == now.file
-          and before.size <= now.size
-          and before.position <= now.position {
-        runs[runs.size - 1].readings.push(now)
+  for at, sample in samples {
+    for descriptor, now in sample.readings {
+      if edit runs.first_where(run => run.last() == at - 1 and goes_on(run.latest(), now))
+          is some(run) {
+        run.readings.push(now)
+        run.descriptors.push(descriptor)
       } else {
-        runs.push(Run { descriptor, first: at, readings: [now], fair_positions: [now.position] })
+        runs.push(Run {
+          place: (descriptor, 0),
+          first: at,
+          readings: [now],
+          descriptors: [descriptor],
+          fair_positions: [now.position],
+        })
       }
     }
   }
 
+  for i in 0..runs.size { runs[i].place = place_after(runs[..i], runs[i]) }
   runs
+}
+
+fn goes_on(before: Reading, now: Reading) -> Bool {
+  before.file == now.file and before.size <= now.size and before.position <= now.position
+}
+
+fn place_after(earlier: [Run], new: Run) -> (Int, Int) {
+  (at, descriptor) = (new.first - 1, new.descriptors[0])
+  open = earlier.filter(run => run.is_in(at))
+  if open.first_where(run => run.last() == at and run.descriptor(at) == descriptor) is some(cut) {
+    return cut.place
+  }
+
+  var place = (descriptor, 0)
+  while open.any(run => run.place == place) { place.1 -= 1 }
+  place
+}
+
+// Whether its descriptor was the lower all through the interval, whenever in it either one moved.
+fn Run.is_below(self, other: Run, at: Int) -> Bool {
+  [at, at + 1].all(mine => [at, at + 1].all(its => @descriptor(mine) < other.descriptor(its)))
 }
 
 // Whether it was read before this interval, and can't have been emptied since.
@@ -60,14 +88,12 @@ fn Run.is_unfinished(self, now: Int) -> Bool {
 fn counts_against(habit: Habit, runs: [Run], at: Int) -> Bool {
   open = runs.filter(run => run.spans(at))
   for chosen in open.filter(run => run.read(at) > 0) {
-    for other in open.filter(
-      run => run.descriptor != chosen.descriptor and run.is_never_empty(at)
-    ) {
+    for other in open.filter(run => run.place != chosen.place and run.is_never_empty(at)) {
       is_against = match habit {
         :turns => panic("it isn't modeled here")
         :drain => other.is_unfinished(at) or (other.read(at) > 0 and chosen.is_never_empty(at))
-        :first => other.descriptor < chosen.descriptor
-        :last => other.descriptor > chosen.descriptor
+        :first => other.is_below(chosen, at)
+        :last => chosen.is_below(other, at)
         :fullest =>
           other.end(at) - other.position(at + 1) > chosen.end(at + 1) - chosen.position(at)
       }
@@ -95,7 +121,7 @@ fn inferred_turn(runs: [Run]) -> Int? {
 // Deals out the collector's reads a byte at a time, in turns of `chosen_turn` or the inferred size.
 fn replay(edit runs: [Run], intervals: Int, chosen_turn: Int?) {
   size = chosen_turn else inferred_turn(runs)
-  var current = -1, left_in_turn = 0
+  var current = (-1, 0), left_in_turn = 0
   for at in 0..intervals {
     var open = List<Int>(), budget = 0
     for i, edit run in runs {
@@ -105,19 +131,20 @@ fn replay(edit runs: [Run], intervals: Int, chosen_turn: Int?) {
       budget += run.read(at)
     }
 
+    open.sort_by(i => runs[i].place)
     turn = size else continue
     has_caught_up = runs.all(run => not run.is_in(at + 1) or run.unread(at + 1) == 0)
     while has_caught_up or budget > 0 {
       ready = open.filter(i => runs[i].fair_position(at + 1) < runs[i].end(at + 1))
-      next = ready.first_where(i => runs[i].descriptor == current and left_in_turn > 0)
-        else ready.first_where(i => runs[i].descriptor > current)
+      next = ready.first_where(i => runs[i].place == current and left_in_turn > 0)
+        else ready.first_where(i => runs[i].place > current)
         else ready.first()
         else break
 
       edit run = runs[next]
-      is_resumed = run.descriptor == current and left_in_turn > 0
+      is_resumed = run.place == current and left_in_turn > 0
       left_in_turn = (if is_resumed { left_in_turn } else { turn }) - 1
-      current = run.descriptor
+      current = run.place
       run.fair_positions[at + 1 - run.first] += 1
       if run.fair_position(at + 1) == run.end(at + 1) { left_in_turn = 0 }
       budget -= 1
@@ -141,13 +168,13 @@ fn Run.delays(self, positions: [Int]) -> (Duration, Duration) {
   (wait * 1s, lag * 1s)
 }
 
-fn Run.is_past_end(self) -> Bool { @position(@last()) > @readings[@readings.size - 1].size }
+fn Run.is_past_end(self) -> Bool { @position(@last()) > @latest().size }
 
 // How many began when the collector went back in a truncated file, and nothing else happened to it.
 fn late_rewinds(runs: [Run]) -> Int {
   var count = 0
   for i in 1..runs.size {
-    (before, now) = (runs[i - 1].readings[runs[i - 1].readings.size - 1], runs[i].readings[0])
+    (before, now) = (runs[i - 1].latest(), runs[i].readings[0])
     is_same_content = now.file == before.file and now.size >= before.size
     if runs[i - 1].is_past_end() and is_same_content and now.position < before.position {
       count += 1
@@ -157,27 +184,40 @@ fn late_rewinds(runs: [Run]) -> Int {
   count
 }
 
+// What each had left, unless the next is of the same file and no smaller.
+fn unread_in(runs: [Run]) -> Int {
+  var total = 0
+  for i, run in runs {
+    is_found_again = runs.get(i + 1) is some(next)
+      and next.readings[0].file == run.latest().file
+      and next.readings[0].size >= run.latest().size
+    if not is_found_again { total += run.unread(run.last()) }
+  }
+
+  total
+}
+
 fn row_of(runs: [Run]) -> Instrument {
   real = runs.map(run => run.delays(run.readings.map(reading => reading.position)))
   fair = runs.map(run => run.delays(run.fair_positions))
   latest = runs[runs.size - 1]
   Instrument {
     name: latest.readings[0].name,
-    descriptor: latest.descriptor,
+    descriptor: latest.descriptor(latest.last()),
     histories: runs.size - late_rewinds(runs),
     read: runs.sum(run => run.position(run.last()) - run.position(run.first)),
-    unread: runs.sum(run => run.unread(run.last())),
+    unread: unread_in(runs),
     longest_wait: real.map(delays => delays.0).max() else 0s,
     longest_lag: real.map(delays => delays.1).max() else 0s,
     longest_fair_wait: fair.map(delays => delays.0).max() else 0s,
     longest_fair_lag: fair.map(delays => delays.1).max() else 0s,
     first: runs[0].readings[0],
-    latest: latest.readings[latest.readings.size - 1],
+    latest: latest.latest(),
   }
 }
 
 test "no evidence reaches across a cut" (followed: Habit, seed: Int) {
-  samples = samples_of(followed, random_events_with_cuts(seed))
+  samples = samples_of(followed, each_night_of_cuts(seed))
   (scores, runs) = (analyzed(samples).scores, runs_of(samples))
   for habit in Habit.all.filter(habit => habit != :turns) {
     var against = 0
@@ -190,11 +230,12 @@ test "no evidence reaches across a cut" (followed: Habit, seed: Int) {
 }
 
 test "each row adds up its histories, real and replayed" (followed: Habit, seed: Int) {
-  samples = samples_of(followed, random_events_with_cuts(seed))
+  samples = samples_of(followed, each_night_of_cuts(seed))
   turn = each(none, some(7), some(30))
   var runs = runs_of(samples)
   replay(edit runs, samples.size - 1, turn)
   analysis = analyzed(samples, turn)
   expect analysis.turn == (turn else inferred_turn(runs))
-  expect analysis.instruments() == runs.chunks_by(run => run.descriptor).map(group => row_of(group))
+  rows = runs.group_by(run => copy run.latest().name).map((_, group) => row_of(group))
+  expect analysis.instruments() == rows.sorted_by(row => (row.descriptor, row.name[..]))
 }
