@@ -1,11 +1,12 @@
 # Notes
 
 ## Open questions about the spec
-- **Should a history go on when the same file is reopened on another descriptor?** It ends, and the
-  wait starts again. A file that was reopened every 40ms and never read in 3s had a longest wait of
-  0.041s, and wasn't named as left waiting. Its 100 bytes were also counted in each history, as
-  7,300 unread, and a rewind counts bytes again in the same way. The alternative is to follow files
-  and not descriptors, and only add up the unread bytes that a truncation or a replacement loses.
+- **Where in fair turns does a new history go, if a file that has moved away still holds its
+  descriptor's place?** Just before that file. If it went after, a stream of new files on one
+  descriptor could each come next, and pass the others over for ever.
+- **Does a file keep its place, if it's rewound and changes descriptor in one interval?** No. That's
+  a close and an open, so its new history goes by the new descriptor, and may get a turn in the same
+  round as the old one did. The alternative is to let the place reach across that cut.
 - **Should fair turns read while the real collector is idle?** They don't, by rule 5. So a file that
   an idle collector overlooks for a minute waits a minute under fair turns too, and "nobody" is left
   waiting far longer. The alternative is to replay at the best speed that the collector has shown.
@@ -26,7 +27,7 @@
 3. Habits that explain the evidence equally well are all named, as tied.
 4. A truncated file starts a new history: no wait, read or evidence reaches across the cut.
 5. Fair turns get the same arrivals and the same reading speed, and pass nobody over, with or
-   without `--turn`.
+   without `--turn`, and however files change descriptors.
 6. Watching changes nothing: no file is written, and the collector isn't stopped or signaled.
 7. Once the samples show a whole turn that ends with bytes left, nothing counts against taking turns
    for a collector that takes them, however often or seldom it's sampled, and whether it finds a
@@ -36,9 +37,12 @@
 9. No interval counts against taking turns that wouldn't if a sample that shows a file empty ended
    its turn.
 10. A report that names a size of turn is exactly the report that `--turn` with that size gives.
+11. Moving a file to another descriptor between two samples changes none of its real waits, lags or
+    byte counts.
 
 ## Other rules
-- "The first" file is the one with the lowest descriptor.
+- "The first" file is the one with the lowest descriptor. An interval in which descriptors change
+  only counts against favoring the first or the last if it would with either descriptor of each.
 - Habits are tied when exactly as many samples count against each. There's no margin.
 - Under fair turns, the collector reads as many bytes between two samples as the real one did.
 - The inputs are the regular files that are open only for reading. With `--only`, they're the
@@ -47,10 +51,10 @@
   match becomes an input then.
 - A file that's open on several descriptors is one input, at the position that's furthest along. It
   goes by the descriptor that was furthest along when it was first seen, or the lowest of those,
-  until that one is closed.
+  until that one is closed. Its row shows its latest descriptor.
 - A file keeps the name that it had when its history began, and histories with the same name share a
-  row. Its `unread` adds up what each of them had left. A file that was already deleted is named by
-  its inode.
+  row. If they overlap, the next history after one is the first that begins once it has ended. A
+  file that was already deleted is named by its inode.
 - The watcher never opens an input, even to learn when it was created. So a new file that gets a
   deleted one's inode by the next sample is taken for it, unless its size or position is lower.
 - A position past the end of a truncated file leaves nothing unread. The truncation and the rewind
@@ -73,8 +77,9 @@
   less than what was unread at the interval's start.
 - Whenever a sample shows that the collector has caught up on every input, including those that
   were just cut or opened, so has the replay.
-- A fair turn belongs to a descriptor. If nothing is read in the interval that cuts its file, the
-  new history gets what was left of the turn.
+- Fair turns go in order of the descriptor that each history began on. One that begins on a
+  descriptor just as another ends there takes over its place, and if nothing is read in that
+  interval, what was left of its turn.
 - An input is "left waiting far longer" if its longest wait is more than twice this: the longest
   wait of any input under fair turns, plus two average intervals.
 - If the files change during every pass over /proc, the sample is blurred. It's kept, and the report

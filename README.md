@@ -57,8 +57,9 @@ samples, which is 10ms by default. The exit code is 1 for a failure, and 2 for a
   the collector is. Without `--turn`, a turn is the smallest read in the whole watch that left bytes
   behind, or else the largest read.
 - **A history** ends when a file is truncated, replaced or closed, or the collector goes back in it.
-  Reopening it on another descriptor is a close. Each history has its own waits, and a row's
-  `unread` adds up what each had left, so it can count the same bytes more than once.
+  It goes on if the next sample shows the file on another descriptor, with neither size nor position
+  lower. Each history has its own waits. A row's `unread` adds up what each had left, unless the
+  next is of the same file and no smaller, as after a rewind.
 
 ## What it can't see
 - When a choice was made. If a file grows after the collector has looked at it, and a sample falls
@@ -76,9 +77,9 @@ samples, which is 10ms by default. The exit code is 1 for a failure, and 2 for a
   can change the best fit, so leave it out with `--only`.
 - A seek forward, which looks like a read.
 - Which descriptor the collector reads a file through, if it has several and none is ahead yet.
-- A file that's opened and closed again between two samples.
+- A file that's opened and closed again between two samples, or a descriptor that it only had then.
 - A truncation, if by the next sample neither the size nor the position is lower than it was. The
-  same goes for a new file that gets a deleted one's inode and descriptor between two samples.
+  same goes for a new file that gets a deleted one's inode between two samples.
 
 Watching 48 inputs took a sixth of one core. A 12-hour trace of them took 420 MB, and its report 15
 seconds and 140 MB of memory. Memory grows while an input that keeps growing is left unread, and by
@@ -86,14 +87,15 @@ up to 8 bytes a sample while a stay is longer than the limit that's been seen so
 
 ## What's proved and what's tested
 Proved of a model collector, in src/collector_model.stet. It runs the program's own histories beside
-the true state of any two inputs, through every order of reads, arrivals, cuts and samples:
+the true state of any two inputs, through every order of reads, arrivals, cuts, moves to another
+descriptor and samples:
 - No interval counts against the collector's own habit. For taking turns, that's once the limit is
   at least a whole turn.
 - No stay is measured as shorter than it was within its history, even if its file was empty along
   the way. Once the samples show that a stay ended with bytes left, the limit is at least that long.
 
-The model chooses and reads in one instant, each sample is of one moment, and every cut shows. That
-the analysis feeds its histories as the model does is only tested.
+The model chooses and reads in one instant, each sample is of one moment, and every cut and move
+shows. That the analysis feeds its histories as the model does is only tested.
 
 Proved of the program:
 - A wait only grows between two samples that both show unread bytes, with no read between them.

@@ -1,12 +1,12 @@
 // Takes samples one at a time, and keeps the scores and each instrument's totals.
 import ./backlog { Backlog }
-import ./fair { Queue, Rotation, TurnSize }
+import ./fair { Place, Queue, Rotation, TurnSize }
 import ./habits { Scores }
 import ./history { Activity, History }
-import ./sample { Descriptor, Reading, Sample }
+import ./sample { Descriptor, Input, Reading, Sample }
 
 // An open input's real history, beside what the same arrivals would have come to in fair turns.
-data Track { history: History, fair: Backlog }
+data Track { history: History, fair: Backlog, place: Place }
 
 // Whether it's made from this sample, and from nothing that came before.
 spec fn Track.begins_in(self, sample: Sample) -> Bool {
@@ -15,10 +15,10 @@ spec fn Track.begins_in(self, sample: Sample) -> Bool {
     and @fair == @history.backlog
 }
 
-// Whether the sample shows the same file, neither truncated nor rewound.
-spec fn Track.goes_on_in(self, sample: Sample) -> Bool {
+// Whether the sample shows the same file on this descriptor, neither truncated nor rewound.
+spec fn Track.goes_on_in(self, sample: Sample, descriptor: Descriptor) -> Bool {
   latest = @history.latest
-  sample.readings.get(@history.descriptor) is some(now)
+  sample.readings.get(descriptor) is some(now)
     and now.file == latest.file
     and now.size >= latest.size
     and now.position >= latest.position
@@ -27,9 +27,9 @@ spec fn Track.goes_on_in(self, sample: Sample) -> Bool {
 // Whether the activity is the change in this track's file, up to the sample.
 spec fn Track.did(self, activity: Activity, sample: Sample) -> Bool {
   backlog = @history.backlog
-  @goes_on_in(sample)
-    and activity.descriptor == @history.descriptor
-    and sample.readings.get(@history.descriptor) is some(now)
+  @goes_on_in(sample, activity.descriptor)
+    and (activity.moved_from else activity.descriptor) == @history.descriptor
+    and sample.readings.get(activity.descriptor) is some(now)
     and activity.unread == backlog.end - backlog.position
     and activity.read == now.position - backlog.position
     and activity.arrived == max(now.position, now.size) - backlog.end
@@ -45,7 +45,7 @@ pub data Instrument {
   descriptor: Descriptor,  // the latest
   histories: Size,
   read: i128,
-  unread: i128,  // summed over its histories, when each was last seen
+  unread: i128,  // what each of its histories had left, unless the next still had those bytes
   longest_wait: Duration,
   longest_lag: Duration,
   longest_fair_wait: Duration,
@@ -116,11 +116,14 @@ pub type Analysis {
   latest_at: Duration? = none,
   open: List<Track> = [],
   ended: Map<Text, Instrument> = Map(),
+  // By name, the last readings of the histories that have ended since one began.
+  unfollowed: Map<Text, List<Reading>> = Map(),
   rotation: Rotation = Rotation.new(),
 }
   claim every i in 0..@open.size, j in 0..@open.size {
-    if i < j { @open[i].history.descriptor < @open[j].history.descriptor }
+    if i < j { @open[i].place < @open[j].place }
   }
+  claim @open.all_distinct(track => track.history.descriptor)
   claim every name, row in @ended { row.name == name }
 
 pub fn Analysis.new(turn: TurnSize?) -> Analysis { Analysis { turn } }
@@ -134,10 +137,11 @@ pub fn Analysis.add(edit self, sample: Sample) {
   claim every descriptor, _ in sample.readings { has_track(@open, descriptor) }
   claim every track in @open { track.fair.end == track.history.backlog.end }
 
-  // Unless a history goes on, its descriptor's waits, stays and replay all start afresh.
+  // Unless a history goes on, in the same place in fair turns, its waits, stays and replay all
+  // start afresh.
   claim every track in @open {
     track.begins_in(sample) or any earlier in old @open {
-      earlier.history.descriptor == track.history.descriptor and earlier.goes_on_in(sample)
+      earlier.place == track.place and earlier.goes_on_in(sample, track.history.descriptor)
     }
   }
 
@@ -156,51 +160,47 @@ pub fn Analysis.add(edit self, sample: Sample) {
   @samples += 1
   if sample.is_blurred { @blurred_samples += 1 }
 
+  vacated = @follow_files(sample)
   interval = @continue_histories(sample)
   @scores.add(interval)
   @replay_fairly(sample, interval)
-  @begin_histories(sample)
+  @begin_histories(sample, vacated)
 }
 
-// Returns what each history that goes on has done, and ends the others.
-fn Analysis.continue_histories(edit self, sample: Sample) -> List<Activity> {
-  spec kept = (old @open).filter(track => track.goes_on_in(sample))
-  claim every name, row in @ended { is_one_wait(name, row.longest_wait, old @ended, old @open) }
-  claim result.size == @open.size == kept.size
-  claim every i in 0..kept.size {
-    kept[i].did(result[i], sample)
-      and @open[i].history.descriptor == kept[i].history.descriptor
-      and @open[i].history.backlog.end == kept[i].history.backlog.end + result[i].arrived
-      and @open[i].fair == kept[i].fair
+// Puts each history that goes on at its descriptor in the sample, and ends the others. Returns the
+// places that those had in fair turns, by their last descriptor.
+fn Analysis.follow_files(edit self, sample: Sample) -> Map<Descriptor, Place> {
+  var vacated = Map<Descriptor, Place>()
+  if @open.all(track => sample.continues(track.history.descriptor, track.history.latest)) {
+    return vacated
   }
 
-  var interval = List<Activity>(), at = 0
-  interval.reserve(@open.size)
-  spec var seen = 0
-  while at < @open.size {
-    invariant 0 <= at <= seen <= (old @open).size and interval.size == at
-    invariant every name, row in @ended {
-      row.name == name and is_one_wait(name, row.longest_wait, old @ended, old @open)
-    }
+  successors = sample.successors(@open.map(track => {
+    Input { descriptor: track.history.descriptor, latest: track.history.latest }
+  }))
 
-    invariant @open[at..] == (old @open)[seen..]
-    invariant kept[..at] == (old @open)[..seen].filter(track => track.goes_on_in(sample))
-      and at <= kept.size
-    invariant every i in 0..at {
-      kept[i].did(interval[i], sample)
-        and @open[i].history.descriptor == kept[i].history.descriptor
-        and @open[i].history.backlog.end == kept[i].history.backlog.end + interval[i].arrived
-        and @open[i].fair == kept[i].fair
-    }
-
-    spec seen += 1
-    if sample.readings.get(@open[at].history.descriptor) is some(reading)
-        and @open[at].history.advance(sample.at, reading) is some(activity) {
-      interval.push(activity)
-      at += 1
+  for at, track in take replace(edit @open, []) {
+    if successors[at] is some(descriptor) {
+      var moved = track
+      moved.history.move_to(descriptor)
+      @open.push(moved)
     } else {
-      add_instrument(edit @ended, Instrument.of(@open.remove(at)))
+      vacated[track.history.descriptor] = track.place
+      @unfollowed.get_or_insert(track.history.latest.name, []).push(track.history.latest)
+      add_instrument(edit @ended, Instrument.of(track))
     }
+  }
+
+  vacated
+}
+
+// Returns what each history has done.
+fn Analysis.continue_histories(edit self, sample: Sample) -> List<Activity> {
+  var interval = List<Activity>()
+  interval.reserve(@open.size)
+  for edit track in @open {
+    reading = sample.readings[track.history.descriptor]
+    interval.push(track.history.advance(sample.at, reading) else panic("the others have ended"))
   }
 
   read = interval.sum(input => i128(input.read))
@@ -214,11 +214,12 @@ spec fn fairly_unread(tracks: [Track]) -> Int {
 
 fn Analysis.replay_fairly(edit self, sample: Sample, interval: [Activity]) {
   proved require interval.size == @open.size
-    and every i in 0..interval.size { interval[i].descriptor == @open[i].history.descriptor }
   require @turn is not none or interval.all(input => input.read == 0)
 
   claim @open.size == (old @open).size
-  claim every i in 0..@open.size { @open[i].history == (old @open)[i].history }
+  claim every i in 0..@open.size {
+    @open[i].history == (old @open)[i].history and @open[i].place == (old @open)[i].place
+  }
 
   // It gets the same arrivals, and reads as much as the collector did, if it has that much. It only
   // reads more if the sample shows no unread bytes anywhere, even in a history that begins there.
@@ -236,7 +237,7 @@ fn Analysis.replay_fairly(edit self, sample: Sample, interval: [Activity]) {
 
   // While an input waits in the replay, whatever another gets comes out of a lead of one turn.
   claim every w in 0..@open.size, r in 0..@open.size {
-    (waiting, rival) = (interval[w].descriptor, interval[r].descriptor)
+    (waiting, rival) = (@open[w].place, @open[r].place)
     if @turn is some(turn)
         and 0 < @open[w].fair.unread() == (old @open)[w].fair.unread() + interval[w].arrived {
       (old @open)[r].fair.unread() + interval[r].arrived - @open[r].fair.unread()
@@ -245,10 +246,7 @@ fn Analysis.replay_fairly(edit self, sample: Sample, interval: [Activity]) {
   }
 
   var queues = List.filled_by(interval.size, i => {
-    Queue {
-      descriptor: interval[i].descriptor,
-      unread: @open[i].fair.unread() + interval[i].arrived,
-    }
+    Queue { place: @open[i].place, unread: @open[i].fair.unread() + interval[i].arrived }
   })
 
   prove queues.sum(queue => queue.unread)
@@ -291,7 +289,7 @@ proof fn sums_agree(queues: [Queue], tracks: [Track]) {
   if last >= 0 { sums_agree(queues[..last], tracks[..last]) }
 }
 
-fn Analysis.begin_histories(edit self, sample: Sample) {
+fn Analysis.begin_histories(edit self, sample: Sample, vacated: Map<Descriptor, Place>) {
   proved require every track in @open { sample.readings.has(track.history.descriptor) }
   claim every descriptor, _ in sample.readings { has_track(@open, descriptor) }
   claim every track in old @open { @open.has(track) }
@@ -301,22 +299,37 @@ fn Analysis.begin_histories(edit self, sample: Sample) {
   if @open.size == sample.readings.size { return }
 
   continued = Set.of(@open.map(track => track.history.descriptor))
+  taken = Set.of(@open.map(track => track.place) + vacated.values())
+  var begun = List<Reading>()
   for descriptor, reading in sample.readings {
-    invariant @open.all_distinct(track => track.history.descriptor)
-    invariant every track in old @open { @open.has(track) }
-    invariant every track in @open {
-      (old @open).has(track)
-        or (track.begins_in(sample) and not _rest.has(track.history.descriptor))
-    }
-
-    invariant every done, _ in sample.readings { _rest.has(done) or has_track(@open, done) }
-
     if continued.has(descriptor) { continue }
     history = History.new(descriptor, sample.at, reading)
-    @open.push(Track { fair: history.backlog, history })
+    place = vacated.get(descriptor) else free_place(descriptor, taken)
+    @open.push(Track { fair: history.backlog, history, place })
+    begun.push(reading)
   }
 
-  @open.sort_by(track => track.history.descriptor)
+  @open.sort_by(track => track.place)
+  @count_bytes_once(begun)
+}
+
+fn free_place(descriptor: Descriptor, taken: Set<Place>) -> Place {
+  claim result.descriptor == descriptor and not taken.has(result)
+
+  var place = Place { descriptor }
+  while taken.has(place) { place.rank -= 1 }
+  place
+}
+
+// Takes off a row's total what a history had left, if the next one has those bytes to read.
+fn Analysis.count_bytes_once(edit self, begun: [Reading]) {
+  for first in begun {
+    for last in @unfollowed.swap_remove(first.name) else [] {
+      if begun.any(next => next.name == last.name and next.has_bytes_of(last)) {
+        @ended[last.name].unread -= last.end() - last.position
+      }
+    }
+  }
 }
 
 // Every instrument that was seen, in order of descriptor.

@@ -8,6 +8,12 @@ import ./telescope { Chunk, Event, FindsEmpty, InputNumber, Telescope }
 import ./telescope { each_night_of_cuts, random_events, random_events_with_cuts }
 import ./telescope { random_events_with_moves, samples_of }
 
+fn interval_up_to(analysis: Analysis, sample: Sample) -> List<Activity> {
+  var probe = copy analysis
+  _ = probe.follow_files(sample)
+  probe.continue_histories(sample)
+}
+
 // Six inputs get bursts that add up to about as much as the collector can read.
 fn busy_night(habit: Habit, seed: Int, reads_per_sample: Int) -> Analysis {
   var telescope = Telescope.new(habit, 6), samples = List<Sample>(), rng = random.new(seed)
@@ -96,7 +102,7 @@ test "the proved model allows each simulated collector, and sees it as the analy
   var model = Collector.new(habit, batch, (4, telescope.peek(1)), (5, telescope.peek(2)))
   sides: List<Side?> = [none, :left, :right, none]
 
-  for event in random_events_with_cuts(seed) {
+  for event in each_night_of_cuts(seed) {
     if event is :cut(0 | 3, _) { continue }
     before = List.filled_by(4, input => telescope.peek(input))
     sample = telescope.step(event)
@@ -105,6 +111,7 @@ test "the proved model allows each simulated collector, and sees it as the analy
       (read, written) = (now.position - before[input].position, now.size - before[input].size)
       match (event, side) {
         (:cut(which, _), some(followed)) if which == input => model.cut(followed, now)
+        (:move(_, _), some(followed)) => model.move(followed, telescope.descriptor(input))
         (:write(_, _), some(followed)) => model.write(followed, written)
         (:read, some(followed)) if read > 0 => model.read(followed, read)
         (:read, none) if read > 0 => model.read_another(read)
@@ -113,17 +120,16 @@ test "the proved model allows each simulated collector, and sees it as the analy
     }
 
     taken = sample else continue
-    var probe = copy analysis
-    interval = probe.continue_histories(taken)
+    interval = interval_up_to(analysis, taken)
     analysis.add(taken)
     expect model.sample(taken.at)
       == (
-        interval.first_where(input => input.descriptor == 4),
-        interval.first_where(input => input.descriptor == 5),
+        interval.first_where(input => input.descriptor == telescope.descriptor(1)),
+        interval.first_where(input => input.descriptor == telescope.descriptor(2)),
       )
 
     for input, side in sides {
-      if side is some(followed) and not taken.readings.has(3 + input) {
+      if side is some(followed) and not taken.readings.has(telescope.descriptor(input)) {
         model.cut(followed, telescope.peek(input))
       }
     }
@@ -234,8 +240,8 @@ test "an interval only counts against turns if it would when an empty sample end
     expect limit == (model_limit else 0)
 
     for now in 0..samples.size - 1 {
-      var analysis = analyzed(samples[..now + 1])
-      is_against = not Habit.turns.explains(analysis.continue_histories(samples[now + 1]), limit)
+      interval = interval_up_to(analyzed(samples[..now + 1]), samples[now + 1])
+      is_against = not Habit.turns.explains(interval, limit)
       expect is_against == model.counts_against_turns(now, model_limit)
       if is_against { expect strict.counts_against_turns(now, strict_limit) }
     }
@@ -476,4 +482,47 @@ test "fair turns pass nobody over, however files change descriptors" (habit: Hab
     expect now_given.all((_, bytes) => bytes <= turn)
     given = now_given
   }
+}
+
+test "new files on a descriptor that others have left don't hold up fair turns" {
+  // Each is opened on 3, moves away and is read once. Meanwhile a.dat waits on 4.
+  var script = "a>4,b>3,c-,d-,e-,f-,g-,h-"
+  for at, name in "bcdefg".char_list() {
+    script += " {name}>{10 + at},{name}10,{"cdefgh".char_list()[at]}>3"
+  }
+
+  rows = analyzed(scripted(List.filled(8, 99), script)[1..]).instruments()
+
+  // The turns go to b, a, d, c, b and a.
+  expect rows.first_where(row => row.name == "/n/a.dat")?.longest_fair_wait == 3s
+}
+
+test "a file that has moved keeps its place in fair turns when it's truncated" {
+  analysis = analyzed(scripted([99, 99], "a>9,a10 a=50 a10"))
+  expect analysis.open.map(track => track.fair.position) == [0, 10]
+}
+
+test "a file that a trace lists twice has two histories, however its descriptors change" {
+  (later, read, turn) = each(([(3, 10), (2, 20)], 20, 20), ([(6, 10), (5, 30)], 30, 10))
+  var samples = List<Sample>()
+  for views in [[(4, 0), (3, 10)], later] {
+    readings: Map<Descriptor, Reading> = Map.of(views, ((descriptor, position)) => {
+      (descriptor, Reading { name: "a", file: FileId { device: 1, inode: 1 }, position, size: 50 })
+    })
+
+    samples.push(Sample { at: samples.size * 1s, readings })
+  }
+
+  analysis = analyzed(samples)
+  [row] = analysis.instruments() else panic("there's one name")
+  expect row.histories == 2 and row.read == read and analysis.turn == turn
+}
+
+test "a rewind counts bytes once, though another file with its name comes and goes meanwhile" {
+  var samples = scripted([50, 7], "b- a10 a=50 b>4 b-")
+  for edit sample in samples {
+    for _, edit reading in sample.readings { reading.name = "rotated" }
+  }
+
+  expect analyzed(samples[1..]).instruments().map(row => row.unread) == [57]
 }

@@ -1,6 +1,6 @@
 // A collector as it really runs, one read at a time, beside the histories that its samples make.
 // The program never runs this. It's here so that claims can compare the two, for every order of
-// reads, arrivals, cuts and samples.
+// reads, arrivals, cuts, changes of descriptor and samples.
 //
 // A habit is judged on pairs of inputs, so the model follows any two, and lumps the rest together.
 import ./backlog { Bytes }
@@ -13,6 +13,7 @@ pub type Side = left | right
 // One of the two inputs. The other is its rival.
 data Input {
   history: History,  // as of the last sample
+  descriptor: Descriptor,
   now: Reading,
   is_cut: Bool = false,    // since the last sample
   is_begun: Bool = false,  // it has been read, and hasn't been empty since
@@ -72,9 +73,13 @@ pub fn Collector.new(
   Collector {
     habit,
     batch,
-    left: Input { history: History.new(left.0, 0s, left.1), now: left.1 },
-    right: Input { history: History.new(right.0, 0s, right.1), now: right.1 },
+    left: Input { history: History.new(left.0, 0s, left.1), descriptor: left.0, now: left.1 },
+    right: Input { history: History.new(right.0, 0s, right.1), descriptor: right.0, now: right.1 },
   }
+}
+
+fn Collector.input(self, side: Side) -> read Input {
+  if side is :left { @left } else { @right }
 }
 
 fn Input.unread(self) -> Int { @now.end() - @now.position }
@@ -89,8 +94,8 @@ pub fn Collector.may_read(self, side: Side, bytes: Int) -> Bool {
   match @habit {
     :turns => not chosen.is_turn_over and bytes <= @batch - chosen.turn
     :drain => not rival.is_begun
-    :first => chosen.history.descriptor < rival.history.descriptor
-    :last => chosen.history.descriptor > rival.history.descriptor
+    :first => chosen.descriptor < rival.descriptor
+    :last => chosen.descriptor > rival.descriptor
     :fullest => chosen.unread() >= rival.unread()
   }
 }
@@ -128,6 +133,15 @@ pub fn Collector.write(edit self, side: Side, bytes: Bytes) {
   input.now.size += bytes
 }
 
+// The next sample has to show the new descriptor, so a file can't move again before then.
+pub fn Collector.move(edit self, side: Side, descriptor: Descriptor) {
+  require descriptor == @input(side).descriptor
+    or @input(side).descriptor == @input(side).history.descriptor
+
+  edit input = if side is :left { @left } else { @right }
+  input.descriptor = descriptor
+}
+
 // The file is truncated, replaced or rewound, in a way that the next sample will show. An input
 // that's closed for a while is cut in every interval until it's open.
 pub fn Collector.cut(edit self, side: Side, now: Reading) {
@@ -138,13 +152,13 @@ pub fn Collector.cut(edit self, side: Side, now: Reading) {
 }
 
 fn Input.cut(edit self, edit rival: Input, now: Reading) {
-  self = Input { history: @history, now, is_cut: true }
+  self = Input { history: @history, descriptor: @descriptor, now, is_cut: true }
   (rival.turn, rival.is_turn_over) = (0, false)
 }
 
 // Returns what the analysis makes of the interval, for each input that wasn't cut.
 pub fn Collector.sample(edit self, at: Duration) -> (Activity?, Activity?) {
-  require @left.history.backlog.at < at
+  require @left.history.backlog.at < at, @left.descriptor != @right.descriptor
   claim (result.0 is none) == old @left.is_cut and (result.1 is none) == old @right.is_cut
 
   // The collector's own habit is never blamed. For turns, that takes a limit of a whole turn.
@@ -178,12 +192,13 @@ fn Input.newly_read(self) -> Int {
 
 fn Input.sample(edit self, at: Duration, read_elsewhere: i128) -> Activity? {
   if @is_cut {
-    @history = History.new(@history.descriptor, at, @now)
+    @history = History.new(@descriptor, at, @now)
     (@is_cut, @stays) = (false, Stays {})
     return none
   }
 
   ended_at = @history.backlog.end
+  @history.move_to(@descriptor)
   activity = @history.advance(at, @now) else panic("it wasn't cut")
   @history.follow_stay(activity, read_elsewhere)
   @stays.sample(@now.position < ended_at)
@@ -195,10 +210,15 @@ fn Input.sample(edit self, at: Duration, read_elsewhere: i128) -> Activity? {
 // It has had bytes ever since the last sample.
 spec fn Input.is_never_empty(self) -> Bool { not @is_cut and @now.position < @history.backlog.end }
 
+spec fn Input.stays_below(self, other: Input) -> Bool {
+  max(@descriptor, @history.descriptor) < min(other.descriptor, other.history.descriptor)
+}
+
 spec fn is_followed(input: Input) -> Bool {
   history = input.history
   at = history.backlog.at
   0s <= history.backlog.wait <= at
+    and history.moved_from is none
     and (input.is_cut or input.now.continues(history.latest))
     and (history.last_read_after is none or history.last_read_after is some(t) and 0s <= t < at)
     and (history.earlier_stay_after is none
@@ -227,8 +247,8 @@ spec fn is_blameless(
   match habit {
     :drain =>
       not rival.history.is_unfinished and not (rival.newly_read() > 0 and chosen.is_never_empty())
-    :first => chosen.history.descriptor < rival.history.descriptor
-    :last => chosen.history.descriptor > rival.history.descriptor
+    :first => not rival.stays_below(chosen)
+    :last => not chosen.stays_below(rival)
     else => rival.history.backlog.end - rival.now.position
       <= chosen.now.end() - chosen.history.latest.position
   }

@@ -1,13 +1,20 @@
-// Fair turns: go around the inputs in order of descriptor, and read at most one turn from each.
+// Fair turns: go around the inputs in order of place, and read at most one turn from each.
 import ./backlog { Bytes }
 import ./sample { Descriptor }
 
 pub type TurnSize = Int where 1 <= it
 
-pub data Queue { descriptor: Descriptor, unread: Bytes }
+// An input's place in the round, which it keeps if its descriptor changes. Another may then be
+// opened on the old one, and gets a lower rank. Were it higher, a stream of those could each come
+// next, and hold up the round for ever.
+pub data Place { descriptor: Descriptor, rank: Int = 0 }
+
+pub Place is Ordered
+
+pub data Queue { place: Place, unread: Bytes }
 
 // Whose turn it is. This carries over between intervals, or the first inputs would be favored.
-pub type Rotation { current: Descriptor? = none, left_in_turn: Bytes = 0 }
+pub type Rotation { current: Place? = none, left_in_turn: Bytes = 0 }
 
 pub fn Rotation.new() -> Rotation { Rotation {} }
 
@@ -15,18 +22,18 @@ spec fn total(queues: [Queue]) -> Int { queues.sum(queue => queue.unread) }
 
 pub spec fn is_in_order(queues: [Queue]) -> Bool {
   every i in 0..queues.size, j in 0..queues.size {
-    if i < j { queues[i].descriptor < queues[j].descriptor }
+    if i < j { queues[i].place < queues[j].place }
   }
 }
 
 // Whether the rotation comes to `rival` before it comes to `waiting`.
-spec fn Rotation.is_ahead(self, rival: Descriptor, waiting: Descriptor) -> Bool {
+spec fn Rotation.is_ahead(self, rival: Place, waiting: Place) -> Bool {
   (is_rival_due, is_waiting_due) = (not @has_had_turn(rival), not @has_had_turn(waiting))
   if is_rival_due == is_waiting_due { rival < waiting } else { is_rival_due }
 }
 
 // The most that `rival` may yet be read before `waiting` is, which is never more than a turn.
-pub spec fn Rotation.lead(self, rival: Descriptor, waiting: Descriptor, turn: TurnSize) -> Int {
+pub spec fn Rotation.lead(self, rival: Place, waiting: Place, turn: TurnSize) -> Int {
   claim 0 <= result <= turn
 
   if not @is_ahead(rival, waiting) { return 0 }
@@ -44,8 +51,8 @@ pub spec fn passes_nobody_over(
   before.size == after.size and every waiting in 0..before.size, rival in 0..before.size {
     if 0 < after[waiting].unread == before[waiting].unread {
       before[rival].unread - after[rival].unread
-        <= start.lead(before[rival].descriptor, before[waiting].descriptor, turn)
-          - end.lead(before[rival].descriptor, before[waiting].descriptor, turn)
+        <= start.lead(before[rival].place, before[waiting].place, turn)
+          - end.lead(before[rival].place, before[waiting].place, turn)
     }
   }
 }
@@ -58,20 +65,20 @@ pub fn Rotation.serve(edit self, edit queues: [Queue], budget: i128, turn: TurnS
   // It reads no more than the budget, and wastes none of it while there's something to read.
   claim total(queues) == max(total(old queues) - budget, 0)
   claim every i in 0..queues.size { queues[i].unread <= (old queues)[i].unread }
-  claim every i in 0..queues.size { queues[i].descriptor == (old queues)[i].descriptor }
+  claim every i in 0..queues.size { queues[i].place == (old queues)[i].place }
 
   // No input gets more than one turn within another's wait, however many calls that lasts.
   claim passes_nobody_over(old self, old queues, self, queues, turn)
 
   var left = min(budget, queues.sum(queue => i128(queue.unread)))
-  var at = queues.count(queue => @has_had_turn(queue.descriptor))
+  var at = queues.count(queue => @has_had_turn(queue.place))
   proof served_come_first(self, queues)
   while left > 0 {
     // What's left to read will bring the total down to where it should end.
     invariant 0 <= left and total(queues) - left == max(total(old queues) - budget, 0)
 
     invariant if left > 0 {
-      every i in 0..queues.size { @has_had_turn((old queues)[i].descriptor) == (i < at) }
+      every i in 0..queues.size { @has_had_turn((old queues)[i].place) == (i < at) }
     }
 
     // Each turn goes to the input that's ahead of all the others, and uses up its lead.
@@ -84,28 +91,28 @@ pub fn Rotation.serve(edit self, edit queues: [Queue], budget: i128, turn: TurnS
     }
 
     edit queue = queues[at]
-    is_resumed = @current == queue.descriptor and @left_in_turn > 0
+    is_resumed = @current == queue.place and @left_in_turn > 0
     allowed = if is_resumed { min(@left_in_turn, turn) } else { turn }
     read = Int(min(left, min(allowed, queue.unread)))
     queue.unread -= read
     left -= read
 
-    @current = queue.descriptor
+    @current = queue.place
     @left_in_turn = if queue.unread == 0 { 0 } else { allowed - read }
     at += 1
   }
 }
 
-fn Rotation.has_had_turn(self, descriptor: Descriptor) -> Bool {
+fn Rotation.has_had_turn(self, place: Place) -> Bool {
   current = @current else return false
-  descriptor < current or (descriptor == current and @left_in_turn == 0)
+  place < current or (place == current and @left_in_turn == 0)
 }
 
 proof fn served_come_first(rotation: Rotation, queues: [Queue]) {
   require is_in_order(queues)
   claim every i in 0..queues.size {
-    rotation.has_had_turn(queues[i].descriptor)
-      == (i < queues.count(queue => rotation.has_had_turn(queue.descriptor)))
+    rotation.has_had_turn(queues[i].place)
+      == (i < queues.count(queue => rotation.has_had_turn(queue.place)))
   }
 
   if queues.size > 0 { served_come_first(rotation, queues[..queues.size - 1]) }
@@ -117,7 +124,7 @@ fn serve_whole_rounds(edit queues: [Queue], budget: i128, turn: TurnSize) -> i12
   require budget > 0
   claim 0 <= result < budget and total(queues) == total(old queues) - result
   claim every i in 0..queues.size { queues[i].unread <= (old queues)[i].unread }
-  claim every i in 0..queues.size { queues[i].descriptor == (old queues)[i].descriptor }
+  claim every i in 0..queues.size { queues[i].place == (old queues)[i].place }
 
   // It reads every input that has bytes, or none of them.
   claim queues == old queues or every i in 0..queues.size {
@@ -131,7 +138,7 @@ fn serve_whole_rounds(edit queues: [Queue], budget: i128, turn: TurnSize) -> i12
   for at in 0..queues.size {
     invariant queues[at..] == (old queues)[at..]
     invariant every i in 0..at {
-      queues[i].descriptor == (old queues)[i].descriptor
+      queues[i].place == (old queues)[i].place
         and queues[i].unread == max((old queues)[i].unread - share, 0)
     }
 

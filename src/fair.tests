@@ -1,5 +1,8 @@
 fn queues_of(sizes: [Int]) -> List<Queue> {
-  List.filled_by(sizes.size, at => Queue { descriptor: 3 + 2 * at, unread: sizes[at] })
+  List.filled_by(sizes.size, at => Queue {
+    place: Place { descriptor: 3 + 2 * at },
+    unread: sizes[at],
+  })
 }
 
 test "a turn that the budget cuts short goes on in the next interval" {

@@ -34,8 +34,8 @@ fn Habit.forbids(self, chosen: Activity, other: Activity, limit: Bytes) -> Bool 
     :turns => not (least_limit(chosen, other) is some(least) and least <= limit)
     // If both were read and neither was emptied, one of them was left for the other.
     :drain => other.was_unfinished or (other.was_read() and chosen.was_never_empty())
-    :first => other.descriptor < chosen.descriptor
-    :last => other.descriptor > chosen.descriptor
+    :first => other.is_below(chosen)
+    :last => chosen.is_below(other)
     // The least that one can have held is more than the most that the other can have.
     :fullest => i128(other.unread) - other.read > i128(chosen.unread) + chosen.arrived
   }

@@ -1,4 +1,4 @@
-// A history is the run of samples in which a descriptor stays on one file, and only moves forward.
+// A history is the run of samples that show one file, on any descriptor, going only forward.
 //
 // A stay is a run of reads from one input, which ends when another input is read. A sample that
 // shows the input empty doesn't end it, since it may refill before the collector finds out.
@@ -8,7 +8,8 @@ import ./sample { Descriptor, Reading }
 // What one input did in an interval, which is the time between two samples.
 pub data Activity {
   descriptor: Descriptor,
-  unread: Bytes,  // at the start of the interval
+  moved_from: Descriptor? = none,  // if it had another descriptor at the start of the interval
+  unread: Bytes,                   // at the start of the interval
   arrived: Bytes,
   read: Bytes,
   wait: Duration = 0s,  // at the end of the interval
@@ -29,6 +30,12 @@ pub data Activity {
 
 pub fn Activity.was_read(self) -> Bool { @read > 0 }
 
+// Whether its descriptor was the lower all through the interval, whenever in it either one moved.
+pub fn Activity.is_below(self, other: Activity) -> Bool {
+  max(@descriptor, @moved_from else @descriptor)
+    < min(other.descriptor, other.moved_from else other.descriptor)
+}
+
 // Whether it certainly had unread bytes all through the interval. Bytes that arrived meanwhile
 // don't count, since they may have come at the very end.
 pub fn Activity.was_never_empty(self) -> Bool { @read < @unread }
@@ -45,6 +52,7 @@ pub spec fn Activity.is_newly_begun(self) -> Bool {
 
 pub type History {
   pub readonly descriptor: Descriptor,
+  pub readonly moved_from: Descriptor? = none,  // only between `move_to` and `advance`
   pub readonly first: Reading,
   pub readonly latest: Reading,
   pub readonly backlog: Backlog,
@@ -71,6 +79,15 @@ pub fn History.new(descriptor: Descriptor, at: Duration, reading: Reading) -> Hi
   }
 }
 
+// Comes before `advance`, with the descriptor on which the next sample shows the file.
+pub fn History.move_to(edit self, descriptor: Descriptor) {
+  // It changes no wait, lag, stay or byte count.
+  claim self == History { ..old self, descriptor, moved_from: @moved_from }
+
+  @moved_from = if descriptor == @descriptor { none } else { @descriptor }
+  @descriptor = descriptor
+}
+
 // Moves on to the next sample, or returns none if the reading belongs to a new history.
 pub fn History.advance(edit self, at: Duration, reading: Reading) -> Activity? {
   require @backlog.at < at
@@ -95,6 +112,7 @@ pub fn History.advance(edit self, at: Duration, reading: Reading) -> Activity? {
 
   activity = Activity {
     descriptor: @descriptor,
+    moved_from: @moved_from.take(),
     unread,
     arrived,
     read,

@@ -3,10 +3,7 @@
 import ./analysis { Analysis }
 import ./fair { TurnSize }
 import ./journal { Journal }
-import ./sample { Descriptor, Reading, Sample }
-
-// Where an open history has got to.
-data Input { descriptor: Descriptor, latest: Reading }
+import ./sample { Input, Sample }
 
 pub type Night {
   pub readonly samples: Size = 0,
@@ -23,9 +20,11 @@ pub fn Night.add(edit self, sample: Sample) {
   @samples += 1
   @journal.add(sample)
 
-  for at in reverse 0..@open.size {
-    edit input = @open[at]
-    if sample.readings.get(input.descriptor) is some(now) and now.continues(input.latest) {
+  for at, successor in reverse sample.successors(@open) {
+    if successor is some(descriptor) {
+      now = sample.readings[descriptor]
+      edit input = @open[at]
+      input.descriptor = descriptor
       if TurnSize.of(now.position - input.latest.position) is some(read) {
         @largest_read = max(read, @largest_read else read)
         if now.position < input.latest.size {

@@ -19,18 +19,64 @@ pub data Sample {
 // Where the unread bytes end. A position past the end of the file leaves nothing unread.
 pub fn Reading.end(self) -> Bytes { max(@position, @size) }
 
+// Whether this still has all the bytes that the file had, wherever the collector is in them.
+pub fn Reading.has_bytes_of(self, earlier: Reading) -> Bool {
+  @file == earlier.file and @size >= earlier.size
+}
+
 // Whether this can be a later view of the same stream of bytes. It can't if the file was replaced
 // or truncated, or if the collector went back in it.
 pub fn Reading.continues(self, earlier: Reading) -> Bool {
-  @file == earlier.file and @size >= earlier.size and @position >= earlier.position
+  @has_bytes_of(earlier) and @position >= earlier.position
 }
 
 pub fn Reading.is_past_end(self) -> Bool { @position > @size }
 
 // Whether all that has happened is that the collector has gone back in a file that was truncated.
 pub fn Reading.is_late_rewind(self, earlier: Reading) -> Bool {
-  earlier.is_past_end()
-    and @file == earlier.file
-    and @size >= earlier.size
-    and @position < earlier.position
+  earlier.is_past_end() and @has_bytes_of(earlier) and @position < earlier.position
+}
+
+// Where an open history has got to.
+pub data Input { descriptor: Descriptor, latest: Reading }
+
+pub fn Sample.continues(self, descriptor: Descriptor, earlier: Reading) -> Bool {
+  @readings.get(descriptor) is some(now) and now.continues(earlier)
+}
+
+// The descriptor on which each history goes on in this sample, or none if it ends. The inputs may
+// be in any order. Only a trace that was made by other means can list a file twice, and then the
+// lowest descriptors are paired first.
+pub fn Sample.successors(self, inputs: [Input]) -> List<Descriptor?> {
+  claim result.size == inputs.size
+  claim every i, input in inputs {
+    match result[i] {
+      some(next) => @continues(next, input.latest)
+      // A history only ends if nothing continues it, other than another's successor.
+      none => every descriptor, _ in @readings {
+        not @continues(descriptor, input.latest) or result.has(descriptor)
+      }
+    }
+  }
+
+  // No two histories are joined.
+  claim if inputs.all_distinct(input => input.descriptor) {
+    every i in 0..result.size, j in 0..i { result[i] is none or result[i] != result[j] }
+  }
+
+  var found = inputs.map(input => {
+    if @continues(input.descriptor, input.latest) { some(input.descriptor) } else { none }
+  })
+
+  if not found.has(none) { return found }
+  for i in List.filled_by(inputs.size, i => i).sorted_by(i => inputs[i].descriptor) {
+    if found[i] is not none { continue }
+    found[i] = @readings.keys()
+      .filter(descriptor => {
+        @continues(descriptor, inputs[i].latest) and not found.has(descriptor)
+      })
+      .min()
+  }
+
+  found
 }

@@ -155,8 +155,8 @@ fn certain_size(before: Bytes, position: Bytes, after: Bytes) -> Bytes {
 }
 
 // Duplicated descriptors share a position, and would look like two inputs that are read in step.
-// So a file is listed once, at the position that's furthest along. A change of descriptor would end
-// its history, so it keeps the one in the previous sample while that's open on it. Otherwise it
+// So a file is listed once, at the position that's furthest along. Its descriptor says whether it's
+// first or last, so it keeps the one in the previous sample while that's open on it. Otherwise it
 // gets the lowest of those that are furthest along.
 fn one_per_file(readings: Readings, previous: Readings) -> Readings {
   var listed = Readings()

@@ -107,7 +107,6 @@ type Instrument = camera | guider
 // A descriptor is put at a position in a file, or closed.
 type Change = (SomeDescriptor, (Instrument, Position)?)
 
-// The analysis would take another descriptor for another history.
 test "an input keeps its descriptor for as long as that's open on it" (changes: List<Change>) {
   start_process()
   for file in Instrument.all { set_size(file.name, 50) }
