@@ -246,3 +246,27 @@ test "a descriptor that goes stale between passes doesn't end the watch" with Lo
   expect sampler.seen() == [] and Log.line.calls.size == 1
   expect sampler.seen() == ["3 /data/camera.dat 7/50"]
 }
+
+// The next listing of the descriptors shows them as they are now, whatever happens meanwhile.
+fn list_early() {
+  _ = io.list_names("/proc/42/fd")
+  Fs.list.answer_next(Fs.list.calls.last()?.result else panic("it was called"))
+}
+
+test "a file that's reopened just after the descriptors are listed is still in the sample" {
+  var sampler = start(["camera.dat"])
+  _ = sampler.seen()
+  list_early()
+  open_as(9, "camera.dat", position: 7)
+  close(3)
+  expect sampler.seen() == ["9 /data/camera.dat 7/50"]
+}
+
+test "a renamed file is still an input on another descriptor" {
+  var sampler = start(["camera.dat"])
+  _ = sampler.seen()
+  io.rename("/data/camera.dat", "/data/old")
+  open_as(9, "old", position: 7)
+  close(3)
+  expect sampler.seen() == ["9 /data/camera.dat 7/50"]
+}
