@@ -270,3 +270,22 @@ test "a renamed file is still an input on another descriptor" {
   close(3)
   expect sampler.seen() == ["9 /data/camera.dat 7/50"]
 }
+
+data Move { to: SomeDescriptor, is_renamed: Bool, is_after_listing: Bool }
+
+test "a file that stays open is in every sample, by its first name" (moves: List<Move>) {
+  var sampler = start(["camera.dat"]), descriptor = 3, name = "camera.dat"
+  _ = sampler.seen()
+  for step, move in moves {
+    if move.is_after_listing { list_early() }
+    if move.is_renamed {
+      io.rename("/data/{name}", "/data/old{step}")
+      name = "old{step}"
+    }
+
+    close(descriptor)
+    descriptor = move.to
+    open_as(descriptor, name, position: 7)
+    expect sampler.seen() == ["{descriptor} /data/camera.dat 7/50"]
+  }
+}

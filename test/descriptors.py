@@ -26,8 +26,8 @@ def report(trace):
 
 
 def test_files_that_change():
-    names = ["cut.dat", "rotated.dat", "deleted.dat", "twice.dat", b"odd\xff\n.dat"]
-    cut, rotated, deleted, twice, _odd = [open_input(name, 100) for name in names]
+    names = ["cut.dat", "rotated.dat", "deleted.dat", "twice.dat", "moved.dat", b"odd\xff\n.dat"]
+    cut, rotated, deleted, twice, moved, _odd = [open_input(name, 100) for name in names]
     os.dup(twice)
     os.open("cut.dat", os.O_PATH)
     os.mkfifo("pipe.dat")
@@ -53,6 +53,9 @@ def test_files_that_change():
         lambda: os.lseek(cut, 0, os.SEEK_SET),
         lambda: os.rename("rotated.dat", "rotated.old"),
         lambda: os.remove("deleted.dat"),
+        lambda: os.rename("moved.dat", "moved.old"),
+        lambda: [os.dup2(moved, 200), os.close(moved)],
+        lambda: os.read(200, 7),
         lambda: [os.read(descriptor, 7) for descriptor in [cut, rotated, deleted]],
         lambda: os.close(rotated),
         lambda: open_input("rotated.dat", 5),
@@ -65,10 +68,11 @@ def test_files_that_change():
     assert recorder.wait() == 0
 
     rows = report(trace)
-    assert len(rows) == 5, rows
+    assert len(rows) == 6, rows
     assert rows["cut.dat"][1:3] + rows["cut.dat"][7:] == ["47", "63", "2", "histories"], rows
     assert rows["rotated.dat"][1:3] + rows["rotated.dat"][7:] == ["47", "58", "2", "histories"], rows
     assert rows["deleted.dat"][1:3] + rows["deleted.dat"][7:] == ["47", "53"], rows
+    assert rows["moved.dat"][:3] + rows["moved.dat"][7:] == ["200", "7", "93"], rows
     assert rows["twice.dat"][:3] == [str(twice), "40", "60"], rows
     assert rows["odd\ufffd\ufffd.dat"][7:] == ["never", "read"], rows
 
