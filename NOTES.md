@@ -84,6 +84,7 @@
   wait of any input under fair turns, plus two average intervals.
 - If the files change during every pass over /proc, the sample is blurred. It's kept, and the report
   counts it. Such a sample can misplace a read by an interval, against rule 2.
+- If a look over /proc misses an input that the last sample had, a second look is taken in its place.
 - A process is running until its last thread exits, even if the main one goes first.
 - A descriptor that can't be examined is left out, with one warning.
 - After a damaged line in a trace, or a failure during a watch, what came before is still reported,

@@ -78,6 +78,8 @@ samples, which is 10ms by default. The exit code is 1 for a failure, and 2 for a
 - A seek forward, which looks like a read.
 - Which descriptor the collector reads a file through, if it has several and none is ahead yet.
 - A file that's opened and closed again between two samples, or a descriptor that it only had then.
+- That a file stayed open, if it changes descriptor during both of a sample's two tries. Its history
+  ends, as it does if a sample falls between its close and its reopening.
 - A truncation, if by the next sample neither the size nor the position is lower than it was. The
   same goes for a new file that gets a deleted one's inode between two samples.
 

@@ -33,7 +33,7 @@ pub fn Sampler.new(process: Process, take patterns: List<Text>) -> Sampler {
 pub fn Sampler.sample(edit self) -> Sample? {
   loop {
     var problems = Problems()
-    look = @look(edit problems) catch e {
+    look = @look_for_all(edit problems) catch e {
       if @process.find_again() == @process { fail e }
       none
     }
@@ -57,6 +57,14 @@ fn Sampler.warn(edit self, problems: Problems) {
       @warned.add(descriptor)
     }
   }
+}
+
+// A file that changes descriptor during a look is missed, which would end its history. So it takes
+// two looks to find that one has gone.
+fn Sampler.look_for_all(self, edit problems: Problems) -> (MonotonicTime, Readings, Bool) {
+  first = @look(edit problems)
+  found = Set.of(first.1.map((_, reading) => reading.file))
+  if @listed.all((_, reading) => found.has(reading.file)) { first } else { @look(edit problems) }
 }
 
 fn Sampler.look(self, edit problems: Problems) -> (MonotonicTime, Readings, Bool) {
@@ -88,13 +96,21 @@ fn Sampler.examine(self, descriptor: Descriptor) -> Reading? {
   if cursor.access is :unreadable { return none }
 
   var reading = Reading { name: "", file: file.id, position: cursor.position, size: file.size }
-  reading.name = if @known.get(descriptor) is some(earlier) and reading.continues(earlier) {
-    earlier.name
-  } else {
-    @process.file_name(descriptor) else "deleted file with inode {file.id.inode}"
-  }
+  reading.name = @earlier_name(descriptor, reading)
+    else @process.file_name(descriptor)
+    else "deleted file with inode {file.id.inode}"
 
   if is_input(reading.name, cursor.access, @patterns) { reading } else { none }
+}
+
+// The name of the history that the reading continues, on this descriptor or another.
+fn Sampler.earlier_name(self, descriptor: Descriptor, reading: Reading) -> Text? {
+  if @known.get(descriptor) is some(earlier) and reading.continues(earlier) { return earlier.name }
+  for _, earlier in @listed {
+    if reading.continues(earlier) { return earlier.name }
+  }
+
+  none
 }
 
 // A file that's also open for writing is more likely the collector's own database than an input,
