@@ -576,3 +576,36 @@ test "bytes that are still there after a rewind or a close are counted once" {
 
     """
 }
+
+test "an open settings file counts against no habit" {
+  script = "a4 c10 b+20,c10 b10 b10 c10 b+10,c10 b10 c10"
+  var samples = scripted([9, 0, 60], script)
+  for edit sample in samples {
+    for at, name in ["settings.ini", "a.dat", "b.dat"] {
+      edit reading = sample.readings[3 + at]
+      reading.name = "/n/{name}"
+    }
+  }
+
+  expect report_of(samples[1..]) == """
+    3 inputs in /n/, 9 samples over 8.000s
+
+    Best fit: a tie between taking turns and favoring the first
+
+    habit                 explains  of  share
+    taking turns                 3   3   100%
+    favoring the first           3   3   100%
+    draining one file            0   3     0%
+    favoring the last            0   3     0%
+    favoring the fullest         0   3     0%
+
+    input         fd  read  unread  longest wait  if fair  longest lag  if fair
+    settings.ini   3     0       5        8.000s   0.000s       8.000s   0.000s  never read, not scored
+    a.dat          4    30       0        0.000s   0.000s       1.000s   2.000s
+    b.dat          5    50      10        2.000s   0.000s       8.000s   8.000s
+
+    Under fair turns of 10 bytes, the longest wait would be 0.000s.
+    Left waiting far longer: settings.ini
+
+    """
+}
