@@ -526,3 +526,22 @@ test "a rewind counts bytes once, though another file with its name comes and go
 
   expect analyzed(samples[1..]).instruments().map(row => row.unread) == [57]
 }
+
+test "a file that never changes makes no difference to any score" (habit: Habit, seed: Int) {
+  samples = samples_of(habit, each_night_of_cuts(seed))
+  var with_settings = copy samples, rng = random.new(seed)
+  var settings = Reading {
+    name: "settings",
+    file: FileId { device: 2, inode: 0 },
+    position: rng.below(20),
+    size: rng.below(200),
+  }
+
+  // It may be closed, moved, or replaced by one of the same size.
+  for edit sample in with_settings {
+    if rng.below(20) == 0 { settings.file.inode += 1 }
+    if rng.below(20) > 0 { sample.readings[[0, 0, 0, 9][rng.below(4)]] = settings }
+  }
+
+  expect analyzed(with_settings).scores == analyzed(samples).scores
+}

@@ -10,6 +10,7 @@ data Step { is_cut: Bool, unread: Int, read: Int, left: Int }
 // The steps by interval, and then by input. A range of intervals includes both its ends.
 pub type Watch {
   steps: List<List<Step>>,
+  is_scored: List<Bool>,  // by input
   empty_ends_stay: Bool,  // a stricter rule than the program's, to compare it with
 }
 
@@ -28,7 +29,12 @@ pub fn Watch.of(samples: [Sample], empty_ends_stay: Bool = false) -> Watch {
     })
   })
 
-  Watch { steps, empty_ends_stay }
+  firsts = samples[0].readings.values()
+  is_scored = List.filled_by(firsts.size, input => {
+    samples.any(sample => sample.readings.values()[input] != firsts[input])
+  })
+
+  Watch { steps, is_scored, empty_ends_stay }
 }
 
 fn Watch.inputs(self) -> List<Int> { between(0, @steps[0].size - 1) }
@@ -97,7 +103,7 @@ pub fn Watch.limit(self) -> Int? {
 }
 
 pub fn Watch.counts_against_turns(self, now: Int, limit: Int?) -> Bool {
-  for other in @inputs() {
+  for other in @inputs().filter(input => @is_scored[input]) {
     var start = now
     while start >= 0 and not @is_read(other, start) and @is_never_empty(other, start, start) {
       start -= 1

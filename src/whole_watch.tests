@@ -84,6 +84,14 @@ fn Run.is_unfinished(self, now: Int) -> Bool {
   false
 }
 
+// Whether two of the samples show its input with a different size or position.
+fn Run.is_scored(self, runs: [Run]) -> Bool {
+  first = @readings[0]
+  runs.any(run => run.readings.any(now => {
+    now.name == first.name and (now.position != first.position or now.size != first.size)
+  }))
+}
+
 // long_turns.tests has the model of taking turns.
 fn counts_against(habit: Habit, runs: [Run], at: Int) -> Bool {
   open = runs.filter(run => run.spans(at))
@@ -219,10 +227,11 @@ fn row_of(runs: [Run]) -> Instrument {
 test "no evidence reaches across a cut" (followed: Habit, seed: Int) {
   samples = samples_of(followed, each_night_of_cuts(seed))
   (scores, runs) = (analyzed(samples).scores, runs_of(samples))
+  scored = runs.filter(run => run.is_scored(runs))
   for habit in Habit.all.filter(habit => habit != :turns) {
     var against = 0
     for at in 0..samples.size - 1 {
-      if counts_against(habit, runs, at) { against += 1 }
+      if counts_against(habit, scored, at) { against += 1 }
     }
 
     expect scores.telling - scores.explained_by(habit) == against
