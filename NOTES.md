@@ -10,10 +10,6 @@
 - **Should fair turns read while the real collector is idle?** They don't, by rule 5. So a file that
   an idle collector overlooks for a minute waits a minute under fair turns too, and "nobody" is left
   waiting far longer. The alternative is to replay at the best speed that the collector has shown.
-- **Is a file that's never read an input?** Yes, since it may be the starved one. But one settings
-  file that was left open took favoring the first from 100% to 0%, and made draining a poor best
-  fit. A file in /sys claims 4,096 bytes, so it seems to wait for ever. Only `--only` avoids these.
-  The alternative is to leave such files out of the scores, and lose a starved file's evidence.
 - **Should a descriptor that writes be ignored, if the file also has one that only reads?** With
   `--only` it isn't. If the collector appends through a read-write descriptor, that one is furthest
   along, and the file never seems to wait. But it might be the one that the collector reads from.
@@ -43,6 +39,8 @@
 ## Other rules
 - "The first" file is the one with the lowest descriptor. An interval in which descriptors change
   only counts against favoring the first or the last if it would with either descriptor of each.
+- An input that isn't scored is a whole row: every history with its name has one size and one
+  position. It's only marked "not scored" if it's "never read", which takes a wait.
 - Habits are tied when exactly as many samples count against each. There's no margin.
 - Under fair turns, the collector reads as many bytes between two samples as the real one did.
 - The inputs are the regular files that are open only for reading. With `--only`, they're the

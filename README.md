@@ -45,6 +45,8 @@ samples, which is 10ms by default. The exit code is 1 for a failure, and 2 for a
 ## Reading the report
 - **A habit's score** is out of the intervals between samples that rule out at least one habit. A
   tie means that the samples can't tell those habits apart. More load or a shorter interval may.
+- **Not scored** marks an input whose size and position are the same in every sample that shows it.
+  It counts against no habit, but has its waits and its fair turns, and can be left waiting.
 - **Taking turns** means staying with each input until the collector finds it empty or has read a
   limit of bytes, however many samples that spans. The limit is the most that can have been read in
   a stay that certainly ended with bytes left, anywhere in the watch. `--turn` only affects the
@@ -73,8 +75,9 @@ samples, which is 10ms by default. The exit code is 1 for a failure, and 2 for a
 - Several turns in a row on one file, with no other input read between them. They look like one
   stay, and can make the limit too high, so that taking turns explains more than it should.
 - A collector that uses `pread` or `mmap` doesn't move its position, so its inputs show as "never
-  read". So does a file that's open but isn't an input. That also counts against the true habit, and
-  can change the best fit, so leave it out with `--only`.
+  read". So does a file that's open but isn't an input. If that grows, it counts against the true
+  habit, and can change the best fit, so leave it out with `--only`.
+- The difference between a settings file and a starved file that never grows. Neither is evidence.
 - A seek forward, which looks like a read.
 - Which descriptor the collector reads a file through, if it has several and none is ahead yet.
 - A file that's opened and closed again between two samples, or a descriptor that it only had then.

@@ -6,7 +6,7 @@ import ./history { Activity, History }
 import ./sample { Descriptor, Input, Reading, Sample }
 
 // An open input's real history, beside what the same arrivals would have come to in fair turns.
-data Track { history: History, fair: Backlog, place: Place }
+data Track { history: History, fair: Backlog, place: Place, is_scored: Bool }
 
 // Whether it's made from this sample, and from nothing that came before.
 spec fn Track.begins_in(self, sample: Sample) -> Bool {
@@ -109,6 +109,7 @@ fn add_instrument(edit totals: Map<Text, Instrument>, next: Instrument) {
 
 pub type Analysis {
   pub readonly turn: TurnSize?,  // how much a fair turn reads. It's only none if nothing is read.
+  pub readonly unscored: Set<Text>,  // the inputs that count against no habit
   pub readonly samples: Size = 0,
   pub readonly blurred_samples: Size = 0,
   pub readonly elapsed: Duration = 0s,
@@ -126,7 +127,9 @@ pub type Analysis {
   claim @open.all_distinct(track => track.history.descriptor)
   claim every name, row in @ended { row.name == name }
 
-pub fn Analysis.new(turn: TurnSize?) -> Analysis { Analysis { turn } }
+pub fn Analysis.new(turn: TurnSize?, take unscored: Set<Text> = Set()) -> Analysis {
+  Analysis { turn, unscored }
+}
 
 // Each sample has to be later than the one before.
 pub fn Analysis.add(edit self, sample: Sample) {
@@ -162,7 +165,7 @@ pub fn Analysis.add(edit self, sample: Sample) {
 
   vacated = @follow_files(sample)
   interval = @continue_histories(sample)
-  @scores.add(interval)
+  @scores.add(@evidence(interval))
   @replay_fairly(sample, interval)
   @begin_histories(sample, vacated)
 }
@@ -206,6 +209,17 @@ fn Analysis.continue_histories(edit self, sample: Sample) -> List<Activity> {
   read = interval.sum(input => i128(input.read))
   for i, input in interval { @open[i].history.follow_stay(input, read - input.read) }
   interval
+}
+
+// The part of the interval that the habits are judged by.
+fn Analysis.evidence(self, interval: [Activity]) -> List<Activity> {
+  var scored = List<Activity>()
+  scored.reserve(interval.size)
+  for at, input in interval {
+    if @open[at].is_scored { scored.push(input) }
+  }
+
+  scored
 }
 
 spec fn fairly_unread(tracks: [Track]) -> Int {
@@ -305,7 +319,8 @@ fn Analysis.begin_histories(edit self, sample: Sample, vacated: Map<Descriptor, 
     if continued.has(descriptor) { continue }
     history = History.new(descriptor, sample.at, reading)
     place = vacated.get(descriptor) else free_place(descriptor, taken)
-    @open.push(Track { fair: history.backlog, history, place })
+    is_scored = not @unscored.has(reading.name)
+    @open.push(Track { fair: history.backlog, history, place, is_scored })
     begun.push(reading)
   }
 

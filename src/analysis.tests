@@ -11,7 +11,8 @@ import ./telescope { random_events_with_moves, samples_of }
 fn interval_up_to(analysis: Analysis, sample: Sample) -> List<Activity> {
   var probe = copy analysis
   _ = probe.follow_files(sample)
-  probe.continue_histories(sample)
+  interval = probe.continue_histories(sample)
+  probe.evidence(interval)
 }
 
 // Six inputs get bursts that add up to about as much as the collector can read.
@@ -98,7 +99,8 @@ test "the proved model allows each simulated collector, and sees it as the analy
 ) {
   habit = each(Habit.all)
   var telescope = Telescope.new(habit, 4, batch, each(FindsEmpty.all))
-  var analysis = analyzed([telescope.sample()], turn: 10)
+  var analysis = Analysis.new(turn: 10)
+  analysis.add(telescope.sample())
   var model = Collector.new(habit, batch, (4, telescope.peek(1)), (5, telescope.peek(2)))
   sides: List<Side?> = [none, :left, :right, none]
 
@@ -207,7 +209,7 @@ test "a second turn is only certain if another read came between" {
 
 test "a stay that may have emptied its file, or hasn't ended, sets no limit" {
   expect against_turns([20, 99], "a10 a10,a+10 b10 b10") == 2
-  expect against_turns([99, 99, 99], "a10 a10,b50 b40") == 1
+  expect against_turns([99, 99, 99], "a10 a10,b50 b40,c+1") == 1
 }
 
 test "a stay that ends in a shared interval counts in full, if a later one shows bytes left" {
@@ -216,7 +218,7 @@ test "a stay that ends in a shared interval counts in full, if a later one shows
 
 test "if one of two stays left bytes, the limit is the longer" {
   // The limit is 30, which a.dat passes in the second interval, and c.dat in the last.
-  expect against_turns([40, 20, 99, 99], "a30,b10 a10,b10 c10 c10 c10 c10") == 2
+  expect against_turns([40, 20, 99, 99], "a30,b10 a10,b10 c10 c10 c10 c10,d+1") == 2
 }
 
 test "a stay doesn't reach across a truncation, but the limit does" {
@@ -235,12 +237,15 @@ test "an interval only counts against turns if it would when an empty sample end
   for _ in 0..20 {
     samples = random_samples(edit rng)
     (model, strict) = (Watch.of(samples), Watch.of(samples, empty_ends_stay: true))
-    (limit, strict_limit) = (analyzed(samples).scores.limit, strict.limit())
+    whole = analyzed(samples)
+    (limit, strict_limit) = (whole.scores.limit, strict.limit())
     model_limit = model.limit()
     expect limit == (model_limit else 0)
 
+    var analysis = Analysis.new(whole.turn, whole.unscored)
     for now in 0..samples.size - 1 {
-      interval = interval_up_to(analyzed(samples[..now + 1]), samples[now + 1])
+      analysis.add(samples[now])
+      interval = interval_up_to(analysis, samples[now + 1])
       is_against = not Habit.turns.explains(interval, limit)
       expect is_against == model.counts_against_turns(now, model_limit)
       if is_against { expect strict.counts_against_turns(now, strict_limit) }

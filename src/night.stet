@@ -1,9 +1,10 @@
 // A whole watch. The analysis can't begin until that's over, since it needs facts that the last
 // sample may change. So this keeps the samples, and gathers those facts as they come.
 import ./analysis { Analysis }
+import ./backlog { Bytes }
 import ./fair { TurnSize }
 import ./journal { Journal }
-import ./sample { Input, Sample }
+import ./sample { Input, Reading, Sample }
 
 pub type Night {
   pub readonly samples: Size = 0,
@@ -11,6 +12,8 @@ pub type Night {
   open: List<Input> = [],
   smallest_full_read: TurnSize? = none,  // of those that left bytes behind
   largest_read: TurnSize? = none,
+  // Each input's position and size by its name, or none if the samples have shown more than one.
+  unchanged: Map<Text, (Bytes, Bytes)?> = Map(),
 }
 
 pub fn Night.new() -> Night { Night {} }
@@ -22,17 +25,8 @@ pub fn Night.add(edit self, sample: Sample) {
 
   for at, successor in reverse sample.successors(@open) {
     if successor is some(descriptor) {
-      now = sample.readings[descriptor]
-      edit input = @open[at]
-      input.descriptor = descriptor
-      if TurnSize.of(now.position - input.latest.position) is some(read) {
-        @largest_read = max(read, @largest_read else read)
-        if now.position < input.latest.size {
-          @smallest_full_read = min(read, @smallest_full_read else read)
-        }
-      }
-
-      (input.latest.position, input.latest.size) = (now.position, now.size)
+      @open[at].descriptor = descriptor
+      @advance(at, sample.readings[descriptor])
     } else {
       _ = @open.swap_remove(at)
     }
@@ -41,8 +35,28 @@ pub fn Night.add(edit self, sample: Sample) {
   if @open.size == sample.readings.size { return }
   continued = Set.of(@open.map(input => input.descriptor))
   for descriptor, latest in sample.readings {
-    if not continued.has(descriptor) { @open.push(Input { descriptor, latest }) }
+    if continued.has(descriptor) { continue }
+    @open.push(Input { descriptor, latest })
+
+    state = (latest.position, latest.size)
+    edit only = @unchanged.get_or_insert(latest.name, state)
+    if only != state { only = none }
   }
+}
+
+fn Night.advance(edit self, at: Int, now: Reading) {
+  edit latest = @open[at].latest
+  if now.position == latest.position and now.size == latest.size { return }
+  @unchanged[latest.name] = none
+
+  if TurnSize.of(now.position - latest.position) is some(read) {
+    @largest_read = max(read, @largest_read else read)
+    if now.position < latest.size {
+      @smallest_full_read = min(read, @smallest_full_read else read)
+    }
+  }
+
+  (latest.position, latest.size) = (now.position, now.size)
 }
 
 // Unless the user chose, a fair turn is the smallest read that left bytes behind, which is the best
@@ -54,7 +68,9 @@ pub fn Night.analysis(self, chosen_turn: TurnSize? = none) -> Analysis {
 fn Night.analysis_with(self, turn: TurnSize?) -> Analysis {
   claim result.turn == turn
 
-  var analysis = Analysis.new(turn)
+  // Samples can't tell a settings file from a starved one that never grows.
+  unscored = Set.of(@unchanged.keys().filter(name => @unchanged[name] is not none))
+  var analysis = Analysis.new(turn, unscored)
   @journal.each_sample(sample => analysis.add(sample))
   analysis
 }

@@ -22,7 +22,7 @@ pub fn render(analysis: Analysis) -> Text {
   paragraphs([
     heading + blur_warning(analysis.blurred_samples),
     habit_section(analysis.scores),
-    instrument_table(instruments, folder),
+    instrument_table(instruments, folder, analysis.unscored),
     fairness_section(analysis, instruments, folder),
   ])
 }
@@ -83,7 +83,7 @@ fn percent(scores: Scores, habit: Habit) -> Int {
   100 * scores.explained_by(habit) / scores.telling
 }
 
-fn instrument_table(instruments: [Instrument], folder: Str) -> Text {
+fn instrument_table(instruments: [Instrument], folder: Str, unscored: Set<Text>) -> Text {
   var rows: List<List<Text>> = [
     ["input", "fd", "read", "unread", "longest wait", "if fair", "longest lag", "if fair"],
   ]
@@ -97,16 +97,19 @@ fn instrument_table(instruments: [Instrument], folder: Str) -> Text {
       seconds(instrument.longest_fair_wait),
       seconds(instrument.longest_lag),
       seconds(instrument.longest_fair_lag),
-      remarks(instrument),
+      remarks(instrument, is_scored: not unscored.has(instrument.name)),
     ])
   }
 
   unicode.format_table(rows, [:left, :right, :right, :right, :right, :right, :right, :right])
 }
 
-fn remarks(instrument: Instrument) -> Text {
+fn remarks(instrument: Instrument, is_scored: Bool) -> Text {
   var found = List<Text>()
-  if instrument.read == 0 and instrument.longest_wait > 0s { found.push("never read") }
+  if instrument.read == 0 and instrument.longest_wait > 0s {
+    found.push(if is_scored { "never read" } else { "never read, not scored" })
+  }
+
   if instrument.histories > 1 { found.push("{instrument.histories} histories") }
   if instrument.latest.is_past_end() { found.push("positioned past its end") }
   found.join(", ")

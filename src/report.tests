@@ -224,7 +224,7 @@ test "a turn may pause, and share an interval with the next" {
 }
 
 test "a second long turn within a wait counts against taking turns" {
-  script = "a10 a10 b10 b10 a10 a10 b10 b10 a10 a10"
+  script = "a10 a10 b10 b10 a10 a10 b10 b10 a10 a10,c+1"
   expect report_of(scripted([200, 200, 200], script)) == """
     3 inputs in /n/, 11 samples over 10.000s
 
@@ -241,7 +241,32 @@ test "a second long turn within a wait counts against taking turns" {
     input  fd  read  unread  longest wait  if fair  longest lag  if fair
     a.dat   3    60     140        2.000s   2.000s      10.000s  10.000s
     b.dat   4    40     160        2.000s   2.000s      10.000s  10.000s
-    c.dat   5     0     200       10.000s   2.000s      10.000s  10.000s  never read
+    c.dat   5     0     201       10.000s   2.000s      10.000s  10.000s  never read
+
+    Under fair turns of 10 bytes, the longest wait would be 2.000s.
+    Left waiting far longer: c.dat
+
+    """
+}
+
+test "a starved file that never grows is no evidence, but is still named" {
+  script = "a10 a10 b10 b10 a10 a10 b10 b10 a10 a10"
+  expect report_of(scripted([200, 200, 200], script)) == """
+    3 inputs in /n/, 11 samples over 10.000s
+
+    Best fit: taking turns (no input is read twice while another waits)
+
+    habit                 explains  of  share
+    taking turns                10  10   100%
+    favoring the fullest         7  10    70%
+    favoring the first           6  10    60%
+    favoring the last            4  10    40%
+    draining one file            2  10    20%
+
+    input  fd  read  unread  longest wait  if fair  longest lag  if fair
+    a.dat   3    60     140        2.000s   2.000s      10.000s  10.000s
+    b.dat   4    40     160        2.000s   2.000s      10.000s  10.000s
+    c.dat   5     0     200       10.000s   2.000s      10.000s  10.000s  never read, not scored
 
     Under fair turns of 10 bytes, the longest wait would be 2.000s.
     Left waiting far longer: c.dat
@@ -608,4 +633,15 @@ test "an open settings file counts against no habit" {
     Left waiting far longer: settings.ini
 
     """
+}
+
+test "an input is unscored if every history with its name shows the same" {
+  for (script, remarks) in [
+    (". b- b>7", "never read, not scored, 2 histories"),
+    (". b*9", "never read, not scored, 2 histories"),
+    (". b*8", "never read, 2 histories"),
+    (". b- b+1,b>7", "never read, 2 histories"),
+  ] {
+    expect report_of(scripted([0, 9], script)).contains("s  {remarks}\n")
+  }
 }
