@@ -1,10 +1,12 @@
 // Compares the analysis with a slow model, on nights when files are cut and moved. The model first
 // splits the whole watch into histories, and then never looks outside one.
+import random
 import ./analysis { Instrument }
 import ./habits { Habit }
+import ./report
 import ./sample { Reading, Sample }
 import ./script { analyzed }
-import ./telescope { each_night_of_cuts, samples_of }
+import ./telescope { Event, each_night_of_cuts, samples_of }
 
 // One history, whose readings begin at the sample `first`. Samples are a second apart.
 data Run {
@@ -247,4 +249,44 @@ test "each row adds up its histories, real and replayed" (followed: Habit, seed:
   expect analysis.turn == (turn else inferred_turn(runs))
   rows = runs.group_by(run => copy run.latest().name).map((_, group) => row_of(group))
   expect analysis.instruments() == rows.sorted_by(row => (row.descriptor, row.name[..]))
+}
+
+// The longest stretch with no read, and those who waited all through it, by a search of every pair
+// of samples.
+fn longest_stall(runs: [Run], samples: Int) -> (Int, List<Text>) {
+  var longest = 0, names = List<Text>()
+  for start in 0..samples {
+    for end in start + 1..samples {
+      if runs.any(run => run.spans(end - 1) and run.read(end - 1) > 0) { break }
+      waiting = runs.filter(run => run.is_in(start) and run.is_in(end) and run.unread(start) > 0)
+      if not waiting.is_empty() and end - start > longest {
+        (longest, names) = (end - start, waiting.map(run => copy run.latest().name))
+      }
+    }
+  }
+
+  (longest, names)
+}
+
+test "the longest stall has a line, if it's long enough" (followed: Habit, seed: Int) {
+  var rng = random.new(seed), events = List<Event>()
+  for event in each_night_of_cuts(seed)[..60] {
+    if rng.below(12) == 0 { events += List.filled(rng.below(7), Event.sample) }
+    events.push(event)
+  }
+
+  samples = samples_of(followed, events)
+  analysis = analyzed(samples, each(none, some(200)))
+  (length, names) = longest_stall(runs_of(samples), samples.size)
+  rows = analysis.instruments()
+  named = rows.filter(row => names.has(row.name)).map(row => row.name.trim_prefix("/data/"))
+
+  text = report.render(analysis)
+  last_line = try text.lines().last()
+  if length > 4 and rows.all(row => 2s * length > row.longest_fair_wait) {
+    expect last_line
+      == "The collector read nothing for {length}.000s while {named.join(", ")} waited."
+  } else {
+    expect last_line.starts_with("Left waiting far longer: ")
+  }
 }
