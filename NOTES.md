@@ -7,9 +7,6 @@
 - **Does a file keep its place, if it's rewound and changes descriptor in one interval?** No. That's
   a close and an open, so its new history goes by the new descriptor, and may get a turn in the same
   round as the old one did. The alternative is to let the place reach across that cut.
-- **Should fair turns read while the real collector is idle?** They don't, by rule 5. So a file that
-  an idle collector overlooks for a minute waits a minute under fair turns too, and "nobody" is left
-  waiting far longer. The alternative is to replay at the best speed that the collector has shown.
 - **Should a descriptor that writes be ignored, if the file also has one that only reads?** With
   `--only` it isn't. If the collector appends through a read-write descriptor, that one is furthest
   along, and the file never seems to wait. But it might be the one that the collector reads from.
@@ -80,6 +77,9 @@
   interval, what was left of its turn.
 - An input is "left waiting far longer" if its longest wait is more than twice this: the longest
   wait of any input under fair turns, plus two average intervals.
+- "The collector read nothing" goes by the reads that histories show, so what's read from a file in
+  the interval that opens or cuts it doesn't end that stretch. An input that isn't scored can be
+  named there.
 - If the files change during every pass over /proc, the sample is blurred. It's kept, and the report
   counts it. Such a sample can misplace a read by an interval, against rule 2.
 - If a look over /proc misses an input that the last sample had, a second look is taken in its place.

@@ -58,6 +58,9 @@ samples, which is 10ms by default. The exit code is 1 for a failure, and 2 for a
 - **If fair** replays the same arrivals in turns, at the collector's own speed, so it's idle when
   the collector is. Without `--turn`, a turn is the smallest read in the whole watch that left bytes
   behind, or else the largest read.
+- **The collector read nothing** is a last line about the longest stretch in which no input is read
+  and some input waits throughout. It names each that did. It's only there if the stretch is longer
+  than four average intervals, and than half the longest wait under fair turns.
 - **A history** ends when a file is truncated, replaced or closed, or the collector goes back in it.
   It goes on if the next sample shows the file on another descriptor, with neither size nor position
   lower. Each history has its own waits. A row's `unread` adds up what each had left, unless the

@@ -107,6 +107,9 @@ fn add_instrument(edit totals: Map<Text, Instrument>, next: Instrument) {
   totals[next.name] = merged
 }
 
+// A stretch in which no input is read, and the names of those that wait all through it.
+pub data Stall { start: Duration = 0s, length: Duration = 0s, waiting: List<Text> = [] }
+
 pub type Analysis {
   pub readonly turn: TurnSize?,  // how much a fair turn reads. It's only none if nothing is read.
   pub readonly unscored: Set<Text>,  // the inputs that count against no habit
@@ -114,7 +117,9 @@ pub type Analysis {
   pub readonly blurred_samples: Size = 0,
   pub readonly elapsed: Duration = 0s,
   pub readonly scores: Scores = Scores.new(),
+  pub readonly longest_stall: Stall = Stall {},  // the earliest of equals
   latest_at: Duration? = none,
+  idle_since: Duration = 0s,  // the last sample that showed a read
   open: List<Track> = [],
   ended: Map<Text, Instrument> = Map(),
   // By name, the last readings of the histories that have ended since one began.
@@ -166,6 +171,7 @@ pub fn Analysis.add(edit self, sample: Sample) {
   vacated = @follow_files(sample)
   interval = @continue_histories(sample)
   @scores.add(@evidence(interval))
+  @time_stall(sample.at, interval)
   @replay_fairly(sample, interval)
   @begin_histories(sample, vacated)
 }
@@ -220,6 +226,25 @@ fn Analysis.evidence(self, interval: [Activity]) -> List<Activity> {
   }
 
   scored
+}
+
+fn Analysis.time_stall(edit self, at: Duration, interval: [Activity]) {
+  if interval.any(input => input.was_read()) { @idle_since = at }
+  longest_wait = interval.max_by(input => input.wait)?.wait else return
+  length = min(at - @idle_since, longest_wait)
+  if length <= @longest_stall.length { return }
+
+  // While a stall goes on, inputs can only drop out of it. It may last all night, so their names
+  // are only copied when that happens.
+  edit stall = @longest_stall
+  if stall.start != at - length
+      or stall.waiting.size != interval.count(input => input.wait >= length) {
+    stall.waiting = @open.filter_map(track => {
+      if track.history.backlog.wait >= length { copy track.history.latest.name } else { none }
+    })
+  }
+
+  (stall.start, stall.length) = (at - length, length)
 }
 
 spec fn fairly_unread(tracks: [Track]) -> Int {

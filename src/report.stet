@@ -124,12 +124,42 @@ fn fairness_section(analysis: Analysis, instruments: [Instrument], folder: Str) 
     is_far_longer(instrument.longest_wait, fair_wait, analysis.elapsed, analysis.samples - 1)
   })
 
-  names = late.sorted_by(instrument => -instrument.longest_wait).map(instrument => {
-    printf.replace_control_chars(instrument.name.trim_prefix(folder))
-  })
-
+  longest_first = late.sorted_by(instrument => -instrument.longest_wait)
+  names = if late.is_empty() { "nobody" } else { names_of(longest_first, folder) }
   "Under fair turns{size}, the longest wait would be {seconds(fair_wait)}.\n"
-    + "Left waiting far longer: {if names.is_empty() { "nobody" } else { names.join(", ") }}\n"
+    + "Left waiting far longer: {names}\n"
+    + stall_line(analysis, fair_wait, instruments, folder)
+}
+
+// Fair turns are idle when the collector is, so they can't show up an input that it overlooks.
+fn stall_line(
+  analysis: Analysis,
+  fair_wait: Duration,
+  instruments: [Instrument],
+  folder: Str,
+) -> Text {
+  stall = analysis.longest_stall
+  if not is_long_stall(stall.length, fair_wait, analysis.elapsed, analysis.samples - 1) {
+    return ""
+  }
+
+  waiting = instruments.filter(instrument => stall.waiting.has(instrument.name))
+  "The collector read nothing for {seconds(stall.length)} while {names_of(waiting, folder)} waited.\n"
+}
+
+fn names_of(instruments: [Instrument], folder: Str) -> Text {
+  instruments.map(row => printf.replace_control_chars(row.name.trim_prefix(folder))).join(", ")
+}
+
+// Whether it's longer than four average intervals, and than half the longest wait in fair turns.
+fn is_long_stall(
+  length: Duration,
+  fair_wait: Duration,
+  elapsed: Duration,
+  intervals: Size,
+) -> Bool {
+  i128(length.micros()) * intervals > 4 * elapsed.micros()
+    and 2 * length.micros() > fair_wait.micros()
 }
 
 // Whether the wait is more than twice a yardstick: the fair wait, plus the two average intervals by

@@ -106,7 +106,7 @@ test "blurred samples are counted" {
 }
 
 test "a file's name can't move the cursor" {
-  var samples = loaded_night(:first)
+  var samples = each(loaded_night(:first), scripted([5], ". . . . ."))
   for edit sample in samples {
     for _, edit reading in sample.readings { reading.name = "/\u{1b}[2J{reading.name}\u{1b}[H" }
   }
@@ -680,4 +680,18 @@ test "four idle intervals aren't worth a line" {
     Left waiting far longer: nobody
 
     """
+}
+
+test "a stall is long once it's past both of its lines" {
+  expect not is_long_stall(5s, fair_wait: 10s, elapsed: 20s, intervals: 20)
+  expect is_long_stall(5s + 1us, fair_wait: 10s, elapsed: 20s, intervals: 20)
+
+  // An average interval needn't be a whole number of microseconds.
+  expect not is_long_stall(4s + 1us, fair_wait: 0s, elapsed: 8s + 2us, intervals: 8)
+  expect is_long_stall(4s + 2us, fair_wait: 0s, elapsed: 8s + 2us, intervals: 8)
+}
+
+test "the earliest of equal stalls is named, without an input that was cut during it" {
+  samples = scripted([10, 10, 10, 0], ". . . . b=5 a10,b5,c10,d+10 . . . . . d10")
+  expect report_of(samples).ends_with("read nothing for 5.000s while a.dat, c.dat waited.\n")
 }
