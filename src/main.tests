@@ -132,3 +132,16 @@ test "there has to be something to watch" with scenarios {
     expect run_command(each("watch 0", "record 42 --interval 0s", "record")).exit_code == 2
   })
 }
+
+test "what's appended through one descriptor isn't read through another" with scenarios {
+  with_collector(() => {
+    open_as(9, "camera", position: 100, flags: "0102002")
+    watcher = start_command("watch 42 --interval 1s --for 2s --only camera")
+    wait(1500ms)
+    set_size("camera", 130)
+    set_position(9, 130, flags: "0102002")
+    expect watcher.wait_for_exit(1s) == 0
+    expect watcher.stdout().lines()[5]
+      == "camera   3     0     130        2.000s   2.000s       2.000s   2.000s  never read"
+  })
+}
