@@ -289,3 +289,38 @@ test "a file that stays open is in every sample, by its first name" (moves: List
     expect sampler.seen() == ["{descriptor} /data/camera.dat 7/50"]
   }
 }
+
+// A descriptor is opened on camera.dat, or closed.
+data Opening { position: Position, can_write: Bool }
+
+test "a writer only counts while its file has no descriptor that only reads" (
+  changes: List<(SomeDescriptor, Opening?)>,
+) {
+  var sampler = start(["camera.dat"]), open = Map<Int, Opening>()
+  close(3)
+  for (descriptor, change) in changes {
+    close(descriptor)
+    _ = open.swap_remove(descriptor)
+    if change is some(opening) {
+      flags = if opening.can_write { "0100002" } else { "0100000" }
+      open_as(descriptor, "camera.dat", opening.position, flags)
+      open[descriptor] = opening
+    }
+
+    has_reader = open.any((_, opening) => not opening.can_write)
+    counted = open.filter((_, opening) => opening.can_write != has_reader)
+    now = (sampler.sample() else panic("it's running")).readings
+    expect now.size <= 1 and now.all((fd, _) => counted.has(fd))
+    expect now.values().first()?.position == counted.map((_, opening) => opening.position).max()
+  }
+}
+
+test "a writer doesn't stand in for a reader that's reopened during a look" {
+  var sampler = start(["camera.dat"])
+  open_as(10, "camera.dat", position: 50, flags: "0100002")
+  _ = sampler.seen()
+  list_early()
+  open_as(9, "camera.dat", position: 7)
+  close(3)
+  expect sampler.seen() == ["9 /data/camera.dat 7/50"]
+}
