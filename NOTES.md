@@ -7,9 +7,9 @@
 - **Does a file keep its place, if it's rewound and changes descriptor in one interval?** No. That's
   a close and an open, so its new history goes by the new descriptor, and may get a turn in the same
   round as the old one did. The alternative is to let the place reach across that cut.
-- **Should a descriptor that writes be ignored, if the file also has one that only reads?** With
-  `--only` it isn't. If the collector appends through a read-write descriptor, that one is furthest
-  along, and the file never seems to wait. But it might be the one that the collector reads from.
+- **Should a descriptor that writes count again, once its file's last reader is closed?** With
+  `--only` it does, and the history goes on there if it's no further back. So what it has written
+  then looks like one read. The alternative is to ignore such a file until a reader is opened again.
 
 ## Rules that must always hold
 1. An input is only said to wait while it has unread bytes.
@@ -43,7 +43,8 @@
 - The inputs are the regular files that are open only for reading. With `--only`, they're the
   readable files that match, even if they're open for writing too. A pattern with a slash is matched
   against the whole path, and any other against the file's name. An open file that's renamed to
-  match becomes an input then.
+  match becomes an input then. While a file has a descriptor that only reads, under any name, its
+  descriptors that can write are ignored.
 - A file that's open on several descriptors is one input, at the position that's furthest along. It
   goes by the descriptor that was furthest along when it was first seen, or the lowest of those,
   until that one is closed. Its row shows its latest descriptor.
@@ -82,7 +83,8 @@
   named there.
 - If the files change during every pass over /proc, the sample is blurred. It's kept, and the report
   counts it. Such a sample can misplace a read by an interval, against rule 2.
-- If a look over /proc misses an input that the last sample had, a second look is taken in its place.
+- If a look over /proc misses an input that the last sample had, or its descriptors that only read,
+  a second look is taken in its place.
 - A process is running until its last thread exits, even if the main one goes first.
 - A descriptor that can't be examined is left out, with one warning.
 - After a damaged line in a trace, or a failure during a watch, what came before is still reported,

@@ -81,7 +81,8 @@ samples, which is 10ms by default. The exit code is 1 for a failure, and 2 for a
   read". So does a file that's open but isn't an input. If that grows, it counts against the true
   habit, and can change the best fit, so leave it out with `--only`.
 - The difference between a settings file and a starved file that never grows. Neither is evidence.
-- A seek forward, which looks like a read.
+- A seek forward, which looks like a read. With `--only` so does a write, but only while the file has
+  no descriptor that only reads.
 - Which descriptor the collector reads a file through, if it has several and none is ahead yet.
 - A file that's opened and closed again between two samples, or a descriptor that it only had then.
 - That a file stayed open, if it changes descriptor during both of a sample's two tries. Its history

@@ -5,13 +5,23 @@ import glob
 import io
 import ./backlog { Bytes }
 import ./procfs { Access, Process }
-import ./sample { Descriptor, Reading, Sample }
+import ./sample { Descriptor, FileId, Reading, Sample }
 
 // Files that are always changing never let two passes agree.
 const max_repeated_passes = 3
 
 type Readings = Map<Descriptor, Reading>
 type Problems = Map<Descriptor, io.Error>
+
+// One descriptor on a regular file.
+data View { reading: Reading, access: Access }
+
+data Look {
+  at: MonotonicTime,
+  readings: Readings,
+  is_blurred: Bool,
+  read_only: Set<FileId>,  // the files that have a descriptor that only reads
+}
 
 pub type Sampler {
   process: Process,
@@ -20,7 +30,8 @@ pub type Sampler {
   // The last look at each of the inputs' descriptors. An input keeps its name for as long as its
   // history lasts. Any other file's is looked up each time, since it may come to match a pattern.
   known: Readings = Map(),
-  listed: Readings = Map(),  // the last sample's readings, one for each file
+  listed: Readings = Map(),        // the last sample's readings, one for each file
+  read_only: Set<FileId> = Set(),  // as of the last look
   warned: Set<Descriptor> = Set(),
 }
 
@@ -39,10 +50,10 @@ pub fn Sampler.sample(edit self) -> Sample? {
     }
 
     process = try @process.find_again()
-    if process == @process and look is some((at, readings, is_blurred)) {
+    if process == @process and look is some(Look { at, readings, is_blurred, read_only }) {
       @warn(problems)
       @listed = one_per_file(readings, @listed)
-      @known = readings
+      (@known, @read_only) = (readings, read_only)
       return Sample { at: at - @began, readings: @listed, is_blurred }
     }
 
@@ -59,38 +70,54 @@ fn Sampler.warn(edit self, problems: Problems) {
   }
 }
 
-// A file that changes descriptor during a look is missed, which would end its history. So it takes
-// two looks to find that one has gone.
-fn Sampler.look_for_all(self, edit problems: Problems) -> (MonotonicTime, Readings, Bool) {
+// A descriptor that's replaced by another during a look is missed. That would end its file's
+// history, or let a writer stand in for it. So it takes two looks to find that one has gone.
+fn Sampler.look_for_all(self, edit problems: Problems) -> Look {
   first = @look(edit problems)
-  found = Set.of(first.1.map((_, reading) => reading.file))
-  if @listed.all((_, reading) => found.has(reading.file)) { first } else { @look(edit problems) }
+  found = Set.of(first.readings.map((_, reading) => reading.file))
+  has_all = @listed.all((_, input) => {
+    found.has(input.file) and (first.read_only.has(input.file) or not @read_only.has(input.file))
+  })
+
+  if has_all { first } else { @look(edit problems) }
 }
 
-fn Sampler.look(self, edit problems: Problems) -> (MonotonicTime, Readings, Bool) {
+fn Sampler.look(self, edit problems: Problems) -> Look {
   // No failure on a single descriptor ends the watch.
   claim if Process.descriptors returned _ { succeeds }
 
-  var inputs = Readings()
+  var views = Map<Descriptor, View>(), read_only = Set<FileId>()
   for fd in @process.descriptors() {
-    if @try_to_examine(fd, edit problems) is some(reading) { inputs[fd] = reading }
+    view = @try_to_examine(fd, edit problems) else continue
+    if view.access is :read_only { read_only.add(view.reading.file) }
+    views[fd] = view
   }
 
-  settle(inputs, (fd, _) => @try_to_examine(fd, edit problems))
+  var inputs = Readings()
+  for fd, view in views {
+    if is_input(view, read_only, @patterns) { inputs[fd] = view.reading }
+  }
+
+  (at, readings, is_blurred) = settle(inputs, (fd, _) => {
+    view = try @try_to_examine(fd, edit problems)
+    if is_input(view, read_only, @patterns) { view.reading } else { none }
+  })
+
+  Look { at, readings, is_blurred, read_only }
 }
 
 // One descriptor that can't be examined, such as a stale one on NFS, is left out.
-fn Sampler.try_to_examine(self, descriptor: Descriptor, edit problems: Problems) -> Reading? {
+fn Sampler.try_to_examine(self, descriptor: Descriptor, edit problems: Problems) -> View? {
   @examine(descriptor) catch e {
     problems[descriptor] = e
     none
   }
 }
 
-// Returns none unless it's an input. The size is read before the position, which `certain_size`
-// relies on. A new name is looked up in every pass, since the descriptor may have been on another
-// file at that moment.
-fn Sampler.examine(self, descriptor: Descriptor) -> Reading? {
+// Returns none unless it can read a regular file. The size is read before the position, which
+// `certain_size` relies on. A new name is looked up in every pass, since the descriptor may have
+// been on another file at that moment.
+fn Sampler.examine(self, descriptor: Descriptor) -> View? {
   file = try @process.regular_file(descriptor)
   cursor = try @process.cursor(descriptor)
   if cursor.access is :unreadable { return none }
@@ -100,7 +127,7 @@ fn Sampler.examine(self, descriptor: Descriptor) -> Reading? {
     else @process.file_name(descriptor)
     else "deleted file with inode {file.id.inode}"
 
-  if is_input(reading.name, cursor.access, @patterns) { reading } else { none }
+  View { reading, access: cursor.access }
 }
 
 // The name of the history that the reading continues, on this descriptor or another.
@@ -114,9 +141,13 @@ fn Sampler.earlier_name(self, descriptor: Descriptor, reading: Reading) -> Text?
 }
 
 // A file that's also open for writing is more likely the collector's own database than an input,
-// so it only counts if a pattern names it.
-fn is_input(name: Str, access: Access, patterns: [Text]) -> Bool {
-  if patterns.is_empty() { return access is :read_only }
+// so it only counts if a pattern names it. Writes move a position just as reads do, so a descriptor
+// that can write never counts if its file has one that only reads.
+fn is_input(view: View, read_only: Set<FileId>, patterns: [Text]) -> Bool {
+  if patterns.is_empty() { return view.access is :read_only }
+  if view.access is :read_write and read_only.has(view.reading.file) { return false }
+
+  name = view.reading.name
   file_name = name.cut_last('/').1 else name
   patterns.any(pattern => {
     glob.matches_wildcard(pattern, if pattern.has('/') { name } else { file_name })

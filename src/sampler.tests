@@ -201,7 +201,11 @@ test "a descriptor that moves to another file between passes is left out of that
   var sampler = start()
   inputs = (sampler.sample() else panic("it's running")).readings
   open_as(3, "log")
-  (_, readings, _) = settle(inputs, (fd, _) => sampler.examine(fd) catch _ { panic("it's there") })
+  (_, readings, _) = settle(inputs, (fd, _) => {
+    view = sampler.examine(fd) catch _ { panic("it's there") }
+    view?.reading
+  })
+
   expect readings.keys() == [4]
 }
 

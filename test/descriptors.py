@@ -29,6 +29,7 @@ def test_files_that_change():
     names = ["cut.dat", "rotated.dat", "deleted.dat", "twice.dat", "moved.dat", b"odd\xff\n.dat"]
     cut, rotated, deleted, twice, moved, _odd = [open_input(name, 100) for name in names]
     os.dup(twice)
+    os.lseek(os.open("twice.dat", os.O_RDWR), 0, os.SEEK_END)
     os.open("cut.dat", os.O_PATH)
     os.mkfifo("pipe.dat")
     os.open("pipe.dat", os.O_RDWR)
@@ -74,7 +75,7 @@ def test_files_that_change():
     assert rows["deleted.dat"][1:3] + rows["deleted.dat"][7:] == ["47", "53"], rows
     assert rows["moved.dat"][:3] + rows["moved.dat"][7:] == ["200", "7", "93"], rows
     assert rows["twice.dat"][:3] == [str(twice), "40", "60"], rows
-    assert rows["odd\ufffd\ufffd.dat"][7:] == ["never", "read"], rows
+    assert rows["odd\ufffd\ufffd.dat"][7:] == ["never", "read,", "not", "scored"], rows
 
 
 def test_collector_that_exits():
