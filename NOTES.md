@@ -38,6 +38,8 @@
   only counts against favoring the first or the last if it would with either descriptor of each.
 - An input that isn't scored is a whole row: every history with its name has one size and one
   position. It's only marked "not scored" if it's "never read", which takes a wait.
+- An interval is evidence even if all that it rules out is taking turns without a limit. That only
+  happens when two files cross descriptors.
 - Habits are tied when exactly as many samples count against each. There's no margin.
 - Under fair turns, the collector reads as many bytes between two samples as the real one did.
 - The inputs are the regular files that are open only for reading. With `--only`, they're the

@@ -550,3 +550,12 @@ test "a file that never changes makes no difference to any score" (habit: Habit,
 
   expect analyzed(with_settings).scores == analyzed(samples).scores
 }
+
+test "an interval in which two files cross is evidence whenever the limit shows" {
+  // Only taking turns could be blamed for the second read of b.dat, and the limit excuses that.
+  (crossing, limit) = ("a+5,b+99 b10 b>2,b10 b79,a5", "c+99,d+5 c50 d5 c49")
+  early = analyzed(scripted([0, 0, 0, 0], "{limit} {crossing}")).scores
+  late = analyzed(scripted([0, 0, 0, 0], "{crossing} {limit}")).scores
+  expect early.telling == late.telling
+  for habit in Habit.all { expect early.explained_by(habit) == late.explained_by(habit) }
+}

@@ -146,8 +146,8 @@ pub proof fn no_limit_ignores_stays(interval: [Activity]) {
 }
 
 pub type Scores {
-  // The number of intervals that rule out some habit. The others are no evidence, and would only
-  // lift every score toward 100%.
+  // The number of intervals that rule out some habit, before any limit. The others are no evidence,
+  // and would only lift every score toward 100%.
   pub readonly telling: Size = 0,
   counts: [Size; 5] = [0; 5],     // how many of those each habit explained when they were added
   pub readonly limit: Bytes = 0,  // the most that a turn reads, as far as the watch has shown
@@ -208,7 +208,7 @@ pub fn Scores.add(edit self, interval: [Activity]) {
   }
 
   verdicts = Habit.all.map(habit => habit.explains(interval, @limit))
-  if not verdicts.has(false) { return }
+  if not verdicts.has(false) and Habit.turns.explains(interval) { return }
 
   @telling += 1
   for at, is_explained in verdicts {
