@@ -28,11 +28,52 @@ spec fn Track.goes_on_in(self, sample: Sample, descriptor: Descriptor) -> Bool {
 spec fn Track.did(self, activity: Activity, sample: Sample) -> Bool {
   backlog = @history.backlog
   @goes_on_in(sample, activity.descriptor)
-    and (activity.moved_from else activity.descriptor) == @history.descriptor
+    and (activity.descriptor == @history.descriptor or activity.moved_from == @history.descriptor)
     and sample.readings.get(activity.descriptor) is some(now)
     and activity.unread == backlog.end - backlog.position
     and activity.read == now.position - backlog.position
     and activity.arrived == max(now.position, now.size) - backlog.end
+}
+
+// Whether it's the earlier track a sample later, with the same place in fair turns, and a wait and
+// a byte count that don't depend on its descriptor.
+spec fn Track.follows(self, earlier: Track, sample: Sample) -> Bool {
+  (before, now) = (earlier.history.backlog, @history.backlog)
+  has_waited = now.position == before.position < before.end
+  earlier.goes_on_in(sample, @history.descriptor)
+    and @place == earlier.place
+    and @history.first == earlier.history.first
+    and sample.readings.get(@history.descriptor)?.position == now.position
+    and now.wait == (if has_waited { before.wait + (sample.at - before.at) } else { 0s })
+}
+
+// Whether it's the earlier track, but for its descriptor.
+spec fn Track.is_moved(self, earlier: Track) -> Bool {
+  (before, now) = (earlier.history, @history)
+  @place == earlier.place
+    and @is_scored == earlier.is_scored
+    and now.first == before.first
+    and now.latest == before.latest
+    and now.backlog == before.backlog
+    and (now.descriptor == before.descriptor or now.moved_from == before.descriptor)
+}
+
+// Whether its real history, and not yet its replay, has gone on from the earlier track's.
+spec fn Track.has_advanced(self, earlier: Track, activity: Activity, sample: Sample) -> Bool {
+  @follows(earlier, sample)
+    and earlier.did(activity, sample)
+    and activity.descriptor == @history.descriptor == earlier.history.descriptor
+    and activity.moved_from == earlier.history.moved_from
+    and @history.backlog.end == earlier.history.backlog.end + activity.arrived
+    and @is_scored == earlier.is_scored
+}
+
+// Whether the places are all different, and no track has one of them.
+spec fn are_free(places: Map<Descriptor, Place>, tracks: [Track]) -> Bool {
+  every descriptor, place in places {
+    (every track in tracks { track.place != place })
+      and every other, other_place in places { other == descriptor or other_place != place }
+  }
 }
 
 spec fn has_track(tracks: [Track], descriptor: Descriptor) -> Bool {
@@ -145,21 +186,30 @@ pub fn Analysis.add(edit self, sample: Sample) {
   claim every descriptor, _ in sample.readings { has_track(@open, descriptor) }
   claim every track in @open { track.fair.end == track.history.backlog.end }
 
-  // Unless a history goes on, in the same place in fair turns, its waits, stays and replay all
-  // start afresh.
+  // Unless a history goes on, its waits, stays and replay all start afresh.
   claim every track in @open {
-    track.begins_in(sample) or any earlier in old @open {
-      earlier.place == track.place and earlier.goes_on_in(sample, track.history.descriptor)
+    track.begins_in(sample) or any earlier in old @open { track.follows(earlier, sample) }
+  }
+
+  // It goes on if any descriptor continues it, unless that one continues another history too.
+  claim every earlier in old @open {
+    every descriptor, _ in sample.readings {
+      if earlier.goes_on_in(sample, descriptor) {
+        any track in @open, source in old @open {
+          track.follows(source, sample)
+            and (source.place == earlier.place or track.history.descriptor == descriptor)
+        }
+      }
     }
   }
 
   // A history that ends is added to its row as it was before the cut.
   claim every name, row in @ended { is_one_wait(name, row.longest_wait, old @ended, old @open) }
 
-  // The scores only see histories that go on.
+  // The scores only see histories that go on, and are scored.
   claim before Scores.add(_, interval) {
     every input in interval {
-      any track in old @open { track.did(input, sample) }
+      any track in old @open { track.is_scored and track.did(input, sample) }
     }
   }
 
@@ -179,6 +229,23 @@ pub fn Analysis.add(edit self, sample: Sample) {
 // Puts each history that goes on at its descriptor in the sample, and ends the others. Returns the
 // places that those had in fair turns, by their last descriptor.
 fn Analysis.follow_files(edit self, sample: Sample) -> Map<Descriptor, Place> {
+  claim every name, row in @ended { is_one_wait(name, row.longest_wait, old @ended, old @open) }
+  claim are_free(result, @open)
+  claim every track in @open {
+    track.goes_on_in(sample, track.history.descriptor)
+      and any earlier in old @open { track.is_moved(earlier) }
+  }
+
+  claim every earlier in old @open {
+    every descriptor, _ in sample.readings {
+      if earlier.goes_on_in(sample, descriptor) {
+        any track in @open {
+          track.place == earlier.place or track.history.descriptor == descriptor
+        }
+      }
+    }
+  }
+
   var vacated = Map<Descriptor, Place>()
   if @open.all(track => sample.continues(track.history.descriptor, track.history.latest)) {
     return vacated
@@ -189,6 +256,35 @@ fn Analysis.follow_files(edit self, sample: Sample) -> Map<Descriptor, Place> {
   }))
 
   for at, track in take replace(edit @open, []) {
+    invariant every name, row in @ended {
+      row.name == name and is_one_wait(name, row.longest_wait, old @ended, old @open)
+    }
+
+    invariant every i in 0..@open.size, j in 0..@open.size {
+      if i < j { @open[i].place < @open[j].place }
+    }
+
+    invariant @open.all_distinct(kept => kept.history.descriptor)
+    invariant every kept in @open {
+      any i in 0..at {
+        kept.is_moved((old @open)[i]) and successors[i] == kept.history.descriptor
+      }
+    }
+
+    invariant every i in 0..at {
+      successors[i] is none or any kept in @open {
+        kept.place == (old @open)[i].place and successors[i] == kept.history.descriptor
+      }
+    }
+
+    invariant every descriptor, place in vacated {
+      any i in 0..at {
+        successors[i] is none
+          and (old @open)[i].history.descriptor == descriptor
+          and (old @open)[i].place == place
+      }
+    }
+
     if successors[at] is some(descriptor) {
       var moved = track
       moved.history.move_to(descriptor)
@@ -205,20 +301,38 @@ fn Analysis.follow_files(edit self, sample: Sample) -> Map<Descriptor, Place> {
 
 // Returns what each history has done.
 fn Analysis.continue_histories(edit self, sample: Sample) -> List<Activity> {
+  claim result.size == @open.size == (old @open).size
+  claim every i in 0..@open.size { @open[i].has_advanced((old @open)[i], result[i], sample) }
+
   var interval = List<Activity>()
   interval.reserve(@open.size)
-  for edit track in @open {
+  for at, edit track in @open {
+    invariant interval.size == at and @open[at..] == (old @open)[at..]
+    invariant every i in 0..at { @open[i].has_advanced((old @open)[i], interval[i], sample) }
+
     reading = sample.readings[track.history.descriptor]
     interval.push(track.history.advance(sample.at, reading) else panic("the others have ended"))
   }
 
   read = interval.sum(input => i128(input.read))
-  for i, input in interval { @open[i].history.follow_stay(input, read - input.read) }
+  for at, input in interval {
+    invariant @open.size == interval.size
+    invariant every i in 0..@open.size {
+      @open[i].has_advanced((old @open)[i], interval[i], sample)
+    }
+
+    @open[at].history.follow_stay(input, read - input.read)
+  }
+
   interval
 }
 
 // The part of the interval that the habits are judged by.
 fn Analysis.evidence(self, interval: [Activity]) -> List<Activity> {
+  claim every input in result {
+    any i in 0..min(interval.size, @open.size) { interval[i] == input and @open[i].is_scored }
+  }
+
   var scored = List<Activity>()
   scored.reserve(interval.size)
   for at, input in interval {
@@ -305,6 +419,7 @@ fn Analysis.replay_fairly(edit self, sample: Sample, interval: [Activity]) {
     invariant every done in 0..i {
       track = @open[done]
       track.history == (old @open)[done].history
+        and track.place == (old @open)[done].place
         and track.fair.end == track.history.backlog.end
         and track.fair.unread() == queues[done].unread
     }
@@ -330,6 +445,8 @@ proof fn sums_agree(queues: [Queue], tracks: [Track]) {
 
 fn Analysis.begin_histories(edit self, sample: Sample, vacated: Map<Descriptor, Place>) {
   proved require every track in @open { sample.readings.has(track.history.descriptor) }
+  proved require are_free(vacated, @open)
+  claim every name, row in @ended { (old @ended).get(name)?.longest_wait == row.longest_wait }
   claim every descriptor, _ in sample.readings { has_track(@open, descriptor) }
   claim every track in old @open { @open.has(track) }
   claim every track in @open { (old @open).has(track) or track.begins_in(sample) }
@@ -341,6 +458,20 @@ fn Analysis.begin_histories(edit self, sample: Sample, vacated: Map<Descriptor, 
   taken = Set.of(@open.map(track => track.place) + vacated.values())
   var begun = List<Reading>()
   for descriptor, reading in sample.readings {
+    invariant @open.all_distinct(track => track.history.descriptor)
+    invariant @open.all_distinct(track => track.place)
+    invariant every track in old @open { @open.has(track) }
+    invariant every track in @open {
+      on = track.history.descriptor
+      (old @open).has(track)
+        or (track.begins_in(sample)
+          and not _rest.has(on)
+          and (vacated.get(on) == track.place
+            or (track.place.descriptor == on and not taken.has(track.place))))
+    }
+
+    invariant every done, _ in sample.readings { _rest.has(done) or has_track(@open, done) }
+
     if continued.has(descriptor) { continue }
     history = History.new(descriptor, sample.at, reading)
     place = vacated.get(descriptor) else free_place(descriptor, taken)
@@ -363,6 +494,8 @@ fn free_place(descriptor: Descriptor, taken: Set<Place>) -> Place {
 
 // Takes off a row's total what a history had left, if the next one has those bytes to read.
 fn Analysis.count_bytes_once(edit self, begun: [Reading]) {
+  claim every name, row in @ended { (old @ended).get(name)?.longest_wait == row.longest_wait }
+
   for first in begun {
     for last in @unfollowed.swap_remove(first.name) else [] {
       if begun.any(next => next.name == last.name and next.has_bytes_of(last)) {

@@ -77,5 +77,7 @@ fn Night.analysis_with(self, turn: TurnSize?) -> Analysis {
 
 // Choosing the size of turn that an analysis names gives the very same analysis.
 pub proof fn named_turn_is_used(night: Night) {
-  claim identical(night.analysis(night.analysis().turn), night.analysis())
+  claim if night.analysis() returns inferred and inferred.turn is some(turn) {
+    identical(night.analysis(turn), inferred)
+  }
 }

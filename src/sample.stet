@@ -53,9 +53,7 @@ pub fn Sample.successors(self, inputs: [Input]) -> List<Descriptor?> {
     match result[i] {
       some(next) => @continues(next, input.latest)
       // A history only ends if nothing continues it, other than another's successor.
-      none => every descriptor, _ in @readings {
-        not @continues(descriptor, input.latest) or result.has(descriptor)
-      }
+      none => @has_none_left(input, result)
     }
   }
 
@@ -69,14 +67,37 @@ pub fn Sample.successors(self, inputs: [Input]) -> List<Descriptor?> {
   })
 
   if not found.has(none) { return found }
-  for i in List.filled_by(inputs.size, i => i).sorted_by(i => inputs[i].descriptor) {
-    if found[i] is not none { continue }
-    found[i] = @readings.keys()
-      .filter(descriptor => {
-        @continues(descriptor, inputs[i].latest) and not found.has(descriptor)
-      })
-      .min()
+  order = List.filled_by(inputs.size, i => i).sorted_by(i => inputs[i].descriptor)
+  for done, at in order {
+    invariant found.size == inputs.size
+    invariant every i in 0..found.size {
+      if found[i] is some(next) { @continues(next, inputs[i].latest) }
+    }
+
+    invariant every i in order[..done] { found[i] is not none or @has_none_left(inputs[i], found) }
+    invariant if inputs.all_distinct(input => input.descriptor) {
+      every i in 0..found.size, j in 0..i { found[i] is none or found[i] != found[j] }
+    }
+
+    if found[at] is none { found[at] = @lowest_left(inputs[at], found) }
   }
 
+  prove every i in 0..inputs.size { order.has(i) }
   found
+}
+
+// Whether every descriptor that continues the input is taken.
+pub spec fn Sample.has_none_left(self, input: Input, taken: [Descriptor?]) -> Bool {
+  every descriptor, _ in @readings {
+    not @continues(descriptor, input.latest) or taken.has(descriptor)
+  }
+}
+
+fn Sample.lowest_left(self, input: Input, taken: [Descriptor?]) -> Descriptor? {
+  claim match result {
+    some(next) => @continues(next, input.latest) and not taken.has(next)
+    none => @has_none_left(input, taken)
+  }
+
+  @readings.keys().filter(next => @continues(next, input.latest) and not taken.has(next)).min()
 }
