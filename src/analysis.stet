@@ -307,7 +307,6 @@ fn Analysis.continue_histories(edit self, sample: Sample) -> List<Activity> {
   var interval = List<Activity>()
   interval.reserve(@open.size)
   for at, edit track in @open {
-    invariant interval.size == at and @open[at..] == (old @open)[at..]
     invariant every i in 0..at { @open[i].has_advanced((old @open)[i], interval[i], sample) }
 
     reading = sample.readings[track.history.descriptor]
@@ -315,15 +314,7 @@ fn Analysis.continue_histories(edit self, sample: Sample) -> List<Activity> {
   }
 
   read = interval.sum(input => i128(input.read))
-  for at, input in interval {
-    invariant @open.size == interval.size
-    invariant every i in 0..@open.size {
-      @open[i].has_advanced((old @open)[i], interval[i], sample)
-    }
-
-    @open[at].history.follow_stay(input, read - input.read)
-  }
-
+  for at, input in interval { @open[at].history.follow_stay(input, read - input.read) }
   interval
 }
 
@@ -402,10 +393,7 @@ fn Analysis.replay_fairly(edit self, sample: Sample, interval: [Activity]) {
     Queue { place: @open[i].place, unread: @open[i].fair.unread() + interval[i].arrived }
   })
 
-  prove queues.sum(queue => queue.unread)
-    == fairly_unread(@open) + interval.sum(input => input.arrived)
-
-  // So the largest budget is enough to empty them all.
+  // The largest budget is enough to empty them all.
   prove queues.sum(queue => queue.unread) <= queues.size * Int.max_value()
 
   // A collector that has caught up has time to spare, which its reads don't show. That only
@@ -416,14 +404,6 @@ fn Analysis.replay_fairly(edit self, sample: Sample, interval: [Activity]) {
   if @turn is some(turn) { @rotation.serve(edit queues, budget, turn) }
 
   for i, queue in queues {
-    invariant every done in 0..i {
-      track = @open[done]
-      track.history == (old @open)[done].history
-        and track.place == (old @open)[done].place
-        and track.fair.end == track.history.backlog.end
-        and track.fair.unread() == queues[done].unread
-    }
-
     end = @open[i].history.backlog.end
     @open[i].fair.advance(sample.at, end - queue.unread, end)
   }

@@ -136,7 +136,6 @@ fn serve_whole_rounds(edit queues: [Queue], budget: i128, turn: TurnSize) -> i12
   limit = Int(min((budget - 1) / waiting.size, shortest.unread))
   share = limit - limit % turn
   for at in 0..queues.size {
-    invariant queues[at..] == (old queues)[at..]
     invariant every i in 0..at {
       queues[i].place == (old queues)[i].place
         and queues[i].unread == max((old queues)[i].unread - share, 0)

@@ -69,20 +69,11 @@ pub fn Sample.successors(self, inputs: [Input]) -> List<Descriptor?> {
   if not found.has(none) { return found }
   order = List.filled_by(inputs.size, i => i).sorted_by(i => inputs[i].descriptor)
   for done, at in order {
-    invariant found.size == inputs.size
-    invariant every i in 0..found.size {
-      if found[i] is some(next) { @continues(next, inputs[i].latest) }
-    }
-
     invariant every i in order[..done] { found[i] is not none or @has_none_left(inputs[i], found) }
-    invariant if inputs.all_distinct(input => input.descriptor) {
-      every i in 0..found.size, j in 0..i { found[i] is none or found[i] != found[j] }
-    }
 
     if found[at] is none { found[at] = @lowest_left(inputs[at], found) }
   }
 
-  prove every i in 0..inputs.size { order.has(i) }
   found
 }
 
