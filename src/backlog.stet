@@ -2,12 +2,10 @@
 //
 // Both clocks run from the first sample that shows the bytes to the last one that still does, so
 // they may fall short of the truth by up to two samples, but never exceed it.
+import ./arrivals { Arrival, Arrivals }
 
 // A place in a file, or a number of its bytes.
 pub type Bytes = Int where 0 <= it
-
-// The bytes before `end` were first seen by the sample at `seen`.
-data Arrival { end: Bytes, seen: Duration }
 
 pub type Backlog {
   pub readonly at: Duration,  // the time of the latest sample
@@ -18,7 +16,7 @@ pub type Backlog {
   pub readonly longest_wait: Duration = 0s,
   // The greatest age that an unread byte has reached.
   pub readonly longest_lag: Duration = 0s,
-  arrivals: Deque<Arrival>,  // those that aren't fully read, oldest first
+  arrivals: Arrivals,  // those that aren't fully read
 }
   claim @position <= @end
   // An input with nothing to read isn't waiting.
@@ -29,8 +27,8 @@ pub fn Backlog.new(at: Duration, position: Bytes, end: Bytes) -> Backlog {
   claim result.at == at and result.position == position and result.end == end
   claim result.wait == 0s and result.longest_wait == 0s and result.longest_lag == 0s
 
-  var arrivals = Deque<Arrival>()
-  if position < end { arrivals.push_back(Arrival { end, seen: at }) }
+  var arrivals = Arrivals.new()
+  if position < end { arrivals.push(Arrival { end, seen: at }) }
   Backlog { at, position, end, arrivals }
 }
 
@@ -52,9 +50,9 @@ pub fn Backlog.advance(edit self, at: Duration, position: Bytes, end: Bytes) {
   @wait = if was_passed_over { @wait + (at - @at) } else { 0s }
   @longest_wait = max(@longest_wait, @wait)
 
-  if @end < end { @arrivals.push_back(Arrival { end, seen: at }) }
-  while @arrivals.first() is some(oldest) and oldest.end <= position { _ = @arrivals.pop_front() }
-  if @arrivals.first() is some(oldest) { @longest_lag = max(@longest_lag, at - oldest.seen) }
+  if @end < end { @arrivals.push(Arrival { end, seen: at }) }
+  while @arrivals.oldest is some(oldest) and oldest.end <= position { @arrivals.drop_oldest() }
+  if @arrivals.oldest is some(oldest) { @longest_lag = max(@longest_lag, at - oldest.seen) }
 
   (@at, @position, @end) = (at, position, end)
 }
