@@ -51,6 +51,7 @@ spec fn Track.follows(self, earlier: Track, sample: Sample) -> Bool {
 spec fn Track.is_moved(self, earlier: Track) -> Bool {
   (before, now) = (earlier.history, @history)
   @place == earlier.place
+    and @fair == earlier.fair
     and @is_scored == earlier.is_scored
     and now.first == before.first
     and now.latest == before.latest
@@ -65,6 +66,7 @@ spec fn Track.has_advanced(self, earlier: Track, activity: Activity, sample: Sam
     and activity.descriptor == @history.descriptor == earlier.history.descriptor
     and activity.moved_from == earlier.history.moved_from
     and @history.backlog.end == earlier.history.backlog.end + activity.arrived
+    and @fair == earlier.fair
     and @is_scored == earlier.is_scored
 }
 
