@@ -10,6 +10,9 @@
 - **Should a descriptor that writes count again, once its file's last reader is closed?** With
   `--only` it does, and the history goes on there if it's no further back. So what it has written
   then looks like one read. The alternative is to ignore such a file until a reader is opened again.
+- **Do a minute and 500 MB have to cover the very busiest night?** They don't, if nearly all of the
+  48 inputs change by a random amount every 10ms. README.md has the figures. No packing could cover
+  every such night, so the alternative is to write a file, or to read a trace twice.
 
 ## Rules that must always hold
 1. An input is only said to wait while it has unread bytes.
@@ -34,6 +37,7 @@
     byte counts.
 
 ## Other rules
+- A 12-hour night of 48 inputs may take up to a minute and 500 MB to report on.
 - "The first" file is the one with the lowest descriptor. An interval in which descriptors change
   only counts against favoring the first or the last if it would with either descriptor of each.
 - An input that isn't scored is a whole row: every history with its name has one size and one

@@ -81,8 +81,8 @@ samples, which is 10ms by default. The exit code is 1 for a failure, and 2 for a
   read". So does a file that's open but isn't an input. If that grows, it counts against the true
   habit, and can change the best fit, so leave it out with `--only`.
 - The difference between a settings file and a starved file that never grows. Neither is evidence.
-- A seek forward, which looks like a read. With `--only` so does a write, but only while the file has
-  no descriptor that only reads.
+- A seek forward, which looks like a read. With `--only` so does a write, but only while the file
+  has no descriptor that only reads.
 - Which descriptor the collector reads a file through, if it has several and none is ahead yet.
 - A file that's opened and closed again between two samples, or a descriptor that it only had then.
 - That a file stayed open, if it changes descriptor during both of a sample's two tries. Its history
@@ -90,9 +90,23 @@ samples, which is 10ms by default. The exit code is 1 for a failure, and 2 for a
 - A truncation, if by the next sample neither the size nor the position is lower than it was. The
   same goes for a new file that gets a deleted one's inode between two samples.
 
-Watching 48 inputs took a sixth of one core. A 12-hour trace of them took 420 MB, and its report 15
-seconds and 140 MB of memory. Memory grows while an input that keeps growing is left unread, and by
-up to 8 bytes a sample while a stay is longer than the limit that's been seen so far.
+## Time and memory
+Watching 48 inputs took a sixth of one core. `watch` and `report` keep every sample in memory, and
+analyze them at the end, so a long watch takes some seconds to print its report. These are the
+figures for `report` on 12 hours of 48 inputs, sampled every 10ms. `test/scale.py 12` makes nights
+like the first.
+
+| The night | Trace | Time | Memory |
+|-|-:|-:|-:|
+| 3 inputs change in each sample, and one is starved all night | 380 MB | 14s | 77 MB |
+| 4 grow in each sample, and the collector reads half of what arrives | 580 MB | 20s | 196 MB |
+| 12 grow by random amounts and are read in each sample | 1.5 GB | 25s | 186 MB |
+| 32 do | 3.8 GB | 41s | 438 MB |
+| All 48 do | 5.6 GB | 72s | 637 MB |
+
+An input's change costs one byte if it's like the last, and up to about six if not. Each arrival
+costs about ten more while it's unread, and a sample up to 8 while a stay is longer than the limit
+that's been seen so far. If nearly every input changes in every sample, use a longer `--interval`.
 
 ## What's proved and what's tested
 Proved of a model collector, in src/collector_model.stet. It runs the program's own histories beside
@@ -118,10 +132,12 @@ Proved of the program:
 - A file that's truncated, replaced, rewound or closed is no evidence in that interval. If it's
   still open, its new history and its replayed backlog are made from that sample alone. A row's
   longest wait is that of a single history.
-- In each interval, with or without cuts, the replay gets the same arrivals and reads as much as the
-  collector did, or all that it has if that's less or the sample shows nothing unread. That leaves
-  out what was read from a file in the interval that cuts it. While an input waits there, no other
-  gets more than one turn.
+- A history goes on if any descriptor in the next sample continues it and no other history. It keeps
+  its place in fair turns, and its wait and its bytes read don't depend on the descriptor.
+- In each interval, with or without cuts and moves, the replay gets the same arrivals and reads as
+  much as the collector did, or all that it has if that's less or the sample shows nothing unread.
+  That leaves out what was read from a file in the interval that cuts it. While a history waits
+  there, no other gets more than one turn.
 - The whole replay uses one size of turn, and choosing that size gives the very same analysis.
 - A look at the collector's files never fails because one of them can't be examined.
 
@@ -131,13 +147,16 @@ Only tested:
 - That the other habits do get blamed, and that the limit is no higher than it should be. All five
   scores are compared with plain models, on nights with cuts, and real processes with each habit are
   recognized.
+- Which inputs aren't scored, and that a file that never changes makes no difference to a score.
+- That no choice of descriptors changes a row's real figures, including its lag and its `unread`.
 - That a collector which chooses ahead of its read, simulated or real, is only blamed for a choice
   that was out of date when a sample fell.
 - That letting a stay go on through an empty sample only ever excuses an interval. The program's
   verdict on each interval is compared with a model of the stricter rule.
-- Lags, the size of a fair turn, and the rest of each row, including that it takes the longest of
-  its histories' waits, against plain models.
+- Lags, the size of a fair turn, the longest stretch with no read, and the rest of each row,
+  including that it takes the longest of its histories' waits, against plain models.
 - That the best fit's line names no other habit, who's left waiting far longer, and the rest of the
   report's text.
-- The rest of reading /proc, including files that are renamed or open twice and threads that exit,
-  and the trace format.
+- The rest of reading /proc, including files that are renamed, reopened or open twice, descriptors
+  that write and threads that exit.
+- The trace format, and that the samples kept in memory come back as they were.
