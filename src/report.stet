@@ -143,8 +143,8 @@ fn stall_line(
     return ""
   }
 
-  waiting = instruments.filter(instrument => stall.waiting.has(instrument.name))
-  "The collector read nothing for {seconds(stall.length)} while {names_of(waiting, folder)} waited.\n"
+  names = names_of(instruments.filter(row => stall.waiting.has(row.name)), folder)
+  "The collector read nothing for {seconds(stall.length)} while {names} waited.\n"
 }
 
 fn names_of(instruments: [Instrument], folder: Str) -> Text {
