@@ -145,3 +145,11 @@ test "what's appended through one descriptor isn't read through another" with sc
       == "camera   3     0     130        2.000s   2.000s       2.000s   2.000s  never read"
   })
 }
+
+test "a pause may be shorter than the clock's tick" with scenarios {
+  with_collector(() => {
+    options = each("--interval 1s --for 2us", "--interval 2us --for 5ms")
+    result = run_command("watch 42 {options}")
+    expect result.exit_code == 0 and result.stdout.starts_with("2 inputs in /data/, ")
+  })
+}
