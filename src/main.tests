@@ -153,3 +153,13 @@ test "a pause may be shorter than the clock's tick" with scenarios {
     expect result.exit_code == 0 and result.stdout.starts_with("2 inputs in /data/, ")
   })
 }
+
+type Micros = Int where 1 <= it <= 3000
+
+test "a recording's samples are in order, whatever its pauses" (interval: Micros, duration: Micros)
+    with scenarios {
+  with_collector(() => {
+    recording = run_command("record 42 --interval {interval}us --for {duration}us")
+    expect run_command("report -", input: recording.stdout).exit_code == 0
+  })
+}
