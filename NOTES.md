@@ -91,6 +91,7 @@
   counts it. Such a sample can misplace a read by an interval, against rule 2.
 - If a look over /proc misses an input that the last sample had, or its descriptors that only read,
   a second look is taken in its place.
+- A sample is dropped if the clock hasn't moved since the last one.
 - A process is running until its last thread exits, even if the main one goes first.
 - A descriptor that can't be examined is left out, with one warning.
 - After a damaged line in a trace, or a failure during a watch, what came before is still reported,

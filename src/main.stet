@@ -43,8 +43,15 @@ ReportOptions is cli.Cli { turn as "--turn BYTES" }
 fn each_sample(pid: Pid, options: SamplingOptions, handle: fn(Sample) fails io.Error) {
   process = Process.find(pid) else fail error.other("no process {pid} is running")
   var sampler = Sampler.new(process, options.only), has_seen_input = false
+  var latest_at: Duration? = none
   sockets.receive_signals([:int, :term, :hup], signals => {
     while sampler.sample() is some(sample) {
+      // A pause can be shorter than the clock's tick, and no two samples may have the same time.
+      if sample.at == latest_at {
+        if signals.next(wait: 1ms) is none { continue } else { break }
+      }
+
+      latest_at = sample.at
       handle(sample)
       if not sample.readings.is_empty() { has_seen_input = true }
 
