@@ -1,18 +1,9 @@
 # Notes
 
 ## Open questions about the spec
-- **Where in fair turns does a new history go, if a file that has moved away still holds its
-  descriptor's place?** Just before that file. If it went after, a stream of new files on one
-  descriptor could each come next, and pass the others over for ever.
-- **Does a file keep its place, if it's rewound and changes descriptor in one interval?** No. That's
-  a close and an open, so its new history goes by the new descriptor, and may get a turn in the same
-  round as the old one did. The alternative is to let the place reach across that cut.
-- **Should a descriptor that writes count again, once its file's last reader is closed?** With
-  `--only` it does, and the history goes on there if it's no further back. So what it has written
-  then looks like one read. The alternative is to ignore such a file until a reader is opened again.
-- **Do a minute and 500 MB have to cover the very busiest night?** They don't, if nearly all of the
-  48 inputs change by a random amount every 10ms. README.md has the figures. No packing could cover
-  every such night, so the alternative is to write a file, or to read a trace twice.
+- **If two of a row's histories wait at the same time, does `why` count that time twice?** Yes. Each
+  wait adds its length to the total, and what was read meanwhile to the second table. So the total
+  can pass the samples' span. The alternative is to count each moment, and each byte, once.
 
 ## Rules that must always hold
 1. An input is only said to wait while it has unread bytes.
@@ -35,9 +26,14 @@
 10. A report that names a size of turn is exactly the report that `--turn` with that size gives.
 11. Moving a file to another descriptor between two samples changes none of its real waits, lags or
     byte counts.
+12. Bytes count as read meanwhile only if they were certainly read during that wait.
+13. On the same samples, `why` and `report` give an input the same longest wait.
+14. The output for a part of a night is exactly that for a trace of only its samples.
+15. A report never fails for lack of a size of turn.
 
 ## Other rules
-- A 12-hour night of 48 inputs may take up to a minute and 500 MB to report on.
+- A 12-hour night of 48 inputs may take up to a minute and 500 MB, for `report` or for `why`. That
+  needn't cover a night on which nearly all of them change by a random amount every 10ms.
 - "The first" file is the one with the lowest descriptor. An interval in which descriptors change
   only counts against favoring the first or the last if it would with either descriptor of each.
 - An input that isn't scored is a whole row: every history with its name has one size and one
@@ -50,7 +46,8 @@
   readable files that match, even if they're open for writing too. A pattern with a slash is matched
   against the whole path, and any other against the file's name. An open file that's renamed to
   match becomes an input then. While a file has a descriptor that only reads, under any name, its
-  descriptors that can write are ignored.
+  descriptors that can write are ignored. They count again once its last reader is closed, and the
+  history goes on there if it's no further back, so what they've written looks like one read.
 - A file that's open on several descriptors is one input, at the position that's furthest along. It
   goes by the descriptor that was furthest along when it was first seen, or the lowest of those,
   until that one is closed. Its row shows its latest descriptor.
@@ -81,7 +78,10 @@
   were just cut or opened, so has the replay.
 - Fair turns go in order of the descriptor that each history began on. One that begins on a
   descriptor just as another ends there takes over its place, and if nothing is read in that
-  interval, what was left of its turn.
+  interval, what was left of its turn. If a file that has moved away still holds the descriptor's
+  place, the new history goes just before it, so that a stream of new files can't hold up the round.
+- A file that's rewound and changes descriptor in one interval is closed and opened. Its new history
+  goes by the new descriptor, and may get a turn in the same round as the old one did.
 - An input is "left waiting far longer" if its longest wait is more than twice this: the longest
   wait of any input under fair turns, plus two average intervals.
 - "The collector read nothing" goes by the reads that histories show, so what's read from a file in
@@ -96,3 +96,15 @@
 - A descriptor that can't be examined is left out, with one warning.
 - After a damaged line in a trace, or a failure during a watch, what came before is still reported,
   and the exit code is 1. It's also 1 if a watch or a recording never saw an input.
+- A sample is in a part if its own time, rounded down to a millisecond, is within `--from` and
+  `--to`, ends included. A part with no sample prints nothing, and the exit code is 1.
+- Damage after a sample that's later than the part is ignored. Any other is given with the trace's
+  own line number, even if it's before the part. A damaged line is no sample, whatever its time.
+- For `why`, a wait that only one sample shows isn't counted. Waits are ranked and added up by their
+  exact lengths, and the earliest of equals comes first. Of two that also begin together, one that's
+  read comes before one whose history ends.
+- "Meanwhile" is what other histories read between a wait's first and last samples, added up by row,
+  even if that's the waiting input's own row. Nothing counts as read from a file in the interval
+  that opens or cuts it, so that doesn't end a pause either.
+- `why` takes its INPUT as a full path first, and else as a name that the report shows. If control
+  characters make the report show several names alike, it takes the full path to choose one.
