@@ -12,9 +12,9 @@ import ./trace
 
 // Infers how a collector chooses among its open files, and shows which of them it leaves waiting.
 type Command =
-  | watch(pid: Pid, WatchOptions)                 // sample a process, and then report on it
-  | record(pid: Pid, SamplingOptions)             // sample a process, and print a trace
-  | report(trace: cli.FileOrDash, ReportOptions)  // report on a trace, or with -, standard input
+  | watch(pid: Pid, WatchOptions)                // sample a process, and then report on it
+  | record(pid: Pid, SamplingOptions)            // sample a process, and print a trace
+  | report(trace: cli.FileOrDash, TraceOptions)  // report on a trace, or with -, standard input
 
 type PositiveDuration = Duration where it > 0s, "has to be more than 0s"
 
@@ -30,6 +30,13 @@ data ReportOptions {
   turn: TurnSize?,  // how much a fair turn reads, if not the size that's inferred
 }
 
+data Part {
+  from: Duration = 0s,  // leave out the samples before this time in the trace
+  to: Duration?,        // leave out those after this time
+} where from <= (to else from), "--from is later than --to"
+
+data TraceOptions { part: Part, reporting: ReportOptions }
+
 Command is cli.Cli
 
 SamplingOptions is cli.Cli {
@@ -38,6 +45,12 @@ SamplingOptions is cli.Cli {
 
 WatchOptions is cli.Cli
 ReportOptions is cli.Cli { turn as "--turn BYTES" }
+Part is cli.Cli { from as "--from TIME", to as "--to TIME" }
+TraceOptions is cli.Cli
+
+// A sample goes by its time as that's printed, so that a printed time can be typed back.
+fn Part.has_begun_at(self, at: Duration) -> Bool { @from <= at.ms() * 1ms }
+fn Part.is_over_at(self, at: Duration) -> Bool { @to is some(to) and to < at.ms() * 1ms }
 
 // Samples until the time is up, the process ends or a signal says to stop.
 fn each_sample(pid: Pid, options: SamplingOptions, handle: fn(Sample) fails io.Error) {
@@ -84,20 +97,41 @@ fn print_report(night: Night, options: ReportOptions) {
   if night.samples > 0 { io.write_stdout(report.render(night.analysis(options.turn))) }
 }
 
-// A recorder that was killed may leave half a line, so what comes before damage is still reported.
-fn report_trace(path: Path?, options: ReportOptions) -> u8 {
-  var night = Night.new(), decoder = trace.Decoder.new()
+// Passes `show` the part's samples, if it has any. A recorder that was killed may leave half a
+// line, so what comes before damage is still shown.
+fn show_trace(path: Path?, part: Part, show: fn(Night) -> u8 fails io.Error) -> u8 {
+  var night = Night.new(), decoder = trace.Decoder.new(), line_number = 0
   io.reader_or_stdin(path).each_line(line => {
+    line_number += 1
     decoder.decode(line)
-    night.add(decoder.sample)
-  }) catch trace.Damage(damage) {
-    print_report(night, options)
-    return io.report(1, "unserved: stopped at line {night.samples + 1} of the trace: {damage}")
+    if part.is_over_at(decoder.sample.at) { fail PartIsOver {} }
+    if part.has_begun_at(decoder.sample.at) { night.add(decoder.sample) }
+  }) catch e {
+    match e {
+      PartIsOver(_) => {}
+      io.Error(failure) => fail failure
+      trace.Damage(damage) => {
+        if night.samples > 0 { _ = show(night) }
+        return io.report(1, "unserved: stopped at line {line_number} of the trace: {damage}")
+      }
+    }
   }
 
-  if night.samples == 0 { return io.report(1, "unserved: the trace has no samples") }
-  print_report(night, options)
-  0
+  if line_number == 0 { return io.report(1, "unserved: the trace has no samples") }
+  if night.samples == 0 {
+    return io.report(1, "unserved: that part of the trace has no samples")
+  }
+
+  show(night)
+}
+
+type PartIsOver {}
+
+fn report_trace(path: Path?, options: TraceOptions) -> u8 {
+  show_trace(path, options.part, night => {
+    print_report(night, options.reporting)
+    0
+  })
 }
 
 fn run(command: Command) -> u8 {

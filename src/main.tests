@@ -1,6 +1,10 @@
+import random
 import sim
 import server/scenarios { CommandResult, main_host, run_command, start_command, wait }
 import ./fake_proc { open_as, set_position, set_size, set_status, start_process }
+import ./habits { Habit }
+import ./script { scripted }
+import ./telescope { each_night_of_cuts, samples_of }
 
 // The collector reads camera, whose descriptor is lower, while the guider's bytes lie unread.
 const night_trace = """
@@ -161,5 +165,124 @@ test "a recording's samples are in order, whatever its pauses" (interval: Micros
   with_collector(() => {
     recording = run_command("record 42 --interval {interval}us --for {duration}us")
     expect run_command("report -", input: recording.stdout).exit_code == 0
+  })
+}
+
+fn trace_of(samples: [Sample]) -> Text {
+  var encoder = trace.Encoder.new(), text = ""
+  for sample in samples { text += encoder.encode(sample) }
+  text
+}
+
+test "a part of a night leaves out the stall that hid who was late" with scenarios {
+  script = ". . . . . . a10,b10 a+90,b+10 " + "a10 ".repeat(9) + "b10"
+  with_tool(() => {
+    expect run_command("report - --from 7s", input: trace_of(scripted([10, 10], script)))
+      == CommandResult {
+        stdout: """
+          2 inputs in /n/, 12 samples over 11.000s
+
+          Best fit: a tie between draining one file, favoring the first and favoring the fullest
+
+          habit                 explains  of  share
+          draining one file            9   9   100%
+          favoring the first           9   9   100%
+          favoring the fullest         9   9   100%
+          taking turns                 1   9    11%
+          favoring the last            0   9     0%
+
+          input  fd  read  unread  longest wait  if fair  longest lag  if fair
+          a.dat   3    90       0        0.000s   1.000s       8.000s   9.000s
+          b.dat   4    10       0        9.000s   1.000s       9.000s   1.000s
+
+          Under fair turns of 10 bytes, the longest wait would be 1.000s.
+          Left waiting far longer: b.dat
+
+          """,
+      }
+  })
+}
+
+// b.dat waits three times.
+fn three_waits() -> List<Sample> {
+  scripted(
+    [0, 0, 0],
+    "a+3000,a500,b+40 a1000,c+300 a1000,b+20 a500,c100 b60,c200 b+20 . . . c+50,c50 a+3000,b20 "
+      + "a1000,b+10 a1000",
+  )
+}
+
+const half_a_line = `{"at":14000400,"mov`
+
+test "damage within a part has the trace's own line number" with scenarios {
+  with_tool(() => {
+    damaged = trace_of(three_waits()[..6]) + half_a_line
+    result = run_command("report - --from 2s --to 1m", input: damaged)
+    expect result.exit_code == 1 and result.stderr.starts_with("unserved: stopped at line 7 ")
+    expect result.stdout == """
+      3 inputs in /n/, 4 samples over 3.000s
+
+      Best fit: a tie between draining one file and favoring the fullest
+
+      habit                 explains  of  share
+      draining one file            2   2   100%
+      favoring the fullest         2   2   100%
+      taking turns                 1   2    50%
+      favoring the first           1   2    50%
+      favoring the last            0   2     0%
+
+      input  fd   read  unread  longest wait  if fair  longest lag  if fair
+      a.dat   3  1,500       0        0.000s   0.000s       1.000s   2.000s
+      b.dat   4     60       0        2.000s   0.000s       2.000s   0.000s
+      c.dat   5    300       0        1.000s   0.000s       2.000s   0.000s
+
+      Under fair turns of 100 bytes, the longest wait would be 0.000s.
+      Left waiting far longer: nobody
+
+      """
+  })
+}
+
+test "damage is only ignored after a sample that's later than the part" with scenarios {
+  with_tool(() => {
+    damaged = night_trace + each(half_a_line, `{"at":9000000,"closed":[8]}`)
+    expect run_command("report - --to 3.999s", input: damaged)
+      == run_command("report night --to 3s")
+
+    whole = run_command("report -", input: damaged)
+    expect whole.exit_code == 1 and run_command("report - --to 4s", input: damaged) == whole
+    expect run_command("report - --from 5s", input: damaged)
+      == CommandResult { exit_code: 1, stderr: whole.stderr }
+  })
+}
+
+test "a part has to have a sample, and can't end before it begins" with scenarios {
+  with_tool(() => {
+    expect run_command("report night --from 0s --to 0s").stdout.contains(" 1 sample over 0.000s")
+    expect run_command("report night " + each("--from 4.001s", "--from 1.1s --to 1.9s"))
+      == CommandResult { exit_code: 1, stderr: "unserved: that part of the trace has no samples\n" }
+
+    wrong = each("report night --from 2s --to 1s", "report night --to=-1s", "watch 42 --from 1s")
+    result = run_command(wrong)
+    expect result.exit_code == 2 and result.stdout == ""
+  })
+}
+
+test "a part gives the output for a trace of only its samples" (habit: Habit, seed: Int)
+    with scenarios {
+  // Several samples may fall in one millisecond, and some are right at its start.
+  var samples = samples_of(habit, each_night_of_cuts(seed)), rng = random.new(seed), micros = 0
+  for edit sample in samples {
+    micros += [1, 249, 250, 500, 1000, 4000][rng.below(6)]
+    sample.at = micros * 1us
+  }
+
+  ends = List.filled_by(2, _ => samples[rng.below(samples.size)].at.micros() / 1000).sorted()
+  only = samples.filter(sample => ends[0] * 1000 <= sample.at.micros() < (ends[1] + 1) * 1000)
+  part = "--from 0.{ends[0].zero_pad(3)}s --to {ends[1]}ms"
+  with_tool(() => {
+    expected = run_command("report -", input: trace_of(only))
+    expect expected.exit_code == 0
+    expect run_command("report - {part}", input: trace_of(samples)) == expected
   })
 }
