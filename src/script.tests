@@ -56,8 +56,12 @@ fn sample_of(files: [File], at: Duration) -> Sample {
   sample
 }
 
-pub fn analyzed(samples: [Sample], turn: TurnSize? = none) -> Analysis {
+pub fn night_of(samples: [Sample]) -> Night {
   var night = Night.new()
   for sample in samples { night.add(sample) }
-  night.analysis(turn)
+  night
+}
+
+pub fn analyzed(samples: [Sample], turn: TurnSize? = none) -> Analysis {
+  night_of(samples).analysis(turn)
 }

@@ -5,8 +5,9 @@ import ./analysis { Instrument }
 import ./habits { Habit }
 import ./report
 import ./sample { Reading, Sample }
-import ./script { analyzed }
+import ./script { analyzed, night_of }
 import ./telescope { Event, each_night_of_cuts, samples_of }
+import ./waits { Ending, Wait }
 
 // One history, whose readings begin at the sample `first`. Samples are a second apart.
 data Run {
@@ -288,5 +289,105 @@ test "the longest stall has a line, if it's long enough" (followed: Habit, seed:
       == "The collector read nothing for {length}.000s while {named.join(", ")} waited."
   } else {
     expect last_line.starts_with("Left waiting far longer: ")
+  }
+}
+
+fn Run.name(self) -> Text { @readings[0].name }
+
+// A night on which samples come unevenly, and files may share a name or change theirs.
+fn uneven_night(followed: Habit, seed: Int) -> List<Sample> {
+  var samples = samples_of(followed, each_night_of_cuts(seed)), rng = random.new(seed), at = 0s
+  var names = List.filled_by(4, _ => rng.below(4))
+  for edit sample in samples {
+    at += [1s, 1s, 2s, 1500us][rng.below(4)]
+    sample.at = at
+    if rng.below(10) == 0 { names[rng.below(4)] = rng.below(4) }
+    for _, edit reading in sample.readings {
+      reading.name = "/data/{names[reading.file.inode % 100]}"
+    }
+  }
+
+  samples
+}
+
+// The first and last samples of each wait, by a search of every pair.
+fn Run.waits(self) -> List<(Int, Int)> {
+  var found = List<(Int, Int)>()
+  for start in @first..@last() {
+    for end in start + 1..=@last() {
+      if not @waits_through(start, end) { break }
+      if not @waits_through(start - 1, end) and not @waits_through(start, end + 1) {
+        found.push((start, end))
+      }
+    }
+  }
+
+  found
+}
+
+fn Run.waits_through(self, start: Int, end: Int) -> Bool {
+  @is_in(start) and @is_in(end) and @unread(start) > 0 and @position(start) == @position(end)
+}
+
+fn longest_pause(samples: [Sample], runs: [Run], start: Int, end: Int) -> Duration {
+  var longest = 0s
+  for first in start..end {
+    for at in first..end {
+      if runs.any(run => run.spans(at) and run.read(at) > 0) { break }
+      longest = max(longest, samples[at + 1].at - samples[first].at)
+    }
+  }
+
+  longest
+}
+
+fn waits_of(name: Str, samples: [Sample]) -> List<Wait> {
+  runs = runs_of(samples)
+  var found = List<Wait>()
+  for run in runs.filter(run => run.name() == name) {
+    for (start, end) in run.waits() {
+      ending: Ending = if end == samples.size - 1 {
+        :still_waiting
+      } else if end == run.last() {
+        :history_ended
+      } else {
+        :read
+      }
+
+      found.push(Wait {
+        from: samples[start].at,
+        length: samples[end].at - samples[start].at,
+        longest_pause: longest_pause(samples, runs, start, end),
+        ending,
+      })
+    }
+  }
+
+  found.sorted_by(wait => (-wait.length, wait.from, wait.ending != :read))
+}
+
+test "a row's waits are those of all its histories" (followed: Habit, seed: Int) {
+  samples = uneven_night(followed, seed)
+  night = night_of(samples)
+  for row, name in night.names() {
+    expected = waits_of(name, samples)
+    for top in [1, 3, 1000] {
+      tally = night.waits(row, top).tally
+      expect tally.listed() == expected.first_items(top)
+      expect tally.count == expected.size
+      expect tally.total.micros() == expected.sum(wait => wait.length.micros())
+    }
+  }
+}
+
+test "why and the report have the same rows and longest waits" (followed: Habit, seed: Int) {
+  night = night_of(uneven_night(followed, seed))
+  analysis = night.analysis()
+  rows = analysis.instruments().sorted_by(row => row.name[..])
+  expect night.names() == rows.map(row => copy row.name)
+  for at, row in rows {
+    found = night.waits(at, top: 1)
+    expect (found.tally.listed().first()?.length else 0s) == row.longest_wait
+    expect found.elapsed == analysis.elapsed
   }
 }

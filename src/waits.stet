@@ -1,0 +1,145 @@
+// Takes samples one at a time, and keeps the waits of one of the report's rows.
+import ./history { Activity, History }
+import ./sample { Input, Sample }
+
+pub type Top = Int where 1 <= it
+
+// A position in the list of all the inputs' names.
+pub type Row = Size
+
+pub table Ending | title: Str {
+  read           | "read"
+  history_ended  | "history ended"
+  still_waiting  | "still waiting"
+}
+
+// A wait that's over, or that the last sample still shows.
+pub data Wait {
+  from: Duration,  // the time of its first sample
+  length: Duration,
+  longest_pause: Duration,  // its longest stretch in which no input is read
+  ending: Ending,
+}
+
+// Whether it's the longer, or the earlier of equals.
+fn Wait.is_listed_before(self, other: Wait) -> Bool {
+  (other.length, @from, Int(@ending)) < (@length, other.from, Int(other.ending))
+}
+
+data OpenWait { from: Duration, length: Duration = 0s, longest_pause: Duration = 0s }
+
+// An open history. It only has a wait if it's of the chosen row.
+data Track { history: History, row: Row, wait: OpenWait? = none }
+
+// The waits that have ended.
+pub type Tally {
+  pub readonly count: Size = 0,
+  pub readonly total: Duration = 0s,
+  top: Top,
+  longest: Heap<Wait> = Heap(),  // The next to be dropped comes first.
+}
+
+fn Tally.add(edit self, wait: OpenWait, ending: Ending) {
+  OpenWait { from, length, longest_pause } = wait
+  @count += 1
+  @total += length
+
+  @longest.push(Wait { from, length, longest_pause, ending }, (a, b) => b.is_listed_before(a))
+  if @longest.size > @top { @longest.pop((a, b) => b.is_listed_before(a)) }
+}
+
+pub fn Tally.listed(self) -> List<Wait> {
+  var waits = copy @longest.unordered()
+  waits.sort_with((a, b) => a.is_listed_before(b))
+  waits
+}
+
+pub type Waits {
+  pub readonly names: Set<Text>,
+  pub readonly row: Row,
+  pub readonly elapsed: Duration = 0s,
+  pub readonly tally: Tally,
+  latest_at: Duration? = none,
+  idle_since: Duration = 0s,  // the last sample that showed a read
+  open: List<Track> = [],
+}
+
+// The names are those of all the histories that the samples will show.
+pub fn Waits.new(names: [Text], row: Row, top: Top) -> Waits {
+  Waits { names: Set.of(names), row, tally: Tally { top } }
+}
+
+// Each sample has to be later than the one before.
+pub fn Waits.add(edit self, sample: Sample) {
+  if @latest_at is some(previous) { @elapsed += sample.at - previous }
+  @latest_at = sample.at
+
+  @follow_files(sample)
+  interval = @continue_histories(sample)
+  if interval.any(input => input.was_read()) { @idle_since = sample.at }
+  for at in 0..@open.size {
+    if @open[at].row == @row { @time_wait(at, sample.at, interval) }
+  }
+
+  @begin_histories(sample)
+}
+
+// Comes after the last sample.
+pub fn Waits.finish(edit self) {
+  for track in take replace(edit @open, []) {
+    if track.wait is some(wait) { @tally.add(wait, :still_waiting) }
+  }
+}
+
+// Puts each history that goes on at its descriptor in the sample, and ends the others.
+fn Waits.follow_files(edit self, sample: Sample) {
+  if @open.all(track => sample.continues(track.history.descriptor, track.history.latest)) { return }
+
+  successors = sample.successors(@open.map(track => {
+    Input { descriptor: track.history.descriptor, latest: track.history.latest }
+  }))
+
+  for at, successor in reverse successors {
+    if successor is some(descriptor) {
+      @open[at].history.move_to(descriptor)
+    } else if @open.swap_remove(at).wait is some(wait) {
+      @tally.add(wait, :history_ended)
+    }
+  }
+}
+
+// Returns what each history has done.
+fn Waits.continue_histories(edit self, sample: Sample) -> List<Activity> {
+  var interval = List<Activity>()
+  interval.reserve(@open.size)
+  for edit track in @open {
+    reading = sample.readings[track.history.descriptor]
+    interval.push(track.history.advance(sample.at, reading) else panic("the others have ended"))
+  }
+
+  interval
+}
+
+fn Waits.time_wait(edit self, at: Int, now: Duration, interval: [Activity]) {
+  length = interval[at].wait
+  if length == 0s {
+    if @open[at].wait.take() is some(wait) { @tally.add(wait, :read) }
+    return
+  }
+
+  var wait = @open[at].wait.take() else OpenWait { from: now - length }
+  wait.length = length
+  wait.longest_pause = max(wait.longest_pause, min(now - @idle_since, length))
+  @open[at].wait = wait
+}
+
+fn Waits.begin_histories(edit self, sample: Sample) {
+  if @open.size == sample.readings.size { return }
+
+  continued = Set.of(@open.map(track => track.history.descriptor))
+  for descriptor, reading in sample.readings {
+    if continued.has(descriptor) { continue }
+    row = @names.position(reading.name) else panic("every history's name was given")
+    @open.push(Track { history: History.new(descriptor, sample.at, reading), row })
+  }
+}
