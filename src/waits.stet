@@ -19,6 +19,8 @@ pub data Wait {
   length: Duration,
   longest_pause: Duration,  // its longest stretch in which no input is read
   ending: Ending,
+  most_read: List<Row>,  // those that are tied for the most read meanwhile, in order
+  most_bytes: i128,      // what each of them had read
 }
 
 // Whether it's the longer, or the earlier of equals.
@@ -26,7 +28,12 @@ fn Wait.is_listed_before(self, other: Wait) -> Bool {
   (other.length, @from, Int(@ending)) < (@length, other.from, Int(other.ending))
 }
 
-data OpenWait { from: Duration, length: Duration = 0s, longest_pause: Duration = 0s }
+data OpenWait {
+  from: Duration,
+  length: Duration = 0s,
+  longest_pause: Duration = 0s,
+  meanwhile: Map<Row, i128> = Map(),  // the bytes of each row that was read
+}
 
 // An open history. It only has a wait if it's of the chosen row.
 data Track { history: History, row: Row, wait: OpenWait? = none }
@@ -35,16 +42,21 @@ data Track { history: History, row: Row, wait: OpenWait? = none }
 pub type Tally {
   pub readonly count: Size = 0,
   pub readonly total: Duration = 0s,
+  pub readonly meanwhile: Map<Row, i128> = Map(),  // added up over all of them, listed or not
   top: Top,
   longest: Heap<Wait> = Heap(),  // The next to be dropped comes first.
 }
 
 fn Tally.add(edit self, wait: OpenWait, ending: Ending) {
-  OpenWait { from, length, longest_pause } = wait
+  OpenWait { from, length, longest_pause, meanwhile } = wait
   @count += 1
   @total += length
+  for row, bytes in meanwhile { @meanwhile.get_or_insert(row, 0) += bytes }
 
-  @longest.push(Wait { from, length, longest_pause, ending }, (a, b) => b.is_listed_before(a))
+  most_bytes = meanwhile.values().max() else 0
+  most_read = meanwhile.filter_map((row, bytes) => if bytes == most_bytes { row } else { none })
+  ended = Wait { from, length, longest_pause, ending, most_read: most_read.sorted(), most_bytes }
+  @longest.push(ended, (a, b) => b.is_listed_before(a))
   if @longest.size > @top { @longest.pop((a, b) => b.is_listed_before(a)) }
 }
 
@@ -130,6 +142,10 @@ fn Waits.time_wait(edit self, at: Int, now: Duration, interval: [Activity]) {
   var wait = @open[at].wait.take() else OpenWait { from: now - length }
   wait.length = length
   wait.longest_pause = max(wait.longest_pause, min(now - @idle_since, length))
+  for i, other in interval {
+    if other.was_read() { wait.meanwhile.get_or_insert(@open[i].row, 0) += other.read }
+  }
+
   @open[at].wait = wait
 }
 

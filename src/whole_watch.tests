@@ -7,7 +7,7 @@ import ./report
 import ./sample { Reading, Sample }
 import ./script { analyzed, night_of }
 import ./telescope { Event, each_night_of_cuts, samples_of }
-import ./waits { Ending, Wait }
+import ./waits { Ending, Row, Wait }
 
 // One history, whose readings begin at the sample `first`. Samples are a second apart.
 data Run {
@@ -341,10 +341,24 @@ fn longest_pause(samples: [Sample], runs: [Run], start: Int, end: Int) -> Durati
   longest
 }
 
-fn waits_of(name: Str, samples: [Sample]) -> List<Wait> {
+// What the other histories of each row read between two samples.
+fn read_meanwhile(names: [Text], runs: [Run], waiting: Int, start: Int, end: Int) -> List<Int> {
+  var bytes = List.filled(names.size, 0)
+  for i, run in runs {
+    (first, last) = (max(start, run.first), min(end, run.last()))
+    row = names.find(run.name()) else panic("every history has a row")
+    if i != waiting and first < last { bytes[row] += run.position(last) - run.position(first) }
+  }
+
+  bytes
+}
+
+// The row's waits in the order that they're listed, and what each row read during all of them.
+fn waits_of(name: Str, names: [Text], samples: [Sample]) -> (List<Wait>, Map<Row, i128>) {
   runs = runs_of(samples)
-  var found = List<Wait>()
-  for run in runs.filter(run => run.name() == name) {
+  var found = List<Wait>(), meanwhile = Map<Row, i128>()
+  for i, run in runs {
+    if run.name() != name { continue }
     for (start, end) in run.waits() {
       ending: Ending = if end == samples.size - 1 {
         :still_waiting
@@ -354,27 +368,37 @@ fn waits_of(name: Str, samples: [Sample]) -> List<Wait> {
         :read
       }
 
+      bytes = read_meanwhile(names, runs, i, start, end)
+      var most_read = List<Row>()
+      for row, read in bytes {
+        if read == 0 { continue }
+        meanwhile.get_or_insert(row, 0) += read
+        if bytes.all(other => other <= read) { most_read.push(row) }
+      }
+
       found.push(Wait {
         from: samples[start].at,
         length: samples[end].at - samples[start].at,
         longest_pause: longest_pause(samples, runs, start, end),
         ending,
+        most_read,
+        most_bytes: bytes.max() else 0,
       })
     }
   }
 
-  found.sorted_by(wait => (-wait.length, wait.from, wait.ending != :read))
+  (found.sorted_by(wait => (-wait.length, wait.from, wait.ending != :read)), meanwhile)
 }
 
 test "a row's waits are those of all its histories" (followed: Habit, seed: Int) {
   samples = uneven_night(followed, seed)
   night = night_of(samples)
   for row, name in night.names() {
-    expected = waits_of(name, samples)
+    (expected, meanwhile) = waits_of(name, night.names(), samples)
     for top in [1, 3, 1000] {
       tally = night.waits(row, top).tally
       expect tally.listed() == expected.first_items(top)
-      expect tally.count == expected.size
+      expect tally.count == expected.size and tally.meanwhile == meanwhile
       expect tally.total.micros() == expected.sum(wait => wait.length.micros())
     }
   }
