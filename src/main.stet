@@ -9,12 +9,15 @@ import ./report
 import ./sample { Sample }
 import ./sampler { Sampler }
 import ./trace
+import ./waits { Top }
+import ./why
 
 // Infers how a collector chooses among its open files, and shows which of them it leaves waiting.
 type Command =
-  | watch(pid: Pid, WatchOptions)                // sample a process, and then report on it
-  | record(pid: Pid, SamplingOptions)            // sample a process, and print a trace
+  | watch(pid: Pid, WatchOptions)  // sample a process, and then report on it
+  | record(pid: Pid, SamplingOptions)  // sample a process, and print a trace
   | report(trace: cli.FileOrDash, TraceOptions)  // report on a trace, or with -, standard input
+  | why(trace: cli.FileOrDash, input: Text, WhyOptions)  // explain one input's waits
 
 type PositiveDuration = Duration where it > 0s, "has to be more than 0s"
 
@@ -37,6 +40,11 @@ data Part {
 
 data TraceOptions { part: Part, reporting: ReportOptions }
 
+data WhyOptions {
+  part: Part,
+  top: Top = 10,  // how many of the longest waits to list
+}
+
 Command is cli.Cli
 
 SamplingOptions is cli.Cli {
@@ -47,6 +55,7 @@ WatchOptions is cli.Cli
 ReportOptions is cli.Cli { turn as "--turn BYTES" }
 Part is cli.Cli { from as "--from TIME", to as "--to TIME" }
 TraceOptions is cli.Cli
+WhyOptions is cli.Cli { top as "--top N" }
 
 // A sample goes by its time as that's printed, so that a printed time can be typed back.
 fn Part.has_begun_at(self, at: Duration) -> Bool { @from <= at.ms() * 1ms }
@@ -134,11 +143,25 @@ fn report_trace(path: Path?, options: TraceOptions) -> u8 {
   })
 }
 
+fn explain_waits(path: Path?, input: Text, options: WhyOptions) -> u8 {
+  show_trace(path, options.part, night => {
+    row = match why.rows_called(input, night.names()) {
+      [only] => only
+      [] => return io.report(1, "unserved: no input is called {input}")
+      else => return io.report(1, "unserved: several inputs are shown as {input}. Give its path")
+    }
+
+    io.write_stdout(why.render(night.waits(row, options.top)))
+    0
+  })
+}
+
 fn run(command: Command) -> u8 {
   match command {
     :watch(pid, options) => watch(pid, options)
     :record(pid, options) => record(pid, options)
     :report(file, options) => report_trace(file.path(), options)
+    :why(file, input, options) => explain_waits(file.path(), input, options)
   }
 }
 

@@ -1,6 +1,7 @@
 import random
 import sim
 import server/scenarios { CommandResult, main_host, run_command, start_command, wait }
+import server/scenarios { write_file }
 import ./fake_proc { open_as, set_position, set_size, set_status, start_process }
 import ./habits { Habit }
 import ./script { scripted }
@@ -279,10 +280,124 @@ test "a part gives the output for a trace of only its samples" (habit: Habit, se
 
   ends = List.filled_by(2, _ => samples[rng.below(samples.size)].at.micros() / 1000).sorted()
   only = samples.filter(sample => ends[0] * 1000 <= sample.at.micros() < (ends[1] + 1) * 1000)
+  input = rng.below(4)
   part = "--from 0.{ends[0].zero_pad(3)}s --to {ends[1]}ms"
   with_tool(() => {
     expected = run_command("report -", input: trace_of(only))
     expect expected.exit_code == 0
     expect run_command("report - {part}", input: trace_of(samples)) == expected
+    expect run_command("why - {input} {part}", input: trace_of(samples))
+      == run_command("why - {input}", input: trace_of(only))
+  })
+}
+
+test "why lists an input's waits, and what was read meanwhile" with scenarios {
+  with_tool(() => {
+    write_file("waits", trace_of(three_waits()))
+    expect run_command("why waits " + each("b.dat", "/n/b.dat")) == CommandResult {
+      stdout: """
+        b.dat waited 3 times, for 8.000s of 13.000s.
+
+           from       to  waited  longest pause  then           most read meanwhile
+         6.000s  10.000s  4.000s         3.000s  read           c.dat (50 bytes)
+         1.000s   4.000s  3.000s         0.000s  read           a.dat (2,500 bytes)
+        12.000s  13.000s  1.000s         0.000s  still waiting  a.dat (1,000 bytes)
+
+        read meanwhile  bytes  share
+        a.dat           3,500    95%
+        c.dat             150     4%
+
+        """,
+    }
+  })
+}
+
+test "why lists the earliest of equals first, and names all that are tied" with scenarios {
+  script = "c20 a20 b10 c30 b10 a30 a1,c1 b10 b+5 a49,b5"
+  var samples = scripted([100, 30, 100], "c>3,a>4,b>5 " + script)
+  samples.remove_range(0, 1)
+  for edit sample in samples { sample.at -= 1s }
+  with_tool(() => {
+    expect run_command("why - b.dat --top 2", input: trace_of(samples)) == CommandResult {
+      stdout: """
+        b.dat waited 3 times, for 5.000s of 10.000s.
+
+          from      to  waited  longest pause  then  most read meanwhile
+        0.000s  2.000s  2.000s         0.000s  read  a.dat, c.dat (20 bytes each)
+        5.000s  7.000s  2.000s         0.000s  read  a.dat (31 bytes)
+
+        read meanwhile  bytes  share
+        a.dat              51    50%
+        c.dat              51    50%
+
+        """,
+    }
+  })
+}
+
+test "a wait goes on through a move, and what's read in a cut doesn't count" with scenarios {
+  samples = scripted([100, 30], ". b>7 a=20,a10 b=5 . a10,b5")
+  with_tool(() => {
+    expect run_command("why - /n/b.dat", input: trace_of(samples)) == CommandResult {
+      stdout: """
+        b.dat waited 2 times, for 4.000s of 6.000s.
+
+          from      to  waited  longest pause  then           most read meanwhile
+        0.000s  3.000s  3.000s         3.000s  history ended  nothing
+        4.000s  5.000s  1.000s         1.000s  read           nothing
+
+        """,
+    }
+  })
+}
+
+test "why says so if an input never waited, or isn't there" with scenarios {
+  recording = trace_of(scripted([100, 30], "a10 a10 a80"))
+  with_tool(() => {
+    expect run_command("why - a.dat", input: recording)
+      == CommandResult { stdout: "a.dat never waited in 3.000s.\n" }
+    expect run_command("why - weather.dat", input: recording)
+      == CommandResult { exit_code: 1, stderr: "unserved: no input is called weather.dat\n" }
+    expect run_command(each("why night", "why night guider --top 0")).exit_code == 2
+  })
+}
+
+test "why takes a printed time, and ignores damage after the part" with scenarios {
+  var samples = three_waits()
+  for edit sample in samples { sample.at += 400us }
+  with_tool(() => {
+    expect run_command("why - b.dat --from 2s --to 8.000s", input: trace_of(samples) + half_a_line)
+      == CommandResult {
+        stdout: """
+          b.dat waited 2 times, for 4.000s of 6.000s.
+
+            from      to  waited  longest pause  then           most read meanwhile
+          2.000s  4.000s  2.000s         0.000s  read           a.dat (1,500 bytes)
+          6.000s  8.000s  2.000s         2.000s  still waiting  nothing
+
+          read meanwhile  bytes  share
+          a.dat           1,500    93%
+          c.dat             100     6%
+
+          """,
+      }
+  })
+}
+
+test "why explains what comes before damage" with scenarios {
+  input = each("guider", "dome")
+  with_tool(() => {
+    whole = run_command("why night {input}")
+    damage = run_command("report -", input: night_trace + half_a_line).stderr
+    expect run_command("why - {input}", input: night_trace + half_a_line)
+      == CommandResult { exit_code: 1, stdout: whole.stdout, stderr: whole.stderr + damage }
+  })
+}
+
+test "why lists ten waits, unless it's told how many" with scenarios {
+  recording = trace_of(scripted([99], ". a1 ".repeat(12)))
+  (option, listed) = each(("", 10), (" --top 11", 11), (" --top 9223372036854775807", 12))
+  with_tool(() => {
+    expect run_command("why - a.dat{option}", input: recording).stdout.count("nothing") == listed
   })
 }

@@ -170,10 +170,10 @@ fn is_far_longer(wait: Duration, fair_wait: Duration, elapsed: Duration, interva
 }
 
 // This rounds down, so that no wait is overstated.
-fn seconds(time: Duration) -> Text { "{time.ms() / 1000}.{(time.ms() % 1000).zero_pad(3)}s" }
+pub fn seconds(time: Duration) -> Text { "{time.ms() / 1000}.{(time.ms() % 1000).zero_pad(3)}s" }
 
 // The deepest folder that holds all the files, with its final slash, or "" if there's none.
-fn shared_folder(names: [Text]) -> Text {
+pub fn shared_folder(names: [Text]) -> Text {
   var folder = names.first() else return ""
   loop {
     (parent, some(_)) = folder.cut_last('/') else return ""
