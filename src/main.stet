@@ -151,7 +151,7 @@ fn explain_waits(path: Path?, input: Text, options: WhyOptions) -> u8 {
       else => return io.report(1, "unserved: several inputs are shown as {input}. Give its path")
     }
 
-    io.write_stdout(why.render(night.waits(row, options.top)))
+    io.with_stdout(add => why.render(night.waits(row, options.top), text => add(text)))
     0
   })
 }

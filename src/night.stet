@@ -5,7 +5,7 @@ import ./backlog { Bytes }
 import ./fair { TurnSize }
 import ./journal { Journal }
 import ./sample { Input, Reading, Sample }
-import ./waits { Row, Top, Waits }
+import ./waits { Explanation, Row, Top, Waits }
 
 pub type Night {
   pub readonly samples: Size = 0,
@@ -86,9 +86,8 @@ pub proof fn named_turn_is_used(night: Night) {
 // The names of the report's rows, in order of name.
 pub fn Night.names(self) -> List<Text> { @unchanged.keys().sorted() }
 
-pub fn Night.waits(self, row: Row, top: Top) -> Waits {
+pub fn Night.waits(self, row: Row, top: Top) -> Explanation {
   var found = Waits.new(@names(), row, top)
   @journal.each_sample(sample => found.add(sample))
   found.finish()
-  found
 }

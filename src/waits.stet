@@ -39,10 +39,10 @@ data OpenWait {
 data Track { history: History, row: Row, wait: OpenWait? = none }
 
 // The waits that have ended.
-pub type Tally {
-  pub readonly count: Size = 0,
-  pub readonly total: Duration = 0s,
-  pub readonly meanwhile: Map<Row, i128> = Map(),  // added up over all of them, listed or not
+data Tally {
+  count: Size = 0,
+  total: Duration = 0s,
+  meanwhile: Map<Row, i128> = Map(),
   top: Top,
   longest: Heap<Wait> = Heap(),  // The next to be dropped comes first.
 }
@@ -60,17 +60,21 @@ fn Tally.add(edit self, wait: OpenWait, ending: Ending) {
   if @longest.size > @top { @longest.pop((a, b) => b.is_listed_before(a)) }
 }
 
-pub fn Tally.listed(self) -> List<Wait> {
-  var waits = copy @longest.unordered()
-  waits.sort_with((a, b) => a.is_listed_before(b))
-  waits
+pub data Explanation {
+  names: List<Text>,  // of all the rows
+  row: Row,
+  elapsed: Duration,
+  count: Size,
+  total: Duration,
+  listed: List<Wait>,
+  meanwhile: Map<Row, i128>,  // added up over all the waits, listed or not
 }
 
 pub type Waits {
-  pub readonly names: Set<Text>,
-  pub readonly row: Row,
-  pub readonly elapsed: Duration = 0s,
-  pub readonly tally: Tally,
+  names: Set<Text>,
+  row: Row,
+  tally: Tally,
+  elapsed: Duration = 0s,
   latest_at: Duration? = none,
   idle_since: Duration = 0s,  // the last sample that showed a read
   open: List<Track> = [],
@@ -97,9 +101,22 @@ pub fn Waits.add(edit self, sample: Sample) {
 }
 
 // Comes after the last sample.
-pub fn Waits.finish(edit self) {
-  for track in take replace(edit @open, []) {
+pub fn Waits.finish(take self) -> Explanation {
+  for track in @open {
     if track.wait is some(wait) { @tally.add(wait, :still_waiting) }
+  }
+
+  Tally { count, total, meanwhile, longest, .. } = take @tally
+  var listed = longest.into_list()
+  listed.sort_with((a, b) => a.is_listed_before(b))
+  Explanation {
+    names: @names.keys(),
+    row: @row,
+    elapsed: @elapsed,
+    count,
+    total,
+    listed,
+    meanwhile,
   }
 }
 

@@ -396,10 +396,10 @@ test "a row's waits are those of all its histories" (followed: Habit, seed: Int)
   for row, name in night.names() {
     (expected, meanwhile) = waits_of(name, night.names(), samples)
     for top in [1, 3, 1000] {
-      tally = night.waits(row, top).tally
-      expect tally.listed() == expected.first_items(top)
-      expect tally.count == expected.size and tally.meanwhile == meanwhile
-      expect tally.total.micros() == expected.sum(wait => wait.length.micros())
+      found = night.waits(row, top)
+      expect found.listed == expected.first_items(top)
+      expect found.count == expected.size and found.meanwhile == meanwhile
+      expect found.total.micros() == expected.sum(wait => wait.length.micros())
     }
   }
 }
@@ -411,7 +411,7 @@ test "why and the report have the same rows and longest waits" (followed: Habit,
   expect night.names() == rows.map(row => copy row.name)
   for at, row in rows {
     found = night.waits(at, top: 1)
-    expect (found.tally.listed().first()?.length else 0s) == row.longest_wait
+    expect (found.listed.first()?.length else 0s) == row.longest_wait
     expect found.elapsed == analysis.elapsed
   }
 }

@@ -2,7 +2,7 @@
 import printf
 import unicode
 import ./report { seconds, shared_folder }
-import ./waits { Row, Wait, Waits }
+import ./waits { Explanation, Row, Wait }
 
 // The row that has this path, or else each that the report shows with this name.
 pub fn rows_called(input: Str, names: [Text]) -> List<Row> {
@@ -23,34 +23,46 @@ fn short_names(names: [Text]) -> List<Text> {
   names.map(name => copy name.trim_prefix(folder))
 }
 
-pub fn render(found: Waits) -> Text {
-  (names, tally) = (short_names(found.names.keys()), found.tally)
-  name = printf.replace_control_chars(names[found.row])
-  if tally.count == 0 { return "{name} never waited in {seconds(found.elapsed)}.\n" }
-
-  var text = "{name} waited {tally.count.with_noun("time")}, "
-    + "for {seconds(tally.total)} of {seconds(found.elapsed)}.\n\n"
-  text += wait_table(tally.listed(), names)
-  if not tally.meanwhile.is_empty() { text += "\n" + meanwhile_table(tally.meanwhile, names) }
-  text
-}
-
-fn wait_table(listed: [Wait], names: [Text]) -> Text {
-  var rows: List<List<Text>> = [
-    ["from", "to", "waited", "longest pause", "then", "most read meanwhile"],
-  ]
-  for wait in listed {
-    rows.push([
-      seconds(wait.from),
-      seconds(wait.from + wait.length),
-      seconds(wait.length),
-      seconds(wait.longest_pause),
-      wait.ending.title,
-      most_read(wait, names),
-    ])
+// Passes on the text in pieces, since --top can ask for millions of lines.
+pub fn render<E>(explanation: Explanation, add: fn(Str) fails E) {
+  Explanation { row, elapsed, count, total, listed, meanwhile, .. } = explanation
+  names = short_names(explanation.names)
+  name = printf.replace_control_chars(names[row])
+  if count == 0 {
+    add("{name} never waited in {seconds(elapsed)}.\n")
+    return
   }
 
-  unicode.format_table(rows, [:right, :right, :right, :right])
+  add("{name} waited {count.with_noun("time")}, for {seconds(total)} of {seconds(elapsed)}.\n\n")
+  wait_table(listed, names, add)
+  if not meanwhile.is_empty() { add("\n" + meanwhile_table(meanwhile, names)) }
+}
+
+const headings: List<Text> = ["from", "to", "waited", "longest pause", "then"]
+
+fn wait_table<E>(listed: [Wait], names: [Text], add: fn(Str) fails E) {
+  var widest = copy headings
+  for wait in listed {
+    for column, cell in cells(wait) {
+      if cell.size > widest[column].size { widest[column] = cell }
+    }
+  }
+
+  add(table_line(headings + ["most read meanwhile"], widest))
+  for wait in listed {
+    add(table_line(cells(wait) + [most_read(wait, names)], widest))
+  }
+}
+
+fn cells(wait: Wait) -> List<Text> {
+  times = [wait.from, wait.from + wait.length, wait.length, wait.longest_pause]
+  times.map(time => seconds(time)) + [wait.ending.title]
+}
+
+// The line as it would be in a table that has the widest cells too.
+fn table_line(take line: List<Text>, widest: List<Text>) -> Text {
+  both = unicode.format_table([line, widest], [:right, :right, :right, :right])
+  both.cut('\n').0 + "\n"
 }
 
 fn most_read(wait: Wait, names: [Text]) -> Text {

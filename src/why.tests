@@ -1,7 +1,11 @@
 import ./sample { Sample }
 import ./script { night_of, scripted }
 
-fn why_of(samples: [Sample], row: Row) -> Text { render(night_of(samples).waits(row, top: 10)) }
+fn why_of(samples: [Sample], row: Row) -> Text {
+  var text = ""
+  render(night_of(samples).waits(row, top: 10), piece => text.add(piece))
+  text
+}
 
 fn renamed(take samples: List<Sample>, names: [Str]) -> List<Sample> {
   for edit sample in samples {

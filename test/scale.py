@@ -43,6 +43,34 @@ def test_long_trace(hours):
     assert "favoring the first" in report.splitlines()[2], report
     assert report.endswith("Left waiting far longer: 47\n"), report
 
+    why = run("why", "night.trace", "47")
+    assert why.startswith(f"47 waited 1 time, for {starved[4]} of "), why
+    assert why.count(" 2%\n") == 47, why
+
+    part = run("report", "night.trace", "--from", "10m", "--to", "20m")
+    assert part.startswith("48 inputs in /data/, 60,001 samples over 600.000s\n"), part
+
+
+def test_many_waits(hours):
+    """One input is read in every other interval, and all its waits are listed."""
+    samples = round(hours * 180_000) * 2
+    size, positions = 512 * samples, [0] * 48
+    with open("night.trace", "w") as trace:
+        opened = [
+            {"fd": 3 + n, "name": f"/d/{n}", "device": 1, "inode": n, "position": 0, "size": size}
+            for n in range(48)
+        ]
+        print(json.dumps({"at": 0, "opened": opened}), file=trace)
+        for step in range(samples):
+            served = 47 if step % 2 else step // 2 % 47
+            positions[served] += 512
+            moved = [[3 + served, positions[served], size]]
+            print(f'{{"at":{(step + 1) * 10_000},"moved":{moved}}}', file=trace)
+
+    why = run("why", "night.trace", "47", "--top", str(samples))
+    assert why.startswith(f"47 waited {samples // 2:,} times, for {samples / 200:.3f}s "), why[:99]
+    assert why.count(" (512 bytes)\n") == samples // 2
+
 
 def test_long_turns(hours, refills):
     """The first turn takes half the night, and only its end shows the limit.
@@ -84,6 +112,7 @@ def test_many_inputs():
 
 hours = float(sys.argv[1]) if len(sys.argv) > 1 else 1
 test_long_trace(hours)
+test_many_waits(hours)
 test_long_turns(hours, refills=False)
 test_long_turns(hours, refills=True)
 test_many_inputs()
