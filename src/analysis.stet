@@ -8,6 +8,10 @@ import ./sample { Descriptor, Input, Reading, Sample }
 // An open input's real history, beside what the same arrivals would have come to in fair turns.
 data Track { history: History, fair: Backlog, place: Place, is_scored: Bool }
 
+fn Track.input(self) -> Input {
+  Input { descriptor: @history.descriptor, latest: @history.latest }
+}
+
 // Whether it's made from this sample, and from nothing that came before.
 spec fn Track.begins_in(self, sample: Sample) -> Bool {
   sample.readings.get(@history.descriptor) is some(now)
@@ -22,6 +26,10 @@ spec fn Track.goes_on_in(self, sample: Sample, descriptor: Descriptor) -> Bool {
     and now.file == latest.file
     and now.size >= latest.size
     and now.position >= latest.position
+}
+
+spec fn Track.is_idle_in(self, sample: Sample) -> Bool {
+  sample.readings.get(@history.descriptor)?.position == @history.latest.position
 }
 
 // Whether the activity is the change in this track's file, up to the sample.
@@ -43,7 +51,7 @@ spec fn Track.follows(self, earlier: Track, sample: Sample) -> Bool {
   earlier.goes_on_in(sample, @history.descriptor)
     and @place == earlier.place
     and @history.first == earlier.history.first
-    and sample.readings.get(@history.descriptor)?.position == now.position
+    and sample.shows(@input())
     and now.wait == (if has_waited { before.wait + (sample.at - before.at) } else { 0s })
 }
 
@@ -179,13 +187,27 @@ pub fn Analysis.new(turn: TurnSize?, take unscored: Set<Text> = Set()) -> Analys
   Analysis { turn, unscored }
 }
 
+// Whether its open histories are those of the sample, as that shows them.
+pub spec fn Analysis.is_at(self, sample: Sample) -> Bool {
+  (every track in @open { sample.shows(track.input()) })
+    and every descriptor, _ in sample.readings { has_track(@open, descriptor) }
+}
+
+// Whether none of its histories is read, up to this next sample.
+pub spec fn Analysis.is_idle_until(self, sample: Sample) -> Bool {
+  any previous: Sample { @is_at(previous) and sample.is_idle_since(previous) }
+}
+
 // Each sample has to be later than the one before.
 pub fn Analysis.add(edit self, sample: Sample) {
+  // Nothing is read without a size of turn to replay it with.
+  proved require @turn is not none or @is_idle_until(sample)
+
   // The whole replay has one size of turn.
   claim @turn == old @turn
 
   // Every input is followed, and its replay has had all its arrivals.
-  claim every descriptor, _ in sample.readings { has_track(@open, descriptor) }
+  claim @is_at(sample)
   claim every track in @open { track.fair.end == track.history.backlog.end }
 
   // Unless a history goes on, its waits, stays and replay all start afresh.
@@ -248,15 +270,19 @@ fn Analysis.follow_files(edit self, sample: Sample) -> Map<Descriptor, Place> {
     }
   }
 
+  claim if (old self).is_idle_until(sample) {
+    every track in @open { track.is_idle_in(sample) }
+  }
+
   var vacated = Map<Descriptor, Place>()
   if @open.all(track => sample.continues(track.history.descriptor, track.history.latest)) {
+    proof sees_no_read_in_place(self, sample)
     return vacated
   }
 
-  successors = sample.successors(@open.map(track => {
-    Input { descriptor: track.history.descriptor, latest: track.history.latest }
-  }))
-
+  inputs = @open.map(track => track.input())
+  successors = sample.successors(inputs)
+  proof sees_no_read(self, sample, inputs, successors)
   for at, track in take replace(edit @open, []) {
     invariant every name, row in @ended {
       row.name == name and is_one_wait(name, row.longest_wait, old @ended, old @open)
@@ -299,6 +325,30 @@ fn Analysis.follow_files(edit self, sample: Sample) -> Map<Descriptor, Place> {
   }
 
   vacated
+}
+
+proof fn sees_no_read(analysis: Analysis, sample: Sample, inputs: [Input], found: [Descriptor?]) {
+  require inputs.size == analysis.open.size, sample.is_pairing(inputs, found)
+  require every i, track in analysis.open { inputs[i] == track.input() }
+  claim if analysis.is_idle_until(sample) { sample.reads_none_of(inputs, found) }
+
+  prove every previous: Sample {
+    if analysis.is_at(previous) and sample.is_idle_since(previous) {
+      sample.reads_none_of(inputs, found)
+    }
+  } by {
+    prove previous.has_inputs(inputs)
+  }
+}
+
+proof fn sees_no_read_in_place(analysis: Analysis, sample: Sample) {
+  require every track in analysis.open { track.goes_on_in(sample, track.history.descriptor) }
+  claim if analysis.is_idle_until(sample) {
+    every track in analysis.open { track.is_idle_in(sample) }
+  }
+
+  descriptors = analysis.open.map(track => some(track.history.descriptor))
+  sees_no_read(analysis, sample, analysis.open.map(track => track.input()), descriptors)
 }
 
 // Returns what each history has done.
@@ -360,7 +410,7 @@ spec fn fairly_unread(tracks: [Track]) -> Int {
 
 fn Analysis.replay_fairly(edit self, sample: Sample, interval: [Activity]) {
   proved require interval.size == @open.size
-  require @turn is not none or interval.all(input => input.read == 0)
+  proved require @turn is not none or every input in interval { input.read == 0 }
 
   claim @open.size == (old @open).size
   claim every i in 0..@open.size {

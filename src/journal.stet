@@ -91,25 +91,53 @@ fn Journal.put(edit self, numbers: [Int]) {
   for number in numbers { leb128.put_zigzag(edit @bytes, number) }
 }
 
-// Passes on each sample that was added, in order.
-pub fn Journal.each_sample(self, handle: fn(Sample)) {
-  var state = State {}, at = 0
-  while at < @bytes.size {
-    state.sample.at += @next(edit at) * 1us
-    state.sample.is_blurred = @next(edit at) == 1
-    @read_changes(edit at, edit state)
-    for _ in 0..@next(edit at) { _ = state.sample.readings.swap_remove(@next(edit at)) }
-    for _ in 0..@next(edit at) {
-      descriptor: Descriptor = @next(edit at)
-      state.sample.readings[descriptor] = Reading {
-        name: @names.key_at(@next(edit at)),
-        file: FileId { device: @next(edit at), inode: @next(edit at) },
-        position: @next(edit at),
-        size: @next(edit at),
-      }
-    }
+// How far a journal has been read.
+pub type Cursor { state: State = State {}, pub readonly at: Int = 0 }
 
-    handle(state.sample)
+pub fn Cursor.new() -> Cursor { Cursor {} }
+
+// Before the first sample, this is one with no readings.
+pub fn Cursor.sample(self) -> read Sample { @state.sample }
+
+// Moves on to the next sample that was added, or returns false if there are no more.
+pub fn Journal.advance(self, edit cursor: Cursor) -> Bool {
+  // Every pass gets the same samples.
+  claim if result {
+    @after(old cursor) is some(next)
+      and identical(next, cursor)
+      and old cursor.at < cursor.at <= @size()
+  } else {
+    @after(old cursor) is none and identical(cursor, old cursor)
+  }
+
+  if cursor.at >= @bytes.size { return false }
+  @read_sample(edit cursor.at, edit cursor.state)
+  true
+}
+
+pub spec fn Journal.size(self) -> Int { @bytes.size }
+
+// The same as `advance`, in a form that claims can call.
+pub fn Journal.after(self, cursor: Cursor) -> Cursor? {
+  if cursor.at >= @bytes.size { return none }
+  var next = copy cursor
+  @read_sample(edit next.at, edit next.state)
+  next
+}
+
+fn Journal.read_sample(self, edit at: Int, edit state: State) {
+  state.sample.at += @next(edit at) * 1us
+  state.sample.is_blurred = @next(edit at) == 1
+  @read_changes(edit at, edit state)
+  for _ in 0..@next(edit at) { _ = state.sample.readings.swap_remove(@next(edit at)) }
+  for _ in 0..@next(edit at) {
+    descriptor: Descriptor = @next(edit at)
+    state.sample.readings[descriptor] = Reading {
+      name: @names.key_at(@next(edit at)),
+      file: FileId { device: @next(edit at), inode: @next(edit at) },
+      position: @next(edit at),
+      size: @next(edit at),
+    }
   }
 }
 

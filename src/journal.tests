@@ -7,9 +7,9 @@ type Few = Int where 0 <= it <= 2
 data View { descriptor: Few, name: Few, inode: Few, position: Bytes, size: Bytes }
 
 fn replayed(samples: [Sample]) -> List<Sample> {
-  var journal = Journal.new(), again = List<Sample>()
+  var journal = Journal.new(), cursor = Cursor.new(), again = List<Sample>()
   for sample in samples { journal.add(sample) }
-  journal.each_sample(sample => again.push(sample))
+  while journal.advance(edit cursor) { again.push(cursor.sample()) }
   again
 }
 

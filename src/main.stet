@@ -145,13 +145,15 @@ fn report_trace(path: Path?, options: TraceOptions) -> u8 {
 
 fn explain_waits(path: Path?, input: Text, options: WhyOptions) -> u8 {
   show_trace(path, options.part, night => {
-    row = match why.rows_called(input, night.names()) {
+    names = night.survey().names()
+    row = match why.rows_called(input, names) {
       [only] => only
       [] => return io.report(1, "unserved: no input is called {input}")
       else => return io.report(1, "unserved: several inputs are shown as {input}. Give its path")
     }
 
-    io.with_stdout(add => why.render(night.waits(row, options.top), text => add(text)))
+    explanation = night.waits(names, row, options.top)
+    io.with_stdout(add => why.render(explanation, text => add(text)))
     0
   })
 }

@@ -1,21 +1,14 @@
 // A whole watch. The analysis can't begin until that's over, since it needs facts that the last
-// sample may change. So this keeps the samples, and gathers those facts as they come.
+// sample may change. So this keeps the samples, and goes through them twice. The survey takes them
+// from the journal too, and not as they come, so that it's proved to see what the analysis does.
 import ./analysis { Analysis }
-import ./backlog { Bytes }
 import ./fair { TurnSize }
-import ./journal { Journal }
-import ./sample { Input, Reading, Sample }
+import ./journal { Cursor, Journal }
+import ./sample { Sample }
+import ./survey { Survey }
 import ./waits { Explanation, Row, Top, Waits }
 
-pub type Night {
-  pub readonly samples: Size = 0,
-  journal: Journal = Journal.new(),
-  open: List<Input> = [],
-  smallest_full_read: TurnSize? = none,  // of those that left bytes behind
-  largest_read: TurnSize? = none,
-  // Each input's position and size by its name, or none if the samples have shown more than one.
-  unchanged: Map<Text, (Bytes, Bytes)?> = Map(),
-}
+pub type Night { pub readonly samples: Size = 0, journal: Journal = Journal.new() }
 
 pub fn Night.new() -> Night { Night {} }
 
@@ -23,56 +16,55 @@ pub fn Night.new() -> Night { Night {} }
 pub fn Night.add(edit self, sample: Sample) {
   @samples += 1
   @journal.add(sample)
-
-  for at, successor in reverse sample.successors(@open) {
-    if successor is some(descriptor) {
-      @open[at].descriptor = descriptor
-      @advance(at, sample.readings[descriptor])
-    } else {
-      _ = @open.swap_remove(at)
-    }
-  }
-
-  if @open.size == sample.readings.size { return }
-  continued = Set.of(@open.map(input => input.descriptor))
-  for descriptor, latest in sample.readings {
-    if continued.has(descriptor) { continue }
-    @open.push(Input { descriptor, latest })
-
-    state = (latest.position, latest.size)
-    edit only = @unchanged.get_or_insert(latest.name, state)
-    if only != state { only = none }
-  }
 }
 
-fn Night.advance(edit self, at: Int, now: Reading) {
-  edit latest = @open[at].latest
-  if now.position == latest.position and now.size == latest.size { return }
-  @unchanged[latest.name] = none
+// Whether nothing is read in the samples that follow the cursor's.
+spec fn Night.is_idle_after(self, cursor: Cursor) -> Bool {
+  decreases @journal.size() - cursor.at
 
-  if TurnSize.of(now.position - latest.position) is some(read) {
-    @largest_read = max(read, @largest_read else read)
-    if now.position < latest.size {
-      @smallest_full_read = min(read, @smallest_full_read else read)
+  next = @journal.after(cursor) else return true
+  cursor.at < next.at <= @journal.size()
+    and next.sample().is_idle_since(cursor.sample())
+    and @is_idle_after(next)
+}
+
+pub fn Night.survey(self) -> Survey {
+  // So there's a size of turn whenever the replay needs one.
+  claim result.largest_read is not none or @is_idle_after(Cursor.new())
+
+  var found = Survey.new(), cursor = Cursor.new()
+  while @journal.advance(edit cursor) {
+    invariant cursor.sample().has_inputs(found.open)
+    invariant if found.largest_read is none and @is_idle_after(cursor) {
+      @is_idle_after(Cursor.new())
     }
+
+    found.add(cursor.sample())
   }
 
-  (latest.position, latest.size) = (now.position, now.size)
+  found
 }
 
 // Unless the user chose, a fair turn is the smallest read that left bytes behind, which is the best
 // guess at the collector's buffer, or else the largest read.
 pub fn Night.analysis(self, chosen_turn: TurnSize? = none) -> Analysis {
-  @analysis_with(chosen_turn else @smallest_full_read else @largest_read)
+  facts = @survey()
+  turn = chosen_turn else facts.smallest_full_read else facts.largest_read
+  @analysis_with(turn, facts.unscored())
 }
 
-fn Night.analysis_with(self, turn: TurnSize?) -> Analysis {
+fn Night.analysis_with(self, turn: TurnSize?, take unscored: Set<Text>) -> Analysis {
+  proved require turn is not none or @is_idle_after(Cursor.new())
   claim result.turn == turn
 
-  // Samples can't tell a settings file from a starved one that never grows.
-  unscored = Set.of(@unchanged.keys().filter(name => @unchanged[name] is not none))
-  var analysis = Analysis.new(turn, unscored)
-  @journal.each_sample(sample => analysis.add(sample))
+  var analysis = Analysis.new(turn, unscored), cursor = Cursor.new()
+  while @journal.advance(edit cursor) {
+    invariant analysis.turn == turn and analysis.is_at(cursor.sample())
+    invariant turn is not none or @is_idle_after(cursor)
+
+    analysis.add(cursor.sample())
+  }
+
   analysis
 }
 
@@ -83,11 +75,9 @@ pub proof fn named_turn_is_used(night: Night) {
   }
 }
 
-// The names of the report's rows, in order of name.
-pub fn Night.names(self) -> List<Text> { @unchanged.keys().sorted() }
-
-pub fn Night.waits(self, row: Row, top: Top) -> Explanation {
-  var found = Waits.new(@names(), row, top)
-  @journal.each_sample(sample => found.add(sample))
+// The names are those of the survey.
+pub fn Night.waits(self, names: [Text], row: Row, top: Top) -> Explanation {
+  var found = Waits.new(names, row, top), cursor = Cursor.new()
+  while @journal.advance(edit cursor) { found.add(cursor.sample()) }
   found.finish()
 }

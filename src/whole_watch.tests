@@ -393,10 +393,11 @@ fn waits_of(name: Str, names: [Text], samples: [Sample]) -> (List<Wait>, Map<Row
 test "a row's waits are those of all its histories" (followed: Habit, seed: Int) {
   samples = uneven_night(followed, seed)
   night = night_of(samples)
-  for row, name in night.names() {
-    (expected, meanwhile) = waits_of(name, night.names(), samples)
+  names = night.survey().names()
+  for row, name in names {
+    (expected, meanwhile) = waits_of(name, names, samples)
     for top in [1, 3, 1000] {
-      found = night.waits(row, top)
+      found = night.waits(names, row, top)
       expect found.listed == expected.first_items(top)
       expect found.count == expected.size and found.meanwhile == meanwhile
       expect found.total.micros() == expected.sum(wait => wait.length.micros())
@@ -406,11 +407,11 @@ test "a row's waits are those of all its histories" (followed: Habit, seed: Int)
 
 test "why and the report have the same rows and longest waits" (followed: Habit, seed: Int) {
   night = night_of(uneven_night(followed, seed))
-  analysis = night.analysis()
+  (analysis, names) = (night.analysis(), night.survey().names())
   rows = analysis.instruments().sorted_by(row => row.name[..])
-  expect night.names() == rows.map(row => copy row.name)
+  expect names == rows.map(row => copy row.name)
   for at, row in rows {
-    found = night.waits(at, top: 1)
+    found = night.waits(names, at, top: 1)
     expect (found.listed.first()?.length else 0s) == row.longest_wait
     expect found.elapsed == analysis.elapsed
   }

@@ -3,7 +3,8 @@ import ./script { night_of, scripted }
 
 fn why_of(samples: [Sample], row: Row) -> Text {
   var text = ""
-  render(night_of(samples).waits(row, top: 10), piece => text.add(piece))
+  night = night_of(samples)
+  render(night.waits(night.survey().names(), row, top: 10), piece => text.add(piece))
   text
 }
 
