@@ -35,8 +35,29 @@ data OpenWait {
   meanwhile: Map<Row, i128> = Map(),  // the bytes of each row that was read
 }
 
+spec fn bytes_meanwhile(wait: OpenWait?, row: Row) -> Int {
+  if wait is some(open) { open.meanwhile.get(row) else 0 } else { 0 }
+}
+
 // An open history. It only has a wait if it's of the chosen row.
 data Track { history: History, row: Row, wait: OpenWait? = none }
+
+// Whether the activity is what the samples show of this track's file, from the earlier track on.
+spec fn Track.has_advanced(self, earlier: Track, activity: Activity, sample: Sample) -> Bool {
+  before = earlier.history.latest
+  sample.readings.get(earlier.history.descriptor) is some(now)
+    and now.continues(before)
+    and @row == earlier.row
+    and identical(@wait, earlier.wait)
+    and activity.read == now.position - before.position
+    and activity.wait == @history.backlog.wait
+    and (activity.wait == 0s or now.position == before.position < before.size)
+}
+
+spec fn read_from(row: Row, tracks: [Track], interval: [Activity], count: Int) -> Int {
+  range_list(0, count)
+    .sum(i => if tracks.get(i)?.row == row { interval.get(i)?.read else 0 } else { 0 })
+}
 
 // The waits that have ended.
 data Tally {
@@ -48,6 +69,12 @@ data Tally {
 }
 
 fn Tally.add(edit self, wait: OpenWait, ending: Ending) {
+  // The totals take in every wait, listed or not.
+  claim @count == old @count + 1 and @total == old @total + wait.length
+  claim every row: Row {
+    (@meanwhile.get(row) else 0) == ((old @meanwhile).get(row) else 0) + bytes_meanwhile(wait, row)
+  }
+
   OpenWait { from, length, longest_pause, meanwhile } = wait
   @count += 1
   @total += length
@@ -139,9 +166,14 @@ fn Waits.follow_files(edit self, sample: Sample) {
 
 // Returns what each history has done.
 fn Waits.continue_histories(edit self, sample: Sample) -> List<Activity> {
+  claim result.size == @open.size == (old @open).size
+  claim every i in 0..@open.size { @open[i].has_advanced((old @open)[i], result[i], sample) }
+
   var interval = List<Activity>()
   interval.reserve(@open.size)
-  for edit track in @open {
+  for at, edit track in @open {
+    invariant every i in 0..at { @open[i].has_advanced((old @open)[i], interval[i], sample) }
+
     reading = sample.readings[track.history.descriptor]
     interval.push(track.history.advance(sample.at, reading) else panic("the others have ended"))
   }
@@ -150,6 +182,24 @@ fn Waits.continue_histories(edit self, sample: Sample) -> List<Activity> {
 }
 
 fn Waits.time_wait(edit self, at: Int, now: Duration, interval: [Activity]) {
+  require 0 <= at < interval.size == @open.size
+
+  // It has a wait exactly when its history does, and of the same length.
+  claim @open[at].wait?.length == if interval[at].wait == 0s { none } else { interval[at].wait }
+
+  // An interval's reads all go to a wait that lasts through it, and none go to one that it ends.
+  claim if interval[at].wait != 0s {
+    every row: Row {
+      bytes_meanwhile(@open[at].wait, row)
+        == bytes_meanwhile((old @open)[at].wait, row)
+          + read_from(row, old @open, interval, interval.size)
+    }
+  }
+
+  claim before Tally.add(_, ended, _) {
+    (old @open)[at].wait is some(wait) and identical(ended, wait)
+  }
+
   length = interval[at].wait
   if length == 0s {
     if @open[at].wait.take() is some(wait) { @tally.add(wait, :read) }
@@ -160,6 +210,11 @@ fn Waits.time_wait(edit self, at: Int, now: Duration, interval: [Activity]) {
   wait.length = length
   wait.longest_pause = max(wait.longest_pause, min(now - @idle_since, length))
   for i, other in interval {
+    invariant every row: Row {
+      bytes_meanwhile(wait, row)
+        == bytes_meanwhile((old @open)[at].wait, row) + read_from(row, old @open, interval, i)
+    }
+
     if other.was_read() { wait.meanwhile.get_or_insert(@open[i].row, 0) += other.read }
   }
 
