@@ -331,14 +331,6 @@ proof fn sees_no_read(analysis: Analysis, sample: Sample, inputs: [Input], found
   require inputs.size == analysis.open.size, sample.is_pairing(inputs, found)
   require every i, track in analysis.open { inputs[i] == track.input() }
   claim if analysis.is_idle_until(sample) { sample.reads_none_of(inputs, found) }
-
-  prove every previous: Sample {
-    if analysis.is_at(previous) and sample.is_idle_since(previous) {
-      sample.reads_none_of(inputs, found)
-    }
-  } by {
-    prove previous.has_inputs(inputs)
-  }
 }
 
 proof fn sees_no_read_in_place(analysis: Analysis, sample: Sample) {
