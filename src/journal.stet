@@ -23,7 +23,7 @@ const read_codes = 5
 // Writing and reading change this in the same steps, so its readings are in the same order in both.
 data State {
   sample: Sample = Sample { at: 0s, readings: Map() },
-  last_changes: Map<Descriptor, Change> = Map(),
+  last_changes: List<Change> = [],  // by position in the readings, whichever input was there
 }
 
 pub type Journal {
@@ -60,7 +60,7 @@ pub fn Journal.add(edit self, sample: Sample) {
 }
 
 fn Journal.put_change(edit self, slot: Int, distance: Int, now: Reading) {
-  edit last = @written.last_changes.get_or_insert(@written.sample.readings.key_at(slot), Change {})
+  edit last = @written.last_changes[slot]
   edit before = @written.sample.readings.value_at(slot)
   change = Change { read: now.position - before.position, arrived: now.size - before.size }
   arrival_code = arrival_guesses(last).find(change.arrived)
@@ -85,6 +85,8 @@ fn Journal.put_opened(edit self, sample: Sample) {
     @put([descriptor, number, file.device, file.inode, position, size])
     @written.sample.readings[descriptor] = reading
   }
+
+  @written.last_changes.grow_to(sample.readings.size, Change {})
 }
 
 fn Journal.put(edit self, numbers: [Int]) {
@@ -139,6 +141,8 @@ fn Journal.read_sample(self, edit at: Int, edit state: State) {
       size: @next(edit at),
     }
   }
+
+  state.last_changes.grow_to(state.sample.readings.size, Change {})
 }
 
 fn Journal.read_changes(self, edit at: Int, edit state: State) {
@@ -148,7 +152,7 @@ fn Journal.read_changes(self, edit at: Int, edit state: State) {
     if head == 0 { return }
     slot += head / (arrival_codes * read_codes)
 
-    edit last = state.last_changes.get_or_insert(state.sample.readings.key_at(slot), Change {})
+    edit last = state.last_changes[slot]
     edit reading = state.sample.readings.value_at(slot)
     arrived = arrival_guesses(last).get(head / read_codes % arrival_codes) else @next(edit at)
     size = reading.size + arrived
