@@ -4,6 +4,9 @@
 - **If two of a row's histories wait at the same time, does `why` count that time twice?** Yes. Each
   wait adds its length to the total, and what was read meanwhile to the second table. So the total
   can pass the samples' span. The alternative is to count each moment, and each byte, once.
+- **Is a read "certainly" within a wait, if the wait's first or last sample is blurred?** `why`
+  takes it to be, since "meanwhile" goes by the samples. But such a sample can misplace a read by an
+  interval, against rule 12. The alternative is to leave out the reads of the interval next to it.
 
 ## Rules that must always hold
 1. An input is only said to wait while it has unread bytes.

@@ -39,8 +39,39 @@ Or record now, as a line of JSON for each sample, and report later:
     out/unserved record $! --for 5s --only '*.dat' > /tmp/night.trace
     out/unserved report /tmp/night.trace --turn 4096
 
-Sampling ends after `--for`, at Ctrl-C or when the process exits. `--interval` sets the pause between
-samples, which is 10ms by default. The exit code is 1 for a failure, and 2 for a wrong command line.
+Sampling ends after `--for`, at Ctrl-C or when the process exits. `--interval` sets the pause
+between samples, which is 10ms by default. The exit code is 1 for a failure, and 2 for a wrong
+command line.
+
+## From a late input to its cause
+Say that the report on a trace leaves weather.dat waiting far longer. Ask when it waited, and what
+was read instead, by the name that the report shows or by its full path:
+
+    out/unserved why /tmp/night.trace weather.dat --top 3
+
+    weather.dat waited 22 times, for 7.808s of 10.000s.
+
+      from       to  waited  longest pause  then           most read meanwhile
+    7.705s  10.000s  2.294s         0.002s  still waiting  camera.dat (84,187 bytes)
+    5.831s   7.469s  1.637s         0.000s  read           guider.dat (52,631 bytes)
+    2.037s   3.111s  1.074s         0.000s  read           camera.dat (38,775 bytes)
+
+    read meanwhile      bytes  share
+    camera.dat        254,690    27%
+    guider.dat        188,175    20%
+    spectrograph.dat  180,820    19%
+    seeing.dat        158,644    16%
+    dome.dat          152,379    16%
+
+The first table has the longest waits, ten by default. The second covers them all, listed or not. A
+longest pause that's nearly the whole wait means that the collector was reading nothing. Here it was
+busy, so type the wait's times back, to see what habit it followed then:
+
+    out/unserved report /tmp/night.trace --from 7.705s --to 10.000s
+
+Both commands take `--from`, `--to` or both, in the trace's own times, and print just what they
+would for a trace of only those samples. That's also the way to leave out a stall. It holds up fair
+turns too, so one long stall can make a whole night's report name nobody.
 
 ## Reading the report
 - **A habit's score** is out of the intervals between samples that rule out at least one habit. A
@@ -84,6 +115,8 @@ samples, which is 10ms by default. The exit code is 1 for a failure, and 2 for a
 - A seek forward, which looks like a read. With `--only` so does a write, but only while the file
   has no descriptor that only reads.
 - Which descriptor the collector reads a file through, if it has several and none is ahead yet.
+- Whether a read fell just inside or just outside a wait, if the files kept changing during the
+  wait's first or last sample. The report on that part says if there are any such samples.
 - A file that's opened and closed again between two samples, or a descriptor that it only had then.
 - That a file stayed open, if it changes descriptor during both of a sample's two tries. Its history
   ends, as it does if a sample falls between its close and its reopening.
@@ -103,6 +136,10 @@ like the first.
 | 12 grow by random amounts and are read in each sample | 1.5 GB | 25s | 186 MB |
 | 32 do | 3.8 GB | 41s | 438 MB |
 | All 48 do | 5.6 GB | 72s | 637 MB |
+
+`why` takes less time than `report` on such nights, and as much memory, plus about 120 bytes for
+each wait that it lists. Listing two million took 11s and 302 MB. With `--from` or `--to`, only the
+part is kept, and the trace isn't read beyond it.
 
 An input's change costs one byte if it's like the last, and up to about six if not. Each arrival
 costs about ten more while it's unread, and a sample up to 8 while a stay is longer than the limit
@@ -139,6 +176,11 @@ Proved of the program:
   That leaves out what was read from a file in the interval that cuts it. While a history waits
   there, no other gets more than one turn.
 - The whole replay uses one size of turn, and choosing that size gives the very same analysis.
+- A report never fails for lack of a size of turn: if none was chosen or inferred, the replay has no
+  read to deal out.
+- In each interval, `why` gives a history's wait the length that the report's own timer has for it.
+  If the wait lasts through the interval, it gets exactly what the histories that go on read there,
+  by row. If a read ends it, it gets none of that. The totals take in each wait, listed or not.
 - A look at the collector's files never fails because one of them can't be examined.
 
 Checked when it's built: it writes no file, runs no program, signals no process and uses no network.
@@ -155,8 +197,11 @@ Only tested:
   verdict on each interval is compared with a model of the stricter rule.
 - Lags, the size of a fair turn, the longest stretch with no read, and the rest of each row,
   including that it takes the longest of its histories' waits, against plain models.
+- The rest of `why`, against a search of every pair of samples: that it follows every history, so
+  that its longest wait is the report's, which waits it lists, and their pauses, endings and ties.
+- That a part gives the output for a trace of only its samples.
 - That the best fit's line names no other habit, who's left waiting far longer, and the rest of the
-  report's text.
+  text of both commands.
 - The rest of reading /proc, including files that are renamed, reopened or open twice, descriptors
   that write and threads that exit.
 - The trace format, and that the samples kept in memory come back as they were.
