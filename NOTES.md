@@ -1,12 +1,11 @@
 # Notes
 
 ## Open questions about the spec
-- **If two of a row's histories wait at the same time, does `why` count that time twice?** Yes. Each
-  wait adds its length to the total, and what was read meanwhile to the second table. So the total
-  can pass the samples' span. The alternative is to count each moment, and each byte, once.
-- **Is a read "certainly" within a wait, if the wait's first or last sample is blurred?** `why`
-  takes it to be, since "meanwhile" goes by the samples. But such a sample can misplace a read by an
-  interval, against rule 12. The alternative is to leave out the reads of the interval next to it.
+- **What does `--brief` say when the best habits are tied?** It names them all, as in `a tie between
+  draining one file and favoring the first (100%)`. The ticket asks for the habit at the top of the
+  table, but naming that one alone would break rule 3. To have just one, rule 3 needs an exception.
+- **What does it say when no sample rules out any habit?** `all habits are tied`, with no share,
+  since that report has no table of habits. The alternative is to name all five.
 
 ## Rules that must always hold
 1. An input is only said to wait while it has unread bytes.
@@ -29,10 +28,15 @@
 10. A report that names a size of turn is exactly the report that `--turn` with that size gives.
 11. Moving a file to another descriptor between two samples changes none of its real waits, lags or
     byte counts.
-12. Bytes count as read meanwhile only if they were certainly read during that wait.
+12. Bytes count as read meanwhile only if they were certainly read during that wait. The exception
+    is a wait whose first or last sample is blurred, which can misplace a read by an interval. `why`
+    goes by the samples all the same.
 13. On the same samples, `why` and `report` give an input the same longest wait.
 14. The output for a part of a night is exactly that for a trace of only its samples.
 15. A report never fails for lack of a size of turn.
+16. Each figure in the line of `--brief` is the one that the full report gives, for the same samples
+    and options.
+17. `--brief` prints exactly one line in place of a report, whatever the files are called.
 
 ## Other rules
 - A 12-hour night of 48 inputs may take up to a minute and 500 MB, for `report` or for `why`. That
@@ -106,8 +110,14 @@
 - For `why`, a wait that only one sample shows isn't counted. Waits are ranked and added up by their
   exact lengths, and the earliest of equals comes first. Of two that also begin together, one that's
   read comes before one whose history ends.
+- If two of a row's histories wait at the same time, `why` counts each wait in full, with what was
+  read meanwhile. So the total can pass the samples' span.
 - "Meanwhile" is what other histories read between a wait's first and last samples, added up by row,
   even if that's the waiting input's own row. Nothing counts as read from a file in the interval
   that opens or cuts it, so that doesn't end a pause either.
 - `why` takes its INPUT as a full path first, and else as a name that the report shows. If control
   characters make the report show several names alike, it takes the full path to choose one.
+- `--brief` names the input with the longest wait by exact length, and of equals the first in the
+  report's table. So a wait of under a millisecond is named, as `0.000s`.
+- `--brief` writes a name as the report's sentences do, with U+FFFD for each control character or
+  direction mark. A `; ` in a name is left as it is. It doesn't mention blurred samples.
