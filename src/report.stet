@@ -1,7 +1,7 @@
 // Words an analysis for a person.
 import printf
 import unicode
-import ./analysis { Analysis, Instrument }
+import ./analysis { Analysis, Instrument, Stall }
 import ./habits { Habit, Scores }
 
 // Below this share of the evidence, even the best habit is called a poor fit.
@@ -50,7 +50,7 @@ fn habit_section(scores: Scores) -> Text {
 
   best = scores.best()
   var text = best_fit_line(best)
-  if percent(scores, best[0]) < good_fit_percent {
+  if is_poor_fit(percent(scores, best[0])) {
     text += "That's a poor fit, so the collector may follow none of these habits.\n"
   }
 
@@ -82,6 +82,8 @@ fn listed(habits: [Habit]) -> Text {
 fn percent(scores: Scores, habit: Habit) -> Int {
   100 * scores.explained_by(habit) / scores.telling
 }
+
+fn is_poor_fit(best_percent: Int) -> Bool { best_percent < good_fit_percent }
 
 fn instrument_table(instruments: [Instrument], folder: Str, unscored: Set<Text>) -> Text {
   var rows: List<List<Text>> = [
@@ -116,39 +118,46 @@ fn remarks(instrument: Instrument, is_scored: Bool) -> Text {
 }
 
 fn fairness_section(analysis: Analysis, instruments: [Instrument], folder: Str) -> Text {
-  fair_wait = instruments.map(instrument => instrument.longest_fair_wait).max()
-    else panic("there's an instrument")
+  Fairness { fair_wait, late, stall } = fairness(analysis, instruments)
   size = analysis.turn.map(turn => " of {turn.with_noun("byte", "bytes")}") else ""
-
-  late = instruments.filter(instrument => {
-    is_far_longer(instrument.longest_wait, fair_wait, analysis.elapsed, analysis.samples - 1)
-  })
-
-  longest_first = late.sorted_by(instrument => -instrument.longest_wait)
-  names = if late.is_empty() { "nobody" } else { names_of(longest_first, folder) }
+  names = if late.is_empty() { "nobody" } else { names_of(late, folder) }
   "Under fair turns{size}, the longest wait would be {seconds(fair_wait)}.\n"
     + "Left waiting far longer: {names}\n"
-    + stall_line(analysis, fair_wait, instruments, folder)
+    + if stall is some(long) { stall_line(long, instruments, folder) } else { "" }
+}
+
+// What a report concludes from the replay.
+data Fairness {
+  fair_wait: Duration,     // the longest of any input under fair turns
+  late: List<Instrument>,  // those left waiting far longer, from the longest wait down
+  stall: Stall?,           // the longest, if it's worth telling
+}
+
+fn fairness(analysis: Analysis, instruments: [Instrument]) -> Fairness {
+  fair_wait = instruments.map(instrument => instrument.longest_fair_wait).max()
+    else panic("there's an instrument")
+  (elapsed, intervals) = (analysis.elapsed, analysis.samples - 1)
+  late = instruments.filter(row => is_far_longer(row.longest_wait, fair_wait, elapsed, intervals))
+  stall = analysis.longest_stall
+  Fairness {
+    fair_wait,
+    late: late.sorted_by(instrument => -instrument.longest_wait),
+    stall: if is_long_stall(stall.length, fair_wait, elapsed, intervals) { stall } else { none },
+  }
 }
 
 // Fair turns are idle when the collector is, so they can't show up an input that it overlooks.
-fn stall_line(
-  analysis: Analysis,
-  fair_wait: Duration,
-  instruments: [Instrument],
-  folder: Str,
-) -> Text {
-  stall = analysis.longest_stall
-  if not is_long_stall(stall.length, fair_wait, analysis.elapsed, analysis.samples - 1) {
-    return ""
-  }
-
+fn stall_line(stall: Stall, instruments: [Instrument], folder: Str) -> Text {
   names = names_of(instruments.filter(row => stall.waiting.has(row.name)), folder)
   "The collector read nothing for {seconds(stall.length)} while {names} waited.\n"
 }
 
 fn names_of(instruments: [Instrument], folder: Str) -> Text {
-  instruments.map(row => printf.replace_control_chars(row.name.trim_prefix(folder))).join(", ")
+  instruments.map(row => shown_name(row, folder)).join(", ")
+}
+
+fn shown_name(instrument: Instrument, folder: Str) -> Text {
+  printf.replace_control_chars(instrument.name.trim_prefix(folder))
 }
 
 // Whether it's longer than four average intervals, and than half the longest wait in fair turns.
