@@ -2,6 +2,7 @@ import cli
 import error
 import io
 import sockets
+import ./brief
 import ./fair { TurnSize }
 import ./night { Night }
 import ./procfs { Pid, Process }
@@ -31,6 +32,7 @@ data WatchOptions { sampling: SamplingOptions, reporting: ReportOptions }
 
 data ReportOptions {
   turn: TurnSize?,  // how much a fair turn reads, if not the size that's inferred
+  brief: Bool,      // print one line in place of the report
 }
 
 data Part {
@@ -103,7 +105,10 @@ fn watch(pid: Pid, options: WatchOptions) -> u8 {
 }
 
 fn print_report(night: Night, options: ReportOptions) {
-  if night.samples > 0 { io.write_stdout(report.render(night.analysis(options.turn))) }
+  if night.samples == 0 { return }
+
+  analysis = night.analysis(options.turn)
+  io.write_stdout(if options.brief { brief.render(analysis) } else { report.render(analysis) })
 }
 
 // Passes `show` the part's samples, if it has any. A recorder that was killed may leave half a

@@ -401,3 +401,56 @@ test "why lists ten waits, unless it's told how many" with scenarios {
     expect run_command("why - a.dat{option}", input: recording).stdout.count("nothing") == listed
   })
 }
+
+test "a night is summed up in one line" with scenarios {
+  recording = trace_of(scripted([0, 0, 500], "a+100,c10 b+30,a10 " + "a10 ".repeat(9) + "b10 b10"))
+  start = "favoring the first (100%); c.dat waited 12.000s"
+  with_tool(() => {
+    write_file("busy", recording)
+    expect run_command("report busy --brief")
+      == CommandResult { stdout: "{start}; fair turns 2.000s; 2 of 3 left waiting\n" }
+    expect run_command("report - --brief --turn 30", input: recording)
+      == CommandResult { stdout: "{start}; fair turns 6.000s; 0 of 3 left waiting\n" }
+  })
+}
+
+test "the line sums up what comes before damage" with scenarios {
+  damaged = trace_of(scripted([100, 900], "a10 b10 a10 b10")) + half_a_line
+  with_tool(() => {
+    result = run_command("report - --brief --from 1s", input: damaged)
+    expect result.exit_code == 1 and result.stderr.starts_with("unserved: stopped at line 6 ")
+    expect result.stdout
+      == "taking turns (100%); a.dat waited 1.000s; fair turns 1.000s; 0 of 2 left waiting\n"
+  })
+}
+
+test "where there would be no report, there's no line" with scenarios {
+  command = each("report day", "report night --from 5s", "watch 43", "watch 42 --for 1s --only x")
+  with_collector(() => {
+    result = run_command("{command} --brief")
+    expect result == run_command(command) and result.exit_code == 1 and result.stdout == ""
+  })
+}
+
+test "a watch ends with the line, even if it fails" with scenarios {
+  loses_access = each(false, true)
+  with_collector(() => {
+    watcher = start_command("watch 42 --interval 1s --for 3s --only guider --brief")
+    wait(2500ms)
+    if loses_access {
+      main_host().edit_disk(disk => { disk.denied = ["/proc/42/fd"] })
+    }
+
+    (exit_code, time) = if loses_access { (1, "2.000s") } else { (0, "3.000s") }
+    expect watcher.wait_for_exit(1s) == exit_code
+    expect watcher.stdout()
+      == "all habits are tied; guider waited {time}; fair turns {time}; 0 of 1 left waiting\n"
+  })
+}
+
+test "only report and watch take --brief" with scenarios {
+  with_collector(() => {
+    result = run_command(each("why night guider --brief", "record 42 --for 1s --brief"))
+    expect result.exit_code == 2 and result.stdout == ""
+  })
+}

@@ -73,17 +73,17 @@ fn best_fit_line(best: [Habit]) -> Text {
 }
 
 // Two or more habits, as in "a, b and c".
-fn listed(habits: [Habit]) -> Text {
+pub fn listed(habits: [Habit]) -> Text {
   last = habits.size - 1
   habits[..last].map(habit => habit.title).join(", ") + " and {habits[last].title}"
 }
 
 // This rounds down, so that 100% means all.
-fn percent(scores: Scores, habit: Habit) -> Int {
+pub fn percent(scores: Scores, habit: Habit) -> Int {
   100 * scores.explained_by(habit) / scores.telling
 }
 
-fn is_poor_fit(best_percent: Int) -> Bool { best_percent < good_fit_percent }
+pub fn is_poor_fit(best_percent: Int) -> Bool { best_percent < good_fit_percent }
 
 fn instrument_table(instruments: [Instrument], folder: Str, unscored: Set<Text>) -> Text {
   var rows: List<List<Text>> = [
@@ -127,13 +127,13 @@ fn fairness_section(analysis: Analysis, instruments: [Instrument], folder: Str) 
 }
 
 // What a report concludes from the replay.
-data Fairness {
+pub data Fairness {
   fair_wait: Duration,     // the longest of any input under fair turns
   late: List<Instrument>,  // those left waiting far longer, from the longest wait down
   stall: Stall?,           // the longest, if it's worth telling
 }
 
-fn fairness(analysis: Analysis, instruments: [Instrument]) -> Fairness {
+pub fn fairness(analysis: Analysis, instruments: [Instrument]) -> Fairness {
   fair_wait = instruments.map(instrument => instrument.longest_fair_wait).max()
     else panic("there's an instrument")
   (elapsed, intervals) = (analysis.elapsed, analysis.samples - 1)
@@ -156,7 +156,7 @@ fn names_of(instruments: [Instrument], folder: Str) -> Text {
   instruments.map(row => shown_name(row, folder)).join(", ")
 }
 
-fn shown_name(instrument: Instrument, folder: Str) -> Text {
+pub fn shown_name(instrument: Instrument, folder: Str) -> Text {
   printf.replace_control_chars(instrument.name.trim_prefix(folder))
 }
 
