@@ -1,5 +1,9 @@
-import ./sample { Sample }
+import random
+import ./fair { TurnSize }
+import ./habits { Habit }
+import ./sample { FileId, Reading, Sample }
 import ./script { analyzed, scripted }
+import ./telescope { each_night_of_cuts, samples_of }
 
 fn line_of(samples: [Sample]) -> Text { render(analyzed(samples)) }
 
@@ -58,4 +62,102 @@ test "without evidence, there's no share" {
 
 test "a night with no input has nothing else to say" {
   expect line_of(scripted([], each("", "."))) == "no inputs\n"
+}
+
+// A sample with an input of five unread bytes for each name.
+fn unread_at(at: Duration, names: [Text]) -> Sample {
+  var sample = Sample { at, readings: Map() }
+  for inode, name in names {
+    sample.readings[3 + inode] = Reading {
+      name,
+      file: FileId { device: 1, inode },
+      position: 0,
+      size: 5,
+    }
+  }
+
+  sample
+}
+
+fn line_for_names(names: [Text]) -> Text { line_of([unread_at(0s, names), unread_at(1s, names)]) }
+
+test "a name is shown without the folder that all the inputs share" {
+  expect line_for_names(["/n/east/a", "/n/west/a"]).contains("; east/a waited 1.000s; ")
+}
+
+test "a name can't break the line" {
+  mark = each("\n", "\r", "\u{b}", "\u{c}", "\u{1b}", "\u{85}", "\u{2028}", "\u{2029}", "\u{202E}")
+  expect line_for_names(["/n{mark}/a{mark}b", "/n{mark}/c"])
+    == "all habits are tied; a\u{FFFD}b waited 1.000s; fair turns 1.000s; 0 of 2 left waiting\n"
+}
+
+test "a count has commas, as in the report" {
+  names = List.filled_by(1000, number => "/n/{number}")
+  expect line_for_names(names).ends_with("; 0 of 1,000 left waiting\n")
+}
+
+// The line as a person would copy it out of the report. Every time has to be whole milliseconds.
+fn copied_from(full: Str) -> Text {
+  if full.starts_with("0 inputs") { return "no inputs\n" }
+
+  rows = table_in(full, "input  ")
+  var longest = rows[0]
+  for row in rows {
+    if milliseconds(row[4]) > milliseconds(longest[4]) { longest = row }
+  }
+
+  late = rest_of_line(full, "Left waiting far longer: ")
+  var parts: List<Text> = [
+    copied_habit(full),
+    if longest[4] == "0.000s" { "no input waited" } else { "{longest[0]} waited {longest[4]}" },
+    "fair turns {rest_of_line(full, "the longest wait would be ").trim_suffix(".")}",
+    "{if late == "nobody" { 0 } else { late.count(", ") + 1 }} of {full.cut(' ').0} left waiting",
+  ]
+  if full.ends_with(" waited.\n") {
+    parts.push(
+      "read nothing for {rest_of_line(full, "The collector read nothing for ").cut(' ').0}"
+    )
+  }
+
+  parts.join("; ") + "\n"
+}
+
+fn copied_habit(full: Str) -> Text {
+  best = rest_of_line(full, "Best fit: ")
+  if best.starts_with("all habits are tied.") { return "all habits are tied" }
+
+  top = table_in(full, "habit  ")[0]
+  remark = if full.contains("That's a poor fit") { ", poor fit" } else { "" }
+  "{if best.starts_with("a tie between ") { best } else { top[0] }} ({top[3]}{remark})"
+}
+
+// The cells of each row below the heading.
+fn table_in(full: Str, heading: Str) -> List<List<Text>> {
+  below = full.cut_text("\n{heading}").1 else panic("no table of {heading}")
+  below.cut_text("\n\n").0.lines()[1..].map(line => {
+    line.split_text("  ").filter(cell => not cell.is_empty()).map(cell => copy cell.trim())
+  })
+}
+
+fn rest_of_line(full: Str, start: Str) -> Text {
+  copy (full.cut_text(start).1 else panic("no line has {start}")).cut('\n').0
+}
+
+fn milliseconds(time: Str) -> Int {
+  time.trim_suffix("s").replace(".", "").to_int() else panic("{time} isn't a time")
+}
+
+test "each figure is the report's" (habits: (Habit, Habit), seed: Int, turn: TurnSize?) {
+  // The collector may change its habit, and the watch may be held up, or be very short.
+  events = each_night_of_cuts(seed)
+  var samples = samples_of(habits.0, events) + samples_of(habits.1, events)
+  var rng = random.new(seed), at = 0s
+  samples.truncate(1 + rng.below(samples.size))
+  for edit sample in samples {
+    at += if rng.below(50) == 0 { 1m } else { (1 + rng.below(3)) * 250ms }
+    (sample.at, sample.is_blurred) = (at, rng.below(20) == 0)
+  }
+
+  analysis = analyzed(samples, turn)
+  expect render(analysis) == copied_from(report.render(analysis))
 }

@@ -43,6 +43,13 @@ def test_long_trace(hours):
     assert "favoring the first" in report.splitlines()[2], report
     assert report.endswith("Left waiting far longer: 47\n"), report
 
+    line = run("report", "night.trace", "--brief")
+    habit, *figures = line.split("; ")
+    assert "favoring the first" in habit and habit.endswith(" (100%)"), line
+    assert figures[0] == f"47 waited {starved[4]}", line
+    assert f"would be {figures[1].removeprefix('fair turns ')}.\n" in report, line
+    assert figures[2:] == ["1 of 48 left waiting\n"], line
+
     why = run("why", "night.trace", "47")
     assert why.startswith(f"47 waited 1 time, for {starved[4]} of "), why
     assert why.count(" 2%\n") == 47, why
@@ -108,6 +115,10 @@ def test_many_inputs():
 
     report = run("watch", str(os.getpid()), "--for", "1s", "--only", "*.dat")
     assert report.startswith("900 inputs in "), report
+
+    line = run("watch", str(os.getpid()), "--for", "1s", "--only", "*.dat", "--brief")
+    assert line.startswith("all habits are tied; 0.dat waited "), line
+    assert "; 0 of 900 left waiting" in line and line.count("\n") == 1, line
 
 
 hours = float(sys.argv[1]) if len(sys.argv) > 1 else 1
