@@ -1,9 +1,17 @@
 // Sums up an analysis in one line. The figures come from the functions that the report uses.
 import ./analysis { Analysis, Instrument }
-import ./habits { Scores }
+import ./habits { Habit, Scores }
 import ./report { Fairness, seconds }
 
+spec fn has_no_controls(text: [u8]) -> Bool {
+  every byte in text { byte >= ' ' }
+}
+
 pub fn render(analysis: Analysis) -> Text {
+  // It's exactly one line, whatever the files are called.
+  claim result.ends_with("\n") and has_no_controls(result.bytes[..result.size - 1])
+  claim analysis.instruments().is_empty() or result.starts_with(best_fit(analysis.scores))
+
   instruments = analysis.instruments()
   if instruments.is_empty() { return "no inputs\n" }
 
@@ -14,17 +22,32 @@ pub fn render(analysis: Analysis) -> Text {
 }
 
 fn best_fit(scores: Scores) -> Text {
+  claim has_no_controls(result)
+  claim if scores.telling == 0 {
+    result == "all habits are tied"
+  } else {
+    result.starts_with(named(scores.best()))
+  }
+
   // Without evidence, the report has no table of habits, and there's no share.
   if scores.telling == 0 { return "all habits are tied" }
 
   best = scores.best()
   share = report.percent(scores, best[0])
-  figures = if report.is_poor_fit(share) { "{share}%, poor fit" } else { "{share}%" }
-  if best is [only] { return "{only.title} ({figures})" }
-  "a tie between {report.listed(best)} ({figures})"
+  "{named(best)} ({share}%{if report.is_poor_fit(share) { ", poor fit" } else { "" }})"
+}
+
+fn named(best: [Habit]) -> Text {
+  require not best.is_empty()
+  claim every habit in best { result.contains(habit.title) }
+  claim if best.size > 1 { result.starts_with("a tie between ") }
+
+  if best is [only] { only.title } else { "a tie between {report.listed(best)}" }
 }
 
 fn longest_wait(instruments: [Instrument]) -> Text {
+  claim has_no_controls(result)
+
   row = instruments.max_by(instrument => instrument.longest_wait) else panic("there's an input")
   if row.longest_wait <= 0s { return "no input waited" }
 
