@@ -43,6 +43,27 @@ Sampling ends after `--for`, at Ctrl-C or when the process exits. `--interval` s
 between samples, which is 10ms by default. The exit code is 1 for a failure, and 2 for a wrong
 command line.
 
+## A line for each night
+With `--brief`, `report` and `watch` print one line in place of the report:
+
+    favoring the first (100%); c.dat waited 12.000s; fair turns 2.000s; 2 of 3 left waiting
+
+To add a night to a log, with today's date in front:
+
+    out/unserved report /tmp/night.trace --brief | sed "s/^/$(date +%F) /" >> nights.log
+
+Where there would be no report, that adds nothing. A pipe hides the exit code, so in a script that
+needs it, use `set -o pipefail`. The line's parts are:
+1. The best habit and its share, or as in `taking turns (75%, poor fit)`. Tied habits are all named,
+   as in `a tie between taking turns and favoring the first (100%)`. If no sample rules out any
+   habit, it's `all habits are tied`, with no share.
+2. The input with the longest wait, and that wait, or `no input waited`.
+3. The longest wait of any input under fair turns.
+4. How many of the inputs are left waiting far longer.
+5. `read nothing for 40.000s`, only if the report ends by saying that the collector read nothing.
+
+If the samples show no input, the whole line is `no inputs`.
+
 ## From a late input to its cause
 Say that the report on a trace leaves weather.dat waiting far longer. Ask when it waited, and what
 was read instead, by the name that the report shows or by its full path:
@@ -181,6 +202,9 @@ Proved of the program:
 - In each interval, `why` gives a history's wait the length that the report's own timer has for it.
   If the wait lasts through the interval, it gets exactly what the histories that go on read there,
   by row. If a read ends it, it gets none of that. The totals take in each wait, listed or not.
+- The line of `--brief` ends with a newline, and has no other byte below a space, whatever the files
+  are called. If there's any input, it names each habit of the best fit, or says that all are tied
+  when there's no evidence.
 - A look at the collector's files never fails because one of them can't be examined.
 
 Checked when it's built: it writes no file, runs no program, signals no process and uses no network.
@@ -200,6 +224,8 @@ Only tested:
 - The rest of `why`, against a search of every pair of samples: that it follows every history, so
   that its longest wait is the report's, which waits it lists, and their pauses, endings and ties.
 - That a part gives the output for a trace of only its samples.
+- That each figure in the line of `--brief` is the report's, against a line that's copied out of the
+  report's text, and that a name can't bring in one of Unicode's other line breaks.
 - That the best fit's line names no other habit, who's left waiting far longer, and the rest of the
   text of both commands.
 - The rest of reading /proc, including files that are renamed, reopened or open twice, descriptors
