@@ -167,9 +167,11 @@ costs about ten more while it's unread, and a sample up to 8 while a stay is lon
 that's been seen so far. If nearly every input changes in every sample, use a longer `--interval`.
 
 ## What's proved and what's tested
+An interval is the time between two samples. A cut is a truncation, replacement, rewind or close,
+and a move is a change of descriptor. The replay is what gives the "if fair" figures.
+
 Proved of a model collector, in src/collector_model.stet. It runs the program's own histories beside
-the true state of any two inputs, through every order of reads, arrivals, cuts, moves to another
-descriptor and samples:
+the true state of any two inputs, through every order of reads, arrivals, cuts, moves and samples:
 - No interval counts against the collector's own habit. For taking turns, that's once the limit is
   at least a whole turn.
 - No stay is measured as shorter than it was within its history, even if its file was empty along
@@ -178,7 +180,8 @@ descriptor and samples:
 The model chooses and reads in one instant, each sample is of one moment, and every cut and move
 shows. That the analysis feeds its histories as the model does is only tested.
 
-Proved of the program:
+Proved of the program, going by what the samples show. That they're true to the files is only
+tested. Sizes are taken on trust, so a file in /sys seems to wait even once it's been read in full.
 - A wait only grows between two samples that both show unread bytes, with no read between them.
 - A score doesn't depend on the order in which an interval lists its inputs. An interval in which
   every input may have been emptied, or none was read, counts against no habit.
@@ -187,21 +190,21 @@ Proved of the program:
 - The limit on a turn applies to earlier intervals just as to later ones, and changes no other
   habit's score. There's no limit unless something counts against draining, and without one, stays
   make no difference to the score for taking turns.
-- A file that's truncated, replaced, rewound or closed is no evidence in that interval. If it's
-  still open, its new history and its replayed backlog are made from that sample alone. A row's
-  longest wait is that of a single history.
-- A history goes on if any descriptor in the next sample continues it and no other history. It keeps
-  its place in fair turns, and its wait and its bytes read don't depend on the descriptor.
-- In each interval, with or without cuts and moves, the replay gets the same arrivals and reads as
-  much as the collector did, or all that it has if that's less or the sample shows nothing unread.
-  That leaves out what was read from a file in the interval that cuts it. While a history waits
-  there, no other gets more than one turn.
+- A file is no evidence in the interval that cuts it. If it's still open, it starts afresh from that
+  sample, in the replay too. A row's longest wait is that of a single history.
+- A move doesn't end a history, unless two histories could both go on at the new descriptor. It
+  keeps its wait, its bytes read and its place in fair turns.
+- In each interval, the replay gets the same arrivals and reads as much as the collector did, not
+  counting reads from a file that's cut then. It reads all that it has if that's less, or if the
+  sample shows nothing unread.
+- While an input waits in the replay, no other gets more than one turn. That's proved within an
+  interval. That the round carries on from one interval to the next is only tested.
 - The whole replay uses one size of turn, and choosing that size gives the very same analysis.
 - A report never fails for lack of a size of turn: if none was chosen or inferred, the replay has no
   read to deal out.
-- In each interval, `why` gives a history's wait the length that the report's own timer has for it.
-  If the wait lasts through the interval, it gets exactly what the histories that go on read there,
-  by row. If a read ends it, it gets none of that. The totals take in each wait, listed or not.
+- `why` times a wait as the report does. What's "read meanwhile" is exactly what was read in the
+  intervals that the wait lasts through, from files that weren't cut or opened in them. That it
+  finds every wait, and that each reaches the totals, is only tested.
 - The line of `--brief` ends with a newline, and has no other byte below a space, whatever the files
   are called. If there's any input, it names each habit of the best fit, or says that all are tied
   when there's no evidence.
@@ -221,8 +224,8 @@ Only tested:
   verdict on each interval is compared with a model of the stricter rule.
 - Lags, the size of a fair turn, the longest stretch with no read, and the rest of each row,
   including that it takes the longest of its histories' waits, against plain models.
-- The rest of `why`, against a search of every pair of samples: that it follows every history, so
-  that its longest wait is the report's, which waits it lists, and their pauses, endings and ties.
+- The rest of `why`, against a search of every pair of samples: its totals, that its longest wait is
+  the report's, which waits it lists, and their pauses, endings and ties.
 - That a part gives the output for a trace of only its samples.
 - That each figure in the line of `--brief` is the report's, against a line that's copied out of the
   report's text, and that a name can't bring in one of Unicode's other line breaks.
