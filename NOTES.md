@@ -1,11 +1,7 @@
 # Notes
 
 ## Open questions about the spec
-- **What does `--brief` say when the best habits are tied?** It names them all, as in `a tie between
-  draining one file and favoring the first (100%)`. The ticket asks for the habit at the top of the
-  table, but naming that one alone would break rule 3. To have just one, rule 3 needs an exception.
-- **What does it say when no sample rules out any habit?** `all habits are tied`, with no share,
-  since that report has no table of habits. The alternative is to name all five.
+None.
 
 ## Rules that must always hold
 1. An input is only said to wait while it has unread bytes.

@@ -48,6 +48,9 @@ test "a long stall is the last part" {
 }
 
 test "tied habits are all named" {
+  expect line_of(scripted([30, 20], "a10 a10 a10 b10 b10"))
+    == "a tie between draining one file and favoring the first (100%); b.dat waited 3.000s; "
+      + "fair turns 1.000s; 0 of 2 left waiting\n"
   expect line_of(scripted([30, 40, 30], "a10 a10 a10 b10 b10 b10 b10 c10 c10 c10"))
     == "a tie between draining one file and favoring the first (100%); c.dat waited 7.000s; "
       + "fair turns 2.000s; 0 of 3 left waiting\n"
@@ -56,6 +59,8 @@ test "tied habits are all named" {
 }
 
 test "without evidence, there's no share" {
+  expect line_of(scripted([0, 0], "a+10,a10,b+5,b5 ".repeat(2)))
+    == "all habits are tied; no input waited; fair turns 0.000s; 0 of 2 left waiting\n"
   expect line_of(scripted([10], each("", "a10")))
     == "all habits are tied; no input waited; fair turns 0.000s; 0 of 1 left waiting\n"
 }
