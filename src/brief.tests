@@ -2,7 +2,7 @@ import random
 import ./fair { TurnSize }
 import ./habits { Habit }
 import ./sample { FileId, Reading, Sample }
-import ./script { analyzed, scripted }
+import ./script { analyzed, scripted, scripted_with_flat }
 import ./telescope { each_night_of_cuts, samples_of }
 
 fn line_of(samples: [Sample]) -> Text { render(analyzed(samples)) }
@@ -27,6 +27,17 @@ test "waits are compared before they're rounded down" {
 
   samples[2].at = 2us
   expect line_of(samples).contains("; b.dat waited 0.000s; ")
+}
+
+test "a scored input's wait is named before a longer one that isn't scored" {
+  expect line_of(scripted_with_flat([100, 10, 30], "a10 ".repeat(10) + "b10" + " .".repeat(9)))
+    == "a tie between draining one file, favoring the first and favoring the fullest (100%); "
+      + "b.dat waited 10.000s; fair turns 2.000s; 2 of 3 left waiting; read nothing for 9.000s\n"
+}
+
+test "an input that isn't scored is named if no other waited" {
+  expect line_of(scripted_with_flat([0, 5000], "a+10,a10 ".repeat(6)))
+    == "all habits are tied; flat.fits waited 6.000s; fair turns 0.000s; 1 of 2 left waiting\n"
 }
 
 test "a poor fit is called so" {

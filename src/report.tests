@@ -1,6 +1,6 @@
 import ./fair { TurnSize }
 import ./sample { Sample }
-import ./script { analyzed, scripted }
+import ./script { analyzed, scripted, scripted_with_flat }
 import ./telescope { Event, each_night_of_cuts, samples_of }
 
 fn report_of(samples: [Sample], turn: TurnSize? = none) -> Text { render(analyzed(samples, turn)) }
@@ -694,4 +694,72 @@ test "a stall is long once it's past both of its lines" {
 test "the earliest of equal stalls is named, without an input that was cut during it" {
   samples = scripted([10, 10, 10, 0], ". . . . b=5 a10,b5,c10,d+10 . . . . . d10")
   expect report_of(samples).ends_with("read nothing for 5.000s while a.dat, c.dat waited.\n")
+}
+
+test "a file that's never read doesn't clear a starved input" {
+  script = "a10 ".repeat(10) + "b10" + " .".repeat(9)
+  expect report_of(scripted_with_flat([100, 10, 30], script)) == """
+    3 inputs in /n/, 21 samples over 20.000s
+
+    Best fit: a tie between draining one file, favoring the first and favoring the fullest
+
+    habit                 explains  of  share
+    draining one file           10  10   100%
+    favoring the first          10  10   100%
+    favoring the fullest        10  10   100%
+    taking turns                 1  10    10%
+    favoring the last            0  10     0%
+
+    input      fd  read  unread  longest wait  if fair  longest lag  if fair
+    a.dat       3   100       0        0.000s   2.000s       9.000s  10.000s
+    b.dat       4    10       0       10.000s   1.000s      10.000s   1.000s
+    flat.fits   5     0      30       20.000s   2.000s      20.000s   6.000s  never read, not scored
+
+    Under fair turns of 10 bytes, the longest wait would be 2.000s.
+    Left waiting far longer: flat.fits, b.dat
+    The collector read nothing for 9.000s while flat.fits waited.
+
+    """
+}
+
+test "fair turns don't catch up while an input that has grown is unread" {
+  script = "a10,b+5 a10 a10 a10" + " .".repeat(8)
+  expect report_of(scripted_with_flat([40, 5, 30], script)) == """
+    3 inputs in /n/, 13 samples over 12.000s
+
+    Best fit: a tie between draining one file, favoring the first and favoring the fullest
+
+    habit                 explains  of  share
+    draining one file            4   4   100%
+    favoring the first           4   4   100%
+    favoring the fullest         4   4   100%
+    taking turns                 1   4    25%
+    favoring the last            0   4     0%
+
+    input      fd  read  unread  longest wait  if fair  longest lag  if fair
+    a.dat       3    40       0        0.000s   8.000s       3.000s  12.000s
+    b.dat       4     0      10       12.000s   1.000s      12.000s   1.000s  never read
+    flat.fits   5     0      30       12.000s   9.000s      12.000s  12.000s  never read, not scored
+
+    Under fair turns of 10 bytes, the longest wait would be 9.000s.
+    Left waiting far longer: nobody
+    The collector read nothing for 8.000s while b.dat, flat.fits waited.
+
+    """
+}
+
+test "fair turns catch up on an input that isn't scored too" {
+  expect report_of(scripted_with_flat([0, 5000], "a+10,a10 ".repeat(6))) == """
+    2 inputs in /n/, 7 samples over 6.000s
+
+    Best fit: all habits are tied. No sample shows an input being passed over.
+
+    input      fd  read  unread  longest wait  if fair  longest lag  if fair
+    a.dat       3    60       0        0.000s   0.000s       0.000s   0.000s
+    flat.fits   4     0   5,000        6.000s   0.000s       6.000s   0.000s  never read, not scored
+
+    Under fair turns of 10 bytes, the longest wait would be 0.000s.
+    Left waiting far longer: flat.fits
+
+    """
 }

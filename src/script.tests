@@ -26,6 +26,17 @@ pub fn scripted(sizes: [Int], script: Str) -> List<Sample> {
   samples
 }
 
+// The same, with the last of the files called flat.fits.
+pub fn scripted_with_flat(sizes: [Int], script: Str) -> List<Sample> {
+  var samples = scripted(sizes, script)
+  for edit sample in samples {
+    edit flat = sample.readings[2 + sizes.size]
+    flat.name = "/n/flat.fits"
+  }
+
+  samples
+}
+
 data File { descriptor: Int?, reading: Reading }
 
 fn File.apply(edit self, change: Str) {
