@@ -198,13 +198,24 @@ pub spec fn Analysis.is_idle_until(self, sample: Sample) -> Bool {
   any previous: Sample { @is_at(previous) and sample.is_idle_since(previous) }
 }
 
+// Whether the replay is just as far along in each input as the collector is.
+pub spec fn Analysis.is_in_step(self) -> Bool {
+  every track in @open { track.fair.position == track.history.backlog.position }
+}
+
 // Each sample has to be later than the one before.
 pub fn Analysis.add(edit self, sample: Sample) {
   // Nothing is read without a size of turn to replay it with.
-  proved require @turn is not none or @is_idle_until(sample)
+  proved require @turn is not none or (@is_idle_until(sample) and @is_in_step())
+  claim @turn is not none or @is_in_step()
 
   // The whole replay has one size of turn.
   claim @turn == old @turn
+
+  // Once the collector has caught up on every scored input, fair turns are behind on none of them.
+  claim if every track in @open { not track.is_scored or track.history.backlog.unread() == 0 } {
+    every track in @open { not track.is_scored or track.fair.unread() == 0 }
+  }
 
   // Every input is followed, and its replay has had all its arrivals.
   claim @is_at(sample)

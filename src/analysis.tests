@@ -3,7 +3,7 @@ import ./collector_model { Collector, Side }
 import ./habits { Habit }
 import ./long_turns { Watch, random_samples }
 import ./sample { FileId, Reading }
-import ./script { analyzed, scripted }
+import ./script { analyzed, scripted, with_settings }
 import ./telescope { Chunk, Event, FindsEmpty, InputNumber, Telescope }
 import ./telescope { each_night_of_cuts, random_events, random_events_with_cuts }
 import ./telescope { random_events_with_moves, samples_of }
@@ -534,21 +534,23 @@ test "a rewind counts bytes once, though another file with its name comes and go
 
 test "a file that never changes makes no difference to any score" (habit: Habit, seed: Int) {
   samples = samples_of(habit, each_night_of_cuts(seed))
-  var with_settings = copy samples, rng = random.new(seed)
-  var settings = Reading {
-    name: "settings",
-    file: FileId { device: 2, inode: 0 },
-    position: rng.below(20),
-    size: rng.below(200),
-  }
+  expect analyzed(with_settings(samples, seed)).scores == analyzed(samples).scores
+}
 
-  // It may be closed, moved, or replaced by one of the same size.
-  for edit sample in with_settings {
-    if rng.below(20) == 0 { settings.file.inode += 1 }
-    if rng.below(20) > 0 { sample.readings[[0, 0, 0, 9][rng.below(4)]] = settings }
+test "fair turns aren't behind on a scored input once the collector has caught up on them all" (
+  habit: Habit,
+  seed: Int,
+) {
+  samples = with_settings(samples_of(habit, each_night_of_cuts(seed)), seed)
+  whole = analyzed(samples, each(none, some(7)))
+  var analysis = Analysis.new(whole.turn, whole.unscored)
+  for sample in samples {
+    analysis.add(sample)
+    scored = analysis.open.filter(track => not whole.unscored.has(track.history.first.name))
+    if scored.all(track => track.history.backlog.unread() == 0) {
+      expect scored.all(track => track.fair.unread() == 0)
+    }
   }
-
-  expect analyzed(with_settings).scores == analyzed(samples).scores
 }
 
 test "an interval in which two files cross is evidence whenever the limit shows" {

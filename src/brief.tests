@@ -2,7 +2,7 @@ import random
 import ./fair { TurnSize }
 import ./habits { Habit }
 import ./sample { FileId, Reading, Sample }
-import ./script { analyzed, scripted, scripted_with_flat }
+import ./script { analyzed, scripted, scripted_with_flat, with_settings }
 import ./telescope { each_night_of_cuts, samples_of }
 
 fn line_of(samples: [Sample]) -> Text { render(analyzed(samples)) }
@@ -117,8 +117,10 @@ fn copied_from(full: Str) -> Text {
   if full.starts_with("0 inputs") { return "no inputs\n" }
 
   rows = table_in(full, "input  ")
-  var longest = rows[0]
-  for row in rows {
+  scored =
+    rows.filter(row => row[4] != "0.000s" and not row.any(cell => cell.contains("not scored")))
+  var longest = scored.first() else rows[0]
+  for row in if scored.is_empty() { rows } else { scored } {
     if milliseconds(row[4]) > milliseconds(longest[4]) { longest = row }
   }
 
@@ -167,6 +169,7 @@ test "each figure is the report's" (habits: (Habit, Habit), seed: Int, turn: Tur
   // The collector may change its habit, and the watch may be held up, or be very short.
   events = each_night_of_cuts(seed)
   var samples = samples_of(habits.0, events) + samples_of(habits.1, events)
+  if each(false, true) { samples = with_settings(samples, seed) }
   var rng = random.new(seed), at = 0s
   samples.truncate(1 + rng.below(samples.size))
   for edit sample in samples {

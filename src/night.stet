@@ -60,7 +60,7 @@ fn Night.analysis_with(self, turn: TurnSize?, take unscored: Set<Text>) -> Analy
   var analysis = Analysis.new(turn, unscored), cursor = Cursor.new()
   while @journal.advance(edit cursor) {
     invariant analysis.turn == turn and analysis.is_at(cursor.sample())
-    invariant turn is not none or @is_idle_after(cursor)
+    invariant turn is not none or (@is_idle_after(cursor) and analysis.is_in_step())
 
     analysis.add(cursor.sample())
   }

@@ -1,4 +1,5 @@
 // Samples that are written out by hand, and their analysis.
+import random
 import ./analysis { Analysis }
 import ./fair { TurnSize }
 import ./night { Night }
@@ -65,6 +66,24 @@ fn sample_of(files: [File], at: Duration) -> Sample {
   }
 
   sample
+}
+
+// Adds a file that never changes. It may be closed, moved, or replaced by one of the same size.
+pub fn with_settings(samples: [Sample], seed: Int) -> List<Sample> {
+  var night = copy samples, rng = random.new(seed)
+  var settings = Reading {
+    name: "settings",
+    file: FileId { device: 2, inode: 0 },
+    position: rng.below(20),
+    size: rng.below(200),
+  }
+
+  for edit sample in night {
+    if rng.below(20) == 0 { settings.file.inode += 1 }
+    if rng.below(20) > 0 { sample.readings[[0, 0, 0, 9][rng.below(4)]] = settings }
+  }
+
+  night
 }
 
 pub fn night_of(samples: [Sample]) -> Night {

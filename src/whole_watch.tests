@@ -5,7 +5,7 @@ import ./analysis { Instrument }
 import ./habits { Habit }
 import ./report
 import ./sample { Reading, Sample }
-import ./script { analyzed, night_of }
+import ./script { analyzed, night_of, with_settings }
 import ./telescope { Event, each_night_of_cuts, samples_of }
 import ./waits { Ending, Row, Wait }
 
@@ -132,6 +132,7 @@ fn inferred_turn(runs: [Run]) -> Int? {
 // Deals out the collector's reads a byte at a time, in turns of `chosen_turn` or the inferred size.
 fn replay(edit runs: [Run], intervals: Int, chosen_turn: Int?) {
   size = chosen_turn else inferred_turn(runs)
+  scored = runs.filter(run => run.is_scored(runs))
   var current = (-1, 0), left_in_turn = 0
   for at in 0..intervals {
     var open = List<Int>(), budget = 0
@@ -144,7 +145,7 @@ fn replay(edit runs: [Run], intervals: Int, chosen_turn: Int?) {
 
     open.sort_by(i => runs[i].place)
     turn = size else continue
-    has_caught_up = runs.all(run => not run.is_in(at + 1) or run.unread(at + 1) == 0)
+    has_caught_up = scored.all(run => not run.is_in(at + 1) or run.unread(at + 1) == 0)
     while has_caught_up or budget > 0 {
       ready = open.filter(i => runs[i].fair_position(at + 1) < runs[i].end(at + 1))
       next = ready.first_where(i => runs[i].place == current and left_in_turn > 0)
@@ -242,7 +243,8 @@ test "no evidence reaches across a cut" (followed: Habit, seed: Int) {
 }
 
 test "each row adds up its histories, real and replayed" (followed: Habit, seed: Int) {
-  samples = samples_of(followed, each_night_of_cuts(seed))
+  plain = samples_of(followed, each_night_of_cuts(seed))
+  samples = if each(false, true) { with_settings(plain, seed) } else { plain }
   turn = each(none, some(7), some(30))
   var runs = runs_of(samples)
   replay(edit runs, samples.size - 1, turn)
