@@ -33,6 +33,7 @@ None.
 16. Each figure in the line of `--brief` is the one that the full report gives, for the same samples
     and options.
 17. `--brief` prints exactly one line in place of a report, whatever the files are called.
+18. Once the collector has caught up on every scored input, fair turns are behind on none of them.
 
 ## Other rules
 - A 12-hour night of 48 inputs may take up to a minute and 500 MB, for `report` or for `why`. That
@@ -77,8 +78,9 @@ None.
 - A best fit that explains less than 90% is called poor.
 - A read is all that one history's position moves in one interval. It leaves bytes behind if it's
   less than what was unread at the interval's start.
-- Whenever a sample shows that the collector has caught up on every input, including those that
-  were just cut or opened, so has the replay.
+- Whenever a sample shows that the collector has caught up on every scored input, including those
+  that were just cut or opened, the replay catches up on every input, scored or not. Without a size
+  of turn, it reads nothing.
 - Fair turns go in order of the descriptor that each history began on. One that begins on a
   descriptor just as another ends there takes over its place, and if nothing is read in that
   interval, what was left of its turn. If a file that has moved away still holds the descriptor's
@@ -113,7 +115,7 @@ None.
   that opens or cuts it, so that doesn't end a pause either.
 - `why` takes its INPUT as a full path first, and else as a name that the report shows. If control
   characters make the report show several names alike, it takes the full path to choose one.
-- `--brief` names the input with the longest wait by exact length, and of equals the first in the
-  report's table. So a wait of under a millisecond is named, as `0.000s`.
+- `--brief` goes by the exact length of a wait, and of equals names the first in the report's table.
+  So a wait of under a millisecond is named, as `0.000s`, even before a longer one that isn't scored.
 - `--brief` writes a name as the report's sentences do, with U+FFFD for each control character or
   direction mark. A `; ` in a name is left as it is. It doesn't mention blurred samples.

@@ -57,7 +57,8 @@ needs it, use `set -o pipefail`. The line's parts are:
 1. The best habit and its share, or as in `taking turns (75%, poor fit)`. Tied habits are all named,
    as in `a tie between taking turns and favoring the first (100%)`. If no sample rules out any
    habit, it's `all habits are tied`, with no share.
-2. The input with the longest wait, and that wait, or `no input waited`.
+2. The input with the longest wait, and that wait, or `no input waited`. An input that isn't scored
+   is only named if no scored input waited.
 3. The longest wait of any input under fair turns.
 4. How many of the inputs are left waiting far longer.
 5. `read nothing for 40.000s`, only if the report ends by saying that the collector read nothing.
@@ -98,7 +99,9 @@ turns too, so one long stall can make a whole night's report name nobody.
 - **A habit's score** is out of the intervals between samples that rule out at least one habit. A
   tie means that the samples can't tell those habits apart. More load or a shorter interval may.
 - **Not scored** marks an input whose size and position are the same in every sample that shows it.
-  It counts against no habit, but has its waits and its fair turns, and can be left waiting.
+  It counts against no habit, but has its waits and its fair turns, and can be named in the report's
+  last lines. Its turns can lengthen the other inputs' fair waits, so if it's only a calibration or
+  settings file, leave it out with `--only`.
 - **Taking turns** means staying with each input until the collector finds it empty or has read a
   limit of bytes, however many samples that spans. The limit is the most that can have been read in
   a stay that certainly ended with bytes left, anywhere in the watch. `--turn` only affects the
@@ -108,8 +111,9 @@ turns too, so one long stall can make a whole night's report name nobody.
 - **A wait** is time with unread bytes and no read. **A lag** is the age of the oldest unread byte.
   Both run from sample to sample, so they may be short by up to two intervals.
 - **If fair** replays the same arrivals in turns, at the collector's own speed, so it's idle when
-  the collector is. Without `--turn`, a turn is the smallest read in the whole watch that left bytes
-  behind, or else the largest read.
+  the collector is. But whenever the collector has caught up on every scored input, the replay
+  catches up on them all, scored or not. Without `--turn`, a turn is the smallest read in the whole
+  watch that left bytes behind, or else the largest read.
 - **The collector read nothing** is a last line about the longest stretch in which no input is read
   and some input waits throughout. It names each that did. It's only there if the stretch is longer
   than four average intervals, and than half the longest wait under fair turns.
@@ -196,7 +200,8 @@ tested. Sizes are taken on trust, so a file in /sys seems to wait even once it's
   keeps its wait, its bytes read and its place in fair turns.
 - In each interval, the replay gets the same arrivals and reads as much as the collector did, not
   counting reads from a file that's cut then. It reads all that it has if that's less, or if the
-  sample shows nothing unread.
+  sample shows nothing unread in any scored input. Without a size of turn, it reads nothing.
+- Once the collector has caught up on every scored input, the replay is behind on none of them.
 - While an input waits in the replay, no other gets more than one turn. That's proved within an
   interval. That the round carries on from one interval to the next is only tested.
 - The whole replay uses one size of turn, and choosing that size gives the very same analysis.

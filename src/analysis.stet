@@ -90,6 +90,11 @@ spec fn has_track(tracks: [Track], descriptor: Descriptor) -> Bool {
   any track in tracks { track.history.descriptor == descriptor }
 }
 
+// Whether the collector has left nothing unread in any that's scored.
+spec fn are_caught_up(tracks: [Track]) -> Bool {
+  every track in tracks { not track.is_scored or track.history.backlog.unread() == 0 }
+}
+
 // All the histories that had the same file name.
 pub data Instrument {
   name: Text,
@@ -198,9 +203,9 @@ pub spec fn Analysis.is_idle_until(self, sample: Sample) -> Bool {
   any previous: Sample { @is_at(previous) and sample.is_idle_since(previous) }
 }
 
-// Whether the replay is just as far along in each input as the collector is.
+// Whether the replay has just as much unread in each input as the collector has.
 pub spec fn Analysis.is_in_step(self) -> Bool {
-  every track in @open { track.fair.position == track.history.backlog.position }
+  every track in @open { track.fair.unread() == track.history.backlog.unread() }
 }
 
 // Each sample has to be later than the one before.
@@ -213,7 +218,7 @@ pub fn Analysis.add(edit self, sample: Sample) {
   claim @turn == old @turn
 
   // Once the collector has caught up on every scored input, fair turns are behind on none of them.
-  claim if every track in @open { not track.is_scored or track.history.backlog.unread() == 0 } {
+  claim if are_caught_up(@open) {
     every track in @open { not track.is_scored or track.fair.unread() == 0 }
   }
 
@@ -411,20 +416,31 @@ spec fn fairly_unread(tracks: [Track]) -> Int {
   tracks.sum(track => track.fair.end - track.fair.position)
 }
 
+// Comes before `begin_histories`. A history that goes on is scored by the name that it began with,
+// whatever the sample calls it.
+fn Analysis.has_caught_up(self, sample: Sample) -> Bool {
+  @open.all(track => not track.is_scored or track.history.backlog.unread() == 0)
+    and sample.readings.all((descriptor, now) => {
+      now.end() == now.position
+        or @unscored.has(now.name)
+        or @open.any(track => track.history.descriptor == descriptor)
+    })
+}
+
 fn Analysis.replay_fairly(edit self, sample: Sample, interval: [Activity]) {
   proved require interval.size == @open.size
   proved require @turn is not none or every input in interval { input.read == 0 }
 
   claim @open.size == (old @open).size
   claim every i in 0..@open.size {
-    @open[i].history == (old @open)[i].history and @open[i].place == (old @open)[i].place
+    identical(@open[i], Track { ..(old @open)[i], fair: @open[i].fair })
   }
 
   // It gets the same arrivals, and reads as much as the collector did, if it has that much. It only
-  // reads more if the sample shows no unread bytes anywhere, even in a history that begins there.
+  // reads more if the sample shows nothing unread in any scored input, even one that begins there.
   claim every track in @open { track.fair.end == track.history.backlog.end }
-  claim if @turn is not none and every _, now in sample.readings { now.size <= now.position } {
-    fairly_unread(@open) == 0
+  claim if @turn is not none and (old self).has_caught_up(sample) {
+    every track in @open { track.fair.unread() == 0 }
   } else {
     fairly_unread(@open) == max(
       fairly_unread(old @open)
@@ -432,6 +448,13 @@ fn Analysis.replay_fairly(edit self, sample: Sample, interval: [Activity]) {
         - interval.sum(input => input.read),
       0,
     )
+  }
+
+  // Without a size of turn, it reads nothing.
+  claim if @turn is none {
+    every i in 0..@open.size {
+      @open[i].fair.unread() == (old @open)[i].fair.unread() + interval[i].arrived
+    }
   }
 
   // While an input waits in the replay, whatever another gets comes out of a lead of one turn.
@@ -451,11 +474,11 @@ fn Analysis.replay_fairly(edit self, sample: Sample, interval: [Activity]) {
   // The largest budget is enough to empty them all.
   prove queues.sum(queue => queue.unread) <= queues.size * Int.max_value()
 
-  // A collector that has caught up has time to spare, which its reads don't show. That only
-  // matters after a history has ended with more unread than it had in the replay. The replay is
-  // then behind on other inputs, and would otherwise never get the budget to finish them.
-  has_caught_up = sample.readings.all((_, reading) => reading.end() == reading.position)
-  budget = if has_caught_up { i128.max_value() } else { interval.sum(input => i128(input.read)) }
+  // A collector that has caught up has time to spare, which its reads don't show. That matters once
+  // the replay has spent reads on bytes that the collector never reads, in an input that isn't
+  // scored or a history that has ended. It would otherwise never get the budget to finish the rest.
+  read = interval.sum(input => i128(input.read))
+  budget = if @has_caught_up(sample) { i128.max_value() } else { read }
   if @turn is some(turn) { @rotation.serve(edit queues, budget, turn) }
 
   for i, queue in queues {
@@ -485,6 +508,7 @@ fn Analysis.begin_histories(edit self, sample: Sample, vacated: Map<Descriptor, 
   claim every descriptor, _ in sample.readings { has_track(@open, descriptor) }
   claim every track in old @open { @open.has(track) }
   claim every track in @open { (old @open).has(track) or track.begins_in(sample) }
+  claim are_caught_up(@open) == (old self).has_caught_up(sample)
 
   proof pigeonhole(@open, track => track.history.descriptor, sample.readings.keys())
   if @open.size == sample.readings.size { return }
@@ -500,6 +524,8 @@ fn Analysis.begin_histories(edit self, sample: Sample, vacated: Map<Descriptor, 
       on = track.history.descriptor
       (old @open).has(track)
         or (track.begins_in(sample)
+          and track.is_scored != @unscored.has(track.history.first.name)
+          and not continued.has(on)
           and not _rest.has(on)
           and (vacated.get(on) == track.place
             or (track.place.descriptor == on and not taken.has(track.place))))

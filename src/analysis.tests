@@ -418,6 +418,20 @@ test "a starved input's truncation doesn't leave the replay waiting beside an id
   expect analyzed(samples).instruments().all(instrument => instrument.longest_fair_wait <= 1s)
 }
 
+test "an input's first name says whether the replay waits for it to be read" {
+  // Fair turns have read half of a.dat when the collector finishes it.
+  (script, fairly_unread) = each(("a10 a10", 0), ("b+1,a10 a10", 10))
+  var samples = scripted([20, 50], script)
+  edit renamed = samples[2].readings[4]
+  renamed.name = "/n/a.dat"
+  expect analyzed(samples).open[0].fair.unread() == fairly_unread
+}
+
+test "a scored input that's opened with bytes keeps the replay from catching up" {
+  (script, fairly_unread) = each(("c- a10 a10,c>5", 0), ("c- a10 a10,c+1,c>5", 10))
+  expect analyzed(scripted([20, 50, 5], script)).open[0].fair.unread() == fairly_unread
+}
+
 test "cutting a starved input gives the replay no extra reads, if it's still left with bytes" {
   // The collector keeps up with a.dat alone, so in fair turns that falls further and further
   // behind.

@@ -17,7 +17,8 @@ pub fn render(analysis: Analysis) -> Text {
 
   Fairness { fair_wait, late, stall } = report.fairness(analysis, instruments)
   ending = if stall is some(long) { "; read nothing for {seconds(long.length)}" } else { "" }
-  "{best_fit(analysis.scores)}; {longest_wait(instruments)}; fair turns {seconds(fair_wait)}; "
+  waited = longest_wait(instruments, analysis.unscored)
+  "{best_fit(analysis.scores)}; {waited}; fair turns {seconds(fair_wait)}; "
     + "{late.size.with_commas()} of {instruments.size.with_commas()} left waiting{ending}\n"
 }
 
@@ -45,11 +46,13 @@ fn named(best: [Habit]) -> Text {
   if best is [only] { only.title } else { "a tie between {report.listed(best)}" }
 }
 
-fn longest_wait(instruments: [Instrument]) -> Text {
+// An input that isn't scored may just be open, and would have the longest wait of every night.
+fn longest_wait(instruments: [Instrument], unscored: Set<Text>) -> Text {
   claim has_no_controls(result)
 
-  row = instruments.max_by(instrument => instrument.longest_wait) else panic("there's an input")
-  if row.longest_wait <= 0s { return "no input waited" }
+  waited = instruments.filter(row => row.longest_wait > 0s)
+  row = waited.max_by(input => (not unscored.has(input.name), input.longest_wait))
+    else return "no input waited"
 
   folder = report.shared_folder(instruments.map(instrument => copy instrument.name))
   "{report.shown_name(row, folder)} waited {seconds(row.longest_wait)}"

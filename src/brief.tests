@@ -21,7 +21,7 @@ test "of equal waits, the first in the table is named" {
 }
 
 test "waits are compared before they're rounded down" {
-  var samples = scripted([0, 5], "a+5 .")
+  var samples = scripted([0, 5], "a+5 b+1")
   (samples[1].at, samples[2].at) = (1us, 1s + 500us)
   expect line_of(samples).contains("; b.dat waited 1.000s; ")
 
