@@ -2,7 +2,7 @@ import random
 import sim
 import server/scenarios { CommandResult, main_host, run_command, start_command, wait }
 import server/scenarios { write_file }
-import ./fake_proc { open_as, set_position, set_size, set_status, start_process }
+import ./fake_proc { close, open_as, set_position, set_size, set_status, start_process }
 import ./habits { Habit }
 import ./script { scripted }
 import ./telescope { each_night_of_cuts, samples_of }
@@ -135,6 +135,19 @@ test "there has to be something to watch" with scenarios {
     expect run_command("watch 42 --for 1s --only dome")
       == CommandResult { exit_code: 1, stderr: "unserved: process 42 had no input files open\n" }
     expect run_command(each("watch 0", "record 42 --interval 0s", "record")).exit_code == 2
+  })
+}
+
+test "--only says which files it leaves out, once each" with scenarios {
+  command = each("watch", "record") + " 42 --interval 1s --for 3s"
+  pattern = each("", " --only guide[rs]", " --only data/guider")
+  with_collector(() => {
+    result = run_command("{command} --only camera{pattern}")
+    expect result.stderr == "unserved: --only leaves out /data/guider\n"
+
+    close(4)
+    expect run_command(command) == CommandResult { stdout: result.stdout }
+    expect result.exit_code == 0
   })
 }
 

@@ -93,6 +93,31 @@ def test_collector_that_exits():
     collector.wait()
 
 
+def test_files_that_only_leaves_out():
+    deep = "/".join(["d" * 200] * 6)
+    os.makedirs(deep)
+    os.symlink("cam-0109.log", "c.dat")
+    names = ["kept.dat", "c.dat", "replaced.dat", b'odd "\xff\n\x1b[0m', f"{deep}/long"]
+    descriptors = [open_input(name, 100) for name in names]
+    inode = os.stat("replaced.dat").st_ino
+    os.remove("replaced.dat")
+    collector = subprocess.Popen(["sleep", "60"], stdin=subprocess.DEVNULL, pass_fds=descriptors)
+
+    command = [PROGRAM, "record", str(collector.pid), "--only", "*.dat", "--for", "50ms"]
+    recording = subprocess.run(command, capture_output=True, check=True)
+    collector.kill()
+    collector.wait()
+    assert list(report(recording.stdout)) == ["kept.dat"]
+    left_out = [
+        f"{here}/cam-0109.log",
+        f"deleted file with inode {inode}",
+        f'{here}/odd "\ufffd\ufffd\ufffd[0m',
+        f"{here}/{deep}/long",
+    ]
+    warnings = sorted(recording.stderr.decode().splitlines())
+    assert warnings == sorted(f"unserved: --only leaves out {name}" for name in left_out), warnings
+
+
 LEAVES_IT_TO_A_THREAD = """
 import ctypes, os, sys, threading
 def collect():
@@ -129,4 +154,5 @@ def test_collector_whose_main_thread_has_exited():
 
 test_files_that_change()
 test_collector_that_exits()
+test_files_that_only_leaves_out()
 test_collector_whose_main_thread_has_exited()
