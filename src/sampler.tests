@@ -1,10 +1,11 @@
+import file_details
 import system { FakeDisk, FakeLog }
-import unix { Metadata }
+import unix { FakeStderr, Metadata }
 import ./fake_proc { close, end_thread, open_as, set_position, set_size, set_status }
 import ./fake_proc { start_process, start_thread }
 import ./sample { FileId }
 
-with Fs, Disk, FileInfo, FileControl = FakeDisk.new()
+with Fs, Disk, FileInfo, FileControl = FakeDisk.new(), Stderr = FakeStderr {}
 
 fn start(patterns: List<Text> = []) -> Sampler {
   start_process()
@@ -327,4 +328,43 @@ test "a writer doesn't stand in for a reader that's reopened during a look" {
   open_as(9, "camera.dat", position: 7)
   close(3)
   expect sampler.seen() == ["9 /data/camera.dat 7/50"]
+}
+
+// The first two are names of one file.
+const file_names: List<Text> = ["a.dat", "a.log", "b.dat", "c.log"]
+const some_patterns: List<Text> = ["*.dat", "/data/?.log", "[ab].dat", "data/*"]
+
+type Choice = Int where 0 <= it <= 3
+data Named { name: Choice, opening: Opening }
+
+test "what would be an input without patterns still is, or is named once" (
+  patterns: List<Choice>,
+  changes: List<(SomeDescriptor, Named?)>,
+) {
+  start_process()
+  for name in file_names.filter(name => name != "a.log") { set_size(name, 50) }
+  file_details.make_hard_link("/data/a.dat", "/data/a.log")
+  process = Process.find(42) else panic("it's running")
+  var sampler = Sampler.new(process, patterns.map(at => copy some_patterns[at]))
+  var readers = Map<Int, Text>(), expected = Set<Text>()
+  for (descriptor, change) in changes {
+    close(descriptor)
+    _ = readers.swap_remove(descriptor)
+    if change is some(Named { name, opening }) {
+      flags = if opening.can_write { "0100002" } else { "0100000" }
+      open_as(descriptor, file_names[name], opening.position, flags)
+      if not opening.can_write { readers[descriptor] = file_names[name] }
+    }
+
+    inputs = (sampler.sample() else panic("it's running")).readings
+    for reader, name in readers {
+      file = process.regular_file(reader)?.id
+      if not inputs.any((_, input) => input.file == file) {
+        expected.add("unserved: --only leaves out /data/{name}")
+      }
+    }
+
+    expect Stderr.bytes.utf8_lossy().lines().map(line => copy line).sorted()
+      == expected.keys().sorted()
+  }
 }
