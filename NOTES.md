@@ -34,6 +34,7 @@ None.
     and options.
 17. `--brief` prints exactly one line in place of a report, whatever the files are called.
 18. Once the collector has caught up on every scored input, fair turns are behind on none of them.
+19. `--only` never leaves out a file that would otherwise be an input without saying so.
 
 ## Other rules
 - A 12-hour night of 48 inputs may take up to a minute and 500 MB, for `report` or for `why`. That
@@ -52,12 +53,16 @@ None.
   match becomes an input then. While a file has a descriptor that only reads, under any name, its
   descriptors that can write are ignored. They count again once its last reader is closed, and the
   history goes on there if it's no further back, so what they've written looks like one read.
+- A file that `--only` leaves out gets another warning if it's renamed or deleted, since it then has
+  another name. It gets none while it's an input by another hard link, or if it's only open for
+  both reading and writing.
 - A file that's open on several descriptors is one input, at the position that's furthest along. It
   goes by the descriptor that was furthest along when it was first seen, or the lowest of those,
   until that one is closed. Its row shows its latest descriptor.
 - A file keeps the name that it had when its history began, and histories with the same name share a
   row. If they overlap, the next history after one is the first that begins once it has ended. A
-  file that was already deleted is named by its inode.
+  file that was already deleted is named by its inode. If it still has another hard link, it goes by
+  the name that Linux gives it, as in `/n/a.tmp (deleted)`.
 - The watcher never opens an input, even to learn when it was created. So a new file that gets a
   deleted one's inode by the next sample is taken for it, unless its size or position is lower.
 - A position past the end of a truncated file leaves nothing unread. The truncation and the rewind

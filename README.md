@@ -43,6 +43,22 @@ Sampling ends after `--for`, at Ctrl-C or when the process exits. `--interval` s
 between samples, which is 10ms by default. The exit code is 1 for a failure, and 2 for a wrong
 command line.
 
+## Choosing the inputs
+The inputs are the regular files that the collector has open only for reading. With `--only`, which
+can be repeated, they're the readable files that match a pattern. Matching has its limits:
+- Only `*` and `?` are special, and a backslash makes the next character plain. So `cam[12].dat`
+  doesn't match cam1.dat.
+- A pattern with a slash has to match the full path, so write `*/night/*.dat` and not
+  `night/*.dat`. Any other is matched against the file's name.
+- A file that was opened through a link has its target's path, and not the link's.
+- A file that was deleted or replaced before the watch found it has lost its name. It's called
+  `deleted file with inode 1234`, which `--only 'deleted file*'` matches.
+
+So `watch` and `record` name each file that would be an input without `--only`, and that no pattern
+matches. That goes to standard error, once for each name, when a sample first finds it:
+
+    unserved: --only leaves out /tmp/night/cam-0109.log
+
 ## A line for each night
 With `--brief`, `report` and `watch` print one line in place of the report:
 
@@ -236,6 +252,7 @@ Only tested:
   report's text, and that a name can't bring in one of Unicode's other line breaks.
 - That the best fit's line names no other habit, who's left waiting far longer, and the rest of the
   text of both commands.
+- That each file that `--only` leaves out gets its warning, and no other does.
 - The rest of reading /proc, including files that are renamed, reopened or open twice, descriptors
   that write and threads that exit.
 - The trace format, and that the samples kept in memory come back as they were.

@@ -132,8 +132,16 @@ test "there has to be something to watch" with scenarios {
   with_collector(() => {
     expect run_command("watch 43")
       == CommandResult { exit_code: 1, stderr: "unserved: no process 43 is running\n" }
-    expect run_command("watch 42 --for 1s --only dome")
-      == CommandResult { exit_code: 1, stderr: "unserved: process 42 had no input files open\n" }
+    expect run_command("watch 42 --for 1s --only dome") == CommandResult {
+      exit_code: 1,
+      stderr: """
+        unserved: --only leaves out /data/camera
+        unserved: --only leaves out /data/guider
+        unserved: process 42 had no input files open
+
+        """,
+    }
+
     expect run_command(each("watch 0", "record 42 --interval 0s", "record")).exit_code == 2
   })
 }

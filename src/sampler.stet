@@ -3,6 +3,7 @@
 // it. Passes are repeated until two agree, since what they show then all held at one moment.
 import glob
 import io
+import printf
 import ./backlog { Bytes }
 import ./procfs { Access, Process }
 import ./sample { Descriptor, FileId, Reading, Sample }
@@ -21,6 +22,7 @@ data Look {
   readings: Readings,
   is_blurred: Bool,
   read_only: Set<FileId>,  // the files that have a descriptor that only reads
+  left_out: List<Text>,    // the names that no pattern matches, which no earlier sample found
 }
 
 pub type Sampler {
@@ -33,6 +35,7 @@ pub type Sampler {
   listed: Readings = Map(),        // the last sample's readings, one for each file
   read_only: Set<FileId> = Set(),  // as of the last look
   warned: Set<Descriptor> = Set(),
+  left_out: Set<Text> = Set(),  // the names that have had their warning
 }
 
 pub fn Sampler.new(process: Process, take patterns: List<Text>) -> Sampler {
@@ -50,8 +53,9 @@ pub fn Sampler.sample(edit self) -> Sample? {
     }
 
     process = try @process.find_again()
-    if process == @process and look is some(Look { at, readings, is_blurred, read_only }) {
-      @warn(problems)
+    if process == @process
+        and look is some(Look { at, readings, is_blurred, read_only, left_out }) {
+      @warn(problems, left_out)
       @listed = one_per_file(readings, @listed)
       (@known, @read_only) = (readings, read_only)
       return Sample { at: at - @began, readings: @listed, is_blurred }
@@ -61,11 +65,19 @@ pub fn Sampler.sample(edit self) -> Sample? {
   }
 }
 
-fn Sampler.warn(edit self, problems: Problems) {
+fn Sampler.warn(edit self, problems: Problems, left_out: [Text]) {
   for descriptor, problem in problems {
     if not @warned.has(descriptor) {
       Log.line("unserved: leaving out descriptor {descriptor}: {problem}")
       @warned.add(descriptor)
+    }
+  }
+
+  for name in left_out {
+    if not @left_out.has(name) {
+      // The log would quote the name, or cut a long one short.
+      io.print_error("unserved: --only leaves out {printf.replace_control_chars(name)}")
+      @left_out.add(name)
     }
   }
 }
@@ -103,7 +115,34 @@ fn Sampler.look(self, edit problems: Problems) -> Look {
     if is_input(view, read_only, @patterns) { view.reading } else { none }
   })
 
-  Look { at, readings, is_blurred, read_only }
+  left_out = @newly_left_out(views, readings, edit problems)
+  Look { at, readings, is_blurred, read_only, left_out }
+}
+
+// The names of the files that would be inputs if there were no patterns, and have had no warning.
+// They're settled as an input's are, but apart from those, so that they can't blur a sample.
+fn Sampler.newly_left_out(
+  self,
+  views: Map<Descriptor, View>,
+  inputs: Readings,
+  edit problems: Problems,
+) -> List<Text> {
+  var found = Readings()
+  for fd, view in views {
+    if is_unmatched(view, @patterns) and not @left_out.has(view.reading.name) {
+      found[fd] = view.reading
+    }
+  }
+
+  (_, settled, _) = settle(found, (fd, _) => {
+    view = try @try_to_examine(fd, edit problems)
+    if is_unmatched(view, @patterns) { view.reading } else { none }
+  })
+
+  // A file may be an input by another of its names.
+  settled.filter_map((_, reading) => {
+    if inputs.any((_, input) => input.file == reading.file) { none } else { copy reading.name }
+  })
 }
 
 // One descriptor that can't be examined, such as a stale one on NFS, is left out.
@@ -146,8 +185,16 @@ fn Sampler.earlier_name(self, descriptor: Descriptor, reading: Reading) -> Text?
 fn is_input(view: View, read_only: Set<FileId>, patterns: [Text]) -> Bool {
   if patterns.is_empty() { return view.access is :read_only }
   if view.access is :read_write and read_only.has(view.reading.file) { return false }
+  has_match(view.reading.name, patterns)
+}
 
-  name = view.reading.name
+fn is_unmatched(view: View, patterns: [Text]) -> Bool {
+  not patterns.is_empty()
+    and view.access is :read_only
+    and not has_match(view.reading.name, patterns)
+}
+
+fn has_match(name: Str, patterns: [Text]) -> Bool {
   file_name = name.cut_last('/').1 else name
   patterns.any(pattern => {
     glob.matches_wildcard(pattern, if pattern.has('/') { name } else { file_name })

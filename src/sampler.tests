@@ -368,3 +368,22 @@ test "what would be an input without patterns still is, or is named once" (
       == expected.keys().sorted()
   }
 }
+
+test "a name that a file only seemed to have for a moment gets no warning" {
+  var sampler = start(["*.dat"])
+  Disk.real_path.answer_next(each(:ok("/data/log"), :failed(:missing)))
+  for _ in 0..2 { _ = sampler.seen() }
+  expect Stderr.bytes.is_empty()
+}
+
+test "a renamed input is only left out once its history ends" {
+  var sampler = start(["*.dat"])
+  _ = sampler.seen()
+  io.rename("/data/camera.dat", "/data/old")
+  open_as(3, "old", position: 7)
+  expect sampler.seen().size == 2 and Stderr.bytes.is_empty()
+
+  set_size("old", 0)
+  expect sampler.seen().size == 1
+  expect Stderr.bytes.utf8_lossy() == "unserved: --only leaves out /data/old\n"
+}
