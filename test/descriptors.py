@@ -118,6 +118,30 @@ def test_files_that_only_leaves_out():
     assert warnings == sorted(f"unserved: --only leaves out {name}" for name in left_out), warnings
 
 
+def test_files_that_the_kernel_makes_up():
+    """The one in /sys claims 4,096 bytes, and has been read to its end after 6."""
+    ended = subprocess.Popen(["sleep", "60"])
+    paths = ["/sys/class/net/lo/mtu", "/proc/meminfo", "/proc/self/ns/net"]
+    paths.append(f"/proc/{ended.pid}/stat")
+    descriptors = [os.open(path, os.O_RDONLY) for path in paths if os.path.exists(path)]
+    os.read(descriptors[0], 4096)
+    ended.kill()
+    ended.wait()
+    descriptors.append(open_input("real.dat", 100))
+    collector = subprocess.Popen(["sleep", "60"], stdin=subprocess.DEVNULL, pass_fds=descriptors)
+
+    command = [PROGRAM, "record", str(collector.pid), "--for", "50ms"]
+    recordings = [
+        subprocess.run(command + only, capture_output=True, check=True)
+        for only in [[], ["--only", "*"], ["--only", "*.dat"]]
+    ]
+    collector.kill()
+    collector.wait()
+    for recording in recordings:
+        assert list(report(recording.stdout)) == ["real.dat"], report(recording.stdout)
+        assert recording.stderr == b"", recording.stderr
+
+
 LEAVES_IT_TO_A_THREAD = """
 import ctypes, os, sys, threading
 def collect():
@@ -155,4 +179,5 @@ def test_collector_whose_main_thread_has_exited():
 test_files_that_change()
 test_collector_that_exits()
 test_files_that_only_leaves_out()
+test_files_that_the_kernel_makes_up()
 test_collector_whose_main_thread_has_exited()
