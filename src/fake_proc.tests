@@ -48,9 +48,13 @@ pub fn set_position(descriptor: Int, position: Int, flags: Str = "0100000") {
 }
 
 pub fn open_as(descriptor: Int, name: Str, position: Int = 0, flags: Str = "0100000") {
+  open_path(descriptor, data_file(name), position, flags)
+}
+
+pub fn open_path(descriptor: Int, path: Path, position: Int, flags: Str) {
   link = system.any_path("/proc/42/fd/{descriptor}")
   io.remove(link)
-  file_details.make_symlink(data_file(name), link)
+  file_details.make_symlink(path, link)
   set_position(descriptor, position, flags)
 }
 

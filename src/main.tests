@@ -31,6 +31,13 @@ test "a trace is read from a file or from standard input" with scenarios {
   })
 }
 
+test "a trace keeps a file in /sys that was recorded as an input" with scenarios {
+  with_tool(() => {
+    expect run_command("report -", input: night_trace.replace("/d/", "/sys/")).stdout
+      == run_command("report night").stdout.replace("/d/", "/sys/")
+  })
+}
+
 test "the size of a fair turn is inferred, or chosen" with scenarios {
   with_tool(() => {
     expect run_command("report night").stdout.contains("turns of 10 bytes")

@@ -1,7 +1,7 @@
 import file_details
 import system { FakeDisk, FakeLog }
 import unix { FakeStderr, Metadata }
-import ./fake_proc { close, end_thread, open_as, set_position, set_size, set_status }
+import ./fake_proc { close, end_thread, open_as, open_path, set_position, set_size, set_status }
 import ./fake_proc { start_process, start_thread }
 import ./sample { FileId }
 
@@ -386,4 +386,27 @@ test "a renamed input is only left out once its history ends" {
   set_size("old", 0)
   expect sampler.seen().size == 1
   expect Stderr.bytes.utf8_lossy() == "unserved: --only leaves out /data/old\n"
+}
+
+const folder_names: List<Text> = ["sys", "proc", "system", "data"]
+
+test "a file is an input, or has a warning, unless it's under /sys or /proc" (
+  folders: List<Choice>,
+  can_write: Bool,
+  is_examinable: Bool,
+) with Log = FakeLog.new() {
+  pattern = each(none, some("*"), some("*.dat"))
+  start_process()
+  folder = folders.first_items(3).map(at => "/{folder_names[at]}").join("") + "/net"
+  io.make_folders(system.any_path(folder))
+  Fs.files["{folder}/mtu"] = List.filled(4096, u8(0))
+  path = system.any_path("{folder}/mtu")
+  open_path(3, path, if is_examinable { 6 } else { -1 }, if can_write { "02" } else { "0" })
+
+  patterns: List<Text> = if pattern is some(only) { [copy only] } else { [] }
+  var sampler = Sampler.new(Process.find(42) else panic("it's running"), patterns)
+  mentions = sampler.seen().size + Stderr.bytes.utf8_lossy().lines().size + Log.line.calls.size
+  is_made_up = folders.first() is some(0 | 1)
+  is_ignored = can_write and is_examinable and pattern != "*"
+  expect mentions == if is_made_up or is_ignored { 0 } else { 1 }
 }
