@@ -35,6 +35,7 @@ None.
 17. `--brief` prints exactly one line in place of a report, whatever the files are called.
 18. Once the collector has caught up on every scored input, fair turns are behind on none of them.
 19. `--only` never leaves out a file that would otherwise be an input without saying so.
+20. A file that's been read to its end isn't said to wait.
 
 ## Other rules
 - A 12-hour night of 48 inputs may take up to a minute and 500 MB, for `report` or for `why`. That
@@ -53,6 +54,9 @@ None.
   match becomes an input then. While a file has a descriptor that only reads, under any name, its
   descriptors that can write are ignored. They count again once its last reader is closed, and the
   history goes on there if it's no further back, so what they've written looks like one read.
+- Whether a file is under /sys or /proc goes by where its links lead. So a file that's opened
+  through /proc/PID/root or /proc/PID/fd can be an input. So can a namespace from /proc/PID/ns,
+  which has no path and no bytes, and is named by its inode.
 - A file that `--only` leaves out gets another warning if it's renamed or deleted, since it then has
   another name. It gets none while it's an input by another hard link, or if it's only open for
   both reading and writing.

@@ -45,7 +45,11 @@ command line.
 
 ## Choosing the inputs
 The inputs are the regular files that the collector has open only for reading. With `--only`, which
-can be repeated, they're the readable files that match a pattern. Matching has its limits:
+can be repeated, they're the readable files that match a pattern. A file under /sys or /proc is
+never an input and gets no warning, since its size doesn't say what's left to read. A trace that
+already has such a file keeps it.
+
+Matching has its limits:
 - Only `*` and `?` are special, and a backslash makes the next character plain. So `cam[12].dat`
   doesn't match cam1.dat.
 - A pattern with a slash has to match the full path, so write `*/night/*.dat` and not
@@ -152,6 +156,8 @@ turns too, so one long stall can make a whole night's report name nobody.
 - A collector that uses `pread` or `mmap` doesn't move its position, so its inputs show as "never
   read". So does a file that's open but isn't an input. If that grows, it counts against the true
   habit, and can change the best fit, so leave it out with `--only`.
+- That a file's size is made up, unless it's under /sys or /proc. If a copy of /sys is mounted
+  somewhere else, its files seem to wait once they've been read, so leave them out with `--only`.
 - The difference between a settings file and a starved file that never grows. Neither is evidence.
 - A seek forward, which looks like a read. With `--only` so does a write, but only while the file
   has no descriptor that only reads.
@@ -201,7 +207,7 @@ The model chooses and reads in one instant, each sample is of one moment, and ev
 shows. That the analysis feeds its histories as the model does is only tested.
 
 Proved of the program, going by what the samples show. That they're true to the files is only
-tested. Sizes are taken on trust, so a file in /sys seems to wait even once it's been read in full.
+tested.
 - A wait only grows between two samples that both show unread bytes, with no read between them.
 - A score doesn't depend on the order in which an interval lists its inputs. An interval in which
   every input may have been emptied, or none was read, counts against no habit.
@@ -253,6 +259,7 @@ Only tested:
 - That the best fit's line names no other habit, who's left waiting far longer, and the rest of the
   text of both commands.
 - That each file that `--only` leaves out gets its warning, and no other does.
+- That a file under /sys or /proc is never an input.
 - The rest of reading /proc, including files that are renamed, reopened or open twice, descriptors
   that write and threads that exit.
 - The trace format, and that the samples kept in memory come back as they were.

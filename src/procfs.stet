@@ -76,6 +76,18 @@ pub fn Process.file_name(self, descriptor: Descriptor) -> Text? {
   io.real_path(@link(descriptor)) catch io.Error { reason: :missing, .. } { none }
 }
 
+// Whether the file is under /sys or /proc, where its size says nothing of what's left to read. One
+// in /sys may lose its name when its device is unplugged.
+pub fn is_made_up(name: Text?, file: FileId) -> Bool {
+  if name is some(path) {
+    return path.starts_with("/sys/") or path.starts_with("/proc/")
+  }
+
+  // Unlike /sys itself, this folder is only there if that's mounted.
+  mounted = io.stat("/sys/kernel") catch io.Error { reason: :denied, .. } { none }
+  mounted?.device == file.device
+}
+
 pub fn Process.cursor(self, descriptor: Descriptor) -> Cursor? {
   path: Path = "/proc/{@thread}/fdinfo/{descriptor}"
   contents = io.read(path) catch io.Error { reason: :missing, .. } { return none }

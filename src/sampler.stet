@@ -5,7 +5,7 @@ import glob
 import io
 import printf
 import ./backlog { Bytes }
-import ./procfs { Access, Process }
+import ./procfs { Access, Process, is_made_up }
 import ./sample { Descriptor, FileId, Reading, Sample }
 
 // Files that are always changing never let two passes agree.
@@ -153,19 +153,25 @@ fn Sampler.try_to_examine(self, descriptor: Descriptor, edit problems: Problems)
   }
 }
 
-// Returns none unless it can read a regular file. The size is read before the position, which
-// `certain_size` relies on. A new name is looked up in every pass, since the descriptor may have
-// been on another file at that moment.
+// Returns none unless it can read a regular file outside /sys and /proc. The size is read before
+// the position, which `certain_size` relies on. A new name is looked up in every pass, since the
+// descriptor may have been on another file at that moment.
 fn Sampler.examine(self, descriptor: Descriptor) -> View? {
   file = try @process.regular_file(descriptor)
-  cursor = try @process.cursor(descriptor)
+  found = @process.cursor(descriptor) catch e {
+    // A position in /proc/PID/mem can be out of range, and that needs no warning.
+    if is_made_up(@process.file_name(descriptor), file.id) { return none }
+    fail e
+  }
+
+  cursor = try found
   if cursor.access is :unreadable { return none }
 
   var reading = Reading { name: "", file: file.id, position: cursor.position, size: file.size }
-  reading.name = @earlier_name(descriptor, reading)
-    else @process.file_name(descriptor)
-    else "deleted file with inode {file.id.inode}"
+  name = @earlier_name(descriptor, reading) else @process.file_name(descriptor)
+  if is_made_up(name, file.id) { return none }
 
+  reading.name = name else "deleted file with inode {file.id.inode}"
   View { reading, access: cursor.access }
 }
 

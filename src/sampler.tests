@@ -410,3 +410,17 @@ test "a file is an input, or has a warning, unless it's under /sys or /proc" (
   is_ignored = can_write and is_examinable and pattern != "*"
   expect mentions == if is_made_up or is_ignored { 0 } else { 1 }
 }
+
+test "a file that has lost its name is an input, unless it's on the file system of /sys" {
+  var sampler = start()
+  for descriptor in 4..=7 { close(descriptor) }
+
+  // The fake disk is all one file system.
+  is_in_sys = each(false, true)
+  io.make_folders("/sys")
+  if is_in_sys { io.make_folders("/sys/kernel") }
+  for _ in 0..2 { Disk.real_path.answer_next(:failed(:missing)) }
+  seen = sampler.seen()
+  expect seen.size == if is_in_sys { 0 } else { 1 }
+  expect seen.all(line => line.starts_with("3 deleted file with inode "))
+}

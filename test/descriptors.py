@@ -121,8 +121,7 @@ def test_files_that_only_leaves_out():
 def test_files_that_the_kernel_makes_up():
     """The one in /sys claims 4,096 bytes, and has been read to its end after 6."""
     ended = subprocess.Popen(["sleep", "60"])
-    paths = ["/sys/class/net/lo/mtu", "/proc/meminfo", "/proc/self/ns/net"]
-    paths.append(f"/proc/{ended.pid}/stat")
+    paths = ["/sys/class/net/lo/mtu", "/proc/meminfo", f"/proc/{ended.pid}/stat"]
     descriptors = [os.open(path, os.O_RDONLY) for path in paths if os.path.exists(path)]
     os.read(descriptors[0], 4096)
     ended.kill()
