@@ -60,4 +60,38 @@ def test_starved_night():
     assert why.startswith(f"47 waited 1 time, for {row[4]} of "), why
 
 
+def drawn_night(rng, takes_turns):
+    """Each input has its own size of record. They grow in no order, faster than they're read.
+
+    Up to 24 change in each sample, and at least two thirds of those by growing.
+    """
+    records = [rng.randrange(1, 10 ** rng.randint(2, 5)) for _ in range(48)]
+    reads = rng.randint(1, 8)
+    growing = [rng.sample(range(48), 24 - reads) for _ in range(997)]
+    positions, sizes, last_read = [0] * 48, [0] * 48, -1
+    for _ in range(SAMPLES):
+        changed = set(rng.choice(growing))
+        for n in changed:
+            sizes[n] += records[n]
+
+        for _ in range(reads):
+            last_read = (last_read + 1) % 48 if takes_turns else 0
+            while positions[last_read] == sizes[last_read]:
+                last_read = (last_read + 1) % 48
+            positions[last_read] += records[last_read]
+            changed.add(last_read)
+
+        yield [[3 + n, positions[n], sizes[n]] for n in changed]
+
+
+def test_drawn_night(seed):
+    rng = random.Random(seed)
+    write_trace(drawn_night(rng, takes_turns=seed % 2 == 1), rng)
+    report = run_within_limit("report", "night.trace")
+    assert report.startswith(f"48 inputs in /n/, {SAMPLES + 1:,} samples "), report
+    assert run_within_limit("why", "night.trace", "47").startswith("47 waited ")
+
+
 test_starved_night()
+test_drawn_night(seed=0)
+test_drawn_night(seed=1)
