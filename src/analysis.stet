@@ -1,4 +1,5 @@
 // Takes samples one at a time, and keeps the scores and each instrument's totals.
+import ./arrivals { Arrivals }
 import ./backlog { Backlog }
 import ./fair { Place, Queue, Rotation, TurnSize }
 import ./habits { Scores }
@@ -6,17 +7,18 @@ import ./history { Activity, History }
 import ./sample { Descriptor, Input, Reading, Sample }
 
 // An open input's real history, beside what the same arrivals would have come to in fair turns.
-data Track { history: History, fair: Backlog, place: Place, is_scored: Bool }
+data Track { history: History, fair: Backlog, arrivals: Arrivals, place: Place, is_scored: Bool }
 
 fn Track.input(self) -> Input {
   Input { descriptor: @history.descriptor, latest: @history.latest }
 }
 
-// Whether it's made from this sample, and from nothing that came before.
-spec fn Track.begins_in(self, sample: Sample) -> Bool {
+// Whether it's made from the sample of this number, and from nothing that came before.
+spec fn Track.begins_in(self, sample: Sample, number: Int) -> Bool {
   sample.readings.get(@history.descriptor) is some(now)
     and @history == History.new(@history.descriptor, sample.at, now)
     and @fair == @history.backlog
+    and @arrivals == Arrivals.new(number, now.end())
 }
 
 // Whether the sample shows the same file on this descriptor, neither truncated nor rewound.
@@ -60,6 +62,7 @@ spec fn Track.is_moved(self, earlier: Track) -> Bool {
   (before, now) = (earlier.history, @history)
   @place == earlier.place
     and @fair == earlier.fair
+    and @arrivals == earlier.arrivals
     and @is_scored == earlier.is_scored
     and now.first == before.first
     and now.latest == before.latest
@@ -119,9 +122,9 @@ fn Instrument.of(track: Track) -> Instrument {
     read: history.bytes_read(),
     unread: history.backlog.unread(),
     longest_wait: history.backlog.longest_wait,
-    longest_lag: history.backlog.longest_lag,
+    longest_lag: track.arrivals.real.longest,
     longest_fair_wait: track.fair.longest_wait,
-    longest_fair_lag: track.fair.longest_lag,
+    longest_fair_lag: track.arrivals.fair.longest,
     first: history.first,
     latest: history.latest,
   }
@@ -174,8 +177,8 @@ pub type Analysis {
   pub readonly elapsed: Duration = 0s,
   pub readonly scores: Scores = Scores.new(),
   pub readonly longest_stall: Stall = Stall {},  // the earliest of equals
-  latest_at: Duration? = none,
-  idle_since: Duration = 0s,  // the last sample that showed a read
+  times: List<Duration> = [],                    // of each sample
+  idle_since: Duration = 0s,                     // the last sample that showed a read
   open: List<Track> = [],
   ended: Map<Text, Instrument> = Map(),
   // By name, the last readings of the histories that have ended since one began.
@@ -228,7 +231,8 @@ pub fn Analysis.add(edit self, sample: Sample) {
 
   // Unless a history goes on, its waits, stays and replay all start afresh.
   claim every track in @open {
-    track.begins_in(sample) or any earlier in old @open { track.follows(earlier, sample) }
+    track.begins_in(sample, (old @times).size)
+      or any earlier in old @open { track.follows(earlier, sample) }
   }
 
   // It goes on if any descriptor continues it, unless that one continues another history too.
@@ -253,8 +257,8 @@ pub fn Analysis.add(edit self, sample: Sample) {
     }
   }
 
-  if @latest_at is some(previous) { @elapsed += sample.at - previous }
-  @latest_at = sample.at
+  if @times.last() is some(previous) { @elapsed += sample.at - previous }
+  @times.push(sample.at)
   @samples += 1
   if sample.is_blurred { @blurred_samples += 1 }
 
@@ -263,6 +267,7 @@ pub fn Analysis.add(edit self, sample: Sample) {
   @scores.add(@evidence(interval))
   @time_stall(sample.at, interval)
   @replay_fairly(sample, interval)
+  @time_lags()
   @begin_histories(sample, vacated)
 }
 
@@ -501,13 +506,28 @@ proof fn sums_agree(queues: [Queue], tracks: [Track]) {
   if last >= 0 { sums_agree(queues[..last], tracks[..last]) }
 }
 
+fn Analysis.time_lags(edit self) {
+  claim @open.size == (old @open).size
+  claim every i in 0..@open.size {
+    identical(@open[i], Track { ..(old @open)[i], arrivals: @open[i].arrivals })
+  }
+
+  for edit track in @open {
+    (end, position) = (track.history.backlog.end, track.history.backlog.position)
+    track.arrivals.advance(@times, end, position, track.fair.position)
+  }
+}
+
 fn Analysis.begin_histories(edit self, sample: Sample, vacated: Map<Descriptor, Place>) {
   proved require every track in @open { sample.readings.has(track.history.descriptor) }
   proved require are_free(vacated, @open)
   claim every name, row in @ended { (old @ended).get(name)?.longest_wait == row.longest_wait }
   claim every descriptor, _ in sample.readings { has_track(@open, descriptor) }
   claim every track in old @open { @open.has(track) }
-  claim every track in @open { (old @open).has(track) or track.begins_in(sample) }
+  claim every track in @open {
+    (old @open).has(track) or track.begins_in(sample, @times.size - 1)
+  }
+
   claim are_caught_up(@open) == (old self).has_caught_up(sample)
 
   proof pigeonhole(@open, track => track.history.descriptor, sample.readings.keys())
@@ -523,7 +543,7 @@ fn Analysis.begin_histories(edit self, sample: Sample, vacated: Map<Descriptor, 
     invariant every track in @open {
       on = track.history.descriptor
       (old @open).has(track)
-        or (track.begins_in(sample)
+        or (track.begins_in(sample, @times.size - 1)
           and track.is_scored != @unscored.has(track.history.first.name)
           and not continued.has(on)
           and not _rest.has(on)
@@ -537,7 +557,8 @@ fn Analysis.begin_histories(edit self, sample: Sample, vacated: Map<Descriptor, 
     history = History.new(descriptor, sample.at, reading)
     place = vacated.get(descriptor) else free_place(descriptor, taken)
     is_scored = not @unscored.has(reading.name)
-    @open.push(Track { fair: history.backlog, history, place, is_scored })
+    arrivals = Arrivals.new(@times.size - 1, reading.end())
+    @open.push(Track { fair: history.backlog, history, arrivals, place, is_scored })
     begun.push(reading)
   }
 

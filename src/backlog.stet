@@ -1,8 +1,7 @@
 // Follows one input's unread bytes from sample to sample, and times how long they're left.
 //
-// Both clocks run from the first sample that shows the bytes to the last one that still does, so
-// they may fall short of the truth by up to two samples, but never exceed it.
-import ./arrivals { Arrival, Arrivals }
+// The clock runs from the first sample that shows the bytes to the last one that still does, so it
+// may fall short of the truth by up to two samples, but never exceeds it.
 
 // A place in a file, or a number of its bytes.
 pub type Bytes = Int where 0 <= it
@@ -14,9 +13,6 @@ pub type Backlog {
   // How long the input has had unread bytes without being read.
   pub readonly wait: Duration = 0s,
   pub readonly longest_wait: Duration = 0s,
-  // The greatest age that an unread byte has reached.
-  pub readonly longest_lag: Duration = 0s,
-  arrivals: Arrivals,  // those that aren't fully read
 }
   claim @position <= @end
   // An input with nothing to read isn't waiting.
@@ -25,11 +21,9 @@ pub type Backlog {
 pub fn Backlog.new(at: Duration, position: Bytes, end: Bytes) -> Backlog {
   require position <= end
   claim result.at == at and result.position == position and result.end == end
-  claim result.wait == 0s and result.longest_wait == 0s and result.longest_lag == 0s
+  claim result.wait == 0s and result.longest_wait == 0s
 
-  var arrivals = Arrivals.new()
-  if position < end { arrivals.push(Arrival { end, seen: at }) }
-  Backlog { at, position, end, arrivals }
+  Backlog { at, position, end }
 }
 
 pub fn Backlog.unread(self) -> Bytes { @end - @position }
@@ -49,10 +43,5 @@ pub fn Backlog.advance(edit self, at: Duration, position: Bytes, end: Bytes) {
   was_passed_over = @position < @end and position == @position
   @wait = if was_passed_over { @wait + (at - @at) } else { 0s }
   @longest_wait = max(@longest_wait, @wait)
-
-  if @end < end { @arrivals.push(Arrival { end, seen: at }) }
-  while @arrivals.oldest is some(oldest) and oldest.end <= position { @arrivals.drop_oldest() }
-  if @arrivals.oldest is some(oldest) { @longest_lag = max(@longest_lag, at - oldest.seen) }
-
   (@at, @position, @end) = (at, position, end)
 }

@@ -7,7 +7,7 @@ fn followed(samples: [(Int, Int)]) -> Backlog {
 
 test "a quiet input doesn't wait, however long it goes unread" {
   quiet = followed([(5, 5), (5, 5), (5, 5), (5, 9), (9, 9)])
-  expect quiet.longest_wait == 0s and quiet.longest_lag == 0s
+  expect quiet.longest_wait == 0s
 }
 
 test "a wait begins when the bytes are first seen, and ends at a read" {
@@ -15,9 +15,9 @@ test "a wait begins when the bytes are first seen, and ends at a read" {
   expect late.longest_wait == 2s and late.wait == 1s
 }
 
-test "an input that's read slowly lags without waiting" {
+test "an input that's read slowly doesn't wait" {
   slow = followed([(0, 4), (1, 4), (2, 4), (3, 8), (4, 8)])
-  expect slow.longest_wait == 0s and slow.longest_lag == 3s
+  expect slow.longest_wait == 0s
 }
 
 type Few = Int where 0 <= it <= 3
@@ -29,14 +29,12 @@ test "agrees with a search of every pair of samples" (start: Few, steps: List<(F
     samples.push((min(position + read, end + written), end + written))
   }
 
-  var wait = 0, lag = 0
+  var wait = 0
   for i, (position, end) in samples {
     for j in i..samples.size {
       if position < end and samples[j].0 == position { wait = max(wait, j - i) }
-      if samples[j].0 < end { lag = max(lag, j - i) }
     }
   }
 
-  backlog = followed(samples)
-  expect backlog.longest_wait == wait * 1s and backlog.longest_lag == lag * 1s
+  expect followed(samples).longest_wait == wait * 1s
 }

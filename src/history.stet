@@ -69,7 +69,7 @@ pub type History {
 
 pub fn History.new(descriptor: Descriptor, at: Duration, reading: Reading) -> History {
   claim result.latest == reading and result.first == reading
-  claim result.backlog.longest_wait == 0s and result.backlog.longest_lag == 0s
+  claim result.backlog.longest_wait == 0s
 
   History {
     descriptor,
@@ -81,7 +81,7 @@ pub fn History.new(descriptor: Descriptor, at: Duration, reading: Reading) -> Hi
 
 // Comes before `advance`, with the descriptor on which the next sample shows the file.
 pub fn History.move_to(edit self, descriptor: Descriptor) {
-  // It changes no wait, lag, stay or byte count.
+  // It changes no wait, stay or byte count.
   claim self == History { ..old self, descriptor, moved_from: @moved_from }
 
   @moved_from = if descriptor == @descriptor { none } else { @descriptor }
