@@ -1,17 +1,16 @@
 #!/usr/bin/env python3
 """Measures the built program's memory on nights when the collector falls far behind.
 
-Twelve hours of 48 inputs may take 500 MB. An argument sets the hours, and the limit goes by that.
+Twelve hours of 48 inputs may take 500 MB, so one may take a twelfth of that. slow/whole_nights.py
+runs all twelve.
 """
 import json
 import os
 import random
 import subprocess
-import sys
 
 PROGRAM = os.environ["PROGRAM"]
-HOURS = float(sys.argv[1]) if len(sys.argv) > 1 else 1
-SAMPLES = round(HOURS * 360_000)
+WHOLE_NIGHT = 4_320_000  # samples
 
 
 def write_trace(changes, rng):
@@ -27,40 +26,41 @@ def write_trace(changes, rng):
             print(f'{{"at":{at},"moved":{moved}}}', file=trace)
 
 
-def run_within_limit(*arguments):
+def run_within_limit(samples, *arguments):
     with subprocess.Popen([PROGRAM, *arguments], stdout=subprocess.PIPE, text=True) as process:
         output = process.stdout.read()
         _, status, usage = os.wait4(process.pid, 0)
 
-    megabytes = usage.ru_maxrss * 1024 / 1e6
-    print(*arguments, f"took {usage.ru_utime + usage.ru_stime:.0f}s and {megabytes:.0f} MB")
-    assert status == 0 and megabytes <= 500 * HOURS / 12, (status, megabytes)
+    seconds, megabytes = usage.ru_utime + usage.ru_stime, usage.ru_maxrss * 1024 / 1e6
+    print(*arguments, f"took {seconds:.0f}s and {megabytes:.0f} MB", flush=True)
+    assert status == 0 and megabytes <= 500 * samples / WHOLE_NIGHT, (status, megabytes)
+    assert seconds <= 60, seconds
     return output
 
 
-def starved_night():
+def starved_night(samples):
     """Half the inputs grow in each sample. The first 12 are kept up with, and no other is read."""
-    for step in range(1, SAMPLES + 1):
+    for step in range(1, samples + 1):
         size = (step + 1) // 2 * 200
         yield [[3 + n, size if n < 12 else 0, size] for n in range(step % 2, 48, 2)]
 
 
-def test_starved_night():
-    write_trace(starved_night(), random.Random(0))
-    report = run_within_limit("report", "night.trace")
+def test_starved_night(samples):
+    write_trace(starved_night(samples), random.Random(0))
+    report = run_within_limit(samples, "report", "night.trace")
     assert report.splitlines()[-1].count(", ") == 35, report
 
     # Fair turns read a quarter of what arrives, so they end three quarters of the night behind.
     [row] = [line.split() for line in report.splitlines() if line.startswith("47 ")]
     wait, _, lag, fair_lag = [float(time.rstrip("s")) for time in row[4:8]]
-    assert wait == lag and abs(lag - (SAMPLES - 1) / 100) < 0.005, row
+    assert wait == lag and abs(lag - (samples - 1) / 100) < 0.005, row
     assert abs(fair_lag - 0.75 * lag) < 0.1, row
 
-    why = run_within_limit("why", "night.trace", "47")
+    why = run_within_limit(samples, "why", "night.trace", "47")
     assert why.startswith(f"47 waited 1 time, for {row[4]} of "), why
 
 
-def drawn_night(rng, takes_turns):
+def drawn_night(samples, rng, takes_turns):
     """Each input has its own size of record. They grow in no order, faster than they're read.
 
     Up to 24 change in each sample, and at least two thirds of those by growing.
@@ -69,7 +69,7 @@ def drawn_night(rng, takes_turns):
     reads = rng.randint(1, 8)
     growing = [rng.sample(range(48), 24 - reads) for _ in range(997)]
     positions, sizes, last_read = [0] * 48, [0] * 48, -1
-    for _ in range(SAMPLES):
+    for _ in range(samples):
         changed = set(rng.choice(growing))
         for n in changed:
             sizes[n] += records[n]
@@ -84,14 +84,15 @@ def drawn_night(rng, takes_turns):
         yield [[3 + n, positions[n], sizes[n]] for n in changed]
 
 
-def test_drawn_night(seed):
+def test_drawn_night(samples, seed):
     rng = random.Random(seed)
-    write_trace(drawn_night(rng, takes_turns=seed % 2 == 1), rng)
-    report = run_within_limit("report", "night.trace")
-    assert report.startswith(f"48 inputs in /n/, {SAMPLES + 1:,} samples "), report
-    assert run_within_limit("why", "night.trace", "47").startswith("47 waited ")
+    write_trace(drawn_night(samples, rng, takes_turns=seed % 2 == 1), rng)
+    report = run_within_limit(samples, "report", "night.trace")
+    assert report.startswith(f"48 inputs in /n/, {samples + 1:,} samples "), report
+    assert run_within_limit(samples, "why", "night.trace", "47").startswith("47 waited ")
 
 
-test_starved_night()
-test_drawn_night(seed=0)
-test_drawn_night(seed=1)
+if __name__ == "__main__":
+    test_starved_night(WHOLE_NIGHT // 12)
+    test_drawn_night(WHOLE_NIGHT // 12, seed=0)
+    test_drawn_night(WHOLE_NIGHT // 12, seed=1)

@@ -1,0 +1,37 @@
+#!/usr/bin/env python3
+"""Holds whole nights to a minute and 500 MB. It takes a quarter of an hour, and 3 GB of disk.
+
+Run it as: PROGRAM=$PWD/out/unserved slow/whole_nights.py
+"""
+import os
+import random
+import sys
+import tempfile
+
+sys.path.insert(0, os.path.join(os.path.dirname(os.path.abspath(__file__)), "..", "test"))
+from memory import WHOLE_NIGHT, run_within_limit, test_drawn_night, test_starved_night, write_trace
+
+
+def busy_night():
+    """Half the inputs grow and are read in each sample, each by its own size of record.
+
+    The first read is of an 8-byte header, so that's the size of a fair turn.
+    """
+    yield [[3, 0, 100]]
+    yield [[3, 8, 100]]
+    for step in range(2, WHOLE_NIGHT):
+        sizes = [(n, step // 2 * (100 + 20 * n)) for n in range(step % 2, 48, 2)]
+        yield [[3 + n, size, size] for n, size in sizes]
+
+
+def test_busy_night():
+    write_trace(busy_night(), random.Random(0))
+    assert "Under fair turns of 8 bytes" in run_within_limit(WHOLE_NIGHT, "report", "night.trace")
+
+
+with tempfile.TemporaryDirectory() as folder:
+    os.chdir(folder)
+    test_busy_night()
+    test_starved_night(WHOLE_NIGHT)
+    test_drawn_night(WHOLE_NIGHT, seed=0)
+    test_drawn_night(WHOLE_NIGHT, seed=1)
