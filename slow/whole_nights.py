@@ -1,5 +1,5 @@
 #!/usr/bin/env python3
-"""Holds whole nights to a minute and 500 MB. It takes a quarter of an hour, and 3 GB of disk.
+"""Holds whole nights to a minute and 500 MB. It takes about 20 minutes, and 3 GB of disk.
 
 Run it as: PROGRAM=$PWD/out/unserved slow/whole_nights.py
 """
@@ -29,8 +29,29 @@ def test_busy_night():
     assert "Under fair turns of 8 bytes" in run_within_limit(WHOLE_NIGHT, "report", "night.trace")
 
 
+def drawn_busy_night(rng, never_read):
+    """Any half of the inputs grow in each sample, by any amounts. All but a few are read at once."""
+    starved = rng.sample(range(48), never_read)
+    choices = [[(n, rng.randint(1, 4000)) for n in rng.sample(range(48), 24)] for _ in range(997)]
+    sizes = [0] * 48
+    for _ in range(WHOLE_NIGHT):
+        arrivals = rng.choice(choices)
+        for n, size in arrivals:
+            sizes[n] += size
+        yield [[3 + n, 0 if n in starved else sizes[n], sizes[n]] for n, _ in arrivals]
+
+
+def test_drawn_busy_night(never_read):
+    rng = random.Random(never_read)
+    write_trace(drawn_busy_night(rng, never_read), rng)
+    for turn in [[], ["--turn", str(rng.randint(1, 64))]]:
+        run_within_limit(WHOLE_NIGHT, "report", "night.trace", *turn)
+
+
 with tempfile.TemporaryDirectory() as folder:
     os.chdir(folder)
+    test_drawn_busy_night(never_read=0)
+    test_drawn_busy_night(never_read=2)
     test_busy_night()
     test_starved_night(WHOLE_NIGHT)
     test_drawn_night(WHOLE_NIGHT, seed=0)
