@@ -118,10 +118,12 @@ proof fn served_come_first(rotation: Rotation, queues: [Queue]) {
   if queues.size > 0 { served_come_first(rotation, queues[..queues.size - 1]) }
 }
 
-// Takes at once all the rounds in which every turn is a full one, so that the work doesn't grow
-// with the number of bytes. Returns what it read, which leaves some budget for an ordinary turn.
+// Takes at once as many rounds as the budget would cover if every turn were a full one, so that the
+// work doesn't grow with the number of bytes. Returns what it read, which leaves some budget for an
+// ordinary turn.
 fn serve_whole_rounds(edit queues: [Queue], budget: i128, turn: TurnSize) -> i128 {
   require budget > 0
+  proved require budget <= total(queues)
   claim 0 <= result < budget and total(queues) == total(old queues) - result
   claim every i in 0..queues.size { queues[i].unread <= (old queues)[i].unread }
   claim every i in 0..queues.size { queues[i].place == (old queues)[i].place }
@@ -131,21 +133,23 @@ fn serve_whole_rounds(edit queues: [Queue], budget: i128, turn: TurnSize) -> i12
     (old queues)[i].unread == 0 or queues[i].unread < (old queues)[i].unread
   }
 
-  waiting = queues.filter(queue => queue.unread > 0)
-  shortest = waiting.min_by(queue => queue.unread) else return 0
-  limit = Int(min((budget - 1) / waiting.size, shortest.unread))
+  waiting = queues.count(queue => queue.unread > 0)
+  limit = Int((budget - 1) / waiting)
   share = limit - limit % turn
+  var read: i128 = 0
   for at in 0..queues.size {
     invariant every i in 0..at {
       queues[i].place == (old queues)[i].place
         and queues[i].unread == max((old queues)[i].unread - share, 0)
     }
 
-    invariant total(queues)
-      == total(old queues) - share * (old queues)[..at].count(queue => queue.unread > 0)
+    invariant total(queues) == total(old queues) - read
+    invariant 0 <= read <= share * (old queues)[..at].count(queue => queue.unread > 0)
 
-    if queues[at].unread > 0 { queues[at].unread -= share }
+    taken = min(share, queues[at].unread)
+    queues[at].unread -= taken
+    read += taken
   }
 
-  i128(share) * waiting.size
+  read
 }

@@ -52,9 +52,14 @@ pub fn Habit.explains(self, interval: [Activity], limit: Bytes = 0) -> Bool {
   // An idle collector chose nothing.
   claim if every input in interval { input.read == 0 } { result }
 
+  @explains_beside(interval, interval, limit)
+}
+
+// The same, but it only looks among `rivals` for an input that was passed over.
+fn Habit.explains_beside(self, interval: [Activity], rivals: [Activity], limit: Bytes) -> Bool {
   interval.all(chosen => {
     not chosen.was_read()
-      or interval.all(other => not competes(chosen, other) or not @forbids(chosen, other, limit))
+      or rivals.all(other => not competes(chosen, other) or not @forbids(chosen, other, limit))
   })
 }
 
@@ -207,8 +212,10 @@ pub fn Scores.add(edit self, interval: [Activity]) {
     }
   }
 
-  verdicts = Habit.all.map(habit => habit.explains(interval, @limit))
-  if not verdicts.has(false) and Habit.turns.explains(interval) { return }
+  // A collector that keeps up reads many inputs in each interval, and leaves few or none unread.
+  rivals = interval.filter(input => input.was_never_empty())
+  verdicts = Habit.all.map(habit => habit.explains_beside(interval, rivals, @limit))
+  if not verdicts.has(false) and Habit.turns.explains_beside(interval, rivals, 0) { return }
 
   @telling += 1
   for at, is_explained in verdicts {
