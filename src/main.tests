@@ -187,6 +187,22 @@ test "a pause may be shorter than the clock's tick" with scenarios {
   })
 }
 
+test "an interval under a millisecond is refused" with scenarios {
+  with_collector(() => {
+    result =
+      run_command(each("record 4194305 --interval 999us", "watch 42 --for 2ms --interval 500us"))
+    expect result.exit_code == 2 and result.stdout == "" and result.stderr.contains("--interval")
+  })
+}
+
+test "a pause needn't be a whole number of milliseconds" with scenarios {
+  with_collector(() => {
+    // The simulated clock only wakes a program at whole milliseconds, so each pause takes two.
+    expect run_command("watch 42 --interval 1500us --for 6ms").stdout
+      .starts_with("2 inputs in /data/, 4 samples over 0.006s\n")
+  })
+}
+
 type Micros = Int where 1 <= it <= 3000
 
 test "a recording's samples are in order, whatever its pauses" (interval: Micros, duration: Micros)

@@ -141,6 +141,18 @@ def test_files_that_the_kernel_makes_up():
         assert recording.stderr == b"", recording.stderr
 
 
+def test_pauses(interval, duration):
+    """Both are in microseconds. Only the real clock moves on during a sample."""
+    collector = subprocess.Popen(["sleep", "60"], stdin=open_input("idle.dat", 100))
+    options = ["--interval", f"{interval}us", "--for", f"{duration}us"]
+    trace = subprocess.check_output([PROGRAM, "record", str(collector.pid), *options])
+    collector.kill()
+    collector.wait()
+    times = [json.loads(line)["at"] for line in trace.splitlines()]
+    assert all(later - earlier >= interval for earlier, later in zip(times, times[1:-1])), times
+    assert all(at < duration for at in times[:-1]) and times[-1] >= duration, times
+
+
 LEAVES_IT_TO_A_THREAD = """
 import ctypes, os, sys, threading
 def collect():
@@ -180,3 +192,6 @@ test_collector_that_exits()
 test_files_that_only_leaves_out()
 test_files_that_the_kernel_makes_up()
 test_collector_whose_main_thread_has_exited()
+test_pauses(interval=200_000, duration=600_000)
+test_pauses(interval=1500, duration=300_000)
+test_pauses(interval=1000, duration=300_000)
