@@ -181,7 +181,7 @@ test "what's appended through one descriptor isn't read through another" with sc
 
 test "a pause may be shorter than the clock's tick" with scenarios {
   with_collector(() => {
-    options = each("--interval 1s --for 2us", "--interval 2us --for 5ms")
+    options = each("--interval 1s --for 2us", "--interval 1ms --for 5002us")
     result = run_command("watch 42 {options}")
     expect result.exit_code == 0 and result.stdout.starts_with("2 inputs in /data/, ")
   })
@@ -203,13 +203,28 @@ test "a pause needn't be a whole number of milliseconds" with scenarios {
   })
 }
 
-type Micros = Int where 1 <= it <= 3000
+type Interval = Int where 1000 <= it <= 4000  // in microseconds
+type Span = Int where 1 <= it <= 12_000       // the same
 
-test "a recording's samples are in order, whatever its pauses" (interval: Micros, duration: Micros)
+test "only the last pause of a recording can be short" (interval: Interval, span: Span)
     with scenarios {
   with_collector(() => {
-    recording = run_command("record 42 --interval {interval}us --for {duration}us")
+    recording = run_command("record 42 --interval {interval}us --for {span}us")
     expect run_command("report -", input: recording.stdout).exit_code == 0
+
+    var decoder = trace.Decoder.new(), times = List<Int>()
+    for line in recording.stdout.lines() {
+      decoder.decode(line)
+      times.push(decoder.sample.at.micros())
+    }
+
+    // Each pause is the interval or all that's left, and less than a tick of the clock more.
+    for i in 1..times.size {
+      due = min(times[i - 1] + interval, span)
+      expect times[i - 1] < due <= times[i] < due + 1000
+    }
+
+    expect times[times.size - 1] >= span
   })
 }
 
