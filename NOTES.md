@@ -105,7 +105,8 @@ None.
   counts it. Such a sample can misplace a read by an interval, against rule 2.
 - If a look over /proc misses an input that the last sample had, or its descriptors that only read,
   a second look is taken in its place.
-- A sample is dropped if the clock hasn't moved since the last one.
+- No pause is shorter than the interval, unless the watch ends there. Once a pause is shortened to
+  fit `--for`, just one more sample is taken. A pause begins once the sample before it is dealt with.
 - A process is running until its last thread exits, even if the main one goes first.
 - A descriptor that can't be examined is left out, with one warning.
 - After a damaged line in a trace, or a failure during a watch, what came before is still reported,

@@ -40,8 +40,8 @@ Or record now, as a line of JSON for each sample, and report later:
     out/unserved report /tmp/night.trace --turn 4096
 
 Sampling ends after `--for`, at Ctrl-C or when the process exits. `--interval` sets the pause
-between samples, which is 10ms by default. The exit code is 1 for a failure, and 2 for a wrong
-command line.
+between samples, which is 10ms by default and can't be under 1ms. The exit code is 1 for a failure,
+and 2 for a wrong command line.
 
 ## Choosing the inputs
 The inputs are the regular files that the collector has open only for reading. With `--only`, which
@@ -262,4 +262,5 @@ Only tested:
 - That a file under /sys or /proc is never an input.
 - The rest of reading /proc, including files that are renamed, reopened or open twice, descriptors
   that write and threads that exit.
+- That no pause is shorter than the interval, but for the last.
 - The trace format, and that the samples kept in memory come back as they were.

@@ -21,11 +21,12 @@ type Command =
   | why(trace: cli.FileOrDash, input: Text, WhyOptions)  // explain one input's waits
 
 type PositiveDuration = Duration where it > 0s, "has to be more than 0s"
+type Pause = Duration where it >= 1ms, "has to be at least 1ms"
 
 data SamplingOptions {
-  interval: PositiveDuration = 10ms,  // the pause between samples
-  duration: PositiveDuration?,        // when to stop (default: at Ctrl-C, or when the process ends)
-  only: List<Text>,                   // count just the files that match, such as '*.dat'
+  interval: Pause = 10ms,       // the pause between samples, of at least 1ms
+  duration: PositiveDuration?,  // when to stop (default: at Ctrl-C, or when the process ends)
+  only: List<Text>,             // count just the files that match, such as '*.dat'
 }
 
 data WatchOptions { sampling: SamplingOptions, reporting: ReportOptions }
@@ -67,24 +68,28 @@ fn Part.is_over_at(self, at: Duration) -> Bool { @to is some(to) and to < at.ms(
 fn each_sample(pid: Pid, options: SamplingOptions, handle: fn(Sample) fails io.Error) {
   process = Process.find(pid) else fail error.other("no process {pid} is running")
   var sampler = Sampler.new(process, options.only), has_seen_input = false
-  var latest_at: Duration? = none
   sockets.receive_signals([:int, :term, :hup], signals => {
     while sampler.sample() is some(sample) {
-      // A pause can be shorter than the clock's tick, and no two samples may have the same time.
-      if sample.at == latest_at {
-        if signals.next(wait: 1ms) is none { continue } else { break }
-      }
-
-      latest_at = sample.at
       handle(sample)
       if not sample.readings.is_empty() { has_seen_input = true }
 
+      // A pause that's shortened to what's left puts the next sample at the limit, or past it.
       left = if options.duration is some(limit) { limit - sample.at } else { forever }
-      if left <= 0s or signals.next(wait: min(options.interval, left)) is not none { break }
+      if left <= 0s or pause(min(options.interval, left), signals) is :stopped { break }
     }
   })
 
   if not has_seen_input { fail error.other("process {pid} had no input files open") }
+}
+
+type PauseEnd = elapsed | stopped
+
+// Only a signal makes it shorter. The wait for one goes by whole milliseconds, and can end early.
+fn pause(length: Duration, signals: sockets.SignalQueue) -> PauseEnd {
+  end = Clock.monotonic() + length
+  if signals.next(wait: length) is not none { return :stopped }
+  while Clock.monotonic() < end { _ = Timer.sleep(end - Clock.monotonic()) }
+  :elapsed
 }
 
 fn record(pid: Pid, options: SamplingOptions) -> u8 {
