@@ -12,7 +12,8 @@ None.
 3. Habits that explain the evidence equally well are all named, as tied.
 4. A truncated file starts a new history: no wait, read or evidence reaches across the cut.
 5. Fair turns get the same arrivals and the same reading speed, and pass nobody over, with or
-   without `--turn`, and however files change descriptors.
+   without `--turn`, and however files change descriptors. They only read more than the collector
+   when it has caught up on every scored input.
 6. Watching changes nothing: no file is written, and the collector isn't stopped or signaled.
 7. Once the samples show a whole turn that ends with bytes left, nothing counts against taking turns
    for a collector that takes them, however often or seldom it's sampled, and whether it finds a
@@ -38,8 +39,14 @@ None.
 20. A file that's been read to its end isn't said to wait.
 
 ## Other rules
-- A 12-hour night of 48 inputs may take up to a minute and 500 MB, for `report` or for `why`. That
-  needn't cover a night on which nearly all of them change by a random amount every 10ms.
+- A 12-hour night of 48 inputs, sampled every 10ms, may take up to a minute and 500 MB, for `report`
+  or for `why`, however unevenly the samples are spaced. That needn't cover a night on which more
+  than half the inputs change in every sample. As measured, two other kinds need more memory:
+  - The collector falls far behind, while 16 or more inputs grow by varying amounts in each sample.
+    With amounts of up to 4,000 bytes, `report` took 406 MB for 12, 506 MB for 16 and 684 MB for 24.
+    If the 24 are read by varying amounts too, it took 788 MB, and `why` 559 MB.
+  - The collector keeps up, but 24 grow by varying amounts of over a megabyte. With up to 1 MB,
+    `report` took 496 MB. With up to 100 MB, it took 599 MB, and `why` 563 MB.
 - "The first" file is the one with the lowest descriptor. An interval in which descriptors change
   only counts against favoring the first or the last if it would with either descriptor of each.
 - An input that isn't scored is a whole row: every history with its name has one size and one
@@ -106,7 +113,7 @@ None.
 - If a look over /proc misses an input that the last sample had, or its descriptors that only read,
   a second look is taken in its place.
 - No pause is shorter than the interval, unless the watch ends there. Once a pause is shortened to
-  fit `--for`, just one more sample is taken. A pause begins once the sample before it is dealt with.
+  fit `--for`, just one more sample is taken. The time that a sample takes isn't part of a pause.
 - A process is running until its last thread exits, even if the main one goes first.
 - A descriptor that can't be examined is left out, with one warning.
 - After a damaged line in a trace, or a failure during a watch, what came before is still reported,
@@ -126,6 +133,6 @@ None.
 - `why` takes its INPUT as a full path first, and else as a name that the report shows. If control
   characters make the report show several names alike, it takes the full path to choose one.
 - `--brief` goes by the exact length of a wait, and of equals names the first in the report's table.
-  So a wait of under a millisecond is named, as `0.000s`, even before a longer one that isn't scored.
+  So a scored input's wait of under a millisecond is named, as `0.000s`.
 - `--brief` writes a name as the report's sentences do, with U+FFFD for each control character or
   direction mark. A `; ` in a name is left as it is. It doesn't mention blurred samples.

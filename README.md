@@ -172,25 +172,44 @@ turns too, so one long stall can make a whole night's report name nobody.
 
 ## Time and memory
 Watching 48 inputs took a sixth of one core. `watch` and `report` keep every sample in memory, and
-analyze them at the end, so a long watch takes some seconds to print its report. These are the
-figures for `report` on 12 hours of 48 inputs, sampled every 10ms. `test/scale.py 12` makes nights
-like the first.
+analyze them at the end, so a long watch takes some seconds to print its report. A night of 12 hours
+and 48 inputs, sampled every 10ms, may take a minute and 500 MB. These are the measured figures, on
+a machine whose times vary by a third from run to run. A random amount is of up to 4,000 bytes,
+unless the table says otherwise.
 
-| The night | Trace | Time | Memory |
-|-|-:|-:|-:|
-| 3 inputs change in each sample, and one is starved all night | 380 MB | 14s | 77 MB |
-| 4 grow in each sample, and the collector reads half of what arrives | 580 MB | 20s | 196 MB |
-| 12 grow by random amounts and are read in each sample | 1.5 GB | 25s | 186 MB |
-| 32 do | 3.8 GB | 41s | 438 MB |
-| All 48 do | 5.6 GB | 72s | 637 MB |
+| In each sample | `report` | Its memory | `why` | Its memory |
+|-|-:|-:|-:|-:|
+| 3 inputs change, and one is starved all night | 20s | 104 MB | 15s | 64 MB |
+| 4 grow by 200 bytes, and half of that is read | 26s | 127 MB | 16s | 72 MB |
+| 24 grow by 200 bytes, and 36 of the 48 are never read | 38s | 278 MB | 21s | 137 MB |
+| 24 grow by their own fixed amounts and are read, with fair turns of 8 bytes | 39s | 175 MB | 18s | 139 MB |
+| 12 grow by random amounts, and 600 bytes are read | 27s | 406 MB | 18s | 215 MB |
+| 24 grow by random amounts and are read | 39s | 391 MB | 25s | 355 MB |
+| 32 do | 41s | 488 MB | 29s | 452 MB |
 
-`why` takes less time than `report` on such nights, and as much memory, plus about 120 bytes for
-each wait that it lists. Listing two million took 11s and 302 MB. With `--from` or `--to`, only the
-part is kept, and the trace isn't read beyond it.
+Some nights don't fit in that memory. They're those on which many inputs change by amounts that keep
+varying, and either the collector falls far behind, or the amounts are of megabytes, or more than
+half the inputs change in every sample. For those, use a longer `--interval`, or take a part at a
+time with `--from` and `--to`.
 
-An input's change costs one byte if it's like the last, and up to about six if not. Each arrival
-costs about ten more while it's unread, and a sample up to 8 while a stay is longer than the limit
-that's been seen so far. If nearly every input changes in every sample, use a longer `--interval`.
+| In each sample | `report` | Its memory | `why` | Its memory |
+|-|-:|-:|-:|-:|
+| 16 grow by random amounts, and 800 bytes are read | 32s | 506 MB | 17s | 263 MB |
+| 24 grow by random amounts of up to 100 bytes, and 36 of the 48 are never read | 28s | 520 MB | 17s | 278 MB |
+| The same, with up to 4,000 bytes | 42s | 684 MB | 21s | 343 MB |
+| 24 grow by random amounts, and are read by random amounts at half that speed | 47s | 788 MB | 29s | 559 MB |
+| 24 grow by random amounts of up to 100 MB and are read | 38s | 599 MB | 25s | 563 MB |
+| All 48 grow by random amounts and are read | 30s | 689 MB | 19s | 653 MB |
+
+An input's change costs one byte if it's like the last, and up to about six if not. For a report,
+each sample costs 8 more, and up to 16 while a stay is longer than the limit that's been seen so
+far. An arrival that's still unread, by the collector or in fair turns, costs one byte if it's the
+size of the last, and about three if not. `why` needs none of those, but takes about 120 bytes for
+each wait that it lists. With `--from` or `--to`, only the part is kept, and the trace isn't read
+beyond it.
+
+`test/scale.py 12` makes nights like the first, and slow/whole_nights.py holds six others to the
+limits.
 
 ## What's proved and what's tested
 An interval is the time between two samples. A cut is a truncation, replacement, rewind or close,
@@ -263,4 +282,5 @@ Only tested:
 - The rest of reading /proc, including files that are renamed, reopened or open twice, descriptors
   that write and threads that exit.
 - That no pause is shorter than the interval, but for the last.
+- Time and memory.
 - The trace format, and that the samples kept in memory come back as they were.

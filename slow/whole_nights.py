@@ -1,5 +1,5 @@
 #!/usr/bin/env python3
-"""Holds whole nights to a minute and 500 MB. It takes about 20 minutes, and 3 GB of disk.
+"""Holds whole nights to a minute and 500 MB. It takes about 15 minutes, and 3 GB of disk.
 
 Run it as: PROGRAM=$PWD/out/unserved slow/whole_nights.py
 """
