@@ -45,9 +45,11 @@ and 2 for a wrong command line.
 
 ## Choosing the inputs
 The inputs are the regular files that the collector has open only for reading. With `--only`, which
-can be repeated, they're the readable files that match a pattern. A file under /sys or /proc is
-never an input and gets no warning, since its size doesn't say what's left to read. A trace that
-already has such a file keeps it.
+can be repeated, they're the readable files that match a pattern, even if they're open for writing
+too. A file that's open on several descriptors is one input, at the position that's furthest along,
+and its row shows its latest descriptor. A file under /sys or /proc is never an input and gets no
+warning, since its size doesn't say what's left to read. A trace that already has such a file keeps
+it.
 
 Matching has its limits:
 - Only `*` and `?` are special, and a backslash makes the next character plain. So `cam[12].dat`
@@ -117,7 +119,10 @@ turns too, so one long stall can make a whole night's report name nobody.
 
 ## Reading the report
 - **A habit's score** is out of the intervals between samples that rule out at least one habit. A
-  tie means that the samples can't tell those habits apart. More load or a shorter interval may.
+  best fit that explains less than 90% is called poor. Habits are tied when exactly as many
+  intervals count against each, with no margin. More load or a shorter interval may tell them apart.
+- **Left waiting far longer** names each input whose longest wait is more than twice this: the
+  longest wait of any input under fair turns, plus two average intervals.
 - **Not scored** marks an input whose size and position are the same in every sample that shows it.
   It counts against no habit, but has its waits and its fair turns, and can be named in the report's
   last lines. Its turns can lengthen the other inputs' fair waits, so if it's only a calibration or
@@ -168,14 +173,15 @@ turns too, so one long stall can make a whole night's report name nobody.
 - That a file stayed open, if it changes descriptor during both of a sample's two tries. Its history
   ends, as it does if a sample falls between its close and its reopening.
 - A truncation, if by the next sample neither the size nor the position is lower than it was. The
-  same goes for a new file that gets a deleted one's inode between two samples.
+  same goes for a new file that gets a deleted one's inode between two samples, since the
+  watcher never opens an input, even to learn when it was created.
 
 ## Time and memory
 Watching 48 inputs took a sixth of one core. `watch` and `report` keep every sample in memory, and
 analyze them at the end, so a long watch takes some seconds to print its report. A night of 12 hours
-and 48 inputs, sampled every 10ms, may take a minute and 500 MB. These are the measured figures, on
-a machine whose times vary by a third from run to run. A random amount is of up to 4,000 bytes,
-unless the table says otherwise.
+and 48 inputs, sampled every 10ms, may take a minute and 500 MB, for `report` or for `why`, however
+unevenly the samples are spaced. These are the measured figures, on a machine whose times vary by a
+third from run to run. A random amount is of up to 4,000 bytes, unless the table says otherwise.
 
 | In each sample | `report` | Its memory | `why` | Its memory |
 |-|-:|-:|-:|-:|
@@ -190,7 +196,8 @@ unless the table says otherwise.
 Some nights don't fit in that memory. They're those on which many inputs change by amounts that keep
 varying, and either the collector falls far behind, or the amounts are of megabytes, or more than
 half the inputs change in every sample. For those, use a longer `--interval`, or take a part at a
-time with `--from` and `--to`.
+time with `--from` and `--to`. With amounts of up to 1 MB on 24 inputs that are kept up with,
+`report` still just fits, in 496 MB.
 
 | In each sample | `report` | Its memory | `why` | Its memory |
 |-|-:|-:|-:|-:|
