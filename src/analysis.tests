@@ -2,8 +2,8 @@ import random
 import ./collector_model { Collector, Side }
 import ./habits { Habit }
 import ./long_turns { Watch, random_samples }
-import ./sample { FileId, Reading }
-import ./script { analyzed, scripted, with_settings }
+import ./sample { Reading }
+import ./script { analyzed, reading, renamed, scripted, with_settings }
 import ./telescope { Chunk, Event, FindsEmpty, InputNumber, Telescope }
 import ./telescope { each_night_of_cuts, random_events, random_events_with_cuts }
 import ./telescope { random_events_with_moves, samples_of }
@@ -268,8 +268,8 @@ test "a collector that catches up between samples leaves every habit tied" {
 fn one_instrument(views: [(Int, Int, Int)]) -> Instrument {
   var samples = List<Sample>()
   for second, (inode, position, size) in views {
-    reading = Reading { name: "a", file: FileId { device: 1, inode }, position, size }
-    samples.push(Sample { at: second * 1s, readings: Map.of_pairs([(3, reading)]) })
+    now = reading(position, size, inode)
+    samples.push(Sample { at: second * 1s, readings: Map.of_pairs([(3, now)]) })
   }
 
   [instrument] = analyzed(samples).instruments() else panic("there's one name")
@@ -319,8 +319,8 @@ test "a closed input keeps its totals, and stops waiting" {
 test "rows are in order of their latest descriptor, and then of name" {
   var analysis = Analysis.new(turn: none)
   for second, (descriptor, name) in [(9, "c"), (5, "a"), (4, "d"), (4, "b"), (3, "c")] {
-    reading = Reading { name, file: FileId { device: 1, inode: second }, position: 0, size: 0 }
-    analysis.add(Sample { at: second * 1s, readings: Map.of_pairs([(descriptor, reading)]) })
+    now = reading(0, 0, inode: second, name: name)
+    analysis.add(Sample { at: second * 1s, readings: Map.of_pairs([(descriptor, now)]) })
   }
 
   expect analysis.instruments().map(row => "{row.descriptor}{row.name}") == ["3c", "4b", "4d", "5a"]
@@ -421,9 +421,8 @@ test "a starved input's truncation doesn't leave the replay waiting beside an id
 test "an input's first name says whether the replay waits for it to be read" {
   // Fair turns have read half of a.dat when the collector finishes it.
   (script, fairly_unread) = each(("a10 a10", 0), ("b+1,a10 a10", 10))
-  var samples = scripted([20, 50], script)
-  edit renamed = samples[2].readings[4]
-  renamed.name = "/n/a.dat"
+  plain = scripted([20, 50], script)
+  samples = plain[..2] + renamed(plain[2..], ["/n/a.dat", "/n/a.dat"])
   expect analyzed(samples).open[0].fair.unread() == fairly_unread
 }
 
@@ -525,9 +524,8 @@ test "a file that a trace lists twice has two histories, however its descriptors
   (later, read, turn) = each(([(3, 10), (2, 20)], 20, 20), ([(6, 10), (5, 30)], 30, 10))
   var samples = List<Sample>()
   for views in [[(4, 0), (3, 10)], later] {
-    readings: Map<Descriptor, Reading> = Map.of(views, ((descriptor, position)) => {
-      (descriptor, Reading { name: "a", file: FileId { device: 1, inode: 1 }, position, size: 50 })
-    })
+    readings: Map<Descriptor, Reading> =
+      Map.of(views, ((descriptor, position)) => { (descriptor, reading(position, 50)) })
 
     samples.push(Sample { at: samples.size * 1s, readings })
   }
@@ -538,11 +536,7 @@ test "a file that a trace lists twice has two histories, however its descriptors
 }
 
 test "a rewind counts bytes once, though another file with its name comes and goes meanwhile" {
-  var samples = scripted([50, 7], "b- a10 a=50 b>4 b-")
-  for edit sample in samples {
-    for _, edit reading in sample.readings { reading.name = "rotated" }
-  }
-
+  samples = renamed(scripted([50, 7], "b- a10 a=50 b>4 b-"), ["rotated", "rotated"])
   expect analyzed(samples[1..]).instruments().map(row => row.unread) == [57]
 }
 

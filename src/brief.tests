@@ -1,8 +1,8 @@
 import random
 import ./fair { TurnSize }
 import ./habits { Habit }
-import ./sample { FileId, Reading, Sample }
-import ./script { analyzed, scripted, scripted_with_flat, with_settings }
+import ./sample { Sample }
+import ./script { analyzed, reading, renamed, scripted, with_settings }
 import ./telescope { each_night_of_cuts, samples_of }
 
 fn line_of(samples: [Sample]) -> Text { render(analyzed(samples)) }
@@ -30,13 +30,15 @@ test "waits are compared before they're rounded down" {
 }
 
 test "a scored input's wait is named before a longer one that isn't scored" {
-  expect line_of(scripted_with_flat([100, 10, 30], "a10 ".repeat(10) + "b10" + " .".repeat(9)))
+  samples = scripted([100, 10, 30], "a10 ".repeat(10) + "b10" + " .".repeat(9))
+  expect line_of(renamed(samples, ["/n/a.dat", "/n/b.dat", "/n/flat.fits"]))
     == "a tie between draining one file, favoring the first and favoring the fullest (100%); "
       + "b.dat waited 10.000s; fair turns 2.000s; 2 of 3 left waiting; read nothing for 9.000s\n"
 }
 
 test "an input that isn't scored is named if no other waited" {
-  expect line_of(scripted_with_flat([0, 5000], "a+10,a10 ".repeat(6)))
+  samples = scripted([0, 5000], "a+10,a10 ".repeat(6))
+  expect line_of(renamed(samples, ["/n/a.dat", "/n/flat.fits"]))
     == "all habits are tied; flat.fits waited 6.000s; fair turns 0.000s; 1 of 2 left waiting\n"
 }
 
@@ -83,15 +85,7 @@ test "a night with no input has nothing else to say" {
 // A sample with an input of five unread bytes for each name.
 fn unread_at(at: Duration, names: [Text]) -> Sample {
   var sample = Sample { at, readings: Map() }
-  for inode, name in names {
-    sample.readings[3 + inode] = Reading {
-      name,
-      file: FileId { device: 1, inode },
-      position: 0,
-      size: 5,
-    }
-  }
-
+  for inode, name in names { sample.readings[3 + inode] = reading(0, 5, inode, name) }
   sample
 }
 

@@ -1,8 +1,4 @@
-import ./sample { FileId }
-
-fn reading(position: Int, size: Int, inode: Int = 1) -> Reading {
-  Reading { name: "a", file: FileId { device: 1, inode }, position, size }
-}
+import ./script { reading }
 
 test "an interval says what was read and what arrived" {
   var history = History.new(3, 0s, reading(10, 30))

@@ -1,6 +1,6 @@
 import ./fair { TurnSize }
 import ./sample { Sample }
-import ./script { analyzed, scripted, scripted_with_flat }
+import ./script { analyzed, renamed, scripted }
 import ./telescope { Event, each_night_of_cuts, samples_of }
 
 fn report_of(samples: [Sample], turn: TurnSize? = none) -> Text { render(analyzed(samples, turn)) }
@@ -106,12 +106,9 @@ test "blurred samples are counted" {
 }
 
 test "a file's name can't move the cursor" {
-  var samples = each(loaded_night(:first), scripted([5], ". . . . ."))
-  for edit sample in samples {
-    for _, edit reading in sample.readings { reading.name = "/\u{1b}[2J{reading.name}\u{1b}[H" }
-  }
-
-  expect not report_of(samples).contains("\u{1b}")
+  samples = each(loaded_night(:first), scripted([5], ". . . . ."))
+  names = List.filled_by(4, number => "/\u{1b}[2J/data/{number}\u{1b}[H")
+  expect not report_of(renamed(samples, names)).contains("\u{1b}")
 }
 
 test shared_folder {
@@ -604,14 +601,7 @@ test "bytes that are still there after a rewind or a close are counted once" {
 
 test "an open settings file counts against no habit" {
   script = "a4 c10 b+20,c10 b10 b10 c10 b+10,c10 b10 c10"
-  var samples = scripted([9, 0, 60], script)
-  for edit sample in samples {
-    for at, name in ["settings.ini", "a.dat", "b.dat"] {
-      edit reading = sample.readings[3 + at]
-      reading.name = "/n/{name}"
-    }
-  }
-
+  samples = renamed(scripted([9, 0, 60], script), ["/n/settings.ini", "/n/a.dat", "/n/b.dat"])
   expect report_of(samples[1..]) == """
     3 inputs in /n/, 9 samples over 8.000s
 
@@ -698,7 +688,8 @@ test "the earliest of equal stalls is named, without an input that was cut durin
 
 test "a file that's never read doesn't clear a starved input" {
   script = "a10 ".repeat(10) + "b10" + " .".repeat(9)
-  expect report_of(scripted_with_flat([100, 10, 30], script)) == """
+  samples = renamed(scripted([100, 10, 30], script), ["/n/a.dat", "/n/b.dat", "/n/flat.fits"])
+  expect report_of(samples) == """
     3 inputs in /n/, 21 samples over 20.000s
 
     Best fit: a tie between draining one file, favoring the first and favoring the fullest
@@ -724,7 +715,8 @@ test "a file that's never read doesn't clear a starved input" {
 
 test "fair turns don't catch up while an input that has grown is unread" {
   script = "a10,b+5 a10 a10 a10" + " .".repeat(8)
-  expect report_of(scripted_with_flat([40, 5, 30], script)) == """
+  samples = renamed(scripted([40, 5, 30], script), ["/n/a.dat", "/n/b.dat", "/n/flat.fits"])
+  expect report_of(samples) == """
     3 inputs in /n/, 13 samples over 12.000s
 
     Best fit: a tie between draining one file, favoring the first and favoring the fullest
@@ -749,7 +741,8 @@ test "fair turns don't catch up while an input that has grown is unread" {
 }
 
 test "fair turns catch up on an input that isn't scored too" {
-  expect report_of(scripted_with_flat([0, 5000], "a+10,a10 ".repeat(6))) == """
+  samples = renamed(scripted([0, 5000], "a+10,a10 ".repeat(6)), ["/n/a.dat", "/n/flat.fits"])
+  expect report_of(samples) == """
     2 inputs in /n/, 7 samples over 6.000s
 
     Best fit: all habits are tied. No sample shows an input being passed over.

@@ -3,7 +3,7 @@ import system { FakeDisk, FakeLog }
 import unix { FakeStderr, Metadata }
 import ./fake_proc { close, end_thread, open_as, open_path, set_position, set_size, set_status }
 import ./fake_proc { start_process, start_thread }
-import ./sample { FileId }
+import ./script { reading }
 
 with Fs, Disk, FileInfo, FileControl = FakeDisk.new(), Stderr = FakeStderr {}
 
@@ -168,10 +168,6 @@ test "a process is sampled until its last thread ends, whichever that is" {
   }
 
   expect sampler.sample() is none and Process.find(42) is none
-}
-
-fn reading(position: Int, size: Int) -> Reading {
-  Reading { name: "a", file: FileId { device: 1, inode: 1 }, position, size }
 }
 
 test "a pass that shows a read, but not what came before it, is repeated" {

@@ -5,14 +5,18 @@ import ./fair { TurnSize }
 import ./night { Night }
 import ./sample { FileId, Reading, Sample }
 
+pub fn reading(position: Int, size: Int, inode: Int = 1, name: Str = "a") -> Reading {
+  Reading { name, file: FileId { device: 1, inode }, position, size }
+}
+
 // The files a.dat, b.dat and so on begin with these sizes, and all their bytes unread. The script
 // has a word for each interval of a second. In it, a10 reads 10 bytes of a.dat, a+10 adds 10, a=0
 // cuts the file to 0 and rewinds it, a*5 replaces it with one of 5 bytes, a- closes it, a>7 puts it
 // on descriptor 7, commas join several of those, and a dot is a pause.
 pub fn scripted(sizes: [Int], script: Str) -> List<Sample> {
   var files = List.filled_by(sizes.size, at => {
-    (name, file) = ("/n/{Char(u8('a' + at))}.dat", FileId { device: 1, inode: at })
-    File { descriptor: 3 + at, reading: Reading { name, file, position: 0, size: sizes[at] } }
+    name = "/n/{Char(u8('a' + at))}.dat"
+    File { descriptor: 3 + at, reading: reading(0, sizes[at], inode: at, name: name) }
   })
 
   var samples: List<Sample> = [sample_of(files, 0s)]
@@ -27,12 +31,10 @@ pub fn scripted(sizes: [Int], script: Str) -> List<Sample> {
   samples
 }
 
-// The same, with the last of the files called flat.fits.
-pub fn scripted_with_flat(sizes: [Int], script: Str) -> List<Sample> {
-  var samples = scripted(sizes, script)
+// The same samples, with each of a script's or a telescope's files called by the name in its place.
+pub fn renamed(take samples: List<Sample>, names: [Text]) -> List<Sample> {
   for edit sample in samples {
-    edit flat = sample.readings[2 + sizes.size]
-    flat.name = "/n/flat.fits"
+    for _, edit input in sample.readings { input.name = names[input.file.inode % 100] }
   }
 
   samples

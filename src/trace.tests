@@ -1,9 +1,7 @@
-fn reading(name: Str, inode: Int, position: Int, size: Int) -> Reading {
-  Reading { name, file: FileId { device: 1, inode }, position, size }
-}
+import ./script { reading }
 
 test "a line only has what changed" {
-  (a, b) = (reading("/a", 7, 0, 5), reading("/b", 8, 2, 2))
+  (a, b) = (reading(0, 5, inode: 7, name: "/a"), reading(2, 2, inode: 8, name: "/b"))
   var encoder = Encoder.new()
   expect encoder.encode(Sample { at: 0s, readings: Map.of_pairs([(3, a)]) })
     == `{"at":0,"opened":[{"fd":3,"name":"/a","device":1,"inode":7,"position":0,"size":5}]}` + "\n"
@@ -23,7 +21,7 @@ test "samples read back as they were written" (samples: List<(List<View>, Bool)>
   for second, (views, is_blurred) in samples {
     readings: Map<Descriptor, Reading> = Map.of(views, view => {
       name = if view.has_odd_name { "/é \"\n" } else { "/a" }
-      (view.descriptor, reading(name, view.inode, view.position, view.size))
+      (view.descriptor, reading(view.position, view.size, view.inode, name))
     })
 
     sample = Sample { at: second * 1s, readings, is_blurred }

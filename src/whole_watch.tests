@@ -5,7 +5,7 @@ import ./analysis { Instrument }
 import ./habits { Habit }
 import ./report
 import ./sample { Reading, Sample }
-import ./script { analyzed, night_of, with_settings }
+import ./script { analyzed, night_of, renamed, with_settings }
 import ./telescope { Event, each_night_of_cuts, samples_of }
 import ./waits { Ending, Row, Wait }
 
@@ -304,9 +304,7 @@ fn uneven_night(followed: Habit, seed: Int) -> List<Sample> {
     at += [1s, 1s, 2s, 1500us][rng.below(4)]
     sample.at = at
     if rng.below(10) == 0 { names[rng.below(4)] = rng.below(4) }
-    for _, edit reading in sample.readings {
-      reading.name = "/data/{names[reading.file.inode % 100]}"
-    }
+    sample = renamed([sample], names.map(name => "/data/{name}"))[0]
   }
 
   samples

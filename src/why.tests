@@ -1,19 +1,11 @@
 import ./sample { Sample }
-import ./script { night_of, scripted }
+import ./script { night_of, renamed, scripted }
 
 fn why_of(samples: [Sample], row: Row) -> Text {
   var text = ""
   night = night_of(samples)
   render(night.waits(night.survey().names(), row, top: 10), piece => text.add(piece))
   text
-}
-
-fn renamed(take samples: List<Sample>, names: [Str]) -> List<Sample> {
-  for edit sample in samples {
-    for _, edit reading in sample.readings { reading.name = names[reading.file.inode % 100] }
-  }
-
-  samples
 }
 
 test "an input goes by its path, or by its name without the folder that all share" {
