@@ -4,7 +4,7 @@ import server/scenarios { CommandResult, main_host, run_command, start_command, 
 import server/scenarios { write_file }
 import ./fake_proc { close, open_as, set_position, set_size, set_status, start_process }
 import ./habits { Habit }
-import ./script { scripted }
+import ./script { renamed, scripted }
 import ./telescope { each_night_of_cuts, samples_of }
 
 // The collector reads camera, whose descriptor is lower, while the guider's bytes lie unread.
@@ -319,7 +319,8 @@ test "damage is only ignored after a sample that's later than the part" with sce
 test "a part has to have a sample, and can't end before it begins" with scenarios {
   with_tool(() => {
     expect run_command("report night --from 0s --to 0s").stdout.contains(" 1 sample over 0.000s")
-    expect run_command("report night " + each("--from 4.001s", "--from 1.1s --to 1.9s"))
+    empty = each("--from 4.001s", "--from 1.1s --to 1.9s", "--from 1.001s --to 1.999s")
+    expect run_command("report night {empty}")
       == CommandResult { exit_code: 1, stderr: "unserved: that part of the trace has no samples\n" }
 
     wrong = each("report night --from 2s --to 1s", "report night --to=-1s", "watch 42 --from 1s")
@@ -450,6 +451,51 @@ test "why explains what comes before damage" with scenarios {
     damage = run_command("report -", input: night_trace + half_a_line).stderr
     expect run_command("why - {input}", input: night_trace + half_a_line)
       == CommandResult { exit_code: 1, stdout: whole.stdout, stderr: whole.stderr + damage }
+  })
+}
+
+test "why explains a name with its folder, up to a descriptor that isn't open" with scenarios {
+  samples = scripted([45, 70, 8], "b10 b10 b10,c+1 a10 b10 a10 b10 a10 b10")
+  names: List<Text> = ["/n/east/a.dat", "/n/west/a.dat", "/n/west/b.dat"]
+  damaged = trace_of(renamed(samples, names)) + `{"at":10000000,"moved":[[9,0,5]]}`
+  with_tool(() => {
+    expect run_command("why - east/a.dat", input: damaged) == CommandResult {
+      exit_code: 1,
+      stdout: """
+        east/a.dat waited 4 times, for 6.000s of 9.000s.
+
+          from      to  waited  longest pause  then           most read meanwhile
+        0.000s  3.000s  3.000s         0.000s  read           west/a.dat (30 bytes)
+        4.000s  5.000s  1.000s         0.000s  read           west/a.dat (10 bytes)
+        6.000s  7.000s  1.000s         0.000s  read           west/a.dat (10 bytes)
+        8.000s  9.000s  1.000s         0.000s  still waiting  west/a.dat (10 bytes)
+
+        read meanwhile  bytes  share
+        west/a.dat         60   100%
+
+        """,
+      stderr: "unserved: stopped at line 11 of the trace: descriptor 9 isn't open\n",
+    }
+  })
+}
+
+test "why needs the path of an input that's shown just as another is" with scenarios {
+  recording = trace_of(renamed(scripted([20, 10], "a10 a10 b10"), ["/n/a\t.dat", "/n/a\n.dat"]))
+  with_tool(() => {
+    result = run_command("why - a\u{FFFD}.dat", input: recording)
+    expect result.exit_code == 1 and result.stdout == "" and result.stderr.contains("several")
+    expect run_command("why - '/n/a\n.dat'", input: recording) == CommandResult {
+      stdout: """
+        a\u{FFFD}.dat waited 1 time, for 2.000s of 3.000s.
+
+          from      to  waited  longest pause  then  most read meanwhile
+        0.000s  2.000s  2.000s         0.000s  read  a\u{FFFD}.dat (20 bytes)
+
+        read meanwhile  bytes  share
+        a\u{FFFD}.dat             20   100%
+
+        """,
+    }
   })
 }
 

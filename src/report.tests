@@ -756,3 +756,73 @@ test "fair turns catch up on an input that isn't scored too" {
 
     """
 }
+
+test "a report on inputs in two folders, with blurred samples" {
+  script = "b10 b10 b10,c+1 a10 b10 a10 b10 a10 b10"
+  var samples =
+    renamed(scripted([45, 70, 8], script), ["/n/east/a.dat", "/n/west/a.dat", "/n/west/b.dat"])
+  for at in [2, 5] { samples[at].is_blurred = true }
+  expect report_of(samples) == """
+    3 inputs in /n/, 10 samples over 9.000s
+    The files kept changing during 2 of them, which can lower a true habit's score.
+
+    Best fit: favoring the fullest (it reads the file with the most unread bytes)
+
+    habit                 explains  of  share
+    favoring the fullest         9   9   100%
+    taking turns                 4   9    44%
+    draining one file            3   9    33%
+    favoring the first           3   9    33%
+    favoring the last            0   9     0%
+
+    input       fd  read  unread  longest wait  if fair  longest lag  if fair
+    east/a.dat   3    30      15        3.000s   1.000s       9.000s   9.000s
+    west/a.dat   4    60      10        1.000s   1.000s       9.000s   9.000s
+    west/b.dat   5     0       9        9.000s   2.000s       9.000s   2.000s  never read
+
+    Under fair turns of 10 bytes, the longest wait would be 2.000s.
+    Left waiting far longer: west/b.dat
+
+    """
+}
+
+test "the collector goes back in one truncated file, and stays past the end of another" {
+  script = "a20 b30 a/0 a+8,b/5 a=8,b+7 . a8,b+13"
+  expect report_of(scripted([20, 30], script)) == """
+    2 inputs in /n/, 8 samples over 7.000s
+
+    Best fit: a tie between taking turns, draining one file and favoring the first
+
+    habit                 explains  of  share
+    taking turns                 1   1   100%
+    draining one file            1   1   100%
+    favoring the first           1   1   100%
+    favoring the last            0   1     0%
+    favoring the fullest         0   1     0%
+
+    input  fd  read  unread  longest wait  if fair  longest lag  if fair
+    a.dat   3    28       0        1.000s   1.000s       1.000s   1.000s  2 histories
+    b.dat   4    30       0        1.000s   1.000s       1.000s   1.000s  2 histories, positioned past its end
+
+    Under fair turns of 30 bytes, the longest wait would be 1.000s.
+    Left waiting far longer: nobody
+
+    """
+}
+
+test "a collector that never reads has no size of turn, and one long stall" {
+  expect report_of(scripted([0, 0], "a+10 . a+10,b+4 . . a+10")) == """
+    2 inputs in /n/, 7 samples over 6.000s
+
+    Best fit: all habits are tied. No sample shows an input being passed over.
+
+    input  fd  read  unread  longest wait  if fair  longest lag  if fair
+    a.dat   3     0      30        5.000s   5.000s       5.000s   5.000s  never read
+    b.dat   4     0       4        3.000s   3.000s       3.000s   3.000s  never read
+
+    Under fair turns, the longest wait would be 5.000s.
+    Left waiting far longer: nobody
+    The collector read nothing for 5.000s while a.dat waited.
+
+    """
+}

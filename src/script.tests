@@ -11,8 +11,8 @@ pub fn reading(position: Int, size: Int, inode: Int = 1, name: Str = "a") -> Rea
 
 // The files a.dat, b.dat and so on begin with these sizes, and all their bytes unread. The script
 // has a word for each interval of a second. In it, a10 reads 10 bytes of a.dat, a+10 adds 10, a=0
-// cuts the file to 0 and rewinds it, a*5 replaces it with one of 5 bytes, a- closes it, a>7 puts it
-// on descriptor 7, commas join several of those, and a dot is a pause.
+// cuts the file to 0 and rewinds it, a/0 only cuts it, a*5 replaces it with one of 5 bytes, a-
+// closes it, a>7 puts it on descriptor 7, commas join several of those, and a dot is a pause.
 pub fn scripted(sizes: [Int], script: Str) -> List<Sample> {
   var files = List.filled_by(sizes.size, at => {
     name = "/n/{Char(u8('a' + at))}.dat"
@@ -52,6 +52,7 @@ fn File.apply(edit self, change: Str) {
   if change[0] is '=' | '*' { (@reading.position, @reading.size) = (0, number) }
   match change[0] {
     '+' => @reading.size += number
+    '/' => @reading.size = number
     '*' => @reading.file.inode += 100
     '>' => @descriptor = number
     '=' => {}
@@ -59,7 +60,7 @@ fn File.apply(edit self, change: Str) {
   }
 }
 
-const signs = ascii_set("+=*>")
+const signs = ascii_set("+=/*>")
 
 fn sample_of(files: [File], at: Duration) -> Sample {
   var sample = Sample { at, readings: Map() }

@@ -63,6 +63,23 @@ test "histories that share a row each have their waits, and can hold each other 
     """
 }
 
+test "what's read during two of a row's waits counts for each" {
+  samples = renamed(scripted([50, 40, 60], "c30 c30 b15 a-"), ["/n/a.dat", "/n/a.dat", "/n/c.dat"])
+  expect why_of(samples, 0) == """
+    a.dat waited 3 times, for 6.000s of 4.000s.
+
+      from      to  waited  longest pause  then           most read meanwhile
+    0.000s  3.000s  3.000s         0.000s  history ended  c.dat (60 bytes)
+    0.000s  2.000s  2.000s         0.000s  read           c.dat (60 bytes)
+    3.000s  4.000s  1.000s         1.000s  still waiting  nothing
+
+    read meanwhile  bytes  share
+    c.dat             120    88%
+    a.dat              15    11%
+
+    """
+}
+
 test "a row's bytes may add up to more than a file can hold" {
   most = Int.max_value()
   text = why_of(scripted([most, 1], "a{most} a={most} a{most}"), 1)
