@@ -1,16 +1,16 @@
-// Takes samples one at a time, and keeps the scores and each instrument's totals.
+// Takes samples one at a time, and keeps the scores and each row's totals.
 import ./arrivals { Arrivals }
 import ./backlog { Backlog }
 import ./fair { Place, Queue, Rotation, TurnSize }
 import ./habits { Scores }
 import ./history { Activity, History }
-import ./sample { Descriptor, Input, Reading, Sample }
+import ./sample { Descriptor, Bookmark, Reading, Sample }
 
 // An open input's real history, beside what the same arrivals would have come to in fair turns.
 data Track { history: History, fair: Backlog, arrivals: Arrivals, place: Place, is_scored: Bool }
 
-fn Track.input(self) -> Input {
-  Input { descriptor: @history.descriptor, latest: @history.latest }
+fn Track.bookmark(self) -> Bookmark {
+  Bookmark { descriptor: @history.descriptor, latest: @history.latest }
 }
 
 // Whether it's made from the sample of this number, and from nothing that came before.
@@ -53,7 +53,7 @@ spec fn Track.follows(self, earlier: Track, sample: Sample) -> Bool {
   earlier.goes_on_in(sample, @history.descriptor)
     and @place == earlier.place
     and @history.first == earlier.history.first
-    and sample.shows(@input())
+    and sample.shows(@bookmark())
     and now.wait == (if has_waited { before.wait + (sample.at - before.at) } else { 0s })
 }
 
@@ -99,7 +99,7 @@ spec fn are_caught_up(tracks: [Track]) -> Bool {
 }
 
 // All the histories that had the same file name.
-pub data Instrument {
+pub data Row {
   name: Text,
   descriptor: Descriptor,  // the latest
   histories: Size,
@@ -113,9 +113,9 @@ pub data Instrument {
   latest: Reading,
 }
 
-fn Instrument.of(track: Track) -> Instrument {
+fn Row.of(track: Track) -> Row {
   history = track.history
-  Instrument {
+  Row {
     name: history.latest.name,
     descriptor: history.descriptor,
     histories: 1,
@@ -130,8 +130,8 @@ fn Instrument.of(track: Track) -> Instrument {
   }
 }
 
-fn Instrument.followed_by(self, later: Instrument) -> Instrument {
-  Instrument {
+fn Row.followed_by(self, later: Row) -> Row {
+  Row {
     ..later,
     // A collector takes a moment to notice a truncation and go back, and that's all one event.
     histories: if later.first.is_late_rewind(@latest) {
@@ -150,18 +150,13 @@ fn Instrument.followed_by(self, later: Instrument) -> Instrument {
 }
 
 // Whether a row's longest wait is that of one history: an open one, or the longest that has ended.
-spec fn is_one_wait(
-  name: Text,
-  wait: Duration,
-  ended: Map<Text, Instrument>,
-  open: [Track],
-) -> Bool {
+spec fn is_one_wait(name: Text, wait: Duration, ended: Map<Text, Row>, open: [Track]) -> Bool {
   (ended.get(name) is some(row) and row.longest_wait == wait) or any track in open {
     track.history.latest.name == name and track.history.backlog.longest_wait == wait
   }
 }
 
-fn add_instrument(edit totals: Map<Text, Instrument>, next: Instrument) {
+fn add_row(edit totals: Map<Text, Row>, next: Row) {
   merged = if totals.get(next.name) is some(earlier) { earlier.followed_by(next) } else { next }
   totals[next.name] = merged
 }
@@ -180,7 +175,7 @@ pub type Analysis {
   times: List<Duration> = [],                    // of each sample
   idle_since: Duration = 0s,                     // the last sample that showed a read
   open: List<Track> = [],
-  ended: Map<Text, Instrument> = Map(),
+  ended: Map<Text, Row> = Map(),
   // By name, the last readings of the histories that have ended since one began.
   unfollowed: Map<Text, List<Reading>> = Map(),
   rotation: Rotation = Rotation.new(),
@@ -197,7 +192,7 @@ pub fn Analysis.new(turn: TurnSize?, take unscored: Set<Text> = Set()) -> Analys
 
 // Whether its open histories are those of the sample, as that shows them.
 pub spec fn Analysis.is_at(self, sample: Sample) -> Bool {
-  (every track in @open { sample.shows(track.input()) })
+  (every track in @open { sample.shows(track.bookmark()) })
     and every descriptor, _ in sample.readings { has_track(@open, descriptor) }
 }
 
@@ -301,7 +296,7 @@ fn Analysis.follow_files(edit self, sample: Sample) -> Map<Descriptor, Place> {
     return vacated
   }
 
-  inputs = @open.map(track => track.input())
+  inputs = @open.map(track => track.bookmark())
   successors = sample.successors(inputs)
   proof sees_no_read(self, sample, inputs, successors)
   for at, track in take replace(edit @open, []) {
@@ -341,16 +336,21 @@ fn Analysis.follow_files(edit self, sample: Sample) -> Map<Descriptor, Place> {
     } else {
       vacated[track.history.descriptor] = track.place
       @unfollowed.get_or_insert(track.history.latest.name, []).push(track.history.latest)
-      add_instrument(edit @ended, Instrument.of(track))
+      add_row(edit @ended, Row.of(track))
     }
   }
 
   vacated
 }
 
-proof fn sees_no_read(analysis: Analysis, sample: Sample, inputs: [Input], found: [Descriptor?]) {
+proof fn sees_no_read(
+  analysis: Analysis,
+  sample: Sample,
+  inputs: [Bookmark],
+  found: [Descriptor?],
+) {
   require inputs.size == analysis.open.size, sample.is_pairing(inputs, found)
-  require every i, track in analysis.open { inputs[i] == track.input() }
+  require every i, track in analysis.open { inputs[i] == track.bookmark() }
   claim if analysis.is_idle_until(sample) { sample.reads_none_of(inputs, found) }
 }
 
@@ -361,7 +361,7 @@ proof fn sees_no_read_in_place(analysis: Analysis, sample: Sample) {
   }
 
   descriptors = analysis.open.map(track => some(track.history.descriptor))
-  sees_no_read(analysis, sample, analysis.open.map(track => track.input()), descriptors)
+  sees_no_read(analysis, sample, analysis.open.map(track => track.bookmark()), descriptors)
 }
 
 // Returns what each history has done.
@@ -587,8 +587,8 @@ fn Analysis.count_bytes_once(edit self, begun: [Reading]) {
   }
 }
 
-// Every instrument that was seen, in order of descriptor.
-pub fn Analysis.instruments(self) -> List<Instrument> {
+// Every row that was seen, in order of descriptor.
+pub fn Analysis.rows(self) -> List<Row> {
   // Histories share a row, but their waits are never joined.
   claim every row in result { is_one_wait(row.name, row.longest_wait, @ended, @open) }
 
@@ -598,8 +598,8 @@ pub fn Analysis.instruments(self) -> List<Instrument> {
       row.name == name and is_one_wait(name, row.longest_wait, @ended, @open)
     }
 
-    add_instrument(edit totals, Instrument.of(track))
+    add_row(edit totals, Row.of(track))
   }
 
-  totals.values().sorted_by(instrument => (instrument.descriptor, instrument.name[..]))
+  totals.values().sorted_by(row => (row.descriptor, row.name[..]))
 }

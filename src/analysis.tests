@@ -264,38 +264,38 @@ test "a collector that catches up between samples leaves every habit tied" {
   expect analyzed(samples_of(each(Habit.all), burst + burst)).scores.best() == Habit.all
 }
 
-// Samples of one instrument, a second apart, as (inode, position, size).
-fn one_instrument(views: [(Int, Int, Int)]) -> Instrument {
+// The row for samples of one input, a second apart, as (inode, position, size).
+fn one_row(views: [(Int, Int, Int)]) -> Row {
   var samples = List<Sample>()
   for second, (inode, position, size) in views {
     now = reading(position, size, inode)
     samples.push(Sample { at: second * 1s, readings: Map.of_pairs([(3, now)]) })
   }
 
-  [instrument] = analyzed(samples).instruments() else panic("there's one name")
-  instrument
+  [row] = analyzed(samples).rows() else panic("there's one name")
+  row
 }
 
 test "a wait doesn't reach across a truncation" {
-  cut = one_instrument([(1, 0, 50), (1, 0, 50), (1, 0, 50), (1, 0, 20), (1, 0, 20), (1, 20, 20)])
+  cut = one_row([(1, 0, 50), (1, 0, 50), (1, 0, 50), (1, 0, 20), (1, 0, 20), (1, 20, 20)])
   expect cut.longest_wait == 2s and cut.longest_lag == 2s
   expect cut.histories == 2 and cut.read == 20 and cut.unread == 50
 }
 
 test "a truncation and the rewind that follows it make one new history" {
-  cut = one_instrument([(1, 50, 50), (1, 50, 0), (1, 50, 9), (1, 0, 9), (1, 9, 9)])
+  cut = one_row([(1, 50, 50), (1, 50, 0), (1, 50, 9), (1, 0, 9), (1, 9, 9)])
   expect cut.histories == 2 and cut.read == 9 and cut.longest_wait == 0s
   expect not cut.latest.is_past_end()
-  expect one_instrument([(1, 50, 50), (1, 50, 0)]).latest.is_past_end()
+  expect one_row([(1, 50, 50), (1, 50, 0)]).latest.is_past_end()
 }
 
 test "each truncation starts a history, though the collector never goes back" {
-  cut = one_instrument([(1, 50, 50), (1, 50, 0), (1, 50, 30), (1, 50, 0), (1, 50, 30), (1, 50, 0)])
+  cut = one_row([(1, 50, 50), (1, 50, 0), (1, 50, 30), (1, 50, 0), (1, 50, 30), (1, 50, 0)])
   expect cut.histories == 4
 }
 
 test "the jump to a replacement file isn't a read" {
-  replaced = one_instrument([(1, 0, 10), (1, 10, 10), (2, 70, 80), (2, 75, 80)])
+  replaced = one_row([(1, 0, 10), (1, 10, 10), (2, 70, 80), (2, 75, 80)])
   expect replaced.histories == 2 and replaced.read == 15
 }
 
@@ -312,7 +312,7 @@ test "an input is no evidence in the interval that truncates it" {
 test "a closed input keeps its totals, and stops waiting" {
   var samples = samples_of(:first, [:write(0, 40), :sample, :sample, :sample])
   for at in 3..samples.size { _ = samples[at].readings.swap_remove(3) }
-  closed = analyzed(samples).instruments()[0]
+  closed = analyzed(samples).rows()[0]
   expect closed.name == "/data/0" and closed.longest_wait == 1s and closed.unread == 40
 }
 
@@ -323,14 +323,14 @@ test "rows are in order of their latest descriptor, and then of name" {
     analysis.add(Sample { at: second * 1s, readings: Map.of_pairs([(descriptor, now)]) })
   }
 
-  expect analysis.instruments().map(row => "{row.descriptor}{row.name}") == ["3c", "4b", "4d", "5a"]
+  expect analysis.rows().map(row => "{row.descriptor}{row.name}") == ["3c", "4b", "4d", "5a"]
 }
 
 test "fair turns share what a favored input took" {
   var events: List<Event> = [:write(0, 45), :write(0, 45), :write(1, 20), :sample]
   events += List.filled(11, Event.read_and_sample)
   analysis = analyzed(samples_of(:first, events))
-  [favored, late, ..] = analysis.instruments() else panic("there are four inputs")
+  [favored, late, ..] = analysis.rows() else panic("there are four inputs")
 
   expect analysis.turn == 10
   expect (late.longest_wait, late.longest_lag) == (9s, 10s)
@@ -355,9 +355,9 @@ test "a collector that takes fair turns is its own replay" (bursts: List<(Burst,
     analysis.add(telescope.sample())
   }
 
-  for instrument in analysis.instruments() {
-    expect instrument.longest_fair_wait == instrument.longest_wait
-    expect instrument.longest_fair_lag == instrument.longest_lag
+  for row in analysis.rows() {
+    expect row.longest_fair_wait == row.longest_wait
+    expect row.longest_fair_lag == row.longest_lag
   }
 }
 
@@ -415,7 +415,7 @@ test "a starved input's truncation doesn't leave the replay waiting beside an id
     starved.size = 0
   }
 
-  expect analyzed(samples).instruments().all(instrument => instrument.longest_fair_wait <= 1s)
+  expect analyzed(samples).rows().all(row => row.longest_fair_wait <= 1s)
 }
 
 test "an input's first name says whether the replay waits for it to be read" {
@@ -439,20 +439,20 @@ test "cutting a starved input gives the replay no extra reads, if it's still lef
   expect analysis.open[0].fair.unread() == 100
 
   // Its oldest unread bytes came at 12s, and the watch ends at 21s.
-  expect analysis.instruments()[0].longest_fair_lag == 9s
+  expect analysis.rows()[0].longest_fair_lag == 9s
 }
 
 test "a fair turn has an end, even if every real read emptied its file" {
   var events: List<Event> = [:write(1, 45), :write(1, 45), :sample]
   for _ in 0..20 { events += [:write(0, 10), :read_and_sample] }
   analysis = analyzed(samples_of(:first, events))
-  expect analysis.turn == 10 and analysis.instruments()[0].longest_fair_wait <= 1s
+  expect analysis.turn == 10 and analysis.rows()[0].longest_fair_wait <= 1s
 }
 
 // The rows by name, without their descriptors and their fair figures.
-fn real_figures(samples: [Sample]) -> List<Instrument> {
-  analyzed(samples).instruments().sorted_by(row => row.name[..]).map(row => {
-    Instrument { ..row, descriptor: 0, longest_fair_wait: 0s, longest_fair_lag: 0s }
+fn real_figures(samples: [Sample]) -> List<Row> {
+  analyzed(samples).rows().sorted_by(row => row.name[..]).map(row => {
+    Row { ..row, descriptor: 0, longest_fair_wait: 0s, longest_fair_lag: 0s }
   })
 }
 
@@ -509,7 +509,7 @@ test "new files on a descriptor that others have left don't hold up fair turns" 
     script += " {name}>{10 + at},{name}10,{"cdefgh".char_list()[at]}>3"
   }
 
-  rows = analyzed(scripted(List.filled(8, 99), script)[1..]).instruments()
+  rows = analyzed(scripted(List.filled(8, 99), script)[1..]).rows()
 
   // The turns go to b, a, d, c, b and a.
   expect rows.first_where(row => row.name == "/n/a.dat")?.longest_fair_wait == 3s
@@ -531,13 +531,13 @@ test "a file that a trace lists twice has two histories, however its descriptors
   }
 
   analysis = analyzed(samples)
-  [row] = analysis.instruments() else panic("there's one name")
+  [row] = analysis.rows() else panic("there's one name")
   expect row.histories == 2 and row.read == read and analysis.turn == turn
 }
 
 test "a rewind counts bytes once, though another file with its name comes and goes meanwhile" {
   samples = renamed(scripted([50, 7], "b- a10 a=50 b>4 b-"), ["rotated", "rotated"])
-  expect analyzed(samples[1..]).instruments().map(row => row.unread) == [57]
+  expect analyzed(samples[1..]).rows().map(row => row.unread) == [57]
 }
 
 test "a file that never changes makes no difference to any score" (habit: Habit, seed: Int) {

@@ -1,5 +1,5 @@
 // Sums up an analysis in one line. The figures come from the functions that the report uses.
-import ./analysis { Analysis, Instrument }
+import ./analysis { Analysis, Row }
 import ./habits { Habit, Scores }
 import ./report { Fairness, seconds }
 
@@ -10,16 +10,16 @@ spec fn has_no_controls(text: [u8]) -> Bool {
 pub fn render(analysis: Analysis) -> Text {
   // It's exactly one line, whatever the files are called.
   claim result.ends_with("\n") and has_no_controls(result.bytes[..result.size - 1])
-  claim analysis.instruments().is_empty() or result.starts_with(best_fit(analysis.scores))
+  claim analysis.rows().is_empty() or result.starts_with(best_fit(analysis.scores))
 
-  instruments = analysis.instruments()
-  if instruments.is_empty() { return "no inputs\n" }
+  rows = analysis.rows()
+  if rows.is_empty() { return "no inputs\n" }
 
-  Fairness { fair_wait, late, stall } = report.fairness(analysis, instruments)
+  Fairness { fair_wait, late, stall } = report.fairness(analysis, rows)
   ending = if stall is some(long) { "; read nothing for {seconds(long.length)}" } else { "" }
-  waited = longest_wait(instruments, analysis.unscored)
+  waited = longest_wait(rows, analysis.unscored)
   "{best_fit(analysis.scores)}; {waited}; fair turns {seconds(fair_wait)}; "
-    + "{late.size.with_commas()} of {instruments.size.with_commas()} left waiting{ending}\n"
+    + "{late.size.with_commas()} of {rows.size.with_commas()} left waiting{ending}\n"
 }
 
 fn best_fit(scores: Scores) -> Text {
@@ -47,13 +47,13 @@ fn named(best: [Habit]) -> Text {
 }
 
 // An input that isn't scored may just be open, and would have the longest wait of every night.
-fn longest_wait(instruments: [Instrument], unscored: Set<Text>) -> Text {
+fn longest_wait(rows: [Row], unscored: Set<Text>) -> Text {
   claim has_no_controls(result)
 
-  waited = instruments.filter(row => row.longest_wait > 0s)
+  waited = rows.filter(row => row.longest_wait > 0s)
   row = waited.max_by(input => (not unscored.has(input.name), input.longest_wait))
     else return "no input waited"
 
-  folder = report.shared_folder(instruments.map(instrument => copy instrument.name))
+  folder = report.shared_folder(rows.map(other => copy other.name))
   "{report.shown_name(row, folder)} waited {seconds(row.longest_wait)}"
 }

@@ -11,7 +11,7 @@ import ./sample { Descriptor, Reading }
 pub type Side = left | right
 
 // One of the two inputs. The other is its rival.
-data Input {
+data ModelFile {
   history: History,  // as of the last sample
   descriptor: Descriptor,
   now: Reading,
@@ -50,8 +50,8 @@ fn Stays.sample(edit self, was_never_empty: Bool) {
 pub type Collector {
   habit: Habit,
   batch: Bytes,  // the most that a turn reads, if it takes turns
-  left: Input,
-  right: Input,
+  left: ModelFile,
+  right: ModelFile,
   read_elsewhere: Bytes = 0,  // from the rest, since the last sample
 }
   claim @left.history.descriptor != @right.history.descriptor
@@ -73,16 +73,20 @@ pub fn Collector.new(
   Collector {
     habit,
     batch,
-    left: Input { history: History.new(left.0, 0s, left.1), descriptor: left.0, now: left.1 },
-    right: Input { history: History.new(right.0, 0s, right.1), descriptor: right.0, now: right.1 },
+    left: ModelFile { history: History.new(left.0, 0s, left.1), descriptor: left.0, now: left.1 },
+    right: ModelFile {
+      history: History.new(right.0, 0s, right.1),
+      descriptor: right.0,
+      now: right.1,
+    },
   }
 }
 
-fn Collector.input(self, side: Side) -> read Input {
+fn Collector.input(self, side: Side) -> read ModelFile {
   if side is :left { @left } else { @right }
 }
 
-fn Input.unread(self) -> Int { @now.end() - @now.position }
+fn ModelFile.unread(self) -> Int { @now.end() - @now.position }
 
 // What it means to have a habit: whether it allows this read, given the files at this instant.
 pub fn Collector.may_read(self, side: Side, bytes: Int) -> Bool {
@@ -109,7 +113,7 @@ pub fn Collector.read(edit self, side: Side, bytes: Bytes) {
   }
 }
 
-fn Input.read(edit self, edit rival: Input, bytes: Bytes) {
+fn ModelFile.read(edit self, edit rival: ModelFile, bytes: Bytes) {
   @now.position += bytes
   @is_begun = @unread() > 0
   @stays.read(bytes)
@@ -151,8 +155,8 @@ pub fn Collector.cut(edit self, side: Side, now: Reading) {
   }
 }
 
-fn Input.cut(edit self, edit rival: Input, now: Reading) {
-  self = Input { history: @history, descriptor: @descriptor, now, is_cut: true }
+fn ModelFile.cut(edit self, edit rival: ModelFile, now: Reading) {
+  self = ModelFile { history: @history, descriptor: @descriptor, now, is_cut: true }
   (rival.turn, rival.is_turn_over) = (0, false)
 }
 
@@ -186,11 +190,11 @@ spec fn covers(activity: Activity, stays: Stays) -> Bool {
 }
 
 // A cut hides what was read.
-fn Input.newly_read(self) -> Int {
+fn ModelFile.newly_read(self) -> Int {
   if @is_cut { 0 } else { @now.position - @history.latest.position }
 }
 
-fn Input.sample(edit self, at: Duration, read_elsewhere: i128) -> Activity? {
+fn ModelFile.sample(edit self, at: Duration, read_elsewhere: i128) -> Activity? {
   if @is_cut {
     @history = History.new(@descriptor, at, @now)
     (@is_cut, @stays) = (false, Stays {})
@@ -208,13 +212,15 @@ fn Input.sample(edit self, at: Duration, read_elsewhere: i128) -> Activity? {
 // The rest is why the claims hold: what's true between any two steps.
 
 // It has had bytes ever since the last sample.
-spec fn Input.is_never_empty(self) -> Bool { not @is_cut and @now.position < @history.backlog.end }
+spec fn ModelFile.is_never_empty(self) -> Bool {
+  not @is_cut and @now.position < @history.backlog.end
+}
 
-spec fn Input.stays_below(self, other: Input) -> Bool {
+spec fn ModelFile.stays_below(self, other: ModelFile) -> Bool {
   max(@descriptor, @history.descriptor) < min(other.descriptor, other.history.descriptor)
 }
 
-spec fn is_followed(input: Input) -> Bool {
+spec fn is_followed(input: ModelFile) -> Bool {
   history = input.history
   at = history.backlog.at
   0s <= history.backlog.wait <= at
@@ -233,8 +239,8 @@ spec fn is_followed(input: Input) -> Bool {
 spec fn is_blameless(
   habit: Habit,
   batch: Int,
-  chosen: Input,
-  rival: Input,
+  chosen: ModelFile,
+  rival: ModelFile,
   elsewhere: Int,
 ) -> Bool {
   if chosen.is_cut or not rival.is_never_empty() { return true }
@@ -255,7 +261,7 @@ spec fn is_blameless(
 }
 
 // What the samples have shown of the chosen input, during its rival's wait, is within one turn.
-spec fn is_one_turn(batch: Int, chosen: Input, rival: Input, elsewhere: Int) -> Bool {
+spec fn is_one_turn(batch: Int, chosen: ModelFile, rival: ModelFile, elsewhere: Int) -> Bool {
   history = chosen.history
   began = rival.history.backlog.at - rival.history.backlog.wait
   read = min(history.stay, rival.history.read_elsewhere) + chosen.newly_read()
@@ -268,7 +274,7 @@ spec fn is_one_turn(batch: Int, chosen: Input, rival: Input, elsewhere: Int) -> 
     }
 }
 
-spec fn are_stays_measured(input: Input, elsewhere: Int) -> Bool {
+spec fn are_stays_measured(input: ModelFile, elsewhere: Int) -> Bool {
   if input.is_cut { return true }
   (history, stays, read) = (input.history, input.stays, input.newly_read())
   going_on = if read > 0 and history.stay > 0 { history.stay + read } else { 0 }

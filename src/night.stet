@@ -6,7 +6,7 @@ import ./fair { TurnSize }
 import ./journal { Cursor, Journal }
 import ./sample { Sample }
 import ./survey { Survey }
-import ./waits { Explanation, Row, Top, Waits }
+import ./waits { Explanation, RowNumber, Top, Waits }
 
 pub type Night { pub readonly samples: Size = 0, journal: Journal = Journal.new() }
 
@@ -34,7 +34,7 @@ pub fn Night.survey(self) -> Survey {
 
   var found = Survey.new(), cursor = Cursor.new()
   while @journal.advance(edit cursor) {
-    invariant cursor.sample().has_inputs(found.open)
+    invariant cursor.sample().is_marked_by(found.open)
     invariant if found.largest_read is none and @is_idle_after(cursor) {
       @is_idle_after(Cursor.new())
     }
@@ -76,7 +76,7 @@ pub proof fn named_turn_is_used(night: Night) {
 }
 
 // The names are those of the survey.
-pub fn Night.waits(self, names: [Text], row: Row, top: Top) -> Explanation {
+pub fn Night.waits(self, names: [Text], row: RowNumber, top: Top) -> Explanation {
   var found = Waits.new(names, row, top), cursor = Cursor.new()
   while @journal.advance(edit cursor) { found.add(cursor.sample()) }
   found.finish()

@@ -7,7 +7,7 @@ import ./sample { Descriptor, FileId }
 pub type Pid = Int where 1 <= it
 
 pub type Access = read_only | read_write | unreadable
-pub data Cursor { position: Bytes, access: Access }
+pub data FdInfo { position: Bytes, access: Access }
 pub data FileState { id: FileId, size: Bytes }
 
 // Linux reuses process ids, so it takes the start time too to name a process. Its files are seen
@@ -88,10 +88,10 @@ pub fn is_made_up(name: Text?, file: FileId) -> Bool {
   mounted?.device == file.device
 }
 
-pub fn Process.cursor(self, descriptor: Descriptor) -> Cursor? {
+pub fn Process.fd_info(self, descriptor: Descriptor) -> FdInfo? {
   path: Path = "/proc/{@thread}/fdinfo/{descriptor}"
   contents = io.read(path) catch io.Error { reason: :missing, .. } { return none }
-  parse_cursor(contents) else fail io.error(path, :unsupported)
+  parse_fd_info(contents) else fail io.error(path, :unsupported)
 }
 
 fn parse_pid(name: Str) -> Pid? { Pid.of(try name.to_int()) }
@@ -113,7 +113,7 @@ const access_mask = 0x3           // O_ACCMODE
 const path_only_flag = 0x20_0000  // O_PATH
 
 // Reads /proc/PID/fdinfo/FD.
-fn parse_cursor(contents: [u8]) -> Cursor? {
+fn parse_fd_info(contents: [u8]) -> FdInfo? {
   position = try Bytes.of(try (try field(contents, "pos:")).to_int())
   flags = try (try field(contents, "flags:")).parse_digits(8)
   access: Access = match flags & (access_mask | path_only_flag) {
@@ -122,7 +122,7 @@ fn parse_cursor(contents: [u8]) -> Cursor? {
     else => :unreadable
   }
 
-  Cursor { position, access }
+  FdInfo { position, access }
 }
 
 fn field(contents: [u8], label: Str) -> [u8]? {

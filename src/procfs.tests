@@ -3,11 +3,11 @@ import ./fake_proc { open_as, set_size, set_status, start_process }
 
 with Fs, Disk, FileInfo, FileControl = FakeDisk.new()
 
-test parse_cursor {
-  "pos:\t12\nflags:\t02100000\nmnt_id:\t28\n" => Cursor { position: 12, access: :read_only }
-  "pos:\t0\nflags:\t0100002\n"                => Cursor { position: 0, access: :read_write }
-  "pos:\t0\nflags:\t0102001\n"                => Cursor { position: 0, access: :unreadable }
-  "pos:\t0\nflags:\t012000000\n"              => Cursor { position: 0, access: :unreadable }
+test parse_fd_info {
+  "pos:\t12\nflags:\t02100000\nmnt_id:\t28\n" => FdInfo { position: 12, access: :read_only }
+  "pos:\t0\nflags:\t0100002\n"                => FdInfo { position: 0, access: :read_write }
+  "pos:\t0\nflags:\t0102001\n"                => FdInfo { position: 0, access: :unreadable }
+  "pos:\t0\nflags:\t012000000\n"              => FdInfo { position: 0, access: :unreadable }
   "pos:\t0\n"                                 => none
 }
 
@@ -19,9 +19,9 @@ test "an open file has a name, a size and a position, and a closed one has none"
 
   expect process.descriptors() == [3]
   expect process.file_name(3) == "/data/camera"
-  expect process.regular_file(3)?.size == 30 and process.cursor(3)?.position == 12
+  expect process.regular_file(3)?.size == 30 and process.fd_info(3)?.position == 12
   expect process.file_name(4) is none and process.regular_file(4) is none
-  expect process.cursor(4) is none
+  expect process.fd_info(4) is none
 }
 
 test "a process isn't running once it begins to exit, or its id has gone to another" {

@@ -1,7 +1,7 @@
 // Words an analysis for a person.
 import printf
 import unicode
-import ./analysis { Analysis, Instrument, Stall }
+import ./analysis { Analysis, Row, Stall }
 import ./habits { Habit, Scores }
 
 // Below this share of the evidence, even the best habit is called a poor fit.
@@ -10,20 +10,20 @@ const good_fit_percent = 90
 const all_tied_line = "Best fit: all habits are tied. No sample shows an input being passed over.\n"
 
 pub fn render(analysis: Analysis) -> Text {
-  claim analysis.instruments().is_empty() or result.contains(habit_section(analysis.scores))
+  claim analysis.rows().is_empty() or result.contains(habit_section(analysis.scores))
 
-  instruments = analysis.instruments()
-  folder = shared_folder(instruments.map(instrument => copy instrument.name))
+  rows = analysis.rows()
+  folder = shared_folder(rows.map(row => copy row.name))
   place = if folder.is_empty() { "" } else { " in {printf.replace_control_chars(folder)}" }
-  heading = "{instruments.size.with_noun("input", "inputs")}{place}, "
+  heading = "{rows.size.with_noun("input", "inputs")}{place}, "
     + "{analysis.samples.with_noun("sample", "samples")} over {seconds(analysis.elapsed)}\n"
-  if instruments.is_empty() { return heading }
+  if rows.is_empty() { return heading }
 
   paragraphs([
     heading + blur_warning(analysis.blurred_samples),
     habit_section(analysis.scores),
-    instrument_table(instruments, folder, analysis.unscored),
-    fairness_section(analysis, instruments, folder),
+    row_table(rows, folder, analysis.unscored),
+    fairness_section(analysis, rows, folder),
   ])
 }
 
@@ -85,79 +85,78 @@ pub fn percent(scores: Scores, habit: Habit) -> Int {
 
 pub fn is_poor_fit(best_percent: Int) -> Bool { best_percent < good_fit_percent }
 
-fn instrument_table(instruments: [Instrument], folder: Str, unscored: Set<Text>) -> Text {
-  var rows: List<List<Text>> = [
+fn row_table(rows: [Row], folder: Str, unscored: Set<Text>) -> Text {
+  var lines: List<List<Text>> = [
     ["input", "fd", "read", "unread", "longest wait", "if fair", "longest lag", "if fair"],
   ]
-  for instrument in instruments {
-    rows.push([
-      instrument.name.trim_prefix(folder),
-      "{instrument.descriptor}",
-      instrument.read.text().with_commas(),
-      instrument.unread.text().with_commas(),
-      seconds(instrument.longest_wait),
-      seconds(instrument.longest_fair_wait),
-      seconds(instrument.longest_lag),
-      seconds(instrument.longest_fair_lag),
-      remarks(instrument, is_scored: not unscored.has(instrument.name)),
+  for row in rows {
+    lines.push([
+      row.name.trim_prefix(folder),
+      "{row.descriptor}",
+      row.read.text().with_commas(),
+      row.unread.text().with_commas(),
+      seconds(row.longest_wait),
+      seconds(row.longest_fair_wait),
+      seconds(row.longest_lag),
+      seconds(row.longest_fair_lag),
+      remarks(row, is_scored: not unscored.has(row.name)),
     ])
   }
 
-  unicode.format_table(rows, [:left, :right, :right, :right, :right, :right, :right, :right])
+  unicode.format_table(lines, [:left, :right, :right, :right, :right, :right, :right, :right])
 }
 
-fn remarks(instrument: Instrument, is_scored: Bool) -> Text {
+fn remarks(row: Row, is_scored: Bool) -> Text {
   var found = List<Text>()
-  if instrument.read == 0 and instrument.longest_wait > 0s {
+  if row.read == 0 and row.longest_wait > 0s {
     found.push(if is_scored { "never read" } else { "never read, not scored" })
   }
 
-  if instrument.histories > 1 { found.push("{instrument.histories} histories") }
-  if instrument.latest.is_past_end() { found.push("positioned past its end") }
+  if row.histories > 1 { found.push("{row.histories} histories") }
+  if row.latest.is_past_end() { found.push("positioned past its end") }
   found.join(", ")
 }
 
-fn fairness_section(analysis: Analysis, instruments: [Instrument], folder: Str) -> Text {
-  Fairness { fair_wait, late, stall } = fairness(analysis, instruments)
+fn fairness_section(analysis: Analysis, rows: [Row], folder: Str) -> Text {
+  Fairness { fair_wait, late, stall } = fairness(analysis, rows)
   size = analysis.turn.map(turn => " of {turn.with_noun("byte", "bytes")}") else ""
   names = if late.is_empty() { "nobody" } else { names_of(late, folder) }
   "Under fair turns{size}, the longest wait would be {seconds(fair_wait)}.\n"
     + "Left waiting far longer: {names}\n"
-    + if stall is some(long) { stall_line(long, instruments, folder) } else { "" }
+    + if stall is some(long) { stall_line(long, rows, folder) } else { "" }
 }
 
 // What a report concludes from the replay.
 pub data Fairness {
-  fair_wait: Duration,     // the longest of any input under fair turns
-  late: List<Instrument>,  // those left waiting far longer, from the longest wait down
-  stall: Stall?,           // the longest, if it's worth telling
+  fair_wait: Duration,  // the longest of any input under fair turns
+  late: List<Row>,      // those left waiting far longer, from the longest wait down
+  stall: Stall?,        // the longest, if it's worth telling
 }
 
-pub fn fairness(analysis: Analysis, instruments: [Instrument]) -> Fairness {
-  fair_wait = instruments.map(instrument => instrument.longest_fair_wait).max()
-    else panic("there's an instrument")
+pub fn fairness(analysis: Analysis, rows: [Row]) -> Fairness {
+  fair_wait = rows.map(row => row.longest_fair_wait).max() else panic("there's a row")
   (elapsed, intervals) = (analysis.elapsed, analysis.samples - 1)
-  late = instruments.filter(row => is_far_longer(row.longest_wait, fair_wait, elapsed, intervals))
+  late = rows.filter(row => is_far_longer(row.longest_wait, fair_wait, elapsed, intervals))
   stall = analysis.longest_stall
   Fairness {
     fair_wait,
-    late: late.sorted_by(instrument => -instrument.longest_wait),
+    late: late.sorted_by(row => -row.longest_wait),
     stall: if is_long_stall(stall.length, fair_wait, elapsed, intervals) { stall } else { none },
   }
 }
 
 // Fair turns are idle when the collector is, so they can't show up an input that it overlooks.
-fn stall_line(stall: Stall, instruments: [Instrument], folder: Str) -> Text {
-  names = names_of(instruments.filter(row => stall.waiting.has(row.name)), folder)
+fn stall_line(stall: Stall, rows: [Row], folder: Str) -> Text {
+  names = names_of(rows.filter(row => stall.waiting.has(row.name)), folder)
   "The collector read nothing for {seconds(stall.length)} while {names} waited.\n"
 }
 
-fn names_of(instruments: [Instrument], folder: Str) -> Text {
-  instruments.map(row => shown_name(row, folder)).join(", ")
+fn names_of(rows: [Row], folder: Str) -> Text {
+  rows.map(row => shown_name(row, folder)).join(", ")
 }
 
-pub fn shown_name(instrument: Instrument, folder: Str) -> Text {
-  printf.replace_control_chars(instrument.name.trim_prefix(folder))
+pub fn shown_name(row: Row, folder: Str) -> Text {
+  printf.replace_control_chars(row.name.trim_prefix(folder))
 }
 
 // Whether it's longer than four average intervals, and than half the longest wait in fair turns.

@@ -40,122 +40,121 @@ pub fn Reading.is_late_rewind(self, earlier: Reading) -> Bool {
 }
 
 // Where an open history has got to.
-pub data Input { descriptor: Descriptor, latest: Reading }
+pub data Bookmark { descriptor: Descriptor, latest: Reading }
 
 pub fn Sample.continues(self, descriptor: Descriptor, earlier: Reading) -> Bool {
   @readings.get(descriptor) is some(now) and now.continues(earlier)
 }
 
-// The descriptor on which each history goes on in this sample, or none if it ends. The inputs may
+// The descriptor on which each history goes on in this sample, or none if it ends. The marks may
 // be in any order. Only a trace that was made by other means can list a file twice, and then the
 // lowest descriptors are paired first.
-pub fn Sample.successors(self, inputs: [Input]) -> List<Descriptor?> {
-  claim result.size == inputs.size
-  claim every i, input in inputs {
+pub fn Sample.successors(self, marks: [Bookmark]) -> List<Descriptor?> {
+  claim result.size == marks.size
+  claim every i, mark in marks {
     match result[i] {
-      some(next) => @continues(next, input.latest)
+      some(next) => @continues(next, mark.latest)
       // A history only ends if nothing continues it, other than another's successor.
-      none => @has_none_left(input, result)
+      none => @has_none_left(mark, result)
     }
   }
 
   // No two histories are joined.
-  claim if inputs.all_distinct(input => input.descriptor) {
+  claim if marks.all_distinct(mark => mark.descriptor) {
     every i in 0..result.size, j in 0..i { result[i] is none or result[i] != result[j] }
   }
 
-  // It's the pairing that doesn't depend on the order of the inputs.
-  claim if inputs.all_distinct(input => input.descriptor) { @is_pairing(inputs, result) }
+  // It's the pairing that doesn't depend on the order of the marks.
+  claim if marks.all_distinct(mark => mark.descriptor) { @is_pairing(marks, result) }
 
-  var found = inputs.map(input => {
-    if @continues(input.descriptor, input.latest) { some(input.descriptor) } else { none }
+  var found = marks.map(mark => {
+    if @continues(mark.descriptor, mark.latest) { some(mark.descriptor) } else { none }
   })
 
   if not found.has(none) { return found }
-  order = List.filled_by(inputs.size, i => i).sorted_by(i => inputs[i].descriptor)
+  order = List.filled_by(marks.size, i => i).sorted_by(i => marks[i].descriptor)
   for done, at in order {
-    invariant every i in order[..done] { found[i] is not none or @has_none_left(inputs[i], found) }
-    invariant if inputs.all_distinct(input => input.descriptor) {
-      every i in order[..done] { @is_paired(inputs, found, i) }
+    invariant every i in order[..done] { found[i] is not none or @has_none_left(marks[i], found) }
+    invariant if marks.all_distinct(mark => mark.descriptor) {
+      every i in order[..done] { @is_paired(marks, found, i) }
     }
 
     invariant every i in order[done..] {
-      if @keeps(inputs[i]) { found[i] == inputs[i].descriptor } else { found[i] is none }
+      if @keeps(marks[i]) { found[i] == marks[i].descriptor } else { found[i] is none }
     }
 
-    if found[at] is none { found[at] = @lowest_left(inputs[at], found) }
+    if found[at] is none { found[at] = @lowest_left(marks[at], found) }
   }
 
   found
 }
 
-// Whether every descriptor that continues the input is taken.
-pub spec fn Sample.has_none_left(self, input: Input, taken: [Descriptor?]) -> Bool {
+// Whether every descriptor that continues the history is taken.
+pub spec fn Sample.has_none_left(self, mark: Bookmark, taken: [Descriptor?]) -> Bool {
   every descriptor, _ in @readings {
-    not @continues(descriptor, input.latest) or taken.has(descriptor)
+    not @continues(descriptor, mark.latest) or taken.has(descriptor)
   }
 }
 
-fn Sample.lowest_left(self, input: Input, taken: [Descriptor?]) -> Descriptor? {
+fn Sample.lowest_left(self, mark: Bookmark, taken: [Descriptor?]) -> Descriptor? {
   claim match result {
-    some(next) => @continues(next, input.latest) and not taken.has(next)
-    none => @has_none_left(input, taken)
+    some(next) => @continues(next, mark.latest) and not taken.has(next)
+    none => @has_none_left(mark, taken)
   }
 
-  @readings.keys().filter(next => @continues(next, input.latest) and not taken.has(next)).min()
+  @readings.keys().filter(next => @continues(next, mark.latest) and not taken.has(next)).min()
 }
 
-// Whether it shows the input as that is, under any name.
-pub spec fn Sample.shows(self, input: Input) -> Bool {
-  @readings.get(input.descriptor) is some(now)
-    and now.file == input.latest.file
-    and now.position == input.latest.position
-    and now.size == input.latest.size
+// Whether it shows the history just where it has got to, under any name.
+pub spec fn Sample.shows(self, mark: Bookmark) -> Bool {
+  @readings.get(mark.descriptor) is some(now)
+    and now.file == mark.latest.file
+    and now.position == mark.latest.position
+    and now.size == mark.latest.size
 }
 
-// Whether these are its inputs, each once, in any order.
-pub spec fn Sample.has_inputs(self, inputs: [Input]) -> Bool {
-  inputs.all_distinct(input => input.descriptor)
-    and (every input in inputs { @shows(input) })
+// Whether there's one of these for each of its readings, and no other, in any order.
+pub spec fn Sample.is_marked_by(self, marks: [Bookmark]) -> Bool {
+  marks.all_distinct(mark => mark.descriptor)
+    and (every mark in marks { @shows(mark) })
     and every descriptor, _ in @readings {
-      any input in inputs { input.descriptor == descriptor }
+      any mark in marks { mark.descriptor == descriptor }
     }
 }
 
-spec fn Sample.keeps(self, input: Input) -> Bool { @continues(input.descriptor, input.latest) }
+spec fn Sample.keeps(self, mark: Bookmark) -> Bool { @continues(mark.descriptor, mark.latest) }
 
-// Whether the input keeps its descriptor if it can, and else has the lowest that's left by those
+// Whether the history keeps its descriptor if it can, and else has the lowest that's left by those
 // that keep theirs or had a lower one.
-spec fn Sample.is_paired(self, inputs: [Input], found: [Descriptor?], i: Int) -> Bool {
-  if @keeps(inputs[i]) { return found[i] == inputs[i].descriptor }
-  (if found[i] is some(next) { @continues(next, inputs[i].latest) })
-    and every next, _ in @readings {
-      if @continues(next, inputs[i].latest) and not (found[i] is some(lowest) and lowest <= next) {
-        any j in 0..inputs.size {
-          found[j] == next and (@keeps(inputs[j]) or inputs[j].descriptor < inputs[i].descriptor)
-        }
+spec fn Sample.is_paired(self, marks: [Bookmark], found: [Descriptor?], i: Int) -> Bool {
+  if @keeps(marks[i]) { return found[i] == marks[i].descriptor }
+  (if found[i] is some(next) { @continues(next, marks[i].latest) }) and every next, _ in @readings {
+    if @continues(next, marks[i].latest) and not (found[i] is some(lowest) and lowest <= next) {
+      any j in 0..marks.size {
+        found[j] == next and (@keeps(marks[j]) or marks[j].descriptor < marks[i].descriptor)
       }
     }
+  }
 }
 
-// Whether that's so of every input, and no two have the same descriptor.
-pub spec fn Sample.is_pairing(self, inputs: [Input], found: [Descriptor?]) -> Bool {
-  found.size == inputs.size
-    and (every i in 0..found.size { @is_paired(inputs, found, i) })
+// Whether that's so of every history, and no two have the same descriptor.
+pub spec fn Sample.is_pairing(self, marks: [Bookmark], found: [Descriptor?]) -> Bool {
+  found.size == marks.size
+    and (every i in 0..found.size { @is_paired(marks, found, i) })
     and every i in 0..found.size, j in 0..i { found[i] is none or found[i] != found[j] }
 }
 
-// Whether each input that goes on is at the position that it had.
-pub spec fn Sample.reads_none_of(self, inputs: [Input], found: [Descriptor?]) -> Bool {
-  found.size == inputs.size and every i, input in inputs {
-    if found[i] is some(next) { @readings.get(next)?.position == input.latest.position }
+// Whether each history that goes on is at the position that it had.
+pub spec fn Sample.reads_none_of(self, marks: [Bookmark], found: [Descriptor?]) -> Bool {
+  found.size == marks.size and every i, mark in marks {
+    if found[i] is some(next) { @readings.get(next)?.position == mark.latest.position }
   }
 }
 
 // Whether no history is read between the two samples, in whatever order its inputs are followed.
 pub spec fn Sample.is_idle_since(self, previous: Sample) -> Bool {
   opaque
-  every inputs: List<Input>, found: List<Descriptor?> {
-    if previous.has_inputs(inputs) and @is_pairing(inputs, found) { @reads_none_of(inputs, found) }
+  every marks: List<Bookmark>, found: List<Descriptor?> {
+    if previous.is_marked_by(marks) and @is_pairing(marks, found) { @reads_none_of(marks, found) }
   }
 }

@@ -158,21 +158,21 @@ fn Sampler.try_to_examine(self, descriptor: Descriptor, edit problems: Problems)
 // descriptor may have been on another file at that moment.
 fn Sampler.examine(self, descriptor: Descriptor) -> View? {
   file = try @process.regular_file(descriptor)
-  found = @process.cursor(descriptor) catch e {
+  found = @process.fd_info(descriptor) catch e {
     // A position in /proc/PID/mem can be out of range, and that needs no warning.
     if is_made_up(@process.file_name(descriptor), file.id) { return none }
     fail e
   }
 
-  cursor = try found
-  if cursor.access is :unreadable { return none }
+  info = try found
+  if info.access is :unreadable { return none }
 
-  var reading = Reading { name: "", file: file.id, position: cursor.position, size: file.size }
+  var reading = Reading { name: "", file: file.id, position: info.position, size: file.size }
   name = @earlier_name(descriptor, reading) else @process.file_name(descriptor)
   if is_made_up(name, file.id) { return none }
 
   reading.name = name else "deleted file with inode {file.id.inode}"
-  View { reading, access: cursor.access }
+  View { reading, access: info.access }
 }
 
 // The name of the history that the reading continues, on this descriptor or another.

@@ -1,12 +1,12 @@
 // The facts about a whole watch that have to be known before its analysis begins.
 import ./backlog { Bytes }
 import ./fair { TurnSize }
-import ./sample { Descriptor, Input, Reading, Sample }
+import ./sample { Descriptor, Bookmark, Reading, Sample }
 
 pub type Survey {
   pub readonly smallest_full_read: TurnSize? = none,  // of those that left bytes behind
   pub readonly largest_read: TurnSize? = none,
-  pub readonly open: List<Input> = [],
+  pub readonly open: List<Bookmark> = [],
   unchanged: Unchanged = Map(),
 }
 
@@ -25,19 +25,19 @@ pub fn Survey.new() -> Survey { Survey {} }
 // Each sample has to be later than the one before.
 pub fn Survey.add(edit self, sample: Sample) {
   proved require @open.all_distinct(input => input.descriptor)
-  claim sample.has_inputs(@open)
+  claim sample.is_marked_by(@open)
 
   // There's a largest read as soon as anything is read, and from then on.
   claim if @largest_read is none {
     old @largest_read is none and every previous: Sample {
-      if previous.has_inputs(old @open) { sample.is_idle_since(previous) }
+      if previous.is_marked_by(old @open) { sample.is_idle_since(previous) }
     }
   }
 
   successors = sample.successors(@open)
   @continue_histories(sample, successors)
   prove every previous: Sample {
-    if @largest_read is none and previous.has_inputs(old @open) { sample.is_idle_since(previous) }
+    if @largest_read is none and previous.is_marked_by(old @open) { sample.is_idle_since(previous) }
   } by {
     sample.one_order_shows_idle(previous, old @open, successors)
   }
@@ -93,7 +93,7 @@ fn Survey.advance(edit self, at: Int, now: Reading) {
 fn Survey.begin_histories(edit self, sample: Sample) {
   proved require @open.all_distinct(input => input.descriptor)
   proved require every input in @open { sample.shows(input) }
-  claim sample.has_inputs(@open)
+  claim sample.is_marked_by(@open)
 
   proof pigeonhole(@open, input => input.descriptor, sample.readings.keys())
   if @open.size == sample.readings.size { return }
@@ -111,7 +111,7 @@ fn Survey.begin_histories(edit self, sample: Sample) {
     }
 
     if continued.has(descriptor) { continue }
-    @open.push(Input { descriptor, latest })
+    @open.push(Bookmark { descriptor, latest })
     note(edit @unchanged, latest)
   }
 }

@@ -5,7 +5,7 @@ import ./sample { FileId, Reading, Sample }
 
 const read_size = 10
 
-data Input {
+data SimulatedFile {
   descriptor: Int,
   position: Int = 0,
   size: Int = 0,
@@ -26,7 +26,7 @@ pub type FindsEmpty = at_once | at_next_read
 
 pub type Telescope {
   habit: Habit,
-  inputs: List<Input>,
+  inputs: List<SimulatedFile>,
   batch: Int,  // the most that a turn reads, if it takes turns
   finds_empty: FindsEmpty,
   left_in_turn: Int = 0,
@@ -42,7 +42,7 @@ pub fn Telescope.new(
 ) -> Telescope {
   Telescope {
     habit,
-    inputs: List.filled_by(inputs, at => Input { descriptor: 3 + at }),
+    inputs: List.filled_by(inputs, at => SimulatedFile { descriptor: 3 + at }),
     batch,
     finds_empty,
   }
@@ -57,8 +57,14 @@ pub fn Telescope.cut(edit self, input: Int, how: Cut) {
     :truncate => file.size /= 2
     :rewind => file.position = 0
     :replace => {
-      Input { descriptor, has_moved, noted, replacements, .. } = file
-      file = Input { descriptor, has_moved, noted, size: 25, replacements: replacements + 1 }
+      SimulatedFile { descriptor, has_moved, noted, replacements, .. } = file
+      file = SimulatedFile {
+        descriptor,
+        has_moved,
+        noted,
+        size: 25,
+        replacements: replacements + 1,
+      }
     }
     :close => file.is_open = false
     :reopen => file.is_open = true

@@ -1,11 +1,11 @@
 // Takes samples one at a time, and keeps the waits of one of the report's rows.
 import ./history { Activity, History }
-import ./sample { Input, Sample }
+import ./sample { Bookmark, Sample }
 
 pub type Top = Int where 1 <= it
 
 // A position in the list of all the inputs' names.
-pub type Row = Size
+pub type RowNumber = Size
 
 pub table Ending | title: Str {
   read           | "read"
@@ -19,8 +19,8 @@ pub data Wait {
   length: Duration,
   longest_pause: Duration,  // its longest stretch in which no input is read
   ending: Ending,
-  most_read: List<Row>,  // those that are tied for the most read meanwhile, in order
-  most_bytes: i128,      // what each of them had read
+  most_read: List<RowNumber>,  // those that are tied for the most read meanwhile, in order
+  most_bytes: i128,            // what each of them had read
 }
 
 // Whether it's the longer, or the earlier of equals.
@@ -32,15 +32,15 @@ data OpenWait {
   from: Duration,
   length: Duration = 0s,
   longest_pause: Duration = 0s,
-  meanwhile: Map<Row, i128> = Map(),  // the bytes of each row that was read
+  meanwhile: Map<RowNumber, i128> = Map(),  // the bytes of each row that was read
 }
 
-spec fn bytes_meanwhile(wait: OpenWait?, row: Row) -> Int {
+spec fn bytes_meanwhile(wait: OpenWait?, row: RowNumber) -> Int {
   if wait is some(open) { open.meanwhile.get(row) else 0 } else { 0 }
 }
 
 // An open history. It only has a wait if it's of the chosen row.
-data Track { history: History, row: Row, wait: OpenWait? = none }
+data Track { history: History, row: RowNumber, wait: OpenWait? = none }
 
 // Whether the activity is what the samples show of this track's file, from the earlier track on.
 spec fn Track.has_advanced(self, earlier: Track, activity: Activity, sample: Sample) -> Bool {
@@ -54,7 +54,7 @@ spec fn Track.has_advanced(self, earlier: Track, activity: Activity, sample: Sam
     and (activity.wait == 0s or now.position == before.position < before.size)
 }
 
-spec fn read_from(row: Row, tracks: [Track], interval: [Activity], count: Int) -> Int {
+spec fn read_from(row: RowNumber, tracks: [Track], interval: [Activity], count: Int) -> Int {
   range_list(0, count)
     .sum(i => if tracks.get(i)?.row == row { interval.get(i)?.read else 0 } else { 0 })
 }
@@ -63,7 +63,7 @@ spec fn read_from(row: Row, tracks: [Track], interval: [Activity], count: Int) -
 data Tally {
   count: Size = 0,
   total: Duration = 0s,
-  meanwhile: Map<Row, i128> = Map(),
+  meanwhile: Map<RowNumber, i128> = Map(),
   top: Top,
   longest: Heap<Wait> = Heap(),  // The next to be dropped comes first.
 }
@@ -71,7 +71,7 @@ data Tally {
 fn Tally.add(edit self, wait: OpenWait, ending: Ending) {
   // The totals take in every wait, listed or not.
   claim @count == old @count + 1 and @total == old @total + wait.length
-  claim every row: Row {
+  claim every row: RowNumber {
     (@meanwhile.get(row) else 0) == ((old @meanwhile).get(row) else 0) + bytes_meanwhile(wait, row)
   }
 
@@ -89,17 +89,17 @@ fn Tally.add(edit self, wait: OpenWait, ending: Ending) {
 
 pub data Explanation {
   names: List<Text>,  // of all the rows
-  row: Row,
+  row: RowNumber,
   elapsed: Duration,
   count: Size,
   total: Duration,
   listed: List<Wait>,
-  meanwhile: Map<Row, i128>,  // added up over all the waits, listed or not
+  meanwhile: Map<RowNumber, i128>,  // added up over all the waits, listed or not
 }
 
 pub type Waits {
   names: Set<Text>,
-  row: Row,
+  row: RowNumber,
   tally: Tally,
   elapsed: Duration = 0s,
   latest_at: Duration? = none,
@@ -108,7 +108,7 @@ pub type Waits {
 }
 
 // The names are those of all the histories that the samples will show.
-pub fn Waits.new(names: [Text], row: Row, top: Top) -> Waits {
+pub fn Waits.new(names: [Text], row: RowNumber, top: Top) -> Waits {
   Waits { names: Set.of(names), row, tally: Tally { top } }
 }
 
@@ -152,7 +152,7 @@ fn Waits.follow_files(edit self, sample: Sample) {
   if @open.all(track => sample.continues(track.history.descriptor, track.history.latest)) { return }
 
   successors = sample.successors(@open.map(track => {
-    Input { descriptor: track.history.descriptor, latest: track.history.latest }
+    Bookmark { descriptor: track.history.descriptor, latest: track.history.latest }
   }))
 
   for at, successor in reverse successors {
@@ -187,7 +187,7 @@ fn Waits.time_wait(edit self, at: Int, now: Duration, interval: [Activity]) {
 
   // An interval's reads all go to a wait that lasts through it, and none go to one that it ends.
   claim if interval[at].wait != 0s {
-    every row: Row {
+    every row: RowNumber {
       bytes_meanwhile(@open[at].wait, row)
         == bytes_meanwhile((old @open)[at].wait, row)
           + read_from(row, old @open, interval, interval.size)
@@ -208,7 +208,7 @@ fn Waits.time_wait(edit self, at: Int, now: Duration, interval: [Activity]) {
   wait.length = length
   wait.longest_pause = max(wait.longest_pause, min(now - @idle_since, length))
   for i, other in interval {
-    invariant every row: Row {
+    invariant every row: RowNumber {
       bytes_meanwhile(wait, row)
         == bytes_meanwhile((old @open)[at].wait, row) + read_from(row, old @open, interval, i)
     }

@@ -1,13 +1,13 @@
 // Compares the analysis with a slow model, on nights when files are cut and moved. The model first
 // splits the whole watch into histories, and then never looks outside one.
 import random
-import ./analysis { Instrument }
+import ./analysis { Row }
 import ./habits { Habit }
 import ./report
 import ./sample { Reading, Sample }
 import ./script { analyzed, night_of, renamed, with_settings }
 import ./telescope { Event, each_night_of_cuts, samples_of }
-import ./waits { Ending, Row, Wait }
+import ./waits { Ending, RowNumber, Wait }
 
 // One history, whose readings begin at the sample `first`. Samples are a second apart.
 data Run {
@@ -209,11 +209,11 @@ fn unread_in(runs: [Run]) -> Int {
   total
 }
 
-fn row_of(runs: [Run]) -> Instrument {
+fn row_of(runs: [Run]) -> Row {
   real = runs.map(run => run.delays(run.readings.map(reading => reading.position)))
   fair = runs.map(run => run.delays(run.fair_positions))
   latest = runs[runs.size - 1]
-  Instrument {
+  Row {
     name: latest.readings[0].name,
     descriptor: latest.descriptor(latest.last()),
     histories: runs.size - late_rewinds(runs),
@@ -251,7 +251,7 @@ test "each row adds up its histories, real and replayed" (followed: Habit, seed:
   analysis = analyzed(samples, turn)
   expect analysis.turn == (turn else inferred_turn(runs))
   rows = runs.group_by(run => copy run.latest().name).map((_, group) => row_of(group))
-  expect analysis.instruments() == rows.sorted_by(row => (row.descriptor, row.name[..]))
+  expect analysis.rows() == rows.sorted_by(row => (row.descriptor, row.name[..]))
 }
 
 // The longest stretch with no read, and those who waited all through it, by a search of every pair
@@ -281,7 +281,7 @@ test "the longest stall has a line, if it's long enough" (followed: Habit, seed:
   samples = samples_of(followed, events)
   analysis = analyzed(samples, each(none, some(200)))
   (length, names) = longest_stall(runs_of(samples), samples.size)
-  rows = analysis.instruments()
+  rows = analysis.rows()
   named = rows.filter(row => names.has(row.name)).map(row => row.name.trim_prefix("/data/"))
 
   text = report.render(analysis)
@@ -354,9 +354,9 @@ fn read_meanwhile(names: [Text], runs: [Run], waiting: Int, start: Int, end: Int
 }
 
 // The row's waits in the order that they're listed, and what each row read during all of them.
-fn waits_of(name: Str, names: [Text], samples: [Sample]) -> (List<Wait>, Map<Row, i128>) {
+fn waits_of(name: Str, names: [Text], samples: [Sample]) -> (List<Wait>, Map<RowNumber, i128>) {
   runs = runs_of(samples)
-  var found = List<Wait>(), meanwhile = Map<Row, i128>()
+  var found = List<Wait>(), meanwhile = Map<RowNumber, i128>()
   for i, run in runs {
     if run.name() != name { continue }
     for (start, end) in run.waits() {
@@ -369,7 +369,7 @@ fn waits_of(name: Str, names: [Text], samples: [Sample]) -> (List<Wait>, Map<Row
       }
 
       bytes = read_meanwhile(names, runs, i, start, end)
-      var most_read = List<Row>()
+      var most_read = List<RowNumber>()
       for row, read in bytes {
         if read == 0 { continue }
         meanwhile.get_or_insert(row, 0) += read
@@ -408,7 +408,7 @@ test "a row's waits are those of all its histories" (followed: Habit, seed: Int)
 test "why and the report have the same rows and longest waits" (followed: Habit, seed: Int) {
   night = night_of(uneven_night(followed, seed))
   (analysis, names) = (night.analysis(), night.survey().names())
-  rows = analysis.instruments().sorted_by(row => row.name[..])
+  rows = analysis.rows().sorted_by(row => row.name[..])
   expect names == rows.map(row => copy row.name)
   for at, row in rows {
     found = night.waits(names, at, top: 1)

@@ -2,13 +2,13 @@
 import printf
 import unicode
 import ./report { seconds, shared_folder }
-import ./waits { Explanation, Row, Wait }
+import ./waits { Explanation, RowNumber, Wait }
 
 // The row that has this path, or else each that the report shows with this name.
-pub fn rows_called(input: Str, names: [Text]) -> List<Row> {
+pub fn rows_called(input: Str, names: [Text]) -> List<RowNumber> {
   if names.find_where(name => name == input) is some(row) { return [row] }
 
-  var rows = List<Row>()
+  var rows = List<RowNumber>()
   for row, name in short_names(names) {
     // A table leaves out some invisible marks, which the report's other lines replace.
     in_table = unicode.format_table([[name]], [])
@@ -74,7 +74,7 @@ fn most_read(wait: Wait, names: [Text]) -> Text {
   "{inputs} ({wait.most_bytes.text().with_commas()} {unit}{each_one})"
 }
 
-fn meanwhile_table(meanwhile: Map<Row, i128>, names: [Text]) -> Text {
+fn meanwhile_table(meanwhile: Map<RowNumber, i128>, names: [Text]) -> Text {
   total = meanwhile.values().sum()
   var rows: List<List<Text>> = [["read meanwhile", "bytes", "share"]]
   for row in meanwhile.keys().sorted_by(row => (-meanwhile[row], row)) {

@@ -1,7 +1,7 @@
 import ./sample { Sample }
 import ./script { night_of, renamed, scripted }
 
-fn why_of(samples: [Sample], row: Row) -> Text {
+fn why_of(samples: [Sample], row: RowNumber) -> Text {
   var text = ""
   night = night_of(samples)
   render(night.waits(night.survey().names(), row, top: 10), piece => text.add(piece))

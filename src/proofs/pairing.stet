@@ -5,23 +5,23 @@ part of sample
 pub proof fn Sample.one_order_shows_idle(
   self,
   previous: Sample,
-  inputs: [Input],
+  marks: [Bookmark],
   found: [Descriptor?],
 ) {
-  require previous.has_inputs(inputs), @is_pairing(inputs, found), @reads_none_of(inputs, found)
+  require previous.is_marked_by(marks), @is_pairing(marks, found), @reads_none_of(marks, found)
   claim @is_idle_since(previous)
 
-  prove every others: List<Input>, theirs: List<Descriptor?> {
-    if previous.has_inputs(others) and @is_pairing(others, theirs) {
+  prove every others: List<Bookmark>, theirs: List<Descriptor?> {
+    if previous.is_marked_by(others) and @is_pairing(others, theirs) {
       @reads_none_of(others, theirs)
     }
   } by {
     prove every j in 0..others.size {
-      any i in 0..inputs.size {
-        inputs[i].descriptor == others[j].descriptor and found[i] == theirs[j]
+      any i in 0..marks.size {
+        marks[i].descriptor == others[j].descriptor and found[i] == theirs[j]
       }
     } by {
-      @pairings_agree(previous, inputs, found, others, theirs, others[j].descriptor)
+      @pairings_agree(previous, marks, found, others, theirs, others[j].descriptor)
     }
   }
 }
@@ -30,14 +30,14 @@ pub proof fn Sample.one_order_shows_idle(
 proof fn Sample.pairings_agree(
   self,
   previous: Sample,
-  a: [Input],
+  a: [Bookmark],
   found_a: [Descriptor?],
-  b: [Input],
+  b: [Bookmark],
   found_b: [Descriptor?],
   limit: Descriptor,
 ) {
-  require previous.has_inputs(a), @is_pairing(a, found_a)
-  require previous.has_inputs(b), @is_pairing(b, found_b)
+  require previous.is_marked_by(a), @is_pairing(a, found_a)
+  require previous.is_marked_by(b), @is_pairing(b, found_b)
   claim every i in 0..a.size, j in 0..b.size {
     if a[i].descriptor == b[j].descriptor <= limit { found_a[i] == found_b[j] }
   }
@@ -51,19 +51,19 @@ proof fn Sample.pairings_agree(
   }
 }
 
-// If they agree on the lower descriptors, whatever one gives this input is free in the other.
+// If they agree on the lower descriptors, whatever one gives this history is free in the other.
 proof fn Sample.pairs_no_higher(
   self,
   previous: Sample,
-  a: [Input],
+  a: [Bookmark],
   found_a: [Descriptor?],
   i: Int,
-  b: [Input],
+  b: [Bookmark],
   found_b: [Descriptor?],
   j: Int,
 ) {
-  require previous.has_inputs(a), @is_pairing(a, found_a), 0 <= i < a.size
-  require previous.has_inputs(b), @is_pairing(b, found_b), 0 <= j < b.size
+  require previous.is_marked_by(a), @is_pairing(a, found_a), 0 <= i < a.size
+  require previous.is_marked_by(b), @is_pairing(b, found_b), 0 <= j < b.size
   require a[i].descriptor == b[j].descriptor
   require every k in 0..a.size, l in 0..b.size {
     if a[k].descriptor == b[l].descriptor < a[i].descriptor { found_a[k] == found_b[l] }
