@@ -3,99 +3,38 @@ import ./arrivals { Arrivals }
 import ./backlog { Backlog }
 import ./fair { Place, Queue, Rotation, TurnSize }
 import ./habits { Scores }
-import ./history { Activity, History }
-import ./sample { Descriptor, Bookmark, Reading, Sample }
+import ./history { Activity }
+import ./sample { Descriptor, Reading, Sample }
+import ./tracks { Track }
 
-// An open input's real history, beside what the same arrivals would have come to in fair turns.
-data Track { history: History, fair: Backlog, arrivals: Arrivals, place: Place, is_scored: Bool }
-
-fn Track.bookmark(self) -> Bookmark {
-  Bookmark { descriptor: @history.descriptor, latest: @history.latest }
-}
+// What the same arrivals as an open history's would have come to in fair turns.
+data Replay { fair: Backlog, arrivals: Arrivals, place: Place, is_scored: Bool }
 
 // Whether it's made from the sample of this number, and from nothing that came before.
-spec fn Track.begins_in(self, sample: Sample, number: Int) -> Bool {
-  sample.readings.get(@history.descriptor) is some(now)
-    and @history == History.new(@history.descriptor, sample.at, now)
-    and @fair == @history.backlog
-    and @arrivals == Arrivals.new(number, now.end())
+spec fn begins_in(track: Track<Replay>, sample: Sample, number: Int) -> Bool {
+  tracks.begins_in(track.history, sample)
+    and track.notes.fair == track.history.backlog
+    and track.notes.arrivals == Arrivals.new(number, track.history.backlog.end)
 }
 
-// Whether the sample shows the same file on this descriptor, neither truncated nor rewound.
-spec fn Track.goes_on_in(self, sample: Sample, descriptor: Descriptor) -> Bool {
-  latest = @history.latest
-  sample.readings.get(descriptor) is some(now)
-    and now.file == latest.file
-    and now.size >= latest.size
-    and now.position >= latest.position
-}
-
-spec fn Track.is_idle_in(self, sample: Sample) -> Bool {
-  sample.readings.get(@history.descriptor)?.position == @history.latest.position
-}
-
-// Whether the activity is the change in this track's file, up to the sample.
-spec fn Track.did(self, activity: Activity, sample: Sample) -> Bool {
-  backlog = @history.backlog
-  @goes_on_in(sample, activity.descriptor)
-    and (activity.descriptor == @history.descriptor or activity.moved_from == @history.descriptor)
-    and sample.readings.get(activity.descriptor) is some(now)
-    and activity.unread == backlog.end - backlog.position
-    and activity.read == now.position - backlog.position
-    and activity.arrived == max(now.position, now.size) - backlog.end
-}
-
-// Whether it's the earlier track a sample later, with the same place in fair turns, and a wait and
-// a byte count that don't depend on its descriptor.
-spec fn Track.follows(self, earlier: Track, sample: Sample) -> Bool {
-  (before, now) = (earlier.history.backlog, @history.backlog)
-  has_waited = now.position == before.position < before.end
-  earlier.goes_on_in(sample, @history.descriptor)
-    and @place == earlier.place
-    and @history.first == earlier.history.first
-    and sample.shows(@bookmark())
-    and now.wait == (if has_waited { before.wait + (sample.at - before.at) } else { 0s })
-}
-
-// Whether it's the earlier track, but for its descriptor.
-spec fn Track.is_moved(self, earlier: Track) -> Bool {
-  (before, now) = (earlier.history, @history)
-  @place == earlier.place
-    and @fair == earlier.fair
-    and @arrivals == earlier.arrivals
-    and @is_scored == earlier.is_scored
-    and now.first == before.first
-    and now.latest == before.latest
-    and now.backlog == before.backlog
-    and (now.descriptor == before.descriptor or now.moved_from == before.descriptor)
-}
-
-// Whether its real history, and not yet its replay, has gone on from the earlier track's.
-spec fn Track.has_advanced(self, earlier: Track, activity: Activity, sample: Sample) -> Bool {
-  @follows(earlier, sample)
-    and earlier.did(activity, sample)
-    and activity.descriptor == @history.descriptor == earlier.history.descriptor
-    and activity.moved_from == earlier.history.moved_from
-    and @history.backlog.end == earlier.history.backlog.end + activity.arrived
-    and @fair == earlier.fair
-    and @is_scored == earlier.is_scored
+// Whether it's the earlier track a sample later, with the same place in fair turns.
+spec fn follows(track: Track<Replay>, earlier: Track<Replay>, sample: Sample) -> Bool {
+  track.follows(earlier, sample) and track.notes.place == earlier.notes.place
 }
 
 // Whether the places are all different, and no track has one of them.
-spec fn are_free(places: Map<Descriptor, Place>, tracks: [Track]) -> Bool {
+spec fn are_free(places: Map<Descriptor, Place>, open: [Track<Replay>]) -> Bool {
   every descriptor, place in places {
-    (every track in tracks { track.place != place })
+    (every track in open { track.notes.place != place })
       and every other, other_place in places { other == descriptor or other_place != place }
   }
 }
 
-spec fn has_track(tracks: [Track], descriptor: Descriptor) -> Bool {
-  any track in tracks { track.history.descriptor == descriptor }
-}
-
 // Whether the collector has left nothing unread in any that's scored.
-spec fn are_caught_up(tracks: [Track]) -> Bool {
-  every track in tracks { not track.is_scored or track.history.backlog.unread() == 0 }
+spec fn are_caught_up(open: [Track<Replay>]) -> Bool {
+  every track in open {
+    not track.notes.is_scored or track.history.backlog.unread() == 0
+  }
 }
 
 // All the histories that had the same file name.
@@ -113,7 +52,7 @@ pub data Row {
   latest: Reading,
 }
 
-fn Row.of(track: Track) -> Row {
+fn Row.of(track: Track<Replay>) -> Row {
   history = track.history
   Row {
     name: history.latest.name,
@@ -122,9 +61,9 @@ fn Row.of(track: Track) -> Row {
     read: history.bytes_read(),
     unread: history.backlog.unread(),
     longest_wait: history.backlog.longest_wait,
-    longest_lag: track.arrivals.real.longest,
-    longest_fair_wait: track.fair.longest_wait,
-    longest_fair_lag: track.arrivals.fair.longest,
+    longest_lag: track.notes.arrivals.real.longest,
+    longest_fair_wait: track.notes.fair.longest_wait,
+    longest_fair_lag: track.notes.arrivals.fair.longest,
     first: history.first,
     latest: history.latest,
   }
@@ -150,7 +89,12 @@ fn Row.followed_by(self, later: Row) -> Row {
 }
 
 // Whether a row's longest wait is that of one history: an open one, or the longest that has ended.
-spec fn is_one_wait(name: Text, wait: Duration, ended: Map<Text, Row>, open: [Track]) -> Bool {
+spec fn is_one_wait(
+  name: Text,
+  wait: Duration,
+  ended: Map<Text, Row>,
+  open: [Track<Replay>],
+) -> Bool {
   (ended.get(name) is some(row) and row.longest_wait == wait) or any track in open {
     track.history.latest.name == name and track.history.backlog.longest_wait == wait
   }
@@ -174,16 +118,16 @@ pub type Analysis {
   pub readonly longest_stall: Stall = Stall {},  // the earliest of equals
   times: List<Duration> = [],                    // of each sample
   idle_since: Duration = 0s,                     // the last sample that showed a read
-  open: List<Track> = [],
+  open: List<Track<Replay>> = [],
   ended: Map<Text, Row> = Map(),
   // By name, the last readings of the histories that have ended since one began.
   unfollowed: Map<Text, List<Reading>> = Map(),
   rotation: Rotation = Rotation.new(),
 }
   claim every i in 0..@open.size, j in 0..@open.size {
-    if i < j { @open[i].place < @open[j].place }
+    if i < j { @open[i].notes.place < @open[j].notes.place }
   }
-  claim @open.all_distinct(track => track.history.descriptor)
+  claim tracks.are_distinct(@open)
   claim every name, row in @ended { row.name == name }
 
 pub fn Analysis.new(turn: TurnSize?, take unscored: Set<Text> = Set()) -> Analysis {
@@ -191,19 +135,16 @@ pub fn Analysis.new(turn: TurnSize?, take unscored: Set<Text> = Set()) -> Analys
 }
 
 // Whether its open histories are those of the sample, as that shows them.
-pub spec fn Analysis.is_at(self, sample: Sample) -> Bool {
-  (every track in @open { sample.shows(track.bookmark()) })
-    and every descriptor, _ in sample.readings { has_track(@open, descriptor) }
-}
+pub spec fn Analysis.is_at(self, sample: Sample) -> Bool { tracks.are_at(@open, sample) }
 
 // Whether none of its histories is read, up to this next sample.
 pub spec fn Analysis.is_idle_until(self, sample: Sample) -> Bool {
-  any previous: Sample { @is_at(previous) and sample.is_idle_since(previous) }
+  tracks.are_idle_until(@open, sample)
 }
 
 // Whether the replay has just as much unread in each input as the collector has.
 pub spec fn Analysis.is_in_step(self) -> Bool {
-  every track in @open { track.fair.unread() == track.history.backlog.unread() }
+  every track in @open { track.notes.fair.unread() == track.history.backlog.unread() }
 }
 
 // Each sample has to be later than the one before.
@@ -217,17 +158,17 @@ pub fn Analysis.add(edit self, sample: Sample) {
 
   // Once the collector has caught up on every scored input, fair turns are behind on none of them.
   claim if are_caught_up(@open) {
-    every track in @open { not track.is_scored or track.fair.unread() == 0 }
+    every track in @open { not track.notes.is_scored or track.notes.fair.unread() == 0 }
   }
 
   // Every input is followed, and its replay has had all its arrivals.
   claim @is_at(sample)
-  claim every track in @open { track.fair.end == track.history.backlog.end }
+  claim every track in @open { track.notes.fair.end == track.history.backlog.end }
 
   // Unless a history goes on, its waits, stays and replay all start afresh.
   claim every track in @open {
-    track.begins_in(sample, (old @times).size)
-      or any earlier in old @open { track.follows(earlier, sample) }
+    begins_in(track, sample, (old @times).size)
+      or any earlier in old @open { follows(track, earlier, sample) }
   }
 
   // It goes on if any descriptor continues it, unless that one continues another history too.
@@ -235,8 +176,9 @@ pub fn Analysis.add(edit self, sample: Sample) {
     every descriptor, _ in sample.readings {
       if earlier.goes_on_in(sample, descriptor) {
         any track in @open, source in old @open {
-          track.follows(source, sample)
-            and (source.place == earlier.place or track.history.descriptor == descriptor)
+          follows(track, source, sample)
+            and (source.notes.place == earlier.notes.place
+              or track.history.descriptor == descriptor)
         }
       }
     }
@@ -248,7 +190,7 @@ pub fn Analysis.add(edit self, sample: Sample) {
   // The scores only see histories that go on, and are scored.
   claim before Scores.add(_, interval) {
     every input in interval {
-      any track in old @open { track.is_scored and track.did(input, sample) }
+      any track in old @open { track.notes.is_scored and track.did(input, sample) }
     }
   }
 
@@ -257,8 +199,9 @@ pub fn Analysis.add(edit self, sample: Sample) {
   @samples += 1
   if sample.is_blurred { @blurred_samples += 1 }
 
-  vacated = @follow_files(sample)
-  interval = @continue_histories(sample)
+  vacated = @end_histories(sample)
+  interval = tracks.continue_histories(edit @open, sample)
+  @follow_stays(interval)
   @scores.add(@evidence(interval))
   @time_stall(sample.at, interval)
   @replay_fairly(sample, interval)
@@ -266,133 +209,38 @@ pub fn Analysis.add(edit self, sample: Sample) {
   @begin_histories(sample, vacated)
 }
 
-// Puts each history that goes on at its descriptor in the sample, and ends the others. Returns the
-// places that those had in fair turns, by their last descriptor.
-fn Analysis.follow_files(edit self, sample: Sample) -> Map<Descriptor, Place> {
+// Adds the histories that end to their rows. Returns the places that they had in fair turns, by
+// their last descriptor.
+fn Analysis.end_histories(edit self, sample: Sample) -> Map<Descriptor, Place> {
   claim every name, row in @ended { is_one_wait(name, row.longest_wait, old @ended, old @open) }
   claim are_free(result, @open)
-  claim every track in @open {
-    track.goes_on_in(sample, track.history.descriptor)
-      and any earlier in old @open { track.is_moved(earlier) }
-  }
-
-  claim every earlier in old @open {
-    every descriptor, _ in sample.readings {
-      if earlier.goes_on_in(sample, descriptor) {
-        any track in @open {
-          track.place == earlier.place or track.history.descriptor == descriptor
-        }
-      }
-    }
-  }
-
-  claim if (old self).is_idle_until(sample) {
-    every track in @open { track.is_idle_in(sample) }
-  }
 
   var vacated = Map<Descriptor, Place>()
-  if @open.all(track => sample.continues(track.history.descriptor, track.history.latest)) {
-    proof sees_no_read_in_place(self, sample)
-    return vacated
-  }
-
-  inputs = @open.map(track => track.bookmark())
-  successors = sample.successors(inputs)
-  proof sees_no_read(self, sample, inputs, successors)
-  for at, track in take replace(edit @open, []) {
-    invariant every name, row in @ended {
-      row.name == name and is_one_wait(name, row.longest_wait, old @ended, old @open)
-    }
-
-    invariant every i in 0..@open.size, j in 0..@open.size {
-      if i < j { @open[i].place < @open[j].place }
-    }
-
-    invariant @open.all_distinct(kept => kept.history.descriptor)
-    invariant every kept in @open {
-      any i in 0..at {
-        kept.is_moved((old @open)[i]) and successors[i] == kept.history.descriptor
-      }
-    }
-
-    invariant every i in 0..at {
-      successors[i] is none or any kept in @open {
-        kept.place == (old @open)[i].place and successors[i] == kept.history.descriptor
-      }
-    }
-
-    invariant every descriptor, place in vacated {
-      any i in 0..at {
-        successors[i] is none
-          and (old @open)[i].history.descriptor == descriptor
-          and (old @open)[i].place == place
-      }
-    }
-
-    if successors[at] is some(descriptor) {
-      var moved = track
-      moved.history.move_to(descriptor)
-      @open.push(moved)
-    } else {
-      vacated[track.history.descriptor] = track.place
-      @unfollowed.get_or_insert(track.history.latest.name, []).push(track.history.latest)
-      add_row(edit @ended, Row.of(track))
-    }
+  for track in tracks.follow_files(edit @open, sample) {
+    vacated[track.history.descriptor] = track.notes.place
+    @unfollowed.get_or_insert(track.history.latest.name, []).push(track.history.latest)
+    add_row(edit @ended, Row.of(track))
   }
 
   vacated
 }
 
-proof fn sees_no_read(
-  analysis: Analysis,
-  sample: Sample,
-  inputs: [Bookmark],
-  found: [Descriptor?],
-) {
-  require inputs.size == analysis.open.size, sample.is_pairing(inputs, found)
-  require every i, track in analysis.open { inputs[i] == track.bookmark() }
-  claim if analysis.is_idle_until(sample) { sample.reads_none_of(inputs, found) }
-}
-
-proof fn sees_no_read_in_place(analysis: Analysis, sample: Sample) {
-  require every track in analysis.open { track.goes_on_in(sample, track.history.descriptor) }
-  claim if analysis.is_idle_until(sample) {
-    every track in analysis.open { track.is_idle_in(sample) }
-  }
-
-  descriptors = analysis.open.map(track => some(track.history.descriptor))
-  sees_no_read(analysis, sample, analysis.open.map(track => track.bookmark()), descriptors)
-}
-
-// Returns what each history has done.
-fn Analysis.continue_histories(edit self, sample: Sample) -> List<Activity> {
-  claim result.size == @open.size == (old @open).size
-  claim every i in 0..@open.size { @open[i].has_advanced((old @open)[i], result[i], sample) }
-
-  var interval = List<Activity>()
-  interval.reserve(@open.size)
-  for at, edit track in @open {
-    invariant every i in 0..at { @open[i].has_advanced((old @open)[i], interval[i], sample) }
-
-    reading = sample.readings[track.history.descriptor]
-    interval.push(track.history.advance(sample.at, reading) else panic("the others have ended"))
-  }
-
+// Only the scores need stays, so the other followers of histories leave this out.
+fn Analysis.follow_stays(edit self, interval: [Activity]) {
   read = interval.sum(input => i128(input.read))
   for at, input in interval { @open[at].history.follow_stay(input, read - input.read) }
-  interval
 }
 
 // The part of the interval that the habits are judged by.
 fn Analysis.evidence(self, interval: [Activity]) -> List<Activity> {
   claim every input in result {
-    any i in 0..min(interval.size, @open.size) { interval[i] == input and @open[i].is_scored }
+    any i in 0..min(interval.size, @open.size) { interval[i] == input and @open[i].notes.is_scored }
   }
 
   var scored = List<Activity>()
   scored.reserve(interval.size)
   for at, input in interval {
-    if @open[at].is_scored { scored.push(input) }
+    if @open[at].notes.is_scored { scored.push(input) }
   }
 
   scored
@@ -417,14 +265,14 @@ fn Analysis.time_stall(edit self, at: Duration, interval: [Activity]) {
   (stall.start, stall.length) = (at - length, length)
 }
 
-spec fn fairly_unread(tracks: [Track]) -> Int {
-  tracks.sum(track => track.fair.end - track.fair.position)
+spec fn fairly_unread(open: [Track<Replay>]) -> Int {
+  open.sum(track => track.notes.fair.end - track.notes.fair.position)
 }
 
 // Comes before `begin_histories`. A history that goes on is scored by the name that it began with,
 // whatever the sample calls it.
 fn Analysis.has_caught_up(self, sample: Sample) -> Bool {
-  @open.all(track => not track.is_scored or track.history.backlog.unread() == 0)
+  @open.all(track => not track.notes.is_scored or track.history.backlog.unread() == 0)
     and sample.readings.all((descriptor, now) => {
       now.end() == now.position
         or @unscored.has(now.name)
@@ -438,14 +286,15 @@ fn Analysis.replay_fairly(edit self, sample: Sample, interval: [Activity]) {
 
   claim @open.size == (old @open).size
   claim every i in 0..@open.size {
-    identical(@open[i], Track { ..(old @open)[i], fair: @open[i].fair })
+    (before, now) = ((old @open)[i], @open[i])
+    identical(now, Track { ..before, notes: Replay { ..before.notes, fair: now.notes.fair } })
   }
 
   // It gets the same arrivals, and reads as much as the collector did, if it has that much. It only
   // reads more if the sample shows nothing unread in any scored input, even one that begins there.
-  claim every track in @open { track.fair.end == track.history.backlog.end }
+  claim every track in @open { track.notes.fair.end == track.history.backlog.end }
   claim if @turn is not none and (old self).has_caught_up(sample) {
-    every track in @open { track.fair.unread() == 0 }
+    every track in @open { track.notes.fair.unread() == 0 }
   } else {
     fairly_unread(@open) == max(
       fairly_unread(old @open)
@@ -458,22 +307,27 @@ fn Analysis.replay_fairly(edit self, sample: Sample, interval: [Activity]) {
   // Without a size of turn, it reads nothing.
   claim if @turn is none {
     every i in 0..@open.size {
-      @open[i].fair.unread() == (old @open)[i].fair.unread() + interval[i].arrived
+      @open[i].notes.fair.unread() == (old @open)[i].notes.fair.unread() + interval[i].arrived
     }
   }
 
   // While an input waits in the replay, whatever another gets comes out of a lead of one turn.
   claim every w in 0..@open.size, r in 0..@open.size {
-    (waiting, rival) = (@open[w].place, @open[r].place)
+    (waiting, rival) = (@open[w].notes.place, @open[r].notes.place)
     if @turn is some(turn)
-        and 0 < @open[w].fair.unread() == (old @open)[w].fair.unread() + interval[w].arrived {
-      (old @open)[r].fair.unread() + interval[r].arrived - @open[r].fair.unread()
+        and 0
+          < @open[w].notes.fair.unread()
+          == (old @open)[w].notes.fair.unread() + interval[w].arrived {
+      (old @open)[r].notes.fair.unread() + interval[r].arrived - @open[r].notes.fair.unread()
         <= (old @rotation).lead(rival, waiting, turn) - @rotation.lead(rival, waiting, turn)
     }
   }
 
   var queues = List.filled_by(interval.size, i => {
-    Queue { place: @open[i].place, unread: @open[i].fair.unread() + interval[i].arrived }
+    Queue {
+      place: @open[i].notes.place,
+      unread: @open[i].notes.fair.unread() + interval[i].arrived,
+    }
   })
 
   // The largest budget is enough to empty them all.
@@ -488,33 +342,37 @@ fn Analysis.replay_fairly(edit self, sample: Sample, interval: [Activity]) {
 
   for i, queue in queues {
     end = @open[i].history.backlog.end
-    @open[i].fair.advance(sample.at, end - queue.unread, end)
+    @open[i].notes.fair.advance(sample.at, end - queue.unread, end)
   }
 
   proof sums_agree(queues, @open)
 }
 
-proof fn sums_agree(queues: [Queue], tracks: [Track]) {
-  require queues.size == tracks.size
+proof fn sums_agree(queues: [Queue], open: [Track<Replay>]) {
+  require queues.size == open.size
   require every i in 0..queues.size {
-    queues[i].unread == tracks[i].fair.end - tracks[i].fair.position
+    queues[i].unread == open[i].notes.fair.end - open[i].notes.fair.position
   }
 
-  claim queues.sum(queue => queue.unread) == fairly_unread(tracks)
+  claim queues.sum(queue => queue.unread) == fairly_unread(open)
 
   last = queues.size - 1
-  if last >= 0 { sums_agree(queues[..last], tracks[..last]) }
+  if last >= 0 { sums_agree(queues[..last], open[..last]) }
 }
 
 fn Analysis.time_lags(edit self) {
   claim @open.size == (old @open).size
   claim every i in 0..@open.size {
-    identical(@open[i], Track { ..(old @open)[i], arrivals: @open[i].arrivals })
+    (before, now) = ((old @open)[i], @open[i])
+    identical(now, Track {
+      ..before,
+      notes: Replay { ..before.notes, arrivals: now.notes.arrivals },
+    })
   }
 
   for edit track in @open {
     (end, position) = (track.history.backlog.end, track.history.backlog.position)
-    track.arrivals.advance(@times, end, position, track.fair.position)
+    track.notes.arrivals.advance(@times, end, position, track.notes.fair.position)
   }
 }
 
@@ -522,48 +380,31 @@ fn Analysis.begin_histories(edit self, sample: Sample, vacated: Map<Descriptor, 
   proved require every track in @open { sample.readings.has(track.history.descriptor) }
   proved require are_free(vacated, @open)
   claim every name, row in @ended { (old @ended).get(name)?.longest_wait == row.longest_wait }
-  claim every descriptor, _ in sample.readings { has_track(@open, descriptor) }
+  claim every descriptor, _ in sample.readings { tracks.has_track(@open, descriptor) }
   claim every track in old @open { @open.has(track) }
   claim every track in @open {
-    (old @open).has(track) or track.begins_in(sample, @times.size - 1)
+    (old @open).has(track) or begins_in(track, sample, @times.size - 1)
   }
 
   claim are_caught_up(@open) == (old self).has_caught_up(sample)
 
-  proof pigeonhole(@open, track => track.history.descriptor, sample.readings.keys())
-  if @open.size == sample.readings.size { return }
+  begun = tracks.new_histories(@open, sample)
+  if begun.is_empty() { return }
 
-  continued = Set.of(@open.map(track => track.history.descriptor))
-  taken = Set.of(@open.map(track => track.place) + vacated.values())
-  var begun = List<Reading>()
-  for descriptor, reading in sample.readings {
-    invariant @open.all_distinct(track => track.history.descriptor)
-    invariant @open.all_distinct(track => track.place)
-    invariant every track in old @open { @open.has(track) }
-    invariant every track in @open {
-      on = track.history.descriptor
-      (old @open).has(track)
-        or (track.begins_in(sample, @times.size - 1)
-          and track.is_scored != @unscored.has(track.history.first.name)
-          and not continued.has(on)
-          and not _rest.has(on)
-          and (vacated.get(on) == track.place
-            or (track.place.descriptor == on and not taken.has(track.place))))
+  @count_bytes_once(begun.map(history => copy history.first))
+  taken = Set.of(@open.map(track => track.notes.place) + vacated.values())
+  for history in take begun {
+    replay = Replay {
+      fair: history.backlog,
+      arrivals: Arrivals.new(@times.size - 1, history.backlog.end),
+      place: vacated.get(history.descriptor) else free_place(history.descriptor, taken),
+      is_scored: not @unscored.has(history.first.name),
     }
 
-    invariant every done, _ in sample.readings { _rest.has(done) or has_track(@open, done) }
-
-    if continued.has(descriptor) { continue }
-    history = History.new(descriptor, sample.at, reading)
-    place = vacated.get(descriptor) else free_place(descriptor, taken)
-    is_scored = not @unscored.has(reading.name)
-    arrivals = Arrivals.new(@times.size - 1, reading.end())
-    @open.push(Track { fair: history.backlog, history, arrivals, place, is_scored })
-    begun.push(reading)
+    @open.push(Track { history, notes: replay })
   }
 
-  @open.sort_by(track => track.place)
-  @count_bytes_once(begun)
+  @open.sort_by(track => track.notes.place)
 }
 
 fn free_place(descriptor: Descriptor, taken: Set<Place>) -> Place {

@@ -10,8 +10,8 @@ import ./telescope { random_events_with_moves, samples_of }
 
 fn interval_up_to(analysis: Analysis, sample: Sample) -> List<Activity> {
   var probe = copy analysis
-  _ = probe.follow_files(sample)
-  interval = probe.continue_histories(sample)
+  _ = tracks.follow_files(edit probe.open, sample)
+  interval = tracks.continue_histories(edit probe.open, sample)
   probe.evidence(interval)
 }
 
@@ -367,7 +367,7 @@ test "the replay has as much unread as the collector, at every sample" (events: 
   var analysis = Analysis.new(analyzed(samples).turn)
   for sample in samples {
     analysis.add(sample)
-    expect analysis.open.sum(track => track.fair.unread())
+    expect analysis.open.sum(track => track.notes.fair.unread())
       == sample.readings.values().sum(reading => reading.size - reading.position)
   }
 }
@@ -381,12 +381,12 @@ test "the replay reads as much as the collector, on a night of cuts" (habit: Hab
 
     var read = 0, fairly_read = 0, fairly_unread = 0
     for track in analysis.open {
-      (real, fair) = (track.history.backlog, track.fair)
+      (real, fair) = (track.history.backlog, track.notes.fair)
       expect fair.end == real.end
       if before.first_where(earlier => goes_on_in(earlier.history.latest, track.history.latest))
           is some(earlier) {
         read += real.position - earlier.history.backlog.position
-        fairly_read += fair.position - earlier.fair.position
+        fairly_read += fair.position - earlier.notes.fair.position
         fairly_unread += fair.unread()
       } else {
         expect fair.position == real.position and fair.longest_wait == 0s
@@ -423,12 +423,12 @@ test "an input's first name says whether the replay waits for it to be read" {
   (script, fairly_unread) = each(("a10 a10", 0), ("b+1,a10 a10", 10))
   plain = scripted([20, 50], script)
   samples = plain[..2] + renamed(plain[2..], ["/n/a.dat", "/n/a.dat"])
-  expect analyzed(samples).open[0].fair.unread() == fairly_unread
+  expect analyzed(samples).open[0].notes.fair.unread() == fairly_unread
 }
 
 test "a scored input that's opened with bytes keeps the replay from catching up" {
   (script, fairly_unread) = each(("c- a10 a10,c>5", 0), ("c- a10 a10,c+1,c>5", 10))
-  expect analyzed(scripted([20, 50, 5], script)).open[0].fair.unread() == fairly_unread
+  expect analyzed(scripted([20, 50, 5], script)).open[0].notes.fair.unread() == fairly_unread
 }
 
 test "cutting a starved input gives the replay no extra reads, if it's still left with bytes" {
@@ -436,7 +436,7 @@ test "cutting a starved input gives the replay no extra reads, if it's still lef
   // behind.
   busy = "a+10,a10 ".repeat(10)
   analysis = analyzed(scripted([0, 1000], busy + "b=900 " + busy))
-  expect analysis.open[0].fair.unread() == 100
+  expect analysis.open[0].notes.fair.unread() == 100
 
   // Its oldest unread bytes came at 12s, and the watch ends at 21s.
   expect analysis.rows()[0].longest_fair_lag == 9s
@@ -484,8 +484,8 @@ test "fair turns pass nobody over, however files change descriptors" (habit: Hab
         try before.first_where(other => goes_on_in(other.history.latest, track.history.latest))
       (
         copy track.history.latest.name,
-        track.fair.position - earlier.fair.position,
-        track.fair.unread() > 0,
+        track.notes.fair.position - earlier.notes.fair.position,
+        track.notes.fair.unread() > 0,
       )
     })
 
@@ -517,7 +517,7 @@ test "new files on a descriptor that others have left don't hold up fair turns" 
 
 test "a file that has moved keeps its place in fair turns when it's truncated" {
   analysis = analyzed(scripted([99, 99], "a>9,a10 a=50 a10"))
-  expect analysis.open.map(track => track.fair.position) == [0, 10]
+  expect analysis.open.map(track => track.notes.fair.position) == [0, 10]
 }
 
 test "a file that a trace lists twice has two histories, however its descriptors change" {
@@ -556,7 +556,7 @@ test "fair turns aren't behind on a scored input once the collector has caught u
     analysis.add(sample)
     scored = analysis.open.filter(track => not whole.unscored.has(track.history.first.name))
     if scored.all(track => track.history.backlog.unread() == 0) {
-      expect scored.all(track => track.fair.unread() == 0)
+      expect scored.all(track => track.notes.fair.unread() == 0)
     }
   }
 }

@@ -130,6 +130,15 @@ pub fn History.advance(edit self, at: Duration, reading: Reading) -> Activity? {
   activity
 }
 
+// A quicker `advance`, for a caller that only wants to know where the history has got to. What it
+// says of waits and stays is of no use afterward.
+pub fn History.skip_to(edit self, at: Duration, reading: Reading) {
+  proved require reading.continues(@latest)
+
+  @backlog = Backlog.new(at, reading.position, reading.end())
+  (@latest.position, @latest.size, @moved_from) = (reading.position, reading.size, none)
+}
+
 // Follows each `advance`, once it's known how much was read from the other inputs in that interval.
 pub fn History.follow_stay(edit self, activity: Activity, read_elsewhere: i128) {
   @read_elsewhere = if activity.wait > 0s { @read_elsewhere + read_elsewhere } else { 0 }

@@ -34,7 +34,7 @@ pub fn Night.survey(self) -> Survey {
 
   var found = Survey.new(), cursor = Cursor.new()
   while @journal.advance(edit cursor) {
-    invariant cursor.sample().is_marked_by(found.open)
+    invariant found.is_at(cursor.sample())
     invariant if found.largest_read is none and @is_idle_after(cursor) {
       @is_idle_after(Cursor.new())
     }

@@ -1,6 +1,7 @@
 // Takes samples one at a time, and keeps the waits of one of the report's rows.
-import ./history { Activity, History }
-import ./sample { Bookmark, Sample }
+import ./history { Activity }
+import ./sample { Sample }
+import ./tracks { Track }
 
 pub type Top = Int where 1 <= it
 
@@ -39,24 +40,12 @@ spec fn bytes_meanwhile(wait: OpenWait?, row: RowNumber) -> Int {
   if wait is some(open) { open.meanwhile.get(row) else 0 } else { 0 }
 }
 
-// An open history. It only has a wait if it's of the chosen row.
-data Track { history: History, row: RowNumber, wait: OpenWait? = none }
+// What's kept beside an open history. It only has a wait if it's of the chosen row.
+data Notes { row: RowNumber, wait: OpenWait? = none }
 
-// Whether the activity is what the samples show of this track's file, from the earlier track on.
-spec fn Track.has_advanced(self, earlier: Track, activity: Activity, sample: Sample) -> Bool {
-  before = earlier.history.latest
-  sample.readings.get(earlier.history.descriptor) is some(now)
-    and now.continues(before)
-    and @row == earlier.row
-    and identical(@wait, earlier.wait)
-    and activity.read == now.position - before.position
-    and activity.wait == @history.backlog.wait
-    and (activity.wait == 0s or now.position == before.position < before.size)
-}
-
-spec fn read_from(row: RowNumber, tracks: [Track], interval: [Activity], count: Int) -> Int {
+spec fn read_from(row: RowNumber, open: [Track<Notes>], interval: [Activity], count: Int) -> Int {
   range_list(0, count)
-    .sum(i => if tracks.get(i)?.row == row { interval.get(i)?.read else 0 } else { 0 })
+    .sum(i => if open.get(i)?.notes.row == row { interval.get(i)?.read else 0 } else { 0 })
 }
 
 // The waits that have ended.
@@ -104,8 +93,9 @@ pub type Waits {
   elapsed: Duration = 0s,
   latest_at: Duration? = none,
   idle_since: Duration = 0s,  // the last sample that showed a read
-  open: List<Track> = [],
+  open: List<Track<Notes>> = [],
 }
+  claim tracks.are_distinct(@open)
 
 // The names are those of all the histories that the samples will show.
 pub fn Waits.new(names: [Text], row: RowNumber, top: Top) -> Waits {
@@ -117,20 +107,26 @@ pub fn Waits.add(edit self, sample: Sample) {
   if @latest_at is some(previous) { @elapsed += sample.at - previous }
   @latest_at = sample.at
 
-  @follow_files(sample)
-  interval = @continue_histories(sample)
-  if interval.any(input => input.was_read()) { @idle_since = sample.at }
-  for at in 0..@open.size {
-    if @open[at].row == @row { @time_wait(at, sample.at, interval) }
+  for ended in tracks.follow_files(edit @open, sample) {
+    if ended.notes.wait is some(wait) { @tally.add(wait, :history_ended) }
   }
 
-  @begin_histories(sample)
+  interval = tracks.continue_histories(edit @open, sample)
+  if interval.any(input => input.was_read()) { @idle_since = sample.at }
+  for at in 0..@open.size {
+    if @open[at].notes.row == @row { @time_wait(at, sample.at, interval) }
+  }
+
+  for history in take tracks.new_histories(@open, sample) {
+    row = @names.position(history.first.name) else panic("every history's name was given")
+    @open.push(Track { history, notes: Notes { row } })
+  }
 }
 
 // Comes after the last sample.
 pub fn Waits.finish(take self) -> Explanation {
   for track in @open {
-    if track.wait is some(wait) { @tally.add(wait, :still_waiting) }
+    if track.notes.wait is some(wait) { @tally.add(wait, :still_waiting) }
   }
 
   Tally { count, total, meanwhile, longest, .. } = take @tally
@@ -147,85 +143,45 @@ pub fn Waits.finish(take self) -> Explanation {
   }
 }
 
-// Puts each history that goes on at its descriptor in the sample, and ends the others.
-fn Waits.follow_files(edit self, sample: Sample) {
-  if @open.all(track => sample.continues(track.history.descriptor, track.history.latest)) { return }
-
-  successors = sample.successors(@open.map(track => {
-    Bookmark { descriptor: track.history.descriptor, latest: track.history.latest }
-  }))
-
-  for at, successor in reverse successors {
-    if successor is some(descriptor) {
-      @open[at].history.move_to(descriptor)
-    } else if @open.swap_remove(at).wait is some(wait) {
-      @tally.add(wait, :history_ended)
-    }
-  }
-}
-
-// Returns what each history has done.
-fn Waits.continue_histories(edit self, sample: Sample) -> List<Activity> {
-  claim result.size == @open.size == (old @open).size
-  claim every i in 0..@open.size { @open[i].has_advanced((old @open)[i], result[i], sample) }
-
-  var interval = List<Activity>()
-  interval.reserve(@open.size)
-  for edit track in @open {
-    reading = sample.readings[track.history.descriptor]
-    interval.push(track.history.advance(sample.at, reading) else panic("the others have ended"))
-  }
-
-  interval
-}
-
 fn Waits.time_wait(edit self, at: Int, now: Duration, interval: [Activity]) {
   require 0 <= at < interval.size == @open.size
 
   // It has a wait exactly when its history does, and of the same length.
-  claim @open[at].wait?.length == if interval[at].wait == 0s { none } else { interval[at].wait }
+  claim @open[at].notes.wait?.length
+    == if interval[at].wait == 0s { none } else { interval[at].wait }
 
   // An interval's reads all go to a wait that lasts through it, and none go to one that it ends.
   claim if interval[at].wait != 0s {
     every row: RowNumber {
-      bytes_meanwhile(@open[at].wait, row)
-        == bytes_meanwhile((old @open)[at].wait, row)
+      bytes_meanwhile(@open[at].notes.wait, row)
+        == bytes_meanwhile((old @open)[at].notes.wait, row)
           + read_from(row, old @open, interval, interval.size)
     }
   }
 
   claim before Tally.add(_, ended, _) {
-    (old @open)[at].wait is some(wait) and identical(ended, wait)
+    (old @open)[at].notes.wait is some(wait) and identical(ended, wait)
   }
 
   length = interval[at].wait
   if length == 0s {
-    if @open[at].wait.take() is some(wait) { @tally.add(wait, :read) }
+    if @open[at].notes.wait.take() is some(wait) { @tally.add(wait, :read) }
     return
   }
 
-  var wait = @open[at].wait.take() else OpenWait { from: now - length }
+  var wait = @open[at].notes.wait.take() else OpenWait { from: now - length }
   wait.length = length
   wait.longest_pause = max(wait.longest_pause, min(now - @idle_since, length))
   for i, other in interval {
     invariant every row: RowNumber {
       bytes_meanwhile(wait, row)
-        == bytes_meanwhile((old @open)[at].wait, row) + read_from(row, old @open, interval, i)
+        == bytes_meanwhile((old @open)[at].notes.wait, row) + read_from(row, old @open, interval, i)
     }
 
-    if other.was_read() { wait.meanwhile.get_or_insert(@open[i].row, 0) += other.read }
+    if other.was_read() {
+      wait.meanwhile.get_or_insert(@open[i].notes.row, 0) += other.read
+    }
   }
 
-  @open[at].wait = wait
-}
-
-fn Waits.begin_histories(edit self, sample: Sample) {
-  if @open.size == sample.readings.size { return }
-
-  continued = Set.of(@open.map(track => track.history.descriptor))
-  for descriptor, reading in sample.readings {
-    if continued.has(descriptor) { continue }
-    row = @names.position(reading.name) else panic("every history's name was given")
-    @open.push(Track { history: History.new(descriptor, sample.at, reading), row })
-  }
+  @open[at].notes.wait = wait
 }
