@@ -5,6 +5,7 @@ import ./fair { Place, Queue, Rotation, TurnSize }
 import ./habits { Scores }
 import ./history { Activity }
 import ./sample { Descriptor, Reading, Sample }
+import ./stall { Stalls }
 import ./tracks { Track }
 
 // What the same arrivals as an open history's would have come to in fair turns.
@@ -105,19 +106,13 @@ fn add_row(edit totals: Map<Text, Row>, next: Row) {
   totals[next.name] = merged
 }
 
-// A stretch in which no input is read, and the names of those that wait all through it.
-pub data Stall { start: Duration = 0s, length: Duration = 0s, waiting: List<Text> = [] }
-
 pub type Analysis {
   pub readonly turn: TurnSize?,  // how much a fair turn reads. It's only none if nothing is read.
   pub readonly unscored: Set<Text>,  // the inputs that count against no habit
-  pub readonly samples: Size = 0,
   pub readonly blurred_samples: Size = 0,
-  pub readonly elapsed: Duration = 0s,
   pub readonly scores: Scores = Scores.new(),
-  pub readonly longest_stall: Stall = Stall {},  // the earliest of equals
-  times: List<Duration> = [],                    // of each sample
-  idle_since: Duration = 0s,                     // the last sample that showed a read
+  pub readonly stalls: Stalls = Stalls.new(),
+  times: List<Duration> = [],  // of each sample
   open: List<Track<Replay>> = [],
   ended: Map<Text, Row> = Map(),
   // By name, the last readings of the histories that have ended since one began.
@@ -132,6 +127,13 @@ pub type Analysis {
 
 pub fn Analysis.new(turn: TurnSize?, take unscored: Set<Text> = Set()) -> Analysis {
   Analysis { turn, unscored }
+}
+
+pub fn Analysis.samples(self) -> Size { @times.size }
+
+// The time from the first sample to the last.
+pub fn Analysis.elapsed(self) -> Duration {
+  if @times.is_empty() { 0s } else { @times[@times.size - 1] - @times[0] }
 }
 
 // Whether its open histories are those of the sample, as that shows them.
@@ -194,16 +196,14 @@ pub fn Analysis.add(edit self, sample: Sample) {
     }
   }
 
-  if @times.last() is some(previous) { @elapsed += sample.at - previous }
   @times.push(sample.at)
-  @samples += 1
   if sample.is_blurred { @blurred_samples += 1 }
 
   vacated = @end_histories(sample)
   interval = tracks.continue_histories(edit @open, sample)
   @follow_stays(interval)
   @scores.add(@evidence(interval))
-  @time_stall(sample.at, interval)
+  @stalls.add(sample.at, @open, interval)
   @replay_fairly(sample, interval)
   @time_lags()
   @begin_histories(sample, vacated)
@@ -244,25 +244,6 @@ fn Analysis.evidence(self, interval: [Activity]) -> List<Activity> {
   }
 
   scored
-}
-
-fn Analysis.time_stall(edit self, at: Duration, interval: [Activity]) {
-  if interval.any(input => input.was_read()) { @idle_since = at }
-  longest_wait = interval.max_by(input => input.wait)?.wait else return
-  length = min(at - @idle_since, longest_wait)
-  if length <= @longest_stall.length { return }
-
-  // While a stall goes on, inputs can only drop out of it. It may last all night, so their names
-  // are only copied when that happens.
-  edit stall = @longest_stall
-  if stall.start != at - length
-      or stall.waiting.size != interval.count(input => input.wait >= length) {
-    stall.waiting = @open.filter_map(track => {
-      if track.history.backlog.wait >= length { copy track.history.latest.name } else { none }
-    })
-  }
-
-  (stall.start, stall.length) = (at - length, length)
 }
 
 spec fn fairly_unread(open: [Track<Replay>]) -> Int {

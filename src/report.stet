@@ -1,8 +1,9 @@
 // Words an analysis for a person.
 import printf
 import unicode
-import ./analysis { Analysis, Row, Stall }
+import ./analysis { Analysis, Row }
 import ./habits { Habit, Scores }
+import ./stall { Stall }
 
 // Below this share of the evidence, even the best habit is called a poor fit.
 const good_fit_percent = 90
@@ -16,7 +17,7 @@ pub fn render(analysis: Analysis) -> Text {
   folder = shared_folder(rows.map(row => copy row.name))
   place = if folder.is_empty() { "" } else { " in {printf.replace_control_chars(folder)}" }
   heading = "{rows.size.with_noun("input", "inputs")}{place}, "
-    + "{analysis.samples.with_noun("sample", "samples")} over {seconds(analysis.elapsed)}\n"
+    + "{analysis.samples().with_noun("sample", "samples")} over {seconds(analysis.elapsed())}\n"
   if rows.is_empty() { return heading }
 
   paragraphs([
@@ -135,9 +136,9 @@ pub data Fairness {
 
 pub fn fairness(analysis: Analysis, rows: [Row]) -> Fairness {
   fair_wait = rows.map(row => row.longest_fair_wait).max() else panic("there's a row")
-  (elapsed, intervals) = (analysis.elapsed, analysis.samples - 1)
+  (elapsed, intervals) = (analysis.elapsed(), analysis.samples() - 1)
   late = rows.filter(row => is_far_longer(row.longest_wait, fair_wait, elapsed, intervals))
-  stall = analysis.longest_stall
+  stall = analysis.stalls.longest
   Fairness {
     fair_wait,
     late: late.sorted_by(row => -row.longest_wait),

@@ -1,6 +1,7 @@
 // Takes samples one at a time, and keeps the waits of one of the report's rows.
 import ./history { Activity }
 import ./sample { Sample }
+import ./stall { IdleClock }
 import ./tracks { Track }
 
 pub type Top = Int where 1 <= it
@@ -92,7 +93,7 @@ pub type Waits {
   tally: Tally,
   elapsed: Duration = 0s,
   latest_at: Duration? = none,
-  idle_since: Duration = 0s,  // the last sample that showed a read
+  idle: IdleClock = IdleClock.new(),
   open: List<Track<Notes>> = [],
 }
   claim tracks.are_distinct(@open)
@@ -112,7 +113,7 @@ pub fn Waits.add(edit self, sample: Sample) {
   }
 
   interval = tracks.continue_histories(edit @open, sample)
-  if interval.any(input => input.was_read()) { @idle_since = sample.at }
+  @idle.advance(sample.at, interval)
   for at in 0..@open.size {
     if @open[at].notes.row == @row { @time_wait(at, sample.at, interval) }
   }
@@ -171,7 +172,7 @@ fn Waits.time_wait(edit self, at: Int, now: Duration, interval: [Activity]) {
 
   var wait = @open[at].notes.wait.take() else OpenWait { from: now - length }
   wait.length = length
-  wait.longest_pause = max(wait.longest_pause, min(now - @idle_since, length))
+  wait.longest_pause = max(wait.longest_pause, @idle.pause_in(length, now))
   for i, other in interval {
     invariant every row: RowNumber {
       bytes_meanwhile(wait, row)

@@ -413,6 +413,6 @@ test "why and the report have the same rows and longest waits" (followed: Habit,
   for at, row in rows {
     found = night.waits(names, at, top: 1)
     expect (found.listed.first()?.length else 0s) == row.longest_wait
-    expect found.elapsed == analysis.elapsed
+    expect found.elapsed == analysis.elapsed()
   }
 }
