@@ -1,42 +1,11 @@
 // Takes samples one at a time, and keeps the scores and each row's totals.
-import ./arrivals { Arrivals }
-import ./backlog { Backlog }
-import ./fair { Place, Queue, Rotation, TurnSize }
+import ./fair { TurnSize }
 import ./habits { Scores }
 import ./history { Activity }
+import ./replay { Replay, Replayed, are_caught_up, begins_in, follows }
 import ./sample { Descriptor, Reading, Sample }
 import ./stall { Stalls }
 import ./tracks { Track }
-
-// What the same arrivals as an open history's would have come to in fair turns.
-data Replay { fair: Backlog, arrivals: Arrivals, place: Place, is_scored: Bool }
-
-// Whether it's made from the sample of this number, and from nothing that came before.
-spec fn begins_in(track: Track<Replay>, sample: Sample, number: Int) -> Bool {
-  tracks.begins_in(track.history, sample)
-    and track.notes.fair == track.history.backlog
-    and track.notes.arrivals == Arrivals.new(number, track.history.backlog.end)
-}
-
-// Whether it's the earlier track a sample later, with the same place in fair turns.
-spec fn follows(track: Track<Replay>, earlier: Track<Replay>, sample: Sample) -> Bool {
-  track.follows(earlier, sample) and track.notes.place == earlier.notes.place
-}
-
-// Whether the places are all different, and no track has one of them.
-spec fn are_free(places: Map<Descriptor, Place>, open: [Track<Replay>]) -> Bool {
-  every descriptor, place in places {
-    (every track in open { track.notes.place != place })
-      and every other, other_place in places { other == descriptor or other_place != place }
-  }
-}
-
-// Whether the collector has left nothing unread in any that's scored.
-spec fn are_caught_up(open: [Track<Replay>]) -> Bool {
-  every track in open {
-    not track.notes.is_scored or track.history.backlog.unread() == 0
-  }
-}
 
 // All the histories that had the same file name.
 pub data Row {
@@ -53,7 +22,7 @@ pub data Row {
   latest: Reading,
 }
 
-fn Row.of(track: Track<Replay>) -> Row {
+fn Row.of(track: Track<Replayed>) -> Row {
   history = track.history
   Row {
     name: history.latest.name,
@@ -94,7 +63,7 @@ spec fn is_one_wait(
   name: Text,
   wait: Duration,
   ended: Map<Text, Row>,
-  open: [Track<Replay>],
+  open: [Track<Replayed>],
 ) -> Bool {
   (ended.get(name) is some(row) and row.longest_wait == wait) or any track in open {
     track.history.latest.name == name and track.history.backlog.longest_wait == wait
@@ -107,26 +76,23 @@ fn add_row(edit totals: Map<Text, Row>, next: Row) {
 }
 
 pub type Analysis {
-  pub readonly turn: TurnSize?,  // how much a fair turn reads. It's only none if nothing is read.
+  pub readonly replay: Replay,
   pub readonly unscored: Set<Text>,  // the inputs that count against no habit
   pub readonly blurred_samples: Size = 0,
   pub readonly scores: Scores = Scores.new(),
   pub readonly stalls: Stalls = Stalls.new(),
   times: List<Duration> = [],  // of each sample
-  open: List<Track<Replay>> = [],
+  open: List<Track<Replayed>> = [],
   ended: Map<Text, Row> = Map(),
   // By name, the last readings of the histories that have ended since one began.
   unfollowed: Map<Text, List<Reading>> = Map(),
-  rotation: Rotation = Rotation.new(),
 }
-  claim every i in 0..@open.size, j in 0..@open.size {
-    if i < j { @open[i].notes.place < @open[j].notes.place }
-  }
+  claim replay.are_in_order(@open)
   claim tracks.are_distinct(@open)
   claim every name, row in @ended { row.name == name }
 
 pub fn Analysis.new(turn: TurnSize?, take unscored: Set<Text> = Set()) -> Analysis {
-  Analysis { turn, unscored }
+  Analysis { replay: Replay.new(turn), unscored }
 }
 
 pub fn Analysis.samples(self) -> Size { @times.size }
@@ -152,11 +118,11 @@ pub spec fn Analysis.is_in_step(self) -> Bool {
 // Each sample has to be later than the one before.
 pub fn Analysis.add(edit self, sample: Sample) {
   // Nothing is read without a size of turn to replay it with.
-  proved require @turn is not none or (@is_idle_until(sample) and @is_in_step())
-  claim @turn is not none or @is_in_step()
+  proved require @replay.turn is not none or (@is_idle_until(sample) and @is_in_step())
+  claim @replay.turn is not none or @is_in_step()
 
   // The whole replay has one size of turn.
-  claim @turn == old @turn
+  claim @replay.turn == old @replay.turn
 
   // Once the collector has caught up on every scored input, fair turns are behind on none of them.
   claim if are_caught_up(@open) {
@@ -199,36 +165,23 @@ pub fn Analysis.add(edit self, sample: Sample) {
   @times.push(sample.at)
   if sample.is_blurred { @blurred_samples += 1 }
 
-  vacated = @end_histories(sample)
-  interval = tracks.continue_histories(edit @open, sample)
-  @follow_stays(interval)
-  @scores.add(@evidence(interval))
-  @stalls.add(sample.at, @open, interval)
-  @replay_fairly(sample, interval)
-  @time_lags()
-  @begin_histories(sample, vacated)
-}
-
-// Adds the histories that end to their rows. Returns the places that they had in fair turns, by
-// their last descriptor.
-fn Analysis.end_histories(edit self, sample: Sample) -> Map<Descriptor, Place> {
-  claim every name, row in @ended { is_one_wait(name, row.longest_wait, old @ended, old @open) }
-  claim are_free(result, @open)
-
-  var vacated = Map<Descriptor, Place>()
-  for track in tracks.follow_files(edit @open, sample) {
-    vacated[track.history.descriptor] = track.notes.place
+  ended = tracks.follow_files(edit @open, sample)
+  for track in ended {
     @unfollowed.get_or_insert(track.history.latest.name, []).push(track.history.latest)
     add_row(edit @ended, Row.of(track))
   }
 
-  vacated
-}
+  interval = tracks.continue_histories(edit @open, sample)
+  tracks.follow_stays(edit @open, interval)
+  @scores.add(@evidence(interval))
+  @stalls.add(sample.at, @open, interval)
+  @replay.advance(edit @open, sample, interval, @unscored)
+  replay.time_lags(edit @open, @times)
 
-// Only the scores need stays, so the other followers of histories leave this out.
-fn Analysis.follow_stays(edit self, interval: [Activity]) {
-  read = interval.sum(input => i128(input.read))
-  for at, input in interval { @open[at].history.follow_stay(input, read - input.read) }
+  begun = tracks.new_histories(@open, sample)
+  if begun.is_empty() { return }
+  @count_bytes_once(begun.map(history => copy history.first))
+  replay.begin(edit @open, begun, ended, @times.size - 1, @unscored)
 }
 
 // The part of the interval that the habits are judged by.
@@ -244,156 +197,6 @@ fn Analysis.evidence(self, interval: [Activity]) -> List<Activity> {
   }
 
   scored
-}
-
-spec fn fairly_unread(open: [Track<Replay>]) -> Int {
-  open.sum(track => track.notes.fair.end - track.notes.fair.position)
-}
-
-// Comes before `begin_histories`. A history that goes on is scored by the name that it began with,
-// whatever the sample calls it.
-fn Analysis.has_caught_up(self, sample: Sample) -> Bool {
-  @open.all(track => not track.notes.is_scored or track.history.backlog.unread() == 0)
-    and sample.readings.all((descriptor, now) => {
-      now.end() == now.position
-        or @unscored.has(now.name)
-        or @open.any(track => track.history.descriptor == descriptor)
-    })
-}
-
-fn Analysis.replay_fairly(edit self, sample: Sample, interval: [Activity]) {
-  proved require interval.size == @open.size
-  proved require @turn is not none or every input in interval { input.read == 0 }
-
-  claim @open.size == (old @open).size
-  claim every i in 0..@open.size {
-    (before, now) = ((old @open)[i], @open[i])
-    identical(now, Track { ..before, notes: Replay { ..before.notes, fair: now.notes.fair } })
-  }
-
-  // It gets the same arrivals, and reads as much as the collector did, if it has that much. It only
-  // reads more if the sample shows nothing unread in any scored input, even one that begins there.
-  claim every track in @open { track.notes.fair.end == track.history.backlog.end }
-  claim if @turn is not none and (old self).has_caught_up(sample) {
-    every track in @open { track.notes.fair.unread() == 0 }
-  } else {
-    fairly_unread(@open) == max(
-      fairly_unread(old @open)
-        + interval.sum(input => input.arrived)
-        - interval.sum(input => input.read),
-      0,
-    )
-  }
-
-  // Without a size of turn, it reads nothing.
-  claim if @turn is none {
-    every i in 0..@open.size {
-      @open[i].notes.fair.unread() == (old @open)[i].notes.fair.unread() + interval[i].arrived
-    }
-  }
-
-  // While an input waits in the replay, whatever another gets comes out of a lead of one turn.
-  claim every w in 0..@open.size, r in 0..@open.size {
-    (waiting, rival) = (@open[w].notes.place, @open[r].notes.place)
-    if @turn is some(turn)
-        and 0
-          < @open[w].notes.fair.unread()
-          == (old @open)[w].notes.fair.unread() + interval[w].arrived {
-      (old @open)[r].notes.fair.unread() + interval[r].arrived - @open[r].notes.fair.unread()
-        <= (old @rotation).lead(rival, waiting, turn) - @rotation.lead(rival, waiting, turn)
-    }
-  }
-
-  var queues = List.filled_by(interval.size, i => {
-    Queue {
-      place: @open[i].notes.place,
-      unread: @open[i].notes.fair.unread() + interval[i].arrived,
-    }
-  })
-
-  // The largest budget is enough to empty them all.
-  prove queues.sum(queue => queue.unread) <= queues.size * Int.max_value()
-
-  // A collector that has caught up has time to spare, which its reads don't show. That matters once
-  // the replay has spent reads on bytes that the collector never reads, in an input that isn't
-  // scored or a history that has ended. It would otherwise never get the budget to finish the rest.
-  read = interval.sum(input => i128(input.read))
-  budget = if @has_caught_up(sample) { i128.max_value() } else { read }
-  if @turn is some(turn) { @rotation.serve(edit queues, budget, turn) }
-
-  for i, queue in queues {
-    end = @open[i].history.backlog.end
-    @open[i].notes.fair.advance(sample.at, end - queue.unread, end)
-  }
-
-  proof sums_agree(queues, @open)
-}
-
-proof fn sums_agree(queues: [Queue], open: [Track<Replay>]) {
-  require queues.size == open.size
-  require every i in 0..queues.size {
-    queues[i].unread == open[i].notes.fair.end - open[i].notes.fair.position
-  }
-
-  claim queues.sum(queue => queue.unread) == fairly_unread(open)
-
-  last = queues.size - 1
-  if last >= 0 { sums_agree(queues[..last], open[..last]) }
-}
-
-fn Analysis.time_lags(edit self) {
-  claim @open.size == (old @open).size
-  claim every i in 0..@open.size {
-    (before, now) = ((old @open)[i], @open[i])
-    identical(now, Track {
-      ..before,
-      notes: Replay { ..before.notes, arrivals: now.notes.arrivals },
-    })
-  }
-
-  for edit track in @open {
-    (end, position) = (track.history.backlog.end, track.history.backlog.position)
-    track.notes.arrivals.advance(@times, end, position, track.notes.fair.position)
-  }
-}
-
-fn Analysis.begin_histories(edit self, sample: Sample, vacated: Map<Descriptor, Place>) {
-  proved require every track in @open { sample.readings.has(track.history.descriptor) }
-  proved require are_free(vacated, @open)
-  claim every name, row in @ended { (old @ended).get(name)?.longest_wait == row.longest_wait }
-  claim every descriptor, _ in sample.readings { tracks.has_track(@open, descriptor) }
-  claim every track in old @open { @open.has(track) }
-  claim every track in @open {
-    (old @open).has(track) or begins_in(track, sample, @times.size - 1)
-  }
-
-  claim are_caught_up(@open) == (old self).has_caught_up(sample)
-
-  begun = tracks.new_histories(@open, sample)
-  if begun.is_empty() { return }
-
-  @count_bytes_once(begun.map(history => copy history.first))
-  taken = Set.of(@open.map(track => track.notes.place) + vacated.values())
-  for history in take begun {
-    replay = Replay {
-      fair: history.backlog,
-      arrivals: Arrivals.new(@times.size - 1, history.backlog.end),
-      place: vacated.get(history.descriptor) else free_place(history.descriptor, taken),
-      is_scored: not @unscored.has(history.first.name),
-    }
-
-    @open.push(Track { history, notes: replay })
-  }
-
-  @open.sort_by(track => track.notes.place)
-}
-
-fn free_place(descriptor: Descriptor, taken: Set<Place>) -> Place {
-  claim result.descriptor == descriptor and not taken.has(result)
-
-  var place = Place { descriptor }
-  while taken.has(place) { place.rank -= 1 }
-  place
 }
 
 // Takes off a row's total what a history had left, if the next one has those bytes to read.

@@ -2,7 +2,7 @@ import random
 import ./collector_model { Collector, Side }
 import ./habits { Habit }
 import ./long_turns { Watch, random_samples }
-import ./sample { Reading }
+import ./sample { Descriptor, Reading }
 import ./script { analyzed, reading, renamed, scripted, with_settings }
 import ./telescope { Chunk, Event, FindsEmpty, InputNumber, Telescope }
 import ./telescope { each_night_of_cuts, random_events, random_events_with_cuts }
@@ -242,7 +242,7 @@ test "an interval only counts against turns if it would when an empty sample end
     model_limit = model.limit()
     expect limit == (model_limit else 0)
 
-    var analysis = Analysis.new(whole.turn, whole.unscored)
+    var analysis = Analysis.new(whole.replay.turn, whole.unscored)
     for now in 0..samples.size - 1 {
       analysis.add(samples[now])
       interval = interval_up_to(analysis, samples[now + 1])
@@ -332,7 +332,7 @@ test "fair turns share what a favored input took" {
   analysis = analyzed(samples_of(:first, events))
   [favored, late, ..] = analysis.rows() else panic("there are four inputs")
 
-  expect analysis.turn == 10
+  expect analysis.replay.turn == 10
   expect (late.longest_wait, late.longest_lag) == (9s, 10s)
   expect (late.longest_fair_wait, late.longest_fair_lag) == (1s, 3s)
   expect (favored.longest_wait, favored.longest_lag) == (0s, 8s)
@@ -364,7 +364,7 @@ test "a collector that takes fair turns is its own replay" (bursts: List<(Burst,
 test "the replay has as much unread as the collector, at every sample" (events: List<Event>) {
   // A cut loses different bytes from each, so this only holds on a night that has none.
   samples = samples_of(each(Habit.all), events.filter(event => event is not :cut(_, _)))
-  var analysis = Analysis.new(analyzed(samples).turn)
+  var analysis = Analysis.new(analyzed(samples).replay.turn)
   for sample in samples {
     analysis.add(sample)
     expect analysis.open.sum(track => track.notes.fair.unread())
@@ -374,7 +374,7 @@ test "the replay has as much unread as the collector, at every sample" (events: 
 
 test "the replay reads as much as the collector, on a night of cuts" (habit: Habit, seed: Int) {
   samples = samples_of(habit, each_night_of_cuts(seed))
-  var analysis = Analysis.new(analyzed(samples).turn)
+  var analysis = Analysis.new(analyzed(samples).replay.turn)
   for sample in samples {
     before = copy analysis.open
     analysis.add(sample)
@@ -446,7 +446,7 @@ test "a fair turn has an end, even if every real read emptied its file" {
   var events: List<Event> = [:write(1, 45), :write(1, 45), :sample]
   for _ in 0..20 { events += [:write(0, 10), :read_and_sample] }
   analysis = analyzed(samples_of(:first, events))
-  expect analysis.turn == 10 and analysis.rows()[0].longest_fair_wait <= 1s
+  expect analysis.replay.turn == 10 and analysis.rows()[0].longest_fair_wait <= 1s
 }
 
 // The rows by name, without their descriptors and their fair figures.
@@ -470,7 +470,7 @@ test "no choice of descriptors changes a real wait, lag or byte count" (habit: H
 
 test "fair turns pass nobody over, however files change descriptors" (habit: Habit, seed: Int) {
   samples = samples_of(habit, random_events_with_moves(seed))
-  turn = analyzed(samples, each(none, some(7))).turn else return
+  turn = analyzed(samples, each(none, some(7))).replay.turn else return
   var analysis = Analysis.new(turn)
   var given = Map<(Text, Text), Int>()  // to the second, while the first has waited
 
@@ -532,7 +532,7 @@ test "a file that a trace lists twice has two histories, however its descriptors
 
   analysis = analyzed(samples)
   [row] = analysis.rows() else panic("there's one name")
-  expect row.histories == 2 and row.read == read and analysis.turn == turn
+  expect row.histories == 2 and row.read == read and analysis.replay.turn == turn
 }
 
 test "a rewind counts bytes once, though another file with its name comes and goes meanwhile" {
@@ -551,7 +551,7 @@ test "fair turns aren't behind on a scored input once the collector has caught u
 ) {
   samples = with_settings(samples_of(habit, each_night_of_cuts(seed)), seed)
   whole = analyzed(samples, each(none, some(7)))
-  var analysis = Analysis.new(whole.turn, whole.unscored)
+  var analysis = Analysis.new(whole.replay.turn, whole.unscored)
   for sample in samples {
     analysis.add(sample)
     scored = analysis.open.filter(track => not whole.unscored.has(track.history.first.name))

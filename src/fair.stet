@@ -1,15 +1,8 @@
 // Fair turns: go around the inputs in order of place, and read at most one turn from each.
 import ./backlog { Bytes }
-import ./sample { Descriptor }
+import ./places { Place }
 
 pub type TurnSize = Int where 1 <= it
-
-// An input's place in the round, which it keeps if its descriptor changes. Another may then be
-// opened on the old one, and gets a lower rank. Were it higher, a stream of those could each come
-// next, and hold up the round for ever.
-pub data Place { descriptor: Descriptor, rank: Int = 0 }
-
-pub Place is Ordered
 
 pub data Queue { place: Place, unread: Bytes }
 

@@ -55,11 +55,11 @@ pub fn Night.analysis(self, chosen_turn: TurnSize? = none) -> Analysis {
 
 fn Night.analysis_with(self, turn: TurnSize?, take unscored: Set<Text>) -> Analysis {
   proved require turn is not none or @is_idle_after(Cursor.new())
-  claim result.turn == turn
+  claim result.replay.turn == turn
 
   var analysis = Analysis.new(turn, unscored), cursor = Cursor.new()
   while @journal.advance(edit cursor) {
-    invariant analysis.turn == turn and analysis.is_at(cursor.sample())
+    invariant analysis.replay.turn == turn and analysis.is_at(cursor.sample())
     invariant turn is not none or (@is_idle_after(cursor) and analysis.is_in_step())
 
     analysis.add(cursor.sample())
@@ -70,7 +70,7 @@ fn Night.analysis_with(self, turn: TurnSize?, take unscored: Set<Text>) -> Analy
 
 // Choosing the size of turn that an analysis names gives the very same analysis.
 pub proof fn named_turn_is_used(night: Night) {
-  claim if night.analysis() returns inferred and inferred.turn is some(turn) {
+  claim if night.analysis() returns inferred and inferred.replay.turn is some(turn) {
     identical(night.analysis(turn), inferred)
   }
 }

@@ -120,7 +120,7 @@ fn remarks(row: Row, is_scored: Bool) -> Text {
 
 fn fairness_section(analysis: Analysis, rows: [Row], folder: Str) -> Text {
   Fairness { fair_wait, late, stall } = fairness(analysis, rows)
-  size = analysis.turn.map(turn => " of {turn.with_noun("byte", "bytes")}") else ""
+  size = analysis.replay.turn.map(turn => " of {turn.with_noun("byte", "bytes")}") else ""
   names = if late.is_empty() { "nobody" } else { names_of(late, folder) }
   "Under fair turns{size}, the longest wait would be {seconds(fair_wait)}.\n"
     + "Left waiting far longer: {names}\n"

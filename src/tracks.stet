@@ -72,6 +72,12 @@ pub fn continue_histories<Notes: Copy>(
   interval
 }
 
+// Comes after `continue_histories`. Only the scores need stays, so only the analysis calls this.
+pub fn follow_stays<Notes: Copy>(edit open: [Track<Notes>], interval: [Activity]) {
+  read = interval.sum(input => i128(input.read))
+  for at, input in interval { open[at].history.follow_stay(input, read - input.read) }
+}
+
 // A history for each of the sample's readings that has no track.
 pub fn new_histories<Notes: Copy>(open: [Track<Notes>], sample: Sample) -> List<History> {
   proved require are_distinct(open)

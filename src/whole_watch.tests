@@ -249,7 +249,7 @@ test "each row adds up its histories, real and replayed" (followed: Habit, seed:
   var runs = runs_of(samples)
   replay(edit runs, samples.size - 1, turn)
   analysis = analyzed(samples, turn)
-  expect analysis.turn == (turn else inferred_turn(runs))
+  expect analysis.replay.turn == (turn else inferred_turn(runs))
   rows = runs.group_by(run => copy run.latest().name).map((_, group) => row_of(group))
   expect analysis.rows() == rows.sorted_by(row => (row.descriptor, row.name[..]))
 }
