@@ -1,79 +1,13 @@
-// Takes samples one at a time, and keeps the scores and each row's totals.
+// Takes samples one at a time, and passes what each history does to the scores, the stall, the
+// replay and the rows.
 import ./fair { TurnSize }
 import ./habits { Scores }
 import ./history { Activity }
 import ./replay { Replay, Replayed, are_caught_up, begins_in, follows }
-import ./sample { Descriptor, Reading, Sample }
+import ./rows { Row, Totals }
+import ./sample { Sample }
 import ./stall { Stalls }
 import ./tracks { Track }
-
-// All the histories that had the same file name.
-pub data Row {
-  name: Text,
-  descriptor: Descriptor,  // the latest
-  histories: Size,
-  read: i128,
-  unread: i128,  // what each of its histories had left, unless the next still had those bytes
-  longest_wait: Duration,
-  longest_lag: Duration,
-  longest_fair_wait: Duration,
-  longest_fair_lag: Duration,
-  first: Reading,
-  latest: Reading,
-}
-
-fn Row.of(track: Track<Replayed>) -> Row {
-  history = track.history
-  Row {
-    name: history.latest.name,
-    descriptor: history.descriptor,
-    histories: 1,
-    read: history.bytes_read(),
-    unread: history.backlog.unread(),
-    longest_wait: history.backlog.longest_wait,
-    longest_lag: track.notes.arrivals.real.longest,
-    longest_fair_wait: track.notes.fair.longest_wait,
-    longest_fair_lag: track.notes.arrivals.fair.longest,
-    first: history.first,
-    latest: history.latest,
-  }
-}
-
-fn Row.followed_by(self, later: Row) -> Row {
-  Row {
-    ..later,
-    // A collector takes a moment to notice a truncation and go back, and that's all one event.
-    histories: if later.first.is_late_rewind(@latest) {
-      @histories
-    } else {
-      @histories + later.histories
-    },
-    first: @first,
-    read: @read + later.read,
-    unread: @unread + later.unread,
-    longest_wait: max(@longest_wait, later.longest_wait),
-    longest_lag: max(@longest_lag, later.longest_lag),
-    longest_fair_wait: max(@longest_fair_wait, later.longest_fair_wait),
-    longest_fair_lag: max(@longest_fair_lag, later.longest_fair_lag),
-  }
-}
-
-// Whether a row's longest wait is that of one history: an open one, or the longest that has ended.
-spec fn is_one_wait(
-  name: Text,
-  wait: Duration,
-  ended: Map<Text, Row>,
-  open: [Track<Replayed>],
-) -> Bool {
-  (ended.get(name) is some(row) and row.longest_wait == wait) or any track in open {
-    track.history.latest.name == name and track.history.backlog.longest_wait == wait
-  }
-}
-
-fn add_row(edit totals: Map<Text, Row>, next: Row) {
-  merged = if totals.get(next.name) is some(earlier) { earlier.followed_by(next) } else { next }
-  totals[next.name] = merged
-}
 
 pub type Analysis {
   pub readonly replay: Replay,
@@ -83,13 +17,10 @@ pub type Analysis {
   pub readonly stalls: Stalls = Stalls.new(),
   times: List<Duration> = [],  // of each sample
   open: List<Track<Replayed>> = [],
-  ended: Map<Text, Row> = Map(),
-  // By name, the last readings of the histories that have ended since one began.
-  unfollowed: Map<Text, List<Reading>> = Map(),
+  totals: Totals = Totals.new(),
 }
   claim replay.are_in_order(@open)
   claim tracks.are_distinct(@open)
-  claim every name, row in @ended { row.name == name }
 
 pub fn Analysis.new(turn: TurnSize?, take unscored: Set<Text> = Set()) -> Analysis {
   Analysis { replay: Replay.new(turn), unscored }
@@ -153,7 +84,7 @@ pub fn Analysis.add(edit self, sample: Sample) {
   }
 
   // A history that ends is added to its row as it was before the cut.
-  claim every name, row in @ended { is_one_wait(name, row.longest_wait, old @ended, old @open) }
+  claim @totals.only_adds(old @totals, old @open)
 
   // The scores only see histories that go on, and are scored.
   claim before Scores.add(_, interval) {
@@ -166,11 +97,7 @@ pub fn Analysis.add(edit self, sample: Sample) {
   if sample.is_blurred { @blurred_samples += 1 }
 
   ended = tracks.follow_files(edit @open, sample)
-  for track in ended {
-    @unfollowed.get_or_insert(track.history.latest.name, []).push(track.history.latest)
-    add_row(edit @ended, Row.of(track))
-  }
-
+  @totals.add_ended(ended)
   interval = tracks.continue_histories(edit @open, sample)
   tracks.follow_stays(edit @open, interval)
   @scores.add(@evidence(interval))
@@ -180,7 +107,7 @@ pub fn Analysis.add(edit self, sample: Sample) {
 
   begun = tracks.new_histories(@open, sample)
   if begun.is_empty() { return }
-  @count_bytes_once(begun.map(history => copy history.first))
+  @totals.count_bytes_once(begun)
   replay.begin(edit @open, begun, ended, @times.size - 1, @unscored)
 }
 
@@ -199,32 +126,10 @@ fn Analysis.evidence(self, interval: [Activity]) -> List<Activity> {
   scored
 }
 
-// Takes off a row's total what a history had left, if the next one has those bytes to read.
-fn Analysis.count_bytes_once(edit self, begun: [Reading]) {
-  claim every name, row in @ended { (old @ended).get(name)?.longest_wait == row.longest_wait }
-
-  for first in begun {
-    for last in @unfollowed.swap_remove(first.name) else [] {
-      if begun.any(next => next.name == last.name and next.has_bytes_of(last)) {
-        @ended[last.name].unread -= last.end() - last.position
-      }
-    }
-  }
-}
-
-// Every row that was seen, in order of descriptor.
+// The report's rows, in order of descriptor.
 pub fn Analysis.rows(self) -> List<Row> {
   // Histories share a row, but their waits are never joined.
-  claim every row in result { is_one_wait(row.name, row.longest_wait, @ended, @open) }
+  claim every row in result { @totals.has_wait(row, @open) }
 
-  var totals = copy @ended
-  for track in @open {
-    invariant every name, row in totals {
-      row.name == name and is_one_wait(name, row.longest_wait, @ended, @open)
-    }
-
-    add_row(edit totals, Row.of(track))
-  }
-
-  totals.values().sorted_by(row => (row.descriptor, row.name[..]))
+  @totals.rows(@open)
 }

@@ -1,7 +1,8 @@
 // Sums up an analysis in one line. The figures come from the functions that the report uses.
-import ./analysis { Analysis, Row }
+import ./analysis { Analysis }
 import ./habits { Habit, Scores }
 import ./report { Fairness, seconds }
+import ./rows { Row }
 
 spec fn has_no_controls(text: [u8]) -> Bool {
   every byte in text { byte >= ' ' }

@@ -1,8 +1,9 @@
 // Words an analysis for a person.
 import printf
 import unicode
-import ./analysis { Analysis, Row }
+import ./analysis { Analysis }
 import ./habits { Habit, Scores }
+import ./rows { Row }
 import ./stall { Stall }
 
 // Below this share of the evidence, even the best habit is called a poor fit.

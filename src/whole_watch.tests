@@ -1,9 +1,9 @@
 // Compares the analysis with a slow model, on nights when files are cut and moved. The model first
 // splits the whole watch into histories, and then never looks outside one.
 import random
-import ./analysis { Row }
 import ./habits { Habit }
 import ./report
+import ./rows { Row }
 import ./sample { Reading, Sample }
 import ./script { analyzed, night_of, renamed, with_settings }
 import ./telescope { Event, each_night_of_cuts, samples_of }
