@@ -97,6 +97,7 @@ pub fn Analysis.add(edit self, sample: Sample) {
   if sample.is_blurred { @blurred_samples += 1 }
 
   ended = tracks.follow_files(edit @open, sample)
+  spec moved = @open
   @totals.add_ended(ended)
   interval = tracks.continue_histories(edit @open, sample)
   tracks.follow_stays(edit @open, interval)
@@ -104,6 +105,26 @@ pub fn Analysis.add(edit self, sample: Sample) {
   @stalls.add(sample.at, @open, interval)
   @replay.advance(edit @open, sample, interval, @unscored)
   replay.time_lags(edit @open, @times)
+  prove every i, track in moved {
+    @open[i].history.descriptor == track.history.descriptor and every source in old @open {
+      if track.is_moved(source) { follows(@open[i], source, sample) }
+    }
+  }
+
+  @begin_histories(sample, ended)
+}
+
+fn Analysis.begin_histories(edit self, sample: Sample, ended: [Track<Replayed>]) {
+  proved require every track in @open { sample.readings.has(track.history.descriptor) }
+  proved require replay.have_left(ended, @open)
+  claim @totals.only_adds(old @totals, [])
+  claim every descriptor, _ in sample.readings { tracks.has_track(@open, descriptor) }
+  claim every track in old @open { @open.has(track) }
+  claim every track in @open {
+    (old @open).has(track) or begins_in(track, sample, @times.size - 1)
+  }
+
+  claim are_caught_up(@open) == replay.has_caught_up(old @open, sample, @unscored)
 
   begun = tracks.new_histories(@open, sample)
   if begun.is_empty() { return }

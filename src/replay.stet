@@ -17,46 +17,6 @@ pub type Replay {
 
 pub fn Replay.new(turn: TurnSize?) -> Replay { Replay { turn } }
 
-pub spec fn are_in_order(open: [Track<Replayed>]) -> Bool {
-  every i in 0..open.size, j in 0..open.size {
-    if i < j { open[i].notes.place < open[j].notes.place }
-  }
-}
-
-// Whether it's made from the sample of this number, and from nothing that came before.
-pub spec fn begins_in(track: Track<Replayed>, sample: Sample, number: Int) -> Bool {
-  tracks.begins_in(track.history, sample)
-    and track.notes.fair == track.history.backlog
-    and track.notes.arrivals == Arrivals.new(number, track.history.backlog.end)
-}
-
-// Whether it's the earlier track a sample later, with the same place in fair turns.
-pub spec fn follows(track: Track<Replayed>, earlier: Track<Replayed>, sample: Sample) -> Bool {
-  track.follows(earlier, sample) and track.notes.place == earlier.notes.place
-}
-
-// Whether the collector has left nothing unread in any that's scored.
-pub spec fn are_caught_up(open: [Track<Replayed>]) -> Bool {
-  every track in open {
-    not track.notes.is_scored or track.history.backlog.unread() == 0
-  }
-}
-
-spec fn fairly_unread(open: [Track<Replayed>]) -> Int {
-  open.sum(track => track.notes.fair.end - track.notes.fair.position)
-}
-
-// Comes before `begin`. A history that goes on is scored by the name that it began with,
-// whatever the sample calls it.
-pub fn has_caught_up(open: [Track<Replayed>], sample: Sample, unscored: Set<Text>) -> Bool {
-  open.all(track => not track.notes.is_scored or track.history.backlog.unread() == 0)
-    and sample.readings.all((descriptor, now) => {
-      now.end() == now.position
-        or unscored.has(now.name)
-        or open.any(track => track.history.descriptor == descriptor)
-    })
-}
-
 // Deals out the reads of an interval, which the open histories have just been through.
 pub fn Replay.advance(
   edit self,
@@ -129,16 +89,15 @@ pub fn Replay.advance(
   proof sums_agree(queues, open)
 }
 
-proof fn sums_agree(queues: [Queue], open: [Track<Replayed>]) {
-  require queues.size == open.size
-  require every i in 0..queues.size {
-    queues[i].unread == open[i].notes.fair.end - open[i].notes.fair.position
-  }
-
-  claim queues.sum(queue => queue.unread) == fairly_unread(open)
-
-  last = queues.size - 1
-  if last >= 0 { sums_agree(queues[..last], open[..last]) }
+// Comes before `begin`. A history that goes on is scored by the name that it began with,
+// whatever the sample calls it.
+pub fn has_caught_up(open: [Track<Replayed>], sample: Sample, unscored: Set<Text>) -> Bool {
+  open.all(track => not track.notes.is_scored or track.history.backlog.unread() == 0)
+    and sample.readings.all((descriptor, now) => {
+      now.end() == now.position
+        or unscored.has(now.name)
+        or open.any(track => track.history.descriptor == descriptor)
+    })
 }
 
 // Follows each `advance`. `times` has the time of every sample so far.
@@ -165,12 +124,30 @@ pub fn begin(
   number: Int,
   unscored: Set<Text>,
 ) {
-  claim are_in_order(open)
+  proved require are_in_order(open) and have_left(ended, open)
+  proved require tracks.are_distinct(open) and begun.all_distinct(history => history.descriptor)
+  proved require every history in begun { not tracks.has_track(open, history.descriptor) }
+  claim are_in_order(open) and tracks.are_distinct(open)
+  claim every track in old open { open.has(track) }
+  claim every history in old begun {
+    any track in open { is_new(track, history, number, unscored) }
+  }
+
+  claim every track in open {
+    (old open).has(track) or any history in old begun { is_new(track, history, number, unscored) }
+  }
 
   vacated = Map.of(ended, track => (track.history.descriptor, track.notes.place))
   held = open.map(track => track.notes.place)
   given = places.hand_out(begun.map(history => history.descriptor), held, vacated)
   for at, history in take begun {
+    invariant open.size == held.size + at
+    invariant every i in 0..held.size { identical(open[i], (old open)[i]) }
+    invariant every i in held.size..open.size {
+      is_new(open[i], (old begun)[i - held.size], number, unscored)
+        and open[i].notes.place == given[i - held.size]
+    }
+
     notes = Replayed {
       fair: history.backlog,
       arrivals: Arrivals.new(number, history.backlog.end),
@@ -182,4 +159,69 @@ pub fn begin(
   }
 
   open.sort_by(track => track.notes.place)
+}
+
+// The rest is for claims and their proofs.
+
+pub spec fn are_in_order(open: [Track<Replayed>]) -> Bool {
+  every i in 0..open.size, j in 0..open.size {
+    if i < j { open[i].notes.place < open[j].notes.place }
+  }
+}
+
+// Whether it's made from the sample of this number, and from nothing that came before.
+pub spec fn begins_in(track: Track<Replayed>, sample: Sample, number: Int) -> Bool {
+  tracks.begins_in(track.history, sample)
+    and track.notes.fair == track.history.backlog
+    and track.notes.arrivals == Arrivals.new(number, track.history.backlog.end)
+}
+
+// Whether it's the earlier track a sample later, with the same place in fair turns.
+pub spec fn follows(track: Track<Replayed>, earlier: Track<Replayed>, sample: Sample) -> Bool {
+  track.follows(earlier, sample) and track.notes.place == earlier.notes.place
+}
+
+// Whether the collector has left nothing unread in any that's scored.
+pub spec fn are_caught_up(open: [Track<Replayed>]) -> Bool {
+  every track in open {
+    not track.notes.is_scored or track.history.backlog.unread() == 0
+  }
+}
+
+spec fn fairly_unread(open: [Track<Replayed>]) -> Int {
+  open.sum(track => track.notes.fair.end - track.notes.fair.position)
+}
+
+// Whether it's this history, with a replay that starts afresh from the sample of this number.
+pub spec fn is_new(
+  track: Track<Replayed>,
+  history: History,
+  number: Int,
+  unscored: Set<Text>,
+) -> Bool {
+  track.history == history
+    and track.notes.fair == history.backlog
+    and track.notes.arrivals == Arrivals.new(number, history.backlog.end)
+    and track.notes.is_scored != unscored.has(history.first.name)
+}
+
+// Whether each that has ended had a place of its own, which none of the open ones has.
+pub spec fn have_left(ended: [Track<Replayed>], open: [Track<Replayed>]) -> Bool {
+  every gone in ended {
+    (every track in open { track.notes.place != gone.notes.place }) and every other in ended {
+      other.history.descriptor == gone.history.descriptor or other.notes.place != gone.notes.place
+    }
+  }
+}
+
+proof fn sums_agree(queues: [Queue], open: [Track<Replayed>]) {
+  require queues.size == open.size
+  require every i in 0..queues.size {
+    queues[i].unread == open[i].notes.fair.end - open[i].notes.fair.position
+  }
+
+  claim queues.sum(queue => queue.unread) == fairly_unread(open)
+
+  last = queues.size - 1
+  if last >= 0 { sums_agree(queues[..last], open[..last]) }
 }

@@ -54,8 +54,18 @@ pub fn Survey.add(edit self, sample: Sample) {
 // working them out would add about a tenth to the time that a night takes.
 fn Survey.measure_reads(edit self, sample: Sample) {
   proved require every track in @open { track.goes_on_in(sample, track.history.descriptor) }
+  claim @open.size == (old @open).size
+  claim every i in 0..@open.size { is_at_reading(@open[i], (old @open)[i], sample) }
+  claim if @largest_read is none {
+    old @largest_read is none and tracks.are_idle_in(old @open, sample)
+  }
 
-  for edit track in @open {
+  for at, edit track in @open {
+    invariant every i in 0..at { is_at_reading(@open[i], (old @open)[i], sample) }
+    invariant if @largest_read is none {
+      old @largest_read is none and tracks.are_idle_in((old @open)[..at], sample)
+    }
+
     (before, now) = (track.history.latest, sample.readings[track.history.descriptor])
     if TurnSize.of(now.position - before.position) is some(read) {
       @largest_read = max(read, @largest_read else read)
@@ -66,6 +76,10 @@ fn Survey.measure_reads(edit self, sample: Sample) {
 
     track.history.skip_to(sample.at, now)
   }
+}
+
+spec fn is_at_reading(track: Track<NoNotes>, earlier: Track<NoNotes>, sample: Sample) -> Bool {
+  track.history.descriptor == earlier.history.descriptor and sample.shows(track.bookmark())
 }
 
 // The names of the report's rows, in order of name.

@@ -8,6 +8,8 @@
 import ./history { Activity, History }
 import ./sample { Bookmark, Descriptor, Reading, Sample }
 
+part proofs/idleness
+
 // An open history, and whatever its follower keeps beside it.
 pub data Track<Notes> { history: History, notes: Notes }
 
@@ -30,17 +32,84 @@ pub fn follow_files<Notes: Copy>(
       and any earlier in old open { track.is_moved(earlier) }
   }
 
-  claim every track in result {
-    any earlier in old open { identical(track, earlier) }
+  claim keeps_order(old open, open) and sets_apart(old open, open, result)
+
+  // A history goes on if any descriptor continues it, unless that one continues another too.
+  claim every earlier in old open {
+    every descriptor, _ in sample.readings {
+      if earlier.goes_on_in(sample, descriptor) {
+        any track in open {
+          track.is_moved(earlier) or track.history.descriptor == descriptor
+        }
+      }
+    }
+  }
+
+  // Every follower finds a read in the same intervals, whatever order it has its tracks in.
+  claim if are_idle_until(old open, sample) { are_idle_in(open, sample) }
+  claim if are_idle_in(open, sample) { are_always_idle_until(old open, sample) }
+
+  if open.all(track => sample.continues(track.history.descriptor, track.history.latest)) {
+    proof idle_in_place(open, sample)
+    return []
+  }
+
+  marks = open.map(track => track.bookmark())
+  successors = sample.successors(marks)
+  proof idle_by_pairing(open, sample, marks, successors)
+  move_or_remove(edit open, successors)
+}
+
+// Returns the tracks that have no successor.
+fn move_or_remove<Notes: Copy>(
+  edit open: List<Track<Notes>>,
+  successors: [Descriptor?],
+) -> List<Track<Notes>> {
+  proved require successors.size == open.size and are_distinct(open)
+  proved require every i in 0..open.size, j in 0..i {
+    successors[i] is none or successors[i] != successors[j]
+  }
+
+  claim are_distinct(open) and keeps_order(old open, open) and sets_apart(old open, open, result)
+  claim every track in open {
+    any i in 0..successors.size {
+      track.is_moved((old open)[i]) and successors[i] == track.history.descriptor
+    }
+  }
+
+  claim every i in 0..successors.size {
+    successors[i] is none or any track in open {
+      track.is_moved((old open)[i]) and successors[i] == track.history.descriptor
+    }
   }
 
   var ended = List<Track<Notes>>()
-  if open.all(track => sample.continues(track.history.descriptor, track.history.latest)) {
-    return ended
-  }
-
-  successors = sample.successors(open.map(track => track.bookmark()))
   for at, successor in reverse successors {
+    invariant at <= open.size and every i in 0..at { identical(open[i], (old open)[i]) }
+    invariant every k in at..open.size {
+      any i in at..successors.size {
+        open[k].is_moved((old open)[i]) and successors[i] == open[k].history.descriptor
+      }
+    }
+
+    invariant every i in at..successors.size {
+      successors[i] is none or any k in at..open.size {
+        open[k].is_moved((old open)[i]) and successors[i] == open[k].history.descriptor
+      }
+    }
+
+    invariant every k in at..open.size, l in k + 1
+      ..open.size, i in 0..successors.size, j in 0..successors.size {
+        if successors[i] == open[k].history.descriptor
+            and successors[j] == open[l].history.descriptor {
+          i < j
+        }
+      }
+
+    invariant every gone in ended {
+      any i in at..successors.size { successors[i] is none and identical(gone, (old open)[i]) }
+    }
+
     if successor is some(descriptor) {
       open[at].history.move_to(descriptor)
     } else {
@@ -74,6 +143,12 @@ pub fn continue_histories<Notes: Copy>(
 
 // Comes after `continue_histories`. Only the scores need stays, so only the analysis calls this.
 pub fn follow_stays<Notes: Copy>(edit open: [Track<Notes>], interval: [Activity]) {
+  require interval.size == open.size
+  claim every i in 0..open.size {
+    open[i].is_moved((old open)[i])
+      and open[i].history.descriptor == (old open)[i].history.descriptor
+  }
+
   read = interval.sum(input => i128(input.read))
   for at, input in interval { open[at].history.follow_stay(input, read - input.read) }
 }
@@ -97,6 +172,9 @@ pub fn new_histories<Notes: Copy>(open: [Track<Notes>], sample: Sample) -> List<
 
   continued = Set.of(open.map(track => track.history.descriptor))
   for descriptor, reading in sample.readings {
+    invariant begun.all_distinct(history => history.descriptor)
+    invariant every history in begun { not _rest.has(history.descriptor) }
+
     if not continued.has(descriptor) { begun.push(History.new(descriptor, sample.at, reading)) }
   }
 
@@ -124,6 +202,44 @@ pub spec fn are_idle_until<Notes: Copy>(tracks: [Track<Notes>], sample: Sample) 
   any previous: Sample { are_at(tracks, previous) and sample.is_idle_since(previous) }
 }
 
+// The same, whichever sample they're at.
+pub spec fn are_always_idle_until<Notes: Copy>(tracks: [Track<Notes>], sample: Sample) -> Bool {
+  every previous: Sample {
+    if are_at(tracks, previous) { sample.is_idle_since(previous) }
+  }
+}
+
+// Whether the sample shows each at the position that it has.
+pub spec fn are_idle_in<Notes: Copy>(tracks: [Track<Notes>], sample: Sample) -> Bool {
+  every track in tracks {
+    sample.readings.get(track.history.descriptor)?.position == track.history.latest.position
+  }
+}
+
+// Whether any two that are kept were two of the earlier tracks, in the same order.
+pub spec fn keeps_order<Notes: Copy>(earlier: [Track<Notes>], kept: [Track<Notes>]) -> Bool {
+  every k in 0..kept.size, l in k + 1..kept.size {
+    any i in 0..earlier.size, j in i + 1..earlier.size {
+      kept[k].is_moved(earlier[i]) and kept[l].is_moved(earlier[j])
+    }
+  }
+}
+
+// Whether each that has ended is one of the earlier tracks, and not one that's kept.
+pub spec fn sets_apart<Notes: Copy>(
+  earlier: [Track<Notes>],
+  kept: [Track<Notes>],
+  ended: [Track<Notes>],
+) -> Bool {
+  every gone in ended {
+    any i in 0..earlier.size {
+      identical(gone, earlier[i]) and every track in kept {
+        any j in 0..earlier.size { j != i and track.is_moved(earlier[j]) }
+      }
+    }
+  }
+}
+
 // Whether it's made from the sample, and from nothing that came before.
 pub spec fn begins_in(history: History, sample: Sample) -> Bool {
   sample.readings.get(history.descriptor) is some(now)
@@ -137,10 +253,6 @@ pub spec fn Track.goes_on_in(self, sample: Sample, descriptor: Descriptor) -> Bo
     and now.file == latest.file
     and now.size >= latest.size
     and now.position >= latest.position
-}
-
-pub spec fn Track.is_idle_in(self, sample: Sample) -> Bool {
-  sample.readings.get(@history.descriptor)?.position == @history.latest.position
 }
 
 // Whether the activity is the change in this track's file, up to the sample.
