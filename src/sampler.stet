@@ -3,39 +3,44 @@
 // it. Passes are repeated until two agree, since what they show then all held at one moment.
 import glob
 import io
-import printf
 import ./backlog { Bytes }
 import ./procfs { Access, Process, is_made_up }
 import ./sample { Descriptor, FileId, Reading, Sample }
+import ./warnings { Warnings }
 
 // Files that are always changing never let two passes agree.
 const max_repeated_passes = 3
 
 type Readings = Map<Descriptor, Reading>
+type Views = Map<Descriptor, View>
 type Problems = Map<Descriptor, io.Error>
 
 // One descriptor on a regular file.
 data View { reading: Reading, access: Access }
 
-data Look {
+// Readings that two passes agree on, at a time between those passes.
+data Settled {
   at: MonotonicTime,
   readings: Readings,
-  is_blurred: Bool,
+  is_blurred: Bool,  // no two passes agreed, so these are the best of the last two
+}
+
+data Look {
+  inputs: Settled,         // a reading for each descriptor, though several may be on one file
   read_only: Set<FileId>,  // the files that have a descriptor that only reads
-  left_out: List<Text>,    // the names that no pattern matches, which no earlier sample found
+  unmatched: List<Text>,   // the names that are due a warning, since no pattern matches them
 }
 
 pub type Sampler {
   process: Process,
   patterns: List<Text>,
   began: MonotonicTime,
-  // The last look at each of the inputs' descriptors. An input keeps its name for as long as its
-  // history lasts. Any other file's is looked up each time, since it may come to match a pattern.
-  known: Readings = Map(),
-  listed: Readings = Map(),        // the last sample's readings, one for each file
+  warnings: Warnings = Warnings.new(),
+  // The inputs as they last were. The look has every descriptor of each file, and the sample just
+  // one for each.
+  last_look: Readings = Map(),
+  last_sample: Readings = Map(),
   read_only: Set<FileId> = Set(),  // as of the last look
-  warned: Set<Descriptor> = Set(),
-  left_out: Set<Text> = Set(),  // the names that have had their warning
 }
 
 pub fn Sampler.new(process: Process, take patterns: List<Text>) -> Sampler {
@@ -53,32 +58,19 @@ pub fn Sampler.sample(edit self) -> Sample? {
     }
 
     process = try @process.find_again()
-    if process == @process
-        and look is some(Look { at, readings, is_blurred, read_only, left_out }) {
-      @warn(problems, left_out)
-      @listed = one_per_file(readings, @listed)
-      (@known, @read_only) = (readings, read_only)
-      return Sample { at: at - @began, readings: @listed, is_blurred }
+    if process == @process and look is some(Look { inputs, read_only, unmatched }) {
+      for descriptor, problem in problems { @warnings.warn_of_problem(descriptor, problem) }
+      for name in unmatched { @warnings.warn_of_unmatched(name) }
+      @last_sample = one_per_file(inputs.readings, @last_sample)
+      (@last_look, @read_only) = (inputs.readings, read_only)
+      return Sample {
+        at: inputs.at - @began,
+        readings: @last_sample,
+        is_blurred: inputs.is_blurred,
+      }
     }
 
     @process = process
-  }
-}
-
-fn Sampler.warn(edit self, problems: Problems, left_out: [Text]) {
-  for descriptor, problem in problems {
-    if not @warned.has(descriptor) {
-      Log.line("unserved: leaving out descriptor {descriptor}: {problem}")
-      @warned.add(descriptor)
-    }
-  }
-
-  for name in left_out {
-    if not @left_out.has(name) {
-      // The log would quote the name, or cut a long one short.
-      io.print_error("unserved: --only leaves out {printf.replace_control_chars(name)}")
-      @left_out.add(name)
-    }
   }
 }
 
@@ -86,8 +78,8 @@ fn Sampler.warn(edit self, problems: Problems, left_out: [Text]) {
 // history, or let a writer stand in for it. So it takes two looks to find that one has gone.
 fn Sampler.look_for_all(self, edit problems: Problems) -> Look {
   first = @look(edit problems)
-  found = Set.of(first.readings.map((_, reading) => reading.file))
-  has_all = @listed.all((_, input) => {
+  found = Set.of(first.inputs.readings.map((_, reading) => reading.file))
+  has_all = @last_sample.all((_, input) => {
     found.has(input.file) and (first.read_only.has(input.file) or not @read_only.has(input.file))
   })
 
@@ -98,50 +90,46 @@ fn Sampler.look(self, edit problems: Problems) -> Look {
   // No failure on a single descriptor ends the watch.
   claim if Process.descriptors returned _ { succeeds }
 
-  var views = Map<Descriptor, View>(), read_only = Set<FileId>()
+  var views = Views(), read_only = Set<FileId>()
   for fd in @process.descriptors() {
     view = @try_to_examine(fd, edit problems) else continue
     if view.access is :read_only { read_only.add(view.reading.file) }
     views[fd] = view
   }
 
-  var inputs = Readings()
-  for fd, view in views {
-    if is_input(view, read_only, @patterns) { inputs[fd] = view.reading }
-  }
+  inputs = @settle_those(views, edit problems, view => is_input(view, read_only, @patterns))
 
-  (at, readings, is_blurred) = settle(inputs, (fd, _) => {
-    view = try @try_to_examine(fd, edit problems)
-    if is_input(view, read_only, @patterns) { view.reading } else { none }
+  // These are settled apart from the inputs, so that they can't blur a sample.
+  others = @settle_those(views, edit problems, view => {
+    is_unmatched(view, @patterns) and not @warnings.has_named(view.reading.name)
   })
 
-  left_out = @newly_left_out(views, readings, edit problems)
-  Look { at, readings, is_blurred, read_only, left_out }
+  Look { unmatched: names_apart_from(others.readings, inputs.readings), inputs, read_only }
 }
 
-// The names of the files that would be inputs if there were no patterns, and have had no warning.
-// They're settled as an input's are, but apart from those, so that they can't blur a sample.
-fn Sampler.newly_left_out(
+// Passes over the descriptors that are wanted again, until they're settled. The views are the first
+// pass.
+fn Sampler.settle_those(
   self,
-  views: Map<Descriptor, View>,
-  inputs: Readings,
+  views: Views,
   edit problems: Problems,
-) -> List<Text> {
-  var found = Readings()
+  is_wanted: fn(View) -> Bool,
+) -> Settled {
+  var first = Readings()
   for fd, view in views {
-    if is_unmatched(view, @patterns) and not @left_out.has(view.reading.name) {
-      found[fd] = view.reading
-    }
+    if is_wanted(view) { first[fd] = view.reading }
   }
 
-  (_, settled, _) = settle(found, (fd, _) => {
+  settle(first, fd => {
     view = try @try_to_examine(fd, edit problems)
-    if is_unmatched(view, @patterns) { view.reading } else { none }
+    if is_wanted(view) { view.reading } else { none }
   })
+}
 
-  // A file may be an input by another of its names.
-  settled.filter_map((_, reading) => {
-    if inputs.any((_, input) => input.file == reading.file) { none } else { copy reading.name }
+// A file that no pattern matches may still be an input, by another of its names.
+fn names_apart_from(others: Readings, inputs: Readings) -> List<Text> {
+  others.filter_map((_, other) => {
+    if inputs.any((_, input) => input.file == other.file) { none } else { copy other.name }
   })
 }
 
@@ -175,10 +163,15 @@ fn Sampler.examine(self, descriptor: Descriptor) -> View? {
   View { reading, access: info.access }
 }
 
-// The name of the history that the reading continues, on this descriptor or another.
+// The name of the history that the reading continues, on this descriptor or another. So an input
+// keeps its name while its history lasts. Any other file's is looked up each time, since it may
+// come to match a pattern.
 fn Sampler.earlier_name(self, descriptor: Descriptor, reading: Reading) -> Text? {
-  if @known.get(descriptor) is some(earlier) and reading.continues(earlier) { return earlier.name }
-  for _, earlier in @listed {
+  if @last_look.get(descriptor) is some(earlier) and reading.continues(earlier) {
+    return earlier.name
+  }
+
+  for _, earlier in @last_sample {
     if reading.continues(earlier) { return earlier.name }
   }
 
@@ -207,24 +200,24 @@ fn has_match(name: Str, patterns: [Text]) -> Bool {
   })
 }
 
-// Returns a time between the last two passes, the readings then, and whether the passes differed.
-// A descriptor that moves to another file meanwhile is left out.
-fn settle(
-  take first: Readings,
-  look_again: fn(Descriptor, Reading) -> Reading?,
-) -> (MonotonicTime, Readings, Bool) {
+// Repeats the first pass until two agree. A descriptor that moves to another file meanwhile is left
+// out.
+fn settle(take first: Readings, look_again: fn(Descriptor) -> Reading?) -> Settled {
   var earlier = first, passes = 0
   loop {
     at = Clock.monotonic()
     var later = Readings()
     for descriptor, reading in earlier {
-      again = look_again(descriptor, reading) else continue
+      again = look_again(descriptor) else continue
       if again.file == reading.file { later[descriptor] = again }
     }
 
     passes += 1
-    if later == earlier { return (at, later, false) }
-    if passes == max_repeated_passes { return (at, reconcile(earlier, later), true) }
+    if later == earlier { return Settled { at, readings: later, is_blurred: false } }
+    if passes == max_repeated_passes {
+      return Settled { at, readings: reconcile(earlier, later), is_blurred: true }
+    }
+
     earlier = later
   }
 }

@@ -172,16 +172,18 @@ test "a process is sampled until its last thread ends, whichever that is" {
 
 test "a pass that shows a read, but not what came before it, is repeated" {
   missed = each(reading(0, 50), reading(10, 20))
-  (_, readings, is_blurred) =
-    settle(Map.of_pairs([(3, missed), (4, reading(10, 50))]), (_, _) => reading(10, 50))
+  Settled { readings, is_blurred, .. } =
+    settle(Map.of_pairs([(3, missed), (4, reading(10, 50))]), _ => reading(10, 50))
   expect readings.values() == [reading(10, 50), reading(10, 50)] and not is_blurred
 }
 
 test "a collector that keeps up but never holds still has nothing unread" {
   first: Readings = Map.of_pairs([(3, reading(0, 0)), (4, reading(0, 0))])
-  (_, readings, is_blurred) = settle(first, (descriptor, earlier) => {
+  var position = 0
+  Settled { readings, is_blurred, .. } = settle(first, descriptor => {
     if descriptor == 4 { return none }
-    reading(earlier.position + 10, earlier.position + 5)
+    position += 10
+    reading(position, position - 5)
   })
 
   expect readings == Map.of_pairs([(3, reading(20, 20))]) and is_blurred
@@ -189,8 +191,12 @@ test "a collector that keeps up but never holds still has nothing unread" {
 
 test "a blurred sample leaves out a name that its last two passes disagree on" {
   first: Readings = Map.of_pairs([(3, reading(0, 0))])
-  (_, readings, is_blurred) =
-    settle(first, (_, earlier) => Reading { ..earlier, name: earlier.name + "a" })
+  var name = "a"
+  Settled { readings, is_blurred, .. } = settle(first, _ => {
+    name += "a"
+    reading(0, 0, name: name)
+  })
+
   expect readings.is_empty() and is_blurred
 }
 
@@ -198,7 +204,7 @@ test "a descriptor that moves to another file between passes is left out of that
   var sampler = start()
   inputs = (sampler.sample() else panic("it's running")).readings
   open_as(3, "log")
-  (_, readings, _) = settle(inputs, (fd, _) => {
+  Settled { readings, .. } = settle(inputs, fd => {
     view = sampler.examine(fd) catch _ { panic("it's there") }
     view?.reading
   })
