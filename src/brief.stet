@@ -1,8 +1,10 @@
-// Sums up an analysis in one line. The figures come from the functions that the report uses.
+// Sums up an analysis in one line. It has the same verdicts as the report.
 import ./analysis { Analysis }
 import ./habits { Habit, Scores }
-import ./report { Fairness, seconds }
+import ./names { Folder }
 import ./rows { Row }
+import ./verdicts { Fairness, fairness, is_poor_fit, percent }
+import ./wording { listed, seconds }
 
 spec fn has_no_controls(text: [u8]) -> Bool {
   every byte in text { byte >= ' ' }
@@ -16,7 +18,7 @@ pub fn render(analysis: Analysis) -> Text {
   rows = analysis.rows()
   if rows.is_empty() { return "no inputs\n" }
 
-  Fairness { fair_wait, late, stall } = report.fairness(analysis, rows)
+  Fairness { fair_wait, late, stall } = fairness(analysis, rows)
   ending = if stall is some(long) { "; read nothing for {seconds(long.length)}" } else { "" }
   waited = longest_wait(rows, analysis.unscored)
   "{best_fit(analysis.scores)}; {waited}; fair turns {seconds(fair_wait)}; "
@@ -35,8 +37,8 @@ fn best_fit(scores: Scores) -> Text {
   if scores.telling == 0 { return "all habits are tied" }
 
   best = scores.best()
-  share = report.percent(scores, best[0])
-  "{named(best)} ({share}%{if report.is_poor_fit(share) { ", poor fit" } else { "" }})"
+  share = percent(scores, best[0])
+  "{named(best)} ({share}%{if is_poor_fit(share) { ", poor fit" } else { "" }})"
 }
 
 fn named(best: [Habit]) -> Text {
@@ -44,7 +46,7 @@ fn named(best: [Habit]) -> Text {
   claim every habit in best { result.contains(habit.title) }
   claim if best.size > 1 { result.starts_with("a tie between ") }
 
-  if best is [only] { only.title } else { "a tie between {report.listed(best)}" }
+  if best is [only] { only.title } else { "a tie between {listed(best)}" }
 }
 
 // An input that isn't scored may just be open, and would have the longest wait of every night.
@@ -55,6 +57,6 @@ fn longest_wait(rows: [Row], unscored: Set<Text>) -> Text {
   row = waited.max_by(input => (not unscored.has(input.name), input.longest_wait))
     else return "no input waited"
 
-  folder = report.shared_folder(rows.map(other => copy other.name))
-  "{report.shown_name(row, folder)} waited {seconds(row.longest_wait)}"
+  folder = Folder.shared_by(rows.map(other => copy other.name))
+  "{folder.shown_name(row.name)} waited {seconds(row.longest_wait)}"
 }

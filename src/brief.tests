@@ -1,6 +1,7 @@
 import random
 import ./fair { TurnSize }
 import ./habits { Habit }
+import ./report
 import ./sample { Sample }
 import ./script { analyzed, reading, renamed, scripted, with_settings }
 import ./telescope { each_night_of_cuts, samples_of }

@@ -91,8 +91,6 @@ test "those left waiting are named from the longest wait down" {
   expect report_of(scripted([200, 10, 10], script)).ends_with("far longer: c.dat, b.dat\n")
 }
 
-test "a time is never rounded up" { expect seconds(1s + 999us) == "1.000s" }
-
 test "the watch is timed from its first sample" {
   var samples = scripted([20], "a10 a10")
   for edit sample in samples { sample.at += 1h }
@@ -111,13 +109,6 @@ test "a file's name can't move the cursor" {
   expect not report_of(renamed(samples, names)).contains("\u{1b}")
 }
 
-test shared_folder {
-  ["/data/a/x", "/data/ab/y"] => "/data/"
-  ["/data/x"]                 => "/data/"
-  ["/x", "/data/y"]           => "/"
-  ["/x", "y"]                 => ""
-}
-
 test "the best fit names the tied habits and no others" {
   best = Habit.all.filter(_ => each(true, false))
   if best.is_empty() { return }
@@ -128,8 +119,6 @@ test "the best fit names the tied habits and no others" {
 
   expect line.contains("a tie") == (best.size > 1) and line.lines().size == 1
 }
-
-expect listed([:turns, :first, :last]) == "taking turns, favoring the first and favoring the last"
 
 test "a truncation that the collector hasn't noticed is pointed out" {
   var samples = samples_of(:first, [:write(0, 10), :read_and_sample])
@@ -670,15 +659,6 @@ test "four idle intervals aren't worth a line" {
     Left waiting far longer: nobody
 
     """
-}
-
-test "a stall is long once it's past both of its lines" {
-  expect not is_long_stall(5s, fair_wait: 10s, elapsed: 20s, intervals: 20)
-  expect is_long_stall(5s + 1us, fair_wait: 10s, elapsed: 20s, intervals: 20)
-
-  // An average interval needn't be a whole number of microseconds.
-  expect not is_long_stall(4s + 1us, fair_wait: 0s, elapsed: 8s + 2us, intervals: 8)
-  expect is_long_stall(4s + 2us, fair_wait: 0s, elapsed: 8s + 2us, intervals: 8)
 }
 
 test "the earliest of equal stalls is named, without an input that was cut during it" {

@@ -1,33 +1,30 @@
 // Words one input's waits for a person.
-import printf
 import unicode
-import ./report { seconds, shared_folder }
+import ./names { Folder }
 import ./waits { Explanation, RowNumber, Wait }
+import ./wording { seconds }
 
 // The row that has this path, or else each that the report shows with this name.
 pub fn rows_called(input: Str, names: [Text]) -> List<RowNumber> {
   if names.find_where(name => name == input) is some(row) { return [row] }
 
+  folder = Folder.shared_by(names)
   var rows = List<RowNumber>()
-  for row, name in short_names(names) {
+  for row, name in names {
     // A table leaves out some invisible marks, which the report's other lines replace.
-    in_table = unicode.format_table([[name]], [])
-    if in_table == "{input}\n" or printf.replace_control_chars(name) == input { rows.push(row) }
+    in_table = unicode.format_table([[folder.short_name(name)]], [])
+    if in_table == "{input}\n" or folder.shown_name(name) == input { rows.push(row) }
   }
 
   rows
 }
 
-fn short_names(names: [Text]) -> List<Text> {
-  folder = shared_folder(names)
-  names.map(name => copy name.trim_prefix(folder))
-}
-
 // Passes on the text in pieces, since --top can ask for millions of lines.
 pub fn render<E>(explanation: Explanation, add: fn(Str) fails E) {
   Explanation { row, elapsed, count, total, listed, meanwhile, .. } = explanation
-  names = short_names(explanation.names)
-  name = printf.replace_control_chars(names[row])
+  folder = Folder.shared_by(explanation.names)
+  names = explanation.names.map(path => folder.short_name(path))
+  name = folder.shown_name(explanation.names[row])
   if count == 0 {
     add("{name} never waited in {seconds(elapsed)}.\n")
     return
