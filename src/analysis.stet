@@ -16,7 +16,7 @@ pub type Analysis {
   pub readonly scores: Scores = Scores.new(),
   pub readonly stalls: Stalls = Stalls.new(),
   times: List<Duration> = [],  // of each sample
-  open: List<Track<Replayed>> = [],
+  pub readonly open: List<Track<Replayed>> = [],
   totals: Totals = Totals.new(),
 }
   claim replay.are_in_order(@open)

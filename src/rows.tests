@@ -1,0 +1,102 @@
+// How histories add up to rows.
+import random
+import ./analysis { Analysis }
+import ./habits { Habit }
+import ./sample { Sample }
+import ./script { analyzed, reading, renamed, scripted }
+import ./telescope { random_events_with_cuts, samples_of }
+
+// Cuts.
+
+// The row for samples of one input, a second apart, as (inode, position, size).
+fn one_row(views: [(Int, Int, Int)]) -> Row {
+  var samples = List<Sample>()
+  for second, (inode, position, size) in views {
+    now = reading(position, size, inode)
+    samples.push(Sample { at: second * 1s, readings: Map.of_pairs([(3, now)]) })
+  }
+
+  [row] = analyzed(samples).rows() else panic("there's one name")
+  row
+}
+
+test "a wait doesn't reach across a truncation" {
+  cut = one_row([(1, 0, 50), (1, 0, 50), (1, 0, 50), (1, 0, 20), (1, 0, 20), (1, 20, 20)])
+  expect cut.longest_wait == 2s and cut.longest_lag == 2s
+  expect cut.histories == 2 and cut.read == 20 and cut.unread == 50
+}
+
+test "a truncation and the rewind that follows it make one new history" {
+  cut = one_row([(1, 50, 50), (1, 50, 0), (1, 50, 9), (1, 0, 9), (1, 9, 9)])
+  expect cut.histories == 2 and cut.read == 9 and cut.longest_wait == 0s
+  expect not cut.latest.is_past_end()
+  expect one_row([(1, 50, 50), (1, 50, 0)]).latest.is_past_end()
+}
+
+test "each truncation starts a history, though the collector never goes back" {
+  cut = one_row([(1, 50, 50), (1, 50, 0), (1, 50, 30), (1, 50, 0), (1, 50, 30), (1, 50, 0)])
+  expect cut.histories == 4
+}
+
+test "the jump to a replacement file isn't a read" {
+  replaced = one_row([(1, 0, 10), (1, 10, 10), (2, 70, 80), (2, 75, 80)])
+  expect replaced.histories == 2 and replaced.read == 15
+}
+
+test "a closed input keeps its totals, and stops waiting" {
+  var samples = samples_of(:first, [:write(0, 40), :sample, :sample, :sample])
+  for at in 3..samples.size { _ = samples[at].readings.swap_remove(3) }
+  closed = analyzed(samples).rows()[0]
+  expect closed.name == "/data/0" and closed.longest_wait == 1s and closed.unread == 40
+}
+
+test "a rewind counts bytes once, though another file with its name comes and goes meanwhile" {
+  samples = renamed(scripted([50, 7], "b- a10 a=50 b>4 b-"), ["rotated", "rotated"])
+  expect analyzed(samples[1..]).rows().map(row => row.unread) == [57]
+}
+
+// Changes of descriptor.
+
+// The rows by name, without their descriptors and their fair figures.
+fn real_figures(samples: [Sample]) -> List<Row> {
+  analyzed(samples).rows().sorted_by(row => row.name[..]).map(row => {
+    Row { ..row, descriptor: 0, longest_fair_wait: 0s, longest_fair_lag: 0s }
+  })
+}
+
+test "no choice of descriptors changes a real wait, lag or byte count" (habit: Habit, seed: Int) {
+  samples = samples_of(habit, random_events_with_cuts(seed))
+  var moved = copy samples, rng = random.new(seed), descriptors: List<Int> = [3, 4, 5, 6, 7, 8]
+  for edit sample in moved {
+    if rng.below(2) == 0 { rng.shuffle(edit descriptors) }
+    sample.readings =
+      Map.of(sample.readings.entry_list(), entry => { (descriptors[entry.key - 3], entry.value) })
+  }
+
+  expect real_figures(moved) == real_figures(samples)
+}
+
+test "a file that a trace lists twice has two histories, however its descriptors change" {
+  (later, read, turn) = each(([(3, 10), (2, 20)], 20, 20), ([(6, 10), (5, 30)], 30, 10))
+  var samples = List<Sample>()
+  for views in [[(4, 0), (3, 10)], later] {
+    readings: Map<Descriptor, Reading> =
+      Map.of(views, ((descriptor, position)) => { (descriptor, reading(position, 50)) })
+
+    samples.push(Sample { at: samples.size * 1s, readings })
+  }
+
+  analysis = analyzed(samples)
+  [row] = analysis.rows() else panic("there's one name")
+  expect row.histories == 2 and row.read == read and analysis.replay.turn == turn
+}
+
+test "rows are in order of their latest descriptor, and then of name" {
+  var analysis = Analysis.new(turn: none)
+  for second, (descriptor, name) in [(9, "c"), (5, "a"), (4, "d"), (4, "b"), (3, "c")] {
+    now = reading(0, 0, inode: second, name: name)
+    analysis.add(Sample { at: second * 1s, readings: Map.of_pairs([(descriptor, now)]) })
+  }
+
+  expect analysis.rows().map(row => "{row.descriptor}{row.name}") == ["3c", "4b", "4d", "5a"]
+}
