@@ -2,7 +2,7 @@
 import ./analysis { Analysis }
 import ./habits { Habit }
 import ./sample { Reading }
-import ./script { analyzed, renamed, scripted, with_settings }
+import ./script { analyzed, renamed, report_of, scripted, with_settings }
 import ./telescope { Chunk, Event, InputNumber, Telescope }
 import ./telescope { each_night_of_cuts, random_events_with_moves, samples_of }
 
@@ -97,6 +97,37 @@ test "a fair turn has an end, even if every real read emptied its file" {
   expect analysis.replay.turn == 10 and analysis.rows()[0].longest_fair_wait <= 1s
 }
 
+test "one large early read doesn't set the size of a turn" {
+  script = "a500 a+10,b+200 " + "a10,a+10 ".repeat(11) + "a10,a+20 a10"
+  expect report_of(scripted([500, 0], script)) == """
+    2 inputs in /n/, 16 samples over 15.000s
+
+    Best fit: a tie between draining one file and favoring the first
+
+    habit                 explains  of  share
+    draining one file           13  13   100%
+    favoring the first          13  13   100%
+    taking turns                 1  13     7%
+    favoring the last            0  13     0%
+    favoring the fullest         0  13     0%
+
+    input  fd  read  unread  longest wait  if fair  longest lag  if fair
+    a.dat   3   630      10        0.000s   1.000s       1.000s   7.000s
+    b.dat   4     0     200       13.000s   1.000s      13.000s  13.000s  never read
+
+    Under fair turns of 10 bytes, the longest wait would be 1.000s.
+    Left waiting far longer: b.dat
+
+    """
+}
+
+test "a report that names a size of turn is the report for that size" (habit: Habit, seed: Int) {
+  samples = samples_of(habit, each_night_of_cuts(seed))
+  report = report_of(samples)
+  (_, some(named)) = report.cut_text("Under fair turns of ") else return
+  expect report_of(samples, turn: try named.cut(' ').0.to_int()) == report
+}
+
 // Catching up.
 
 test "fair turns aren't behind on a scored input once the collector has caught up on them all" (
@@ -151,6 +182,77 @@ test "an input's first name says whether the replay waits for it to be read" {
   expect analyzed(samples).open[0].notes.fair.unread() == fairly_unread
 }
 
+test "a file that's never read doesn't clear a starved input" {
+  script = "a10 ".repeat(10) + "b10" + " .".repeat(9)
+  samples = renamed(scripted([100, 10, 30], script), ["/n/a.dat", "/n/b.dat", "/n/flat.fits"])
+  expect report_of(samples) == """
+    3 inputs in /n/, 21 samples over 20.000s
+
+    Best fit: a tie between draining one file, favoring the first and favoring the fullest
+
+    habit                 explains  of  share
+    draining one file           10  10   100%
+    favoring the first          10  10   100%
+    favoring the fullest        10  10   100%
+    taking turns                 1  10    10%
+    favoring the last            0  10     0%
+
+    input      fd  read  unread  longest wait  if fair  longest lag  if fair
+    a.dat       3   100       0        0.000s   2.000s       9.000s  10.000s
+    b.dat       4    10       0       10.000s   1.000s      10.000s   1.000s
+    flat.fits   5     0      30       20.000s   2.000s      20.000s   6.000s  never read, not scored
+
+    Under fair turns of 10 bytes, the longest wait would be 2.000s.
+    Left waiting far longer: flat.fits, b.dat
+    The collector read nothing for 9.000s while flat.fits waited.
+
+    """
+}
+
+test "fair turns don't catch up while an input that has grown is unread" {
+  script = "a10,b+5 a10 a10 a10" + " .".repeat(8)
+  samples = renamed(scripted([40, 5, 30], script), ["/n/a.dat", "/n/b.dat", "/n/flat.fits"])
+  expect report_of(samples) == """
+    3 inputs in /n/, 13 samples over 12.000s
+
+    Best fit: a tie between draining one file, favoring the first and favoring the fullest
+
+    habit                 explains  of  share
+    draining one file            4   4   100%
+    favoring the first           4   4   100%
+    favoring the fullest         4   4   100%
+    taking turns                 1   4    25%
+    favoring the last            0   4     0%
+
+    input      fd  read  unread  longest wait  if fair  longest lag  if fair
+    a.dat       3    40       0        0.000s   8.000s       3.000s  12.000s
+    b.dat       4     0      10       12.000s   1.000s      12.000s   1.000s  never read
+    flat.fits   5     0      30       12.000s   9.000s      12.000s  12.000s  never read, not scored
+
+    Under fair turns of 10 bytes, the longest wait would be 9.000s.
+    Left waiting far longer: nobody
+    The collector read nothing for 8.000s while b.dat, flat.fits waited.
+
+    """
+}
+
+test "fair turns catch up on an input that isn't scored too" {
+  samples = renamed(scripted([0, 5000], "a+10,a10 ".repeat(6)), ["/n/a.dat", "/n/flat.fits"])
+  expect report_of(samples) == """
+    2 inputs in /n/, 7 samples over 6.000s
+
+    Best fit: all habits are tied. No sample shows an input being passed over.
+
+    input      fd  read  unread  longest wait  if fair  longest lag  if fair
+    a.dat       3    60       0        0.000s   0.000s       0.000s   0.000s
+    flat.fits   4     0   5,000        6.000s   0.000s       6.000s   0.000s  never read, not scored
+
+    Under fair turns of 10 bytes, the longest wait would be 0.000s.
+    Left waiting far longer: flat.fits
+
+    """
+}
+
 // Places in the round.
 
 test "fair turns pass nobody over, however files change descriptors" (habit: Habit, seed: Int) {
@@ -203,4 +305,28 @@ test "new files on a descriptor that others have left don't hold up fair turns" 
 test "a file that has moved keeps its place in fair turns when it's truncated" {
   analysis = analyzed(scripted([99, 99], "a>9,a10 a=50 a10"))
   expect analysis.open.map(track => track.notes.fair.position) == [0, 10]
+}
+
+test "a file that moves past another keeps its place in fair turns" {
+  script = "a>4,b>5 a10 a10 a>6,a10 b10 b10"
+  expect report_of(scripted([40, 40], script)[1..]) == """
+    2 inputs in /n/, 6 samples over 5.000s
+
+    Best fit: a tie between taking turns and favoring the first
+
+    habit                 explains  of  share
+    taking turns                 5   5   100%
+    favoring the first           5   5   100%
+    draining one file            3   5    60%
+    favoring the fullest         3   5    60%
+    favoring the last            1   5    20%
+
+    input  fd  read  unread  longest wait  if fair  longest lag  if fair
+    b.dat   5    20      20        3.000s   1.000s       5.000s   5.000s
+    a.dat   6    30      10        2.000s   1.000s       5.000s   5.000s
+
+    Under fair turns of 10 bytes, the longest wait would be 1.000s.
+    Left waiting far longer: nobody
+
+    """
 }

@@ -3,7 +3,7 @@ import random
 import ./analysis { Analysis }
 import ./habits { Habit }
 import ./sample { Sample }
-import ./script { analyzed, reading, renamed, scripted }
+import ./script { analyzed, reading, renamed, report_of, scripted }
 import ./telescope { random_events_with_cuts, samples_of }
 
 // Cuts.
@@ -55,6 +55,63 @@ test "a rewind counts bytes once, though another file with its name comes and go
   expect analyzed(samples[1..]).rows().map(row => row.unread) == [57]
 }
 
+test "bytes that are still there after a rewind or a close are counted once" {
+  script = "a10 a=50,b-,c=5,d*40 a10,b+20,b>7 a10"
+  expect report_of(scripted([50, 100, 70, 30], script)) == """
+    4 inputs in /n/, 5 samples over 4.000s
+
+    Best fit: a tie between draining one file and favoring the first
+
+    habit                 explains  of  share
+    draining one file            3   3   100%
+    favoring the first           3   3   100%
+    taking turns                 2   3    66%
+    favoring the fullest         1   3    33%
+    favoring the last            0   3     0%
+
+    input  fd  read  unread  longest wait  if fair  longest lag  if fair
+    a.dat   3    30      30        0.000s   2.000s       2.000s   2.000s  2 histories
+    c.dat   5     0      75        2.000s   1.000s       2.000s   1.000s  never read, 2 histories
+    d.dat   6     0      70        2.000s   1.000s       2.000s   2.000s  never read, 2 histories
+    b.dat   7     0     120        1.000s   1.000s       1.000s   1.000s  never read, 2 histories
+
+    Under fair turns of 10 bytes, the longest wait would be 2.000s.
+    Left waiting far longer: nobody
+
+    """
+}
+
+test "a truncation that the collector hasn't noticed is pointed out" {
+  var samples = samples_of(:first, [:write(0, 10), :read_and_sample])
+  edit cut = samples[2].readings.get(3) else panic("input 0 is open")
+  cut.size = 0
+  expect report_of(samples).contains("2 histories, positioned past its end\n")
+}
+
+test "the collector goes back in one truncated file, and stays past the end of another" {
+  script = "a20 b30 a/0 a+8,b/5 a=8,b+7 . a8,b+13"
+  expect report_of(scripted([20, 30], script)) == """
+    2 inputs in /n/, 8 samples over 7.000s
+
+    Best fit: a tie between taking turns, draining one file and favoring the first
+
+    habit                 explains  of  share
+    taking turns                 1   1   100%
+    draining one file            1   1   100%
+    favoring the first           1   1   100%
+    favoring the last            0   1     0%
+    favoring the fullest         0   1     0%
+
+    input  fd  read  unread  longest wait  if fair  longest lag  if fair
+    a.dat   3    28       0        1.000s   1.000s       1.000s   1.000s  2 histories
+    b.dat   4    30       0        1.000s   1.000s       1.000s   1.000s  2 histories, positioned past its end
+
+    Under fair turns of 30 bytes, the longest wait would be 1.000s.
+    Left waiting far longer: nobody
+
+    """
+}
+
 // Changes of descriptor.
 
 // The rows by name, without their descriptors and their fair figures.
@@ -99,4 +156,28 @@ test "rows are in order of their latest descriptor, and then of name" {
   }
 
   expect analysis.rows().map(row => "{row.descriptor}{row.name}") == ["3c", "4b", "4d", "5a"]
+}
+
+test "a file that keeps changing descriptors has one wait" {
+  script = "a10,b>5,b+1 a10,b>4,b+1 ".repeat(6)
+  expect report_of(scripted([200, 100], script)) == """
+    2 inputs in /n/, 13 samples over 12.000s
+
+    Best fit: a tie between draining one file and favoring the first
+
+    habit                 explains  of  share
+    draining one file           12  12   100%
+    favoring the first          12  12   100%
+    favoring the fullest        10  12    83%
+    taking turns                 1  12     8%
+    favoring the last            0  12     0%
+
+    input  fd  read  unread  longest wait  if fair  longest lag  if fair
+    a.dat   3   120      80        0.000s   1.000s      12.000s  12.000s
+    b.dat   4     0     112       12.000s   1.000s      12.000s  12.000s  never read
+
+    Under fair turns of 10 bytes, the longest wait would be 1.000s.
+    Left waiting far longer: b.dat
+
+    """
 }

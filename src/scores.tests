@@ -3,7 +3,7 @@ import random
 import ./analysis { Analysis }
 import ./habits { Habit }
 import ./sample { Sample }
-import ./script { analyzed, scripted, with_settings }
+import ./script { analyzed, renamed, report_of, scripted, with_settings }
 import ./telescope { Event, Telescope }
 import ./telescope { each_night_of_cuts, random_events, random_events_with_cuts, samples_of }
 
@@ -101,4 +101,66 @@ test "an interval in which two files cross is evidence whenever the limit shows"
 test "a file that never changes makes no difference to any score" (habit: Habit, seed: Int) {
   samples = samples_of(habit, each_night_of_cuts(seed))
   expect analyzed(with_settings(samples, seed)).scores == analyzed(samples).scores
+}
+
+test "an open settings file counts against no habit" {
+  script = "a4 c10 b+20,c10 b10 b10 c10 b+10,c10 b10 c10"
+  samples = renamed(scripted([9, 0, 60], script), ["/n/settings.ini", "/n/a.dat", "/n/b.dat"])
+  expect report_of(samples[1..]) == """
+    3 inputs in /n/, 9 samples over 8.000s
+
+    Best fit: a tie between taking turns and favoring the first
+
+    habit                 explains  of  share
+    taking turns                 3   3   100%
+    favoring the first           3   3   100%
+    draining one file            0   3     0%
+    favoring the last            0   3     0%
+    favoring the fullest         0   3     0%
+
+    input         fd  read  unread  longest wait  if fair  longest lag  if fair
+    settings.ini   3     0       5        8.000s   0.000s       8.000s   0.000s  never read, not scored
+    a.dat          4    30       0        0.000s   0.000s       1.000s   2.000s
+    b.dat          5    50      10        2.000s   0.000s       8.000s   8.000s
+
+    Under fair turns of 10 bytes, the longest wait would be 0.000s.
+    Left waiting far longer: settings.ini
+
+    """
+}
+
+test "a starved file that never grows is no evidence, but is still named" {
+  script = "a10 a10 b10 b10 a10 a10 b10 b10 a10 a10"
+  expect report_of(scripted([200, 200, 200], script)) == """
+    3 inputs in /n/, 11 samples over 10.000s
+
+    Best fit: taking turns (no input is read twice while another waits)
+
+    habit                 explains  of  share
+    taking turns                10  10   100%
+    favoring the fullest         7  10    70%
+    favoring the first           6  10    60%
+    favoring the last            4  10    40%
+    draining one file            2  10    20%
+
+    input  fd  read  unread  longest wait  if fair  longest lag  if fair
+    a.dat   3    60     140        2.000s   2.000s      10.000s  10.000s
+    b.dat   4    40     160        2.000s   2.000s      10.000s  10.000s
+    c.dat   5     0     200       10.000s   2.000s      10.000s  10.000s  never read, not scored
+
+    Under fair turns of 10 bytes, the longest wait would be 2.000s.
+    Left waiting far longer: c.dat
+
+    """
+}
+
+test "an input is unscored if every history with its name shows the same" {
+  for (script, remarks) in [
+    (". b- b>7", "never read, not scored, 2 histories"),
+    (". b*9", "never read, not scored, 2 histories"),
+    (". b*8", "never read, 2 histories"),
+    (". b- b+1,b>7", "never read, 2 histories"),
+  ] {
+    expect report_of(scripted([0, 9], script)).contains("s  {remarks}\n")
+  }
 }

@@ -1,8 +1,9 @@
-// Samples that are written out by hand, and their analysis.
+// Samples that are written out by hand, with their analysis and their report.
 import random
 import ./analysis { Analysis }
 import ./fair { TurnSize }
 import ./night { Night }
+import ./report
 import ./sample { FileId, Reading, Sample }
 
 pub fn reading(position: Int, size: Int, inode: Int = 1, name: Str = "a") -> Reading {
@@ -97,4 +98,8 @@ pub fn night_of(samples: [Sample]) -> Night {
 
 pub fn analyzed(samples: [Sample], turn: TurnSize? = none) -> Analysis {
   night_of(samples).analysis(turn)
+}
+
+pub fn report_of(samples: [Sample], turn: TurnSize? = none) -> Text {
+  report.render(analyzed(samples, turn))
 }

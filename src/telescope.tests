@@ -204,6 +204,14 @@ pub fn samples_of(habit: Habit, events: [Event]) -> List<Sample> {
   telescope.watch(events)
 }
 
+// The first input keeps growing, while two others have bytes from the start.
+pub fn loaded_night(habit: Habit) -> List<Sample> {
+  var events: List<Event> = [:write(0, 20), :write(1, 30), :write(3, 45), :sample]
+  events.push(:read_and_sample)
+  for _ in 0..12 { events += [:write(0, 10), :read_and_sample] }
+  samples_of(habit, events)
+}
+
 // A longer run than a generated list gives. The seed also chooses the load, and how often the
 // samples fall, from several for each read to one in many turns.
 pub fn random_events(seed: Int) -> List<Event> {
