@@ -23,6 +23,19 @@ fn Sampler.seen(edit self) -> List<Text> {
   sample.readings.map((fd, input) => "{fd} {input.name} {input.position}/{input.size}")
 }
 
+// The next listing of the descriptors shows them as they are now, whatever happens meanwhile.
+fn list_early() {
+  _ = io.list_names("/proc/42/fd")
+  Fs.list.answer_next(Fs.list.calls.last()?.result else panic("it was called"))
+}
+
+type SomeDescriptor = Int where 8 <= it <= 11
+type Position = Int where 0 <= it <= 3
+type Instrument = camera | guider
+type Choice = Int where 0 <= it <= 3
+
+// Which files are inputs.
+
 test "the inputs are the regular files that are only open for reading" {
   var sampler = start()
   expect sampler.seen() == ["3 /data/camera.dat 7/50", "4 /data/guider.dat 0/50"]
@@ -32,6 +45,53 @@ test "patterns choose among the readable files, by name or by path" {
   var sampler = start(["g*.dat", "/*/index.*", "log", "data*"])
   expect sampler.seen() == ["4 /data/guider.dat 0/50", "5 /data/index.db 0/50"]
 }
+
+test "a file that's renamed to match a pattern becomes an input" {
+  var sampler = start(["dome.dat"])
+  expect sampler.seen() == []
+  io.rename("/data/camera.dat", "/data/dome.dat")
+  open_as(3, "dome.dat", position: 7)
+  expect sampler.seen() == ["3 /data/dome.dat 7/50"]
+}
+
+const folder_names: List<Text> = ["sys", "proc", "system", "data"]
+
+test "a file is an input, or has a warning, unless it's under /sys or /proc" (
+  folders: List<Choice>,
+  can_write: Bool,
+  is_examinable: Bool,
+) with Log = FakeLog.new() {
+  pattern = each(none, some("*"), some("*.dat"))
+  start_process()
+  folder = folders.first_items(3).map(at => "/{folder_names[at]}").join("") + "/net"
+  io.make_folders(system.any_path(folder))
+  Fs.files["{folder}/mtu"] = List.filled(4096, u8(0))
+  path = system.any_path("{folder}/mtu")
+  open_path(3, path, if is_examinable { 6 } else { -1 }, if can_write { "02" } else { "0" })
+
+  patterns: List<Text> = if pattern is some(only) { [copy only] } else { [] }
+  var sampler = Sampler.new(Process.find(42) else panic("it's running"), patterns)
+  mentions = sampler.seen().size + Stderr.bytes.utf8_lossy().lines().size + Log.line.calls.size
+  is_made_up = folders.first() is some(0 | 1)
+  is_ignored = can_write and is_examinable and pattern != "*"
+  expect mentions == if is_made_up or is_ignored { 0 } else { 1 }
+}
+
+test "a file that has lost its name is an input, unless it's on the file system of /sys" {
+  var sampler = start()
+  for descriptor in 4..=7 { close(descriptor) }
+
+  // The fake disk is all one file system.
+  is_in_sys = each(false, true)
+  io.make_folders("/sys")
+  if is_in_sys { io.make_folders("/sys/kernel") }
+  for _ in 0..2 { Disk.real_path.answer_next(:failed(:missing)) }
+  seen = sampler.seen()
+  expect seen.size == if is_in_sys { 0 } else { 1 }
+  expect seen.all(line => line.starts_with("3 deleted file with inode "))
+}
+
+// Their names.
 
 test "a renamed file keeps its name until its descriptor moves to another" {
   var sampler = start(["camera.*"])
@@ -45,12 +105,13 @@ test "a renamed file keeps its name until its descriptor moves to another" {
   expect sampler.seen() == ["3 /data/camera.new 9/60"]
 }
 
-test "a file that's renamed to match a pattern becomes an input" {
-  var sampler = start(["dome.dat"])
-  expect sampler.seen() == []
-  io.rename("/data/camera.dat", "/data/dome.dat")
-  open_as(3, "dome.dat", position: 7)
-  expect sampler.seen() == ["3 /data/dome.dat 7/50"]
+test "a renamed file is still an input on another descriptor" {
+  var sampler = start(["camera.dat"])
+  _ = sampler.seen()
+  io.rename("/data/camera.dat", "/data/old")
+  open_as(9, "old", position: 7)
+  close(3)
+  expect sampler.seen() == ["9 /data/camera.dat 7/50"]
 }
 
 test "a file doesn't get the name of one that had its descriptor for a moment" {
@@ -93,6 +154,27 @@ test "an input has its own name from when its history began" (steps: List<Naming
   }
 }
 
+data Move { to: SomeDescriptor, is_renamed: Bool, is_after_listing: Bool }
+
+test "a file that stays open is in every sample, by its first name" (moves: List<Move>) {
+  var sampler = start(["camera.dat"]), descriptor = 3, name = "camera.dat"
+  _ = sampler.seen()
+  for step, move in moves {
+    if move.is_after_listing { list_early() }
+    if move.is_renamed {
+      io.rename("/data/{name}", "/data/old{step}")
+      name = "old{step}"
+    }
+
+    close(descriptor)
+    descriptor = move.to
+    open_as(descriptor, name, position: 7)
+    expect sampler.seen() == ["{descriptor} /data/camera.dat 7/50"]
+  }
+}
+
+// Files with several descriptors, or a new one.
+
 test "a file that's open twice is one input" {
   var sampler = start(["camera.dat"])
   open_as(10, "camera.dat", position: 7)
@@ -100,10 +182,6 @@ test "a file that's open twice is one input" {
   set_position(10, 8)
   expect sampler.seen() == ["3 /data/camera.dat 8/50"]
 }
-
-type SomeDescriptor = Int where 8 <= it <= 11
-type Position = Int where 0 <= it <= 3
-type Instrument = camera | guider
 
 // A descriptor is put at a position in a file, or closed.
 type Change = (SomeDescriptor, (Instrument, Position)?)
@@ -138,37 +216,51 @@ test "an input keeps its descriptor for as long as that's open on it" (changes: 
   }
 }
 
-test "a descriptor that can't be examined is left out, with one warning" with Log = FakeLog.new() {
-  var sampler = start()
-  Fs.denied = ["/proc/42/fdinfo/3"]
-  for _ in 0..2 { expect sampler.seen() == ["4 /data/guider.dat 0/50"] }
-  expect Log.line.calls.size == 1
+test "a file that's reopened just after the descriptors are listed is still in the sample" {
+  var sampler = start(["camera.dat"])
+  _ = sampler.seen()
+  list_early()
+  open_as(9, "camera.dat", position: 7)
+  close(3)
+  expect sampler.seen() == ["9 /data/camera.dat 7/50"]
 }
 
-test "losing access is a failure, unless the process has ended" {
-  var sampler = start()
-  Fs.denied = ["/proc/42/fd"]
-  expect sampler.sample() fails io.Error { reason: :denied, .. }
-  set_status(flags: 4)
-  expect sampler.sample() is none
-}
+// A descriptor is opened on camera.dat, or closed.
+data Opening { position: Position, can_write: Bool }
 
-test "a process is sampled until its last thread ends, whichever that is" {
-  start_process()
-  set_size("camera.dat", 50)
-  open_as(3, "camera.dat", position: 7)
-  var threads: List<Int> = [42, 9, 43, 100]
-  for thread in threads[1..] { start_thread(thread, "camera.dat") }
+test "a writer only counts while its file has no descriptor that only reads" (
+  changes: List<(SomeDescriptor, Opening?)>,
+) {
+  var sampler = start(["camera.dat"]), open = Map<Int, Opening>()
+  close(3)
+  for (descriptor, change) in changes {
+    close(descriptor)
+    _ = open.swap_remove(descriptor)
+    if change is some(opening) {
+      flags = if opening.can_write { "0100002" } else { "0100000" }
+      open_as(descriptor, "camera.dat", opening.position, flags)
+      open[descriptor] = opening
+    }
 
-  var sampler = Sampler.new(Process.find(42) else panic("it's running"), [])
-  is_gone = each(true, false)
-  while not threads.is_empty() {
-    expect sampler.seen() == ["3 /data/camera.dat 7/50"] and Process.find(42) is not none
-    end_thread(threads.remove(each(0..threads.size)), is_gone)
+    has_reader = open.any((_, opening) => not opening.can_write)
+    counted = open.filter((_, opening) => opening.can_write != has_reader)
+    now = (sampler.sample() else panic("it's running")).readings
+    expect now.size <= 1 and now.all((fd, _) => counted.has(fd))
+    expect now.values().first()?.position == counted.map((_, opening) => opening.position).max()
   }
-
-  expect sampler.sample() is none and Process.find(42) is none
 }
+
+test "a writer doesn't stand in for a reader that's reopened during a look" {
+  var sampler = start(["camera.dat"])
+  open_as(10, "camera.dat", position: 50, flags: "0100002")
+  _ = sampler.seen()
+  list_early()
+  open_as(9, "camera.dat", position: 7)
+  close(3)
+  expect sampler.seen() == ["9 /data/camera.dat 7/50"]
+}
+
+// Files that change between passes.
 
 test "a pass that shows a read, but not what came before it, is repeated" {
   missed = each(reading(0, 50), reading(10, 20))
@@ -254,89 +346,19 @@ test "a descriptor that goes stale between passes doesn't end the watch" with Lo
   expect sampler.seen() == ["3 /data/camera.dat 7/50"]
 }
 
-// The next listing of the descriptors shows them as they are now, whatever happens meanwhile.
-fn list_early() {
-  _ = io.list_names("/proc/42/fd")
-  Fs.list.answer_next(Fs.list.calls.last()?.result else panic("it was called"))
-}
+// Warnings.
 
-test "a file that's reopened just after the descriptors are listed is still in the sample" {
-  var sampler = start(["camera.dat"])
-  _ = sampler.seen()
-  list_early()
-  open_as(9, "camera.dat", position: 7)
-  close(3)
-  expect sampler.seen() == ["9 /data/camera.dat 7/50"]
-}
-
-test "a renamed file is still an input on another descriptor" {
-  var sampler = start(["camera.dat"])
-  _ = sampler.seen()
-  io.rename("/data/camera.dat", "/data/old")
-  open_as(9, "old", position: 7)
-  close(3)
-  expect sampler.seen() == ["9 /data/camera.dat 7/50"]
-}
-
-data Move { to: SomeDescriptor, is_renamed: Bool, is_after_listing: Bool }
-
-test "a file that stays open is in every sample, by its first name" (moves: List<Move>) {
-  var sampler = start(["camera.dat"]), descriptor = 3, name = "camera.dat"
-  _ = sampler.seen()
-  for step, move in moves {
-    if move.is_after_listing { list_early() }
-    if move.is_renamed {
-      io.rename("/data/{name}", "/data/old{step}")
-      name = "old{step}"
-    }
-
-    close(descriptor)
-    descriptor = move.to
-    open_as(descriptor, name, position: 7)
-    expect sampler.seen() == ["{descriptor} /data/camera.dat 7/50"]
-  }
-}
-
-// A descriptor is opened on camera.dat, or closed.
-data Opening { position: Position, can_write: Bool }
-
-test "a writer only counts while its file has no descriptor that only reads" (
-  changes: List<(SomeDescriptor, Opening?)>,
-) {
-  var sampler = start(["camera.dat"]), open = Map<Int, Opening>()
-  close(3)
-  for (descriptor, change) in changes {
-    close(descriptor)
-    _ = open.swap_remove(descriptor)
-    if change is some(opening) {
-      flags = if opening.can_write { "0100002" } else { "0100000" }
-      open_as(descriptor, "camera.dat", opening.position, flags)
-      open[descriptor] = opening
-    }
-
-    has_reader = open.any((_, opening) => not opening.can_write)
-    counted = open.filter((_, opening) => opening.can_write != has_reader)
-    now = (sampler.sample() else panic("it's running")).readings
-    expect now.size <= 1 and now.all((fd, _) => counted.has(fd))
-    expect now.values().first()?.position == counted.map((_, opening) => opening.position).max()
-  }
-}
-
-test "a writer doesn't stand in for a reader that's reopened during a look" {
-  var sampler = start(["camera.dat"])
-  open_as(10, "camera.dat", position: 50, flags: "0100002")
-  _ = sampler.seen()
-  list_early()
-  open_as(9, "camera.dat", position: 7)
-  close(3)
-  expect sampler.seen() == ["9 /data/camera.dat 7/50"]
+test "a descriptor that can't be examined is left out, with one warning" with Log = FakeLog.new() {
+  var sampler = start()
+  Fs.denied = ["/proc/42/fdinfo/3"]
+  for _ in 0..2 { expect sampler.seen() == ["4 /data/guider.dat 0/50"] }
+  expect Log.line.calls.size == 1
 }
 
 // The first two are names of one file.
 const file_names: List<Text> = ["a.dat", "a.log", "b.dat", "c.log"]
 const some_patterns: List<Text> = ["*.dat", "/data/?.log", "[ab].dat", "data/*"]
 
-type Choice = Int where 0 <= it <= 3
 data Named { name: Choice, opening: Opening }
 
 test "what would be an input without patterns still is, or is named once" (
@@ -390,39 +412,29 @@ test "a renamed input is only left out once its history ends" {
   expect Stderr.bytes.utf8_lossy() == "unserved: --only leaves out /data/old\n"
 }
 
-const folder_names: List<Text> = ["sys", "proc", "system", "data"]
+// The end of the process.
 
-test "a file is an input, or has a warning, unless it's under /sys or /proc" (
-  folders: List<Choice>,
-  can_write: Bool,
-  is_examinable: Bool,
-) with Log = FakeLog.new() {
-  pattern = each(none, some("*"), some("*.dat"))
-  start_process()
-  folder = folders.first_items(3).map(at => "/{folder_names[at]}").join("") + "/net"
-  io.make_folders(system.any_path(folder))
-  Fs.files["{folder}/mtu"] = List.filled(4096, u8(0))
-  path = system.any_path("{folder}/mtu")
-  open_path(3, path, if is_examinable { 6 } else { -1 }, if can_write { "02" } else { "0" })
-
-  patterns: List<Text> = if pattern is some(only) { [copy only] } else { [] }
-  var sampler = Sampler.new(Process.find(42) else panic("it's running"), patterns)
-  mentions = sampler.seen().size + Stderr.bytes.utf8_lossy().lines().size + Log.line.calls.size
-  is_made_up = folders.first() is some(0 | 1)
-  is_ignored = can_write and is_examinable and pattern != "*"
-  expect mentions == if is_made_up or is_ignored { 0 } else { 1 }
+test "losing access is a failure, unless the process has ended" {
+  var sampler = start()
+  Fs.denied = ["/proc/42/fd"]
+  expect sampler.sample() fails io.Error { reason: :denied, .. }
+  set_status(flags: 4)
+  expect sampler.sample() is none
 }
 
-test "a file that has lost its name is an input, unless it's on the file system of /sys" {
-  var sampler = start()
-  for descriptor in 4..=7 { close(descriptor) }
+test "a process is sampled until its last thread ends, whichever that is" {
+  start_process()
+  set_size("camera.dat", 50)
+  open_as(3, "camera.dat", position: 7)
+  var threads: List<Int> = [42, 9, 43, 100]
+  for thread in threads[1..] { start_thread(thread, "camera.dat") }
 
-  // The fake disk is all one file system.
-  is_in_sys = each(false, true)
-  io.make_folders("/sys")
-  if is_in_sys { io.make_folders("/sys/kernel") }
-  for _ in 0..2 { Disk.real_path.answer_next(:failed(:missing)) }
-  seen = sampler.seen()
-  expect seen.size == if is_in_sys { 0 } else { 1 }
-  expect seen.all(line => line.starts_with("3 deleted file with inode "))
+  var sampler = Sampler.new(Process.find(42) else panic("it's running"), [])
+  is_gone = each(true, false)
+  while not threads.is_empty() {
+    expect sampler.seen() == ["3 /data/camera.dat 7/50"] and Process.find(42) is not none
+    end_thread(threads.remove(each(0..threads.size)), is_gone)
+  }
+
+  expect sampler.sample() is none and Process.find(42) is none
 }
