@@ -9,7 +9,8 @@ import sys
 import tempfile
 
 sys.path.insert(0, os.path.join(os.path.dirname(os.path.abspath(__file__)), "..", "test"))
-from memory import WHOLE_NIGHT, run_within_limit, test_drawn_night, test_starved_night, write_trace
+from memory import WHOLE_NIGHT, run_within_limit, test_drawn_night, test_starved_night
+from traces import write_trace
 
 
 def busy_night():
@@ -25,7 +26,7 @@ def busy_night():
 
 
 def test_busy_night():
-    write_trace(busy_night(), random.Random(0))
+    write_trace(busy_night(), rng=random.Random(0))
     assert "Under fair turns of 8 bytes" in run_within_limit(WHOLE_NIGHT, "report", "night.trace")
 
 
@@ -43,7 +44,7 @@ def drawn_busy_night(rng, never_read):
 
 def test_drawn_busy_night(never_read):
     rng = random.Random(never_read)
-    write_trace(drawn_busy_night(rng, never_read), rng)
+    write_trace(drawn_busy_night(rng, never_read), rng=rng)
     for turn in [[], ["--turn", str(rng.randint(1, 64))]]:
         run_within_limit(WHOLE_NIGHT, "report", "night.trace", *turn)
 

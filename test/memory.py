@@ -4,26 +4,14 @@
 Twelve hours of 48 inputs may take 500 MB, so one may take a twelfth of that. slow/whole_nights.py
 runs all twelve.
 """
-import json
 import os
 import random
 import subprocess
 
+from traces import write_trace
+
 PROGRAM = os.environ["PROGRAM"]
 WHOLE_NIGHT = 4_320_000  # samples
-
-
-def write_trace(changes, rng):
-    """Takes each sample's changes. The samples are 10ms apart on average, but uneven."""
-    opened = [
-        {"fd": 3 + n, "name": f"/n/{n}", "device": 1, "inode": n, "position": 0, "size": 0}
-        for n in range(48)
-    ]
-    with open("night.trace", "w") as trace:
-        print(json.dumps({"at": 0, "opened": opened}), file=trace)
-        for step, moved in enumerate(changes, start=1):
-            at = step * 10_000 + rng.randrange(-2000, 2000)
-            print(f'{{"at":{at},"moved":{moved}}}', file=trace)
 
 
 def run_within_limit(samples, *arguments):
@@ -46,7 +34,7 @@ def starved_night(samples):
 
 
 def test_starved_night(samples):
-    write_trace(starved_night(samples), random.Random(0))
+    write_trace(starved_night(samples), rng=random.Random(0))
     report = run_within_limit(samples, "report", "night.trace")
     assert report.splitlines()[-1].count(", ") == 35, report
 
@@ -86,7 +74,7 @@ def drawn_night(samples, rng, takes_turns):
 
 def test_drawn_night(samples, seed):
     rng = random.Random(seed)
-    write_trace(drawn_night(samples, rng, takes_turns=seed % 2 == 1), rng)
+    write_trace(drawn_night(samples, rng, takes_turns=seed % 2 == 1), rng=rng)
     report = run_within_limit(samples, "report", "night.trace")
     assert report.startswith(f"48 inputs in /n/, {samples + 1:,} samples "), report
     assert run_within_limit(samples, "why", "night.trace", "47").startswith("47 waited ")

@@ -3,10 +3,11 @@
 
 An argument sets the trace's length in hours. A whole night is 12.
 """
-import json
 import os
 import subprocess
 import sys
+
+from traces import write_trace
 
 PROGRAM = os.environ["PROGRAM"]
 
@@ -15,27 +16,22 @@ def run(*arguments):
     return subprocess.run([PROGRAM, *arguments], capture_output=True, text=True, check=True).stdout
 
 
-def test_long_trace(hours):
+def one_starved(samples):
     """The collector keeps up with 47 instruments, and never gets to the last, which keeps growing."""
-    samples = round(hours * 360_000)
     sizes = [0] * 48
-    with open("night.trace", "w") as trace:
-        opened = [
-            {"fd": 3 + n, "name": f"/data/{n}", "device": 1, "inode": n, "position": 0, "size": 0}
-            for n in range(48)
+    for step in range(1, samples + 1):
+        served, written = (step - 1) % 47, step % 47
+        sizes[written] += 512
+        yield [
+            [3 + served, sizes[served], sizes[served]],
+            [3 + written, sizes[written] - 512, sizes[written]],
+            [50, 0, step],
         ]
-        print(json.dumps({"at": 0, "opened": opened}), file=trace)
-        for step in range(1, samples + 1):
-            served, written = (step - 1) % 47, step % 47
-            sizes[written] += 512
-            position = sizes[served]
-            moved = [
-                [3 + served, position, position],
-                [3 + written, sizes[written] - 512, sizes[written]],
-                [50, 0, step],
-            ]
-            print(f'{{"at":{step * 10_000},"moved":{moved}}}', file=trace)
 
+
+def test_long_trace(hours):
+    samples = round(hours * 360_000)
+    write_trace(one_starved(samples))
     report = run("report", "night.trace")
     [starved] = [line.split() for line in report.splitlines() if line.startswith("47 ")]
     assert starved[4] == f"{(samples - 1) / 100:.3f}s", report
@@ -55,53 +51,44 @@ def test_long_trace(hours):
     assert why.count(" 2%\n") == 47, why
 
     part = run("report", "night.trace", "--from", "10m", "--to", "20m")
-    assert part.startswith("48 inputs in /data/, 60,001 samples over 600.000s\n"), part
+    assert part.startswith("48 inputs in /n/, 60,001 samples over 600.000s\n"), part
+
+
+def many_waits(samples, size):
+    """The last input is read in every other interval, and the rest take turns in between."""
+    positions = [0] * 48
+    for step in range(samples):
+        served = 47 if step % 2 else step // 2 % 47
+        positions[served] += 512
+        yield [[3 + served, positions[served], size]]
 
 
 def test_many_waits(hours):
-    """One input is read in every other interval, and all its waits are listed."""
     samples = round(hours * 180_000) * 2
-    size, positions = 512 * samples, [0] * 48
-    with open("night.trace", "w") as trace:
-        opened = [
-            {"fd": 3 + n, "name": f"/d/{n}", "device": 1, "inode": n, "position": 0, "size": size}
-            for n in range(48)
-        ]
-        print(json.dumps({"at": 0, "opened": opened}), file=trace)
-        for step in range(samples):
-            served = 47 if step % 2 else step // 2 % 47
-            positions[served] += 512
-            moved = [[3 + served, positions[served], size]]
-            print(f'{{"at":{(step + 1) * 10_000},"moved":{moved}}}', file=trace)
-
+    size = 512 * samples
+    write_trace(many_waits(samples, size), sizes=[size] * 48)
     why = run("why", "night.trace", "47", "--top", str(samples))
     assert why.startswith(f"47 waited {samples // 2:,} times, for {samples / 200:.3f}s "), why[:99]
     assert why.count(" (512 bytes)\n") == samples // 2
 
 
-def test_long_turns(hours, refills):
+def long_turns(samples, size, refills):
     """The first turn takes half the night, and only its end shows the limit.
 
     If its file refills, every sample shows it empty until the turn has two reads to go.
     """
-    samples = round(hours * 360_000)
-    turn = samples // 2 + 1
-    size, positions = 2048 * samples, [0] * 48
-    with open("night.trace", "w") as trace:
-        opened = [
-            {"fd": 3 + n, "name": f"/d/{n}", "device": 1, "inode": n, "position": 0, "size": size}
-            for n in range(48)
-        ]
-        if refills:
-            opened[0]["size"] = 2048
-        print(json.dumps({"at": 0, "opened": opened}), file=trace)
-        for step in range(samples):
-            served = step // turn
-            positions[served] += 2048
-            is_empty = refills and step < turn - 2
-            moved = [[3 + served, positions[served], positions[served] if is_empty else size]]
-            print(f'{{"at":{(step + 1) * 10_000},"moved":{moved}}}', file=trace)
+    turn, positions = samples // 2 + 1, [0] * 48
+    for step in range(samples):
+        served = step // turn
+        positions[served] += 2048
+        is_empty = refills and step < turn - 2
+        yield [[3 + served, positions[served], positions[served] if is_empty else size]]
 
+
+def test_long_turns(hours, refills):
+    samples = round(hours * 360_000)
+    size = 2048 * samples
+    write_trace(long_turns(samples, size, refills), sizes=[2048 if refills else size] + [size] * 47)
     report = run("report", "night.trace")
     assert report.splitlines()[2].startswith("Best fit: taking turns ("), report
     assert report.splitlines()[5].split()[2:] == [f"{samples:,}", f"{samples:,}", "100%"], report
