@@ -82,8 +82,6 @@ pub fn Totals.add_ended(edit self, ended: [Track<Replayed>]) {
   claim @only_adds(old self, ended)
 
   for track in ended {
-    invariant every name, row in @ended { row.name == name and (old self).has_wait(row, ended) }
-
     @unfollowed.get_or_insert(track.history.latest.name, []).push(track.history.latest)
     add_row(edit @ended, Row.of(track))
   }

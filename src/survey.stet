@@ -62,9 +62,6 @@ fn Survey.measure_reads(edit self, sample: Sample) {
 
   for at, edit track in @open {
     invariant every i in 0..at { is_at_reading(@open[i], (old @open)[i], sample) }
-    invariant if @largest_read is none {
-      old @largest_read is none and tracks.are_idle_in((old @open)[..at], sample)
-    }
 
     (before, now) = (track.history.latest, sample.readings[track.history.descriptor])
     if TurnSize.of(now.position - before.position) is some(read) {

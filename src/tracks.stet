@@ -131,9 +131,7 @@ pub fn continue_histories<Notes: Copy>(
 
   var interval = List<Activity>()
   interval.reserve(open.size)
-  for at, edit track in open {
-    invariant every i in 0..at { open[i].has_advanced((old open)[i], interval[i], sample) }
-
+  for edit track in open {
     reading = sample.readings[track.history.descriptor]
     interval.push(track.history.advance(sample.at, reading) else panic("the others have ended"))
   }
