@@ -15,8 +15,8 @@ pub type Analysis {
   pub readonly blurred_samples: Size = 0,
   pub readonly scores: Scores = Scores.new(),
   pub readonly stalls: Stalls = Stalls.new(),
-  times: List<Duration> = [],  // of each sample
   pub readonly open: List<Track<Replayed>> = [],
+  times: List<Duration> = [],  // of each sample
   totals: Totals = Totals.new(),
 }
   claim replay.are_in_order(@open)
@@ -105,6 +105,8 @@ pub fn Analysis.add(edit self, sample: Sample) {
   @stalls.add(sample.at, @open, interval)
   @replay.advance(edit @open, sample, interval, @unscored)
   replay.time_lags(edit @open, @times)
+
+  // Each history that went on is still where `follow_files` put it.
   prove every i, track in moved {
     @open[i].history.descriptor == track.history.descriptor and every source in old @open {
       if track.is_moved(source) { follows(@open[i], source, sample) }

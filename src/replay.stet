@@ -89,8 +89,9 @@ pub fn Replay.advance(
   proof sums_agree(queues, open)
 }
 
-// Comes before `begin`. A history that goes on is scored by the name that it began with,
-// whatever the sample calls it.
+// Whether the sample shows nothing unread in any scored input, even one that `begin` has yet to
+// add. A history that goes on is scored by the name that it began with, whatever the sample calls
+// it.
 pub fn has_caught_up(open: [Track<Replayed>], sample: Sample, unscored: Set<Text>) -> Bool {
   open.all(track => not track.notes.is_scored or track.history.backlog.unread() == 0)
     and sample.readings.all((descriptor, now) => {

@@ -60,7 +60,7 @@ pub fn follow_files<Notes: Copy>(
   move_or_remove(edit open, successors)
 }
 
-// Returns the tracks that have no successor.
+// Returns the tracks that have no successor. It works in place, since a track is large to move.
 fn move_or_remove<Notes: Copy>(
   edit open: List<Track<Notes>>,
   successors: [Descriptor?],
@@ -85,6 +85,7 @@ fn move_or_remove<Notes: Copy>(
 
   var ended = List<Track<Notes>>()
   for at, successor in reverse successors {
+    // The tracks before `at` are untouched. The rest are those that go on, moved and in order.
     invariant at <= open.size and every i in 0..at { identical(open[i], (old open)[i]) }
     invariant every k in at..open.size {
       any i in at..successors.size {
@@ -98,13 +99,11 @@ fn move_or_remove<Notes: Copy>(
       }
     }
 
-    invariant every k in at..open.size, l in k + 1
-      ..open.size, i in 0..successors.size, j in 0..successors.size {
-        if successors[i] == open[k].history.descriptor
-            and successors[j] == open[l].history.descriptor {
-          i < j
-        }
+    invariant every k in at..open.size, l in k + 1..open.size {
+      every i in 0..successors.size, j in 0..i + 1 {
+        successors[i] != open[k].history.descriptor or successors[j] != open[l].history.descriptor
       }
+    }
 
     invariant every gone in ended {
       any i in at..successors.size { successors[i] is none and identical(gone, (old open)[i]) }
@@ -200,7 +199,7 @@ pub spec fn are_idle_until<Notes: Copy>(tracks: [Track<Notes>], sample: Sample) 
   any previous: Sample { are_at(tracks, previous) and sample.is_idle_since(previous) }
 }
 
-// The same, whichever sample they're at.
+// The same, of every sample that they may be at and not just of one.
 pub spec fn are_always_idle_until<Notes: Copy>(tracks: [Track<Notes>], sample: Sample) -> Bool {
   every previous: Sample {
     if are_at(tracks, previous) { sample.is_idle_since(previous) }
